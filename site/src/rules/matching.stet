@@ -1,0 +1,166 @@
+// Decides which pattern matches at one place in a transcript that is still arriving.
+import ./words { Phrase }
+
+// What may stand on one side of a match. If `required` is empty, anything that isn't forbidden may.
+pub data Neighbors { required: List<Phrase> = [], forbidden: List<Phrase> = [] }
+
+// A clause, made ready for matching.
+pub data Pattern {
+  clause_id: Int,
+  heard: Phrase,
+  replacement: Text,
+  preceding: Neighbors = Neighbors {},
+  following: Neighbors = Neighbors {},
+} where not heard.is_empty()
+
+// A match is `possible` while it depends on words that haven't arrived.
+pub type Standing = ruled_out | possible | complete
+
+// What a pattern means: whether it matches at the start of `ahead`, in a finished transcript.
+pub spec fn fits(pattern: Pattern, behind: [Text], ahead: [Text]) -> Bool {
+  if not ahead.starts_with(pattern.heard) { return false }
+  rest = ahead[pattern.heard.size..]
+  (preceding, following) = (pattern.preceding, pattern.following)
+
+  (preceding.required.is_empty() or any phrase in preceding.required { behind.ends_with(phrase) })
+    and (following.required.is_empty()
+      or any phrase in following.required { rest.starts_with(phrase) })
+    and (every phrase in preceding.forbidden { not behind.ends_with(phrase) })
+    and (every phrase in following.forbidden { not rest.starts_with(phrase) })
+}
+
+// Whether `ahead` is the start of a phrase whose other words may yet arrive.
+fn may_become(ahead: [Text], phrase: [Text], has_ended: Bool) -> Bool {
+  not has_ended and ahead.size < phrase.size and phrase.starts_with(ahead)
+}
+
+fn Neighbors.allow_behind(self, behind: [Text]) -> Bool {
+  if @forbidden.any(phrase => behind.ends_with(phrase)) { return false }
+  @required.is_empty() or @required.any(phrase => behind.ends_with(phrase))
+}
+
+fn Neighbors.standing_ahead(self, ahead: [Text], has_ended: Bool) -> Standing {
+  if @forbidden.any(phrase => ahead.starts_with(phrase)) { return :ruled_out }
+  if @required.is_empty() or @required.any(phrase => ahead.starts_with(phrase)) {
+    if @forbidden.any(phrase => may_become(ahead, phrase, has_ended)) {
+      :possible
+    } else {
+      :complete
+    }
+  } else {
+    if @required.any(phrase => may_become(ahead, phrase, has_ended)) {
+      :possible
+    } else {
+      :ruled_out
+    }
+  }
+}
+
+// How a pattern stands at the start of `ahead`, which has the keys that have arrived so far.
+pub fn Pattern.standing(self, behind: [Text], ahead: [Text], has_ended: Bool) -> Standing {
+  claim if result == :complete { ahead.starts_with(@heard) }
+  claim if has_ended { result != :possible }
+
+  if not ahead.starts_with(@heard) {
+    is_open = may_become(ahead, @heard, has_ended) and @preceding.allow_behind(behind)
+    return if is_open { :possible } else { :ruled_out }
+  }
+
+  if not @preceding.allow_behind(behind) { return :ruled_out }
+  @following.standing_ahead(ahead[@heard.size..], has_ended)
+}
+
+// No later words can show that a match was called complete, or was ruled out, too soon.
+pub proof fn verdicts_are_final(
+  pattern: Pattern,
+  behind: [Text],
+  ahead: [Text],
+  arrived: Size,
+  has_ended: Bool,
+) {
+  require if has_ended { arrived == ahead.size } else { arrived <= ahead.size }
+
+  spec standing = pattern.standing(behind, ahead[..arrived], has_ended)
+  claim if standing == :complete { fits(pattern, behind, ahead) }
+  claim if standing == :ruled_out { not fits(pattern, behind, ahead) }
+}
+
+// Positions in a list of patterns. The `winner` is the best complete match, and the `challenger` is
+// a possible match that would beat it.
+pub data Contest { winner: Size?, challenger: Size? }
+
+// A pattern beats another if it replaces more words, or as many and comes first in the list.
+pub spec fn beats(patterns: [Pattern], a: Int, b: Int) -> Bool {
+  patterns[a].heard.size > patterns[b].heard.size
+    or (patterns[a].heard.size == patterns[b].heard.size and a < b)
+}
+
+// Whether `chosen` has this standing and beats all the others that do, or is none if none does.
+pub spec fn is_best(
+  chosen: Size?,
+  standing: Standing,
+  patterns: [Pattern],
+  behind: [Text],
+  ahead: [Text],
+  has_ended: Bool,
+) -> Bool {
+  (if chosen is some(i) {
+    i < patterns.size and patterns[i].standing(behind, ahead, has_ended) == standing
+  })
+    and every other in 0..patterns.size {
+      if patterns[other].standing(behind, ahead, has_ended) == standing {
+        chosen is some(i) and (i == other or beats(patterns, i, other))
+      }
+    }
+}
+
+fn best(
+  standing: Standing,
+  patterns: [Pattern],
+  behind: [Text],
+  ahead: [Text],
+  has_ended: Bool,
+) -> Size? {
+  claim is_best(result, standing, patterns, behind, ahead, has_ended)
+
+  var found: Size? = none
+  for i, pattern in patterns {
+    if pattern.standing(behind, ahead, has_ended) != standing { continue }
+    if found is some(leader) and patterns[leader].heard.size >= pattern.heard.size { continue }
+    found = i
+  }
+
+  found
+}
+
+pub fn contest(patterns: [Pattern], behind: [Text], ahead: [Text], has_ended: Bool) -> Contest {
+  claim is_best(result.winner, :complete, patterns, behind, ahead, has_ended)
+  claim (result.challenger is none) == is_decided(patterns, behind, ahead, has_ended)
+
+  winner = best(:complete, patterns, behind, ahead, has_ended)
+  hopeful = best(:possible, patterns, behind, ahead, has_ended)
+  if winner is some(w)
+      and hopeful is some(h)
+      and (patterns[w].heard.size, h) > (patterns[h].heard.size, w) {
+    return Contest { winner, challenger: none }
+  }
+
+  Contest { winner, challenger: hopeful }
+}
+
+// Whether waiting is pointless, since a complete match beats every one that's still possible.
+pub spec fn is_decided(
+  patterns: [Pattern],
+  behind: [Text],
+  ahead: [Text],
+  has_ended: Bool,
+) -> Bool {
+  every open in 0..patterns.size {
+    if patterns[open].standing(behind, ahead, has_ended) == :possible {
+      any done in 0..patterns.size {
+        patterns[done].standing(behind, ahead, has_ended) == :complete
+          and beats(patterns, done, open)
+      }
+    }
+  }
+}

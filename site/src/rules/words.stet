@@ -1,0 +1,47 @@
+// Words, and what it takes for two of them to count as the same.
+import unicode
+
+// A time in a transcript, or a length of time, in milliseconds.
+pub type Millis = Int where it >= 0
+
+// A word from the speech recognizer, with any punctuation, and the time at which it arrived.
+pub data Word { text: Text, at: Millis }
+
+// The keys of some words in a row.
+pub type Phrase = List<Text>
+
+// Signs such as £, % and the hyphen change what a word means, so they aren't here.
+const punctuation = ".,;:!?\"'()[]“”‘’„«»¿¡…—–。、，！？"
+
+fn is_punctuation(char: Char) -> Bool { punctuation.chars.any(mark => mark == char) }
+
+// A word without the punctuation around it, and with one kind of apostrophe.
+pub fn spelling(word: Str) -> Text {
+  unicode.nfc(unicode.trim_where(word, is_punctuation)).replace("’", "'")
+}
+
+// What a clause sees of a word, which is its spelling without capitals.
+pub fn key(word: Str) -> Text { unicode.fold_simple(spelling(word)) }
+
+// The spellings of a text's words. A dash that stands alone isn't a word.
+pub fn spellings(text: Str) -> List<Text> {
+  unicode.words(text).map(spelling).filter(word => not word.is_empty())
+}
+
+pub fn phrase(text: Str) -> Phrase { spellings(text).map(word => unicode.fold_simple(word)) }
+
+// Trims a text, and leaves one space between its words.
+pub fn tidy(text: Str) -> Text { unicode.words(text).join(" ") }
+
+// Gives a replacement the punctuation that opened the first word it replaces and closed the last.
+// Words that are replaced by nothing take their punctuation with them.
+pub fn punctuated(replacement: Str, first: Str, last: Str) -> Text {
+  if replacement.is_empty() { return "" }
+  (opening, _) = unicode.split_prefix_where(first, is_punctuation)
+  (_, closing) = unicode.split_suffix_where(last, is_punctuation)
+
+  // A replacement such as "St." may have that punctuation already.
+  unopened = replacement.strip_prefix(opening) else replacement
+  bare = unopened.strip_suffix(closing) else unopened
+  "{opening}{bare}{closing}"
+}

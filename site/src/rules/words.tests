@@ -1,0 +1,20 @@
+test "a key ignores capitals and the punctuation around a word" {
+  expect key("“Oaks,”") == "oaks"
+  expect key("King’s") == key("king's")
+  expect key("CAFE\u{301}") == key("café")
+}
+
+test "a key keeps the signs that change a word's meaning" {
+  expect phrase("-5 £20 40%. well-known") == ["-5", "£20", "40%", "well-known"]
+}
+
+test "a phrase leaves out punctuation that stands alone" {
+  expect phrase("  Seven —\n oaks. ") == ["seven", "oaks"]
+  expect phrase("…").is_empty()
+}
+
+test "a replacement keeps the punctuation around the words it replaces" {
+  expect punctuated("Sevenoaks", "(seven", "oaks),") == "(Sevenoaks),"
+  expect punctuated("High St.", "high", "street.") == "High St."
+  expect punctuated("", "um,", "um,") == ""
+}
