@@ -23,3 +23,11 @@ pub fn pattern(
 fn neighbors(required: [Str], forbidden: [Str]) -> Neighbors {
   Neighbors { required: required.map(words.phrase), forbidden: forbidden.map(words.phrase) }
 }
+
+// Reads words with their times in milliseconds, as in "seven@0 oaks@300".
+pub fn timed(text: Str) -> List<words.Word> {
+  text.words().list().map(word => {
+    (spoken, at) = word.cut('@')
+    words.Word { text: spoken, at: at?.to_int() else panic("a word needs a time") }
+  })
+}

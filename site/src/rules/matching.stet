@@ -134,8 +134,7 @@ fn best(
 }
 
 pub fn contest(patterns: [Pattern], behind: [Text], ahead: [Text], has_ended: Bool) -> Contest {
-  claim is_best(result.winner, :complete, patterns, behind, ahead, has_ended)
-  claim (result.challenger is none) == is_decided(patterns, behind, ahead, has_ended)
+  claim is_outcome(result, patterns, behind, ahead, has_ended)
 
   winner = best(:complete, patterns, behind, ahead, has_ended)
   hopeful = best(:possible, patterns, behind, ahead, has_ended)
@@ -163,4 +162,15 @@ pub spec fn is_decided(
       }
     }
   }
+}
+
+pub spec fn is_outcome(
+  outcome: Contest,
+  patterns: [Pattern],
+  behind: [Text],
+  ahead: [Text],
+  has_ended: Bool,
+) -> Bool {
+  is_best(outcome.winner, :complete, patterns, behind, ahead, has_ended)
+    and (outcome.challenger is none) == is_decided(patterns, behind, ahead, has_ended)
 }

@@ -1,0 +1,200 @@
+// Takes a transcript a word at a time, holds words back while a better match is possible, and
+// releases them to the screen. The page's rules are the claims on Captioner.
+import ./matching { Contest, Pattern }
+import ./words { Millis, Word }
+
+// The heard words `from..to` went on screen as `text`, at the time `at`. The other fields say what
+// was known then: how many words had `arrived`, and whether the transcript had ended.
+pub data Release {
+  from: Size,
+  to: Size,
+  text: Text,
+  at: Millis,
+  contest: Contest,
+  arrived: Size,
+  had_ended: Bool,
+} where from < to <= arrived
+
+pub type Captioner {
+  pub readonly patterns: List<Pattern>,
+  pub readonly limit: Millis,
+  pub readonly heard: List<Word> = [],
+  pub readonly keys: List<Text> = [],
+  pub readonly shown: List<Release> = [],
+  pub readonly first_held: Size = 0,
+  now: Millis = 0,
+  has_ended: Bool = false,
+}
+  // Patterns are matched against `keys`, which only ever has heard words, and no replacements.
+  claim @keys.size == @heard.size
+  claim every i in 0..@heard.size { @keys[i] == words.key(@heard[i].text) }
+  claim is_in_order(@heard) and every word in @heard { word.at <= @now }
+  // Every word that isn't held was released once, in its turn.
+  claim @first_held <= @heard.size and covers(@shown, @first_held)
+  claim every release in @shown { release.at <= @now and release.arrived <= @heard.size }
+  claim every release in @shown {
+    if release.had_ended { @has_ended and release.arrived == @heard.size }
+  }
+  // No word was held longer than the limit, and none that's still held has been.
+  claim every release in @shown { is_on_time(release, @heard, @limit) }
+  claim every i in @first_held..@heard.size { @now <= @heard[i].at + @limit }
+  // The longest completed match won.
+  claim every release in @shown { has_best_match(release, @patterns, @keys) }
+  claim every release in @shown { shows_winner(release, @patterns, @heard) }
+  // Only the limit ever stopped the wait for a better one.
+  claim every release in @shown {
+    release.contest.challenger is none or release.at == @heard[release.from].at + @limit
+  }
+  // A word that has been shown is never changed.
+  claim every method { (old @shown).is_prefix_of(@shown) }
+
+pub spec fn is_in_order(heard: [Word]) -> Bool {
+  every later in 0..heard.size {
+    every earlier in 0..later { heard[earlier].at <= heard[later].at }
+  }
+}
+
+// Whether the releases take the first `count` words one after another, with time never going back.
+pub spec fn covers(shown: [Release], count: Int) -> Bool {
+  if shown.size == 0 { return count == 0 }
+  shown[0].from == 0 and shown[shown.size - 1].to == count and every i in 1..shown.size {
+    shown[i - 1].to == shown[i].from and shown[i - 1].at <= shown[i].at
+  }
+}
+
+// Whether a release kept to the limit, and relied on no word that came after it.
+pub spec fn is_on_time(release: Release, heard: [Word], limit: Int) -> Bool {
+  release.arrived <= heard.size
+    and heard[release.arrived - 1].at <= release.at
+    and every i in release.from..release.to { release.at <= heard[i].at + limit }
+}
+
+pub spec fn has_best_match(release: Release, patterns: [Pattern], keys: [Text]) -> Bool {
+  if release.arrived > keys.size { return false }
+  (behind, ahead) = (keys[..release.from], keys[release.from..release.arrived])
+  matching.is_outcome(release.contest, patterns, behind, ahead, release.had_ended)
+}
+
+// Whether a release shows its winner's replacement, or if it has none, one word as it was heard.
+pub spec fn shows_winner(release: Release, patterns: [Pattern], heard: [Word]) -> Bool {
+  if release.to > heard.size { return false }
+  (first, last) = (heard[release.from], heard[release.to - 1])
+  winner =
+    release.contest.winner else return release.to == release.from + 1 and release.text == first.text
+  winner < patterns.size
+    and release.to == release.from + patterns[winner].heard.size
+    and release.text == words.punctuated(patterns[winner].replacement, first.text, last.text)
+}
+
+// Releases the first held word, with any others that the winner replaces.
+fn Captioner.release(edit self, contest: Contest) {
+  proved require @first_held < @heard.size
+  proved require matching.is_outcome(
+    contest,
+    @patterns,
+    @keys[..@first_held],
+    @keys[@first_held..],
+    @has_ended,
+  )
+  proved require contest.challenger is none or @now == @heard[@first_held].at + @limit
+
+  from = @first_held
+  var to = from + 1, text = @heard[from].text
+  if contest.winner is some(winner) {
+    to = from + @patterns[winner].heard.size
+    text = words.punctuated(@patterns[winner].replacement, @heard[from].text, @heard[to - 1].text)
+  }
+
+  @shown.push(Release {
+    from,
+    to,
+    text,
+    at: @now,
+    contest,
+    arrived: @heard.size,
+    had_ended: @has_ended,
+  })
+
+  @first_held = to
+}
+
+fn Captioner.contest(self) -> Contest {
+  matching.contest(@patterns, @keys[..@first_held], @keys[@first_held..], @has_ended)
+}
+
+// Whether any words that are held are waiting for a match that could still win.
+spec fn Captioner.holds_only_for_a_match(self) -> Bool {
+  @first_held == @heard.size
+    or not matching.is_decided(@patterns, @keys[..@first_held], @keys[@first_held..], @has_ended)
+}
+
+// Releases words for as long as there's nothing to wait for.
+fn Captioner.release_decided(edit self) {
+  claim @holds_only_for_a_match()
+
+  while @first_held < @heard.size {
+    contest = @contest()
+    if contest.challenger is not none { return }
+    @release(contest)
+  }
+}
+
+// Lets time pass with no new word. One that arrives just as the limit is reached is still in time.
+fn Captioner.wait_until(edit self, time: Millis) {
+  require @now <= time
+  claim @now == time
+
+  while @first_held < @heard.size and time - @heard[@first_held].at > @limit {
+    @now = @heard[@first_held].at + @limit
+    @release(@contest())
+    @release_decided()
+  }
+
+  @now = time
+}
+
+fn Captioner.hear(edit self, word: Word) {
+  require @now <= word.at and not @has_ended
+  claim @heard == old @heard + [word]
+  claim @holds_only_for_a_match()
+
+  @wait_until(word.at)
+  @keys.push(words.key(word.text))
+  @heard.push(word)
+  @release_decided()
+}
+
+// Feeds a whole transcript to a new captioner. Its last word ends it, so nothing waits after that.
+pub fn replay(patterns: [Pattern], limit: Millis, transcript: [Word]) -> Captioner {
+  claim result.patterns == patterns and result.limit == limit and result.heard == transcript
+
+  // No word is lost, or left waiting.
+  claim covers(result.shown, transcript.size)
+
+  var captioner = Captioner { patterns, limit }
+  for word in transcript { captioner.hear(word) }
+  captioner.has_ended = true
+  captioner.release_decided()
+  captioner
+}
+
+// However short the limit, no word is replaced where the whole transcript doesn't fit the pattern.
+// And a better match that does fit is only ever lost by waiting for it as long as the limit allows.
+pub proof fn haste_does_no_harm(captioner: Captioner, index: Size) {
+  require index < captioner.shown.size
+
+  spec release = captioner.shown[index]
+  spec behind = captioner.keys[..release.from]
+  spec ahead = captioner.keys[release.from..]
+  claim if release.contest.winner is some(winner) {
+    matching.fits(captioner.patterns[winner], behind, ahead)
+  }
+
+  claim every i in 0..captioner.patterns.size {
+    if matching.fits(captioner.patterns[i], behind, ahead)
+        and release.at < captioner.heard[release.from].at + captioner.limit {
+      release.contest.winner is some(winner)
+        and (winner == i or matching.beats(captioner.patterns, winner, i))
+    }
+  }
+}
