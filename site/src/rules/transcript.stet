@@ -1,0 +1,126 @@
+// Reads a timed transcript: either lines that each begin with a time, or SRT or WebVTT cues.
+import unicode
+import ./words { Millis, Word }
+
+// The words of a line that has only a start time arrive this far apart, which is a newsreader's
+// pace.
+pub const usual_pace = 350
+
+pub table Fault | advice: Str {
+  no_time       | "needs to begin with a time, such as 0:04.5"
+  bad_cue       | "needs a start time and then an end time, such as 00:04.500 --> 00:06.000"
+  out_of_order  | "is timed earlier than the one before it"
+}
+
+pub data Unreadable { line: Size, fault: Fault }
+
+pub fn Unreadable.message(self) -> Text { "Line {@line} {@fault.advice}." }
+
+// A line or a cue, whose words don't have their own times yet.
+data Passage { line: Size, start: Millis, length: Millis?, text: Text }
+
+pub fn read(text: Str) -> List<Word> fails Unreadable {
+  lines = (text.strip_prefix("\u{feff}") else text).lines()
+  passages = if lines.any(starts_cue) { read_cues(lines) } else { read_lines(lines) }
+
+  var heard = List<Word>()
+  for i, passage in passages {
+    var room: Millis? = none
+    if passages.get(i + 1) is some(next) {
+      room = Millis.of(next.start - passage.start)
+        else fail Unreadable { line: next.line, fault: :out_of_order }
+    }
+
+    heard.append(passage.timed_words(room))
+  }
+
+  heard
+}
+
+// Spaces the words evenly. They're squeezed if there isn't `room` before the next passage.
+fn Passage.timed_words(self, room: Millis?) -> List<Word> {
+  spoken = unicode.words(@text)
+  natural = @length else (spoken.size * usual_pace)
+  length = min(natural, room else natural)
+  List.filled_by(spoken.size, i => Word { text: spoken[i], at: @start + length * i / spoken.size })
+}
+
+fn read_lines(lines: [Str]) -> List<Passage> {
+  var passages = List<Passage>()
+  for i, line in lines {
+    (stamp, text) = unicode.split_prefix_where(unicode.trim(line), char => not char.is_space())
+    if stamp.is_empty() { continue }
+    bare_stamp = unicode.trim_where(stamp, char => char is '[' | ']')
+    start = read_time(bare_stamp) else fail Unreadable { line: i + 1, fault: :no_time }
+    passages.push(Passage { line: i + 1, start, length: none, text })
+  }
+
+  passages
+}
+
+fn starts_cue(line: Str) -> Bool {
+  (start, rest) = line.cut_text("-->")
+  rest is not none and read_time(start.trim()) is not none
+}
+
+// A cue's text runs to the next blank line. What's between cues is a header, a number or a note.
+fn read_cues(lines: [Str]) -> List<Passage> {
+  var passages = List<Passage>(), is_in_cue = false
+  for i, line in lines {
+    if line.contains("-->") {
+      (start, length) = read_cue_times(line) else fail Unreadable { line: i + 1, fault: :bad_cue }
+      passages.push(Passage { line: i + 1, start, length, text: "" })
+      is_in_cue = true
+    } else if line.is_blank() {
+      is_in_cue = false
+    } else if is_in_cue {
+      passages[passages.size - 1].text.add(" {without_markup(line)}")
+    }
+  }
+
+  passages
+}
+
+// Returns a cue's start and its length.
+fn read_cue_times(line: Str) -> (Millis, Millis)? {
+  (left, right) = line.cut_text("-->")
+  start = try read_time(left.trim())
+  end = try read_time(try unicode.words(try right).first())
+  (start, try Millis.of(end - start))
+}
+
+fn without_markup(line: Str) -> Text {
+  var plain = "", rest = line
+  while rest.cut('<') is (before, some(tagged)) and tagged.cut('>') is (_, some(after)) {
+    plain.add(before)
+    rest = after
+  }
+
+  plain.add(rest)
+  plain.replace("&nbsp;", " ").replace("&lt;", "<").replace("&gt;", ">").replace("&amp;", "&")
+}
+
+// Reads "4.5", "1:04.5" or "01:01:04,500".
+fn read_time(stamp: Str) -> Millis? {
+  (clock, fraction) = stamp.cut(if stamp.has(',') { ',' } else { '.' })
+  parts = clock.split(':').list()
+  if parts.size > 3 { return none }
+
+  var seconds = 0
+  for i, part in parts {
+    number = try u32.of(try part.parse_digits(10))
+    if i > 0 and number >= 60 { return none }
+    seconds = seconds * 60 + number
+  }
+
+  digits = fraction else "0"
+  if not digits.bytes.all(digit => digit.is_digit()) { return none }
+  seconds * 1000 + try "{digits}000".first_bytes(3).parse_digits(10)
+}
+
+// Writes a time to a tenth of a second, as in "1:04.5".
+pub fn clock(time: Millis) -> Text {
+  (hours, minutes) = (time / 3_600_000, time / 60_000 % 60)
+  rest = "{(time / 1000 % 60).zero_pad(2)}.{time / 100 % 10}"
+  if hours > 0 { "{hours}:{minutes.zero_pad(2)}:{rest}" } else { "{minutes}:{rest}" }
+}

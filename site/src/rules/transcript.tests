@@ -1,0 +1,46 @@
+import ./helpers { timed }
+
+test "a word on a line of its own keeps its time" {
+  expect read("0.5 good\n\n[1:02.25]\tevening,\r\n1:00:00 all")
+    == timed("good@500 evening,@62250 all@3600000")
+  expect read(" \n").is_empty()
+}
+
+test "a line's words come at a newsreader's pace, or faster if the next line is near" {
+  expect read("0 a b c\n0.6 d e") == timed("a@0 b@200 c@400 d@600 e@950")
+  expect read("1 a b\n1 c\n2") == timed("a@1000 b@1000 c@1000")
+}
+
+test "an SRT cue's words are spread over it" {
+  srt = "\u{feff}1\n00:00:01,000 --> 00:00:04,000\n<i>a b</i>\nc\n\n2\n00:00:05,000 --> 00:00:06,000\n1 <2\n"
+  expect read(srt) == timed("a@1000 b@2000 c@3000 1@5000 <2@5500")
+}
+
+test "WebVTT's header, notes, settings and tags aren't words" {
+  vtt = "WEBVTT\n\nNOTE by hand\n\nintro\n00:01.000 --> 00:02.000 line:0\n<v Ann>B&amp;B open\n"
+  expect read(vtt) == timed("B&B@1000 open@1500")
+}
+
+test "a fault names its line" {
+  expect read("0 a\n\nb c") fails Unreadable { line: 3, fault: :no_time }
+  expect read("2 a\n1 b") fails Unreadable { line: 2, fault: :out_of_order }
+  expect read("0:02 --> 0:01\na") fails Unreadable { line: 1, fault: :bad_cue }
+  expect read_time(each("", "-1", "1:60", "1:2:3:4", "1.5s", "1.2345x", "99999999999999999999"))
+    is none
+}
+
+test "words come out in order, even from cues that overlap" (cues: List<(u16, u16, u8)>) {
+  text = cues.sorted().map(((start, length, count)) => {
+    "{start} --> {Int(start) + length}\n{"word ".repeat(count % 5)}\n"
+  })
+
+  times = read(text.join("\n")).map(word => word.at)
+  expect times == times.sorted() and times.size == cues.sum(cue => Int(cue.2 % 5))
+}
+
+test "any text is read or refused" (text: Text) {
+  _ = read("0 {text}") catch _ { return }
+}
+
+expect clock(64_590) == "1:04.5"
+expect clock(3_605_000) == "1:00:05.0"
