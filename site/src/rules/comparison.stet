@@ -1,0 +1,70 @@
+// Judges the captions against the corrected copy.
+import diff
+import ./alignment { Cut, Piece }
+
+pub table Verdict | label: Str {
+  right           | "Right"
+  fixed           | "Fixed"
+  broken          | "New mistake"
+  missed          | "Missed"
+  misfixed        | "Changed, still wrong"
+}
+
+// What lies between two cuts.
+pub data Stretch { start: Cut, end: Cut, verdict: Verdict }
+
+table verdict(was_right: Bool, is_right: Bool, was_changed: Bool) -> Verdict {
+  true  | true  | _     => :right
+  false | true  | _     => :fixed
+  true  | false | _     => :broken
+  false | false | false => :missed
+  false | false | true  => :misfixed
+}
+
+fn judge(pieces: [Piece], expected: [Text]) -> Verdict {
+  heard = pieces.flat_map(piece => piece.heard)
+  shown = pieces.flat_map(piece => piece.shown)
+  verdict(heard == expected, shown == expected, heard != shown)
+}
+
+// The clauses get credit just where they made wrong words right, and blame just for the opposite.
+spec fn is_fair(stretch: Stretch, pieces: [Piece], corrected: [Text]) -> Bool {
+  (start, end) = (stretch.start, stretch.end)
+  if not (start.piece <= end.piece <= pieces.size) { return false }
+  if not (start.word <= end.word <= corrected.size) { return false }
+  heard = pieces[start.piece..end.piece].flat_map(piece => piece.heard)
+  shown = pieces[start.piece..end.piece].flat_map(piece => piece.shown)
+  expected = corrected[start.word..end.word]
+  (stretch.verdict == :fixed) == (heard != expected and shown == expected)
+    and (stretch.verdict == :broken) == (heard == expected and shown != expected)
+}
+
+pub fn compare(pieces: [Piece], corrected: [Text]) -> List<Stretch> {
+  claim every stretch in result { is_fair(stretch, pieces, corrected) }
+
+  cuts = alignment.cuts(pieces, corrected)
+  var stretches = List<Stretch>()
+  for i in 1..cuts.size {
+    invariant every stretch in stretches { is_fair(stretch, pieces, corrected) }
+
+    (start, end) = (cuts[i - 1], cuts[i])
+    given = judge(pieces[start.piece..end.piece], corrected[start.word..end.word])
+    stretches.push(Stretch { start, end, verdict: given })
+  }
+
+  stretches
+}
+
+// How many words have to be replaced, added or removed to turn the captions into the copy.
+pub fn word_errors(captions: [Text], corrected: [Text]) -> Int {
+  var errors = 0, removed = 0, added = 0
+  for change in diff.items(captions, corrected) {
+    match change {
+      :removed(_) => removed += 1
+      :added(_) => added += 1
+      :same(_, _) => (errors, removed, added) = (errors + max(removed, added), 0, 0)
+    }
+  }
+
+  errors + max(removed, added)
+}

@@ -1,0 +1,98 @@
+import ./words
+
+// Takes pieces such as "in|seven oaks>Sevenoaks", and returns the verdicts on them.
+fn verdicts(captions: Str, corrected: Str) -> Text {
+  pieces = captions.split('|').list().map(piece => {
+    (heard, shown) = piece.cut('>')
+    Piece { heard: words.phrase(heard), shown: words.phrase(shown else heard) }
+  })
+
+  compare(pieces, words.phrase(corrected)).map(stretch => stretch.verdict.name).join(" ")
+}
+
+test "each kind of change gets its verdict" {
+  expect verdicts("in|seven oaks>Sevenoaks", "in Sevenoaks") == "right fixed"
+  expect verdicts("felled|seven oaks>Sevenoaks", "felled seven oaks") == "right broken"
+  expect verdicts("in|seven|oaks|now", "in Sevenoaks now") == "right missed right"
+  expect verdicts("ton bridge>Tonbridge|wells", "Tunbridge Wells") == "misfixed right"
+  expect verdicts("good|all", "good evening all") == "right missed right"
+}
+
+test "neighbors don't hide a fix or a new mistake" {
+  expect verdicts("a b>ab|c d>cd", "ab cd") == "fixed fixed"
+  expect verdicts("seven oaks>Sevenoaks|counsel", "Sevenoaks council") == "fixed missed"
+  expect verdicts("seven oaks>Sevenoaks|fail", "seven oaks fell") == "broken missed"
+  expect verdicts("um>|made|stone|er>", "Maidstone") == "fixed missed fixed"
+}
+
+test "a replacement that shares words with what it replaces is judged whole" {
+  expect verdicts("seven oaks>seven", "seven oaks") == "broken"
+  expect verdicts("tunbridge>Tunbridge Wells", "Tunbridge Wells") == "fixed"
+  expect verdicts("the the>the|end", "the end") == "fixed right"
+  expect verdicts("had had>had|enough", "had had enough") == "broken right"
+}
+
+test "a removal is a fix only if the copy has nothing in its place" {
+  expect verdicts("a|um>|b", "a b") == "right fixed right"
+  expect verdicts("a|um>|b", "a um b") == "right broken right"
+  expect verdicts("a|um>|b", "a mum b") == "right misfixed right"
+  expect verdicts("um>|um", "um") == "fixed right"
+}
+
+test "a replacement gets no credit for a word that was there anyway" {
+  expect verdicts("a>b|b", "b") == "misfixed right"
+}
+
+test "a long copy with nothing in common is one miss" {
+  expect verdicts("a|".repeat(600) + "a", "b ".repeat(600)) == "missed"
+}
+
+type Letter = a | b | c
+
+fn names(letters: [Letter]) -> List<Text> { letters.map(letter => "{letter.name}") }
+
+test "the stretches cover both texts, and none is empty" (
+  changes: List<(Letter, List<Letter>?)>,
+  wanted: List<Letter>,
+) {
+  pieces = changes.map(((heard, shown)) => Piece {
+    heard: names([heard]),
+    shown: names(shown else [heard]),
+  })
+
+  var reached = Cut { piece: 0, word: 0 }
+  for stretch in compare(pieces, names(wanted)) {
+    expect stretch.start == reached and stretch.end != reached
+    reached = stretch.end
+  }
+
+  expect reached == Cut { piece: pieces.size, word: wanted.size }
+}
+
+test "fixes and new mistakes that are planted side by side are all found" (
+  planted: List<(Verdict, Bool)>,
+) {
+  var pieces = List<Piece>(), corrected = List<Text>()
+  for i, (kind, is_long) in planted {
+    good = words.phrase(if is_long { "very{i} good{i}" } else { "good{i}" })
+    (bad, worse) = (words.phrase("quite{i} bad{i}"), words.phrase("worse{i}"))
+    corrected.extend(good)
+    pieces.push(match kind {
+      :right => Piece { heard: good, shown: good }
+      :fixed => Piece { heard: bad, shown: good }
+      :broken => Piece { heard: good, shown: bad }
+      :missed => Piece { heard: bad, shown: bad }
+      :misfixed => Piece { heard: bad, shown: worse }
+    })
+  }
+
+  found = compare(pieces, corrected)
+  for kind in [Verdict.fixed, Verdict.broken] {
+    expect found.count(it => it.verdict == kind) == planted.count(it => it.0 == kind)
+  }
+}
+
+expect word_errors(
+  words.phrase("um in seven oaks the rain"),
+  words.phrase("in Sevenoaks the rain fell"),
+) == 4
