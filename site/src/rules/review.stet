@@ -1,0 +1,156 @@
+// Replays one program through the clauses, and reports what they fix, break and delay.
+import unicode
+import ./alignment { Piece }
+import ./captioner { Captioner, Release }
+import ./clause { Clause }
+import ./comparison { Stretch, Verdict }
+import ./matching
+import ./words { Millis, Phrase, Word }
+
+// A program's transcript and its corrected copy, which have been split into words.
+pub data Recording {
+  key name: Text,
+  heard: List<Word>,
+  corrected: List<Text>,
+  counts_capitals: Bool,
+}
+
+pub fn Recording.new(
+  name: Str,
+  take heard: List<Word>,
+  corrected: Str,
+  counts_capitals: Bool,
+) -> Recording {
+  written = unicode.words(corrected).filter(word => not words.spelling(word).is_empty())
+  Recording { name, heard, corrected: written.map(word => "{word}"), counts_capitals }
+}
+
+// A text's words, in the form in which they're compared with the corrected copy.
+fn Recording.compared(self, text: Str) -> Phrase {
+  if @counts_capitals { words.spellings(text) } else { words.phrase(text) }
+}
+
+// The heard words `from..to`, or as many of them as there are.
+pub fn Recording.quote(self, from: Int, to: Int) -> Text {
+  @heard[max(from, 0)..min(to, @heard.size)].map(word => word.text).join(" ")
+}
+
+// The verdict on the heard words `from..to`.
+pub data Finding {
+  key id: Size,
+  verdict: Verdict,
+  from: Size,
+  to: Size,
+  at: Millis,
+  heard: Text,
+  shown: Text,
+  expected: Text,
+  clause_ids: List<Int>,
+  // A clause that would have matched here with a longer limit.
+  late_clause_id: Int?,
+}
+
+// `left` counts the mistakes that were missed, and those that were changed to something else wrong.
+pub data Tally { fixed: Int = 0, broken: Int = 0, left: Int = 0 }
+
+// Of the heard words, how many were held at all, and for how long.
+pub data Delay { held: Int, total: Int, longest: Int }
+
+pub data Review {
+  captions: Captioner,
+  // These cover the whole transcript, and there are none if it has no corrected copy.
+  findings: List<Finding>,
+  tally: Tally,
+  delay: Delay,
+}
+
+pub fn Review.new(recording: Recording, clauses: [Clause], limit: Millis) -> Review {
+  captions = captioner.replay(clause.patterns_for(clauses, recording.name), limit, recording.heard)
+  stretches = judge(recording, captions)
+  late = late_clauses(captions)
+  findings =
+    List.filled_by(stretches.size, i => finding(i, stretches[i], recording, captions, late))
+  Review { findings, tally: tally(stretches), delay: delay(captions), captions }
+}
+
+fn judge(recording: Recording, captions: Captioner) -> List<Stretch> {
+  if recording.corrected.is_empty() { return [] }
+  pieces = captions.shown.map(release => Piece {
+    heard: recording.compared(recording.quote(release.from, release.to)),
+    shown: recording.compared(release.text),
+  })
+
+  comparison.compare(pieces, recording.compared(recording.corrected.join(" ")))
+}
+
+fn tally(stretches: [Stretch]) -> Tally {
+  Tally {
+    fixed: stretches.count(it => it.verdict == :fixed),
+    broken: stretches.count(it => it.verdict == :broken),
+    left: stretches.count(it => it.verdict is :missed | :misfixed),
+  }
+}
+
+fn delay(captions: Captioner) -> Delay {
+  waits = captions.shown.flat_map(
+    release => captions.heard[release.from..release.to].map(word => release.at - word.at)
+  )
+  Delay { held: waits.count(wait => wait > 0), total: waits.sum(), longest: waits.max() else 0 }
+}
+
+// For each heard word, the clause that the limit stopped from taking it, if there is one.
+fn late_clauses(captions: Captioner) -> List<Int?> {
+  var late: List<Int?> = List.filled(captions.heard.size, none)
+  for release in captions.shown {
+    if release.contest.challenger is none { continue }
+    (behind, ahead) = (captions.keys[..release.from], captions.keys[release.from..])
+    winner = matching.contest(captions.patterns, behind, ahead, true).winner else continue
+    if winner == release.contest.winner { continue }
+    pattern = captions.patterns[winner]
+    late[release.from..release.from + pattern.heard.size].fill(pattern.clause_id)
+  }
+
+  late
+}
+
+fn finding(
+  id: Size,
+  stretch: Stretch,
+  recording: Recording,
+  captions: Captioner,
+  late: [Int?],
+) -> Finding {
+  releases = captions.shown[stretch.start.piece..stretch.end.piece]
+  from = captions.shown.get(stretch.start.piece)?.from else recording.heard.size
+  to = releases.last()?.to else from
+  winners = releases.filter_map(release => release.contest.winner)
+  Finding {
+    id,
+    verdict: stretch.verdict,
+    from,
+    to,
+    // Words that were never heard are placed at the next word, or else at the last.
+    at: recording.heard.get(min(from, recording.heard.size - 1))?.at else 0,
+    heard: recording.quote(from, to),
+    shown: caption_text(releases),
+    expected: recording.corrected[stretch.start.word..stretch.end.word].join(" "),
+    clause_ids: winners.map(winner => captions.patterns[winner].clause_id),
+    late_clause_id: late[from..to].filter_map(it => it).first(),
+  }
+}
+
+fn caption_text(releases: [Release]) -> Text {
+  words.tidy(releases.map(release => release.text).join(" "))
+}
+
+// Word accuracy as a percentage, first as heard and then as shown. It needs a corrected copy.
+pub fn Review.accuracy(self, recording: Recording) -> (F64, F64)? {
+  if recording.corrected.is_empty() { return none }
+  heard = recording.quote(0, recording.heard.size)
+  (recording.accuracy_of(heard), recording.accuracy_of(caption_text(@captions.shown)))
+}
+
+fn Recording.accuracy_of(self, text: Str) -> F64 {
+  errors = comparison.word_errors(@compared(text), @compared(@corrected.join(" ")))
+  100.0 * F64(max(@corrected.size - errors, 0)) / F64(@corrected.size)
+}
