@@ -1,0 +1,95 @@
+// All of a captioner's work, as it's saved: the programs, the clauses and the hold limit.
+import json { Json }
+import unicode
+import ./clause { Clause }
+import ./review { Recording }
+import ./transcript
+
+// The slider offers limits up to three seconds, in tenths.
+pub const limit_step = 100
+pub const max_limit = 3000
+
+pub type Limit = Int where 0 <= it <= max_limit and it % limit_step == 0
+
+pub data Program {
+  key name: Text = "",
+  transcript: Text = "",
+  corrected: Text = "",
+  counts_capitals: Bool = true,
+}
+
+pub Program is Json
+
+// The page lets no unreadable transcript in, so one can only come from storage that was tampered
+// with.
+pub fn Program.recording(self) -> Recording {
+  heard = transcript.read(@transcript) catch _ { [] }
+  Recording(@name, heard, @corrected, @counts_capitals)
+}
+
+pub data Project { programs: List<Program>, clauses: List<Clause>, limit: Limit }
+  where not programs.is_empty()
+
+pub Project is Json
+
+// Reads a project's file. It's none unless the page could have written it.
+pub fn Project.read(text: Str) -> Project? {
+  found = try json.try_decode<Project>(text)
+  if Set.of(found.programs.map(it => unicode.name_key(it.name))).size < found.programs.size {
+    return none
+  }
+
+  if Set.of(found.clauses.map(it => it.id)).size < found.clauses.size { return none }
+  if found.clauses.any(it => it.id <= clause.unsaved or it.problem() is not none) { return none }
+  for program in found.programs {
+    _ = transcript.read(program.transcript) catch _ { return none }
+  }
+
+  found
+}
+
+// The clauses as they'd be if this one were saved. It's added if it's new, or has been deleted.
+pub fn with_clause(take clauses: List<Clause>, saved: Clause) -> List<Clause> {
+  if clauses.find_where(it => it.id == saved.id) is some(at) {
+    clauses[at] = saved
+  } else {
+    last_id = clauses.map(it => it.id).max() else clause.unsaved
+    clauses.push(Clause { ..saved, id: last_id + 1 })
+  }
+
+  clauses
+}
+
+// Whether a program may have this name. `former_name` is none for a new program.
+pub fn Project.is_name_free(self, name: Str, former_name: Text?) -> Bool {
+  @programs.all(it => it.name == former_name or unicode.name_key(it.name) != unicode.name_key(name))
+}
+
+// Adds a program or changes one, whose clauses follow it to its new name.
+// Returns false if that name is taken.
+pub fn Project.save_program(edit self, saved: Program, former_name: Text?) -> Bool {
+  if not @is_name_free(saved.name, former_name) { return false }
+  if @programs.find_where(it => it.name == former_name) is some(at) {
+    @programs[at] = saved
+  } else {
+    @programs.push(saved)
+  }
+
+  for edit written in @clauses {
+    renamed = written.programs.map(name => if name == former_name { saved.name } else { name })
+    written.programs = Set.of(renamed).keys()
+  }
+
+  true
+}
+
+// The clauses go on naming the program, since one that named no program would apply to them all.
+// The last program can't be removed.
+pub fn Project.remove_program(edit self, name: Str) {
+  rest = @programs.filter(it => it.name != name)
+  if not rest.is_empty() { @programs = rest }
+}
+
+pub fn Project.blank() -> Project {
+  Project { programs: [Program { name: "My program" }], clauses: [], limit: 1000 }
+}
