@@ -79,3 +79,6 @@ pub const kent = Project {
   ],
   limit: 900,
 }
+
+// The sample opens at a moment when "seven oaks" is being held, which shows what the page is about.
+pub const opening_time = 2200
