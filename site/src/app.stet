@@ -3,6 +3,7 @@ import widgets/tabs
 import widgets/tooltips
 import ./views/monitor { HoldBar, Monitor }
 import ./views/program_tabs { ProgramTabs }
+import ./views/timeline { Timeline }
 import ./views/transport { Transport }
 
 view Page() {
@@ -30,6 +31,7 @@ view Replay() {
   <section class="studio dark" aria-label="Replay">
     <Monitor/>
     <HoldBar/>
+    <Timeline/>
     <Transport/>
   </section>
 }
