@@ -45,6 +45,16 @@ main > [role=tabpanel] { display: grid; grid-template-columns: minmax(0, 1fr); g
   box-shadow: 0 0 0 1px var(--studio-line), 0 10px 30px -14px #191936a0;
 }
 
+.panel { padding: 1rem 1.1rem; border: 1px solid var(--border); border-radius: 0.9rem; background: var(--card) }
+.panel > header { display: flex; align-items: center; justify-content: space-between; gap: 1rem; margin-bottom: 0.6rem }
+.panel h2 { margin: 0; font-size: 1rem }
+
+.verdict { color: var(--tone); font-weight: 600; white-space: nowrap }
+.verdict::before {
+  content: ""; display: inline-block; width: 0.55em; height: 0.55em; margin-right: 0.4em;
+  border-radius: 50%; background: currentColor;
+}
+
 @media (max-width: 64rem) {
   .page { grid-template-columns: minmax(0, 1fr); gap: 1rem; padding-inline: 0.8rem }
 }

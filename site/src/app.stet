@@ -1,10 +1,13 @@
 import icons { Icon }
 import widgets/tabs
 import widgets/tooltips
+import ./views/findings { Findings }
 import ./views/monitor { HoldBar, Monitor }
 import ./views/program_tabs { ProgramTabs }
+import ./views/scores { Scores }
 import ./views/timeline { Timeline }
 import ./views/transport { Transport }
+import ./workbench
 
 view Page() {
   <div class="page">
@@ -28,10 +31,12 @@ view Masthead() {
 }
 
 view Replay() {
-  <section class="studio dark" aria-label="Replay">
+  <section id="studio" class="studio dark" aria-label="Replay">
     <Monitor/>
     <HoldBar/>
     <Timeline/>
     <Transport/>
   </section>
+  <Scores/>
+  <Findings key={workbench.program.name}/>
 }

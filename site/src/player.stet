@@ -11,6 +11,8 @@ pub table Speed | label: Str | rate: F64 {
   double        | "2×"       | 2.0
 }
 
+const run_up = 1000
+
 // A hidden tab gets no frames, so a longer gap between two doesn't count as time played.
 const longest_frame = 250.0
 
@@ -29,6 +31,12 @@ pub fn set_speed(speed: Speed) { @speed = speed }
 pub fn toggle() {
   if not @is_playing and @now == @end { seek(@start) }
   @is_playing = not @is_playing
+}
+
+// Starts a little early, so that the words leading up to this time are seen too.
+pub fn replay_from(time: Millis) {
+  seek(time - run_up)
+  @is_playing = true
 }
 
 pub fn rewind() { pause_at(0) }

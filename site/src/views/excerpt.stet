@@ -1,0 +1,21 @@
+import unicode
+import ../rules/review { Finding, Recording }
+
+const context_words = 2
+
+// A finding among the heard words around it, with any that were replaced struck out.
+pub view Excerpt(finding: Finding, recording: Recording) {
+  <span class="excerpt tone-{finding.verdict.name}">
+    "{recording.quote(finding.from - context_words, finding.from)} "
+    if finding.heard != finding.shown { <del>{abridged(finding.heard)}</del>" " }
+    if not finding.shown.is_empty() {
+      <mark>{abridged(finding.shown)}</mark>" "
+    } else if finding.heard.is_empty() {
+      <mark>"(not heard)"</mark>" "
+    }
+    {recording.quote(finding.to, finding.to + context_words)}
+  </span>
+}
+
+// A finding can be pages long if the corrected copy leaves out part of the program.
+pub fn abridged(text: Str) -> Text { unicode.truncate(text, 90) }

@@ -1,0 +1,1 @@
+.late { display: block; color: var(--held) }

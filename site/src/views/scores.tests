@@ -1,0 +1,17 @@
+import test_tabs { css, open_tab }
+
+// The copy has 83 words. As heard, 20 are wrong, and as shown, 9. The held words wait 900 + 550 ms
+// in two places, 700 + 350 ms in six, and 350 ms for each "deal", which is 9,900 ms for 18 words.
+test "the news has the figures that were worked out by hand" with test_tabs {
+  tab = open_tab("/")
+  expect tab.texts(css(".scores dt"))
+    == ["Fixes", "New mistakes", "Word accuracy", "Longest delay", "Words delayed"]
+  expect tab.texts(css(".scores .figure")) == ["6", "1", "89.2%", "0.90 s", "18 of 91"]
+  expect tab.texts(css(".scores .note")) == [
+    "4 left to fix",
+    "made by the clauses",
+    "75.9% as heard",
+    "limit 0.90 s",
+    "by 0.55 s on average",
+  ]
+}
