@@ -35,6 +35,9 @@ html, body { background: light-dark(#f5f4f9, #101017) }
 .logo { display: grid; padding: 0.55rem; border-radius: 0.7rem; background: #191936; color: #ffc24d }
 .logo svg { width: 1.6rem; height: 1.6rem }
 
+.tools { display: flex; align-items: center; gap: 0.2rem }
+aside { display: grid; grid-template-columns: minmax(0, 1fr); gap: 1rem; margin-top: 0.5rem }
+
 .program-bar { display: flex; align-items: center; gap: 0.3rem; margin-bottom: 0.8rem }
 .program-bar [role=tablist] { flex: 1; min-width: 0 }
 main > [role=tabpanel] { display: grid; grid-template-columns: minmax(0, 1fr); gap: 1rem; padding: 0 }

@@ -2,6 +2,8 @@ import icons { Icon }
 import widgets/tabs
 import widgets/tooltips
 import ./views/findings { Findings }
+import ./views/hold_limit { HoldLimit }
+import ./views/icon_button { IconButton }
 import ./views/monitor { HoldBar, Monitor }
 import ./views/program_tabs { ProgramTabs }
 import ./views/scores { Scores }
@@ -16,6 +18,7 @@ view Page() {
       <div class="program-bar"><ProgramTabs/></div>
       <tabs.Panel id="programs"><Replay/></tabs.Panel>
     </main>
+    <aside><HoldLimit/></aside>
     <tooltips.Tooltips/>
   </div>
 }
@@ -27,6 +30,20 @@ view Masthead() {
       <h1>"Live Caption Correction Rules"</h1>
       <p>"Write a clause, replay the program, and see what it fixes, breaks and delays."</p>
     </hgroup>
+    <div class="tools">
+      <IconButton
+        icon={icons.undo_2}
+        label="Undo"
+        disabled={not workbench.can_undo}
+        on.click={workbench.undo()}
+      />
+      <IconButton
+        icon={icons.redo_2}
+        label="Redo"
+        disabled={not workbench.can_redo}
+        on.click={workbench.redo()}
+      />
+    </div>
   </header>
 }
 

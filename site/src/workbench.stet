@@ -1,13 +1,21 @@
 // The project that's being worked on, the program that's open, and what the clauses make of it.
 import storage
+import extra/undo { History }
 import ./rules/clause { Clause }
+import ./rules/project { Limit, Project }
 import ./rules/review { Review }
 import ./rules/sample
 
-live saved = storage.slot("project", sample.kent)
-
 var chosen_name = ""
+var history = History<Project>.new(max_steps: 100)
 
+// Moves of the limit's slider are one step to undo, until something else is changed.
+var is_moving_limit = false
+
+live saved = storage.slot("project", sample.kent, on.outside_change: forget_history())
+
+pub live can_undo = @history.can_undo()
+pub live can_redo = @history.can_redo()
 pub live is_sample = @saved.value == sample.kent
 pub live programs = @saved.value.programs
 pub live clauses = @saved.value.clauses
@@ -24,3 +32,30 @@ pub live report = @reviews[@chosen]
 pub fn choose(name: Str) { @chosen_name = name }
 
 pub fn clause_with(id: Int) -> Clause? { @clauses.first_where(it => it.id == id) }
+
+pub fn set_limit(limit: Limit) {
+  if limit == @limit { return }
+  if not @is_moving_limit { @history.record(@saved.value) }
+  @is_moving_limit = true
+  @saved.change(it => it.limit = limit)
+}
+
+pub fn undo() {
+  var work = copy @saved.value
+  if @history.undo(edit work) { store(work) }
+}
+
+pub fn redo() {
+  var work = copy @saved.value
+  if @history.redo(edit work) { store(work) }
+}
+
+fn store(work: Project) {
+  @is_moving_limit = false
+  @saved.set(work)
+}
+
+fn forget_history() {
+  @is_moving_limit = false
+  @history.clear()
+}

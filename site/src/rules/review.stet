@@ -53,6 +53,10 @@ pub data Finding {
 // `left` counts the mistakes that were missed, and those that were changed to something else wrong.
 pub data Tally { fixed: Int = 0, broken: Int = 0, left: Int = 0 }
 
+pub fn Tally.summary(self) -> Text {
+  "{@fixed.with_noun("fix", "fixes")}, {@broken.with_noun("new mistake", "new mistakes")}"
+}
+
 // Of the heard words, how many were held at all, and for how long.
 pub data Delay { held: Int, total: Int, longest: Int }
 
@@ -153,4 +157,21 @@ pub fn Review.accuracy(self, recording: Recording) -> (F64, F64)? {
 fn Recording.accuracy_of(self, text: Str) -> F64 {
   errors = comparison.word_errors(@compared(text), @compared(@corrected.join(" ")))
   100.0 * F64(max(@corrected.size - errors, 0)) / F64(@corrected.size)
+}
+
+// The tally at each of these limits.
+pub fn tallies(recording: Recording, clauses: [Clause], limits: [Millis]) -> List<Tally> {
+  patterns = clause.patterns_for(clauses, recording.name)
+  var found = List<Tally>(), last_choices: List<Size?>? = none, last_tally = Tally {}
+  for limit in limits {
+    captions = captioner.replay(patterns, limit, recording.heard)
+
+    // Most steps change only when words are shown, and then there's no need to compare again.
+    choices = captions.shown.map(release => release.contest.winner)
+    if last_choices != choices { last_tally = tally(judge(recording, captions)) }
+    last_choices = choices
+    found.push(last_tally)
+  }
+
+  found
 }

@@ -57,3 +57,9 @@ test "without a corrected copy, there's only the delay to report" {
   expect review.findings.is_empty() and review.accuracy(recording) is none
   expect review.delay.longest == 700
 }
+
+test "the tally at each limit is that of a full review" (limits: List<u8>) {
+  scaled: List<Millis> = limits.map(limit => Int(limit) * 5)
+  expect tallies(bulletin(), clauses, scaled)
+    == scaled.map(limit => Review(bulletin(), clauses, limit).tally)
+}

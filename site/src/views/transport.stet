@@ -2,17 +2,11 @@
 import icons { Icon }
 import ../player { Speed }
 import ../rules/transcript { clock }
+import ./icon_button { IconButton }
 
 pub view Transport() {
   <div class="transport">
-    <button
-      class="ghost icon"
-      aria-label="Previous word"
-      data-tip="Previous word"
-      on.click={player.step_back()}
-    >
-      <Icon name={icons.step_back}/>
-    </button>
+    <IconButton icon={icons.step_back} label="Previous word" on.click={player.step_back()}/>
     <button class="primary play" on.click={player.toggle()}>
       if player.is_playing {
         <Icon name={icons.pause}/>"Pause"
@@ -20,14 +14,7 @@ pub view Transport() {
         <Icon name={icons.play}/>"Play"
       }
     </button>
-    <button
-      class="ghost icon"
-      aria-label="Next word"
-      data-tip="Next word"
-      on.click={player.step_forward()}
-    >
-      <Icon name={icons.step_forward}/>
-    </button>
+    <IconButton icon={icons.step_forward} label="Next word" on.click={player.step_forward()}/>
     <input
       type="range"
       aria-label="Position"

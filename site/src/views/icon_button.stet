@@ -1,0 +1,8 @@
+import icons { Icon }
+
+// A button that shows only an icon. Its label is also its tooltip.
+pub view IconButton(icon: icons.Drawing, label: Str, ...button) {
+  <button type="button" class="ghost icon" aria-label={label} data-tip={label} ...>
+    <Icon name={icon}/>
+  </button>
+}
