@@ -1,6 +1,7 @@
 import icons { Icon }
 import widgets/tabs
 import widgets/tooltips
+import ./views/clause_list { ClauseList }
 import ./views/findings { Findings }
 import ./views/hold_limit { HoldLimit }
 import ./views/icon_button { IconButton }
@@ -18,7 +19,7 @@ view Page() {
       <div class="program-bar"><ProgramTabs/></div>
       <tabs.Panel id="programs"><Replay/></tabs.Panel>
     </main>
-    <aside><HoldLimit/></aside>
+    <aside><HoldLimit/><ClauseList/></aside>
     <tooltips.Tooltips/>
   </div>
 }

@@ -1,5 +1,6 @@
 // The project that's being worked on, the program that's open, and what the clauses make of it.
 import storage
+import extra/sortable { Move }
 import extra/undo { History }
 import ./rules/clause { Clause }
 import ./rules/project { Limit, Project }
@@ -38,6 +39,23 @@ pub fn set_limit(limit: Limit) {
   if not @is_moving_limit { @history.record(@saved.value) }
   @is_moving_limit = true
   @saved.change(it => it.limit = limit)
+}
+
+pub fn save_clause(written: Clause) {
+  change_to(Project { ..@saved.value, clauses: project.with_clause(@clauses, written) })
+}
+
+pub fn move_clause(move: Move<Int>) {
+  var work = copy @saved.value
+  move.apply(edit work.clauses, it => it.id)
+  change_to(work)
+}
+
+// Replaces the project, as one step to undo.
+pub fn change_to(work: Project) {
+  if work == @saved.value { return }
+  @history.record(@saved.value)
+  store(work)
 }
 
 pub fn undo() {

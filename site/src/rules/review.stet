@@ -74,7 +74,12 @@ pub fn Review.new(recording: Recording, clauses: [Clause], limit: Millis) -> Rev
   late = late_clauses(captions)
   findings =
     List.filled_by(stretches.size, i => finding(i, stretches[i], recording, captions, late))
-  Review { findings, tally: tally(stretches), delay: delay(captions), captions }
+  Review {
+    findings,
+    tally: tally(stretches.map(it => it.verdict)),
+    delay: delay(captions),
+    captions,
+  }
 }
 
 fn judge(recording: Recording, captions: Captioner) -> List<Stretch> {
@@ -87,12 +92,21 @@ fn judge(recording: Recording, captions: Captioner) -> List<Stretch> {
   comparison.compare(pieces, recording.compared(recording.corrected.join(" ")))
 }
 
-fn tally(stretches: [Stretch]) -> Tally {
+fn tally(verdicts: [Verdict]) -> Tally {
   Tally {
-    fixed: stretches.count(it => it.verdict == :fixed),
-    broken: stretches.count(it => it.verdict == :broken),
-    left: stretches.count(it => it.verdict is :missed | :misfixed),
+    fixed: verdicts.count(it => it == :fixed),
+    broken: verdicts.count(it => it == :broken),
+    left: verdicts.count(it => it is :missed | :misfixed),
   }
+}
+
+pub fn Review.tally_of(self, clause_id: Int) -> Tally {
+  tally(@findings.filter(it => it.clause_ids.has(clause_id)).map(it => it.verdict))
+}
+
+pub fn Review.uses_of(self, clause_id: Int) -> Int {
+  winners = @captions.shown.filter_map(release => release.contest.winner)
+  winners.count(winner => @captions.patterns[winner].clause_id == clause_id)
 }
 
 fn delay(captions: Captioner) -> Delay {
@@ -168,7 +182,10 @@ pub fn tallies(recording: Recording, clauses: [Clause], limits: [Millis]) -> Lis
 
     // Most steps change only when words are shown, and then there's no need to compare again.
     choices = captions.shown.map(release => release.contest.winner)
-    if last_choices != choices { last_tally = tally(judge(recording, captions)) }
+    if last_choices != choices {
+      last_tally = tally(judge(recording, captions).map(it => it.verdict))
+    }
+
     last_choices = choices
     found.push(last_tally)
   }

@@ -1,0 +1,76 @@
+// The clauses in order, each with its conditions and what it does to the open program.
+import extra/sortable { Sortable }
+import ../rules/clause { Clause, Condition }
+import ../workbench
+
+pub view ClauseList() {
+  <section class="panel clauses">
+    <header><h2>"Clauses"</h2></header>
+    if workbench.clauses.is_empty() {
+      <p class="empty">"There are no clauses yet, so every word is shown as it’s heard."</p>
+    } else {
+      <Sortable
+        items={workbench.clauses}
+        id={it => it.id}
+        name={it => it.title()}
+        label="Clauses"
+        by_handle_only={true}
+        on.move={workbench.move_clause(value)}
+      >
+        view row(written) { <ClauseRow written={written}/> }
+      </Sortable>
+      <p class="footnote">
+        "The clause that replaces the most words wins. In a tie, the higher one does."
+      </p>
+    }
+  </section>
+}
+
+view ClauseRow(written: Clause) {
+  <div class="clause" class.idle={not (written.is_on and written.is_for(workbench.program.name))}>
+    <div class="summary">
+      <strong>{written.title()}</strong>
+      if not written.programs.is_empty() {
+        <small>"Only in " <b>{written.programs.join(", ")}</b></small>
+      }
+      for condition in Condition.all {
+        phrases = written.phrases(condition)
+        if not phrases.is_empty() {
+          <small>"{condition.label} " <b>{phrases.join(", ")}</b></small>
+        }
+      }
+      <small class="effect"><Effect written={written}/></small>
+    </div>
+    <input
+      type="checkbox"
+      role="switch"
+      aria-label="Use {written.title()}"
+      checked={written.is_on}
+      on.change={workbench.save_clause(Clause { ..written, is_on: checked })}
+    />
+  </div>
+}
+
+view Effect(written: Clause) {
+  live uses = workbench.report.uses_of(written.id)
+  live tally = workbench.report.tally_of(written.id)
+
+  if not written.is_on {
+    <span>"Switched off"</span>
+  } else if not written.is_for(workbench.program.name) {
+    <span>"Not for this program"</span>
+  } else {
+    <span>{@uses.with_noun("match", "matches")}</span>
+    if @tally.fixed > 0 {
+      <span class="verdict tone-fixed">{@tally.fixed.with_noun("fix", "fixes")}</span>
+    }
+    if @tally.broken > 0 {
+      <span class="verdict tone-broken">
+        {@tally.broken.with_noun("new mistake", "new mistakes")}
+      </span>
+    }
+    if @tally.left > 0 {
+      <span class="verdict tone-misfixed">"{@tally.left} still wrong"</span>
+    }
+  }
+}
