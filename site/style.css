@@ -58,11 +58,24 @@ main > [role=tabpanel] { display: grid; grid-template-columns: minmax(0, 1fr); g
   border-radius: 50%; background: currentColor;
 }
 
+/* An editor keeps its height, so that Save doesn't move from under the pointer as a field is left. */
+dialog.editor { width: min(66rem, 100vw - 1rem); max-width: none; height: min(38rem, 100dvh - 1rem); max-height: none }
+.editor form { display: flex; flex-direction: column; align-items: stretch; gap: 0.9rem; height: 100%; max-width: none }
+.editor h2 { margin: 0 }
+.editor footer { justify-content: end; margin: 0 }
+.editor footer .danger { margin-right: auto }
+.halves {
+  display: grid; grid-template-columns: repeat(2, minmax(0, 1fr)); grid-auto-rows: minmax(0, 1fr);
+  flex: 1; gap: 1.2rem; min-height: 0; overflow: auto; margin: -4px; padding: 4px;
+}
+
 @media (max-width: 64rem) {
   .page { grid-template-columns: minmax(0, 1fr); gap: 1rem; padding-inline: 0.8rem }
 }
 
 @media (max-width: 40rem) {
+  .halves { grid-template-columns: minmax(0, 1fr); grid-auto-rows: max-content }
+  dialog.editor { height: calc(100dvh - 1rem) }
   .masthead h1 { font-size: 1rem }
   .masthead p { display: none }
 }

@@ -1,6 +1,8 @@
 import icons { Icon }
 import widgets/tabs
+import widgets/toasts
 import widgets/tooltips
+import ./views/clause_editor { ClauseEditor }
 import ./views/clause_list { ClauseList }
 import ./views/findings { Findings }
 import ./views/hold_limit { HoldLimit }
@@ -20,6 +22,8 @@ view Page() {
       <tabs.Panel id="programs"><Replay/></tabs.Panel>
     </main>
     <aside><HoldLimit/><ClauseList/></aside>
+    <ClauseEditor/>
+    <toasts.ToastList/>
     <tooltips.Tooltips/>
   </div>
 }

@@ -45,6 +45,10 @@ pub fn save_clause(written: Clause) {
   change_to(Project { ..@saved.value, clauses: project.with_clause(@clauses, written) })
 }
 
+pub fn remove_clause(id: Int) {
+  change_to(Project { ..@saved.value, clauses: @clauses.filter(it => it.id != id) })
+}
+
 pub fn move_clause(move: Move<Int>) {
   var work = copy @saved.value
   move.apply(edit work.clauses, it => it.id)

@@ -1,11 +1,19 @@
 // The clauses in order, each with its conditions and what it does to the open program.
+import icons { Icon }
 import extra/sortable { Sortable }
 import ../rules/clause { Clause, Condition }
 import ../workbench
+import ./clause_editor
+import ./icon_button { IconButton }
 
 pub view ClauseList() {
   <section class="panel clauses">
-    <header><h2>"Clauses"</h2></header>
+    <header>
+      <h2>"Clauses"</h2>
+      <button class="small" on.click={clause_editor.open(Clause {})}>
+        <Icon name={icons.plus}/>"New clause"
+      </button>
+    </header>
     if workbench.clauses.is_empty() {
       <p class="empty">"There are no clauses yet, so every word is shown as it’s heard."</p>
     } else {
@@ -41,6 +49,11 @@ view ClauseRow(written: Clause) {
       }
       <small class="effect"><Effect written={written}/></small>
     </div>
+    <IconButton
+      icon={icons.pencil}
+      label="Edit {written.title()}"
+      on.click={clause_editor.open(written)}
+    />
     <input
       type="checkbox"
       role="switch"

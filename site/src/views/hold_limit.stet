@@ -54,6 +54,7 @@ view Chart(tallies: [Tally]) {
   >
     for i, tally in tallies key i {
       <g
+        role="presentation"
         class.current={limits[i] == workbench.limit}
         transform="translate({i} 0)"
         data-tip={summary(limits[i], tally)}

@@ -1,0 +1,110 @@
+// The dialog in which a clause is written. Nothing changes until it's saved.
+import text_search
+import widgets/combobox { MultiSelect, Option }
+import widgets/dialog
+import widgets/toasts
+import ../rules/clause { Clause, Condition }
+import ../rules/words
+import ../workbench
+
+var opened: Clause? = none
+
+pub fn open(written: Clause) { @opened = written }
+
+pub view ClauseEditor() {
+  if @opened is some(original) { <Editor key={original.id} original={original}/> }
+}
+
+view Editor(original: Clause) {
+  var draft = Clause { ..original, is_on: true }
+
+  live tidied = Clause {
+    ..@draft,
+    heard: words.tidy(@draft.heard),
+    replacement: words.tidy(@draft.replacement),
+  }
+
+  live title = if original.id == clause.unsaved { "New clause" } else { "Edit clause" }
+
+  fn save() {
+    if @tidied.problem() is not none { return }
+    workbench.save_clause(@tidied)
+    @opened = none
+  }
+
+  fn delete() {
+    workbench.remove_clause(original.id)
+    toasts.show("The clause was deleted. Undo brings it back.")
+    @opened = none
+  }
+
+  <dialog.AlertDialog class="editor" aria-labelledby="clause-title" on.close={@opened = none}>
+    <form on.submit={save()}>
+      <h2 id="clause-title">{@title}</h2>
+      <div class="halves">
+        <Fields draft={edit @draft}/>
+        if @tidied.problem() is some(problem) { <p class="empty">{problem}</p> }
+      </div>
+      <footer>
+        if original.id != clause.unsaved {
+          <button type="button" class="ghost danger" on.click={delete()}>"Delete"</button>
+        }
+        <button type="button" on.click={@opened = none}>"Cancel"</button>
+        <button class="primary" disabled={@tidied.problem() is not none}>
+          if original.is_on { "Save" } else { "Save and switch on" }
+        </button>
+      </footer>
+    </form>
+  </dialog.AlertDialog>
+}
+
+view Fields(edit draft: Clause) {
+  <div class="fields">
+    <label>
+      "When it hears"
+      <input autofocus autocomplete="off" autocapitalize="off" value={edit @draft.heard}/>
+    </label>
+    <label>
+      "Show instead"
+      <input autocomplete="off" placeholder="nothing" value={edit @draft.replacement}/>
+    </label>
+    <ProgramsField programs={edit @draft.programs}/>
+    for condition in Condition.all {
+      <div class="field">
+        <label for="condition-{condition.name}">{condition.label}</label>
+        <MultiSelect
+          id="condition-{condition.name}"
+          allows_custom={true}
+          options={[]}
+          chosen={options(@draft.phrases(condition))}
+          placeholder={if @draft.phrases(condition).is_empty() { condition.hint } else { "" }}
+          on.change={@draft.phrases(condition) = value.map(it => it.value)}
+        />
+      </div>
+    }
+    <small class="across muted">
+      "A condition lists words or phrases as they’re heard, each ended by a comma or Enter. "
+      "Matching ignores capitals and punctuation. A “before” condition has to wait for what comes next."
+    </small>
+  </div>
+}
+
+view ProgramsField(edit programs: List<Text>) {
+  var typed = ""
+  live offered =
+    workbench.programs.map(it => it.name).filter(name => text_search.contains(name, @typed))
+
+  <div class="field across">
+    <label for="clause-programs">"Only in"</label>
+    <MultiSelect
+      id="clause-programs"
+      options={options(@offered)}
+      chosen={options(@programs)}
+      placeholder={if @programs.is_empty() { "every program" } else { "" }}
+      on.search={@typed = value}
+      on.change={@programs = value.map(it => it.value)}
+    />
+  </div>
+}
+
+fn options(texts: [Text]) -> List<Option> { texts.map(text => Option { value: text, label: text }) }

@@ -1,0 +1,94 @@
+import test_tabs { BrowserTab, css, open_tab, role }
+
+with test_tabs
+
+fn fixes_and_mistakes(tab: BrowserTab) -> Text {
+  tab.texts(css(".scores .figure"))[..2].join(" and ")
+}
+
+fn start_clause(heard: Str, replacement: Str) -> BrowserTab {
+  tab = open_tab("/")
+  tab.click("New clause")
+  tab.type("When it hears", heard)
+  tab.type("Show instead", replacement)
+  tab
+}
+
+test "a new clause takes effect, and outlasts a reload" {
+  tab = start_clause(" made   stone", "Maidstone ")
+  tab.click("Save")
+  tab.reload()
+  expect tab.texts(css(".clause strong")).last() == "made stone → Maidstone"
+  expect fixes_and_mistakes(tab) == "8 and 1"
+}
+
+test "a clause can be kept to one program" {
+  tab = start_clause("made stone", "Maidstone")
+  tab.type("Only in", "sport")
+  tab.click(role(:option, "Saturday Sport"))
+  tab.press("tab")
+  tab.click("Save")
+  expect fixes_and_mistakes(tab) == "6 and 1"
+  tab.click(role(:tab, "Saturday Sport"))
+  expect fixes_and_mistakes(tab) == "5 and 0"
+}
+
+// The news has "to made stone are" and "in made stone and".
+test "each condition narrows a clause, even if it's saved without pressing Enter" {
+  (field, phrase, still_missed) = each(
+    ("Only after", "bridge to", "Schools in made stone and seven"),
+    ("Never after", "to", "bridge to made stone are not"),
+    ("Only before", "are", "Schools in made stone and seven"),
+    ("Never before", "are", "bridge to made stone are not"),
+  )
+
+  tab = start_clause("made stone", "Maidstone")
+  tab.type(field, phrase)
+  tab.click("Save")
+  expect tab.texts(css(".findings .excerpt.tone-missed"))[1..] == [still_missed]
+}
+
+test "a clause that makes no sense can't be saved" {
+  tab = start_clause("?", "Maidstone")
+  tab.press_in("When it hears", "enter")
+  expect tab.is_visible("Enter the words that the recognizer hears.") and tab.is_disabled("Save")
+
+  tab.type("When it hears", "made stone")
+  tab.type("Only after", "in,")
+  tab.type("Never after", "In,")
+  expect tab.is_visible("“in” can’t be both required and forbidden.") and tab.is_disabled("Save")
+}
+
+test "an edit that's abandoned changes nothing, and isn't there next time" {
+  tab = open_tab("/")
+  tab.click("Edit deal → Deal")
+  tab.type("Show instead", "Dover")
+  if each(true, false) { tab.click("Cancel") } else { tab.press("escape") }
+  expect tab.is_disabled("Undo")
+  tab.click("Edit deal → Deal")
+  expect tab.value("Show instead") == "Deal"
+}
+
+test "saving a clause that's off says that it will be switched on" {
+  tab = open_tab("/")
+  tab.click("Use deal → Deal")
+  tab.click("Edit deal → Deal")
+  tab.click("Save and switch on")
+  expect tab.is_checked("Use deal → Deal") and tab.count(css(".clause")) == 6
+}
+
+test "a deleted clause comes back with Undo" {
+  tab = open_tab("/")
+  tab.click("Edit seven oaks → Sevenoaks")
+  tab.click("Delete")
+  expect fixes_and_mistakes(tab) == "3 and 0"
+  tab.click("Undo")
+  expect fixes_and_mistakes(tab) == "6 and 1"
+}
+
+test "two tabs that each write a clause at the same time keep both" {
+  (first, second) = (start_clause("made stone", "Maidstone"), start_clause("counsel", "council"))
+  first.click("Save")
+  second.click("Save")
+  expect fixes_and_mistakes(first) == "9 and 1" and fixes_and_mistakes(second) == "9 and 1"
+}
