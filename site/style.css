@@ -6,6 +6,7 @@
 :root { --font-caption: ui-monospace, "SF Mono", Menlo, Consolas, "DejaVu Sans Mono", monospace }
 
 :root, .dark {
+  --desk: light-dark(#f5f4f9, #0c0c12);
   --fixed: light-dark(#0b7a48, #5fe3a1);
   --broken: light-dark(#c6282f, #ff8a8a);
   --missed: light-dark(#2765b5, #8dbdff);
@@ -21,7 +22,7 @@
 .tone-misfixed { --tone: var(--misfixed) }
 .tone-held { --tone: var(--held) }
 
-html, body { background: light-dark(#f5f4f9, #101017) }
+html, body { background: var(--desk) }
 
 .page {
   display: grid; grid-template-columns: minmax(0, 1fr) 23.5rem; gap: 0.6rem 1.5rem;
@@ -52,6 +53,7 @@ main > [role=tabpanel] { display: grid; grid-template-columns: minmax(0, 1fr); g
 .panel > header { display: flex; align-items: center; justify-content: space-between; gap: 1rem; margin-bottom: 0.6rem }
 .panel h2 { margin: 0; font-size: 1rem }
 
+.late { display: block; color: var(--held) }
 .verdict { color: var(--tone); font-weight: 600; white-space: nowrap }
 .verdict::before {
   content: ""; display: inline-block; width: 0.55em; height: 0.55em; margin-right: 0.4em;

@@ -15,10 +15,11 @@ const punctuation = ".,;:!?\"'()[]“”‘’„«»¿¡…—–。、，！�
 
 fn is_punctuation(char: Char) -> Bool { punctuation.chars.any(mark => mark == char) }
 
-// A word without the punctuation around it, and with one kind of apostrophe.
-pub fn spelling(word: Str) -> Text {
-  unicode.nfc(unicode.trim_where(word, is_punctuation)).replace("’", "'")
-}
+// A text without the punctuation around it.
+pub fn bare(text: Str) -> Str { unicode.trim_where(text, is_punctuation) }
+
+// A bare word, with one kind of apostrophe.
+pub fn spelling(word: Str) -> Text { unicode.nfc(bare(word)).replace("’", "'") }
 
 // What a clause sees of a word, which is its spelling without capitals.
 pub fn key(word: Str) -> Text { unicode.fold_simple(spelling(word)) }

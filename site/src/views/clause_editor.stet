@@ -6,6 +6,7 @@ import widgets/toasts
 import ../rules/clause { Clause, Condition }
 import ../rules/words
 import ../workbench
+import ./trial_panel { TrialPanel }
 
 var opened: Clause? = none
 
@@ -26,6 +27,10 @@ view Editor(original: Clause) {
 
   live title = if original.id == clause.unsaved { "New clause" } else { "Edit clause" }
 
+  fn add_exception(condition: Condition, word: Str) {
+    if not @draft.phrases(condition).has(word) { @draft.phrases(condition).push(word) }
+  }
+
   fn save() {
     if @tidied.problem() is not none { return }
     workbench.save_clause(@tidied)
@@ -43,7 +48,11 @@ view Editor(original: Clause) {
       <h2 id="clause-title">{@title}</h2>
       <div class="halves">
         <Fields draft={edit @draft}/>
-        if @tidied.problem() is some(problem) { <p class="empty">{problem}</p> }
+        if @tidied.problem() is some(problem) {
+          <p class="empty">{problem}</p>
+        } else {
+          <TrialPanel draft={@tidied} on.exception={add_exception(value.0, value.1)}/>
+        }
       </div>
       <footer>
         if original.id != clause.unsaved {

@@ -5,8 +5,10 @@ import extra/data_table { DataTable }
 import ../player
 import ../rules/review { Finding }
 import ../rules/transcript { clock }
+import ../rules/trial
 import ../rules/words { Millis }
 import ../workbench
+import ./clause_editor
 import ./excerpt { Excerpt, abridged }
 
 // What the table sorts, filters and searches by.
@@ -32,6 +34,7 @@ pub view Findings() {
     data_table.column("result", "Result", filter: true, cell_class: "card-top"),
     data_table.column("shown", "On screen", cell_class: "wrap", also_shows: ["heard"]),
     data_table.column("expected", "Should be", cell_class: "wrap"),
+    data_table.actions_column("Clause", width: 116),
   ]
   live table = data_table.table(@rows, row => "{row.id}", @columns, default_sort: "at")
 
@@ -61,6 +64,7 @@ view Cell(finding: Finding, field: Str) {
         <small class="late">"The hold limit ran out before “{late.heard}” could match."</small>
       }
     }
+    "actions" => <ClauseButton finding={finding}/>
     else => if finding.expected.is_empty() { "(nothing)" } else { {abridged(finding.expected)} }
   }
 }
@@ -74,4 +78,28 @@ view ReplayButton(at: Millis) {
   <button class="ghost small" aria-label="Replay {clock(at)}" on.click={replay()}>
     <Icon name={icons.play}/>{clock(at)}
   </button>
+}
+
+// Opens the clause that's behind a finding, or else a new one that would fix it.
+view ClauseButton(finding: Finding) {
+  id = finding.late_clause_id else finding.clause_ids.first()
+
+  if id is some(culprit) and workbench.clause_with(culprit) is some(written) {
+    <button
+      class="small"
+      class.ghost={finding.verdict == :fixed}
+      aria-label="Edit clause for {clock(finding.at)}"
+      on.click={clause_editor.open(written)}
+    >
+      "Edit clause"
+    </button>
+  } else if trial.suggested_clause(finding) is some(suggested) {
+    <button
+      class="small"
+      aria-label="Write clause for {clock(finding.at)}"
+      on.click={clause_editor.open(suggested)}
+    >
+      "Write clause"
+    </button>
+  }
 }

@@ -1,0 +1,62 @@
+// Tries a clause on every program before it's saved, and suggests clauses and exceptions.
+import ./clause { Clause, Condition }
+import ./project
+import ./review { Finding, Recording, Review, Tally }
+import ./words { Millis }
+
+// A longer miss is a gap in the corrected copy, and not something to write a clause for.
+const longest_suggestion = 6
+
+// A finding that the clause had a part in, and the position of its program.
+pub data Sighting { program: Size, finding: Finding }
+
+// `total` is for all of the clauses together. The sightings have the new mistakes first.
+pub data Trial { total: Tally, uses: Int, sightings: List<Sighting> }
+
+pub fn Trial.new(
+  draft: Clause,
+  saved: List<Clause>,
+  recordings: [Recording],
+  limit: Millis,
+) -> Trial {
+  clauses = project.with_clause(saved, draft)
+  id = if clauses.size > saved.size { clauses[clauses.size - 1].id } else { draft.id }
+  reviews = recordings.map(recording => Review(recording, clauses, limit))
+
+  var sightings = List<Sighting>()
+  for program, report in reviews {
+    for finding in report.findings {
+      if finding.clause_ids.has(id) or finding.late_clause_id == id {
+        sightings.push(Sighting { program, finding })
+      }
+    }
+  }
+
+  sightings.sort_by(it => it.finding.verdict != :broken)
+  Trial { total: total(reviews), uses: reviews.sum(it => it.uses_of(id)), sightings }
+}
+
+pub fn total(reviews: [Review]) -> Tally {
+  Tally {
+    fixed: reviews.sum(it => it.tally.fixed),
+    broken: reviews.sum(it => it.tally.broken),
+    left: reviews.sum(it => it.tally.left),
+  }
+}
+
+// A clause that would fix a miss. Words that were never heard can't be fixed.
+pub fn suggested_clause(missed: Finding) -> Clause? {
+  (heard, expected) = (words.phrase(missed.heard), words.spellings(missed.expected))
+  if heard.is_empty() or max(heard.size, expected.size) > longest_suggestion { return none }
+  Clause { heard: heard.join(" "), replacement: words.bare(missed.expected) }
+}
+
+// The exceptions that would keep a clause away from a finding: one for the word on each side.
+pub fn exceptions(finding: Finding, recording: Recording) -> List<(Condition, Text)> {
+  sides = [
+    (Condition.never_after, words.key(recording.quote(finding.from - 1, finding.from))),
+    (Condition.never_before, words.key(recording.quote(finding.to, finding.to + 1))),
+  ]
+
+  sides.filter(side => not side.1.is_empty())
+}

@@ -1,1 +1,0 @@
-.late { display: block; color: var(--held) }
