@@ -1,13 +1,16 @@
 import icons { Icon }
+import widgets/dialog
 import widgets/tabs
 import widgets/toasts
 import widgets/tooltips
+import ./rules/project { Program }
 import ./views/clause_editor { ClauseEditor }
 import ./views/clause_list { ClauseList }
 import ./views/findings { Findings }
 import ./views/hold_limit { HoldLimit }
 import ./views/icon_button { IconButton }
 import ./views/monitor { HoldBar, Monitor }
+import ./views/program_editor { ProgramEditor }
 import ./views/program_tabs { ProgramTabs }
 import ./views/scores { Scores }
 import ./views/timeline { Timeline }
@@ -18,11 +21,13 @@ view Page() {
   <div class="page">
     <Masthead/>
     <main>
-      <div class="program-bar"><ProgramTabs/></div>
-      <tabs.Panel id="programs"><Replay/></tabs.Panel>
+      <div class="program-bar"><ProgramTabs/><ProgramButtons/></div>
+      <tabs.Panel id="programs"><OpenProgram/></tabs.Panel>
     </main>
     <aside><HoldLimit/><ClauseList/></aside>
     <ClauseEditor/>
+    <ProgramEditor/>
+    <dialog.ConfirmDialog/>
     <toasts.ToastList/>
     <tooltips.Tooltips/>
   </div>
@@ -52,7 +57,25 @@ view Masthead() {
   </header>
 }
 
-view Replay() {
+view ProgramButtons() {
+  <button
+    class="ghost small"
+    aria-label="Edit program"
+    on.click={program_editor.open(workbench.program)}
+  >
+    <Icon name={icons.file_pen}/><span class="wide-only">"Edit program"</span>
+  </button>
+  <button class="ghost small" aria-label="New program" on.click={program_editor.open(Program {})}>
+    <Icon name={icons.plus}/><span class="wide-only">"New program"</span>
+  </button>
+}
+
+view OpenProgram() {
+  if workbench.recording.heard.is_empty() {
+    <Missing offer="Add a transcript">"This program has no words to replay yet."</Missing>
+    return
+  }
+
   <section id="studio" class="studio dark" aria-label="Replay">
     <Monitor/>
     <HoldBar/>
@@ -60,5 +83,18 @@ view Replay() {
     <Transport/>
   </section>
   <Scores/>
-  <Findings key={workbench.program.name}/>
+  if workbench.recording.corrected.is_empty() {
+    <Missing offer="Add a corrected copy">
+      "Fixes and new mistakes are found by comparing with a corrected copy."
+    </Missing>
+  } else {
+    <Findings key={workbench.program.name}/>
+  }
+}
+
+view Missing(offer: Str, children: view()) {
+  <div class="panel empty">
+    <p>children()</p>
+    <button on.click={program_editor.open(workbench.program)}>{offer}</button>
+  </div>
 }

@@ -3,7 +3,7 @@ import storage
 import extra/sortable { Move }
 import extra/undo { History }
 import ./rules/clause { Clause }
-import ./rules/project { Limit, Project }
+import ./rules/project { Limit, Program, Project }
 import ./rules/review { Review }
 import ./rules/sample
 
@@ -52,6 +52,23 @@ pub fn remove_clause(id: Int) {
 pub fn move_clause(move: Move<Int>) {
   var work = copy @saved.value
   move.apply(edit work.clauses, it => it.id)
+  change_to(work)
+}
+
+pub fn problem_with(program: Program, former_name: Text?) -> Text? {
+  @saved.value.problem_with(program, former_name)
+}
+
+pub fn save_program(program: Program, former_name: Text?) {
+  var work = copy @saved.value
+  if not work.save_program(program, former_name) { return }
+  change_to(work)
+  choose(program.name)
+}
+
+pub fn remove_program(name: Str) {
+  var work = copy @saved.value
+  work.remove_program(name)
   change_to(work)
 }
 

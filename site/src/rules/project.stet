@@ -24,7 +24,13 @@ pub Program is Json
 // with.
 pub fn Program.recording(self) -> Recording {
   heard = transcript.read(@transcript) catch _ { [] }
-  Recording(@name, heard, @corrected, @counts_capitals)
+  prose = if transcript.is_clearly_timed(@corrected) {
+    transcript.without_times(@corrected)
+  } else {
+    @corrected
+  }
+
+  Recording(@name, heard, prose, @counts_capitals)
 }
 
 pub data Project { programs: List<Program>, clauses: List<Clause>, limit: Limit }
@@ -41,10 +47,7 @@ pub fn Project.read(text: Str) -> Project? {
 
   if Set.of(found.clauses.map(it => it.id)).size < found.clauses.size { return none }
   if found.clauses.any(it => it.id <= clause.unsaved or it.problem() is not none) { return none }
-  for program in found.programs {
-    _ = transcript.read(program.transcript) catch _ { return none }
-  }
-
+  if found.programs.any(it => found.problem_with(it, it.name) is not none) { return none }
   found
 }
 
@@ -61,8 +64,15 @@ pub fn with_clause(take clauses: List<Clause>, saved: Clause) -> List<Clause> {
 }
 
 // Whether a program may have this name. `former_name` is none for a new program.
-pub fn Project.is_name_free(self, name: Str, former_name: Text?) -> Bool {
+fn Project.is_name_free(self, name: Str, former_name: Text?) -> Bool {
   @programs.all(it => it.name == former_name or unicode.name_key(it.name) != unicode.name_key(name))
+}
+
+// What stops a program from being saved, if anything.
+pub fn Project.problem_with(self, program: Program, former_name: Text?) -> Text? {
+  if program.name.is_blank() { return "Give the program a name." }
+  if not @is_name_free(program.name, former_name) { return "Another program has that name." }
+  transcript.first_fault(program.transcript)?.message()
 }
 
 // Adds a program or changes one, whose clauses follow it to its new name.

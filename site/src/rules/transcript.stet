@@ -4,7 +4,7 @@ import ./words { Millis, Word }
 
 // The words of a line that has only a start time arrive this far apart, which is a newsreader's
 // pace.
-pub const usual_pace = 350
+const usual_pace = 350
 
 pub table Fault | advice: Str {
   no_time       | "needs to begin with a time, such as 0:04.5"
@@ -20,9 +20,7 @@ pub fn Unreadable.message(self) -> Text { "Line {@line} {@fault.advice}." }
 data Passage { line: Size, start: Millis, length: Millis?, text: Text }
 
 pub fn read(text: Str) -> List<Word> fails Unreadable {
-  lines = (text.strip_prefix("\u{feff}") else text).lines()
-  passages = if lines.any(starts_cue) { read_cues(lines) } else { read_lines(lines) }
-
+  passages = read_passages(text)
   var heard = List<Word>()
   for i, passage in passages {
     var room: Millis? = none
@@ -35,6 +33,29 @@ pub fn read(text: Str) -> List<Word> fails Unreadable {
   }
 
   heard
+}
+
+pub fn first_fault(text: Str) -> Unreadable? {
+  _ = read(text) catch fault { return fault }
+  none
+}
+
+// A transcript's words, with a line for each passage. Any other text is returned as it is.
+pub fn without_times(text: Str) -> Text {
+  passages = read_passages(text) catch _ { return text }
+  passages.map(passage => words.tidy(passage.text)).join("\n")
+}
+
+// Whether a text is a transcript, and not prose whose lines happen to begin with numbers.
+pub fn is_clearly_timed(text: Str) -> Bool {
+  if first_fault(text) is not none { return false }
+  stamps = text.lines().filter_map(line => unicode.words(line).first().map(stamp => "{stamp}"))
+  text.contains("-->") or (stamps.size > 1 and stamps.any(stamp => stamp.to_int() is none))
+}
+
+fn read_passages(text: Str) -> List<Passage> {
+  lines = (text.strip_prefix("\u{feff}") else text).lines()
+  if lines.any(starts_cue) { read_cues(lines) } else { read_lines(lines) }
 }
 
 // Spaces the words evenly. They're squeezed if there isn't `room` before the next passage.

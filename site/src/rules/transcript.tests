@@ -44,3 +44,13 @@ test "any text is read or refused" (text: Text) {
 
 expect clock(64_590) == "1:04.5"
 expect clock(3_605_000) == "1:00:05.0"
+
+test "a text loses its times only if it's timed throughout" {
+  expect without_times("0:01 good evening\n0:02 all") == "good evening\nall"
+  expect without_times("0:01 good evening\nall") == "0:01 good evening\nall"
+}
+
+test "prose that happens to begin with a number isn't taken for a transcript" {
+  expect not is_clearly_timed(each("1987 was a stormy year", "6:30 is the time", "7 oaks\n8 elms"))
+  expect is_clearly_timed(each("0:01 a\n0:02 b", "1 a\n1.5 b", "0:01 --> 0:02\na"))
+}

@@ -1,0 +1,146 @@
+// The dialog in which a program gets its name, its timed transcript and its corrected copy.
+import uploads { DropZone, FileButton }
+import extra/code_view { CodeField, Mark }
+import widgets/dialog
+import widgets/toasts
+import ../player
+import ../rules/project { Program }
+import ../rules/transcript
+import ../rules/words
+import ../workbench
+
+var opened: Program? = none
+
+// A program with no name is a new one.
+pub fn open(program: Program) { @opened = program }
+
+pub view ProgramEditor() {
+  if @opened is some(original) { <Editor key={original.name} original={original}/> }
+}
+
+view Editor(original: Program) {
+  var draft = original
+
+  live former_name: Text? = if original.name.is_empty() { none } else { original.name }
+  live name = words.tidy(@draft.name)
+  live problem = workbench.problem_with(Program { ..@draft, name: @name }, @former_name)
+
+  fn save() {
+    if @problem is not none { return }
+    workbench.save_program(Program { ..@draft, name: @name }, @former_name)
+    if @former_name is none or @draft.transcript != original.transcript { player.rewind() }
+    @opened = none
+  }
+
+  // Escape is also the way out of the transcript's field, so it mustn't lose an hour of
+  // corrections.
+  action escape() {
+    skip if running
+
+    if @draft == original
+        or await dialog.confirm(
+          "Discard your changes?",
+          accept: "Discard",
+          decline: "Keep editing",
+          is_destructive: true,
+        ) {
+      @opened = none
+    }
+  }
+
+  fn delete() {
+    workbench.remove_program(original.name)
+    player.rewind()
+    toasts.show("The program was deleted. Undo brings it back.")
+    @opened = none
+  }
+
+  <dialog.AlertDialog class="editor" aria-labelledby="program-title" on.close={escape()}>
+    <form on.submit={save()}>
+      <h2 id="program-title">
+        if @former_name is none { "New program" } else { "Edit program" }
+      </h2>
+      <label>"Name" <input autofocus autocomplete="off" value={edit @draft.name}/></label>
+      <div class="halves">
+        <TranscriptField text={edit @draft.transcript}/>
+        <CopyField draft={edit @draft}/>
+      </div>
+      <footer>
+        if @former_name is not none and workbench.programs.size > 1 {
+          <button type="button" class="ghost danger" on.click={delete()}>"Delete"</button>
+        }
+        <span class="problem" role="status">{@problem else ""}</span>
+        <button type="button" on.click={@opened = none}>"Cancel"</button>
+        <button class="primary" disabled={@problem is not none}>"Save"</button>
+      </footer>
+    </form>
+  </dialog.AlertDialog>
+}
+
+view TranscriptField(edit text: Text) {
+  live marks: List<Mark> = match transcript.first_fault(@text) {
+    some(fault) => [Mark { line: fault.line, start: 0, end: @text.lines()[fault.line - 1].size }]
+    none => []
+  }
+
+  <Source title="Timed transcript" on.text={@text = value}>
+    <CodeField aria-label="Timed transcript" value={edit @text} marks={@marks}/>
+    <small class="muted">
+      "Begin each line with a time, as in “0:04.5 good evening”. Its words come up to 0.35 s apart, "
+      "so give each its own line for exact timing. SRT and WebVTT work too."
+    </small>
+  </Source>
+}
+
+view CopyField(edit draft: Program) {
+  <Source title="Corrected copy" on.text={@draft.corrected = value}>
+    <textarea
+      aria-label="Corrected copy"
+      placeholder="What the captions should have said"
+      value={edit @draft.corrected}
+    ></textarea>
+    <div class="heading">
+      <label>
+        <input type="checkbox" checked={edit @draft.counts_capitals}/>"A wrong capital is a mistake"
+      </label>
+      if @draft.corrected.is_blank() and not @draft.transcript.is_blank() {
+        <button
+          type="button"
+          class="small"
+          on.click={@draft.corrected = transcript.without_times(@draft.transcript)}
+        >
+          "Start from the transcript"
+        </button>
+      }
+    </div>
+  </Source>
+}
+
+// A field whose text can also come from a file, which is chosen or dropped on it.
+view Source(title: Str, children: view(), on.text: Text) {
+  action load(files: List<File>) {
+    restart if running
+
+    file = files.first() else return
+    if await Files.read_text(file) is some(text) {
+      await on.text(text)
+    } else {
+      toasts.show("That file isn’t UTF-8 text.", kind: :error)
+    }
+  }
+
+  <DropZone class="source" on.files={load(value)}>
+    <div class="heading">
+      <strong>{title}</strong>
+      <FileButton
+        class="small"
+        aria-label="Open a file for the {title.lower_ascii()}"
+        multiple={false}
+        on.files={load(value)}
+      >
+        "Open a file"
+      </FileButton>
+    </div>
+    children()
+  </DropZone>
+}

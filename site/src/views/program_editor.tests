@@ -1,0 +1,94 @@
+import test_tabs { BrowserTab, css, open_tab, role }
+
+with test_tabs
+
+fn start_program(name: Str, timed: Str) -> BrowserTab {
+  tab = open_tab("/")
+  tab.click("New program")
+  tab.type("Name", name)
+  tab.type("Timed transcript", timed)
+  tab
+}
+
+test "a new program opens, and is compared with its copy" {
+  tab = start_program("Travel", "10 ton\n10.2 bridge\n10.5 is\n11 shut")
+  tab.type("Corrected copy", "Tonbridge is Shut")
+  tab.click("A wrong capital is a mistake")
+  tab.click("Save")
+  expect tab.texts(css(".channel")) == ["Travel"] and tab.texts(css(".clock")) == ["0:09.5"]
+  expect tab.texts(css(".scores .figure")) == ["1", "0", "100%", "0.50 s", "2 of 4"]
+}
+
+test "both texts can come from subtitle files" {
+  tab = start_program("Travel", "")
+  tab.add_file(
+    "heard.srt",
+    "text/plain",
+    "1\n00:00:01,000 --> 00:00:01,900\nton bridge east\n".bytes,
+  )
+  tab.add_file("right.vtt", "text/vtt", "WEBVTT\n\n00:01.000 --> 00:02.000\nTonbridge east\n".bytes)
+  tab.drop_files(css(".source:first-child"), ["heard.srt"])
+  tab.drop_files(css(".source:last-child"), ["right.vtt"])
+  tab.click("Save")
+  expect tab.texts(css(".scores .figure")) == ["1", "0", "100%", "0.60 s", "2 of 3"]
+}
+
+test "a program with a problem says what it is, and can't be saved" {
+  (name, timed, problem) = each(
+    (" ", "0 a", "Give the program a name."),
+    ("garden  hour", "0 a", "Another program has that name."),
+    ("Travel", "0 a\nb", "Line 2 needs to begin with a time, such as 0:04.5."),
+    ("Travel", "5 a\n4 b", "Line 2 is timed earlier than the one before it."),
+  )
+
+  tab = start_program(name, timed)
+  tab.press_in("Name", "enter")
+  expect tab.is_visible(problem) and tab.is_disabled("Save")
+}
+
+test "a program with no corrected copy reports its delay, and asks for one" {
+  tab = start_program("Travel", "0 ton bridge east")
+  tab.click("Save")
+  expect tab.texts(css(".scores .figure")) == ["0.70 s", "2 of 3"]
+  tab.click("Add a corrected copy")
+  tab.click("Start from the transcript")
+  expect tab.value("Corrected copy") == "ton bridge east"
+}
+
+test "a program with no transcript asks for one" {
+  tab = start_program("Travel", "")
+  tab.click("Save")
+  tab.click("Add a transcript")
+  expect tab.value("Name") == "Travel"
+}
+
+test "a program that's renamed keeps its clauses" {
+  tab = open_tab("/")
+  tab.click("Edit program")
+  tab.type("Name", "News at Six")
+  tab.click("Save")
+  expect tab.is_visible("Only in News at Six, Saturday Sport")
+  expect tab.texts(css(".scores .figure"))[0] == "6"
+}
+
+test "the last program can't be deleted, and the others come back with Undo" {
+  tab = open_tab("/")
+  for step in ["Edit program", "Delete", "Edit program", "Delete", "Edit program"] {
+    tab.click(step)
+  }
+
+  expect tab.value("Name") == "Saturday Sport" and not tab.is_visible("Delete")
+  for step in ["Cancel", "Undo", "Undo"] { tab.click(step) }
+
+  expect tab.count(role(:tab)) == 3
+}
+
+test "Escape asks before it throws work away" {
+  tab = start_program("Travel", "0 a")
+  tab.press_in("Name", "escape")
+  tab.click("Keep editing")
+  expect tab.value("Name") == "Travel"
+  tab.press_in("Name", "escape")
+  tab.click("Discard")
+  expect tab.count(css("dialog")) == 0 and tab.count(role(:tab)) == 3
+}
