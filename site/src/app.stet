@@ -12,6 +12,7 @@ import ./views/icon_button { IconButton }
 import ./views/monitor { HoldBar, Monitor }
 import ./views/program_editor { ProgramEditor }
 import ./views/program_tabs { ProgramTabs }
+import ./views/project_menu { ProjectMenu }
 import ./views/scores { Scores }
 import ./views/timeline { Timeline }
 import ./views/transport { Transport }
@@ -53,6 +54,7 @@ view Masthead() {
         disabled={not workbench.can_redo}
         on.click={workbench.redo()}
       />
+      <ProjectMenu/>
     </div>
   </header>
 }

@@ -1,4 +1,5 @@
 // The project that's being worked on, the program that's open, and what the clauses make of it.
+import json
 import storage
 import extra/sortable { Move }
 import extra/undo { History }
@@ -33,6 +34,8 @@ pub live report = @reviews[@chosen]
 pub fn choose(name: Str) { @chosen_name = name }
 
 pub fn clause_with(id: Int) -> Clause? { @clauses.first_where(it => it.id == id) }
+
+pub fn file_text() -> Text { json.encode(@saved.value) }
 
 pub fn set_limit(limit: Limit) {
   if limit == @limit { return }
