@@ -1,5 +1,6 @@
 import icons { Icon }
 import widgets/dialog
+import widgets/shortcuts
 import widgets/tabs
 import widgets/toasts
 import widgets/tooltips
@@ -7,6 +8,7 @@ import ./rules/project { Program }
 import ./views/clause_editor { ClauseEditor }
 import ./views/clause_list { ClauseList }
 import ./views/findings { Findings }
+import ./views/help { Help }
 import ./views/hold_limit { HoldLimit }
 import ./views/icon_button { IconButton }
 import ./views/monitor { HoldBar, Monitor }
@@ -19,7 +21,12 @@ import ./views/transport { Transport }
 import ./workbench
 
 view Page() {
-  <div class="page">
+  var keys = shortcuts.Listener()
+
+  <div
+    class="page"
+    on.keydown={if @keys.press(event, help.commands) is some(chosen) { help.run(chosen) }}
+  >
     <Masthead/>
     <main>
       <div class="program-bar"><ProgramTabs/><ProgramButtons/></div>
@@ -28,6 +35,7 @@ view Page() {
     <aside><HoldLimit/><ClauseList/></aside>
     <ClauseEditor/>
     <ProgramEditor/>
+    <Help/>
     <dialog.ConfirmDialog/>
     <toasts.ToastList/>
     <tooltips.Tooltips/>
@@ -54,6 +62,7 @@ view Masthead() {
         disabled={not workbench.can_redo}
         on.click={workbench.redo()}
       />
+      <IconButton icon={icons.circle_help} label="How it works" on.click={help.run(:help)}/>
       <ProjectMenu/>
     </div>
   </header>

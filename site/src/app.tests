@@ -64,3 +64,38 @@ test "another program starts from its beginning, with its own clauses" {
   tab.type("Position", "1900")
   expect tab.texts(css(".captions p")) == ["We planted seven oaks along"]
 }
+
+test "the keys that the help lists do what it says" {
+  tab = open_tab("/")
+  tab.press("?")
+  tab.click("Close")
+  tab.press("l")
+  expect tab.value("Position") == "2600"
+  tab.press("j")
+  expect tab.value("Position") == "1900"
+  tab.press("k")
+  tab.click("Pause")
+
+  tab.click("Use deal → Deal")
+  tab.press("ctrl+z")
+  expect tab.is_checked("Use deal → Deal")
+  tab.press("ctrl+shift+z")
+  expect not tab.is_checked("Use deal → Deal")
+  tab.press("n")
+  expect tab.is_focused("When it hears") and tab.value("When it hears") == ""
+}
+
+test "the page and its editors fit a phone" {
+  tab = open_tab("/")
+  tab.resize(360, 740)
+  expect not tab.overflows_horizontally(css("html"))
+  tab.click(each("Edit program", "Edit seven oaks → Sevenoaks"))
+  expect not tab.overflows_horizontally(css("dialog"))
+}
+
+test "nothing that's done at random breaks the page" {
+  set_time_limit(3m)
+  tab = open_tab("/")
+  tab.set_frame_rate(4)
+  tab.run_random_steps(150)
+}
