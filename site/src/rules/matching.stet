@@ -61,6 +61,9 @@ pub fn Pattern.standing(self, behind: [Text], ahead: [Text], has_ended: Bool) ->
   claim if result == :complete { ahead.starts_with(@heard) }
   claim if has_ended { result != :possible }
 
+  // Nearly every pattern fails at its first word, and this test is much quicker than those below.
+  if not ahead.is_empty() and ahead[0] != @heard[0] { return :ruled_out }
+
   if not ahead.starts_with(@heard) {
     is_open = may_become(ahead, @heard, has_ended) and @preceding.allow_behind(behind)
     return if is_open { :possible } else { :ruled_out }

@@ -11,9 +11,14 @@ pub data Word { text: Text, at: Millis }
 pub type Phrase = List<Text>
 
 // Signs such as £, % and the hyphen change what a word means, so they aren't here.
-const punctuation = ".,;:!?\"'()[]“”‘’„«»¿¡…—–。、，！？"
-
-fn is_punctuation(char: Char) -> Bool { punctuation.chars.any(mark => mark == char) }
+fn is_punctuation(char: Char) -> Bool {
+  match char {
+    '.' | ',' | ';' | ':' | '!' | '?' | '¿' | '¡' | '…' | '—' | '–' => true
+    '"' | '\'' | '“' | '”' | '‘' | '’' | '„' | '«' | '»' | '(' | ')' | '[' | ']' => true
+    '。' | '、' | '，' | '！' | '？' => true
+    else => false
+  }
+}
 
 // A text without the punctuation around it.
 pub fn bare(text: Str) -> Str { unicode.trim_where(text, is_punctuation) }
