@@ -38,7 +38,10 @@ pub type Captioner {
   // No word was held longer than the limit, and none that's still held has been.
   claim every release in @shown { is_on_time(release, @heard, @limit) }
   claim every i in @first_held..@heard.size { @now <= @heard[i].at + @limit }
-  // The longest completed match won.
+  // The longest completed match won, and no word that had arrived by then was overlooked.
+  claim every release in @shown {
+    release.arrived == @heard.size or release.at <= @heard[release.arrived].at
+  }
   claim every release in @shown { has_best_match(release, @patterns, @keys) }
   claim every release in @shown { shows_winner(release, @patterns, @heard) }
   // Only the limit ever stopped the wait for a better one.
@@ -164,6 +167,11 @@ fn Captioner.hear(edit self, word: Word) {
   @release_decided()
 }
 
+fn Captioner.finish(edit self) {
+  @has_ended = true
+  @release_decided()
+}
+
 // Feeds a whole transcript to a new captioner. Its last word ends it, so nothing waits after that.
 pub fn replay(patterns: [Pattern], limit: Millis, transcript: [Word]) -> Captioner {
   claim result.patterns == patterns and result.limit == limit and result.heard == transcript
@@ -173,8 +181,7 @@ pub fn replay(patterns: [Pattern], limit: Millis, transcript: [Word]) -> Caption
 
   var captioner = Captioner { patterns, limit }
   for word in transcript { captioner.hear(word) }
-  captioner.has_ended = true
-  captioner.release_decided()
+  captioner.finish()
   captioner
 }
 

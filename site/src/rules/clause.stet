@@ -81,6 +81,12 @@ fn neighbors(required: [Text], forbidden: [Text]) -> Neighbors {
 pub fn Clause.is_for(self, program: Str) -> Bool { @programs.is_empty() or @programs.has(program) }
 
 pub fn patterns_for(clauses: [Clause], program: Str) -> List<Pattern> {
+  claim every clause in clauses {
+    if clause.is_on and clause.is_for(program) and clause.pattern() is some(pattern) {
+      result.has(pattern)
+    }
+  }
+
   // A clause that's switched off, or is meant for other programs, never touches this one.
   claim every pattern in result {
     any clause in clauses {
