@@ -80,19 +80,19 @@ fn neighbors(required: [Text], forbidden: [Text]) -> Neighbors {
 
 pub fn Clause.is_for(self, program: Str) -> Bool { @programs.is_empty() or @programs.has(program) }
 
+spec fn is_meant_for(clause: Clause, program: Str) -> Bool {
+  clause.is_on and (clause.programs.size == 0 or any name in clause.programs { name == program })
+}
+
 pub fn patterns_for(clauses: [Clause], program: Str) -> List<Pattern> {
+  // A program gets every clause that's switched on and meant for it, and no other.
   claim every clause in clauses {
-    if clause.is_on and clause.is_for(program) and clause.pattern() is some(pattern) {
-      result.has(pattern)
-    }
+    if is_meant_for(clause, program) and clause.pattern() is some(pattern) { result.has(pattern) }
   }
 
-  // A clause that's switched off, or is meant for other programs, never touches this one.
   claim every pattern in result {
     any clause in clauses {
-      clause.pattern() == pattern
-        and clause.is_on
-        and (clause.programs.size == 0 or any name in clause.programs { name == program })
+      is_meant_for(clause, program) and clause.pattern() == pattern
     }
   }
 
