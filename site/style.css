@@ -73,11 +73,16 @@ dialog.editor { width: min(66rem, 100vw - 1rem); max-width: none; height: min(38
 
 @media (max-width: 64rem) {
   .page { grid-template-columns: minmax(0, 1fr); gap: 1rem; padding-inline: 0.8rem }
+
+  /* In one column, the clauses come before the long list of findings. */
+  main, main > [role=tabpanel] { display: contents }
+  .program-bar, aside { margin: 0 }
+  .findings { order: 1 }
 }
 
 @media (max-width: 40rem) {
   .halves { grid-template-columns: minmax(0, 1fr); grid-auto-rows: max-content }
   dialog.editor { height: calc(100dvh - 1rem) }
   .masthead h1 { font-size: 1rem }
-  .masthead p { display: none }
+  .masthead p, .logo { display: none }
 }

@@ -1,4 +1,5 @@
 import icons { Icon }
+import site
 import widgets/dialog
 import widgets/shortcuts
 import widgets/tabs
@@ -19,6 +20,9 @@ import ./views/scores { Scores }
 import ./views/timeline { Timeline }
 import ./views/transport { Transport }
 import ./workbench
+
+// The built site works from any folder.
+const config = site.Config { base: "./" }
 
 view Page() {
   var keys = shortcuts.Listener()

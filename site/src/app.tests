@@ -55,6 +55,14 @@ test "a step pauses, and goes to the next word or the one before" {
   expect tab.texts(css(".held mark")) == ["seven"]
 }
 
+test "the slider's arrow keys move by a word, and not by a millisecond" {
+  tab = open_tab("/")
+  tab.press_in("Position", "right")
+  expect tab.value("Position") == "2600"
+  tab.press_in("Position", "left")
+  expect tab.value("Position") == "1900"
+}
+
 test "another program starts from its beginning, with its own clauses" {
   tab = open_tab("/")
   tab.click("Play")

@@ -16,7 +16,7 @@ pub view HoldLimit() {
       <h2>"Hold limit"</h2>
       <strong class="limit">{seconds(workbench.limit, decimals: 1)}</strong>
     </header>
-    <p class="muted">"The longest that a word may wait for a longer match."</p>
+    <p class="muted">"The longest that a word may wait, in any program."</p>
     if @has_effect { <Chart tallies={@tallies}/> }
     <input
       type="range"

@@ -16,4 +16,4 @@ path { fill: none; stroke: #ffffff50; stroke-width: 1.2 }
 .delayed path { stroke: var(--held); stroke-width: 2 }
 .shown { fill: var(--tone) }
 .bundle:not(.tone-right) .shown { font-weight: 700 }
-.future { opacity: 0.4 }
+.future { opacity: 0.5 }

@@ -2,7 +2,7 @@
 // leans further the longer it was.
 import ../player
 import ../rules/project
-import ../rules/threads { Bundle, x_of }
+import ../rules/threads { Bundle }
 import ../workbench
 
 const heard_y = 48
@@ -11,6 +11,9 @@ const row_height = 14
 
 // The strip never shows more than this many seconds on either side of the playhead.
 const reach = 5
+
+// A transcript may be timed by the time of day, and SVG draws badly that far from its origin.
+fn x_of(time: Int) -> Int { threads.x_of(time - player.start) }
 
 pub view Timeline() {
   live bundles = threads.bundles(workbench.report)

@@ -23,6 +23,8 @@ pub view Transport() {
       max={player.end}
       value={player.now}
       on.input={player.seek(value)}
+      on.keydown.left.prevent={player.step_back()}
+      on.keydown.right.prevent={player.step_forward()}
     />
     <span class="clock">{clock(player.now)}</span>
     <select aria-label="Speed" value={player.speed} on.change={player.set_speed(value)}>
