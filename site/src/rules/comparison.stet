@@ -7,7 +7,7 @@ pub table Verdict | label: Str {
   fixed           | "Fixed"
   broken          | "New mistake"
   missed          | "Missed"
-  misfixed        | "Changed, still wrong"
+  misfixed        | "Still wrong"
 }
 
 // What lies between two cuts.

@@ -19,7 +19,7 @@ test "every finding in the news is listed, with its time and what it should be" 
   ]
 
   expect tab.texts(css(".findings .verdict")).join("/")
-    == "Fixed/New mistake/Fixed/Missed/Fixed/Missed/Changed, still wrong/Fixed/Fixed/Missed/Fixed"
+    == "Fixed/New mistake/Fixed/Missed/Fixed/Missed/Still wrong/Fixed/Fixed/Missed/Fixed"
   expect tab.texts(css(".findings tbody tr > :nth-child(1)"))[..2] == ["0:01.5", "0:07.6"]
   expect tab.texts(css(".findings tbody tr > :nth-child(4)"))[..4]
     == ["Sevenoaks,", "seven oaks", "Sevenoaks", "council"]
