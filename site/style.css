@@ -53,7 +53,6 @@ main > [role=tabpanel] { display: grid; grid-template-columns: minmax(0, 1fr); g
 .panel > header { display: flex; align-items: center; justify-content: space-between; gap: 1rem; margin-bottom: 0.6rem }
 .panel.empty { padding-block: 4rem }
 .findings { --background: var(--card) }
-@media (min-width: 48rem) { .findings .snug { width: 1% } }
 .panel h2 { margin: 0; font-size: 1rem }
 
 .late { display: block; color: var(--held) }

@@ -9,6 +9,7 @@ test "the page opens with the town's name being held" {
   expect tab.texts(css(".held mark")) == ["seven", "oaks,"]
   expect tab.is_visible("in case of seven oaks wheeled → Sevenoaks Weald")
   expect tab.texts(css(".waited")) == ["0.65 s of 0.90 s"]
+  expect tab.attribute(css(".fuse"), "style") is some(style) and style.contains("72.2")
 }
 
 test "held words are shown at the limit, and not before" {

@@ -30,8 +30,8 @@ fn row_for(it: Finding) -> Row {
 pub view Findings() {
   live rows = workbench.report.findings.filter(it => it.verdict != :right).map(row_for)
   live columns = [
-    data_table.column("at", "Time", cell_class: "snug", searchable: false),
-    data_table.column("result", "Result", filter: true, width: 132, cell_class: "card-top"),
+    data_table.column("at", "Time", searchable: false),
+    data_table.column("result", "Result", filter: true, cell_class: "card-top"),
     data_table.column("shown", "On screen", cell_class: "wrap", also_shows: ["heard"]),
     data_table.column("expected", "Should be", cell_class: "wrap"),
     data_table.actions_column("Clause", width: 116),
