@@ -1,4 +1,5 @@
 import ./helpers { timed }
+import ./transcript
 
 const clauses = [
   Clause { id: 7, heard: "ton bridge", replacement: "Tonbridge" },
@@ -62,4 +63,48 @@ test "the tally at each limit is that of a full review" (limits: List<u8>) {
   scaled: List<Millis> = limits.map(limit => Int(limit) * 5)
   expect tallies(bulletin(), clauses, scaled)
     == scaled.map(limit => Review(bulletin(), clauses, limit).tally)
+}
+
+const towns = [
+  Clause { id: 1, heard: "seven oaks", replacement: "Sevenoaks" },
+  Clause { id: 2, heard: "made stone", replacement: "Maidstone" },
+]
+
+fn recorded(lines: Str, corrected: Str, counts_capitals: Bool = true) -> Recording {
+  Recording("News", transcript.read(lines), corrected, counts_capitals)
+}
+
+fn accuracies(recording: Recording) -> Text {
+  (heard, shown) = Review(recording, towns, 900).accuracy(recording) else panic("it has a copy")
+  "{heard.to_fixed(1)} as heard, {shown.to_fixed(1)} as shown"
+}
+
+test "word accuracy counts the fewest changes that make the copy" {
+  (lines, corrected, expected) = each(
+    ("0 says the the repairs", "says that the repairs", "75.0 as heard, 75.0 as shown"),
+    ("0 says that the the repairs", "says that the repairs", "75.0 as heard, 75.0 as shown"),
+    ("0 roads in an to the coast", "roads to and from the coast", "50.0 as heard, 50.0 as shown"),
+    (
+      "0 Schools in made stone seven oaks and open on Monday",
+      "Schools in Maidstone and Sevenoaks will open on Monday",
+      "44.4 as heard, 77.8 as shown",
+    ),
+    (
+      "0 the wind felled seven oaks the the park",
+      "the wind felled seven oaks in the park",
+      "87.5 as heard, 62.5 as shown",
+    ),
+    ("0 far too many words", "few", "0.0 as heard, 0.0 as shown"),
+  )
+
+  expect accuracies(recorded(lines, corrected)) == expected
+}
+
+test "word accuracy ignores punctuation, and capitals unless they count" {
+  (lines, corrected) = ("0 SAYS THE THE REPAIRS", "says that the repairs")
+  expect accuracies(recorded(lines, corrected, counts_capitals: false))
+    == "75.0 as heard, 75.0 as shown"
+  expect accuracies(recorded(lines, corrected)) == "0.0 as heard, 0.0 as shown"
+  expect accuracies(recorded("0 says, the — the repairs", "says that “the repairs” …"))
+    == "75.0 as heard, 75.0 as shown"
 }
