@@ -1,6 +1,7 @@
 // Judges the captions against the corrected copy.
 import diff
 import ./alignment { Cut, Piece }
+import ./edits
 
 pub table Verdict | label: Str {
   right           | "Right"
@@ -57,6 +58,8 @@ pub fn compare(pieces: [Piece], corrected: [Text]) -> List<Stretch> {
 
 // How many words have to be replaced, added or removed to turn the captions into the copy.
 pub fn word_errors(captions: [Text], corrected: [Text]) -> Int {
+  claim result == edits.fewest(captions, corrected, captions.size, corrected.size)
+
   var errors = 0, removed = 0, added = 0
   for change in diff.items(captions, corrected) {
     match change {
