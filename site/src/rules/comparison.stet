@@ -1,7 +1,5 @@
 // Judges the captions against the corrected copy.
-import diff
 import ./alignment { Cut, Piece }
-import ./edits
 
 pub table Verdict | label: Str {
   right           | "Right"
@@ -54,20 +52,4 @@ pub fn compare(pieces: [Piece], corrected: [Text]) -> List<Stretch> {
   }
 
   stretches
-}
-
-// How many words have to be replaced, added or removed to turn the captions into the copy.
-pub fn word_errors(captions: [Text], corrected: [Text]) -> Int {
-  claim result == edits.fewest(captions, corrected, captions.size, corrected.size)
-
-  var errors = 0, removed = 0, added = 0
-  for change in diff.items(captions, corrected) {
-    match change {
-      :removed(_) => removed += 1
-      :added(_) => added += 1
-      :same(_, _) => (errors, removed, added) = (errors + max(removed, added), 0, 0)
-    }
-  }
-
-  errors + max(removed, added)
 }

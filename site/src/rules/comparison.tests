@@ -91,8 +91,3 @@ test "fixes and new mistakes that are planted side by side are all found" (
     expect found.count(it => it.verdict == kind) == planted.count(it => it.0 == kind)
   }
 }
-
-expect word_errors(
-  words.phrase("um in seven oaks the rain"),
-  words.phrase("in Sevenoaks the rain fell"),
-) == 4

@@ -1,4 +1,5 @@
 // The fewest words that must be replaced, added or removed to make the corrected copy.
+import ./edit_table { Table }
 
 // The fewest changes that turn the captions' last `i` words into the copy's last `j`.
 pub spec fn fewest(captions: [Text], corrected: [Text], i: Int, j: Int) -> Int {
@@ -8,4 +9,11 @@ pub spec fn fewest(captions: [Text], corrected: [Text], i: Int, j: Int) -> Int {
   by_removing = fewest(captions, corrected, i - 1, j) + 1
   by_adding = fewest(captions, corrected, i, j - 1) + 1
   min(by_pairing, min(by_removing, by_adding))
+}
+
+// How many words have to be replaced, added or removed to turn the captions into the copy.
+pub fn word_errors(captions: [Text], corrected: [Text]) -> Int {
+  claim result == fewest(captions, corrected, captions.size, corrected.size)
+
+  Table(captions, corrected).changes
 }

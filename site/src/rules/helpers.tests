@@ -1,4 +1,5 @@
-// Short ways to write the values that the tests of the rules need.
+// Short ways to write the values that the tests of the rules need, and a model that they share.
+import random
 import ./matching { Neighbors, Pattern }
 import ./words
 
@@ -30,4 +31,40 @@ pub fn timed(text: Str) -> List<words.Word> {
     (spoken, at) = word.cut('@')
     words.Word { text: spoken, at: at?.to_int() else panic("a word needs a time") }
   })
+}
+
+// A slow model. Cell `[i][j]` is the fewest changes between the first `i` words and the first `j`.
+pub fn plain_table(captions: [Text], corrected: [Text]) -> List<List<Int>> {
+  var cells: List<List<Int>> =
+    List.filled_by(captions.size + 1, i => List.filled_by(corrected.size + 1, j => i + j))
+  for i, word in captions {
+    for j, wanted in corrected {
+      paired = cells[i][j] + (if word == wanted { 0 } else { 1 })
+      cells[i + 1][j + 1] = min(paired, min(cells[i][j + 1], cells[i + 1][j]) + 1)
+    }
+  }
+
+  cells
+}
+
+pub fn plain_errors(captions: [Text], corrected: [Text]) -> Int {
+  plain_table(captions, corrected)[captions.size][corrected.size]
+}
+
+// Captions and a copy of some hundreds of words, which differ by single words and whole passages.
+pub fn long_texts(seed: u32) -> (List<Text>, List<Text>) {
+  var rng = random.new(seed), captions = List<Text>(), corrected = List<Text>()
+  (vocabulary, rarity) = (2 + rng.below(60), 3 + rng.below(30))
+  for _ in 0..1 + rng.below(6) {
+    passage = rng.below(5)
+    for _ in 0..rng.below(200) {
+      (word, slip) = ("w{rng.below(vocabulary)}", rng.below(rarity))
+      if passage != 0 and slip != 0 { corrected.push(word) }
+      if passage != 1 and slip != 1 {
+        captions.push(if slip == 2 { "w{rng.below(vocabulary)}" } else { word })
+      }
+    }
+  }
+
+  (captions, corrected)
 }

@@ -4,6 +4,7 @@ import ./alignment { Piece }
 import ./captioner { Captioner, Release }
 import ./clause { Clause }
 import ./comparison { Stretch, Verdict }
+import ./edits
 import ./matching
 import ./words { Millis, Phrase, Word }
 
@@ -169,7 +170,7 @@ pub fn Review.accuracy(self, recording: Recording) -> (F64, F64)? {
 }
 
 fn Recording.accuracy_of(self, text: Str) -> F64 {
-  errors = comparison.word_errors(@compared(text), @compared(@corrected.join(" ")))
+  errors = edits.word_errors(@compared(text), @compared(@corrected.join(" ")))
   100.0 * F64(max(@corrected.size - errors, 0)) / F64(@corrected.size)
 }
 
