@@ -108,3 +108,43 @@ test "word accuracy ignores punctuation, and capitals unless they count" {
   expect accuracies(recorded("0 says, the — the repairs", "says that “the repairs” …"))
     == "75.0 as heard, 75.0 as shown"
 }
+
+fn findings_in(lines: Str, corrected: Str) -> List<Text> {
+  listed(Review(recorded(lines, corrected), towns, 900))
+}
+
+test "a misheard word is one finding, even if the copy has that word nearby" {
+  expect findings_in("0 says the the repairs", "says that the repairs")
+    == ["350 missed: the / the / that / []"]
+  expect findings_in("0 roads in an to the coast", "roads to and from the coast")
+    == ["350 missed: in an to / in an to / to and from / []"]
+  expect findings_in("0 says that the the repairs", "says that the repairs")
+    == ["1050 missed: the / the /  / []"]
+
+  shouted = recorded("0 SAYS THE THE REPAIRS", "says that the repairs", counts_capitals: false)
+  expect Review(shouted, towns, 900).tally == Tally { left: 1 }
+}
+
+test "a new mistake and the misheard word beside it are a finding each" {
+  expect findings_in(
+    "0 the wind felled seven oaks the the park",
+    "the wind felled seven oaks in the park",
+  )
+    == [
+      "1050 broken: seven oaks / Sevenoaks / seven oaks / [1]",
+      "1750 missed: the / the / in / []",
+    ]
+}
+
+test "a right replacement isn't blamed for the wrong words around it" {
+  expect findings_in(
+    "0 Schools in made stone seven oaks and open on Monday",
+    "Schools in Maidstone and Sevenoaks will open on Monday",
+  )
+    == [
+      "700 fixed: made stone / Maidstone / Maidstone / [2]",
+      "1400 missed:  /  / and / []",
+      "1400 fixed: seven oaks / Sevenoaks / Sevenoaks / [1]",
+      "2100 missed: and / and / will / []",
+    ]
+}
