@@ -1,4 +1,4 @@
-import ./helpers { timed }
+import ./helpers { long_texts, plain_errors, plain_table, timed }
 import ./transcript
 
 const clauses = [
@@ -147,4 +147,90 @@ test "a right replacement isn't blamed for the wrong words around it" {
       "1400 fixed: seven oaks / Sevenoaks / Sevenoaks / [1]",
       "2100 missed: and / and / will / []",
     ]
+}
+
+// With so few words, there are many ways to line two texts up.
+type Letter = a | b | c | d
+
+fn spelled(letters: [Letter]) -> Text { letters.map(letter => letter.name).join(" ") }
+
+// How many changes the findings ask for, if each of their words is taken to be wrong.
+fn changes_asked(review: Review) -> Int {
+  review.findings
+    .filter(it => it.verdict != :right)
+    .sum(it => max(words.phrase(it.shown).size, words.phrase(it.expected).size))
+}
+
+fn expect_fewest_changes(heard: Str, corrected: Str) {
+  review = Review(recorded("0 {heard} end", "{corrected} end"), towns, 900)
+  expect changes_asked(review) == plain_errors(words.phrase(heard), words.phrase(corrected))
+  for i in 1..review.findings.size {
+    expect review.findings[i - 1].verdict == :right or review.findings[i].verdict == :right
+  }
+}
+
+test "where no clause matches, the findings ask for the fewest changes" (
+  heard: List<Letter>,
+  corrected: List<Letter>,
+) {
+  expect_fewest_changes(spelled(heard), spelled(corrected))
+}
+
+test "so do the findings in a long program" (seed: u32) {
+  (heard, corrected) = long_texts(seed)
+  expect_fewest_changes(heard.join(" "), corrected.join(" "))
+}
+
+// Whether each lining-up with the fewest changes pairs the words `from..to` with a run of the same
+// words. One that doesn't must leave one of them unpaired, or add a word between two of them.
+fn is_always_paired(captions: [Text], corrected: [Text], from: Size, to: Size) -> Bool {
+  before = plain_table(captions, corrected)
+  after = plain_table(captions.reversed(), corrected.reversed())
+  (height, width) = (captions.size, corrected.size)
+  for i in from..to {
+    for j in 0..=width {
+      left = before[height][width] - before[i][j] - 1
+      if after[height - i - 1][width - j] == left { return false }
+      if j == width { continue }
+      if i > from and after[height - i][width - j - 1] == left { return false }
+      if captions[i] != corrected[j] and after[height - i - 1][width - j - 1] == left {
+        return false
+      }
+    }
+  }
+
+  true
+}
+
+// A clause that replaces one or two words with up to two.
+data Swap { heard: (Letter, Letter?), shown: (Letter?, Letter?) }
+
+fn Swap.clause(self, id: Int) -> Clause {
+  Clause {
+    id,
+    heard: spelled([some(@heard.0), @heard.1].filter_map(it => it)),
+    replacement: spelled([@shown.0, @shown.1].filter_map(it => it)),
+  }
+}
+
+test "a replacement that every best lining-up pairs with the copy is never still wrong" (
+  heard: List<Letter>,
+  corrected: List<Letter>,
+  swaps: List<Swap>,
+) {
+  recording = recorded("0 {spelled(heard)} end", "{spelled(corrected)} end")
+  review = Review(recording, List.filled_by(swaps.size, i => swaps[i].clause(i + 1)), 900)
+  captions = review.captions.shown.flat_map(release => words.phrase(release.text))
+  var from = 0
+  for release in review.captions.shown {
+    to = from + words.phrase(release.text).size
+    is_replacement = release.contest.winner is not none and from < to
+    if is_replacement and is_always_paired(captions, recording.corrected, from, to) {
+      expect not review.findings.any(
+        it => it.verdict == :misfixed and it.from <= release.from < it.to
+      )
+    }
+
+    from = to
+  }
 }
