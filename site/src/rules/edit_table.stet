@@ -26,6 +26,16 @@ pub fn Table.new(captions: [Text], corrected: [Text]) -> Table {
   }
 }
 
+// Exact on every lining-up that has the fewest changes. Elsewhere it may be too high, or none.
+pub fn Table.cell(self, i: Size, j: Size) -> Int? {
+  if i == 0 { return j }
+  (at, bit) = ((i - 1) / strip_height, (i - 1) % strip_height)
+  (above, strip) = (@strips[at], @strips[at + 1])
+  (rises, falls) = (try strip.rises.get(j - strip.first), try strip.falls.get(j - strip.first))
+  rows = u32.max_value() >> (strip_height - 1 - bit)
+  Int(above.cell(j)) + (rises & rows).count_ones() - (falls & rows).count_ones()
+}
+
 // A number for each different word in the copy, and the copy as those numbers.
 type Numbering { numbers: Map<Text, i32>, corrected: List<i32> }
 
@@ -49,7 +59,8 @@ fn Search.table(self, numbering: Numbering) -> Table {
 }
 
 // Some rows of the table. `cells` has the last of them, which is `row`, from column `first` on.
-type Strip { row: Size, first: Size, cells: List<i32> }
+// `rises` and `falls` have the steps down each of those columns.
+type Strip { row: Size, first: Size, cells: List<i32>, rises: List<u32> = [], falls: List<u32> = [] }
 
 // Beyond the cells that were worked out, each word of the copy is taken to be added.
 fn Strip.cell(self, j: Size) -> i32 {
@@ -66,15 +77,17 @@ fn Search.strip_below(self, above: Strip, numbering: Numbering) -> Strip {
 
   var column = Steps { rises: u32.max_value(), falls: 0 }, top = above.cell(first)
   var cells = List.filled(last - first + 1, top + i32(height))
+  var rises = List.filled(cells.size, column.rises), falls = List.filled(cells.size, column.falls)
   for j in first + 1..=last {
     next_top = above.cell(j)
     same = masks[numbering.corrected[@corrected.size - j]]
     (across, down) = column.next(same, next_top - top)
     cells[j - first] = cells[j - first - 1] + across.at(height - 1)
+    (rises[j - first], falls[j - first]) = (down.rises, down.falls)
     (column, top) = (down, next_top)
   }
 
-  Strip { row: above.row + height, first, cells }
+  Strip { row: above.row + height, first, cells, rises, falls }
 }
 
 // For each of the copy's words, by its number, a bit for each row of the strip that has it.

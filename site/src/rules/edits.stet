@@ -17,3 +17,43 @@ pub fn word_errors(captions: [Text], corrected: [Text]) -> Int {
 
   Table(captions, corrected).changes
 }
+
+// Lines the texts up with the fewest changes, and gives the place in the copy of each word of the
+// captions that needs none. It goes from the start, and wherever two equal words can be paired or
+// not at the same cost, it asks `is_wanted(at, word, follows_pair)`.
+pub fn partners(
+  captions: [Text],
+  corrected: [Text],
+  is_wanted: fn(Size, Size, Bool) -> Bool,
+) -> List<Size?> {
+  costs = Table(captions, corrected)
+  var found: List<Size?> = List.filled(captions.size, none)
+  var at = 0, word = 0, left = costs.changes, follows_pair = true
+  while at < captions.size and word < corrected.size {
+    is_same = captions[at] == corrected[word]
+    change = if is_same and is_wanted(at, word, follows_pair) {
+      none
+    } else {
+      (i, j) = (captions.size - at, corrected.size - word)
+      Change.all.first_where(it => costs.cell(i - it.takes, j - it.gives) == left - 1)
+    }
+
+    if change is some(made) {
+      (at, word, left) = (at + made.takes, word + made.gives, left - 1)
+    } else {
+      found[at] = word
+      (at, word) = (at + 1, word + 1)
+    }
+
+    follows_pair = change is none
+  }
+
+  found
+}
+
+// In a tie the first is chosen. Replacing is last, since it leaves the fewest words to pair.
+table Change | takes: Int | gives: Int {
+  remove     | 1          | 0
+  add        | 0          | 1
+  replace    | 1          | 1
+}

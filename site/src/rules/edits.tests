@@ -10,3 +10,20 @@ test "long texts have as many errors as the plain table says" (seed: u32) {
   (captions, corrected) = long_texts(seed)
   expect word_errors(captions, corrected) == plain_errors(captions, corrected)
 }
+
+test "however ties are settled, partners are equal words in order, with the fewest changes" (
+  seed: u32,
+  ties: u32,
+) {
+  (captions, corrected) = long_texts(seed)
+  var changes = 0, next_at = 0, next_word = 0
+  for at, partner in partners(captions, corrected, (i, _, _) => (ties >> (i % 32)) & 1 == 1) {
+    word = partner else continue
+    expect word >= next_word and captions[at] == corrected[word]
+    changes += max(at - next_at, word - next_word)
+    (next_at, next_word) = (at + 1, word + 1)
+  }
+
+  changes += max(captions.size - next_at, corrected.size - next_word)
+  expect changes == plain_errors(captions, corrected)
+}
