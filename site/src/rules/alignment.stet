@@ -1,63 +1,121 @@
 // Lines the captions up with the corrected copy. This is a matter of judgment, so nothing here is
 // proved. It only proposes where to cut the two, and comparison.stet judges what lies between cuts.
-import diff
+import ./edits
 import ./words { Phrase }
 
-// One release's words, as they were heard and as they were shown.
-pub data Piece { heard: Phrase, shown: Phrase }
+// One release's words, as they were heard and as they were shown. A replacement's may be the same.
+pub data Piece { heard: Phrase, shown: Phrase, is_replacement: Bool }
 
 // A place where the captions and the copy are in step, after so many pieces and so many words.
 pub data Cut { piece: Size, word: Size }
 
+// The copy's words `from..to`.
+data Run { from: Size, to: Size }
+
+// Where the fewest changes put a piece, if anywhere, without the clauses and with them.
+data Places { heard: Run?, shown: Run? }
+
+// The copy, and each heard word's partner in it, which no clause or limit can change.
+pub data Baseline { corrected: Phrase, partners: List<Size?> }
+
+pub fn Baseline.new(heard: [Text], take corrected: Phrase) -> Baseline {
+  Baseline { partners: edits.partners(heard, corrected), corrected }
+}
+
 // Returns cuts in order, from the start of both texts to the end of both.
-pub fn cuts(pieces: [Piece], corrected: [Text]) -> List<Cut> {
+pub fn cuts(pieces: [Piece], baseline: Baseline) -> List<Cut> {
+  require pieces.sum(it => it.heard.size) == baseline.partners.size
+
+  corrected = baseline.corrected
+  places = places_of(pieces, baseline)
   var found: List<Cut> = [Cut { piece: 0, word: 0 }]
-  for anchor in anchors(pieces, corrected) {
-    cut_rest(edit found, pieces[..anchor.piece], corrected[..anchor.word])
-    found.push(Cut { piece: anchor.piece + 1, word: anchor.word + 1 })
+  for i, piece in pieces {
+    // An untouched word is settled if it has the same place with or without the clauses.
+    is_untouched = piece.heard.size == 1 and piece.heard == piece.shown
+    if is_untouched and places[i].heard is some(run) and places[i].shown == run {
+      cut_rest(edit found, pieces[..i], places, corrected[..run.from])
+      found.push(Cut { piece: i + 1, word: run.to })
+    }
   }
 
-  cut_rest(edit found, pieces, corrected)
+  cut_rest(edit found, pieces, places, corrected)
   found
 }
 
-// An anchor is an untouched word that has the same partner in the copy with or without the clauses.
-fn anchors(pieces: [Piece], corrected: [Text]) -> List<Cut> {
-  as_heard = partners(pieces.flat_map(piece => piece.heard), corrected)
-  as_shown = partners(pieces.flat_map(piece => piece.shown), corrected)
+fn places_of(pieces: [Piece], baseline: Baseline) -> List<Places> {
+  heard = runs(pieces.map(it => it.heard.size), baseline.partners)
+  partners = edits.partners(pieces.flat_map(it => it.shown), baseline.corrected)
+  shown = runs(pieces.map(it => it.shown.size), partners)
+  List.filled_by(pieces.size, i => Places { heard: heard[i], shown: shown[i] })
+}
 
-  var found = List<Cut>(), heard_count = 0, shown_count = 0
-  for i, piece in pieces {
-    is_untouched = piece.heard.size == 1 and piece.heard == piece.shown
-    if is_untouched and as_heard[heard_count] is some(word) and as_shown[shown_count] == word {
-      found.push(Cut { piece: i, word })
+// Groups words into phrases of these sizes, and gives the run of each that's paired word for word.
+fn runs(sizes: [Size], partners: [Size?]) -> List<Run?> {
+  var found: List<Run?> = List.filled(sizes.size, none), at = 0
+  for i, size in sizes {
+    if size > 0 and partners[at] is some(from) {
+      var paired = 1
+      while paired < size and partners[at + paired] == from + paired { paired += 1 }
+      if paired == size { found[i] = Run { from, to: from + size } }
     }
 
-    heard_count += piece.heard.size
-    shown_count += piece.shown.size
+    at += size
   }
 
   found
 }
 
-// For each word of the captions, where it is in the copy.
-fn partners(captions: [Text], corrected: [Text]) -> List<Size?> {
-  var found: List<Size?> = List.filled(captions.size, none)
-  for change in diff.items(captions, corrected) {
-    if change is :same(before, after) { found[before] = after }
-  }
-
-  found
-}
-
-// Goes on from the last cut to the ends of the lists, and cuts around each piece that's in the copy
-// in either of its forms.
-fn cut_rest(edit found: List<Cut>, pieces: [Piece], corrected: [Text]) {
+// Goes on from the last cut to the ends of the lists, and cuts around each replacement that's in
+// the copy in either of its forms, even if its neighbors are so wrong that it has no place.
+fn cut_rest(edit found: List<Cut>, pieces: [Piece], places: [Places], corrected: [Text]) {
   start = copy found[found.size - 1]
-  for pairing in best_chain(pieces[start.piece..], corrected[start.word..]) {
-    piece = start.piece + pairing.piece
-    cut_gap(edit found, pieces[..piece], start.word + pairing.from)
-    found.push(Cut { piece: piece + 1, word: start.word + pairing.to })
+  for pairing in find_replacements(start, pieces, places, corrected) {
+    cut_untouched(edit found, pieces[..pairing.piece], corrected[..pairing.from])
+    found.push(Cut { piece: pairing.piece + 1, word: pairing.to })
+  }
+
+  cut_untouched(edit found, pieces, corrected)
+}
+
+// Replacements compete with untouched words, so that none gets credit for a word that was there
+// anyway. But if the fewest changes can't do without the losers, those with a place come first.
+fn find_replacements(start: Cut, pieces: [Piece], places: [Places], corrected: [Text]) -> List<Pairing> {
+  (rest, expected) = (pieces[start.piece..], corrected[start.word..])
+  if not rest.any(it => it.is_replacement) { return [] }
+
+  var chain = best_chain(start, pieces, places, corrected, head_start: 0)
+  winners = Set.of(chain.map(it => it.piece))
+  var kept = List<Text>()
+  for i in start.piece..pieces.size {
+    has_lost = pieces[i].is_replacement and places[i].shown is not none and not winners.has(i)
+    kept.extend(pieces[i].shown_unless(has_lost))
+  }
+
+  shown = rest.flat_map(it => it.shown)
+  if kept != shown and edits.word_errors(kept, expected) > edits.word_errors(shown, expected) {
+    unbeatable = rest.sum(it => it.worth(it.heard) + it.worth(it.shown))
+    chain = best_chain(start, pieces, places, corrected, head_start: unbeatable)
+  }
+
+  chain.filter(it => pieces[it.piece].is_replacement)
+}
+
+// A piece's words, or as many blanks, which pair with nothing.
+fn Piece.shown_unless(self, is_blanked: Bool) -> Phrase {
+  if is_blanked { List.filled(@shown.size, "") } else { @shown }
+}
+
+// Goes on as `cut_rest` does, and cuts around each untouched word that the fewest changes pair.
+fn cut_untouched(edit found: List<Cut>, pieces: [Piece], corrected: [Text]) {
+  start = copy found[found.size - 1]
+  (rest, expected) = (pieces[start.piece..], corrected[start.word..])
+  if not rest.is_empty() and not expected.is_empty() {
+    partners = edits.partners(rest.flat_map(it => it.shown_unless(it.is_replacement)), expected)
+    for i, place in runs(rest.map(it => it.shown.size), partners) {
+      run = place else continue
+      cut_gap(edit found, pieces[..start.piece + i], start.word + run.from)
+      found.push(Cut { piece: start.piece + i + 1, word: start.word + run.to })
+    }
   }
 
   cut_gap(edit found, pieces, corrected.size)
@@ -82,23 +140,25 @@ fn cut_gap(edit found: List<Cut>, pieces: [Piece], end_word: Size) {
 // which has this score, and goes back through `previous`.
 data Pairing { piece: Size, from: Size, to: Size, score: Int, previous: Size? }
 
-// Finds pieces in the copy, in order, so as to cover as much of it as possible.
-fn best_chain(pieces: [Piece], corrected: [Text]) -> List<Pairing> {
-  if pieces.is_empty() { return [] }
-  var places = Map<Text, List<Size>>()
-  for at, word in corrected { places.get_or_insert(word, []).push(at) }
+// Finds the pieces after `start` in the copy, in order, so as to cover as much of it as possible.
+// A replacement that the fewest changes pair as it's shown scores `head_start` more.
+fn best_chain(start: Cut, pieces: [Piece], places: [Places], corrected: [Text], head_start: Int) -> List<Pairing> {
+  var index = Map<Text, List<Size>>()
+  for at in start.word..corrected.size { index.get_or_insert(corrected[at], []).push(at) }
 
   var pairings = List<Pairing>(), leaders = List<Size>()
-  for i, piece in pieces {
-    first_new = pairings.size
+  for i in start.piece..pieces.size {
+    (piece, first_new) = (pieces[i], pairings.size)
+    lead = if piece.is_replacement and places[i].shown is not none { head_start } else { 0 }
     for form in [piece.heard[..], piece.shown[..]] {
       first_word = form.first() else continue
-      starts = places.get(first_word) else continue
+      starts = index.get(first_word) else continue
       for from in starts {
-        if not corrected[from..].starts_with(form) { continue }
+        to = from + form.size
+        if not (places[i].allow(from, to) and corrected[from..].starts_with(form)) { continue }
         previous = leader_before(from, leaders, pairings)
-        score = piece.worth(form) + (previous.map(it => pairings[it].score) else 0)
-        pairings.push(Pairing { piece: i, from, to: from + form.size, score, previous })
+        score = lead + piece.worth(form) + (previous.map(it => pairings[it].score) else 0)
+        pairings.push(Pairing { piece: i, from, to, score, previous })
       }
     }
 
@@ -112,6 +172,12 @@ fn best_chain(pieces: [Piece], corrected: [Text]) -> List<Pairing> {
   }
 
   chain.reversed()
+}
+
+// A piece that has a place has to overlap it, and one that has none may be anywhere.
+fn Places.allow(self, from: Size, to: Size) -> Bool {
+  if @heard is none and @shown is none { return true }
+  [@heard, @shown].any(place => place is some(run) and from < run.to and run.from < to)
 }
 
 // The best chain that ends by this word. Each leader ends later than the last, and scores more.

@@ -1,5 +1,5 @@
 // Judges the captions against the corrected copy.
-import ./alignment { Cut, Piece }
+import ./alignment { Baseline, Cut, Piece }
 
 pub table Verdict | label: Str {
   right           | "Right"
@@ -38,16 +38,16 @@ spec fn is_fair(stretch: Stretch, pieces: [Piece], corrected: [Text]) -> Bool {
     and (stretch.verdict == :broken) == (heard == expected and shown != expected)
 }
 
-pub fn compare(pieces: [Piece], corrected: [Text]) -> List<Stretch> {
-  claim every stretch in result { is_fair(stretch, pieces, corrected) }
+pub fn compare(pieces: [Piece], baseline: Baseline) -> List<Stretch> {
+  claim every stretch in result { is_fair(stretch, pieces, baseline.corrected) }
 
-  cuts = alignment.cuts(pieces, corrected)
+  cuts = alignment.cuts(pieces, baseline)
   var stretches = List<Stretch>()
   for i in 1..cuts.size {
-    invariant every stretch in stretches { is_fair(stretch, pieces, corrected) }
+    invariant every stretch in stretches { is_fair(stretch, pieces, baseline.corrected) }
 
     (start, end) = (cuts[i - 1], cuts[i])
-    given = judge(pieces[start.piece..end.piece], corrected[start.word..end.word])
+    given = judge(pieces[start.piece..end.piece], baseline.corrected[start.word..end.word])
     stretches.push(Stretch { start, end, verdict: given })
   }
 

@@ -1,13 +1,21 @@
 import ./words
 
+fn compared(pieces: [Piece], corrected: [Text]) -> List<Stretch> {
+  compare(pieces, Baseline(pieces.flat_map(it => it.heard), corrected))
+}
+
 // Takes pieces such as "in|seven oaks>Sevenoaks", and returns the verdicts on them.
 fn verdicts(captions: Str, corrected: Str) -> Text {
   pieces = captions.split('|').list().map(piece => {
     (heard, shown) = piece.cut('>')
-    Piece { heard: words.phrase(heard), shown: words.phrase(shown else heard) }
+    Piece {
+      heard: words.phrase(heard),
+      shown: words.phrase(shown else heard),
+      is_replacement: shown is not none,
+    }
   })
 
-  compare(pieces, words.phrase(corrected)).map(stretch => stretch.verdict.name).join(" ")
+  compared(pieces, words.phrase(corrected)).map(stretch => stretch.verdict.name).join(" ")
 }
 
 test "each kind of change gets its verdict" {
@@ -41,6 +49,32 @@ test "a removal is a fix only if the copy has nothing in its place" {
 
 test "a replacement gets no credit for a word that was there anyway" {
   expect verdicts("a>b|b", "b") == "misfixed right"
+  expect verdicts("b|a>b", "b") == "right misfixed"
+  expect verdicts("a>b|b|b", "b b") == "misfixed right right"
+  expect verdicts("x|b|a>b", "p b") == "missed right misfixed"
+  expect verdicts("a>b|b|x", "b p") == "misfixed right missed"
+}
+
+test "a fix or a new mistake is found even where the fewest changes would write over it" {
+  expect verdicts("a b>ab|x|y", "p q ab") == "missed fixed missed"
+  expect verdicts("a>b|x|y", "p q a") == "missed broken missed"
+  expect verdicts("in|a b>ab|x|y|z", "p q r in ab") == "missed right fixed missed"
+}
+
+test "the words beside a replacement follow the fewest changes" {
+  expect verdicts("a b>ab|in|an|to", "ab to and from") == "fixed missed"
+  expect verdicts("x|y|a>b", "b p b") == "missed fixed"
+  expect verdicts("x|y|a>b", "a p a") == "missed broken"
+}
+
+test "a right replacement keeps its words, though its neighbor was heard as more of them" {
+  expect verdicts("x>a|a b c>d", "a b c") == "fixed misfixed"
+  expect verdicts("a b c>d|c>c", "a b c") == "misfixed right"
+}
+
+test "a passage that the copy leaves out is one miss, whatever words it has" {
+  expect verdicts("a|b|x|a|y|b", "a b") == "right right missed"
+  expect verdicts("x|a|y|b|z|a|b", "a b") == "missed right right"
 }
 
 test "a long copy with nothing in common is one miss" {
@@ -58,10 +92,11 @@ test "the stretches cover both texts, and none is empty" (
   pieces = changes.map(((heard, shown)) => Piece {
     heard: names([heard]),
     shown: names(shown else [heard]),
+    is_replacement: shown is not none,
   })
 
   var reached = Cut { piece: 0, word: 0 }
-  for stretch in compare(pieces, names(wanted)) {
+  for stretch in compared(pieces, names(wanted)) {
     expect stretch.start == reached and stretch.end != reached
     reached = stretch.end
   }
@@ -78,15 +113,15 @@ test "fixes and new mistakes that are planted side by side are all found" (
     (bad, worse) = (words.phrase("quite{i} bad{i}"), words.phrase("worse{i}"))
     corrected.extend(good)
     pieces.push(match kind {
-      :right => Piece { heard: good, shown: good }
-      :fixed => Piece { heard: bad, shown: good }
-      :broken => Piece { heard: good, shown: bad }
-      :missed => Piece { heard: bad, shown: bad }
-      :misfixed => Piece { heard: bad, shown: worse }
+      :right => Piece { heard: good, shown: good, is_replacement: false }
+      :fixed => Piece { heard: bad, shown: good, is_replacement: true }
+      :broken => Piece { heard: good, shown: bad, is_replacement: true }
+      :missed => Piece { heard: bad, shown: bad, is_replacement: false }
+      :misfixed => Piece { heard: bad, shown: worse, is_replacement: true }
     })
   }
 
-  found = compare(pieces, corrected)
+  found = compared(pieces, corrected)
   for kind in [Verdict.fixed, Verdict.broken] {
     expect found.count(it => it.verdict == kind) == planted.count(it => it.0 == kind)
   }

@@ -19,19 +19,14 @@ pub fn word_errors(captions: [Text], corrected: [Text]) -> Int {
 }
 
 // Lines the texts up with the fewest changes, and gives the place in the copy of each word of the
-// captions that needs none. It goes from the start, and wherever two equal words can be paired or
-// not at the same cost, it asks `is_wanted(at, word, follows_pair)`.
-pub fn partners(
-  captions: [Text],
-  corrected: [Text],
-  is_wanted: fn(Size, Size, Bool) -> Bool,
-) -> List<Size?> {
+// captions that needs none. It goes from the start, and in a tie it goes on pairing words, or goes
+// on changing them, so that a passage which one text leaves out stays whole.
+pub fn partners(captions: [Text], corrected: [Text]) -> List<Size?> {
   costs = Table(captions, corrected)
   var found: List<Size?> = List.filled(captions.size, none)
   var at = 0, word = 0, left = costs.changes, follows_pair = true
   while at < captions.size and word < corrected.size {
-    is_same = captions[at] == corrected[word]
-    change = if is_same and is_wanted(at, word, follows_pair) {
+    change = if follows_pair and captions[at] == corrected[word] {
       none
     } else {
       (i, j) = (captions.size - at, corrected.size - word)

@@ -11,13 +11,10 @@ test "long texts have as many errors as the plain table says" (seed: u32) {
   expect word_errors(captions, corrected) == plain_errors(captions, corrected)
 }
 
-test "however ties are settled, partners are equal words in order, with the fewest changes" (
-  seed: u32,
-  ties: u32,
-) {
+test "partners are equal words in order, and leave the fewest changes" (seed: u32) {
   (captions, corrected) = long_texts(seed)
   var changes = 0, next_at = 0, next_word = 0
-  for at, partner in partners(captions, corrected, (i, _, _) => (ties >> (i % 32)) & 1 == 1) {
+  for at, partner in partners(captions, corrected) {
     word = partner else continue
     expect word >= next_word and captions[at] == corrected[word]
     changes += max(at - next_at, word - next_word)

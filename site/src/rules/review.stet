@@ -1,6 +1,6 @@
 // Replays one program through the clauses, and reports what they fix, break and delay.
 import unicode
-import ./alignment { Piece }
+import ./alignment { Baseline, Piece }
 import ./captioner { Captioner, Release }
 import ./clause { Clause }
 import ./comparison { Stretch, Verdict }
@@ -14,6 +14,9 @@ pub data Recording {
   heard: List<Word>,
   corrected: List<Text>,
   counts_capitals: Bool,
+  // These are kept because every replay needs them. The first has each heard word as it's compared.
+  heard_forms: List<Phrase>,
+  baseline: Baseline,
 }
 
 pub fn Recording.new(
@@ -23,12 +26,21 @@ pub fn Recording.new(
   counts_capitals: Bool,
 ) -> Recording {
   written = unicode.words(corrected).filter(word => not words.spelling(word).is_empty())
-  Recording { name, heard, corrected: written.map(word => "{word}"), counts_capitals }
+  heard_forms = heard.map(word => compared(word.text, counts_capitals))
+  baseline = Baseline(heard_forms.flat_map(it => it), compared(corrected, counts_capitals))
+  Recording {
+    name,
+    heard,
+    corrected: written.map(word => "{word}"),
+    counts_capitals,
+    heard_forms,
+    baseline,
+  }
 }
 
 // A text's words, in the form in which they're compared with the corrected copy.
-fn Recording.compared(self, text: Str) -> Phrase {
-  if @counts_capitals { words.spellings(text) } else { words.phrase(text) }
+fn compared(text: Str, counts_capitals: Bool) -> Phrase {
+  if counts_capitals { words.spellings(text) } else { words.phrase(text) }
 }
 
 // The heard words `from..to`, or as many of them as there are.
@@ -85,12 +97,14 @@ pub fn Review.new(recording: Recording, clauses: [Clause], limit: Millis) -> Rev
 
 fn judge(recording: Recording, captions: Captioner) -> List<Stretch> {
   if recording.corrected.is_empty() { return [] }
-  pieces = captions.shown.map(release => Piece {
-    heard: recording.compared(recording.quote(release.from, release.to)),
-    shown: recording.compared(release.text),
+  pieces = captions.shown.map(release => {
+    heard = recording.heard_forms[release.from..release.to].flat_map(it => it)
+    is_replacement = release.contest.winner is not none
+    shown = if is_replacement { compared(release.text, recording.counts_capitals) } else { heard }
+    Piece { heard, shown, is_replacement }
   })
 
-  comparison.compare(pieces, recording.compared(recording.corrected.join(" ")))
+  comparison.compare(pieces, recording.baseline)
 }
 
 fn tally(verdicts: [Verdict]) -> Tally {
@@ -170,7 +184,7 @@ pub fn Review.accuracy(self, recording: Recording) -> (F64, F64)? {
 }
 
 fn Recording.accuracy_of(self, text: Str) -> F64 {
-  errors = edits.word_errors(@compared(text), @compared(@corrected.join(" ")))
+  errors = edits.word_errors(compared(text, @counts_capitals), @baseline.corrected)
   100.0 * F64(max(@corrected.size - errors, 0)) / F64(@corrected.size)
 }
 
