@@ -51,8 +51,9 @@ type Search { captions: [Text], corrected: [Text], budget: Int }
 
 fn Search.table(self, numbering: Numbering) -> Table {
   var strips: List<Strip> = [Strip { row: 0, first: 0, cells: [0] }]
+  var masks = List.filled(numbering.numbers.size, u32(0))
   while strips[strips.size - 1].row < @captions.size {
-    strips.push(@strip_below(strips[strips.size - 1], numbering))
+    strips.push(@strip_below(strips[strips.size - 1], numbering, edit masks))
   }
 
   Table { changes: strips[strips.size - 1].cell(@corrected.size), strips }
@@ -68,9 +69,10 @@ fn Strip.cell(self, j: Size) -> i32 {
   @cells[at] + i32(j - @first - at)
 }
 
-fn Search.strip_below(self, above: Strip, numbering: Numbering) -> Strip {
+// `masks` is only room to work in.
+fn Search.strip_below(self, above: Strip, numbering: Numbering, edit masks: [u32]) -> Strip {
   height = min(strip_height, @captions.size - above.row)
-  masks = @masks(above.row, height, numbering)
+  @mark(above.row, height, numbering, edit masks)
   surplus = @captions.size - @corrected.size
   first: Size = max(above.row - (@budget + surplus) / 2 - 1, 0)
   last: Size = min(above.row + height + (@budget - surplus) / 2, @corrected.size)
@@ -90,15 +92,13 @@ fn Search.strip_below(self, above: Strip, numbering: Numbering) -> Strip {
   Strip { row: above.row + height, first, cells, rises, falls }
 }
 
-// For each of the copy's words, by its number, a bit for each row of the strip that has it.
-fn Search.masks(self, row: Size, height: Size, numbering: Numbering) -> List<u32> {
-  var masks = List.filled(numbering.numbers.size, u32(0))
+// Gives each of the copy's words, by its number, a bit for each row of the strip that has it.
+fn Search.mark(self, row: Size, height: Size, numbering: Numbering, edit masks: [u32]) {
+  masks.fill(0)
   for bit in 0..height {
     number = numbering.numbers.get(@captions[@captions.size - 1 - row - bit]) else continue
     masks[number] |= u32(1) << bit
   }
-
-  masks
 }
 
 // Neighboring cells differ by one at most, so two bits hold each of 32 such differences.

@@ -17,6 +17,7 @@ pub data Recording {
   // These are kept because every replay needs them. The first has each heard word as it's compared.
   heard_forms: List<Phrase>,
   baseline: Baseline,
+  errors_as_heard: Int,
 }
 
 pub fn Recording.new(
@@ -27,13 +28,15 @@ pub fn Recording.new(
 ) -> Recording {
   written = unicode.words(corrected).filter(word => not words.spelling(word).is_empty())
   heard_forms = heard.map(word => compared(word.text, counts_capitals))
-  baseline = Baseline(heard_forms.flat_map(it => it), compared(corrected, counts_capitals))
+  as_heard = heard_forms.flat_map(it => it)
+  baseline = Baseline(as_heard, compared(corrected, counts_capitals))
   Recording {
     name,
     heard,
     corrected: written.map(word => "{word}"),
     counts_capitals,
     heard_forms,
+    errors_as_heard: edits.word_errors(as_heard, baseline.corrected),
     baseline,
   }
 }
@@ -179,12 +182,12 @@ fn caption_text(releases: [Release]) -> Text {
 // Word accuracy as a percentage, first as heard and then as shown. It needs a corrected copy.
 pub fn Review.accuracy(self, recording: Recording) -> (F64, F64)? {
   if recording.corrected.is_empty() { return none }
-  heard = recording.quote(0, recording.heard.size)
-  (recording.accuracy_of(heard), recording.accuracy_of(caption_text(@captions.shown)))
+  shown = compared(caption_text(@captions.shown), recording.counts_capitals)
+  errors = edits.word_errors(shown, recording.baseline.corrected)
+  (recording.accuracy_with(recording.errors_as_heard), recording.accuracy_with(errors))
 }
 
-fn Recording.accuracy_of(self, text: Str) -> F64 {
-  errors = edits.word_errors(compared(text, @counts_capitals), @baseline.corrected)
+fn Recording.accuracy_with(self, errors: Int) -> F64 {
   100.0 * F64(max(@corrected.size - errors, 0)) / F64(@corrected.size)
 }
 
