@@ -79,7 +79,12 @@ fn cut_rest(edit found: List<Cut>, pieces: [Piece], places: [Places], corrected:
 
 // Replacements compete with untouched words, so that none gets credit for a word that was there
 // anyway. But if the fewest changes can't do without the losers, those with a place come first.
-fn find_replacements(start: Cut, pieces: [Piece], places: [Places], corrected: [Text]) -> List<Pairing> {
+fn find_replacements(
+  start: Cut,
+  pieces: [Piece],
+  places: [Places],
+  corrected: [Text],
+) -> List<Pairing> {
   (rest, expected) = (pieces[start.piece..], corrected[start.word..])
   if not rest.any(it => it.is_replacement) { return [] }
 
@@ -142,7 +147,13 @@ data Pairing { piece: Size, from: Size, to: Size, score: Int, previous: Size? }
 
 // Finds the pieces after `start` in the copy, in order, so as to cover as much of it as possible.
 // A replacement that the fewest changes pair as it's shown scores `head_start` more.
-fn best_chain(start: Cut, pieces: [Piece], places: [Places], corrected: [Text], head_start: Int) -> List<Pairing> {
+fn best_chain(
+  start: Cut,
+  pieces: [Piece],
+  places: [Places],
+  corrected: [Text],
+  head_start: Int,
+) -> List<Pairing> {
   var index = Map<Text, List<Size>>()
   for at in start.word..corrected.size { index.get_or_insert(corrected[at], []).push(at) }
 
