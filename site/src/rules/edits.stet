@@ -3,8 +3,11 @@ import ./edit_table { Table }
 
 // The fewest changes that turn the captions' last `i` words into the copy's last `j`.
 pub spec fn fewest(captions: [Text], corrected: [Text], i: Int, j: Int) -> Int {
+  claim if i >= 0 and j >= 0 { result >= (i - j).abs() }
+  decreases max(i, 0) + max(j, 0)
+
   if i <= 0 or j <= 0 { return max(i, j) }
-  is_same = captions[captions.size - i] == corrected[corrected.size - j]
+  is_same = captions.get(captions.size - i) == corrected.get(corrected.size - j)
   by_pairing = fewest(captions, corrected, i - 1, j - 1) + (if is_same { 0 } else { 1 })
   by_removing = fewest(captions, corrected, i - 1, j) + 1
   by_adding = fewest(captions, corrected, i, j - 1) + 1
