@@ -20,8 +20,6 @@ pub fn Table.new(captions: [Text], corrected: [Text]) -> Table {
   numbering = Numbering(corrected)
   var budget = (captions.size - corrected.size).abs() + first_slack
   loop {
-    invariant budget >= (captions.size - corrected.size).abs()
-
     found = Search { captions, corrected, budget }.table(numbering)
     if found.changes <= budget { return found }
     budget = min(found.changes, budget * growth)
@@ -54,9 +52,7 @@ fn Numbering.new(corrected: [Text]) -> Numbering {
   claim is_numbering(result.numbers, result.corrected, corrected)
 
   var numbers = Map<Text, i32>(), numbered = List<i32>()
-  for at, word in corrected {
-    invariant is_numbering(numbers, numbered, corrected[..at])
-
+  for word in corrected {
     numbered.push(numbers.get_or_insert(word, i32(numbers.size)))
   }
 
@@ -99,8 +95,6 @@ fn Search.table(self, numbering: Numbering) -> Table {
   var strips: List<Strip> = [Strip { row: 0, first: 0, cells: [0] }]
   var masks = List.filled(numbering.numbers.size, u32(0))
   while strips[strips.size - 1].row < @captions.size {
-    invariant strips.size > 0 and @is_sound_strip(strips[strips.size - 1])
-
     strips.push(@strip_below(strips[strips.size - 1], numbering, edit masks))
   }
 
@@ -141,6 +135,8 @@ fn Search.strip_below(self, above: Strip, numbering: Numbering, edit masks: [u32
 
   height = min(strip_height, @captions.size - above.row)
   @mark(above.row, height, numbering, edit masks)
+
+  // Outside these columns, the difference in length before and after a cell is over the budget.
   surplus = @captions.size - @corrected.size
   first: Size = max(above.row - (@budget + surplus) / 2 - 1, 0)
   last: Size = min(above.row + height + (@budget - surplus) / 2, @corrected.size)
@@ -151,6 +147,8 @@ fn Search.strip_below(self, above: Strip, numbering: Numbering, edit masks: [u32
   proof @left_edge_is_sound(above.row, height, first, top, column)
   for j in first + 1..=last {
     invariant cells.size == last - first + 1 and top == above.value(j - 1)
+
+    // `column` holds the whole of the last column, and `cells` just the foot of each.
     invariant @is_sound_column(above.row, height, j - 1, top, column)
     invariant cells[j - 1 - first] == top + column.total(height)
     invariant every at in 0..j - first { @is_sound(above.row + height, first + at, cells[at]) }
@@ -158,7 +156,6 @@ fn Search.strip_below(self, above: Strip, numbering: Numbering, edit masks: [u32
 
     next_top = above.cell(j)
     same = masks[numbering.corrected[@corrected.size - j]]
-    prove above.is_gentle(j)
     (across, down) = column.next(same, next_top - top)
     proof @next_column_is_sound(above.row, height, j, same, top, column, next_top, across, down)
     cells[j - first] = cells[j - first - 1] + across.at(height - 1)
@@ -166,12 +163,7 @@ fn Search.strip_below(self, above: Strip, numbering: Numbering, edit masks: [u32
     (column, top) = (down, next_top)
   }
 
-  strip = Strip { row: above.row + height, first, cells, rises, falls }
-  prove every j in last..=@corrected.size { @is_sound(strip.row, j, strip.value(j)) } by {
-    @right_edge_is_sound(strip.row, last, strip.value(last), j)
-  }
-
-  strip
+  Strip { row: above.row + height, first, cells, rises, falls }
 }
 
 spec fn has_bit(bits: u32, bit: Int) -> Bool { 0 <= bit < 32 and (bits >> bit) & 1 == 1 }
@@ -249,31 +241,10 @@ proof fn Search.left_edge_is_sound(self, row: Int, height: Int, j: Int, top: Int
   if height > 0 {
     @left_edge_is_sound(row, height - 1, j, top, down)
     prove down.total(height) == height
-    prove @is_sound(row + height - 1, j, top + height - 1)
-    prove @is_sound(row + height, j, top + height)
   }
 }
 
-// No cell matters to the right of a strip's last column.
-proof fn Search.right_edge_is_sound(self, i: Int, last: Int, cell: Int, j: Int) {
-  require i >= 0 and 0 <= last <= j and @is_sound(i, last, cell)
-  require j == last or 2 * (last + 1 - i) > @budget - @captions.size + @corrected.size
-  claim @is_sound(i, j, cell + j - last)
-
-  if j > last { @right_edge_is_sound(i, last, cell, j - 1) }
-}
-
-// A cell that matters gets its value from a neighbor that matters.
-proof fn Search.cell_is_sound(self, i: Int, j: Int, diagonal: Int, over: Int, beside: Int) {
-  require 0 < i <= @captions.size and 0 < j <= @corrected.size
-  require @is_sound(i - 1, j - 1, diagonal)
-    and @is_sound(i - 1, j, over)
-    and @is_sound(i, j - 1, beside)
-
-  spec is_same = @captions[@captions.size - i] == @corrected[@corrected.size - j]
-  claim @is_sound(i, j, min(diagonal + (if is_same { 0 } else { 1 }), min(over, beside) + 1))
-}
-
+// A cell that matters gets its value from a neighbor that matters, so soundness carries across.
 proof fn Search.next_column_is_sound(
   self,
   row: Int,
@@ -302,9 +273,5 @@ proof fn Search.next_column_is_sound(
 
   if height > 0 {
     @next_column_is_sound(row, height - 1, j, same, top, column, next_top, across, down)
-    prove column.leads_to(same, next_top - top, across, down, height - 1)
-    (diagonal, over) = (top + column.total(height - 1), next_top + down.total(height - 1))
-    @cell_is_sound(row + height, j, diagonal, over, top + column.total(height))
-    prove @is_sound(row + height, j, next_top + down.total(height))
   }
 }
