@@ -166,9 +166,12 @@ fn best_chain(
       starts = index.get(first_word) else continue
       for from in starts {
         to = from + form.size
-        if not (places[i].allow(from, to) and corrected[from..].starts_with(form)) { continue }
+        is_astray = places[i].is_astray(from, to)
+        if is_astray and not piece.is_replacement { continue }
+        if not corrected[from..].starts_with(form) { continue }
         previous = leader_before(from, leaders, pairings)
-        score = lead + piece.worth(form) + (previous.map(it => pairings[it].score) else 0)
+        worth = piece.worth(form) - (if is_astray { 1 } else { 0 })
+        score = lead + worth + (previous.map(it => pairings[it].score) else 0)
         pairings.push(Pairing { piece: i, from, to, score, previous })
       }
     }
@@ -185,10 +188,10 @@ fn best_chain(
   chain.reversed()
 }
 
-// A piece that has a place has to overlap it, and one that has none may be anywhere.
-fn Places.allow(self, from: Size, to: Size) -> Bool {
-  if @heard is none and @shown is none { return true }
-  [@heard, @shown].any(place => place is some(run) and from < run.to and run.from < to)
+// Whether the fewest changes put the piece somewhere, but not on any of the words `from..to`.
+fn Places.is_astray(self, from: Size, to: Size) -> Bool {
+  if @heard is none and @shown is none { return false }
+  not [@heard, @shown].any(place => place is some(run) and from < run.to and run.from < to)
 }
 
 // The best chain that ends by this word. Each leader ends later than the last, and scores more.
@@ -209,8 +212,8 @@ fn rank(added: Size, edit leaders: List<Size>, pairings: [Pairing]) {
 }
 
 // Length counts most. Where two pieces could take the same words, an untouched one has the best
-// right to them, and then one that put them on screen.
+// right to them, and then one that put them on screen. Being astray costs less than either.
 fn Piece.worth(self, form: [Text]) -> Int {
-  bonus = if @heard == @shown { 2 } else if form == @shown { 1 } else { 0 }
-  form.size * 4 + bonus
+  bonus = if @heard == @shown { 8 } else if form == @shown { 4 } else { 0 }
+  form.size * 16 + bonus
 }

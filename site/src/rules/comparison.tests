@@ -30,6 +30,8 @@ test "neighbors don't hide a fix or a new mistake" {
   expect verdicts("a b>ab|c d>cd", "ab cd") == "fixed fixed"
   expect verdicts("seven oaks>Sevenoaks|counsel", "Sevenoaks council") == "fixed missed"
   expect verdicts("seven oaks>Sevenoaks|fail", "seven oaks fell") == "broken missed"
+  expect verdicts("x|y|a b>ab|a b>ab|a b>ab", "y a b ab ab y")
+    == "missed right broken fixed fixed missed"
   expect verdicts("um>|made|stone|er>", "Maidstone") == "fixed missed fixed"
 }
 
