@@ -40,13 +40,33 @@ It's also proved that a program gets just the clauses that are switched on and m
 a stretch is called a fix just when it was heard wrong and shown right, and a new mistake just when
 it's the other way round. Choosing which stretches to compare is only tested.
 
+**Word accuracy counts exactly the fewest changes that make the corrected copy.** A word that's replaced,
+added or removed counts one. That count is proved for any two lists of words, in
+[edits.stet](site/src/rules/edits.stet). Making those lists, and the percentage, are only tested.
+
 The proofs are about calls that return, and don't rule out a panic. These are only tested:
 
 - reading transcripts and project files, turning a clause's text into a pattern, and the handling of
   capitals and punctuation;
 - that each word is shown as early as it can be, which is compared with a slow model on generated input;
-- lining captions up with the corrected copy, and every count, delay and percentage;
+- lining captions up with the corrected copy, as the next section describes. Its first two rules are
+  compared with a slow model on generated input;
+- every other count, and every delay and percentage;
 - all that the page draws, and its controls. Page tests read back its figures, lists and drawings.
+
+## How the findings are lined up
+
+- Where no clause matches, the findings follow a lining-up with the fewest changes. Wrong words that are
+  left side by side are one finding.
+- If every such lining-up of the captions pairs a replacement, word for word, with the same run of words
+  in the copy, that replacement is never *Still wrong*.
+- A fix or a new mistake is reported though its neighbors are wrong, even if it would take fewer changes
+  to write over it. So the findings around a replacement can ask for more changes than word accuracy
+  counts. But a removal in the middle of wrong words is part of their finding, unless the copy has the
+  words that it removed.
+- Where linings-up tie, any fixed choice will do, and word accuracy is the same for them all. The page
+  goes from the start, and keeps pairing words, or keeps changing them, for as long as that costs no
+  more. It prefers removing a word to adding one, and adding to replacing.
 
 ## What the brief left open
 
@@ -58,13 +78,13 @@ The proofs are about calls that return, and don't rule out a panic. These are on
 - Matching ignores capitals and the punctuation around words, even a full stop. A replacement is shown
   as it was typed, inside the outer punctuation of the words that it replaces. An empty one removes
   them, with their punctuation.
-- The comparison ignores that punctuation too, and each program says whether capitals count. Wrong words
-  that are left side by side are one finding. Word accuracy is 100%, less the words to replace, add or
-  remove as a share of the corrected copy.
+- The comparison ignores that punctuation too, and each program says whether capitals count. Word accuracy
+  is 100%, less the fewest changes as a share of the corrected copy's words, and stops at 0%.
 - A clause goes on naming a program that has been deleted, and doesn't spread to the others.
 
-With an hour's transcript and a hundred clauses, playback is smooth, but saving a clause takes about a
-second, since the chart replays the program at every limit.
+With an hour's transcript and a hundred clauses, playback is smooth, but saving a clause takes a second
+or two, since the chart replays the program at every limit. Lining up takes time in proportion to a
+program's length times its mistakes, so it's slower for several hours, or for a copy of just a part.
 
 ## The code
 
