@@ -63,7 +63,8 @@ The proofs are about calls that return, and don't rule out a panic. These are on
 - A fix or a new mistake is reported though its neighbors are wrong, even if it would take fewer changes
   to write over it. So the findings around a replacement can ask for more changes than word accuracy
   counts. But a removal in the middle of wrong words is part of their finding, unless the copy has the
-  words that it removed.
+  words that it removed. And where a replacement and an untouched word are in the copy in the opposite
+  order, only one of them is paired.
 - Where linings-up tie, any fixed choice will do, and word accuracy is the same for them all. The page
   goes from the start, and keeps pairing words, or keeps changing them, for as long as that costs no
   more. It prefers removing a word to adding one, and adding to replacing.
