@@ -1,3 +1,5 @@
+import random { Rng }
+import ./clause { Clause }
 import ./helpers { pattern, timed }
 
 fn captions(patterns: [Pattern], limit: Millis, transcript: Str) -> Text {
@@ -41,49 +43,39 @@ test "a match isn't complete if the limit comes before the word that could forbi
 }
 
 // The model below ticks through every millisecond. It doesn't reason about what's still possible,
-// but tries each way in which the transcript could go on.
-type Letter = a | b
-type Gap = Int where 0 <= it <= 4
-type Side = free | only(Letter) | except(Letter)
-data Rule { first: Letter, second: Letter?, before: Side, after: Side }
-
-fn Rule.heard(self) -> List<Text> {
-  if @second is some(second) { [@first.name, second.name] } else { [@first.name] }
+// but tries each way in which the transcript could go on. Its words are single letters, so the
+// phrase "a b" is "ab".
+data Rule {
+  heard: Text,
+  only_after: List<Text> = [],
+  never_after: List<Text> = [],
+  only_before: List<Text> = [],
+  never_before: List<Text> = [],
 }
 
-fn Side.allows(self, neighbor: Text?) -> Bool {
-  match self {
-    :free => true
-    :only(letter) => neighbor == letter.name
-    :except(letter) => neighbor != letter.name
-  }
+fn Rule.applies(self, said: Str, at: Int) -> Bool {
+  (before, after) = (said[..at], said[at..].strip_prefix(@heard) else return false)
+  (@only_after.is_empty() or @only_after.any(it => before.ends_with(it)))
+    and (@only_before.is_empty() or @only_before.any(it => after.starts_with(it)))
+    and not @never_after.any(it => before.ends_with(it))
+    and not @never_before.any(it => after.starts_with(it))
 }
 
-fn Side.neighbors(self) -> matching.Neighbors {
-  match self {
-    :free => matching.Neighbors {}
-    :only(letter) => matching.Neighbors { required: [[letter.name]] }
-    :except(letter) => matching.Neighbors { forbidden: [[letter.name]] }
-  }
+// Each way in which `said` could go on until it has `length` words, or could end sooner.
+fn futures(said: Str, length: Int) -> List<Text> {
+  if said.size >= length { return [said] }
+  futures("{said}a", length) + futures("{said}b", length) + [said]
 }
-
-fn Rule.applies(self, said: [Text], at: Int) -> Bool {
-  end = at + @heard().size
-  end <= said.size
-    and said[at..end] == @heard()
-    and @before.allows(said.get(at - 1))
-    and @after.allows(said.get(end))
-}
-
-const endings = ["", "a", "b", "a a", "a b", "b a", "b b"]
 
 // Returns the best rule that's certain, and whether a better one might still apply.
-fn judge(rules: [Rule], said: List<Text>, at: Int, has_ended: Bool) -> (Int?, Bool) {
-  futures = endings.map(ending => said + words.phrase(if has_ended { "" } else { ending }))
+fn judge(rules: [Rule], said: Str, at: Int, has_ended: Bool) -> (Int?, Bool) {
   var is_open = false
-  for i in List.filled_by(rules.size, n => Int(n)).sorted_by(n => -rules[n].heard().size) {
-    if futures.all(future => rules[i].applies(future, at)) { return (i, is_open) }
-    if futures.any(future => rules[i].applies(future, at)) { is_open = true }
+  for i in List.filled_by(rules.size, n => Int(n)).sorted_by(n => -rules[n].heard.size) {
+    rule = rules[i]
+    look_ahead = (rule.only_before + rule.never_before).map(it => it.size).max() else 0
+    tried = futures(said, if has_ended { 0 } else { at + rule.heard.size + look_ahead })
+    if tried.all(future => rule.applies(future, at)) { return (i, is_open) }
+    if tried.any(future => rule.applies(future, at)) { is_open = true }
   }
 
   (none, is_open)
@@ -92,15 +84,20 @@ fn judge(rules: [Rule], said: List<Text>, at: Int, has_ended: Bool) -> (Int?, Bo
 fn model(rules: [Rule], limit: Int, transcript: [Word]) -> List<Text> {
   var shown = List<Text>(), next = 0, now = 0
   while next < transcript.size {
-    said = transcript.filter(word => word.at <= now).map(word => word.text)
+    said = transcript.filter(word => word.at <= now).map(word => word.text).join("")
+    if next == said.size {
+      now += 1
+      continue
+    }
+
     (winner, is_open) = judge(rules, said, next, said.size == transcript.size)
-    if next == said.size or (is_open and now < transcript[next].at + limit) {
+    if is_open and now < transcript[next].at + limit {
       now += 1
     } else if winner is some(i) {
       shown.push("a b {i}@{now}")
-      next += rules[i].heard().size
+      next += rules[i].heard.size
     } else {
-      shown.push("{said[next]}@{now}")
+      shown.push("{transcript[next].text}@{now}")
       next += 1
     }
   }
@@ -108,25 +105,78 @@ fn model(rules: [Rule], limit: Int, transcript: [Word]) -> List<Text> {
   shown
 }
 
-test "shows the same words at the same times as a slow model" (
-  rules: List<Rule>,
-  limit: Gap,
-  speech: List<(Letter, Gap)>,
-) {
+fn spaced(letters: Str) -> Text { letters.replace("a", "a ").replace("b", "b ") }
+
+// The rules go in as a captioner would write them, so that making patterns is compared too.
+fn expect_as_in_model(rules: [Rule], limit: Millis, speech: [(Letter, Gap)]) {
   var transcript = List<Word>(), now = 0
   for (letter, gap) in speech {
     now += gap
     transcript.push(Word { text: letter.name, at: now })
   }
 
-  patterns = List.filled_by(rules.size, i => Pattern {
-    clause_id: i,
-    heard: rules[i].heard(),
+  clauses = List.filled_by(rules.size, i => Clause {
+    id: rules.size - i,
+    heard: spaced(rules[i].heard),
     replacement: "a b {i}",
-    preceding: rules[i].before.neighbors(),
-    following: rules[i].after.neighbors(),
+    only_after: rules[i].only_after.map(it => spaced(it)),
+    never_after: rules[i].never_after.map(it => spaced(it)),
+    only_before: rules[i].only_before.map(it => spaced(it)),
+    never_before: rules[i].never_before.map(it => spaced(it)),
   })
 
-  shown = replay(patterns, limit, transcript).shown.map(it => "{it.text}@{it.at}")
-  expect shown == model(rules, limit, transcript)
+  shown = replay(clause.patterns_for(clauses, "News"), limit, transcript).shown
+  expect shown.map(it => "{it.text}@{it.at}") == model(rules, limit, transcript)
+}
+
+type Letter = a | b
+type Gap = Int where 0 <= it <= 4
+type Side = free | only(Letter) | except(Letter)
+data ShortRule { first: Letter, second: Letter?, before: Side, after: Side }
+
+fn Side.required(self) -> List<Text> {
+  if self is :only(letter) { [letter.name] } else { [] }
+}
+
+fn Side.forbidden(self) -> List<Text> {
+  if self is :except(letter) { [letter.name] } else { [] }
+}
+
+test "shows the same words at the same times as a slow model" (
+  short_rules: List<ShortRule>,
+  limit: Gap,
+  speech: List<(Letter, Gap)>,
+) {
+  rules = short_rules.map(it => Rule {
+    heard: "{it.first.name}{it.second?.name else ""}",
+    only_after: it.before.required(),
+    never_after: it.before.forbidden(),
+    only_before: it.after.required(),
+    never_before: it.after.forbidden(),
+  })
+
+  expect_as_in_model(rules, limit, speech)
+}
+
+fn any_phrase(edit rng: Rng) -> Text {
+  List.filled_by(1 + rng.below(3), _ => Letter.all[rng.below(2)].name).join("")
+}
+
+// Half of the conditions are empty, or few rules would ever apply.
+fn any_condition(edit rng: Rng) -> List<Text> {
+  List.filled_by(max(rng.below(6) - 2, 0), _ => any_phrase(edit rng))
+}
+
+test "so it does with several phrases to a side, both required and forbidden" (seed: u32) {
+  var rng = random.new(seed)
+  rules = List.filled_by(1 + rng.below(4), _ => Rule {
+    heard: any_phrase(edit rng),
+    only_after: any_condition(edit rng),
+    never_after: any_condition(edit rng),
+    only_before: any_condition(edit rng),
+    never_before: any_condition(edit rng),
+  })
+
+  speech: List<(Letter, Gap)> = List.filled_by(24, _ => (Letter.all[rng.below(2)], rng.below(4)))
+  expect_as_in_model(rules, rng.below(10), speech)
 }

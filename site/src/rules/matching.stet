@@ -18,15 +18,15 @@ pub type Standing = ruled_out | possible | complete
 
 // What a pattern means: whether it matches at the start of `ahead`, in a finished transcript.
 pub spec fn fits(pattern: Pattern, behind: [Text], ahead: [Text]) -> Bool {
-  if not ahead.starts_with(pattern.heard) { return false }
+  if not pattern.heard.is_prefix_of(ahead) { return false }
   rest = ahead[pattern.heard.size..]
   (preceding, following) = (pattern.preceding, pattern.following)
 
   (preceding.required.is_empty() or any phrase in preceding.required { behind.ends_with(phrase) })
     and (following.required.is_empty()
-      or any phrase in following.required { rest.starts_with(phrase) })
+      or any phrase in following.required { phrase.is_prefix_of(rest) })
     and (every phrase in preceding.forbidden { not behind.ends_with(phrase) })
-    and (every phrase in following.forbidden { not rest.starts_with(phrase) })
+    and (every phrase in following.forbidden { not phrase.is_prefix_of(rest) })
 }
 
 // Whether `ahead` is the start of a phrase whose other words may yet arrive.
@@ -39,8 +39,12 @@ fn Neighbors.allow_behind(self, behind: [Text]) -> Bool {
   @required.is_empty() or @required.any(phrase => behind.ends_with(phrase))
 }
 
+fn Neighbors.forbid_ahead(self, ahead: [Text]) -> Bool {
+  @forbidden.any(phrase => ahead.starts_with(phrase))
+}
+
 fn Neighbors.standing_ahead(self, ahead: [Text], has_ended: Bool) -> Standing {
-  if @forbidden.any(phrase => ahead.starts_with(phrase)) { return :ruled_out }
+  if @forbid_ahead(ahead) { return :ruled_out }
   if @required.is_empty() or @required.any(phrase => ahead.starts_with(phrase)) {
     if @forbidden.any(phrase => may_become(ahead, phrase, has_ended)) {
       :possible
@@ -48,7 +52,8 @@ fn Neighbors.standing_ahead(self, ahead: [Text], has_ended: Bool) -> Standing {
       :complete
     }
   } else {
-    if @required.any(phrase => may_become(ahead, phrase, has_ended)) {
+    // A required phrase that begins with a forbidden one isn't worth waiting for.
+    if @required.any(phrase => may_become(ahead, phrase, has_ended) and not @forbid_ahead(phrase)) {
       :possible
     } else {
       :ruled_out
@@ -65,7 +70,9 @@ pub fn Pattern.standing(self, behind: [Text], ahead: [Text], has_ended: Bool) ->
   if not ahead.is_empty() and ahead[0] != @heard[0] { return :ruled_out }
 
   if not ahead.starts_with(@heard) {
-    is_open = may_become(ahead, @heard, has_ended) and @preceding.allow_behind(behind)
+    is_open = may_become(ahead, @heard, has_ended)
+      and @preceding.allow_behind(behind)
+      and @following.standing_ahead([], has_ended) != :ruled_out
     return if is_open { :possible } else { :ruled_out }
   }
 
@@ -86,6 +93,23 @@ pub proof fn verdicts_are_final(
   spec standing = pattern.standing(behind, ahead[..arrived], has_ended)
   claim if standing == :complete { fits(pattern, behind, ahead) }
   claim if standing == :ruled_out { not fits(pattern, behind, ahead) }
+}
+
+// A match is only left open if it's really in doubt. The transcript could end in a way that it
+// fits, and in a way that it doesn't.
+pub proof fn doubt_is_real(pattern: Pattern, behind: [Text], ahead: [Text]) {
+  require pattern.standing(behind, ahead, false) == :possible
+
+  spec (heard, following) = (pattern.heard, pattern.following)
+  claim fits(pattern, behind, ahead)
+    or (ahead.is_prefix_of(heard) and fits(pattern, behind, heard))
+    or any phrase in following.required {
+      ahead.is_prefix_of(heard + phrase) and fits(pattern, behind, heard + phrase)
+    }
+
+  claim not fits(pattern, behind, ahead) or any phrase in following.forbidden {
+    ahead.is_prefix_of(heard + phrase) and not fits(pattern, behind, heard + phrase)
+  }
 }
 
 // Positions in a list of patterns. The `winner` is the best complete match, and the `challenger` is

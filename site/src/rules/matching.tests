@@ -36,6 +36,16 @@ test "a match waits to see that a forbidden word doesn't follow it" {
   expect standing_of(town, "", "seven oaks", has_ended: true) == :complete
 }
 
+test "a match doesn't wait for a required phrase that begins with a forbidden one" {
+  town =
+    pattern("deal", "Deal", only_before: ["town hall steps", "pier"], never_before: ["town hall"])
+  expect standing_of(town, "", "deal") == :possible
+  expect standing_of(town, "", "deal town") == :ruled_out
+
+  hopeless = pattern("seven oaks", "Sevenoaks", only_before: ["town hall"], never_before: ["town"])
+  expect standing_of(hopeless, "", each("seven", "seven oaks")) == :ruled_out
+}
+
 test "a longer match challenges a complete one, and then beats it" {
   patterns = [pattern("ton bridge", "Tonbridge"), pattern("ton bridge wells", "Tunbridge Wells")]
   expect contest(patterns, [], words.phrase("ton bridge"), false)
