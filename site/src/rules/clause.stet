@@ -1,7 +1,7 @@
 // A replacement clause, as the captioner wrote it.
 import json { Json }
 import ./matching { Neighbors, Pattern }
-import ./words
+import ./words { Phrase }
 
 // The id of a clause that hasn't been saved.
 pub const unsaved = 0
@@ -60,6 +60,17 @@ fn in_both(required: [Text], forbidden: [Text]) -> Text? {
 
 // This is none for a clause that has no words to listen for.
 pub fn Clause.pattern(self) -> Pattern? {
+  claim (result is none) == words.phrase(@heard).is_empty()
+  claim if result is some(pattern) {
+    pattern.clause_id == @id
+      and pattern.heard == words.phrase(@heard)
+      and pattern.replacement == words.tidy(@replacement)
+      and are_phrases_of(pattern.preceding.required, @only_after)
+      and are_phrases_of(pattern.preceding.forbidden, @never_after)
+      and are_phrases_of(pattern.following.required, @only_before)
+      and are_phrases_of(pattern.following.forbidden, @never_before)
+  }
+
   heard = words.phrase(@heard)
   if heard.is_empty() { return none }
   Pattern {
@@ -69,6 +80,10 @@ pub fn Clause.pattern(self) -> Pattern? {
     preceding: neighbors(@only_after, @never_after),
     following: neighbors(@only_before, @never_before),
   }
+}
+
+spec fn are_phrases_of(phrases: [Phrase], texts: [Text]) -> Bool {
+  phrases.size == texts.size and every i in 0..texts.size { phrases[i] == words.phrase(texts[i]) }
 }
 
 fn neighbors(required: [Text], forbidden: [Text]) -> Neighbors {
@@ -84,6 +99,24 @@ spec fn is_meant_for(clause: Clause, program: Str) -> Bool {
   clause.is_on and (clause.programs.size == 0 or any name in clause.programs { name == program })
 }
 
+spec fn is_used(clause: Clause, program: Str) -> Bool {
+  is_meant_for(clause, program) and clause.pattern() is not none
+}
+
+// How many of the clauses above this one the program uses.
+spec fn rank(clauses: [Clause], program: Str, at: Int) -> Int {
+  clauses[..at].count(clause => is_used(clause, program))
+}
+
+// Whether these are the patterns of just the clauses that a program uses, in the list's order.
+pub spec fn are_patterns_for(patterns: [Pattern], clauses: [Clause], program: Str) -> Bool {
+  patterns.size == rank(clauses, program, clauses.size) and every at in 0..clauses.size {
+    if is_used(clauses[at], program) {
+      patterns.get(rank(clauses, program, at)) == clauses[at].pattern()
+    }
+  }
+}
+
 pub fn patterns_for(clauses: [Clause], program: Str) -> List<Pattern> {
   // A program gets every clause that's switched on and meant for it, and no other.
   claim every clause in clauses {
@@ -96,7 +129,43 @@ pub fn patterns_for(clauses: [Clause], program: Str) -> List<Pattern> {
     }
   }
 
-  clauses
-    .filter(clause => clause.is_on and clause.is_for(program))
-    .filter_map(clause => clause.pattern())
+  // They keep their order, which breaks a tie between two matches.
+  claim are_patterns_for(result, clauses, program)
+
+  var patterns = List<Pattern>()
+  for at, clause in clauses {
+    invariant patterns.size == rank(clauses, program, at)
+    invariant every above in 0..at {
+      if is_used(clauses[above], program) {
+        patterns.get(rank(clauses, program, above)) == clauses[above].pattern()
+      }
+    }
+
+    invariant every pattern in patterns {
+      any written in clauses {
+        is_meant_for(written, program) and written.pattern() == pattern
+      }
+    }
+
+    if not clause.is_on or not clause.is_for(program) { continue }
+    if clause.pattern() is some(pattern) { patterns.push(pattern) }
+  }
+
+  patterns
+}
+
+// Of two clauses that replace as many words, the one that's higher in the list beats the other.
+pub proof fn higher_clause_wins_a_tie(
+  patterns: [Pattern],
+  clauses: [Clause],
+  program: Str,
+  higher: Size,
+  lower: Size,
+) {
+  require are_patterns_for(patterns, clauses, program) and higher < lower < clauses.size
+  require is_used(clauses[higher], program) and is_used(clauses[lower], program)
+  require words.phrase(clauses[higher].heard).size == words.phrase(clauses[lower].heard).size
+
+  claim matching.beats(patterns, rank(clauses, program, higher), rank(clauses, program, lower))
+  claim not matching.beats(patterns, rank(clauses, program, lower), rank(clauses, program, higher))
 }

@@ -5,6 +5,7 @@ test "a program gets the clauses that are on and meant for it, in order" {
     Clause { id: 4, heard: "a", programs: ["Sport", "News"] },
     Clause { id: 3, heard: "b", programs: ["Sport"] },
     Clause { id: 2, heard: "c", is_on: false },
+    Clause { id: 5, heard: "…" },
     Clause { id: 1, heard: "d" },
   ]
 

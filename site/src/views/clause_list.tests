@@ -1,4 +1,7 @@
-import test_tabs { css, open_tab }
+import json
+import test_tabs { css, open_blank_tab, open_tab }
+import ../rules/clause { Clause }
+import ../rules/project { Program, Project }
 
 with test_tabs
 
@@ -34,4 +37,22 @@ test "a clause can be moved with the keys" {
   tab.reload()
   expect tab.texts(css(".clause strong"))[..2]
     == ["seven oaks wheeled → Sevenoaks Weald", "seven oaks → Sevenoaks"]
+}
+
+test "of two clauses that tie, the one that's moved higher wins" {
+  clauses = [
+    Clause { id: 1, heard: "deal", replacement: "bargain" },
+    Clause { id: 2, heard: "deal", replacement: "Deal" },
+  ]
+
+  programs = [Program { name: "News", transcript: "0 deal" }]
+  tab = open_blank_tab()
+  tab.store(:local, "project", json.encode(Project { programs, clauses, limit: 900 }))
+  tab.visit("/")
+  expect tab.texts(css(".captions p")) == ["bargain"]
+
+  tab.focus(css(".clauses li:nth-child(1) > button"))
+  for key in ["space", "down", "space"] { tab.press(key) }
+
+  expect tab.texts(css(".captions p")) == ["Deal"]
 }
