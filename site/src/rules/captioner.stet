@@ -1,7 +1,7 @@
 // Takes a transcript a word at a time, holds words back while a better match is possible, and
 // releases them to the screen. The page's rules are the claims on Captioner.
 import ./matching { Contest, Pattern }
-import ./words { Millis, Word }
+import ./words { Millis, Word, is_in_order }
 
 // The heard words `from..to` went on screen as `text`, at the time `at`. The other fields say what
 // was known then: how many words had `arrived`, and whether the transcript had ended.
@@ -50,12 +50,6 @@ pub type Captioner {
   }
   // A word that has been shown is never changed.
   claim every method { (old @shown).is_prefix_of(@shown) }
-
-pub spec fn is_in_order(heard: [Word]) -> Bool {
-  every later in 0..heard.size {
-    every earlier in 0..later { heard[earlier].at <= heard[later].at }
-  }
-}
 
 // Whether the releases take the first `count` words one after another, with time never going back.
 pub spec fn covers(shown: [Release], count: Int) -> Bool {
@@ -144,7 +138,7 @@ fn Captioner.release_decided(edit self) {
 
 // Lets time pass with no new word. One that arrives just as the limit is reached is still in time.
 fn Captioner.wait_until(edit self, time: Millis) {
-  require @now <= time
+  proved require @now <= time
   claim @now == time
 
   while @first_held < @heard.size and time - @heard[@first_held].at > @limit {
@@ -157,7 +151,7 @@ fn Captioner.wait_until(edit self, time: Millis) {
 }
 
 fn Captioner.hear(edit self, word: Word) {
-  require @now <= word.at and not @has_ended
+  proved require @now <= word.at and not @has_ended
   claim @heard == old @heard + [word]
   claim @holds_only_for_a_match()
 
@@ -174,6 +168,7 @@ fn Captioner.finish(edit self) {
 
 // Feeds a whole transcript to a new captioner. Its last word ends it, so nothing waits after that.
 pub fn replay(patterns: [Pattern], limit: Millis, transcript: [Word]) -> Captioner {
+  proved require is_in_order(transcript)
   claim result.patterns == patterns and result.limit == limit and result.heard == transcript
 
   // No word is lost, or left waiting.

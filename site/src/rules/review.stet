@@ -6,19 +6,20 @@ import ./clause { Clause }
 import ./comparison { Stretch, Verdict }
 import ./edits
 import ./matching
-import ./words { Millis, Phrase, Word }
+import ./words { Millis, Phrase, Word, is_in_order }
 
 // A program's transcript and its corrected copy, which have been split into words.
-pub data Recording {
-  key name: Text,
-  heard: List<Word>,
-  corrected: List<Text>,
+pub type Recording {
+  pub readonly key name: Text,
+  pub readonly heard: List<Word>,
+  pub readonly corrected: List<Text>,
   counts_capitals: Bool,
   // These are kept because every replay needs them. The first has each heard word as it's compared.
   heard_forms: List<Phrase>,
   baseline: Baseline,
   errors_as_heard: Int,
 }
+  claim is_in_order(@heard)
 
 pub fn Recording.new(
   name: Str,
@@ -26,6 +27,8 @@ pub fn Recording.new(
   corrected: Str,
   counts_capitals: Bool,
 ) -> Recording {
+  proved require is_in_order(heard)
+
   written = unicode.words(corrected).filter(word => not words.spelling(word).is_empty())
   heard_forms = heard.map(word => compared(word.text, counts_capitals))
   as_heard = heard_forms.flat_map(it => it)

@@ -1,6 +1,6 @@
 // Reads a timed transcript: either lines that each begin with a time, or SRT or WebVTT cues.
 import unicode
-import ./words { Millis, Word }
+import ./words { Millis, Word, is_in_order }
 
 // The words of a line that has only a start time arrive this far apart, which is a newsreader's
 // pace.
@@ -20,9 +20,16 @@ pub fn Unreadable.message(self) -> Text { "Line {@line} {@fault.advice}." }
 data Passage { line: Size, start: Millis, length: Millis?, text: Text }
 
 pub fn read(text: Str) -> List<Word> fails Unreadable {
+  claim if succeeds { is_in_order(result) }
+
   passages = read_passages(text)
   var heard = List<Word>()
   for i, passage in passages {
+    invariant is_in_order(heard)
+    invariant if i < passages.size {
+      every word in heard { word.at <= passages[i].start }
+    }
+
     var room: Millis? = none
     if passages.get(i + 1) is some(next) {
       room = Millis.of(next.start - passage.start)
@@ -60,10 +67,18 @@ fn read_passages(text: Str) -> List<Passage> {
 
 // Spaces the words evenly. They're squeezed if there isn't `room` before the next passage.
 fn Passage.timed_words(self, room: Millis?) -> List<Word> {
+  claim is_in_order(result) and every word in result { @start <= word.at }
+  claim if room is some(most) {
+    every word in result { word.at <= @start + most }
+  }
+
   spoken = unicode.words(@text)
   natural = @length else (spoken.size * usual_pace)
-  length = min(natural, room else natural)
-  List.filled_by(spoken.size, i => Word { text: spoken[i], at: @start + length * i / spoken.size })
+  length = i128(min(natural, room else natural))
+  List.filled_by(spoken.size, i => Word {
+    text: spoken[i],
+    at: @start + Int(length * i / spoken.size),
+  })
 }
 
 fn read_lines(lines: [Str]) -> List<Passage> {

@@ -38,6 +38,11 @@ test "words come out in order, even from cues that overlap" (cues: List<(u16, u1
   expect times == times.sorted() and times.size == cues.sum(cue => Int(cue.2 % 5))
 }
 
+test "a cue that lasts as long as a time can say is still spaced evenly" {
+  heard = read("0 --> 4294967295:00:00\n{"word ".repeat(1000)}")
+  expect heard[999].at == 4_294_967_295 * 3600 * 999
+}
+
 test "any text is read or refused" (text: Text) {
   _ = read("0 {text}") catch _ { return }
 }

@@ -7,6 +7,12 @@ pub type Millis = Int where it >= 0
 // A word from the speech recognizer, with any punctuation, and the time at which it arrived.
 pub data Word { text: Text, at: Millis }
 
+pub spec fn is_in_order(heard: [Word]) -> Bool {
+  every later in 0..heard.size {
+    every earlier in 0..later { heard[earlier].at <= heard[later].at }
+  }
+}
+
 // The keys of some words in a row.
 pub type Phrase = List<Text>
 

@@ -92,3 +92,12 @@ test "Escape asks before it throws work away" {
   tab.click("Discard")
   expect tab.count(css("dialog")) == 0 and tab.count(role(:tab)) == 3
 }
+
+test "a transcript with the latest time that can be read still plays" {
+  tab = start_program("Travel", "")
+  tab.add_file("long.vtt", "text/vtt", "0 --> 4294967295:00:00\n{"word ".repeat(700)}".bytes)
+  tab.drop_files(css(".source:first-child"), ["long.vtt"])
+  tab.click("Save")
+  tab.click("Next word")
+  expect tab.texts(css(".captions p")) == ["word word"]
+}
