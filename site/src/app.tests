@@ -28,6 +28,33 @@ test "captions roll up, two lines at a time" {
   expect tab.texts(css(".captions p")) == ["where last night’s storm has", "closed the high"]
 }
 
+test "as a program plays, a line only grows at its end, until it rolls off the top" {
+  tab = open_tab("/")
+  tab.click("Saturday Sport")
+  var read = List<Text>(), before = List<Text>()
+  for time in 0..=15_000 by 350 {
+    tab.type("Position", "{time}")
+    lines = tab.texts(css(".captions p"))
+    if before.size == 2 and not lines[0].starts_with(before[0]) { read.push(before.remove(0)) }
+    expect lines.size >= before.size
+    for row, line in before {
+      expect line == lines[row] or lines[row].starts_with("{line} ")
+    }
+
+    before = lines
+  }
+
+  expect read + before == [
+    "A late penalty gave Deal Town",
+    "the win at Sevenoaks. Their",
+    "striker has signed a new deal.",
+    "Elsewhere, Tunbridge Wells drew",
+    "with Tonbridge Angels, and made",
+    "stone lost at home to graves",
+    "end.",
+  ]
+}
+
 test "playing follows the speed, stops at the end, and can start again" {
   tab = open_tab("/")
   tab.set_frame_rate(20)

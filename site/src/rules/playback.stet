@@ -1,6 +1,6 @@
 // What a viewer sees, and what's being held back, at one moment of a replay.
 import unicode
-import ./captioner { Captioner }
+import ./captioner { Captioner, Release }
 import ./comparison { Verdict }
 import ./matching
 import ./review { Review }
@@ -32,43 +32,179 @@ pub data ScreenWord {
   text: Text,
   at: Millis,
   line: Int,
+  column: Int,
   verdict: Verdict,
   is_replacement: Bool,
 }
 
-// Gives each word a line by the words before it, so that none moves when another is added.
-pub fn lay_out(review: Review) -> List<ScreenWord> {
-  given = verdicts(review)
-  var placed = List<ScreenWord>(), line = 0, column = 0
-  for release in review.captions.shown {
-    for text in unicode.words(release.text) {
-      width = unicode.display_width(text)
-      if column > 0 and column + width > line_width { (line, column) = (line + 1, 0) }
-      column += width + 1
-      placed.push(ScreenWord {
-        id: placed.size,
-        text,
-        at: release.at,
-        line,
-        verdict: given[release.from],
-        is_replacement: release.contest.winner is not none,
-      })
-    }
-  }
+// The words of all of a program's captions, each in the place that it has for good.
+pub type Layout { pub readonly placed: List<ScreenWord> = [] }
+  claim @placed.size == 0 or (@placed[0].line == 0 and @placed[0].column == 0)
+  claim every i in 1..@placed.size { follows(@placed[i], @placed[i - 1]) }
+  claim is_in_reading_order(@placed)
 
-  placed
+// A word's place depends on no later word. It's beside the last if it fits, and otherwise below.
+spec fn follows(word: ScreenWord, last: ScreenWord) -> Bool {
+  beside = last.column + unicode.display_width(last.text) + 1
+  if beside + unicode.display_width(word.text) <= line_width {
+    word.line == last.line and word.column == beside
+  } else {
+    word.line == last.line + 1 and word.column == 0
+  }
 }
 
-pub fn lines_at(placed: [ScreenWord], now: Millis) -> List<List<ScreenWord>> {
-  shown = placed[..placed.partition_point(word => word.at <= now)]
+spec fn is_in_reading_order(placed: [ScreenWord]) -> Bool {
+  every later in 0..placed.size {
+    every earlier in 0..later {
+      placed[earlier].at <= placed[later].at and placed[earlier].line <= placed[later].line
+    }
+  }
+}
+
+spec fn timed_words(release: Release) -> [(Text, Int)] {
+  unicode.words(release.text).map(text => (text, release.at))
+}
+
+spec fn Layout.timed_words(self) -> [(Text, Int)] { @placed.map(word => (word.text, word.at)) }
+
+pub fn lay_out(review: Review) -> Layout {
+  // The screen gets just the words that were released, in order, each at the time of its release.
+  claim result.timed_words() == review.captions.shown.flat_map(timed_words)
+
+  given = verdicts(review)
+  var layout = Layout {}
+  for i, release in review.captions.shown {
+    invariant layout.timed_words() == review.captions.shown[..i].flat_map(timed_words)
+    invariant if i > 0 {
+      every word in layout.placed { word.at <= review.captions.shown[i - 1].at }
+    }
+
+    layout.add(release, given[release.from])
+  }
+
+  layout
+}
+
+fn Layout.add(edit self, release: Release, verdict: Verdict) {
+  proved require every word in @placed { word.at <= release.at }
+  claim @timed_words() == (old self).timed_words() + timed_words(release)
+  claim every word in @placed { word.at <= release.at }
+
+  for text in unicode.words(release.text) {
+    (line, column) = @place_for(text)
+    @placed.push(ScreenWord {
+      id: @placed.size,
+      text,
+      at: release.at,
+      line,
+      column,
+      verdict,
+      is_replacement: release.contest.winner is not none,
+    })
+  }
+}
+
+fn Layout.place_for(self, text: Str) -> (Int, Int) {
+  last = @placed.last() else return (0, 0)
+  beside = last.column + unicode.display_width(last.text) + 1
+  if beside + unicode.display_width(text) > line_width {
+    (last.line + 1, 0)
+  } else {
+    (last.line, beside)
+  }
+}
+
+// The words of one line that have been released by this time.
+spec fn line_at(placed: [ScreenWord], line: Int, now: Int) -> [ScreenWord] {
+  placed.filter(word => word.at <= now and word.line == line)
+}
+
+// Whether these are the last two lines that have been begun, with every word released on them.
+pub spec fn Layout.is_screen(self, lines: [List<ScreenWord>], now: Int) -> Bool {
+  if lines.size == 0 {
+    return every word in @placed { word.at > now }
+  }
+
+  if any line in lines { line.size == 0 } { return false }
+  top = lines[0][0].line
+  lines.size == min(top + lines.size, line_count)
+    and (every word in @placed { word.at > now or word.line < top + lines.size })
+    and every row in 0..lines.size { lines[row] == line_at(@placed, top + row, now) }
+}
+
+pub fn Layout.lines_at(self, now: Millis) -> List<List<ScreenWord>> {
+  claim @is_screen(result, now)
+
+  shown = @placed[..@placed.partition_point(word => word.at <= now)]
   last = shown.last() else return []
   var lines = List<List<ScreenWord>>()
-  for line in max(last.line + 1 - line_count, 0)..=last.line {
+  top = max(last.line + 1 - line_count, 0)
+  for line in top..last.line + 1 {
+    invariant lines.size == line - top
+    invariant every row in 0..lines.size {
+      lines[row] == line_at(@placed, top + row, now) and lines[row].size > 0
+    }
+
     start = shown.partition_point(word => word.line < line)
+    prove start < shown.size and shown[start].line == line
+    proof line_lies_between(@placed, line, now, start, shown.size)
     lines.push(shown[start..].filter(word => word.line == line))
   }
 
   lines
+}
+
+proof fn line_lies_between(placed: [ScreenWord], line: Int, now: Int, start: Int, end: Int) {
+  require 0 <= start <= end <= placed.size
+  require every i in 0..start { placed[i].line != line }
+  require every i in 0..placed.size { (placed[i].at <= now) == (i < end) }
+  claim placed[start..end].filter(word => word.line == line) == line_at(placed, line, now)
+
+  if placed.size > 0 {
+    size = placed.size - 1
+    line_lies_between(placed[..size], line, now, min(start, size), min(end, size))
+  }
+}
+
+proof fn line_grows(placed: [ScreenWord], line: Int, earlier: Int, later: Int) {
+  require is_in_reading_order(placed) and earlier <= later
+  claim line_at(placed, line, earlier).is_prefix_of(line_at(placed, line, later))
+
+  if placed.last() is some(last) {
+    line_grows(placed[..placed.size - 1], line, earlier, later)
+    if last.at <= earlier {
+      filter_same(
+        placed,
+        word => word.at <= earlier and word.line == line,
+        word => word.at <= later and word.line == line,
+      )
+    }
+  }
+}
+
+// A line that a viewer has read is never changed. Later it's still there, with any new words at
+// its end, unless two newer lines have pushed it off the top.
+pub proof fn Layout.lines_only_grow(
+  self,
+  before: [List<ScreenWord>],
+  earlier: Millis,
+  after: [List<ScreenWord>],
+  later: Millis,
+) {
+  require @is_screen(before, earlier) and @is_screen(after, later) and earlier <= later
+
+  claim every line in before {
+    after.size > 0 and {
+      row = line[0].line - after[0][0].line
+      if row < 0 { after.size == 2 } else { row < after.size and line.is_prefix_of(after[row]) }
+    }
+  }
+
+  prove every line in before {
+    line_at(@placed, line[0].line, earlier).is_prefix_of(line_at(@placed, line[0].line, later))
+  } by {
+    line_grows(@placed, line[0].line, earlier, later)
+  }
 }
 
 // Words that have been heard but not shown, how long the first has waited, and for which clause.

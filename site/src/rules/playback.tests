@@ -1,4 +1,7 @@
+import ./clause { Clause }
+import ./review { Recording }
 import ./sample { kent }
+import ./transcript
 
 test "at every moment, a heard word is either on its way to the screen or held within the limit" {
   limit = each(0, 300, 900, 3000)
@@ -13,4 +16,106 @@ test "at every moment, a heard word is either on its way to the screen or held w
 
 test "a transcript that's timed by the clock on the wall starts at its first word" {
   expect span([Word { text: "Good", at: 64_800_000 }]) == (64_799_500, 64_800_500)
+}
+
+fn review_of(
+  lines: Str,
+  clauses: [Clause] = [],
+  limit: Millis = 900,
+  corrected: Str = "",
+) -> Review {
+  Review(Recording("News", transcript.read(lines), corrected, true), clauses, limit)
+}
+
+fn screen(layout: Layout, now: Millis) -> List<Text> {
+  layout.lines_at(now).map(line => line.map(word => word.text).join(" "))
+}
+
+test "a line holds 32 columns, and no more" {
+  (first, second) = ("a".repeat(15), "b".repeat(16))
+  expect screen(lay_out(review_of("0 {first} {second} c")), 999) == ["{first} {second}", "c"]
+  expect screen(lay_out(review_of("0 {first} {second}b c")), 999) == [first, "{second}b c"]
+
+  wide = "字".repeat(15)
+  expect screen(lay_out(review_of("0 a {wide} b")), 999) == ["a {wide}", "b"]
+}
+
+test "a word that's too long for a line has one to itself" {
+  long = "a".repeat(40)
+  layout = lay_out(review_of("1 {long}\n2 b\n3 {long}"))
+  expect screen(layout, 999).is_empty()
+  expect screen(layout, 1000) == [long]
+  expect screen(layout, 2000) == [long, "b"]
+  expect screen(layout, 3000) == ["b", long]
+}
+
+test "a replacement's words wrap one by one, and a removal leaves no gap" {
+  clauses = [
+    Clause { id: 1, heard: "ton bridge wells", replacement: "Tunbridge Wells" },
+    Clause { id: 2, heard: "um", replacement: "" },
+  ]
+
+  heard = "0 um the road, um, east to ton bridge wells is shut"
+  layout =
+    lay_out(review_of(heard, clauses, corrected: "the road east to Tunbridge Wells is closed"))
+  expect screen(layout, 0).is_empty()
+  expect screen(layout, 2799) == ["the road, east to"]
+  expect screen(layout, 2800) == ["the road, east to Tunbridge", "Wells"]
+  expect layout.placed[3..].map(word => "{word.verdict.name} {word.is_replacement}")
+    == ["right false", "fixed true", "fixed true", "right false", "missed false"]
+}
+
+// Some words, which are far apart in length so that lines fill unevenly.
+type Spoken = a | um | bridge | meteorological | floccinaucinihilipilificationalism
+type Gap = Int where 0 <= it <= 3
+
+const habits = [
+  Clause { id: 1, heard: "um", replacement: "", never_before: ["um um"] },
+  Clause { id: 2, heard: "a bridge", replacement: "the old toll bridge over the Medway" },
+  Clause { id: 3, heard: "a bridge a", replacement: "ABA", only_before: ["a", "bridge um"] },
+]
+
+fn review_of_speech(speech: [(Spoken, Gap)], limit: Gap) -> Review {
+  var lines = "", now = 0
+  for (word, gap) in speech {
+    now += gap
+    lines.add("{now / 1000}.{(now % 1000).zero_pad(3)} {word.name}\n")
+  }
+
+  review_of(lines, habits, limit)
+}
+
+// The model knows nothing of later words. It types each one as it's released, and rolls up.
+test "the screen is what a teleprinter would show" (speech: List<(Spoken, Gap)>, limit: Gap) {
+  review = review_of_speech(speech, limit)
+  layout = lay_out(review)
+  var typed = List<Text>()
+  for now in 0..=speech.sum(it => it.1) {
+    for release in review.captions.shown.filter(it => it.at == now) {
+      for word in release.text.words() {
+        if typed.last() is some(line) and line.size + 1 + word.size <= 32 {
+          typed[typed.size - 1].add(" {word}")
+        } else {
+          typed.push(word)
+        }
+      }
+    }
+
+    expect screen(layout, now) == typed[max(typed.size - 2, 0)..]
+  }
+}
+
+test "the hold bar has just the words that are heard and not yet shown" (
+  speech: List<(Spoken, Gap)>,
+  limit: Gap,
+) {
+  captions = review_of_speech(speech, limit).captions
+  for now in 0..=speech.sum(it => it.1) {
+    waiting = captions.shown
+      .filter(release => release.at > now)
+      .flat_map(release => captions.heard[release.from..release.to].filter(it => it.at <= now))
+    hold = hold_at(captions, now)
+    expect (hold?.words else []) == waiting.map(word => word.text)
+    expect hold?.waited == waiting.first().map(word => now - word.at)
+  }
 }

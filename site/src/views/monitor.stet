@@ -6,8 +6,8 @@ import ./scenery { Scenery }
 import ./units { seconds }
 
 pub view Monitor() {
-  live placed = playback.lay_out(workbench.report)
-  live lines = playback.lines_at(@placed, player.now)
+  live layout = playback.lay_out(workbench.report)
+  live lines = @layout.lines_at(player.now)
 
   <div class="picture">
     <Scenery/>
