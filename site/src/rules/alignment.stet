@@ -1,5 +1,6 @@
-// Lines the captions up with the corrected copy. This is a matter of judgment, so nothing here is
-// proved. It only proposes where to cut the two, and comparison.stet judges what lies between cuts.
+// Lines the captions up with the corrected copy. It proposes where to cut the two, and
+// comparison.stet judges what lies between cuts. Which cuts are best is a matter of judgment, so
+// all that's proved is that they're in order, and leave nothing out.
 import ./edits
 import ./words { Phrase }
 
@@ -9,6 +10,26 @@ pub data Piece { heard: Phrase, shown: Phrase, is_replacement: Bool }
 // A place where the captions and the copy are in step, after so many pieces and so many words.
 pub data Cut { piece: Size, word: Size }
 
+pub spec fn Cut.is_before(self, other: Cut) -> Bool {
+  @piece <= other.piece and @word <= other.word and self != other
+}
+
+// Whether the cuts lead from the start of both texts to this place, and each makes progress.
+pub spec fn lead_to(found: [Cut], piece: Int, word: Int) -> Bool {
+  is_route(found) and found[found.size - 1].piece == piece and found[found.size - 1].word == word
+}
+
+// Whether they could go on to this place.
+spec fn stop_by(found: [Cut], piece: Int, word: Int) -> Bool {
+  is_route(found) and found[found.size - 1].piece <= piece and found[found.size - 1].word <= word
+}
+
+spec fn is_route(found: [Cut]) -> Bool {
+  found.size > 0
+    and found[0] == Cut { piece: 0, word: 0 }
+    and every i in 1..found.size { found[i - 1].is_before(found[i]) }
+}
+
 // The copy's words `from..to`.
 data Run { from: Size, to: Size }
 
@@ -16,20 +37,26 @@ data Run { from: Size, to: Size }
 data Places { heard: Run?, shown: Run? }
 
 // The copy, and each heard word's partner in it, which no clause or limit can change.
-pub data Baseline { corrected: Phrase, partners: List<Size?> }
+pub type Baseline { pub readonly corrected: Phrase, pub readonly partners: List<Size?> }
+  claim edits.are_in_order(@partners, @corrected.size)
 
 pub fn Baseline.new(heard: [Text], take corrected: Phrase) -> Baseline {
   Baseline { partners: edits.partners(heard, corrected), corrected }
 }
 
-// Returns cuts in order, from the start of both texts to the end of both.
 pub fn cuts(pieces: [Piece], baseline: Baseline) -> List<Cut> {
   require pieces.sum(it => it.heard.size) == baseline.partners.size
+  claim lead_to(result, pieces.size, baseline.corrected.size)
 
   corrected = baseline.corrected
   places = places_of(pieces, baseline)
   var found: List<Cut> = [Cut { piece: 0, word: 0 }]
   for i, piece in pieces {
+    invariant stop_by(found, i, corrected.size)
+    invariant every later in i..pieces.size {
+      if places[later].shown is some(run) { found[found.size - 1].word <= run.from }
+    }
+
     // An untouched word is settled if it has the same place with or without the clauses.
     is_untouched = piece.heard.size == 1 and piece.heard == piece.shown
     if is_untouched and places[i].heard is some(run) and places[i].shown == run {
@@ -43,16 +70,46 @@ pub fn cuts(pieces: [Piece], baseline: Baseline) -> List<Cut> {
 }
 
 fn places_of(pieces: [Piece], baseline: Baseline) -> List<Places> {
+  claim result.size == pieces.size
+  claim are_apart(result.map(it => it.shown), baseline.corrected.size)
+
   heard = runs(pieces.map(it => it.heard.size), baseline.partners)
   partners = edits.partners(pieces.flat_map(it => it.shown), baseline.corrected)
   shown = runs(pieces.map(it => it.shown.size), partners)
   List.filled_by(pieces.size, i => Places { heard: heard[i], shown: shown[i] })
 }
 
+// Whether the runs lie in order within so many words, and none is empty.
+spec fn are_apart(found: [Run?], word_count: Int) -> Bool {
+  every later in 0..found.size {
+    if found[later] is some(run) {
+      run.from < run.to <= word_count and every earlier in 0..later {
+        if found[earlier] is some(other) { other.to <= run.from }
+      }
+    }
+  }
+}
+
 // Groups words into phrases of these sizes, and gives the run of each that's paired word for word.
 fn runs(sizes: [Size], partners: [Size?]) -> List<Run?> {
+  claim result.size == sizes.size
+  claim every count: Size {
+    if edits.are_in_order(partners, count) { are_apart(result, count) }
+  }
+
   var found: List<Run?> = List.filled(sizes.size, none), at = 0
   for i, size in sizes {
+    invariant found.size == sizes.size and every rest in i..sizes.size { found[rest] is none }
+    invariant every count: Size {
+      if edits.are_in_order(partners, count) { are_apart(found, count) }
+    }
+
+    invariant every it in found {
+      if it is some(run) {
+        any last in 0..min(at, partners.size) { partners[last] == run.to - 1 }
+      }
+    }
+
     if size > 0 and partners[at] is some(from) {
       var paired = 1
       while paired < size and partners[at + paired] == from + paired { paired += 1 }
@@ -68,8 +125,15 @@ fn runs(sizes: [Size], partners: [Size?]) -> List<Run?> {
 // Goes on from the last cut to the ends of the lists, and cuts around each replacement that's in
 // the copy in either of its forms, even if its neighbors are so wrong that it has no place.
 fn cut_rest(edit found: List<Cut>, pieces: [Piece], places: [Places], corrected: [Text]) {
+  proved require stop_by(found, pieces.size, corrected.size)
+  claim lead_to(found, pieces.size, corrected.size)
+
   start = copy found[found.size - 1]
-  for pairing in find_replacements(start, pieces, places, corrected) {
+  chain = find_replacements(start, pieces, places, corrected)
+  for i, pairing in chain {
+    invariant stop_by(found, pieces.size, corrected.size)
+    invariant every later in i..chain.size { stop_by(found, chain[later].piece, chain[later].from) }
+
     cut_untouched(edit found, pieces[..pairing.piece], corrected[..pairing.from])
     found.push(Cut { piece: pairing.piece + 1, word: pairing.to })
   }
@@ -85,6 +149,8 @@ fn find_replacements(
   places: [Places],
   corrected: [Text],
 ) -> List<Pairing> {
+  claim is_chain(result, start, pieces.size, corrected.size)
+
   (rest, expected) = (pieces[start.piece..], corrected[start.word..])
   if not rest.any(it => it.is_replacement) { return [] }
 
@@ -112,11 +178,20 @@ fn Piece.shown_unless(self, is_blanked: Bool) -> Phrase {
 
 // Goes on as `cut_rest` does, and cuts around each untouched word that the fewest changes pair.
 fn cut_untouched(edit found: List<Cut>, pieces: [Piece], corrected: [Text]) {
+  proved require stop_by(found, pieces.size, corrected.size)
+  claim lead_to(found, pieces.size, corrected.size)
+
   start = copy found[found.size - 1]
   (rest, expected) = (pieces[start.piece..], corrected[start.word..])
   if not rest.is_empty() and not expected.is_empty() {
     partners = edits.partners(rest.flat_map(it => it.shown_unless(it.is_replacement)), expected)
-    for i, place in runs(rest.map(it => it.shown.size), partners) {
+    places = runs(rest.map(it => it.shown.size), partners)
+    for i, place in places {
+      invariant stop_by(found, start.piece + i, corrected.size)
+      invariant every later in i..places.size {
+        if places[later] is some(run) { found[found.size - 1].word <= start.word + run.from }
+      }
+
       run = place else continue
       cut_gap(edit found, pieces[..start.piece + i], start.word + run.from)
       found.push(Cut { piece: start.piece + i + 1, word: start.word + run.to })
@@ -129,6 +204,9 @@ fn cut_untouched(edit found: List<Cut>, pieces: [Piece], corrected: [Text]) {
 // Closes a gap in which nothing matches. A removal at its edge is cut off to be judged by itself,
 // as long as the gap is left with enough words to stand for those in the copy.
 fn cut_gap(edit found: List<Cut>, pieces: [Piece], end_word: Size) {
+  proved require stop_by(found, pieces.size, end_word)
+  claim lead_to(found, pieces.size, end_word)
+
   start = copy found[found.size - 1]
   var from = start.piece, to = pieces.size
   if pieces[from..].sum(piece => piece.shown.size) >= end_word - start.word {
@@ -145,6 +223,33 @@ fn cut_gap(edit found: List<Cut>, pieces: [Piece], end_word: Size) {
 // which has this score, and goes back through `previous`.
 data Pairing { piece: Size, from: Size, to: Size, score: Int, previous: Size? }
 
+spec fn Pairing.is_within(self, start: Cut, piece_count: Int, word_count: Int) -> Bool {
+  start.piece <= @piece < piece_count and start.word <= @from <= @to <= word_count
+}
+
+spec fn Pairing.is_before(self, other: Pairing) -> Bool {
+  @piece < other.piece and @to <= other.from
+}
+
+spec fn is_chain(chain: [Pairing], start: Cut, piece_count: Int, word_count: Int) -> Bool {
+  (every pairing in chain { pairing.is_within(start, piece_count, word_count) })
+    and every later in 0..chain.size {
+      every earlier in 0..later { chain[earlier].is_before(chain[later]) }
+    }
+}
+
+// Whether each pairing is within the texts, and comes after the one that it goes back to.
+spec fn are_linked(pairings: [Pairing], start: Cut, piece_count: Int, word_count: Int) -> Bool {
+  every pairing in pairings {
+    pairing.is_within(start, piece_count, word_count)
+      and if pairing.previous is some(at) { at < pairings.size and pairings[at].is_before(pairing) }
+  }
+}
+
+spec fn are_before(leaders: [Size], pairings: [Pairing], piece: Int) -> Bool {
+  every at in leaders { at < pairings.size and pairings[at].piece < piece }
+}
+
 // Finds the pieces after `start` in the copy, in order, so as to cover as much of it as possible.
 // A replacement that the fewest changes pair as it's shown scores `head_start` more.
 fn best_chain(
@@ -154,17 +259,33 @@ fn best_chain(
   corrected: [Text],
   head_start: Int,
 ) -> List<Pairing> {
+  claim is_chain(result, start, pieces.size, corrected.size)
+
   var index = Map<Text, List<Size>>()
-  for at in start.word..corrected.size { index.get_or_insert(corrected[at], []).push(at) }
+  for at in start.word..corrected.size {
+    invariant every _, starts in index {
+      every from in starts { from >= start.word }
+    }
+
+    index.get_or_insert(corrected[at], []).push(at)
+  }
 
   var pairings = List<Pairing>(), leaders = List<Size>()
   for i in start.piece..pieces.size {
+    invariant are_linked(pairings, start, i, corrected.size) and are_before(leaders, pairings, i)
+
     (piece, first_new) = (pieces[i], pairings.size)
     lead = if piece.is_replacement and places[i].shown is not none { head_start } else { 0 }
     for form in [piece.heard[..], piece.shown[..]] {
+      invariant are_linked(pairings, start, i + 1, corrected.size)
+        and are_before(leaders, pairings, i)
+
       first_word = form.first() else continue
       starts = index.get(first_word) else continue
       for from in starts {
+        invariant are_linked(pairings, start, i + 1, corrected.size)
+          and are_before(leaders, pairings, i)
+
         to = from + form.size
         is_astray = places[i].is_astray(from, to)
         if is_astray and not piece.is_replacement { continue }
@@ -176,11 +297,20 @@ fn best_chain(
       }
     }
 
-    for added in first_new..pairings.size { rank(added, edit leaders, pairings) }
+    for added in first_new..pairings.size {
+      invariant are_before(leaders, pairings, i + 1)
+
+      rank(added, edit leaders, pairings)
+    }
   }
 
   var chain = List<Pairing>(), link = leader_before(corrected.size, leaders, pairings)
   while link is some(at) {
+    invariant is_chain(chain.reversed(), start, pieces.size, corrected.size)
+    invariant if link is some(next) {
+      next < pairings.size and every later in chain { pairings[next].is_before(later) }
+    }
+
     chain.push(pairings[at])
     link = pairings[at].previous
   }
@@ -196,11 +326,17 @@ fn Places.is_astray(self, from: Size, to: Size) -> Bool {
 
 // The best chain that ends by this word. Each leader ends later than the last, and scores more.
 fn leader_before(word: Size, leaders: [Size], pairings: [Pairing]) -> Size? {
+  claim if result is some(at) {
+    leaders.has(at) and at < pairings.size and pairings[at].to <= word
+  }
+
   leaders[..leaders.partition_point(it => pairings[it].to <= word)].last()
 }
 
 // Makes a chain a leader if no other does as well in as few words, and drops those that it outdoes.
 fn rank(added: Size, edit leaders: List<Size>, pairings: [Pairing]) {
+  claim every at in leaders { at == added or (old leaders).has(at) }
+
   (to, score) = (pairings[added].to, pairings[added].score)
   if leader_before(to, leaders, pairings) is some(rival) and pairings[rival].score >= score {
     return

@@ -21,14 +21,30 @@ pub fn word_errors(captions: [Text], corrected: [Text]) -> Int {
   Table(captions, corrected).changes
 }
 
+// Whether the places are in order and within so many words, with none taken twice.
+pub spec fn are_in_order(places: [Size?], word_count: Int) -> Bool {
+  every later in 0..places.size {
+    if places[later] is some(place) {
+      place < word_count and every earlier in 0..later {
+        if places[earlier] is some(other) { other < place }
+      }
+    }
+  }
+}
+
 // Lines the texts up with the fewest changes, and gives the place in the copy of each word of the
 // captions that needs none. It goes from the start, and in a tie it goes on pairing words, or goes
 // on changing them, so that a passage which one text leaves out stays whole.
 pub fn partners(captions: [Text], corrected: [Text]) -> List<Size?> {
+  claim result.size == captions.size and are_in_order(result, corrected.size)
+
   costs = Table(captions, corrected)
   var found: List<Size?> = List.filled(captions.size, none)
   var at = 0, word = 0, left = costs.changes, follows_pair = true
   while at < captions.size and word < corrected.size {
+    invariant found.size == captions.size and are_in_order(found, min(word, corrected.size))
+    invariant every rest in at..found.size { found[rest] is none }
+
     change = if follows_pair and captions[at] == corrected[word] {
       none
     } else {
