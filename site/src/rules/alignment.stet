@@ -41,6 +41,8 @@ pub type Baseline { pub readonly corrected: Phrase, pub readonly partners: List<
   claim edits.are_in_order(@partners, @corrected.size)
 
 pub fn Baseline.new(heard: [Text], take corrected: Phrase) -> Baseline {
+  claim result.corrected == old corrected and result.partners.size == heard.size
+
   Baseline { partners: edits.partners(heard, corrected), corrected }
 }
 

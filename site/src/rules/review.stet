@@ -1,5 +1,4 @@
 // Replays one program through the clauses, and reports what they fix, break and delay.
-import unicode
 import ./alignment { Baseline, Piece }
 import ./captioner { Captioner, Release }
 import ./clause { Clause }
@@ -20,6 +19,16 @@ pub type Recording {
   errors_as_heard: Int,
 }
   claim is_in_order(@heard)
+  claim @heard_forms.size == @heard.size
+  claim every i in 0..@heard.size {
+    @heard_forms[i] == compared(@heard[i].text, @counts_capitals)
+  }
+  claim @errors_as_heard == errors(@heard_forms.flat_map(it => it), @baseline.corrected)
+  claim @corrected.size == @baseline.corrected.size
+
+spec fn errors(said: [Text], corrected: [Text]) -> Int {
+  edits.fewest(said, corrected, said.size, corrected.size)
+}
 
 pub fn Recording.new(
   name: Str,
@@ -28,15 +37,18 @@ pub fn Recording.new(
   counts_capitals: Bool,
 ) -> Recording {
   proved require is_in_order(heard)
+  claim result.name == name
+    and result.heard == old heard
+    and result.counts_capitals == counts_capitals
+  claim result.baseline.corrected == compared(corrected, counts_capitals)
 
-  written = unicode.words(corrected).filter(word => not words.spelling(word).is_empty())
   heard_forms = heard.map(word => compared(word.text, counts_capitals))
   as_heard = heard_forms.flat_map(it => it)
   baseline = Baseline(as_heard, compared(corrected, counts_capitals))
   Recording {
     name,
     heard,
-    corrected: written.map(word => "{word}"),
+    corrected: words.as_written(corrected),
     counts_capitals,
     heard_forms,
     errors_as_heard: edits.word_errors(as_heard, baseline.corrected),
@@ -184,14 +196,31 @@ fn caption_text(releases: [Release]) -> Text {
 
 // Word accuracy as a percentage, first as heard and then as shown. It needs a corrected copy.
 pub fn Review.accuracy(self, recording: Recording) -> (F64, F64)? {
+  spec wanted = recording.baseline.corrected
+  spec counts_capitals = recording.counts_capitals
+  claim (result is none) == wanted.is_empty()
+  claim if result is some((as_heard, _)) {
+    as_heard == accuracy_of(recording.heard_forms.flat_map(it => it), wanted)
+  }
+
+  claim if result is some((_, as_shown)) {
+    as_shown
+      == accuracy_of(@captions.shown.flat_map(it => compared(it.text, counts_capitals)), wanted)
+  }
+
   if recording.corrected.is_empty() { return none }
-  shown = compared(caption_text(@captions.shown), recording.counts_capitals)
-  errors = edits.word_errors(shown, recording.baseline.corrected)
-  (recording.accuracy_with(recording.errors_as_heard), recording.accuracy_with(errors))
+  shown = @captions.shown.flat_map(it => compared(it.text, recording.counts_capitals))
+  errors_as_shown = edits.word_errors(shown, recording.baseline.corrected)
+  (recording.accuracy_with(recording.errors_as_heard), recording.accuracy_with(errors_as_shown))
 }
 
-fn Recording.accuracy_with(self, errors: Int) -> F64 {
-  100.0 * F64(max(@corrected.size - errors, 0)) / F64(@corrected.size)
+// 100%, less the fewest changes as a share of the copy's words, and no less than 0%.
+spec fn accuracy_of(said: [Text], corrected: [Text]) -> F64 {
+  100.0 * F64(corrected.size - min(errors(said, corrected), corrected.size)) / F64(corrected.size)
+}
+
+fn Recording.accuracy_with(self, error_count: Int) -> F64 {
+  100.0 * F64(max(@corrected.size - error_count, 0)) / F64(@corrected.size)
 }
 
 // The tally at each of these limits.

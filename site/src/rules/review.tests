@@ -234,3 +234,38 @@ test "a replacement that every best lining-up pairs with the copy is never still
     from = to
   }
 }
+
+// A word as it's written, and as it's compared with and without capitals. A dash isn't a word.
+table Token | text: Str | cased: Str | uncased: Str {
+  plain     | "a"       | "a"        | "a"
+  capital   | "A"       | "A"        | "a"
+  quoted    | "“B,”"    | "B"        | "b"
+  stopped   | "b."      | "b"        | "b"
+  other     | "c"       | "c"        | "c"
+  dash      | "—"       | ""         | ""
+}
+
+fn written(tokens: [Token]) -> Text { tokens.map(it => it.text).join(" ") }
+
+fn forms(tokens: [Token], counts_capitals: Bool) -> List<Text> {
+  tokens.filter(it => it != :dash).map(it => if counts_capitals { it.cased } else { it.uncased })
+}
+
+test "both accuracies are what a plain table gives, whatever the capitals and punctuation" (
+  heard: List<Token>,
+  corrected: List<Token>,
+  replacement: List<Token>,
+  counts_capitals: Bool,
+) {
+  recording = recorded("0 {written(heard)}", written(corrected), counts_capitals)
+  review = Review(recording, [Clause { id: 1, heard: "c", replacement: written(replacement) }], 0)
+  shown = heard.flat_map(it => if it == :other { replacement } else { [it] })
+  wanted = forms(corrected, counts_capitals)
+  expected = [heard, shown].map(said => {
+    right = max(wanted.size - plain_errors(forms(said, counts_capitals), wanted), 0)
+    100.0 * F64(right) / F64(wanted.size)
+  })
+
+  expect review.accuracy(recording)
+    == if wanted.is_empty() { none } else { some((expected[0], expected[1])) }
+}

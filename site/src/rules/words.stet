@@ -40,6 +40,21 @@ pub fn spellings(text: Str) -> List<Text> {
   unicode.words(text).map(spelling).filter(word => not word.is_empty())
 }
 
+// The same words as `spellings` gives, with their punctuation.
+pub fn as_written(text: Str) -> List<Text> {
+  claim result.size == spellings(text).size
+
+  var found = List<Text>()
+  all = unicode.words(text)
+  for at, word in all {
+    invariant found.size == all[..at].map(spelling).filter(it => not it.is_empty()).size
+
+    if not spelling(word).is_empty() { found.push(word) }
+  }
+
+  found
+}
+
 pub fn phrase(text: Str) -> Phrase { spellings(text).map(word => unicode.fold_simple(word)) }
 
 // Trims a text, and leaves one space between its words.

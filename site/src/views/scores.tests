@@ -15,3 +15,11 @@ test "the news has the figures that were worked out by hand" with test_tabs {
     "by 0.55 s on average",
   ]
 }
+
+// The copy has 41 words. As heard, 6 are wrong, and as shown, the two ums have gone.
+test "another program has its own accuracy" with test_tabs {
+  tab = open_tab("/")
+  tab.click("Garden Hour")
+  expect tab.texts(css(".scores .figure"))[2] == "90.2%"
+  expect tab.texts(css(".scores .note"))[2] == "85.4% as heard"
+}
