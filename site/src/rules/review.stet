@@ -1,5 +1,5 @@
 // Replays one program through the clauses, and reports what they fix, break and delay.
-import ./alignment { Baseline, Piece }
+import ./alignment { Baseline, Cut, Piece }
 import ./captioner { Captioner, Release }
 import ./clause { Clause }
 import ./comparison { Stretch, Verdict }
@@ -100,6 +100,23 @@ pub data Review {
 }
 
 pub fn Review.new(recording: Recording, clauses: [Clause], limit: Millis) -> Review {
+  // It replays all of this program, with its own clauses and this limit.
+  claim result.captions.heard == recording.heard and result.captions.limit == limit
+  claim clause.are_patterns_for(result.captions.patterns, clauses, recording.name)
+  claim captioner.covers(result.captions.shown, recording.heard.size)
+
+  // There's a finding for each stretch that was judged, and the tally counts them.
+  spec judged = judge(recording, result.captions)
+  claim result.findings.size == judged.size
+  claim every i in 0..judged.size { reports(result.findings[i], judged[i], result.captions) }
+
+  claim result.tally.fixed == result.findings.count(it => it.verdict == :fixed)
+  claim result.tally.broken == result.findings.count(it => it.verdict == :broken)
+  claim result.tally.left == result.findings.count(it => it.verdict is :missed | :misfixed)
+
+  // No heard word is left out of the findings, or is in two of them.
+  claim recording.corrected.is_empty() or cover(result.findings, recording.heard.size)
+
   captions = captioner.replay(clause.patterns_for(clauses, recording.name), limit, recording.heard)
   stretches = judge(recording, captions)
   late = late_clauses(captions)
@@ -113,16 +130,46 @@ pub fn Review.new(recording: Recording, clauses: [Clause], limit: Millis) -> Rev
   }
 }
 
+spec fn cover(findings: [Finding], word_count: Int) -> Bool {
+  findings.size > 0
+    and findings[0].from == 0
+    and findings[findings.size - 1].to == word_count
+    and (every i in 1..findings.size { findings[i - 1].to == findings[i].from })
+}
+
 fn judge(recording: Recording, captions: Captioner) -> List<Stretch> {
+  proved require captions.heard == recording.heard
+  spec wanted = recording.baseline.corrected
+  claim if wanted.is_empty() {
+    result.is_empty()
+  } else {
+    comparison.cover(result, Cut { piece: captions.shown.size, word: wanted.size })
+  }
+
+  claim every stretch in result {
+    comparison.is_fair(stretch, pieces(recording, captions), wanted)
+  }
+
   if recording.corrected.is_empty() { return [] }
-  pieces = captions.shown.map(release => {
+  comparison.compare(pieces(recording, captions), recording.baseline)
+}
+
+// Each release's words, as they were heard and as they went on screen.
+fn pieces(recording: Recording, captions: Captioner) -> List<Piece> {
+  claim result.size == captions.shown.size
+  claim if captions.heard == recording.heard {
+    every i, release in captions.shown {
+      result[i].heard == recording.heard_forms[release.from..release.to].flat_map(it => it)
+        and result[i].shown == compared(release.text, recording.counts_capitals)
+    }
+  }
+
+  captions.shown.map(release => {
     heard = recording.heard_forms[release.from..release.to].flat_map(it => it)
     is_replacement = release.contest.winner is not none
     shown = if is_replacement { compared(release.text, recording.counts_capitals) } else { heard }
     Piece { heard, shown, is_replacement }
   })
-
-  comparison.compare(pieces, recording.baseline)
 }
 
 fn tally(verdicts: [Verdict]) -> Tally {
@@ -164,6 +211,19 @@ fn late_clauses(captions: Captioner) -> List<Int?> {
   late
 }
 
+// How many heard words the first `count` releases take.
+spec fn words_taken(captions: Captioner, count: Int) -> Int {
+  if count == 0 { 0 } else { captions.shown[count - 1].to }
+}
+
+spec fn reports(found: Finding, stretch: Stretch, captions: Captioner) -> Bool {
+  (start, end) = (stretch.start, stretch.end)
+  start.piece <= end.piece <= captions.shown.size
+    and found.verdict == stretch.verdict
+    and found.from == words_taken(captions, start.piece)
+    and found.to == words_taken(captions, end.piece)
+}
+
 fn finding(
   id: Size,
   stretch: Stretch,
@@ -171,6 +231,10 @@ fn finding(
   captions: Captioner,
   late: [Int?],
 ) -> Finding {
+  claim if captioner.covers(captions.shown, recording.heard.size) {
+    reports(result, stretch, captions)
+  }
+
   releases = captions.shown[stretch.start.piece..stretch.end.piece]
   from = captions.shown.get(stretch.start.piece)?.from else recording.heard.size
   to = releases.last()?.to else from

@@ -269,3 +269,70 @@ test "both accuracies are what a plain table gives, whatever the capitals and pu
   expect review.accuracy(recording)
     == if wanted.is_empty() { none } else { some((expected[0], expected[1])) }
 }
+
+type Gap = Int where 0 <= it <= 3
+
+// These hold words back, remove them, add to them, and change only a capital.
+const habits = [
+  Clause { id: 1, heard: "a b", replacement: "c" },
+  Clause { id: 2, heard: "a b c", replacement: "" },
+  Clause { id: 3, heard: "c", replacement: "A b", never_before: ["c"] },
+  Clause { id: 4, heard: "b", replacement: "B", only_after: ["b"] },
+]
+
+fn spoken(speech: [(Token, Gap)], corrected: [Token], counts_capitals: Bool) -> Recording {
+  var lines = "", second = 0
+  for (token, gap) in speech {
+    second += gap
+    lines.add("{second} {token.text}\n")
+  }
+
+  recorded(lines, written(corrected), counts_capitals)
+}
+
+test "the findings quote all three texts in full, and each verdict follows from its quotes" (
+  speech: List<(Token, Gap)>,
+  corrected: List<Token>,
+  counts_capitals: Bool,
+  limit: Gap,
+) {
+  wanted = corrected + [Token.other]
+  review = Review(spoken(speech, wanted, counts_capitals), habits, limit * 1000)
+  (findings, releases) = (review.findings, review.captions.shown)
+  expect words.tidy(findings.map(it => it.heard).join(" ")) == written(speech.map(it => it.0))
+  expect words.tidy(findings.map(it => it.shown).join(" "))
+    == words.tidy(releases.map(it => it.text).join(" "))
+  expect words.tidy(findings.map(it => it.expected).join(" "))
+    == written(wanted.filter(it => it != :dash))
+  expect findings.flat_map(it => it.clause_ids)
+    == releases.filter_map(it => it.contest.winner.map(at => habits[at].id))
+
+  for found in findings {
+    texts = [found.heard, found.shown, found.expected].map(it => compared(it, counts_capitals))
+    (heard, shown, expected) = (texts[0], texts[1], texts[2])
+    expect (found.verdict is :right | :broken) == (heard == expected)
+    expect (found.verdict is :right | :fixed) == (shown == expected)
+    expect (found.verdict is :right | :missed) == (heard == shown)
+  }
+}
+
+test "the delay and the chart agree with a plain count, at each limit" (
+  speech: List<(Token, Gap)>,
+  corrected: List<Token>,
+) {
+  recording = spoken(speech, corrected, true)
+  limits: List<Millis> = [0, 1000, 2000, 3000]
+  for i, charted in tallies(recording, habits, limits) {
+    review = Review(recording, habits, limits[i])
+    expect review.tally == charted
+
+    var held = 0, total = 0, longest = 0
+    for at, word in recording.heard {
+      release = review.captions.shown.first_where(it => at < it.to) else panic("it was shown")
+      if release.at > word.at { held += 1 }
+      (total, longest) = (total + release.at - word.at, max(longest, release.at - word.at))
+    }
+
+    expect review.delay == Delay { held, total, longest } and longest <= limits[i]
+  }
+}
