@@ -48,6 +48,18 @@ pub type Captioner {
   claim every release in @shown {
     release.contest.challenger is none or release.at == @heard[release.from].at + @limit
   }
+  // No word was held for a moment after its match was decided, and none that's still held has been.
+  claim every i, release in @shown {
+    was_in_doubt(
+      @patterns,
+      @heard[..release.arrived],
+      @keys,
+      release.from,
+      last_time(@shown[..i]),
+      release.at,
+    )
+  }
+  claim was_in_doubt(@patterns, @heard, @keys, @first_held, last_time(@shown), @now)
   // A word that has been shown is never changed.
   claim every method { (old @shown).is_prefix_of(@shown) }
 
@@ -64,6 +76,26 @@ pub spec fn is_on_time(release: Release, heard: [Word], limit: Int) -> Bool {
   release.arrived <= heard.size
     and heard[release.arrived - 1].at <= release.at
     and every i in release.from..release.to { release.at <= heard[i].at + limit }
+}
+
+pub spec fn last_time(shown: [Release]) -> Int { shown.last()?.at else 0 }
+
+// Whether the word at `from` was waiting for a better match, for all of the time `since..until`.
+// Each `count` is a number of words that had arrived for some of that time.
+pub spec fn was_in_doubt(
+  patterns: [Pattern],
+  heard: [Word],
+  keys: [Text],
+  from: Int,
+  since: Int,
+  until: Int,
+) -> Bool {
+  0 <= from and heard.size <= keys.size and every count in from + 1..=heard.size {
+    next_time = if count < heard.size { heard[count].at } else { until }
+    if max(since, heard[count - 1].at) < next_time {
+      not matching.is_decided(patterns, keys[..from], keys[from..count], false)
+    }
+  }
 }
 
 pub spec fn has_best_match(release: Release, patterns: [Pattern], keys: [Text]) -> Bool {
@@ -94,6 +126,7 @@ fn Captioner.release(edit self, contest: Contest) {
     @has_ended,
   )
   proved require contest.challenger is none or @now == @heard[@first_held].at + @limit
+  claim @first_held > old @first_held
 
   from = @first_held
   var to = from + 1, text = @heard[from].text
@@ -127,7 +160,7 @@ spec fn Captioner.holds_only_for_a_match(self) -> Bool {
 
 // Releases words for as long as there's nothing to wait for.
 fn Captioner.release_decided(edit self) {
-  claim @holds_only_for_a_match()
+  claim @holds_only_for_a_match() and @first_held >= old @first_held
 
   while @first_held < @heard.size {
     contest = @contest()
@@ -138,21 +171,32 @@ fn Captioner.release_decided(edit self) {
 
 // Lets time pass with no new word. One that arrives just as the limit is reached is still in time.
 fn Captioner.wait_until(edit self, time: Millis) {
-  proved require @now <= time
+  proved require @now <= time and not @has_ended and @holds_only_for_a_match()
   claim @now == time
 
   while @first_held < @heard.size and time - @heard[@first_held].at > @limit {
-    @now = @heard[@first_held].at + @limit
+    invariant @holds_only_for_a_match() and @now <= time and not @has_ended
+    decreases @heard.size - @first_held
+
+    @hold_until(@heard[@first_held].at + @limit)
     @release(@contest())
     @release_decided()
   }
+
+  @hold_until(time)
+}
+
+// The clock only moves on while what's held is waiting for a match, and is within the limit.
+fn Captioner.hold_until(edit self, time: Millis) {
+  proved require @now <= time and not @has_ended and @holds_only_for_a_match()
+  proved require @first_held == @heard.size or time <= @heard[@first_held].at + @limit
 
   @now = time
 }
 
 fn Captioner.hear(edit self, word: Word) {
-  proved require @now <= word.at and not @has_ended
-  claim @heard == old @heard + [word]
+  proved require @now <= word.at and not @has_ended and @holds_only_for_a_match()
+  claim @heard == old @heard + [word] and @now == word.at
   claim @holds_only_for_a_match()
 
   @wait_until(word.at)
@@ -173,9 +217,17 @@ pub fn replay(patterns: [Pattern], limit: Millis, transcript: [Word]) -> Caption
 
   // No word is lost, or left waiting.
   claim covers(result.shown, transcript.size)
+  claim terminates
+  claim never panics
 
   var captioner = Captioner { patterns, limit }
-  for word in transcript { captioner.hear(word) }
+  for at, word in transcript {
+    invariant captioner.heard == transcript[..at] and captioner.holds_only_for_a_match()
+    invariant captioner.now == (if at == 0 { 0 } else { transcript[at - 1].at })
+
+    captioner.hear(word)
+  }
+
   captioner.finish()
   captioner
 }

@@ -211,6 +211,9 @@ pub proof fn Layout.lines_only_grow(
 pub data Hold { words: List<Text>, waited: Int, clause_id: Int }
 
 pub fn hold_at(captions: Captioner, now: Millis) -> Hold? {
+  claim never panics
+  claim if result is some(hold) { 0 <= hold.waited < captions.limit }
+
   released = captions.shown.partition_point(release => release.at <= now)
   from = (try captions.shown.get(released)).from
   arrived = captions.heard.partition_point(word => word.at <= now)
