@@ -53,6 +53,22 @@ pub fn Project.read(text: Str) -> Project? {
 
 // The clauses as they'd be if this one were saved. It's added if it's new, or has been deleted.
 pub fn with_clause(take clauses: List<Clause>, saved: Clause) -> List<Clause> {
+  // No clause moves, so saving one never changes which wins a tie.
+  claim every at, written in old clauses {
+    at < result.size
+      and result[at].id == written.id
+      and (written.id == saved.id or result[at] == written)
+  }
+
+  claim if (old clauses).find_where(it => it.id == saved.id) is some(at) {
+    result.size == (old clauses).size and result[at] == saved
+  } else {
+    result.size == (old clauses).size + 1
+      and result.last() is some(added)
+      and added == Clause { ..saved, id: added.id }
+      and every written in old clauses { written.id < added.id }
+  }
+
   if clauses.find_where(it => it.id == saved.id) is some(at) {
     clauses[at] = saved
   } else {
@@ -75,9 +91,30 @@ pub fn Project.problem_with(self, program: Program, former_name: Text?) -> Text?
   transcript.first_fault(program.transcript)?.message()
 }
 
+// Whether a clause is as it was, but for the new name. So it neither spreads nor loses a program.
+spec fn follows_renaming(before: Clause, after: Clause, former_name: Text?, name: Text) -> Bool {
+  after == Clause { ..before, programs: after.programs }
+    and (every it in before.programs {
+      after.programs.has(if it == former_name { name } else { it })
+    })
+    and every it in after.programs {
+      any was in before.programs {
+        it == (if was == former_name { name } else { was })
+      }
+    }
+}
+
 // Adds a program or changes one, whose clauses follow it to its new name.
 // Returns false if that name is taken.
 pub fn Project.save_program(edit self, saved: Program, former_name: Text?) -> Bool {
+  claim result or identical(self, old self)
+  claim @clauses.size == (old @clauses).size
+  claim if result {
+    every at, written in old @clauses {
+      follows_renaming(written, @clauses[at], former_name, saved.name)
+    }
+  }
+
   if not @is_name_free(saved.name, former_name) { return false }
   if @programs.find_where(it => it.name == former_name) is some(at) {
     @programs[at] = saved
@@ -96,6 +133,8 @@ pub fn Project.save_program(edit self, saved: Program, former_name: Text?) -> Bo
 // The clauses go on naming the program, since one that named no program would apply to them all.
 // The last program can't be removed.
 pub fn Project.remove_program(edit self, name: Str) {
+  claim @clauses == old @clauses
+
   rest = @programs.filter(it => it.name != name)
   if not rest.is_empty() { @programs = rest }
 }

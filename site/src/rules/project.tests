@@ -51,3 +51,10 @@ test "the sample has the findings that were written into it" {
     Tally { fixed: 4, left: 2 },
   ]
 }
+
+test "a new program goes last, and gets only the clauses that are for all programs" {
+  var work = copy kent
+  expect work.save_program(Program { name: "Travel" }, none)
+  expect work.programs.last()?.name == "Travel" and work.clauses == kent.clauses
+  expect clause.patterns_for(work.clauses, "Travel").map(it => it.clause_id) == [2, 3, 4, 5, 6]
+}
