@@ -42,6 +42,13 @@ test "a match isn't complete if the limit comes before the word that could forbi
   expect captions(town, 500, "seven@0 oaks@300") == "Sevenoaks@300"
 }
 
+test "punctuation that stands alone in a transcript parts the words on either side of it" {
+  town = [pattern("seven oaks", "Sevenoaks", never_before: ["fell"])]
+  expect captions(town, 500, "seven@0 —@1 oaks@2") == "seven@1 —@1 oaks@2"
+  expect captions(town, 500, "seven@0 oaks@1 —@2 fell@3") == "Sevenoaks@2 —@2 fell@3"
+  expect captions(town, 500, "seven@0 oaks—@1 fell@3") == "seven@3 oaks—@3 fell@3"
+}
+
 // The model below ticks through every millisecond. It doesn't reason about what's still possible,
 // but tries each way in which the transcript could go on. Its words are single letters, so the
 // phrase "a b" is "ab".

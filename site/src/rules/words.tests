@@ -18,3 +18,19 @@ test "a replacement keeps the punctuation around the words it replaces" {
   expect punctuated("High St.", "high", "street.") == "High St."
   expect punctuated("", "um,", "um,") == ""
 }
+
+test "each mark of punctuation is ignored around a word, and kept around its replacement" {
+  for char in ".,;:!?¿¡…—–\"'“”‘’„«»()[]。、，！？".chars {
+    expect key("{char}Oaks{char}") == "oaks"
+    expect punctuated("Sevenoaks", "{char}seven,", "(oaks{char}") == "{char}Sevenoaks{char}"
+  }
+}
+
+test "a clause that's typed as the words were heard has their keys" (texts: List<Text>) {
+  heard = unicode.words(texts.join(" "))
+  expect phrase(heard.join(" ")) == heard.map(key).filter(it => not it.is_empty())
+}
+
+test "a clause that's started from a miss has the keys that it was made from" (text: Text) {
+  expect phrase(phrase(text).join(" ")) == phrase(text)
+}
