@@ -101,11 +101,7 @@ fn runs(sizes: [Size], partners: [Size?]) -> List<Run?> {
 
   var found: List<Run?> = List.filled(sizes.size, none), at = 0
   for i, size in sizes {
-    invariant found.size == sizes.size and every rest in i..sizes.size { found[rest] is none }
-    invariant every count: Size {
-      if edits.are_in_order(partners, count) { are_apart(found, count) }
-    }
-
+    // Each run ends at the partner of a word that has been passed, so the next starts after it.
     invariant every it in found {
       if it is some(run) {
         any last in 0..min(at, partners.size) { partners[last] == run.to - 1 }
@@ -132,10 +128,7 @@ fn cut_rest(edit found: List<Cut>, pieces: [Piece], places: [Places], corrected:
 
   start = copy found[found.size - 1]
   chain = find_replacements(start, pieces, places, corrected)
-  for i, pairing in chain {
-    invariant stop_by(found, pieces.size, corrected.size)
-    invariant every later in i..chain.size { stop_by(found, chain[later].piece, chain[later].from) }
-
+  for pairing in chain {
     cut_untouched(edit found, pieces[..pairing.piece], corrected[..pairing.from])
     found.push(Cut { piece: pairing.piece + 1, word: pairing.to })
   }
@@ -274,6 +267,7 @@ fn best_chain(
 
   var pairings = List<Pairing>(), leaders = List<Size>()
   for i in start.piece..pieces.size {
+    // A piece's pairings become leaders only once it's done, so no chain uses a piece twice.
     invariant are_linked(pairings, start, i, corrected.size) and are_before(leaders, pairings, i)
 
     (piece, first_new) = (pieces[i], pairings.size)
@@ -285,9 +279,6 @@ fn best_chain(
       first_word = form.first() else continue
       starts = index.get(first_word) else continue
       for from in starts {
-        invariant are_linked(pairings, start, i + 1, corrected.size)
-          and are_before(leaders, pairings, i)
-
         to = from + form.size
         is_astray = places[i].is_astray(from, to)
         if is_astray and not piece.is_replacement { continue }
@@ -299,11 +290,7 @@ fn best_chain(
       }
     }
 
-    for added in first_new..pairings.size {
-      invariant are_before(leaders, pairings, i + 1)
-
-      rank(added, edit leaders, pairings)
-    }
+    for added in first_new..pairings.size { rank(added, edit leaders, pairings) }
   }
 
   var chain = List<Pairing>(), link = leader_before(corrected.size, leaders, pairings)

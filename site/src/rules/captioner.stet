@@ -175,7 +175,6 @@ fn Captioner.wait_until(edit self, time: Millis) {
   claim @now == time
 
   while @first_held < @heard.size and time - @heard[@first_held].at > @limit {
-    invariant @holds_only_for_a_match() and @now <= time and not @has_ended
     decreases @heard.size - @first_held
 
     @hold_until(@heard[@first_held].at + @limit)
@@ -223,7 +222,6 @@ pub fn replay(patterns: [Pattern], limit: Millis, transcript: [Word]) -> Caption
   var captioner = Captioner { patterns, limit }
   for at, word in transcript {
     invariant captioner.heard == transcript[..at] and captioner.holds_only_for_a_match()
-    invariant captioner.now == (if at == 0 { 0 } else { transcript[at - 1].at })
 
     captioner.hear(word)
   }

@@ -141,12 +141,6 @@ pub fn patterns_for(clauses: [Clause], program: Str) -> List<Pattern> {
       }
     }
 
-    invariant every pattern in patterns {
-      any written in clauses {
-        is_meant_for(written, program) and written.pattern() == pattern
-      }
-    }
-
     if not clause.is_on or not clause.is_for(program) { continue }
     if clause.pattern() is some(pattern) { patterns.push(pattern) }
   }

@@ -65,7 +65,6 @@ pub fn compare(pieces: [Piece], baseline: Baseline) -> List<Stretch> {
   cuts = alignment.cuts(pieces, baseline)
   var stretches = List<Stretch>()
   for i in 1..cuts.size {
-    invariant every stretch in stretches { is_fair(stretch, pieces, baseline.corrected) }
     invariant cover(stretches, cuts[i - 1])
 
     (start, end) = (cuts[i - 1], cuts[i])

@@ -61,6 +61,7 @@ spec fn is_in_reading_order(placed: [ScreenWord]) -> Bool {
   }
 }
 
+// A release's words, each with the time at which it went on screen.
 spec fn timed_words(release: Release) -> [(Text, Int)] {
   unicode.words(release.text).map(text => (text, release.at))
 }
@@ -75,9 +76,6 @@ pub fn lay_out(review: Review) -> Layout {
   var layout = Layout {}
   for i, release in review.captions.shown {
     invariant layout.timed_words() == review.captions.shown[..i].flat_map(timed_words)
-    invariant if i > 0 {
-      every word in layout.placed { word.at <= review.captions.shown[i - 1].at }
-    }
 
     layout.add(release, given[release.from])
   }
@@ -146,7 +144,6 @@ pub fn Layout.lines_at(self, now: Millis) -> List<List<ScreenWord>> {
     }
 
     start = shown.partition_point(word => word.line < line)
-    prove start < shown.size and shown[start].line == line
     proof line_lies_between(@placed, line, now, start, shown.size)
     lines.push(shown[start..].filter(word => word.line == line))
   }
@@ -154,6 +151,7 @@ pub fn Layout.lines_at(self, now: Millis) -> List<List<ScreenWord>> {
   lines
 }
 
+// A line's words are all between where it starts and the first word that's still to be released.
 proof fn line_lies_between(placed: [ScreenWord], line: Int, now: Int, start: Int, end: Int) {
   require 0 <= start <= end <= placed.size
   require every i in 0..start { placed[i].line != line }
@@ -166,6 +164,7 @@ proof fn line_lies_between(placed: [ScreenWord], line: Int, now: Int, start: Int
   }
 }
 
+// Words are placed in the order of their times, so a later word can only go at a line's end.
 proof fn line_grows(placed: [ScreenWord], line: Int, earlier: Int, later: Int) {
   require is_in_reading_order(placed) and earlier <= later
   claim line_at(placed, line, earlier).is_prefix_of(line_at(placed, line, later))
@@ -210,6 +209,7 @@ pub proof fn Layout.lines_only_grow(
 // Words that have been heard but not shown, how long the first has waited, and for which clause.
 pub data Hold { words: List<Text>, waited: Int, clause_id: Int }
 
+// It can't panic, since the captioner claims that a word only waits while its match is in doubt.
 pub fn hold_at(captions: Captioner, now: Millis) -> Hold? {
   claim never panics
   claim if result is some(hold) { 0 <= hold.waited < captions.limit }

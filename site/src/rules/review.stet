@@ -123,9 +123,9 @@ pub fn Review.new(recording: Recording, clauses: [Clause], limit: Millis) -> Rev
   findings =
     List.filled_by(stretches.size, i => finding(i, stretches[i], recording, captions, late))
   Review {
-    findings,
-    tally: tally(stretches.map(it => it.verdict)),
+    tally: tally(findings.map(it => it.verdict)),
     delay: delay(captions),
+    findings,
     captions,
   }
 }

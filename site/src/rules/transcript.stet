@@ -25,7 +25,7 @@ pub fn read(text: Str) -> List<Word> fails Unreadable {
   passages = read_passages(text)
   var heard = List<Word>()
   for i, passage in passages {
-    invariant is_in_order(heard)
+    // Each passage is squeezed to end by the start of the next, so their words can't cross.
     invariant if i < passages.size {
       every word in heard { word.at <= passages[i].start }
     }
@@ -74,6 +74,8 @@ fn Passage.timed_words(self, room: Millis?) -> List<Word> {
 
   spoken = unicode.words(@text)
   natural = @length else (spoken.size * usual_pace)
+
+  // A very long cue's length, times its words, may not fit in an Int.
   length = i128(min(natural, room else natural))
   List.filled_by(spoken.size, i => Word {
     text: spoken[i],

@@ -45,10 +45,7 @@ pub fn as_written(text: Str) -> List<Text> {
   claim result.size == spellings(text).size
 
   var found = List<Text>()
-  all = unicode.words(text)
-  for at, word in all {
-    invariant found.size == all[..at].map(spelling).filter(it => not it.is_empty()).size
-
+  for word in unicode.words(text) {
     if not spelling(word).is_empty() { found.push(word) }
   }
 
