@@ -41,5 +41,7 @@ test "a clause that makes no sense says why" {
     == "Clauses ignore punctuation, so “.” can’t be a condition."
   expect Clause { heard: "a", only_before: ["Pier"], never_before: ["pier"] }.problem()
     == "“Pier” can’t be both required and forbidden."
+  expect Clause { heard: "a", only_after: ["in", "at"], never_after: ["At,"] }.problem()
+    == "“at” can’t be both required and forbidden."
   expect Clause { heard: "a", only_before: ["pier"], never_after: ["pier"] }.problem() is none
 }

@@ -65,6 +65,16 @@ test "a replacement's words wrap one by one, and a removal leaves no gap" {
     == ["right false", "fixed true", "fixed true", "right false", "missed false"]
 }
 
+test "the hold bar names the clause that's waited for, and not the one that's complete" {
+  clauses = [
+    Clause { id: 7, heard: "ton bridge", replacement: "Tonbridge" },
+    Clause { id: 8, heard: "ton bridge wells", replacement: "Tunbridge Wells" },
+  ]
+
+  expect hold_at(review_of("0 ton bridge is", clauses).captions, 400)
+    == Hold { words: ["ton", "bridge"], waited: 400, clause_id: 8 }
+}
+
 // Some words, which are far apart in length so that lines fill unevenly.
 type Spoken = a | um | bridge | meteorological | floccinaucinihilipilificationalism
 type Gap = Int where 0 <= it <= 3

@@ -39,6 +39,17 @@ test "a clause is called late only where it would have matched" {
     == [(1000, Verdict.misfixed, some(8))]
 }
 
+test "a late clause is named wherever one of its words was left wrong" {
+  recording = Recording("News", timed("ton@0 bridge@900 wells@1800"), "ton bridge Wells", true)
+  expect Review(recording, clauses, 0).findings.last()?.late_clause_id == 8
+}
+
+test "two clauses that share a finding both have it in their tallies" {
+  recording = Recording("News", timed("ton@0 bridge@1 ton@2 bridge@3 wells@4"), "nothing", true)
+  review = Review(recording, clauses, 900)
+  expect review.tally == Tally { left: 1 } and review.tally_of(each(7, 8)) == review.tally
+}
+
 test "capitals count only if the program says so" {
   town = [Clause { id: 1, heard: "deal", replacement: "Deal" }]
   expect Review(Recording("News", timed("deal@0"), "Deal", true), town, 0).tally

@@ -21,6 +21,10 @@ test "WebVTT's header, notes, settings and tags aren't words" {
   expect read(vtt) == timed("B&B@1000 open@1500")
 }
 
+test "an escape in a cue is read once, and isn't taken for a tag" {
+  expect read("0 --> 3\n&lt;i&gt;&nbsp;&amp;lt; a") == timed("<i>@0 &lt;@1000 a@2000")
+}
+
 test "a fault names its line" {
   expect read("0 a\n\nb c") fails Unreadable { line: 3, fault: :no_time }
   expect read("2 a\n1 b") fails Unreadable { line: 2, fault: :out_of_order }

@@ -16,6 +16,7 @@ test "a phrase leaves out punctuation that stands alone" {
 test "a replacement keeps the punctuation around the words it replaces" {
   expect punctuated("Sevenoaks", "(seven", "oaks),") == "(Sevenoaks),"
   expect punctuated("High St.", "high", "street.") == "High St."
+  expect punctuated("’Tis", "’tis", "’tis") == "’Tis"
   expect punctuated("", "um,", "um,") == ""
 }
 

@@ -1,0 +1,56 @@
+import ./sample { kent }
+import ./transcript
+
+const town = Clause { id: 1, heard: "seven oaks", replacement: "Sevenoaks" }
+
+fn recorded(heard: Str, corrected: Str) -> Recording {
+  Recording("News", transcript.read("0 {heard}"), corrected, true)
+}
+
+fn first_mistake(recording: Recording, clauses: [Clause]) -> Finding {
+  Review(recording, clauses, 900).findings.first_where(it => it.verdict is not :right | :fixed)
+    else panic("it has a mistake")
+}
+
+test "a trial counts the draft's own uses, and what all the clauses do in every program" {
+  draft = Clause { heard: "made stone", replacement: "Maidstone" }
+  tried = Trial(draft, kent.clauses, kent.programs.map(it => it.recording()), kent.limit)
+  expect tried.uses == 5 and tried.total == Tally { fixed: 16, broken: 2, left: 4 }
+  expect tried.sightings.map(it => "{it.program} {it.finding.verdict.name}")
+    == ["1 broken", "0 fixed", "0 fixed", "1 fixed", "2 fixed"]
+}
+
+test "a suggested clause fixes its miss, and doesn't double the punctuation" {
+  recording = recorded("in “Seven oaks,” today", "in “Sevenoaks,” today")
+  suggested = suggested_clause(first_mistake(recording, [])) else panic("it can be fixed")
+  expect suggested == Clause { heard: "seven oaks", replacement: "Sevenoaks" }
+  expect Trial(suggested, [], [recording], 900).total == Tally { fixed: 1 }
+}
+
+test "no clause is suggested for words that were never heard, or for more than six" {
+  (heard, corrected, is_suggested) = each(
+    ("good all", "good evening all", false),
+    ("a b c d e f", "x", true),
+    ("a b c d e f g", "x", false),
+    ("x", "a b c d e f g", false),
+  )
+
+  suggested = suggested_clause(first_mistake(recorded(heard, corrected), []))
+  expect (suggested is not none) == is_suggested
+}
+
+test "each exception that's offered keeps the clause away from the new mistake" {
+  recording = recorded("wind Felled seven oaks, down here", "wind Felled seven oaks, down here")
+  offered = exceptions(first_mistake(recording, [town]), recording)
+  expect offered == [(Condition.never_after, "felled"), (Condition.never_before, "down")]
+  for (condition, word) in offered {
+    var draft = copy town
+    draft.phrases(condition).push(word)
+    expect Trial(draft, [town], [recording], 900).uses == 0
+  }
+}
+
+test "no exception is offered for a side that has no word" {
+  recording = recorded(each("seven oaks", "— seven oaks …"), "seven oaks")
+  expect exceptions(first_mistake(recording, [town]), recording).is_empty()
+}
