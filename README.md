@@ -26,33 +26,64 @@ It's written in Stet, whose pages are experimental, and has been tried only in C
 ## The rules
 
 These are proved for any transcript, clauses and limit, in
-[captioner.stet](site/src/rules/captioner.stet) and [matching.stet](site/src/rules/matching.stet).
+[captioner.stet](site/src/rules/captioner.stet), [matching.stet](site/src/rules/matching.stet),
+[clause.stet](site/src/rules/clause.stet) and [playback.stet](site/src/rules/playback.stet).
 
 - **A word that has been shown is never changed.** The captioner only adds to what it has shown, and
-  deals with each heard word once, in order.
-- **No word is held longer than the limit.**
-- **The longest completed match wins.** A better match that fits the transcript is lost only when the
-  limit runs out, and no choice depends on a word that came later.
+  deals with each heard word once, in order. The monitor's lines have just those words, each from the
+  time of its release, in a place that no later word affects. A line only grows at its end, until two
+  newer ones push it off the top.
+- **No word is held longer than the limit.** Nor is it held without need: it waits only behind an earlier
+  word, or for a better match that the words to come could still make or break.
+- **The longest completed match wins,** and in a tie, the clause that's higher in the list. A better match
+  that fits the transcript is lost only when the limit runs out, and no choice depends on a word that
+  came later.
 - **Replacement text is never fed back.** Matches and their conditions see only the heard words.
 - However short the limit, **a clause never replaces words where its conditions turn out not to hold.**
+- A program gets just the clauses that are switched on and meant for it, with each condition on its own
+  side.
 
-It's also proved that a program gets just the clauses that are switched on and meant for it, and that
-a stretch is called a fix just when it was heard wrong and shown right, and a new mistake just when
-it's the other way round. Choosing which stretches to compare is only tested.
+These are proved of the report, in [review.stet](site/src/rules/review.stet),
+[comparison.stet](site/src/rules/comparison.stet) and [edits.stet](site/src/rules/edits.stet).
 
-**Word accuracy counts exactly the fewest changes that make the corrected copy.** A word that's replaced,
-added or removed counts one. That count is proved for any two lists of words, in
-[edits.stet](site/src/rules/edits.stet). Making those lists, and the percentage, are only tested.
+- **No word is left out of the comparison, or judged twice.** The stretches that are judged cover the
+  captions and the corrected copy, in order. Which words go together in a stretch is only tested.
+- **Each stretch gets the verdict that it deserves,** and is one finding. The totals of fixes, new mistakes
+  and mistakes that are left count those findings.
 
-The proofs are about calls that return, and don't rule out a panic. These are only tested:
+  | | Shown right | Shown wrong |
+  |-|-|-|
+  | **Heard right** | Right | New mistake |
+  | **Heard wrong** | Fixed | Missed if it's shown as it was heard, and otherwise Still wrong |
 
-- reading transcripts and project files, turning a clause's text into a pattern, and the handling of
-  capitals and punctuation;
-- that each word is shown as early as it can be, which is compared with a slow model on generated input;
+- **Word accuracy counts exactly the fewest changes that make the corrected copy.** A word that's replaced,
+  added or removed counts one. That's proved from the heard words and the shown words to the two
+  percentages. Rounding them for the page is only tested.
+
+It's also proved that saving a clause moves none in the list, and that renaming or deleting a program
+never spreads a clause to the others ([project.stet](site/src/rules/project.stet)).
+
+### Where the proofs stop
+
+A transcript that's read is proved to have its words in time order. Replaying it is proved to finish and
+never to panic, and working out what's held is proved never to panic. The other proofs are about calls
+that return. Elsewhere an index or a sum may be checked at run time, and so is the comparison's need for
+as many heard words as the copy was lined up with.
+
+These are only tested:
+
+- splitting a text into words, and the handling of capitals and punctuation
+  ([words.stet](site/src/rules/words.stet)). The claims use those same functions, so they'd miss a slip there;
+- which words and times are read from a transcript, and reading project files;
 - lining captions up with the corrected copy, as the next section describes. Its first two rules are
   compared with a slow model on generated input;
-- every other count, and every delay and percentage;
+- the words that a finding quotes and the clauses that it names, the delays, the chart, each clause's own
+  counts, and a draft's trial and suggestions;
+- that the page hands these rules the open program, its clauses and the limit;
 - all that the page draws, and its controls. Page tests read back its figures, lists and drawings.
+
+As a check on the claims themselves, slow models get the same words at the same times from generated
+clauses, the same lines on the monitor, and the same accuracy.
 
 ## How the findings are lined up
 
@@ -75,12 +106,18 @@ The proofs are about calls that return, and don't rule out a panic. These are on
   clause that's higher in the list wins, and is waited for.
 - A clause with a *Never before* condition isn't complete until what follows has been heard. If the
   limit comes first, the clause doesn't apply. So a pause can cost a fix, but can't defeat an exception.
+- A clause isn't waited for where its *Only before* phrase would also break a *Never before* condition.
 - A word that arrives exactly at the limit is in time. Nothing waits after a transcript's last word.
 - Matching ignores capitals and the punctuation around words, even a full stop. A replacement is shown
   as it was typed, inside the outer punctuation of the words that it replaces. An empty one removes
   them, with their punctuation.
-- The comparison ignores that punctuation too, and each program says whether capitals count. Word accuracy
-  is 100%, less the fewest changes as a share of the corrected copy's words, and stops at 0%.
+- Punctuation that stands alone in a transcript, as in "seven — oaks", parts the words on either side of
+  it. No match reaches across it, and nor does a condition, even an exception.
+- The monitor has two lines of 32 columns, and a longer word gets a line to itself. If more than two lines
+  are released at the same instant, only the last two are seen.
+- The comparison ignores the punctuation around words, and any that stands alone. Each program says
+  whether capitals count. Word accuracy is 100%, less the fewest changes as a share of the corrected
+  copy's words, and stops at 0%.
 - A clause goes on naming a program that has been deleted, and doesn't spread to the others.
 
 With an hour's transcript and a hundred clauses, playback is smooth, but saving a clause takes a second
