@@ -25,6 +25,25 @@ test "an escape in a cue is read once, and isn't taken for a tag" {
   expect read("0 --> 3\n&lt;i&gt;&nbsp;&amp;lt; a") == timed("<i>@0 &lt;@1000 a@2000")
 }
 
+fn said(text: Str) -> Text { read(text).map(word => word.text).join(" ") }
+
+// Automatic captions are often written this way, with a line that has just a space.
+test "a blank line in a cue doesn't lose the words after it" {
+  vtt = "WEBVTT\n\n00:00.000 --> 00:02.000\n \ngood<00:00:00.320><c> evening</c>\n\n2 --> 3\nall\n"
+  expect read(vtt) == timed("good@0 evening@1000 all@2000")
+}
+
+test "a cue whose times are mistyped is shown as text, and isn't skipped" {
+  expect said("0 --> 1\na\n\n1 -> 2\nb\n\n2 --> 3\nc") == "a 1 -> 2 b c"
+  expect said("0 -> 1\na\n\n1 --> 2\nb") == "0 -> 1 a b"
+}
+
+test "a cue's words are told from its codes" {
+  expect said("0 --> 3\nunder < 5 or > 30") == "under < 5 or > 30"
+  expect said("0 --> 3\n\{\\an8}seven oaks") == "seven oaks"
+  expect said("0 --> 3\n&lrm;king&#39;s &quot;caf&eacute;&quot; M&S") == `king's "café" M&S`
+}
+
 test "a fault names its line" {
   expect read("0 a\n\nb c") fails Unreadable { line: 3, fault: :no_time }
   expect read("2 a\n1 b") fails Unreadable { line: 2, fault: :out_of_order }
