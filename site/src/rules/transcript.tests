@@ -44,6 +44,46 @@ test "a cue's words are told from its codes" {
   expect said("0 --> 3\n&lrm;king&#39;s &quot;caf&eacute;&quot; M&S") == `king's "café" M&S`
 }
 
+// What a cue's text can have, and the words that a viewer gets from it.
+table Token  | written: Str                     | spoken: Str {
+  word       | "oaks"                           | "oaks"
+  italic     | "<i>seven</i>"                   | "seven"
+  voiced     | "<v Ann Lee>well"                | "well"
+  stamped    | "good<00:01.320><c> evening</c>" | "good evening"
+  placed     | `{\an8}top`                      | "top"
+  escaped    | "&rlm;it&#x27;s"                 | "it's"
+  less       | "<5"                             | "<5"
+  more       | ">"                              | ">"
+  line       | "and\nthen"                      | "and then"
+  gap        | "so\n\nnow"                      | "so now"
+  spaced_gap | "but\n \nyet"                    | "but yet"
+}
+
+// What can stand before a cue's times, and isn't spoken.
+table Heading  | written: Str {
+  nothing      | ""
+  number       | "12\n"
+  number_apart | "12\n\n"
+  name         | "the intro\n"
+  note         | "NOTE by\nhand\n\n"
+  style        | "STYLE\n::cue \{ color: red }\n\n"
+}
+
+test "a file's words are just those of its cues, however it's laid out" (
+  cues: List<(Heading, List<Token>)>,
+  is_vtt: Bool,
+  is_from_windows: Bool,
+) {
+  var file = if is_vtt { "WEBVTT by hand\nKind: captions\n\n" } else { "" }
+  for i, (heading, tokens) in cues {
+    file.add("{heading.written}{i} --> {i + 1}\n{tokens.map(it => it.written).join(" ")}\n\n")
+  }
+
+  file.add("{cues.size} --> {cues.size}\nend")
+  expected = cues.flat_map(cue => cue.1.map(it => "{it.spoken} ")).join("")
+  expect said(if is_from_windows { file.replace("\n", "\r\n") } else { file }) == "{expected}end"
+}
+
 test "a fault names its line" {
   expect read("0 a\n\nb c") fails Unreadable { line: 3, fault: :no_time }
   expect read("2 a\n1 b") fails Unreadable { line: 2, fault: :out_of_order }
