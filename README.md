@@ -113,6 +113,8 @@ clauses, the same lines on the monitor, and the same accuracy.
   them, with their punctuation.
 - Punctuation that stands alone in a transcript, as in "seven — oaks", parts the words on either side of
   it. No match reaches across it, and nor does a condition, even an exception.
+- Text that's outside any cue of an SRT or WebVTT file goes with the cue before it, or else the first,
+  unless it's a header, a note, or a cue's name or number. So a mistyped arrow shows in the captions.
 - The monitor has two lines of 32 columns, and a longer word gets a line to itself. If more than two lines
   are released at the same instant, only the last two are seen.
 - The comparison ignores the punctuation around words, and any that stands alone. Each program says

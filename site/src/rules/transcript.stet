@@ -1,4 +1,5 @@
 // Reads a timed transcript: either lines that each begin with a time, or SRT or WebVTT cues.
+import html
 import unicode
 import ./words { Millis, Word, is_in_order }
 
@@ -101,22 +102,36 @@ fn starts_cue(line: Str) -> Bool {
   rest is not none and read_time(start.trim()) is not none
 }
 
-// A cue's text runs to the next blank line. What's between cues is a header, a number or a note.
+// Text that has strayed from its cue goes with the one before it, or else the first, so none is
+// lost.
 fn read_cues(lines: [Str]) -> List<Passage> {
-  var passages = List<Passage>(), is_in_cue = false
+  var passages = List<Passage>(), preamble = "", is_in_note = false
   for i, line in lines {
+    starts_block = i == 0 or lines[i - 1].is_blank()
+    if starts_block { is_in_note = starts_note(line) }
     if line.contains("-->") {
       (start, length) = read_cue_times(line) else fail Unreadable { line: i + 1, fault: :bad_cue }
-      passages.push(Passage { line: i + 1, start, length, text: "" })
-      is_in_cue = true
-    } else if line.is_blank() {
-      is_in_cue = false
-    } else if is_in_cue {
-      passages[passages.size - 1].text.add(" {without_markup(line)}")
+      passages.push(Passage { line: i + 1, start, length, text: replace(edit preamble, "") })
+      is_in_note = false
+    } else if not is_in_note and not (starts_block and names_cue(line, lines[i + 1..])) {
+      edit text = if passages.is_empty() { preamble } else { passages[passages.size - 1].text }
+      text.add(" {without_markup(line)}")
     }
   }
 
   passages
+}
+
+// WebVTT's header and its other blocks that aren't cues each run to the next blank line.
+fn starts_note(line: Str) -> Bool {
+  line.trim() is "STYLE" | "REGION" or unicode.words(line).first() is some("WEBVTT" | "NOTE")
+}
+
+// A cue's name comes just before its times. Its number may be further off.
+fn names_cue(line: Str, following: [Str]) -> Bool {
+  is_number = line.trim().parse_digits(10) is not none
+  following.first_where(next => not (is_number and next.is_blank())) is some(next)
+    and next.contains("-->")
 }
 
 // Returns a cue's start and its length.
@@ -127,15 +142,31 @@ fn read_cue_times(line: Str) -> (Millis, Millis)? {
   (start, try Millis.of(end - start))
 }
 
+// Takes out tags such as <i>, codes such as {\an8}, and the unseen marks of a line's direction.
 fn without_markup(line: Str) -> Text {
-  var plain = "", rest = line
-  while rest.cut('<') is (before, some(tagged)) and tagged.cut('>') is (_, some(after)) {
+  untagged = without_spans(line, "<", '>', is_tag)
+  plain = without_spans(untagged, "\{", '}', code => code.starts_with("\\"))
+  html.unescape(plain).replace("\u{200e}", "").replace("\u{200f}", "")
+}
+
+fn is_tag(inside: Str) -> Bool {
+  inside.bytes.first() is some('a'..='z' | 'A'..='Z' | '/') or read_time(inside) is not none
+}
+
+fn without_spans(text: Str, opening: Str, closing: u8, is_markup: fn(Str) -> Bool) -> Text {
+  var plain = "", rest = text
+  while rest.cut_text(opening) is (before, some(opened))
+      and opened.cut(closing) is (inside, some(after)) {
     plain.add(before)
-    rest = after
+    if is_markup(inside) {
+      rest = after
+    } else {
+      plain.add(opening)
+      rest = opened
+    }
   }
 
-  plain.add(rest)
-  plain.replace("&nbsp;", " ").replace("&lt;", "<").replace("&gt;", ">").replace("&amp;", "&")
+  plain + rest
 }
 
 // Reads "4.5", "1:04.5" or "01:01:04,500".
