@@ -54,3 +54,20 @@ test "no exception is offered for a side that has no word" {
   recording = recorded(each("seven oaks", "— seven oaks …"), "seven oaks")
   expect exceptions(first_mistake(recording, [town]), recording).is_empty()
 }
+
+test "punctuation that stands alone doesn't get a clause past its exception" {
+  (heard, condition) = each(
+    ("seven oaks — fell", Condition.never_before),
+    ("fell : « seven oaks »", Condition.never_after),
+  )
+
+  var draft = copy town
+  draft.phrases(condition).push("fell")
+  expect Trial(draft, [], [recorded(heard, heard)], 3000).total == Tally {}
+}
+
+test "a suggested clause fixes a miss that has a dash in it" {
+  recording = recorded("in seven — oaks today", "in Sevenoaks today")
+  suggested = suggested_clause(first_mistake(recording, [])) else panic("it can be fixed")
+  expect Trial(suggested, [], [recording], 900).total == Tally { fixed: 1 }
+}
