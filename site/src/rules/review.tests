@@ -347,3 +347,32 @@ test "the delay and the chart agree with a plain count, at each limit" (
     expect review.delay == Delay { held, total, longest } and longest <= limits[i]
   }
 }
+
+table Mark | text: Str {
+  no_mark  | ""
+  dash     | "—"
+  comma    | ","
+  opening  | "«"
+  several  | "… ) ("
+}
+
+// The lines are all timed alike, so that only the marks differ.
+test "marks that stand alone change no match, no delay and no verdict" (
+  speech: List<(Mark, Letter, Mark, Gap)>,
+  corrected: List<Letter>,
+  limit: Gap,
+) {
+  var plain = "", marked = "", second = 0
+  for (before, letter, after, gap) in speech {
+    second += gap
+    plain.add("{second} {letter.name}\n")
+    marked.add("{second} {before.text}\n{second} {letter.name}\n{second} {after.text}\n")
+  }
+
+  reports = [plain, marked].map(lines => {
+    review = Review(recorded(lines, spelled(corrected)), habits, limit * 1000)
+    (review.captions.shown.map(it => (it.contest.winner, it.at)), review.delay, review.tally)
+  })
+
+  expect reports[1] == reports[0]
+}
