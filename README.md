@@ -111,8 +111,8 @@ clauses, the same lines on the monitor, and the same accuracy.
 - Matching ignores capitals and the punctuation around words, even a full stop. A replacement is shown
   as it was typed, inside the outer punctuation of the words that it replaces. An empty one removes
   them, with their punctuation.
-- Punctuation that stands alone in a transcript, as in "seven — oaks", parts the words on either side of
-  it. No match reaches across it, and nor does a condition, even an exception.
+- Punctuation that stands alone in a transcript, as in "seven — oaks", is part of the word before it, or
+  of the next if it's an opening bracket or quote. It takes that word's time. A hyphen is a word.
 - Text that's outside any cue of an SRT or WebVTT file goes with the cue before it, or else the first,
   unless it's a header, a note, or a cue's name or number. So a mistyped arrow shows in the captions.
 - The monitor has two lines of 32 columns, and a longer word gets a line to itself. If more than two lines

@@ -42,11 +42,19 @@ test "a match isn't complete if the limit comes before the word that could forbi
   expect captions(town, 500, "seven@0 oaks@300") == "Sevenoaks@300"
 }
 
-test "punctuation that stands alone in a transcript parts the words on either side of it" {
+test "punctuation that stands alone is dealt with as part of its word" {
+  (heard, expected) = each(
+    ("seven@0 —@1 oaks@2", "Sevenoaks@2"),
+    ("seven@0 oaks@1 —@2 fell@3", "seven@3 oaks —@3 fell@3"),
+    ("seven@0 oaks—@1 fell@3", "seven@3 oaks—@3 fell@3"),
+    ("in@0 «@1 seven@2 oaks@3 »@4 .@5", "in@0 « Sevenoaks » .@3"),
+    ("—@0 in@1 (@2", "— in (@1"),
+    ("…@0 ?@1", "… ?@0"),
+  )
+
   town = [pattern("seven oaks", "Sevenoaks", never_before: ["fell"])]
-  expect captions(town, 500, "seven@0 —@1 oaks@2") == "seven@1 —@1 oaks@2"
-  expect captions(town, 500, "seven@0 oaks@1 —@2 fell@3") == "Sevenoaks@2 —@2 fell@3"
-  expect captions(town, 500, "seven@0 oaks—@1 fell@3") == "seven@3 oaks—@3 fell@3"
+  shown = replay(town, 500, words.with_marks_joined(timed(heard))).shown
+  expect shown.map(it => "{it.text}@{it.at}").join(" ") == expected
 }
 
 // The model below ticks through every millisecond. It doesn't reason about what's still possible,

@@ -40,7 +40,7 @@ pub fn read(text: Str) -> List<Word> fails Unreadable {
     heard.append(passage.timed_words(room))
   }
 
-  heard
+  words.with_marks_joined(heard)
 }
 
 pub fn first_fault(text: Str) -> Unreadable? {

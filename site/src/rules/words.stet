@@ -16,13 +16,16 @@ pub spec fn is_in_order(heard: [Word]) -> Bool {
 // The keys of some words in a row.
 pub type Phrase = List<Text>
 
-// Signs such as £, % and the hyphen change what a word means, so they aren't here.
+fn is_opening(char: Char) -> Bool { char is '¿' | '¡' | '“' | '‘' | '„' | '«' | '(' | '[' }
+
+// Signs such as £, % and the hyphen change what a word means, so they aren't here. A space is,
+// since a word's marks may stand apart from it.
 fn is_punctuation(char: Char) -> Bool {
   match char {
-    '.' | ',' | ';' | ':' | '!' | '?' | '¿' | '¡' | '…' | '—' | '–' => true
-    '"' | '\'' | '“' | '”' | '‘' | '’' | '„' | '«' | '»' | '(' | ')' | '[' | ']' => true
+    '.' | ',' | ';' | ':' | '!' | '?' | '…' | '—' | '–' | ' ' => true
+    '"' | '\'' | '”' | '’' | '»' | ')' | ']' => true
     '。' | '、' | '，' | '！' | '？' => true
-    else => false
+    else => is_opening(char)
   }
 }
 
@@ -56,6 +59,30 @@ pub fn phrase(text: Str) -> Phrase { spellings(text).map(word => unicode.fold_si
 
 // Trims a text, and leaves one space between its words.
 pub fn tidy(text: Str) -> Text { unicode.words(text).join(" ") }
+
+// A mark that stands alone becomes part of the word before it, or of the next if it opens
+// something.
+pub fn with_marks_joined(heard: [Word]) -> List<Word> {
+  proved require is_in_order(heard)
+  claim is_in_order(result)
+
+  var joined = List<Word>(), waiting = ""
+  for word in heard {
+    if not bare(word.text).is_empty() {
+      joined.push(Word { ..word, text: "{replace(edit waiting, "")}{word.text}" })
+    } else if joined.is_empty() or not waiting.is_empty() or word.text.chars.all(is_opening) {
+      waiting.add("{word.text} ")
+    } else {
+      joined[joined.size - 1].text.add(" {word.text}")
+    }
+  }
+
+  // These marks had no word after them.
+  if waiting.is_empty() { return joined }
+  if joined.is_empty() { return [Word { ..heard[0], text: waiting.trim() }] }
+  joined[joined.size - 1].text.add(" {waiting.trim()}")
+  joined
+}
 
 // Gives a replacement the punctuation that opened the first word it replaces and closed the last.
 // Words that are replaced by nothing take their punctuation with them.
