@@ -20,6 +20,10 @@ test "a replacement keeps the punctuation around the words it replaces" {
   expect punctuated("", "um,", "um,") == ""
 }
 
+test "a replacement's own full stop isn't doubled inside a quotation" {
+  expect punctuated("High St.", "“high", "street.”") == "“High St.”"
+}
+
 test "each mark of punctuation is ignored around a word, and kept around its replacement" {
   for char in ".,;:!?¿¡…—–\"'“”‘’„«»()[]。、，！？".chars {
     expect key("{char}Oaks{char}") == "oaks"
