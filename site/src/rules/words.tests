@@ -24,6 +24,13 @@ test "a replacement's own full stop isn't doubled inside a quotation" {
   expect punctuated("High St.", "“high", "street.”") == "“High St.”"
 }
 
+test "the marks that a replacement already has are shown once, and the others go outside it" {
+  (opening, closing) = (["(", "“", "¿"], ["?", "”", ")"])
+  (before, after) = (each(0..=3), each(0..=3))
+  typed = "{opening[3 - before..].join("")}Qué tal{closing[..after].join("")}"
+  expect punctuated(typed, "(“¿que", "tall?”)") == "(“¿Qué tal?”)"
+}
+
 test "each mark of punctuation is ignored around a word, and kept around its replacement" {
   for char in ".,;:!?¿¡…—–\"'“”‘’„«»()[]。、，！？".chars {
     expect key("{char}Oaks{char}") == "oaks"
