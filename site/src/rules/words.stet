@@ -91,8 +91,15 @@ pub fn punctuated(replacement: Str, first: Str, last: Str) -> Text {
   (opening, _) = unicode.split_prefix_where(first, is_punctuation)
   (_, closing) = unicode.split_suffix_where(last, is_punctuation)
 
-  // A replacement such as "St." may have that punctuation already.
-  unopened = replacement.strip_prefix(opening) else replacement
-  bare = unopened.strip_suffix(closing) else unopened
-  "{opening}{bare}{closing}"
+  // A replacement such as "St." may have some of that punctuation already.
+  overlapped(overlapped(opening, replacement), closing)
+}
+
+// Joins two texts, with as much as both ends the first and begins the second written once.
+fn overlapped(first: Str, second: Str) -> Text {
+  for (at, _) in unicode.char_indices(first) {
+    if second.strip_prefix(first[at..]) is some(rest) { return first + rest }
+  }
+
+  first + second
 }
