@@ -28,6 +28,15 @@ test "removing programs never widens a clause, and leaves the last one" {
   expect not work.clauses[0].is_for("Garden Hour")
 }
 
+test "a program can't pick up a deleted one's clauses by being renamed" {
+  var work = copy kent
+  work.remove_program("Saturday Sport")
+  expect not work.save_program(Program { name: "Saturday Sport" }, "Garden Hour")
+
+  // The news has those clauses already, and a new program takes the deleted one's place.
+  expect work.save_program(Program { name: "Saturday Sport" }, each(some("Evening News"), none))
+}
+
 test "a project's file reads back, unless it has been damaged" {
   file = json.encode(kent)
   expect Project.read(file) == kent
