@@ -115,6 +115,19 @@ pub fn Project.save_program(edit self, saved: Program, former_name: Text?) -> Bo
     }
   }
 
+  // A program that's renamed has just the clauses that it had, and so does each of the others.
+  claim if result and former_name is some(former) {
+    every at, written in old @clauses { @clauses[at].is_for(saved.name) == written.is_for(former) }
+  }
+
+  claim every other in old @programs {
+    if other.name != former_name {
+      every at, written in old @clauses {
+        @clauses[at].is_for(other.name) == written.is_for(other.name)
+      }
+    }
+  }
+
   if not @is_name_free(saved.name, former_name) { return false }
   if @programs.find_where(it => it.name == former_name) is some(at) {
     @programs[at] = saved
