@@ -61,7 +61,8 @@ These are proved of the report, in [review.stet](site/src/rules/review.stet),
   percentages. Rounding them for the page is only tested.
 
 It's also proved that saving a clause moves none in the list, and that renaming or deleting a program
-never spreads a clause to the others ([project.stet](site/src/rules/project.stet)).
+changes neither which clauses each program has nor any other program's texts
+([project.stet](site/src/rules/project.stet)).
 
 ### Where the proofs stop
 
@@ -120,7 +121,8 @@ clauses, the same lines on the monitor, and the same accuracy.
 - The comparison ignores the punctuation around words, and any that stands alone. Each program says
   whether capitals count. Word accuracy is 100%, less the fewest changes as a share of the corrected
   copy's words, and stops at 0%.
-- A clause goes on naming a program that has been deleted, and doesn't spread to the others.
+- A clause goes on naming a program that has been deleted, and doesn't spread to the others. A new program
+  with that name gets the clause, but one that's already there can't be renamed into it.
 
 With an hour's transcript and a hundred clauses, playback is smooth, but saving a clause takes a second
 or two, since the chart replays the program at every limit. Lining up takes time in proportion to a

@@ -84,10 +84,20 @@ fn Project.is_name_free(self, name: Str, former_name: Text?) -> Bool {
   @programs.all(it => it.name == former_name or unicode.name_key(it.name) != unicode.name_key(name))
 }
 
+// A clause that would spread to a program if it were renamed, since it names a deleted one.
+fn Project.clause_gained(self, name: Str, former_name: Text?) -> Clause? {
+  former = try former_name
+  @clauses.first_where(it => it.is_for(name) and not it.is_for(former))
+}
+
 // What stops a program from being saved, if anything.
 pub fn Project.problem_with(self, program: Program, former_name: Text?) -> Text? {
   if program.name.is_blank() { return "Give the program a name." }
   if not @is_name_free(program.name, former_name) { return "Another program has that name." }
+  if @clause_gained(program.name, former_name) is some(gained) {
+    return "The clause “{gained.title()}” is for a deleted program of that name. Edit it first."
+  }
+
   transcript.first_fault(program.transcript)?.message()
 }
 
@@ -105,15 +115,21 @@ spec fn follows_renaming(before: Clause, after: Clause, former_name: Text?, name
 }
 
 // Adds a program or changes one, whose clauses follow it to its new name.
-// Returns false if that name is taken.
+// Returns false if that name is taken, or would bring it another program's clauses.
 pub fn Project.save_program(edit self, saved: Program, former_name: Text?) -> Bool {
-  claim result or identical(self, old self)
+  claim result
+    == (old @is_name_free(saved.name, former_name)
+      and old @clause_gained(saved.name, former_name) is none)
+  claim if result { @programs.has(saved) } else { identical(self, old self) }
   claim @clauses.size == (old @clauses).size
   claim if result {
     every at, written in old @clauses {
       follows_renaming(written, @clauses[at], former_name, saved.name)
     }
   }
+
+  // No other program's texts are lost.
+  claim every other in old @programs { other.name == former_name or @programs.has(other) }
 
   // A program that's renamed has just the clauses that it had, and so does each of the others.
   claim if result and former_name is some(former) {
@@ -129,6 +145,7 @@ pub fn Project.save_program(edit self, saved: Program, former_name: Text?) -> Bo
   }
 
   if not @is_name_free(saved.name, former_name) { return false }
+  if @clause_gained(saved.name, former_name) is not none { return false }
   if @programs.find_where(it => it.name == former_name) is some(at) {
     @programs[at] = saved
   } else {
@@ -147,6 +164,7 @@ pub fn Project.save_program(edit self, saved: Program, former_name: Text?) -> Bo
 // The last program can't be removed.
 pub fn Project.remove_program(edit self, name: Str) {
   claim @clauses == old @clauses
+  claim every other in old @programs { other.name == name or @programs.has(other) }
 
   rest = @programs.filter(it => it.name != name)
   if not rest.is_empty() { @programs = rest }

@@ -71,6 +71,17 @@ test "a program that's renamed keeps its clauses" {
   expect tab.texts(css(".scores .figure"))[0] == "6"
 }
 
+test "a program can't take a name that would bring a deleted one's clauses" {
+  tab = open_tab("/")
+  for step in ["Edit program", "Delete", "Edit program"] { tab.click(step) }
+
+  tab.type("Name", "Evening News")
+  expect tab.is_disabled("Save")
+    and tab.is_visible(
+      "The clause “seven oaks → Sevenoaks” is for a deleted program of that name. Edit it first."
+    )
+}
+
 test "the last program can't be deleted, and the others come back with Undo" {
   tab = open_tab("/")
   for step in ["Edit program", "Delete", "Edit program", "Delete", "Edit program"] {
