@@ -33,6 +33,13 @@ test "a clause can be kept to one program" {
   expect fixes_and_mistakes(tab) == "5 and 0"
 }
 
+test "a program's name counts though it's saved without being picked from the list" {
+  tab = start_clause("made stone", "Maidstone")
+  tab.type("Only in", "Evening News")
+  tab.click("Save")
+  expect tab.is_visible("Only in Evening News")
+}
+
 // The news has "to made stone are" and "in made stone and".
 test "each condition narrows a clause, even if it's saved without pressing Enter" {
   (field, phrase, still_missed) = each(
