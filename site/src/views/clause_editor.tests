@@ -40,6 +40,17 @@ test "a program's name counts though it's saved without being picked from the li
   expect tab.is_visible("Only in Evening News")
 }
 
+test "whatever is typed under Only in narrows the clause, however the field is left" {
+  (typed, kept) =
+    each(("evening news", "Evening News"), ("sport", "Saturday Sport"), ("Weather", "Weather"))
+
+  tab = start_clause("made stone", "Maidstone")
+  tab.type("Only in", typed)
+  if each(some("enter"), some("tab"), none) is some(pressed) { tab.press(pressed) }
+  tab.click("Save")
+  expect tab.is_visible("Only in {kept}")
+}
+
 // The news has "to made stone are" and "in made stone and".
 test "each condition narrows a clause, even if it's saved without pressing Enter" {
   (field, phrase, still_missed) = each(
