@@ -95,7 +95,7 @@ pub fn Project.problem_with(self, program: Program, former_name: Text?) -> Text?
   if program.name.is_blank() { return "Give the program a name." }
   if not @is_name_free(program.name, former_name) { return "Another program has that name." }
   if @clause_gained(program.name, former_name) is some(gained) {
-    return "The clause “{gained.title()}” is for a deleted program of that name. Edit it first."
+    return "The clause “{gained.title()}” would spread to a program of that name. Edit it first."
   }
 
   transcript.first_fault(program.transcript)?.message()

@@ -1,5 +1,6 @@
 // The dialog in which a clause is written. Nothing changes until it's saved.
 import text_search
+import unicode
 import widgets/combobox { MultiSelect, Option }
 import widgets/dialog
 import widgets/toasts
@@ -98,22 +99,47 @@ view Fields(edit draft: Clause) {
   </div>
 }
 
+// A name that's typed and not picked is kept too, or the clause would be saved for every program.
 view ProgramsField(edit programs: List<Text>) {
   var typed = ""
-  live offered =
-    workbench.programs.map(it => it.name).filter(name => text_search.contains(name, @typed))
+  live names = workbench.programs.map(it => it.name)
+  live offered = @names.filter(name => text_search.contains(name, @typed))
+
+  fn choose(chosen: [Option]) {
+    meant = chosen.map(it => if @programs.has(it.value) {
+      it.value
+    } else {
+      name_meant(it.value, @names)
+    })
+
+    @programs = Set.of(meant).keys()
+  }
 
   <div class="field across">
     <label for="clause-programs">"Only in"</label>
     <MultiSelect
       id="clause-programs"
+      allows_custom={true}
       options={options(@offered)}
       chosen={options(@programs)}
       placeholder={if @programs.is_empty() { "every program" } else { "" }}
       on.search={@typed = value}
-      on.change={@programs = value.map(it => it.value)}
-    />
+      on.change={choose(value)}
+    >
+      view chip(program) {
+        {program.label}
+        if not @names.has(program.value) { " (no such program)" }
+      }
+    </MultiSelect>
   </div>
 }
+
+fn name_meant(typed: Str, names: [Text]) -> Text {
+  names.first_where(name => unicode.name_key(name) == unicode.name_key(typed))
+    else names.first_where(name => text_search.contains(name, typed))
+    else typed
+}
+
+expect name_meant("news", ["Evening News", "News"]) == "News"
 
 fn options(texts: [Text]) -> List<Option> { texts.map(text => Option { value: text, label: text }) }

@@ -51,6 +51,36 @@ test "whatever is typed under Only in narrows the clause, however the field is l
   expect tab.is_visible("Only in {kept}")
 }
 
+test "a name that no program has is marked" {
+  tab = start_clause("made stone", "Maidstone")
+  tab.type("Only in", "Weather, garden,")
+  expect tab.has_text(css("dialog"), "Weather (no such program)")
+  expect tab.has_text(css("dialog"), "Garden Hour")
+  expect not tab.has_text(css("dialog"), "Garden Hour (no such program)")
+}
+
+test "picking a program adds no other that the search also found" {
+  tab = start_clause("made stone", "Maidstone")
+  tab.type("Only in", "ur")
+  tab.click(role(:option, "Saturday Sport"))
+  tab.press("tab")
+  tab.click("Save")
+  expect tab.is_visible("Only in Saturday Sport")
+}
+
+test "a name with a comma can be picked, and outlasts a click on it" {
+  tab = open_tab("/")
+  tab.click("Edit program")
+  tab.type("Name", "News, Late")
+  tab.click("Save")
+  tab.click("Edit deal → Deal")
+  tab.type("Only in", "late")
+  tab.click(role(:option, "News, Late"))
+  tab.click(css("dialog *", text: "News, Late"))
+  tab.click("Save")
+  expect tab.is_visible("Only in News, Late")
+}
+
 // The news has "to made stone are" and "in made stone and".
 test "each condition narrows a clause, even if it's saved without pressing Enter" {
   (field, phrase, still_missed) = each(

@@ -78,7 +78,7 @@ test "a program can't take a name that would bring a deleted one's clauses" {
   tab.type("Name", "Evening News")
   expect tab.is_disabled("Save")
     and tab.is_visible(
-      "The clause “seven oaks → Sevenoaks” is for a deleted program of that name. Edit it first."
+      "The clause “seven oaks → Sevenoaks” would spread to a program of that name. Edit it first."
     )
 }
 
