@@ -1,0 +1,48 @@
+// The ways in which someone's work could be lost without their being asked.
+import test_tabs { css, open_tab }
+
+with test_tabs
+
+test "the browser asks before it leaves corrections that haven't been saved" {
+  tab = open_tab("/")
+  tab.click("Edit program")
+  tab.type("Corrected copy", "an hour of corrections")
+  tab.reload()
+  expect tab.browser_messages() == ["Leave site?"]
+}
+
+test "it asks too while a change couldn't be stored, and stops once it has been" {
+  tab = open_tab("/")
+  tab.set_storage_full(true)
+  tab.click("Use deal → Deal")
+  tab.reload()
+  expect tab.browser_messages() == ["Leave site?"]
+
+  tab.click("Use deal → Deal")
+  tab.set_storage_full(false)
+  tab.click("Use um → nothing")
+  tab.reload()
+  expect tab.browser_messages().size == 1 and not tab.is_checked("Use deal → Deal")
+}
+
+test "Escape asks before it throws a clause away" {
+  tab = open_tab("/")
+  tab.click("New clause")
+  tab.type("When it hears", "made stone")
+  tab.press("escape")
+  tab.click("Keep editing")
+  expect tab.value("When it hears") == "made stone"
+}
+
+test "a file doesn't replace text that hasn't been saved without asking" {
+  (field, source) = each(("Timed transcript", "first"), ("Corrected copy", "last"))
+  tab = open_tab("/")
+  tab.click("Edit program")
+  tab.type(field, "0 typed")
+  tab.add_file("other.txt", "text/plain", "0 dropped".bytes)
+  for (answer, text) in [("Keep mine", "0 typed"), ("Replace", "0 dropped")] {
+    tab.drop_files(css(".source:{source}-child"), ["other.txt"])
+    tab.click(answer)
+    expect tab.value(field) == text
+  }
+}
