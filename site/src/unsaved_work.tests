@@ -46,3 +46,30 @@ test "a file doesn't replace text that hasn't been saved without asking" {
     expect tab.value(field) == text
   }
 }
+
+test "a change to any field of either editor is asked about, and no change isn't" {
+  (editor, field) = each(
+    ("Edit program", "Name"),
+    ("Edit program", "Timed transcript"),
+    ("Edit program", "Corrected copy"),
+    ("Edit deal → Deal", "When it hears"),
+    ("Edit deal → Deal", "Show instead"),
+    ("Edit deal → Deal", "Only in"),
+    ("Edit deal → Deal", "Never before"),
+  )
+
+  tab = open_tab("/")
+  tab.click(editor)
+  tab.press("escape")
+  tab.click(editor)
+  tab.reload()
+  expect tab.browser_messages().is_empty()
+
+  tab.click(editor)
+  tab.type(field, "0 changed")
+  tab.focus("Cancel")
+  tab.press("escape")
+  tab.click("Keep editing")
+  tab.reload()
+  expect tab.browser_messages() == ["Leave site?"]
+}
