@@ -23,6 +23,9 @@ It's written in Stet, whose pages are experimental, and has been tried only in C
   give each word its own time.
 - **Project** saves everything as a file, or starts afresh. Press `?` for the keys.
 
+What's typed in an editor is kept once you press Save. Until then only Cancel discards it without asking.
+If the browser's storage is full, the page says so, and asks before it's closed.
+
 ## The rules
 
 These are proved for any transcript, clauses and limit, in

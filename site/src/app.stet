@@ -19,6 +19,7 @@ import ./views/project_menu { ProjectMenu }
 import ./views/scores { Scores }
 import ./views/timeline { Timeline }
 import ./views/transport { Transport }
+import ./views/unsaved { AskBeforeLeaving }
 import ./workbench
 
 // The built site works from any folder.
@@ -40,6 +41,7 @@ view Page() {
     <ClauseEditor/>
     <ProgramEditor/>
     <Help/>
+    if workbench.has_failed_to_save { <AskBeforeLeaving/> }
     <dialog.ConfirmDialog/>
     <toasts.ToastList/>
     <tooltips.Tooltips/>

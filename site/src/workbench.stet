@@ -18,6 +18,7 @@ live saved = storage.slot("project", sample.kent, on.outside_change: forget_hist
 
 pub live can_undo = @history.can_undo()
 pub live can_redo = @history.can_redo()
+pub live has_failed_to_save = @saved.has_failed
 pub live is_sample = @saved.value == sample.kent
 pub live programs = @saved.value.programs
 pub live clauses = @saved.value.clauses

@@ -8,6 +8,7 @@ import ../rules/clause { Clause, Condition }
 import ../rules/words
 import ../workbench
 import ./trial_panel { TrialPanel }
+import ./unsaved { AskBeforeLeaving }
 
 var opened: Clause? = none
 
@@ -26,6 +27,7 @@ view Editor(original: Clause) {
     replacement: words.tidy(@draft.replacement),
   }
 
+  live is_changed = @draft != Clause { ..original, is_on: true }
   live title = if original.id == clause.unsaved { "New clause" } else { "Edit clause" }
 
   fn add_exception(condition: Condition, word: Str) {
@@ -38,13 +40,20 @@ view Editor(original: Clause) {
     @opened = none
   }
 
+  action escape() {
+    skip if running
+
+    if not @is_changed or await unsaved.may_discard() { @opened = none }
+  }
+
   fn delete() {
     workbench.remove_clause(original.id)
     toasts.show("The clause was deleted. Undo brings it back.")
     @opened = none
   }
 
-  <dialog.AlertDialog class="editor" aria-labelledby="clause-title" on.close={@opened = none}>
+  if @is_changed { <AskBeforeLeaving/> }
+  <dialog.AlertDialog class="editor" aria-labelledby="clause-title" on.close={escape()}>
     <form on.submit={save()}>
       <h2 id="clause-title">{@title}</h2>
       <div class="halves">

@@ -111,7 +111,13 @@ test "an edit that's abandoned changes nothing, and isn't there next time" {
   tab = open_tab("/")
   tab.click("Edit deal → Deal")
   tab.type("Show instead", "Dover")
-  if each(true, false) { tab.click("Cancel") } else { tab.press("escape") }
+  if each(true, false) {
+    tab.click("Cancel")
+  } else {
+    tab.press("escape")
+    tab.click("Discard")
+  }
+
   expect tab.is_disabled("Undo")
   tab.click("Edit deal → Deal")
   expect tab.value("Show instead") == "Deal"

@@ -8,6 +8,7 @@ import ../rules/project { Program }
 import ../rules/transcript
 import ../rules/words
 import ../workbench
+import ./unsaved { AskBeforeLeaving }
 
 var opened: Program? = none
 
@@ -37,15 +38,7 @@ view Editor(original: Program) {
   action escape() {
     skip if running
 
-    if @draft == original
-        or await dialog.confirm(
-          "Discard your changes?",
-          accept: "Discard",
-          decline: "Keep editing",
-          is_destructive: true,
-        ) {
-      @opened = none
-    }
+    if @draft == original or await unsaved.may_discard() { @opened = none }
   }
 
   fn delete() {
@@ -55,6 +48,7 @@ view Editor(original: Program) {
     @opened = none
   }
 
+  if @draft != original { <AskBeforeLeaving/> }
   <dialog.AlertDialog class="editor" aria-labelledby="program-title" on.close={escape()}>
     <form on.submit={save()}>
       <h2 id="program-title">
@@ -62,8 +56,8 @@ view Editor(original: Program) {
       </h2>
       <label>"Name" <input autofocus autocomplete="off" value={edit @draft.name}/></label>
       <div class="halves">
-        <TranscriptField text={edit @draft.transcript}/>
-        <CopyField draft={edit @draft}/>
+        <TranscriptField text={edit @draft.transcript} saved={original.transcript}/>
+        <CopyField draft={edit @draft} saved={original.corrected}/>
       </div>
       <footer>
         if @former_name is not none and workbench.programs.size > 1 {
@@ -77,13 +71,13 @@ view Editor(original: Program) {
   </dialog.AlertDialog>
 }
 
-view TranscriptField(edit text: Text) {
+view TranscriptField(edit text: Text, saved: Str) {
   live marks: List<Mark> = match transcript.first_fault(@text) {
     some(fault) => [Mark { line: fault.line, start: 0, end: @text.lines()[fault.line - 1].size }]
     none => []
   }
 
-  <Source title="Timed transcript" on.text={@text = value}>
+  <Source title="Timed transcript" text={edit @text} saved={saved}>
     <CodeField aria-label="Timed transcript" value={edit @text} marks={@marks}/>
     <small class="muted">
       "Begin each line with a time, as in “0:04.5 good evening”. Its words come up to 0.35 s apart, "
@@ -92,8 +86,8 @@ view TranscriptField(edit text: Text) {
   </Source>
 }
 
-view CopyField(edit draft: Program) {
-  <Source title="Corrected copy" on.text={@draft.corrected = value}>
+view CopyField(edit draft: Program, saved: Str) {
+  <Source title="Corrected copy" text={edit @draft.corrected} saved={saved}>
     <textarea
       aria-label="Corrected copy"
       placeholder="What the captions should have said"
@@ -117,15 +111,25 @@ view CopyField(edit draft: Program) {
 }
 
 // A field whose text can also come from a file, which is chosen or dropped on it.
-view Source(title: Str, children: view(), on.text: Text) {
+view Source(title: Str, edit text: Text, saved: Str, children: view()) {
   action load(files: List<File>) {
     restart if running
 
     file = files.first() else return
-    if await Files.read_text(file) is some(text) {
-      await on.text(text)
-    } else {
+    loaded = await Files.read_text(file) else {
       toasts.show("That file isn’t UTF-8 text.", kind: :error)
+      return
+    }
+
+    if @text.is_blank()
+        or @text == saved
+        or await dialog.confirm(
+          "Replace your changes to the {title.lower_ascii()}?",
+          accept: "Replace",
+          decline: "Keep mine",
+          is_destructive: true,
+        ) {
+      @text = loaded
     }
   }
 
