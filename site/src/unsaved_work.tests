@@ -73,3 +73,27 @@ test "a change to any field of either editor is asked about, and no change isn't
   tab.reload()
   expect tab.browser_messages() == ["Leave site?"]
 }
+
+test "renaming a program doesn't erase the corrections that another tab has just saved" {
+  (first, second) = (open_tab("/"), open_tab("/"))
+  first.click("Edit program")
+  second.click("Edit program")
+  second.type("Corrected copy", "an hour of corrections")
+  second.click("Save")
+  first.type("Name", "News at Six")
+  first.click("Save")
+  second.click("Edit program")
+  expect second.value("Corrected copy") == "an hour of corrections"
+}
+
+// The new clause gets the id of the last one, which was deleted.
+test "saving a clause doesn't write over a different one from another tab" {
+  (first, second) = (open_tab("/"), open_tab("/"))
+  first.click("Edit um → nothing")
+  for step in ["Edit um → nothing", "Delete", "Write clause for 0:11.0", "Save"] {
+    second.click(step)
+  }
+
+  first.click("Save")
+  expect second.texts(css(".clause strong")).has("counsel → council")
+}
