@@ -97,3 +97,22 @@ test "saving a clause doesn't write over a different one from another tab" {
   first.click("Save")
   expect second.texts(css(".clause strong")).has("counsel → council")
 }
+
+test "no editor's button changes what another tab has saved since, until that's agreed to" {
+  (editor, field) = each(("Edit program", "Corrected copy"), ("Edit deal → Deal", "Show instead"))
+  button = each("Save", "Delete")
+  (first, second) = (open_tab("/"), open_tab("/"))
+  first.click(editor)
+  second.click(editor)
+  second.type(field, "Newer")
+  second.click("Save")
+  newer = second.stored(:local, "project")
+
+  first.click(button)
+  expect second.stored(:local, "project") == newer
+  first.click("Keep editing")
+  expect second.stored(:local, "project") == newer
+  first.click(button)
+  first.click("{button} anyway")
+  expect second.stored(:local, "project") != newer and first.count(css("dialog")) == 0
+}
