@@ -24,6 +24,7 @@ It's written in Stet, whose pages are experimental, and has been tried only in C
 - **Project** saves everything as a file, or starts afresh. Press `?` for the keys.
 
 What's typed in an editor is kept once you press Save. Until then only Cancel discards it without asking.
+Save and Delete ask first if another tab has changed that clause or program meanwhile.
 If the browser's storage is full, the page says so, and asks before it's closed.
 
 ## The rules

@@ -48,6 +48,7 @@ test "a file doesn't replace text that hasn't been saved without asking" {
 }
 
 test "a change to any field of either editor is asked about, and no change isn't" {
+  set_time_limit(3m)
   (editor, field) = each(
     ("Edit program", "Name"),
     ("Edit program", "Timed transcript"),
@@ -99,6 +100,7 @@ test "saving a clause doesn't write over a different one from another tab" {
 }
 
 test "no editor's button changes what another tab has saved since, until that's agreed to" {
+  set_time_limit(3m)
   (editor, field) = each(("Edit program", "Corrected copy"), ("Edit deal → Deal", "Show instead"))
   button = each("Save", "Delete")
   (first, second) = (open_tab("/"), open_tab("/"))

@@ -28,14 +28,18 @@ view Editor(original: Clause) {
   }
 
   live is_changed = @draft != Clause { ..original, is_on: true }
+  live newer = workbench.clauses.first_where(it => it.id == original.id and it != original)?.title()
   live title = if original.id == clause.unsaved { "New clause" } else { "Edit clause" }
 
   fn add_exception(condition: Condition, word: Str) {
     if not @draft.phrases(condition).has(word) { @draft.phrases(condition).push(word) }
   }
 
-  fn save() {
+  action save() {
+    skip if running
+
     if @tidied.problem() is not none { return }
+    if @newer is some(newer) and not await unsaved.may_overwrite(newer, "Save") { return }
     workbench.save_clause(@tidied)
     @opened = none
   }
@@ -46,7 +50,10 @@ view Editor(original: Clause) {
     if not @is_changed or await unsaved.may_discard() { @opened = none }
   }
 
-  fn delete() {
+  action delete() {
+    skip if running
+
+    if @newer is some(newer) and not await unsaved.may_overwrite(newer, "Delete") { return }
     workbench.remove_clause(original.id)
     toasts.show("The clause was deleted. Undo brings it back.")
     @opened = none

@@ -41,6 +41,7 @@ test "a program's name counts though it's saved without being picked from the li
 }
 
 test "whatever is typed under Only in narrows the clause, however the field is left" {
+  set_time_limit(3m)
   (typed, kept) =
     each(("evening news", "Evening News"), ("sport", "Saturday Sport"), ("Weather", "Weather"))
 

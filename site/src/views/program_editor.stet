@@ -25,8 +25,12 @@ view Editor(original: Program) {
   live former_name: Text? = if original.name.is_empty() { none } else { original.name }
   live name = words.tidy(@draft.name)
   live problem = workbench.problem_with(Program { ..@draft, name: @name }, @former_name)
+  live is_outdated = workbench.programs.any(it => it.name == original.name and it != original)
 
-  fn save() {
+  action save() {
+    skip if running
+
+    if @is_outdated and not await unsaved.may_overwrite(original.name, "Save") { return }
     if @problem is not none { return }
     workbench.save_program(Program { ..@draft, name: @name }, @former_name)
     if @former_name is none or @draft.transcript != original.transcript { player.rewind() }
@@ -41,7 +45,10 @@ view Editor(original: Program) {
     if @draft == original or await unsaved.may_discard() { @opened = none }
   }
 
-  fn delete() {
+  action delete() {
+    skip if running
+
+    if @is_outdated and not await unsaved.may_overwrite(original.name, "Delete") { return }
     workbench.remove_program(original.name)
     player.rewind()
     toasts.show("The program was deleted. Undo brings it back.")

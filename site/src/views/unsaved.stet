@@ -1,4 +1,4 @@
-// The questions that are asked before work is lost, where Undo couldn't bring it back.
+// The questions that are asked before work is lost, where its author's Undo couldn't bring it back.
 import router
 import widgets/dialog
 
@@ -11,6 +11,17 @@ pub fn may_discard() -> Bool {
   await dialog.confirm(
     "Discard your changes?",
     accept: "Discard",
+    decline: "Keep editing",
+    is_destructive: true,
+  )
+}
+
+// An editor writes its whole record, so it asks this if the record has changed since it opened.
+pub fn may_overwrite(title: Str, verb: Str) -> Bool {
+  await dialog.confirm(
+    "Another tab has saved “{title}” since you began.",
+    detail: "If you go on, what it saved will be lost.",
+    accept: "{verb} anyway",
     decline: "Keep editing",
     is_destructive: true,
   )
