@@ -54,3 +54,14 @@ test "a program's tab counts the mistakes that the clauses make there" {
   expect tab.attribute(css("[role=tab]:nth-child(2) .badge"), "aria-label") == "1 new mistake"
   expect tab.texts(css("[role=tab] .badge")) == ["1", "1"]
 }
+
+test "a trial that's too long for its panel can be scrolled from the keyboard" {
+  tab = open_tab("/")
+  tab.resize(1280, 400)
+  tab.click("Edit ton bridge → Tonbridge")
+  top = tab.bounding_box(css(".trial h3")).y
+  tab.press_in("Never before", "tab")
+  expect tab.is_focused(css(".trial"))
+  tab.press("end")
+  expect test_tabs.becomes_true(2s, () => tab.bounding_box(css(".trial h3")).y < top)
+}
