@@ -1,4 +1,4 @@
-.trial { overflow: auto; padding: 0.9rem 1rem; border-radius: 0.7rem; background: var(--desk); outline: none }
+.trial { overflow: auto; padding: 0.9rem 1rem; border-radius: 0.7rem; background: var(--desk) }
 h3 { margin: 0; font-size: 0.9rem }
 dl { display: grid; grid-template-columns: repeat(3, auto); gap: 0.6rem; margin: 0.6rem 0 }
 dt { font-size: 0.78rem }

@@ -11,7 +11,7 @@ pub view TrialPanel(draft: Clause, on.exception: (Condition, Text)) {
   live tried = Trial(draft, workbench.clauses, workbench.recordings, workbench.limit)
   live current = trial.total(workbench.reviews)
 
-  <section class="trial" aria-label="Trial" tabindex="-1">
+  <section class="trial" aria-label="Trial" tabindex="0">
     <h3>"In all programs, if you save this"</h3>
     <dl>
       <div class="tone-right"><dt>"Its matches"</dt><dd>{@tried.uses}</dd></div>
