@@ -67,3 +67,14 @@ test "a new program goes last, and gets only the clauses that are for all progra
   expect work.programs.last()?.name == "Travel" and work.clauses == kent.clauses
   expect clause.patterns_for(work.clauses, "Travel").map(it => it.clause_id) == [2, 3, 4, 5, 6]
 }
+
+test "a copy that's the transcript put right doesn't have its times counted as words" {
+  (timed, corrected) = each(
+    ("0:00.5 good evening", "0:00.5 Good evening"),
+    ("0 good\n2 evening", "0 Good\n2 evening"),
+    ("0:01 good\n0:02 evening", "0:01\nGood\n0:02 evening"),
+    ("0 good evening", "2 --> 3\nGood\n\n1 --> 2\nevening"),
+  )
+
+  expect Program { transcript: timed, corrected }.recording().corrected == ["Good", "evening"]
+}
