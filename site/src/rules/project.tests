@@ -78,3 +78,32 @@ test "a copy that's the transcript put right doesn't have its times counted as w
 
   expect Program { transcript: timed, corrected }.recording().corrected == ["Good", "evening"]
 }
+
+type Stamp = whole | decimal | clock | bracketed
+
+fn Stamp.at(self, second: Int) -> Text {
+  match self {
+    :whole => "{second}"
+    :decimal => "{second}.5"
+    :clock => "0:{second.zero_pad(2)}"
+    :bracketed => "[{second}]"
+  }
+}
+
+// Each line of the copy keeps its time, and may be followed by one that was added. That's never the
+// last, where its number would be a good time.
+test "a copy has the same words with the transcript's times as without" (
+  stamp: Stamp,
+  added: List<Bool>,
+) {
+  var timed = "", corrected = "", plain = ""
+  for second, is_added in added[..min(added.size, 59)] + [false] {
+    line = "{second} oaks\n{if is_added { "1987 gales\n" } else { "" }}"
+    timed.add("{stamp.at(second)} {second} oats\n")
+    corrected.add("{stamp.at(second)} {line}")
+    plain.add(line)
+  }
+
+  expect Program { transcript: timed, corrected }.recording().corrected
+    == unicode.words(plain).map(it => "{it}")
+}
