@@ -122,6 +122,9 @@ clauses, the same lines on the monitor, and the same accuracy.
   unless it's a header, a note, or a cue's name or number. So a mistyped arrow shows in the captions.
 - The monitor has two lines of 32 columns, and a longer word gets a line to itself. If more than two lines
   are released at the same instant, only the last two are seen.
+- A corrected copy may have times, which aren't compared. They're known by its being SRT or WebVTT, by its
+  having several lines that are all timed and not all in whole seconds, or by its starting with the
+  transcript's first time.
 - The comparison ignores the punctuation around words, and any that stands alone. Each program says
   whether capitals count. Word accuracy is 100%, less the fewest changes as a share of the corrected
   copy's words, and stops at 0%.

@@ -24,13 +24,7 @@ pub Program is Json
 // with.
 pub fn Program.recording(self) -> Recording {
   heard = transcript.read(@transcript) catch _ { [] }
-  prose = if transcript.is_clearly_timed(@corrected) {
-    transcript.without_times(@corrected)
-  } else {
-    @corrected
-  }
-
-  Recording(@name, heard, prose, @counts_capitals)
+  Recording(@name, heard, transcript.prose(@corrected, @transcript), @counts_capitals)
 }
 
 pub data Project { programs: List<Program>, clauses: List<Clause>, limit: Limit }

@@ -54,11 +54,41 @@ pub fn without_times(text: Str) -> Text {
   passages.map(passage => words.tidy(passage.text)).join("\n")
 }
 
+// A corrected copy without its times. It may be timed itself, or have kept some of the
+// transcript's.
+pub fn prose(corrected: Str, transcript: Str) -> Text {
+  if is_clearly_timed(corrected) or corrected.lines().any(starts_cue) {
+    return without_times(corrected)
+  }
+
+  stamps = first_words(transcript)
+  if transcript.lines().any(starts_cue) or first_words(corrected).first() != stamps.first() {
+    return corrected
+  }
+
+  known = Set.of(stamps)
+  corrected.lines()
+    .map(line => {
+      (stamp, text) = split_stamp(line)
+      if known.has(stamp) { text } else { line }
+    })
+    .join("\n")
+}
+
 // Whether a text is a transcript, and not prose whose lines happen to begin with numbers.
-pub fn is_clearly_timed(text: Str) -> Bool {
+fn is_clearly_timed(text: Str) -> Bool {
   if first_fault(text) is not none { return false }
-  stamps = text.lines().filter_map(line => unicode.words(line).first().map(stamp => "{stamp}"))
+  stamps = first_words(text)
   text.contains("-->") or (stamps.size > 1 and stamps.any(stamp => stamp.to_int() is none))
+}
+
+fn first_words(text: Str) -> List<Text> {
+  text.lines().map(line => "{split_stamp(line).0}").filter(word => not word.is_empty())
+}
+
+// A line's first word, which is its time if it has one, and the rest.
+fn split_stamp(line: Str) -> (Str, Str) {
+  unicode.split_prefix_where(unicode.trim(line), char => not char.is_space())
 }
 
 fn read_passages(text: Str) -> List<Passage> {
@@ -87,7 +117,7 @@ fn Passage.timed_words(self, room: Millis?) -> List<Word> {
 fn read_lines(lines: [Str]) -> List<Passage> {
   var passages = List<Passage>()
   for i, line in lines {
-    (stamp, text) = unicode.split_prefix_where(unicode.trim(line), char => not char.is_space())
+    (stamp, text) = split_stamp(line)
     if stamp.is_empty() { continue }
     bare_stamp = unicode.trim_where(stamp, char => char is '[' | ']')
     start = read_time(bare_stamp) else fail Unreadable { line: i + 1, fault: :no_time }
