@@ -128,3 +128,10 @@ test "fixes and new mistakes that are planted side by side are all found" (
     expect found.count(it => it.verdict == kind) == planted.count(it => it.0 == kind)
   }
 }
+
+test "words that were all heard right can't have been fixed" {
+  expect verdicts("in|sevenoaks>Sevenoaks Weald|weald>Wield", "in Sevenoaks Weald")
+    == "right broken broken"
+  expect verdicts("bye>bye bye|bye>bye bye", "bye bye") == "broken broken"
+  expect verdicts("sevenoaks>Sevenoaks Weald|weald>", "Sevenoaks Weald") == "right"
+}
