@@ -91,12 +91,7 @@ test "the stretches cover both texts, and none is empty" (
   changes: List<(Letter, List<Letter>?)>,
   wanted: List<Letter>,
 ) {
-  pieces = changes.map(((heard, shown)) => Piece {
-    heard: names([heard]),
-    shown: names(shown else [heard]),
-    is_replacement: shown is not none,
-  })
-
+  pieces = pieces_of(changes)
   var reached = Cut { piece: 0, word: 0 }
   for stretch in compared(pieces, names(wanted)) {
     expect stretch.start == reached and stretch.end != reached
@@ -134,4 +129,22 @@ test "words that were all heard right can't have been fixed" {
     == "right broken broken"
   expect verdicts("bye>bye bye|bye>bye bye", "bye bye") == "broken broken"
   expect verdicts("sevenoaks>Sevenoaks Weald|weald>", "Sevenoaks Weald") == "right"
+}
+
+fn pieces_of(changes: [(Letter, List<Letter>?)]) -> List<Piece> {
+  changes.map(((heard, shown)) => Piece {
+    heard: names([heard]),
+    shown: names(shown else [heard]),
+    is_replacement: shown is not none,
+  })
+}
+
+test "perfect hearing has only new mistakes, and perfect captions have none" (
+  changes: List<(Letter, List<Letter>?)>,
+) {
+  pieces = pieces_of(changes)
+  (heard, shown) = (pieces.flat_map(it => it.heard), pieces.flat_map(it => it.shown))
+  expect compared(pieces, heard).all(it => it.verdict is :right | :broken)
+  expect compared(pieces, heard).any(it => it.verdict == :broken) == (shown != heard)
+  expect compared(pieces, shown).all(it => it.verdict is :right | :fixed)
 }
