@@ -80,8 +80,8 @@ These are only tested:
 - splitting a text into words, and the handling of capitals and punctuation
   ([words.stet](site/src/rules/words.stet)). The claims use those same functions, so they'd miss a slip there;
 - which words and times are read from a transcript, and reading project files;
-- lining captions up with the corrected copy, as the next section describes. Its first two rules are
-  compared with a slow model on generated input;
+- lining captions up with the corrected copy, as the next section describes. Its first three rules are
+  checked on generated input, two of them against a slow model;
 - the words that a finding quotes and the clauses that it names, the delays, the chart, each clause's own
   counts, and a draft's trial and suggestions;
 - that the page hands these rules the open program, its clauses and the limit;
@@ -96,6 +96,8 @@ clauses, the same lines on the monitor, and the same accuracy.
   left side by side are one finding.
 - If every such lining-up of the captions pairs a replacement, word for word, with the same run of words
   in the copy, that replacement is never *Still wrong*.
+- If the recognizer got every word right, nothing is *Fixed* or left to fix, and there's a new mistake
+  unless the captions are right too. If the captions are all right, there's no mistake of any kind.
 - A fix or a new mistake is reported though its neighbors are wrong, even if it would take fewer changes
   to write over it. So the findings around a replacement can ask for more changes than word accuracy
   counts. But a removal in the middle of wrong words is part of their finding, unless the copy has the

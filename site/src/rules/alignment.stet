@@ -127,6 +127,11 @@ fn cut_rest(edit found: List<Cut>, pieces: [Piece], places: [Places], corrected:
   claim lead_to(found, pieces.size, corrected.size)
 
   start = copy found[found.size - 1]
+  if pieces[start.piece..].flat_map(it => it.heard) == corrected[start.word..] {
+    cut_as_heard(edit found, start, pieces[start.piece..], corrected[start.word..])
+    return
+  }
+
   chain = find_replacements(start, pieces, places, corrected)
   for pairing in chain {
     cut_untouched(edit found, pieces[..pairing.piece], corrected[..pairing.from])
@@ -134,6 +139,28 @@ fn cut_rest(edit found: List<Cut>, pieces: [Piece], places: [Places], corrected:
   }
 
   cut_untouched(edit found, pieces, corrected)
+}
+
+// Words that were all heard right had nothing to fix, so each piece is judged by its own. But
+// replacements that undo each other are left together, since they break nothing either.
+fn cut_as_heard(edit found: List<Cut>, start: Cut, rest: [Piece], expected: [Text]) {
+  proved require lead_to(found, start.piece, start.word)
+  proved require rest.flat_map(it => it.heard) == expected
+  claim lead_to(found, start.piece + rest.size, start.word + expected.size)
+
+  if not rest.is_empty() and rest.flat_map(it => it.shown) == expected {
+    found.push(Cut { piece: start.piece + rest.size, word: start.word + expected.size })
+    return
+  }
+
+  var word = start.word
+  for i, piece in rest {
+    invariant lead_to(found, start.piece + i, word)
+    invariant word == start.word + rest[..i].flat_map(it => it.heard).size
+
+    word += piece.heard.size
+    found.push(Cut { piece: start.piece + i + 1, word })
+  }
 }
 
 // Replacements compete with untouched words, so that none gets credit for a word that was there
