@@ -107,3 +107,9 @@ test "a copy has the same words with the transcript's times as without" (
   expect Program { transcript: timed, corrected }.recording().corrected
     == unicode.words(plain).map(it => "{it}")
 }
+
+test "a clause can be added to a file that has the largest id" {
+  file = json.encode(kent).replace(`"id":2`, "\"id\":{Int.max_value()}")
+  work = Project.read(file) else panic("it's a project")
+  expect with_clause(work.clauses, Clause { heard: "a" }).size == 7
+}
