@@ -34,6 +34,11 @@ pub Project is Json
 
 // Reads a project's file. It's none unless the page could have written it.
 pub fn Project.read(text: Str) -> Project? {
+  // Whatever ids the file had, there's room for the next.
+  claim if result is some(work) {
+    every written in work.clauses { clause.unsaved < written.id <= work.clauses.size }
+  }
+
   found = try json.try_decode<Project>(text)
   if Set.of(found.programs.map(it => unicode.name_key(it.name))).size < found.programs.size {
     return none
