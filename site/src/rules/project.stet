@@ -39,7 +39,7 @@ pub fn Project.read(text: Str) -> Project? {
     every written in work.clauses { clause.unsaved < written.id <= work.clauses.size }
   }
 
-  found = try json.try_decode<Project>(text)
+  var found = try json.try_decode<Project>(text)
   if Set.of(found.programs.map(it => unicode.name_key(it.name))).size < found.programs.size {
     return none
   }
@@ -47,6 +47,8 @@ pub fn Project.read(text: Str) -> Project? {
   if Set.of(found.clauses.map(it => it.id)).size < found.clauses.size { return none }
   if found.clauses.any(it => it.id <= clause.unsaved or it.problem() is not none) { return none }
   if found.programs.any(it => found.problem_with(it, it.name) is not none) { return none }
+  for at, edit written in found.clauses { written.id = at + 1 }
+
   found
 }
 
