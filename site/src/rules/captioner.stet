@@ -221,6 +221,7 @@ pub fn replay(patterns: [Pattern], limit: Millis, transcript: [Word]) -> Caption
 
   var captioner = Captioner { patterns, limit }
   for at, word in transcript {
+    // Between words, nothing is held but for a match, which is what lets the clock move on.
     invariant captioner.heard == transcript[..at] and captioner.holds_only_for_a_match()
 
     captioner.hear(word)
