@@ -11,6 +11,25 @@ It's written in Stet, whose pages are experimental, and has been tried only in C
     stet test           # runs the tests
     stet release        # writes the site to site/dist
 
+## Questions for the owner
+
+The brief doesn't settle these. Each says what the page does now, and then what it could do.
+
+1. **Should every released word be seen?** If more than two lines are released at one instant, the first
+   never reach the monitor, though the report counts them as shown with no delay. That takes a very long
+   replacement, or a long line or cue with the same start as the next. The monitor could roll at a fixed
+   pace, which would add delay beyond the limit, or the report could warn of it.
+2. **Is a hyphen that stands alone a word?** It is now, for the sake of "5 - 3". So "seven oaks - fell" gets
+   past Never before "fell", unless "- fell" is listed too. It could be ignored, as a dash is.
+3. **Is an apostrophe at a word's edge punctuation?** It is now, so replacing "'em" with "them" shows "'them",
+   and the report calls that fixed. A clause could remove the marks that are typed among its heard words.
+4. **Should a new program get the clauses of a deleted one with its name?** It does now, which suits
+   tonight's edition of the news. Otherwise they'd have to be given to it by hand.
+5. **Is the browser's ordinary storage safe enough?** A browser that's killed can lose its last minute of
+   saves, a phone may close an editor without asking, and a stored project that has been damaged gives way
+   to the sample with no notice. Safer storage would mean moving everyone's project, out of reach of
+   earlier versions of the page.
+
 ## Using it
 
 - **Play** the sample. The bar under the captions says which words are held, and for which clause. On
@@ -23,9 +42,9 @@ It's written in Stet, whose pages are experimental, and has been tried only in C
   give each word its own time.
 - **Project** saves everything as a file, or starts afresh. Press `?` for the keys.
 
-What's typed in an editor is kept once you press Save. Until then only Cancel discards it without asking.
-Save and Delete ask first if another tab has changed that clause or program meanwhile.
-If the browser's storage is full, the page says so, and asks before it's closed.
+An editor's changes are kept once you press Save. Until then Escape, a reload or a file that would replace
+them asks first, though Cancel doesn't. Save and Delete ask if another tab has changed that clause or
+program meanwhile. If the browser's storage is full, the page says so, and asks before it's closed.
 
 ## The rules
 
@@ -77,15 +96,16 @@ as many heard words as the copy was lined up with.
 
 These are only tested:
 
-- splitting a text into words, and the handling of capitals and punctuation
+- splitting a text into words, and the handling of capitals and punctuation, with any that stands alone
   ([words.stet](site/src/rules/words.stet)). The claims use those same functions, so they'd miss a slip there;
-- which words and times are read from a transcript, and reading project files;
+- which words and times are read from a transcript or a corrected copy, and reading project files;
 - lining captions up with the corrected copy, as the next section describes. Its first three rules are
   checked on generated input, two of them against a slow model;
 - the words that a finding quotes and the clauses that it names, the delays, the chart, each clause's own
   counts, and a draft's trial and suggestions;
 - that the page hands these rules the open program, its clauses and the limit;
-- all that the page draws, and its controls. Page tests read back its figures, lists and drawings.
+- all that the page draws, its controls, and its questions before work is lost.
+  Page tests read back its figures, lists and drawings.
 
 As a check on the claims themselves, slow models get the same words at the same times from generated
 clauses, the same lines on the monitor, and the same accuracy.
@@ -119,7 +139,7 @@ clauses, the same lines on the monitor, and the same accuracy.
   as it was typed, inside the outer punctuation of the words that it replaces. An empty one removes
   them, with their punctuation.
 - Punctuation that stands alone in a transcript, as in "seven — oaks", is part of the word before it, or
-  of the next if it's an opening bracket or quote. It takes that word's time. A hyphen is a word.
+  of the next if it's an opening bracket or quote. It takes that word's time. A hyphen there is a word.
 - Text that's outside any cue of an SRT or WebVTT file goes with the cue before it, or else the first,
   unless it's a header, a note, or a cue's name or number. So a mistyped arrow shows in the captions.
 - The monitor has two lines of 32 columns, and a longer word gets a line to itself. If more than two lines
