@@ -1,0 +1,48 @@
+// What the page shows and reports where a transcript has apostrophes, dashes and other marks.
+import json
+import test_tabs { BrowserTab, css, open_blank_tab }
+import ./rules/clause { Clause }
+import ./rules/project { Program, Project }
+
+with test_tabs
+
+const town = Clause { id: 1, heard: "seven oaks", replacement: "Sevenoaks" }
+
+fn open_program(clauses: [Clause], transcript: Str, corrected: Str = "") -> BrowserTab {
+  programs = [Program { name: "News", transcript, corrected }]
+  tab = open_blank_tab()
+  tab.store(:local, "project", json.encode(Project { programs, clauses, limit: 2000 }))
+  tab.visit("/")
+  tab
+}
+
+fn captions_at(tab: BrowserTab, time: Int) -> Text {
+  tab.type("Position", "{time}")
+  tab.texts(css(".captions p")).join(" ")
+}
+
+// The fixes, the mistakes that are left, and word accuracy.
+fn scores(tab: BrowserTab) -> List<Text> {
+  figures = tab.texts(css(".scores .figure"))
+  [figures[0], tab.texts(css(".scores .note"))[0], figures[2]]
+}
+
+test "clauses that are written from the misses take their words' apostrophes" {
+  corrected = "we're going home to get them, he said"
+  tab = open_program([], "0 we're goin' home to get ’em, he said", corrected)
+  tab.click("Write clause for 0:00.3")
+  expect tab.value("When it hears") == "goin'" and tab.value("Show instead") == "going"
+  tab.click("Save")
+  tab.click("New clause")
+  tab.type("When it hears", "'em")
+  tab.type("Show instead", "them")
+  tab.click("Save")
+  expect captions_at(tab, 2450) == corrected
+  expect scores(tab) == ["2", "0 left to fix", "100%"]
+}
+
+test "a clause takes just the apostrophe that it names, and matches without it too" {
+  going = Clause { id: 2, heard: "goin'", replacement: "going" }
+  tab = open_program([town, going], "0 'seven oaks' and 'get goin'' or goin, now")
+  expect captions_at(tab, 2450) == "'Sevenoaks' and 'get going' or going, now"
+}
