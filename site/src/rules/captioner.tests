@@ -195,3 +195,53 @@ test "so it does with several phrases to a side, both required and forbidden" (s
   speech: List<(Letter, Gap)> = List.filled_by(24, _ => (Letter.all[rng.below(2)], rng.below(4)))
   expect_as_in_model(rules, rng.below(10), speech)
 }
+
+table Mark     | text: Str | is_apostrophe: Bool {
+  straight     | "'"       | true
+  curled_right | "’"       | true
+  curled_left  | "‘"       | true
+  quote        | "\""      | false
+  comma        | ","       | false
+}
+
+fn written(marks: [Mark]) -> Text { marks.map(it => it.text).join("") }
+
+// One edge of a clause and of the words that it meets. The marks are listed from the word outward.
+data Edge { typed: List<Mark>, heard: List<Mark> }
+
+fn Edge.kept(self) -> List<Mark> {
+  is_named = @typed.last() is some(outermost) and outermost.is_apostrophe
+  if is_named and @heard.first() is some(touching) and touching.is_apostrophe {
+    @heard[1..]
+  } else {
+    @heard
+  }
+}
+
+fn around(start: [Mark], text: Str, end: [Mark]) -> Text {
+  "{written(start.reversed())}{text}{written(end)}"
+}
+
+fn shown_for(start: Edge, end: Edge, replacement: Str) -> List<Text> {
+  typed = Clause { heard: around(start.typed, "seven oaks", end.typed), replacement }
+  heard = timed("{around(start.heard, "seven@0 oaks", end.heard)}@0")
+  replay(clause.patterns_for([typed], "News"), 0, heard).shown.map(it => it.text)
+}
+
+test "a replacement keeps every mark around its words but an apostrophe that its clause names" (
+  start: Edge,
+  end: Edge,
+) {
+  expect shown_for(start, end, "Sevenoaks") == [around(start.kept(), "Sevenoaks", end.kept())]
+  expect shown_for(start, end, "") == [""]
+}
+
+test "a replacement's own apostrophe stands for the named one, and for no mark beyond it" (
+  before: List<Mark>,
+  after: List<Mark>,
+) {
+  apostrophe = each(Mark.straight, Mark.curled_right)
+  start = Edge { typed: [:straight], heard: [apostrophe] + before }
+  end = Edge { typed: [:straight], heard: [apostrophe] + after }
+  expect shown_for(start, end, "'n'") == [around(before, "'n'", after)]
+}

@@ -71,3 +71,13 @@ test "a suggested clause fixes a miss that has a dash in it" {
   suggested = suggested_clause(first_mistake(recording, [])) else panic("it can be fixed")
   expect Trial(suggested, [], [recording], 900).total == Tally { fixed: 1 }
 }
+
+test "a suggested clause leaves just the apostrophes that the copy has" {
+  (heard_start, copy_start) = each(("", ""), ("’", ""), ("“'", "“"), ("‘", "‘"), ("'(", "'("))
+  (heard_end, copy_end) = each(("", ""), ("'", ""), ("’,", ","), ("'", "'"), (".’", ".’"))
+  corrected = "in {copy_start}Sevenoaks{copy_end} today"
+  recording = recorded("in {heard_start}seven oaks{heard_end} today", corrected)
+  suggested = suggested_clause(first_mistake(recording, [])) else panic("it can be fixed")
+  expect Review(recording, [suggested], 900).captions.shown.map(it => it.text).join(" ")
+    == corrected
+}
