@@ -138,6 +138,9 @@ clauses, the same lines on the monitor, and the same accuracy.
 - Matching ignores capitals and the punctuation around words, even a full stop. A replacement is shown
   as it was typed, inside the outer punctuation of the words that it replaces. An empty one removes
   them, with their punctuation.
+- Where an apostrophe (', ’ or ‘) is typed at the very start or end of *When it hears*, one that touches
+  the heard word at that edge is replaced along with it. *Write clause* keeps such an apostrophe if the
+  corrected words have none touching them there.
 - Punctuation that stands alone in a transcript, as in "seven — oaks", is part of the word before it, or
   of the next if it's an opening bracket or quote. It takes that word's time. A hyphen there is a word.
 - Text that's outside any cue of an SRT or WebVTT file goes with the cue before it, or else the first,

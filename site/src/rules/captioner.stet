@@ -112,7 +112,12 @@ pub spec fn shows_winner(release: Release, patterns: [Pattern], heard: [Word]) -
     release.contest.winner else return release.to == release.from + 1 and release.text == first.text
   winner < patterns.size
     and release.to == release.from + patterns[winner].heard.size
-    and release.text == words.punctuated(patterns[winner].replacement, first.text, last.text)
+    and release.text == words.punctuated(
+      patterns[winner].replacement,
+      first.text,
+      last.text,
+      patterns[winner].apostrophes,
+    )
 }
 
 // Releases the first held word, with any others that the winner replaces.
@@ -131,8 +136,10 @@ fn Captioner.release(edit self, contest: Contest) {
   from = @first_held
   var to = from + 1, text = @heard[from].text
   if contest.winner is some(winner) {
-    to = from + @patterns[winner].heard.size
-    text = words.punctuated(@patterns[winner].replacement, @heard[from].text, @heard[to - 1].text)
+    pattern = @patterns[winner]
+    to = from + pattern.heard.size
+    (first, last) = (@heard[from], @heard[to - 1])
+    text = words.punctuated(pattern.replacement, first.text, last.text, pattern.apostrophes)
   }
 
   @shown.push(Release {

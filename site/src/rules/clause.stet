@@ -65,6 +65,7 @@ pub fn Clause.pattern(self) -> Pattern? {
     pattern.clause_id == @id
       and pattern.heard == words.phrase(@heard)
       and pattern.replacement == words.tidy(@replacement)
+      and pattern.apostrophes == words.named_apostrophes(@heard)
       and are_phrases_of(pattern.preceding.required, @only_after)
       and are_phrases_of(pattern.preceding.forbidden, @never_after)
       and are_phrases_of(pattern.following.required, @only_before)
@@ -77,6 +78,7 @@ pub fn Clause.pattern(self) -> Pattern? {
     clause_id: @id,
     heard,
     replacement: words.tidy(@replacement),
+    apostrophes: words.named_apostrophes(@heard),
     preceding: neighbors(@only_after, @never_after),
     following: neighbors(@only_before, @never_before),
   }

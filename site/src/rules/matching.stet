@@ -1,5 +1,5 @@
 // Decides which pattern matches at one place in a transcript that is still arriving.
-import ./words { Phrase }
+import ./words { Apostrophes, Phrase }
 
 // What may stand on one side of a match. If `required` is empty, anything that isn't forbidden may.
 pub data Neighbors { required: List<Phrase> = [], forbidden: List<Phrase> = [] }
@@ -9,6 +9,8 @@ pub data Pattern {
   clause_id: Int,
   heard: Phrase,
   replacement: Text,
+  // These are replaced along with the words. Matching ignores them.
+  apostrophes: Apostrophes = Apostrophes {},
   preceding: Neighbors = Neighbors {},
   following: Neighbors = Neighbors {},
 } where not heard.is_empty()

@@ -48,7 +48,13 @@ pub fn total(reviews: [Review]) -> Tally {
 pub fn suggested_clause(missed: Finding) -> Clause? {
   (heard, expected) = (words.phrase(missed.heard), words.spellings(missed.expected))
   if heard.is_empty() or max(heard.size, expected.size) > longest_suggestion { return none }
-  Clause { heard: heard.join(" "), replacement: words.bare(missed.expected) }
+
+  // It names each apostrophe that the copy does without, so that it's replaced too.
+  (start, end) = words.touching_apostrophes(missed.heard)
+  (wanted_start, wanted_end) = words.touching_apostrophes(missed.expected)
+  opening = if wanted_start.is_empty() { start } else { "" }
+  closing = if wanted_end.is_empty() { end } else { "" }
+  Clause { heard: "{opening}{heard.join(" ")}{closing}", replacement: words.bare(missed.expected) }
 }
 
 // The exceptions that would keep a clause away from a finding: one for the word on each side.

@@ -29,6 +29,48 @@ fn is_punctuation(char: Char) -> Bool {
   }
 }
 
+const apostrophes = ["'", "’", "‘"]
+
+// The one apostrophe that a text starts with, which may be empty, and then the rest.
+fn split_first_apostrophe(text: Str) -> (Str, Str) {
+  for mark in apostrophes {
+    if text.strip_prefix(mark) is some(rest) { return (mark, rest) }
+  }
+
+  ("", text)
+}
+
+// The rest of a text, and then the one apostrophe that it ends with, which may be empty.
+fn split_last_apostrophe(text: Str) -> (Str, Str) {
+  for mark in apostrophes {
+    if text.strip_suffix(mark) is some(rest) { return (rest, mark) }
+  }
+
+  (text, "")
+}
+
+// The punctuation that opens a text, and then the rest.
+fn split_opening(text: Str) -> (Str, Str) { unicode.split_prefix_where(text, is_punctuation) }
+
+// The rest of a text, and then the punctuation that closes it.
+fn split_closing(text: Str) -> (Str, Str) { unicode.split_suffix_where(text, is_punctuation) }
+
+// The edges of a clause's heard words at which it names an apostrophe.
+pub data Apostrophes { at_start: Bool = false, at_end: Bool = false }
+
+pub fn named_apostrophes(typed: Str) -> Apostrophes {
+  text = unicode.trim(typed)
+  Apostrophes {
+    at_start: not split_first_apostrophe(text).0.is_empty(),
+    at_end: not split_last_apostrophe(text).1.is_empty(),
+  }
+}
+
+// The apostrophes that touch a text's words at its start and at its end. Either may be empty.
+pub fn touching_apostrophes(text: Str) -> (Str, Str) {
+  (split_last_apostrophe(split_opening(text).0).1, split_first_apostrophe(split_closing(text).1).0)
+}
+
 // A text without the punctuation around it.
 pub fn bare(text: Str) -> Str { unicode.trim_where(text, is_punctuation) }
 
@@ -84,18 +126,40 @@ pub fn with_marks_joined(heard: [Word]) -> List<Word> {
   joined
 }
 
-// Gives a replacement the punctuation that opened the first word it replaces and closed the last.
-// Words that are replaced by nothing take their punctuation with them.
-pub fn punctuated(replacement: Str, first: Str, last: Str) -> Text {
+// Gives a replacement the punctuation that opened the first word it replaces and closed the last,
+// but for a named apostrophe that touches the word. Words that are replaced by nothing take their
+// punctuation with them.
+pub fn punctuated(
+  replacement: Str,
+  first: Str,
+  last: Str,
+  named: Apostrophes = Apostrophes {},
+) -> Text {
   if replacement.is_empty() { return "" }
-  (opening, _) = unicode.split_prefix_where(first, is_punctuation)
-  (_, closing) = unicode.split_suffix_where(last, is_punctuation)
-
-  // A replacement such as "St." may have some of that punctuation already.
-  overlapped(overlapped(opening, replacement), closing)
+  (opening, closing) = (split_opening(first).0, split_closing(last).1)
+  closed(opened(replacement, opening, named.at_start), closing, named.at_end)
 }
 
-// Joins two texts, with as much as both ends the first and begins the second written once.
+// An apostrophe of the replacement's own stands for the one that goes, and not for a quote beside
+// it.
+fn opened(replacement: Str, opening: Str, is_named: Bool) -> Text {
+  (kept, apostrophe) = split_last_apostrophe(opening)
+  if not is_named or apostrophe.is_empty() { return overlapped(opening, replacement) }
+  (own, rest) = split_opening(replacement)
+  (own_outer, own_apostrophe) = split_last_apostrophe(own)
+  overlapped(kept, own_outer) + own_apostrophe + rest
+}
+
+fn closed(replacement: Str, closing: Str, is_named: Bool) -> Text {
+  (apostrophe, kept) = split_first_apostrophe(closing)
+  if not is_named or apostrophe.is_empty() { return overlapped(replacement, closing) }
+  (rest, own) = split_closing(replacement)
+  (own_apostrophe, own_outer) = split_first_apostrophe(own)
+  rest + own_apostrophe + overlapped(own_outer, kept)
+}
+
+// Joins two texts, with as much as both ends the first and begins the second written once. A
+// replacement such as "St." may have some of its words' punctuation already.
 fn overlapped(first: Str, second: Str) -> Text {
   for (at, _) in unicode.char_indices(first) {
     if second.strip_prefix(first[at..]) is some(rest) { return first + rest }
