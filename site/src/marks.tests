@@ -46,3 +46,23 @@ test "a clause takes just the apostrophe that it names, and matches without it t
   tab = open_program([town, going], "0 'seven oaks' and 'get goin'' or goin, now")
   expect captions_at(tab, 2450) == "'Sevenoaks' and 'get going' or going, now"
 }
+
+test "hyphens that stand alone get no clause past its exception, and are no mistake" {
+  heard = "seven oaks {each("-", "--")} fell"
+  tab = open_program([Clause { ..town, never_before: ["fell"] }], "0 {heard}", "seven oaks fell")
+  expect captions_at(tab, 1050) == heard
+  expect tab.count(css(".findings .verdict")) == 0 and scores(tab) == ["0", "0 left to fix", "100%"]
+}
+
+test "a hyphen that touches a word is part of it" {
+  tab = open_program([Clause { id: 1, heard: "5", replacement: "five" }], "0 it was -5")
+  expect captions_at(tab, 700) == "it was -5"
+}
+
+test "a speaker's dash is shown with that speaker's words, and is no mistake" {
+  srt = "1\n00:00:01,000 --> 00:00:02,000\n- Where?\n\n2\n00:00:05,000 --> 00:00:06,500\n- Seven oaks.\n"
+  tab = open_program([town], srt, "Where? Sevenoaks.")
+  expect [1499, 1500, 5999, 6000].map(time => captions_at(tab, time))
+    == ["", "- Where?", "- Where?", "- Where? - Sevenoaks."]
+  expect scores(tab) == ["1", "0 left to fix", "100%"]
+}
