@@ -254,12 +254,16 @@ table Token | text: Str | cased: Str | uncased: Str {
   stopped   | "b."      | "b"        | "b"
   other     | "c"       | "c"        | "c"
   dash      | "—"       | ""         | ""
+  hyphen    | "-"       | ""         | ""
+  signed    | "-c"      | "-c"       | "-c"
 }
+
+fn Token.is_word(self) -> Bool { not @cased.is_empty() }
 
 fn written(tokens: [Token]) -> Text { tokens.map(it => it.text).join(" ") }
 
 fn forms(tokens: [Token], counts_capitals: Bool) -> List<Text> {
-  tokens.filter(it => it != :dash).map(it => if counts_capitals { it.cased } else { it.uncased })
+  tokens.filter(it => it.is_word()).map(it => if counts_capitals { it.cased } else { it.uncased })
 }
 
 test "both accuracies are what a plain table gives, whatever the capitals and punctuation" (
@@ -314,7 +318,7 @@ test "the findings quote all three texts in full, and each verdict follows from 
   expect words.tidy(findings.map(it => it.shown).join(" "))
     == words.tidy(releases.map(it => it.text).join(" "))
   expect words.tidy(findings.map(it => it.expected).join(" "))
-    == written(wanted.filter(it => it != :dash))
+    == written(wanted.filter(it => it.is_word()))
   expect findings.flat_map(it => it.clause_ids)
     == releases.filter_map(it => it.contest.winner.map(at => habits[at].id))
 
@@ -351,6 +355,8 @@ test "the delay and the chart agree with a plain count, at each limit" (
 table Mark | text: Str {
   no_mark  | ""
   dash     | "—"
+  hyphen   | "-"
+  hyphens  | "-- -,"
   comma    | ","
   opening  | "«"
   several  | "… ) ("

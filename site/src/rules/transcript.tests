@@ -122,3 +122,28 @@ test "prose that happens to begin with a number isn't taken for a transcript" {
   expect not is_clearly_timed(each("1987 was a stormy year", "6:30 is the time", "7 oaks\n8 elms"))
   expect is_clearly_timed(each("0:01 a\n0:02 b", "1 a\n1.5 b", "0:01 --> 0:02\na"))
 }
+
+// Each line has some dashes, and then words that each have some after them.
+test "hyphens go with the word before them on their line, or else with the next word" (
+  lines: List<(Bool, List<Bool>)>,
+  is_one_cue: Bool,
+) {
+  var file = if is_one_cue { "0 --> 9\n" } else { "" }, expected = List<Text>(), leading = ""
+  for (starts_with_dash, dashed) in lines + [(false, [false])] {
+    if not is_one_cue { file.add("0 ") }
+    if starts_with_dash {
+      file.add("- -- ")
+      leading.add("- -- ")
+    }
+
+    for is_dashed in dashed {
+      word = if is_dashed { "-5 -" } else { "well-" }
+      file.add("{word} ")
+      expected.push("{replace(edit leading, "")}{word}")
+    }
+
+    file.add("\n")
+  }
+
+  expect read(file).map(word => word.text) == expected
+}

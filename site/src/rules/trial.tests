@@ -81,3 +81,52 @@ test "a suggested clause leaves just the apostrophes that the copy has" {
   expect Review(recording, [suggested], 900).captions.shown.map(it => it.text).join(" ")
     == corrected
 }
+
+table Dash    | text: Str {
+  hyphen      | "-"
+  hyphens     | "---"
+  spaced      | "- -"
+  with_comma  | "-,"
+  with_quote  | "“-"
+  bracketed   | "(-)"
+  true_hyphen | "\u{2010}"
+  unbreakable | "\u{2011}"
+  figure      | "\u{2012}"
+  short       | "–"
+  long        | "—"
+  bar         | "\u{2015}"
+  minus       | "\u{2212}"
+  double      | "\u{2e3a}"
+  wide        | "\u{ff0d}"
+}
+
+// What can be between two words of a transcript.
+table Break | text: Str {
+  space     | " "
+  unbroken  | "\u{a0}"
+  line      | "\n"
+  cue       | "\n\n0 --> 1\n"
+}
+
+test "no dash that stands alone gets a clause past an exception, or keeps it from a match" (
+  dashes: List<(Dash, Break)>,
+  first: Break,
+  is_in_exception: Bool,
+) {
+  gap = first.text + dashes.map(((dash, after)) => "{dash.text}{after.text}").join("")
+  (condition, said) = each(
+    (Condition.never_before, "seven oaks all fell"),
+    (Condition.never_after, "all fell seven oaks"),
+  )
+
+  heard = transcript.read("0 --> 1\n{said.replace(" ", gap)}")
+  recording = Recording("News", heard, "", true)
+  expect Trial(town, [], [recording], 3000).uses == 1
+
+  var draft = copy town
+  typed = if is_in_exception { dashes.map(it => it.0.text).join(" ") } else { "" }
+  draft.phrases(condition).push("{typed} all {typed} fell {typed}")
+  expect Trial(draft, [], [recording], 3000).uses == 0
+  draft.phrases(condition) = ["all fell"]
+  expect Trial(draft, [], [recording], 3000).uses == 0
+}

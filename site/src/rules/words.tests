@@ -46,3 +46,11 @@ test "a clause that's typed as the words were heard has their keys" (texts: List
 test "a clause that's started from a miss has the keys that it was made from" (text: Text) {
   expect phrase(phrase(text).join(" ")) == phrase(text)
 }
+
+test "hyphens that stand apart from a word are its punctuation, and those that touch it aren't" {
+  (opening, closing) = (each("", "- ", "-- “", "( - "), each("", " -", ", --", " -, -"))
+  word = each("oaks", "-5", "well-", "-.5", "--x--")
+  text = "{opening}{word}{closing}"
+  expect key(text) == word and phrase(text) == [word]
+  expect punctuated("Sevenoaks", text, text) == "{opening}Sevenoaks{closing}"
+}
