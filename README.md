@@ -142,7 +142,10 @@ clauses, the same lines on the monitor, and the same accuracy.
   the heard word at that edge is replaced along with it. *Write clause* keeps such an apostrophe if the
   corrected words have none touching them there.
 - Punctuation that stands alone in a transcript, as in "seven — oaks", is part of the word before it, or
-  of the next if it's an opening bracket or quote. It takes that word's time. A hyphen there is a word.
+  of the next if it's an opening bracket or quote. It takes that word's time.
+- Hyphens that stand alone, one or several, are a dash, and so is a minus sign. They're shown, but matching
+  and the comparison ignore them, even in "5 - 3". They go with the word before them on their line, or with
+  the next word if there's none. A hyphen that touches a word or its punctuation is part of the word.
 - Text that's outside any cue of an SRT or WebVTT file goes with the cue before it, or else the first,
   unless it's a header, a note, or a cue's name or number. So a mistyped arrow shows in the captions.
 - The monitor has two lines of 32 columns, and a longer word gets a line to itself. If more than two lines

@@ -40,7 +40,20 @@ pub fn read(text: Str) -> List<Word> fails Unreadable {
     heard.append(passage.timed_words(room))
   }
 
-  words.with_marks_joined(heard)
+  words.with_marks_joined(heard, line_starts(passages))
+}
+
+// How many words and marks come before each line, including each line of a cue.
+fn line_starts(passages: [Passage]) -> Set<Int> {
+  var starts = Set<Int>(), count = 0
+  for passage in passages {
+    for line in passage.text.split('\n') {
+      starts.add(count)
+      count += unicode.words(line).size
+    }
+  }
+
+  starts
 }
 
 pub fn first_fault(text: Str) -> Unreadable? {
@@ -145,7 +158,7 @@ fn read_cues(lines: [Str]) -> List<Passage> {
       is_in_note = false
     } else if not is_in_note and not (starts_block and names_cue(line, lines[i + 1..])) {
       edit text = if passages.is_empty() { preamble } else { passages[passages.size - 1].text }
-      text.add(" {without_markup(line)}")
+      text.add("\n{without_markup(line)}")
     }
   }
 

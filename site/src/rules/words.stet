@@ -29,6 +29,14 @@ fn is_punctuation(char: Char) -> Bool {
   }
 }
 
+// This includes the signs and rarer dashes that get typed for one.
+fn is_hyphen(char: Char) -> Bool {
+  char is '-' | '‐' | '‑' | '‒' | '―' | '−' | '⸺' | '⸻' | '﹘' | '﹣' | '－'
+}
+
+// These make no word by themselves, so hyphens that stand alone are a dash.
+fn is_mark(char: Char) -> Bool { is_punctuation(char) or is_hyphen(char) }
+
 const apostrophes = ["'", "’", "‘"]
 
 // The one apostrophe that a text starts with, which may be empty, and then the rest.
@@ -49,11 +57,26 @@ fn split_last_apostrophe(text: Str) -> (Str, Str) {
   (text, "")
 }
 
-// The punctuation that opens a text, and then the rest.
-fn split_opening(text: Str) -> (Str, Str) { unicode.split_prefix_where(text, is_punctuation) }
+// The punctuation that opens a text, and then the rest. It has any hyphens that a space keeps apart
+// from the first word.
+fn split_opening(text: Str) -> (Str, Str) {
+  (marks, word) = unicode.split_prefix_where(text, is_mark)
+  if word.is_empty() { return (text, "") }
+  (_, touching) = unicode.split_suffix_where(marks, char => char != ' ')
+  (_, in_word) = unicode.split_prefix_where(touching, is_punctuation)
+  at = marks.size - in_word.size
+  (text[..at], text[at..])
+}
 
 // The rest of a text, and then the punctuation that closes it.
-fn split_closing(text: Str) -> (Str, Str) { unicode.split_suffix_where(text, is_punctuation) }
+fn split_closing(text: Str) -> (Str, Str) {
+  (word, marks) = unicode.split_suffix_where(text, is_mark)
+  if word.is_empty() { return ("", text) }
+  (touching, _) = unicode.split_prefix_where(marks, char => char != ' ')
+  (in_word, _) = unicode.split_suffix_where(touching, is_punctuation)
+  at = word.size + in_word.size
+  (text[..at], text[at..])
+}
 
 // The edges of a clause's heard words at which it names an apostrophe.
 pub data Apostrophes { at_start: Bool = false, at_end: Bool = false }
@@ -72,7 +95,7 @@ pub fn touching_apostrophes(text: Str) -> (Str, Str) {
 }
 
 // A text without the punctuation around it.
-pub fn bare(text: Str) -> Str { unicode.trim_where(text, is_punctuation) }
+pub fn bare(text: Str) -> Str { split_closing(split_opening(text).1).0 }
 
 // A bare word, with one kind of apostrophe.
 pub fn spelling(word: Str) -> Text { unicode.nfc(bare(word)).replace("’", "'") }
@@ -102,17 +125,27 @@ pub fn phrase(text: Str) -> Phrase { spellings(text).map(word => unicode.fold_si
 // Trims a text, and leaves one space between its words.
 pub fn tidy(text: Str) -> Text { unicode.words(text).join(" ") }
 
-// A mark that stands alone becomes part of the word before it, or of the next if it opens
-// something.
-pub fn with_marks_joined(heard: [Word]) -> List<Word> {
+// Whether some marks that stand alone belong to the word after them.
+fn leads_word(marks: Str, has_word_on_line: Bool) -> Bool {
+  (marks.chars.any(is_opening) and marks.chars.all(char => is_opening(char) or is_hyphen(char)))
+    or (marks.chars.any(is_hyphen) and not has_word_on_line)
+}
+
+// A mark that stands alone becomes part of the word before it, or of the next if it opens something
+// or is a speaker's dash. `line_starts` has the position at which each line begins.
+pub fn with_marks_joined(heard: [Word], line_starts: Set<Int> = Set()) -> List<Word> {
   proved require is_in_order(heard)
   claim is_in_order(result)
 
-  var joined = List<Word>(), waiting = ""
-  for word in heard {
+  var joined = List<Word>(), waiting = "", has_word_on_line = false
+  for i, word in heard {
+    if line_starts.has(i) { has_word_on_line = false }
     if not bare(word.text).is_empty() {
       joined.push(Word { ..word, text: "{replace(edit waiting, "")}{word.text}" })
-    } else if joined.is_empty() or not waiting.is_empty() or word.text.chars.all(is_opening) {
+      has_word_on_line = true
+    } else if joined.is_empty()
+        or not waiting.is_empty()
+        or leads_word(word.text, has_word_on_line) {
       waiting.add("{word.text} ")
     } else {
       joined[joined.size - 1].text.add(" {word.text}")
