@@ -66,3 +66,27 @@ test "a speaker's dash is shown with that speaker's words, and is no mistake" {
     == ["", "- Where?", "- Where?", "- Where? - Sevenoaks."]
   expect scores(tab) == ["1", "0 left to fix", "100%"]
 }
+
+test "an older clause with a hyphen for a condition is off until it's edited, stored or in a file" {
+  tab = open_program([Clause { ..town, only_before: ["-"] }], "0 seven oaks - fell")
+  if each(false, true) {
+    file = tab.stored(:local, "project") else panic("it was stored")
+    tab.store(:local, "project", none)
+    tab.add_file("older.json", "application/json", file.bytes)
+    tab.type(css("input[type=file]"), "older.json")
+  }
+
+  switch = "Use seven oaks → Sevenoaks"
+  expect captions_at(tab, 1050) == "seven oaks - fell"
+  expect not tab.is_checked(switch) and tab.is_disabled(switch)
+  expect tab.texts(css(".effect span")) == [
+    "Switched off",
+    "Edit it to switch it on. Clauses ignore punctuation, so “-” can’t be a condition.",
+  ]
+
+  tab.click("Edit seven oaks → Sevenoaks")
+  expect tab.is_disabled("Save and switch on")
+  tab.click("Remove: -")
+  tab.click("Save and switch on")
+  expect captions_at(tab, 1050) == "Sevenoaks - fell" and tab.is_enabled(switch)
+}

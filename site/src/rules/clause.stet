@@ -54,6 +54,13 @@ pub fn Clause.problem(self) -> Text? {
   "“{both}” can’t be both required and forbidden."
 }
 
+// Earlier versions of the page took a lone hyphen for a word, and so saved clauses that this one
+// wouldn't.
+pub fn Clause.has_lone_hyphen(self) -> Bool {
+  words.has_lone_hyphen(@heard)
+    or Condition.all.any(condition => @phrases(condition).any(text => words.has_lone_hyphen(text)))
+}
+
 fn in_both(required: [Text], forbidden: [Text]) -> Text? {
   required.first_where(text => forbidden.any(other => words.phrase(other) == words.phrase(text)))
 }

@@ -32,20 +32,42 @@ pub data Project { programs: List<Program>, clauses: List<Clause>, limit: Limit 
 
 pub Project is Json
 
-// Reads a project's file. It's none unless the page could have written it.
+// Reads a project as it's stored. A clause that couldn't be saved today is kept, and switched off.
+pub fn Project.decode(text: Str) -> Project? {
+  spec stored = json.try_decode<Project>(text)
+  claim (result is none) == (stored is none)
+  claim if result is some(work) and stored is some(before) {
+    work.programs == before.programs
+      and work.limit == before.limit
+      and work.clauses.size == before.clauses.size
+      and every at, written in before.clauses {
+        work.clauses[at] == Clause { ..written, is_on: written.is_on and written.problem() is none }
+      }
+  }
+
+  var found = try json.try_decode<Project>(text)
+  for edit written in found.clauses {
+    if written.problem() is not none { written.is_on = false }
+  }
+
+  found
+}
+
+// Reads a project's file. It's none unless some version of the page could have written it.
 pub fn Project.read(text: Str) -> Project? {
   // Whatever ids the file had, there's room for the next.
   claim if result is some(work) {
     every written in work.clauses { clause.unsaved < written.id <= work.clauses.size }
   }
 
-  var found = try json.try_decode<Project>(text)
+  var found = try Project.decode(text)
   if Set.of(found.programs.map(it => unicode.name_key(it.name))).size < found.programs.size {
     return none
   }
 
   if Set.of(found.clauses.map(it => it.id)).size < found.clauses.size { return none }
-  if found.clauses.any(it => it.id <= clause.unsaved or it.problem() is not none) { return none }
+  if found.clauses.any(it => it.id <= clause.unsaved) { return none }
+  if found.clauses.any(it => it.problem() is not none and not it.has_lone_hyphen()) { return none }
   if found.programs.any(it => found.problem_with(it, it.name) is not none) { return none }
   for at, edit written in found.clauses { written.id = at + 1 }
 

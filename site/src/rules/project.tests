@@ -113,3 +113,24 @@ test "a clause can be added to a file that has the largest id" {
   work = Project.read(file) else panic("it's a project")
   expect with_clause(work.clauses, Clause { heard: "a" }).size == 7
 }
+
+test "an older clause that took a hyphen for a word opens switched off, and changes no other" {
+  older = Clause {
+    ..each(
+      Clause { heard: "-" },
+      Clause { heard: "-- -," },
+      Clause { heard: "a", only_after: ["in", "-"] },
+      Clause { heard: "a", never_after: ["--"] },
+      Clause { heard: "a", only_before: ["-"] },
+      Clause { heard: "a", never_before: ["-"] },
+      Clause { heard: "a", only_before: ["- fell"], never_before: ["fell"] },
+    ),
+    id: 7,
+  }
+
+  sound = Clause { id: 8, heard: "5 - 3", never_before: ["- fell"] }
+  file = json.encode(Project { ..kent, clauses: kent.clauses + [older, sound] })
+  opened = Project { ..kent, clauses: kent.clauses + [Clause { ..older, is_on: false }, sound] }
+  expect Project.decode(file) == opened and Project.read(file) == opened
+  expect Project.read(json.encode(opened)) == opened
+}

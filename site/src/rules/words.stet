@@ -122,6 +122,10 @@ pub fn as_written(text: Str) -> List<Text> {
 
 pub fn phrase(text: Str) -> Phrase { spellings(text).map(word => unicode.fold_simple(word)) }
 
+pub fn has_lone_hyphen(text: Str) -> Bool {
+  unicode.words(text).any(word => word.chars.any(is_hyphen) and word.chars.all(is_mark))
+}
+
 // Trims a text, and leaves one space between its words.
 pub fn tidy(text: Str) -> Text { unicode.words(text).join(" ") }
 

@@ -59,6 +59,7 @@ view ClauseRow(written: Clause) {
       role="switch"
       aria-label="Use {written.title()}"
       checked={written.is_on}
+      disabled={written.problem() is not none}
       on.change={workbench.save_clause(Clause { ..written, is_on: checked })}
     />
   </div>
@@ -70,6 +71,9 @@ view Effect(written: Clause) {
 
   if not written.is_on {
     <span>"Switched off"</span>
+    if written.problem() is some(problem) {
+      <span>"Edit it to switch it on. {problem}"</span>
+    }
   } else if not written.is_for(workbench.program.name) {
     <span>"Not for this program"</span>
   } else {
