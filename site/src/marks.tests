@@ -90,3 +90,9 @@ test "an older clause with a hyphen for a condition is off until it's edited, st
   tab.click("Save and switch on")
   expect captions_at(tab, 1050) == "Sevenoaks - fell" and tab.is_enabled(switch)
 }
+
+test "a dash with no spaces around it gets no clause past its exception" {
+  heard = "seven oaks fell—and then"
+  tab = open_program([Clause { ..town, never_before: ["fell"] }], "0 {heard}")
+  expect captions_at(tab, 1050) == heard
+}
