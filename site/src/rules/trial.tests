@@ -130,3 +130,43 @@ test "no dash that stands alone gets a clause past an exception, or keeps it fro
   draft.phrases(condition) = ["all fell"]
   expect Trial(draft, [], [recording], 3000).uses == 0
 }
+
+table Joint   | text: Str {
+  space       | " "
+  spaced      | " - "
+  short       | "–"
+  long        | "—"
+  doubled     | "——"
+  bar         | "\u{2015}"
+  leading_bar | " \u{2015}"
+  among_marks | ",—“"
+}
+
+test "an exception holds however dashes join its words to each other and to the next" (
+  inner: Joint,
+  outer: Joint,
+  typed: Joint,
+) {
+  for (condition, heard) in [
+    (Condition.never_before, "seven oaks all{inner.text}fell{outer.text}down"),
+    (Condition.never_after, "down{outer.text}all{inner.text}fell seven oaks"),
+  ] {
+    for (exception, uses) in [("all{typed.text}fell", 0), ("all{typed.text}felled", 1)] {
+      var draft = copy town
+      draft.phrases(condition).push(exception)
+      expect Trial(draft, [], [recorded(heard, heard)], 3000).uses == uses
+    }
+  }
+}
+
+test "an exception is waited for after a dash has joined its first words" {
+  draft = Clause { ..town, never_before: ["all fell down"] }
+  (last, uses) = each(("down", 0), ("over", 1))
+  expect Trial(draft, [], [recorded("seven oaks all—fell {last}", "")], 3000).uses == uses
+}
+
+test "a hyphen that touches a word makes it a different one to an exception" {
+  draft = Clause { ..town, never_before: ["fell"] }
+  heard = "seven oaks {each("fell-walking", "-fell", "fell--and")}"
+  expect Trial(draft, [], [recorded(heard, heard)], 3000).uses == 1
+}
