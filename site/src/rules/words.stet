@@ -34,8 +34,29 @@ fn is_hyphen(char: Char) -> Bool {
   char is '-' | '‐' | '‑' | '‒' | '―' | '−' | '⸺' | '⸻' | '﹘' | '﹣' | '－'
 }
 
-// These make no word by themselves, so hyphens that stand alone are a dash.
-fn is_mark(char: Char) -> Bool { is_punctuation(char) or is_hyphen(char) }
+// Hyphens make no word by themselves, so those that stand alone are a dash.
+fn is_only_marks(text: Str) -> Bool {
+  text.chars.all(char => is_punctuation(char) or is_hyphen(char))
+}
+
+// A text without the punctuation around it, or any hyphens that stand apart from it there.
+pub fn bare(text: Str) -> Str {
+  if is_only_marks(text) { return "" }
+  var rest = text
+  while rest.cut(' ') is (first, some(after)) and is_only_marks(first) { rest = after }
+  while rest.cut_last(' ') is (before, some(last)) and is_only_marks(last) { rest = before }
+  unicode.trim_where(rest, is_punctuation)
+}
+
+// What opens a text, its bare words, and what closes it.
+fn split_marks(text: Str) -> (Str, Str, Str) {
+  inner = bare(text)
+  if not inner.is_empty() and text.cut_text(inner) is (opening, some(closing)) {
+    (opening, inner, closing)
+  } else {
+    (text, "", "")
+  }
+}
 
 const apostrophes = ["'", "’", "‘"]
 
@@ -57,27 +78,6 @@ fn split_last_apostrophe(text: Str) -> (Str, Str) {
   (text, "")
 }
 
-// The punctuation that opens a text, and then the rest. It has any hyphens that a space keeps apart
-// from the first word.
-fn split_opening(text: Str) -> (Str, Str) {
-  (marks, word) = unicode.split_prefix_where(text, is_mark)
-  if word.is_empty() { return (text, "") }
-  (_, touching) = unicode.split_suffix_where(marks, char => char != ' ')
-  (_, in_word) = unicode.split_prefix_where(touching, is_punctuation)
-  at = marks.size - in_word.size
-  (text[..at], text[at..])
-}
-
-// The rest of a text, and then the punctuation that closes it.
-fn split_closing(text: Str) -> (Str, Str) {
-  (word, marks) = unicode.split_suffix_where(text, is_mark)
-  if word.is_empty() { return ("", text) }
-  (touching, _) = unicode.split_prefix_where(marks, char => char != ' ')
-  (in_word, _) = unicode.split_suffix_where(touching, is_punctuation)
-  at = word.size + in_word.size
-  (text[..at], text[at..])
-}
-
 // The edges of a clause's heard words at which it names an apostrophe.
 pub data Apostrophes { at_start: Bool = false, at_end: Bool = false }
 
@@ -91,11 +91,9 @@ pub fn named_apostrophes(typed: Str) -> Apostrophes {
 
 // The apostrophes that touch a text's words at its start and at its end. Either may be empty.
 pub fn touching_apostrophes(text: Str) -> (Str, Str) {
-  (split_last_apostrophe(split_opening(text).0).1, split_first_apostrophe(split_closing(text).1).0)
+  (opening, _, closing) = split_marks(text)
+  (split_last_apostrophe(opening).1, split_first_apostrophe(closing).0)
 }
-
-// A text without the punctuation around it.
-pub fn bare(text: Str) -> Str { split_closing(split_opening(text).1).0 }
 
 // A bare word, with one kind of apostrophe.
 pub fn spelling(word: Str) -> Text { unicode.nfc(bare(word)).replace("’", "'") }
@@ -123,7 +121,7 @@ pub fn as_written(text: Str) -> List<Text> {
 pub fn phrase(text: Str) -> Phrase { spellings(text).map(word => unicode.fold_simple(word)) }
 
 pub fn has_lone_hyphen(text: Str) -> Bool {
-  unicode.words(text).any(word => word.chars.any(is_hyphen) and word.chars.all(is_mark))
+  unicode.words(text).any(word => word.chars.any(is_hyphen) and is_only_marks(word))
 }
 
 // Trims a text, and leaves one space between its words.
@@ -173,7 +171,7 @@ pub fn punctuated(
   named: Apostrophes = Apostrophes {},
 ) -> Text {
   if replacement.is_empty() { return "" }
-  (opening, closing) = (split_opening(first).0, split_closing(last).1)
+  (opening, closing) = (split_marks(first).0, split_marks(last).2)
   closed(opened(replacement, opening, named.at_start), closing, named.at_end)
 }
 
@@ -182,17 +180,17 @@ pub fn punctuated(
 fn opened(replacement: Str, opening: Str, is_named: Bool) -> Text {
   (kept, apostrophe) = split_last_apostrophe(opening)
   if not is_named or apostrophe.is_empty() { return overlapped(opening, replacement) }
-  (own, rest) = split_opening(replacement)
-  (own_outer, own_apostrophe) = split_last_apostrophe(own)
-  overlapped(kept, own_outer) + own_apostrophe + rest
+  (own_opening, inner, own_closing) = split_marks(replacement)
+  (own_outer, own_apostrophe) = split_last_apostrophe(own_opening)
+  overlapped(kept, own_outer) + own_apostrophe + inner + own_closing
 }
 
 fn closed(replacement: Str, closing: Str, is_named: Bool) -> Text {
   (apostrophe, kept) = split_first_apostrophe(closing)
   if not is_named or apostrophe.is_empty() { return overlapped(replacement, closing) }
-  (rest, own) = split_closing(replacement)
-  (own_apostrophe, own_outer) = split_first_apostrophe(own)
-  rest + own_apostrophe + overlapped(own_outer, kept)
+  (own_opening, inner, own_closing) = split_marks(replacement)
+  (own_apostrophe, own_outer) = split_first_apostrophe(own_closing)
+  own_opening + inner + own_apostrophe + overlapped(own_outer, kept)
 }
 
 // Joins two texts, with as much as both ends the first and begins the second written once. A
