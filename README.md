@@ -146,6 +146,8 @@ clauses, the same lines on the monitor, and the same accuracy.
 - Hyphens that stand alone, one or several, are a dash, and so is a minus sign. They're shown, but matching
   and the comparison ignore them, even in "5 - 3". They go with the word before them on their line, or with
   the next word if there's none. A hyphen that touches a word or its punctuation is part of the word.
+- A dash with no spaces around it, as in "fell—and", makes one word of two, but *Never before* and
+  *Never after* see both of them.
 - An older project still opens if a clause's heard words or one of its conditions is only hyphens, or if
   only a hyphen tells a required phrase from a forbidden one. That clause is switched off until it's edited.
 - Text that's outside any cue of an SRT or WebVTT file goes with the cue before it, or else the first,

@@ -14,7 +14,12 @@ var history = History<Project>.new(max_steps: 100)
 // Moves of the limit's slider are one step to undo, until something else is changed.
 var is_moving_limit = false
 
-live saved = storage.slot("project", sample.kent, from_text: Project.decode, on.outside_change: forget_history())
+live saved = storage.slot(
+  "project",
+  sample.kent,
+  from_text: Project.decode,
+  on.outside_change: forget_history(),
+)
 
 pub live can_undo = @history.can_undo()
 pub live can_redo = @history.can_redo()

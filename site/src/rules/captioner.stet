@@ -257,4 +257,16 @@ pub proof fn haste_does_no_harm(captioner: Captioner, index: Size) {
         and (winner == i or matching.beats(captioner.patterns, winner, i))
     }
   }
+
+  spec arrived = release.arrived - release.from
+  prove ahead[..arrived] == captioner.keys[release.from..release.arrived]
+  prove every pattern in captioner.patterns {
+    match pattern.standing(behind, ahead[..arrived], release.had_ended) {
+      :complete => matching.fits(pattern, behind, ahead)
+      :ruled_out => not matching.fits(pattern, behind, ahead)
+      :possible => true
+    }
+  } by {
+    matching.verdicts_are_final(pattern, behind, ahead, arrived, release.had_ended)
+  }
 }

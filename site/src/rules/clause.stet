@@ -74,9 +74,9 @@ pub fn Clause.pattern(self) -> Pattern? {
       and pattern.replacement == words.tidy(@replacement)
       and pattern.apostrophes == words.named_apostrophes(@heard)
       and are_phrases_of(pattern.preceding.required, @only_after)
-      and are_phrases_of(pattern.preceding.forbidden, @never_after)
+      and are_parted_phrases_of(pattern.preceding.forbidden, @never_after)
       and are_phrases_of(pattern.following.required, @only_before)
-      and are_phrases_of(pattern.following.forbidden, @never_before)
+      and are_parted_phrases_of(pattern.following.forbidden, @never_before)
   }
 
   heard = words.phrase(@heard)
@@ -95,10 +95,15 @@ spec fn are_phrases_of(phrases: [Phrase], texts: [Text]) -> Bool {
   phrases.size == texts.size and every i in 0..texts.size { phrases[i] == words.phrase(texts[i]) }
 }
 
+spec fn are_parted_phrases_of(phrases: [Phrase], texts: [Text]) -> Bool {
+  phrases.size == texts.size
+    and every i in 0..texts.size { phrases[i] == words.parted_phrase(texts[i]) }
+}
+
 fn neighbors(required: [Text], forbidden: [Text]) -> Neighbors {
   Neighbors {
     required: required.map(text => words.phrase(text)),
-    forbidden: forbidden.map(text => words.phrase(text)),
+    forbidden: forbidden.map(text => words.parted_phrase(text)),
   }
 }
 

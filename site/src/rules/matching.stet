@@ -1,4 +1,5 @@
 // Decides which pattern matches at one place in a transcript that is still arriving.
+import ./exception
 import ./words { Apostrophes, Phrase }
 
 // What may stand on one side of a match. If `required` is empty, anything that isn't forbidden may.
@@ -27,8 +28,8 @@ pub spec fn fits(pattern: Pattern, behind: [Text], ahead: [Text]) -> Bool {
   (preceding.required.is_empty() or any phrase in preceding.required { behind.ends_with(phrase) })
     and (following.required.is_empty()
       or any phrase in following.required { phrase.is_prefix_of(rest) })
-    and (every phrase in preceding.forbidden { not behind.ends_with(phrase) })
-    and (every phrase in following.forbidden { not phrase.is_prefix_of(rest) })
+    and (every phrase in preceding.forbidden { not exception.is_at_end(behind, phrase) })
+    and (every phrase in following.forbidden { exception.words_due("", rest, phrase) != 0 })
 }
 
 // Whether `ahead` is the start of a phrase whose other words may yet arrive.
@@ -37,18 +38,19 @@ fn may_become(ahead: [Text], phrase: [Text], has_ended: Bool) -> Bool {
 }
 
 fn Neighbors.allow_behind(self, behind: [Text]) -> Bool {
-  if @forbidden.any(phrase => behind.ends_with(phrase)) { return false }
+  if @forbidden.any(phrase => exception.is_at_end(behind, phrase)) { return false }
   @required.is_empty() or @required.any(phrase => behind.ends_with(phrase))
 }
 
 fn Neighbors.forbid_ahead(self, ahead: [Text]) -> Bool {
-  @forbidden.any(phrase => ahead.starts_with(phrase))
+  @forbidden.any(phrase => exception.still_to_come(ahead, phrase) == 0)
 }
 
 fn Neighbors.standing_ahead(self, ahead: [Text], has_ended: Bool) -> Standing {
   if @forbid_ahead(ahead) { return :ruled_out }
   if @required.is_empty() or @required.any(phrase => ahead.starts_with(phrase)) {
-    if @forbidden.any(phrase => may_become(ahead, phrase, has_ended)) {
+    if not has_ended
+        and @forbidden.any(phrase => exception.still_to_come(ahead, phrase) is not none) {
       :possible
     } else {
       :complete
@@ -95,6 +97,21 @@ pub proof fn verdicts_are_final(
   spec standing = pattern.standing(behind, ahead[..arrived], has_ended)
   claim if standing == :complete { fits(pattern, behind, ahead) }
   claim if standing == :ruled_out { not fits(pattern, behind, ahead) }
+
+  spec (size, following) = (pattern.heard.size, pattern.following)
+  if size <= ahead.size {
+    spec rest = ahead[size..]
+    prove every seen in following.required + [ahead[size..max(arrived, size)]] {
+      every phrase in following.forbidden {
+        due = exception.words_due("", seen, phrase)
+        if seen.is_prefix_of(rest) and (due is none or due == 0) {
+          exception.words_due("", rest, phrase) == due
+        }
+      }
+    } by {
+      if seen.is_prefix_of(rest) { exception.stays_settled("", seen, rest, phrase) }
+    }
+  }
 }
 
 // A match is only left open if it's really in doubt. The transcript could end in a way that it
@@ -110,7 +127,20 @@ pub proof fn doubt_is_real(pattern: Pattern, behind: [Text], ahead: [Text]) {
     }
 
   claim not fits(pattern, behind, ahead) or any phrase in following.forbidden {
-    ahead.is_prefix_of(heard + phrase) and not fits(pattern, behind, heard + phrase)
+    any said in 0..phrase.size { not fits(pattern, behind, ahead + phrase[said..]) }
+  }
+
+  if heard.is_prefix_of(ahead) {
+    spec rest = ahead[heard.size..]
+    if following.forbidden.find_where(phrase => exception.words_due("", rest, phrase) is not none)
+          is some(at)
+        and exception.words_due("", rest, following.forbidden[at]) is some(due) {
+      spec phrase = following.forbidden[at]
+      spec said = phrase.size - due
+      exception.can_be_finished("", rest, phrase, due)
+      prove (ahead + phrase[said..])[heard.size..] == rest + phrase[said..]
+      prove not fits(pattern, behind, ahead + phrase[said..])
+    }
   }
 }
 

@@ -120,6 +120,28 @@ pub fn as_written(text: Str) -> List<Text> {
 
 pub fn phrase(text: Str) -> Phrase { spellings(text).map(word => unicode.fold_simple(word)) }
 
+// Unlike a hyphen, these part two words even with no spaces around them.
+fn is_dash(char: Char) -> Bool { char is '‒' | '–' | '—' | '―' | '⸺' | '⸻' | '﹘' }
+
+fn without_outer_dashes(text: Str) -> Str {
+  unicode.trim_where(text, char => is_dash(char) or is_punctuation(char))
+}
+
+// The first of the words that dashes have run together in a key, and then the rest.
+pub fn split_first_part(joined: Str) -> (Str, Str) {
+  (first, rest) =
+    unicode.split_prefix_where(without_outer_dashes(joined), char => not is_dash(char))
+  (without_outer_dashes(first), without_outer_dashes(rest))
+}
+
+pub fn split_last_part(joined: Str) -> (Str, Str) {
+  (rest, last) = unicode.split_suffix_where(without_outer_dashes(joined), char => not is_dash(char))
+  (without_outer_dashes(rest), without_outer_dashes(last))
+}
+
+// A phrase in which dashes part words as spaces do.
+pub fn parted_phrase(text: Str) -> Phrase { phrase(unicode.split_where(text, is_dash).join(" ")) }
+
 pub fn has_lone_hyphen(text: Str) -> Bool {
   unicode.words(text).any(word => word.chars.any(is_hyphen) and is_only_marks(word))
 }
