@@ -46,6 +46,9 @@ An editor's changes are kept once you press Save. Until then Escape, a reload or
 them asks first, though Cancel doesn't. Save and Delete ask if another tab has changed that clause or
 program meanwhile. If the browser's storage is full, the page says so, and asks before it's closed.
 
+If the stored project can't be read, the page shows the sample, with a notice that offers the text that it
+found as a file. The notice stays through changes and reloads until it's dismissed, which deletes that text.
+
 ## The rules
 
 These are proved for any transcript, clauses and limit, in

@@ -8,6 +8,7 @@ import widgets/tooltips
 import ./rules/project { Program }
 import ./views/clause_editor { ClauseEditor }
 import ./views/clause_list { ClauseList }
+import ./views/damage_notice { DamageNotices }
 import ./views/findings { Findings }
 import ./views/help { Help }
 import ./views/hold_limit { HoldLimit }
@@ -33,6 +34,7 @@ view Page() {
     on.keydown={if @keys.press(event, help.commands) is some(chosen) { help.run(chosen) }}
   >
     <Masthead/>
+    <DamageNotices/>
     <main>
       <div class="program-bar"><ProgramTabs/><ProgramButtons/></div>
       <tabs.Panel id="programs"><OpenProgram/></tabs.Panel>

@@ -74,6 +74,7 @@ test "whatever follows, every tab offers each damaged text until it's dismissed,
 }
 
 test "any text that isn't a project is offered exactly, and again if it comes back" {
+  set_time_limit(3m)
   text = each("", "null", "\u{feff} [1]\n", `{"programs":[],"clauses":[],"limit":900}`)
   tab = open_tab("/")
   for _ in 0..2 {

@@ -8,6 +8,8 @@ import ./rules/project { Limit, Program, Project }
 import ./rules/review { Review }
 import ./rules/sample
 
+const project_key = "project"
+
 var chosen_name = ""
 var history = History<Project>.new(max_steps: 100)
 
@@ -15,11 +17,15 @@ var history = History<Project>.new(max_steps: 100)
 var is_moving_limit = false
 
 live saved = storage.slot(
-  "project",
+  project_key,
   sample.kent,
   from_text: Project.decode,
   on.outside_change: forget_history(),
 )
+
+// The texts of stored projects that couldn't be read, until each is dismissed.
+pub var damaged_texts = find_damaged()
+live other_tabs = storage.watch(project_key, on.outside_change: @damaged_texts = find_damaged())
 
 pub live can_undo = @history.can_undo()
 pub live can_redo = @history.can_redo()
@@ -96,6 +102,32 @@ pub fn undo() {
 pub fn redo() {
   var work = copy @saved.value
   if @history.redo(edit work) { store(work) }
+}
+
+pub fn dismiss_damaged(text: Str) {
+  // Changes that had no room beside the damaged text are saved in its place.
+  work = copy @saved.value
+  for key in damaged_keys() {
+    if Storage.get(:local, key) != text { continue }
+    _ = Storage.set(:local, key, none)
+    if key == project_key { store(work) }
+  }
+
+  @damaged_texts = find_damaged()
+}
+
+// A damaged text stays where it is until the next save, when the slot gives it a key of its own.
+fn damaged_keys() -> List<Text> {
+  var keys = Storage.keys(:local).filter(key => key.starts_with("{project_key}.unread"))
+  if Storage.get(:local, project_key) is some(text) and Project.decode(text) is none {
+    keys.push(project_key)
+  }
+
+  keys
+}
+
+fn find_damaged() -> List<Text> {
+  Set.of(damaged_keys().filter_map(key => Storage.get(:local, key))).keys()
 }
 
 fn store(work: Project) {
