@@ -118,3 +118,17 @@ test "no editor's button changes what another tab has saved since, until that's 
   first.click("{button} anyway")
   expect second.stored(:local, "project") != newer and first.count(css("dialog")) == 0
 }
+
+test "a condition's word that hasn't been entered yet is asked about" {
+  tab = open_tab("/")
+  tab.click("Edit deal → Deal")
+  tab.type("Never before", "breaker")
+  if each(true, false) {
+    tab.press("escape")
+    tab.click("Keep editing")
+    expect tab.value("Never before") == "breaker" or tab.is_visible("Remove: breaker")
+  }
+
+  tab.reload()
+  expect tab.browser_messages() == ["Leave site?"]
+}
