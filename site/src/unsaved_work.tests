@@ -1,5 +1,5 @@
 // The ways in which someone's work could be lost without their being asked.
-import test_tabs { css, open_tab }
+import test_tabs { BrowserTab, css, open_tab }
 
 with test_tabs
 
@@ -131,4 +131,60 @@ test "a condition's word that hasn't been entered yet is asked about" {
 
   tab.reload()
   expect tab.browser_messages() == ["Leave site?"]
+}
+
+test "text that's still in any field of the clause editor is asked about, and then kept" {
+  set_time_limit(5m)
+  field = each(
+    "When it hears",
+    "Show instead",
+    "Only in",
+    "Only after",
+    "Never after",
+    "Only before",
+    "Never before",
+  )
+
+  tab = open_tab("/")
+  tab.click("Edit deal → Deal")
+  tab.type(field, "breaker")
+  tab.reload()
+  expect tab.browser_messages() == ["Leave site?"]
+
+  tab.click("Edit deal → Deal")
+  tab.type(field, "breaker")
+  escape_from(tab, field)
+  tab.click("Keep editing")
+  tab.click("Save")
+  expect tab.has_text(css(".clauses"), "breaker")
+}
+
+// If a list is open under the field, the first Escape only closes that.
+fn escape_from(tab: BrowserTab, field: Str) {
+  if tab.attribute(field, "aria-expanded") == "true" { tab.press("escape") }
+  tab.press("escape")
+}
+
+test "a correction to an entry is asked about, but not a mere click on one, or erased text" {
+  set_time_limit(5m)
+  (field, entry) = each(("Only before", "pier"), ("Only in", "Weather (no such program)"))
+  tab = open_tab("/")
+  tab.click("Edit deal → Deal")
+  tab.type("Only in", "Weather,")
+  tab.click("Save")
+
+  tab.click("Edit deal → Deal")
+  tab.type(field, "x")
+  tab.press("backspace")
+  tab.click(css("dialog *", text: entry))
+  tab.reload()
+  expect tab.browser_messages().is_empty()
+
+  tab.click("Edit deal → Deal")
+  tab.click(css("dialog *", text: entry))
+  tab.type(field, "breaker")
+  escape_from(tab, field)
+  tab.click("Keep editing")
+  tab.click("Save")
+  expect tab.has_text(css(".clauses"), "breaker")
 }
