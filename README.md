@@ -43,7 +43,8 @@ The brief doesn't settle these. Each says what the page does now, and then what 
 - **Project** saves everything as a file, or starts afresh. Press `?` for the keys.
 
 An editor's changes are kept once you press Save. Until then Escape, a reload or a file that would replace
-them asks first, though Cancel doesn't. Save and Delete ask if another tab has changed that clause or
+them asks first, even for a word that's typed and not yet entered, though Cancel doesn't.
+Save and Delete ask if another tab has changed that clause or
 program meanwhile. If the browser's storage is full, the page says so, and asks before it's closed.
 
 If the stored project can't be read, the page shows the sample, with a notice that offers the text that it

@@ -126,7 +126,7 @@ test "a condition's word that hasn't been entered yet is asked about" {
   if each(true, false) {
     tab.press("escape")
     tab.click("Keep editing")
-    expect tab.value("Never before") == "breaker" or tab.is_visible("Remove: breaker")
+    expect tab.is_visible("Remove: breaker")
   }
 
   tab.reload()
@@ -167,7 +167,10 @@ fn escape_from(tab: BrowserTab, field: Str) {
 
 test "a correction to an entry is asked about, but not a mere click on one, or erased text" {
   set_time_limit(5m)
-  (field, entry) = each(("Only before", "pier"), ("Only in", "Weather (no such program)"))
+  (field, entry, corrected) = each(
+    ("Only before", "pier", "Only before breaker, town"),
+    ("Only in", "Weather (no such program)", "Only in breaker"),
+  )
   tab = open_tab("/")
   tab.click("Edit deal → Deal")
   tab.type("Only in", "Weather,")
@@ -181,10 +184,21 @@ test "a correction to an entry is asked about, but not a mere click on one, or e
   expect tab.browser_messages().is_empty()
 
   tab.click("Edit deal → Deal")
+  tab.press_in(field, "delete")
   tab.click(css("dialog *", text: entry))
   tab.type(field, "breaker")
-  escape_from(tab, field)
+  tab.press("escape")
   tab.click("Keep editing")
   tab.click("Save")
-  expect tab.has_text(css(".clauses"), "breaker")
+  expect tab.texts(css(".clause small")).has(corrected)
+}
+
+test "a new entry that starts like an old one isn't taken for a correction" {
+  tab = open_tab("/")
+  tab.click("Edit deal → Deal")
+  tab.type("Never after", "a,an")
+  tab.press("escape")
+  tab.click("Keep editing")
+  tab.click("Save")
+  expect tab.is_visible("Never after a, an")
 }

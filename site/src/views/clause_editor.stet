@@ -14,12 +14,19 @@ var opened: Clause? = none
 
 pub fn open(written: Clause) { @opened = written }
 
+action ask_to_discard() {
+  skip if running
+
+  if await unsaved.may_discard() { @opened = none }
+}
+
 pub view ClauseEditor() {
   if @opened is some(original) { <Editor key={original.id} original={original}/> }
 }
 
 view Editor(original: Clause) {
   var draft = Clause { ..original, is_on: true }
+  var has_unentered_text = false
 
   live tidied = Clause {
     ..@draft,
@@ -27,7 +34,7 @@ view Editor(original: Clause) {
     replacement: words.tidy(@draft.replacement),
   }
 
-  live is_changed = @draft != Clause { ..original, is_on: true }
+  live is_changed = @has_unentered_text or @draft != Clause { ..original, is_on: true }
   live newer = workbench.clauses.first_where(it => it.id == original.id and it != original)?.title()
   live title = if original.id == clause.unsaved { "New clause" } else { "Edit clause" }
 
@@ -44,10 +51,8 @@ view Editor(original: Clause) {
     @opened = none
   }
 
-  action escape() {
-    skip if running
-
-    if not @is_changed or await unsaved.may_discard() { @opened = none }
+  fn escape() {
+    if @is_changed { ask_to_discard() } else { @opened = none }
   }
 
   action delete() {
@@ -64,7 +69,7 @@ view Editor(original: Clause) {
     <form on.submit={save()}>
       <h2 id="clause-title">{@title}</h2>
       <div class="halves">
-        <Fields draft={edit @draft}/>
+        <Fields draft={edit @draft} on.unentered={@has_unentered_text = value}/>
         if @tidied.problem() is some(problem) {
           <p class="empty">{problem}</p>
         } else {
@@ -84,7 +89,7 @@ view Editor(original: Clause) {
   </dialog.AlertDialog>
 }
 
-view Fields(edit draft: Clause) {
+view Fields(edit draft: Clause, on.unentered: Bool) {
   <div class="fields">
     <label>
       "When it hears"
@@ -94,17 +99,16 @@ view Fields(edit draft: Clause) {
       "Show instead"
       <input autocomplete="off" placeholder="nothing" value={edit @draft.replacement}/>
     </label>
-    <ProgramsField programs={edit @draft.programs}/>
+    <ProgramsField programs={edit @draft.programs} on.unentered={on.unentered(value)}/>
     for condition in Condition.all {
       <div class="field">
         <label for="condition-{condition.name}">{condition.label}</label>
-        <MultiSelect
+        <ListField
           id="condition-{condition.name}"
-          allows_custom={true}
-          options={[]}
-          chosen={options(@draft.phrases(condition))}
+          entries={@draft.phrases(condition)}
           placeholder={if @draft.phrases(condition).is_empty() { condition.hint } else { "" }}
           on.change={@draft.phrases(condition) = value.map(it => it.value)}
+          on.unentered={on.unentered(value)}
         />
       </div>
     }
@@ -116,7 +120,7 @@ view Fields(edit draft: Clause) {
 }
 
 // A name that's typed and not picked is kept too, or the clause would be saved for every program.
-view ProgramsField(edit programs: List<Text>) {
+view ProgramsField(edit programs: List<Text>, on.unentered: Bool) {
   var typed = ""
   live names = workbench.programs.map(it => it.name)
   live offered = @names.filter(name => text_search.contains(name, @typed))
@@ -133,22 +137,79 @@ view ProgramsField(edit programs: List<Text>) {
 
   <div class="field across">
     <label for="clause-programs">"Only in"</label>
-    <MultiSelect
+    <ListField
       id="clause-programs"
-      allows_custom={true}
-      options={options(@offered)}
-      chosen={options(@programs)}
+      offered={@offered}
+      entries={@programs}
       placeholder={if @programs.is_empty() { "every program" } else { "" }}
       on.search={@typed = value}
       on.change={choose(value)}
+      on.unentered={on.unentered(value)}
     >
       view chip(program) {
         {program.label}
         if not @names.has(program.value) { " (no such program)" }
       }
-    </MultiSelect>
+    </ListField>
   </div>
 }
+
+// What's typed here joins the entries only on Enter, a comma or leaving the field. Until then,
+// `on.unentered` says whether there's any that could be lost.
+view ListField(
+  entries: [Text],
+  offered: [Text] = [],
+  on.search: Text,
+  on.change: List<Option>,
+  on.unentered: Bool,
+  chip: view(Option) = Label,
+  ...MultiSelect,
+) {
+  var typed = ""
+  var is_keying = false
+  var corrected_entry: Text? = none
+
+  fn is_new(text: Str) -> Bool { not text.is_blank() and not entries.has(unicode.trim(text)) }
+
+  fn hear(text: Str) {
+    // Text that wasn't keyed in is an entry that has been put back in the field to be corrected.
+    if not @is_keying {
+      @corrected_entry = entries.first_where(entry => entry == text)
+    }
+
+    @is_keying = false
+    @typed = text
+    on.search(text)
+    on.unentered(is_new(text))
+  }
+
+  // MultiSelect would drop a correction on Escape, so this enters it first, and asks.
+  fn escape() {
+    if @corrected_entry is none or not is_new(@typed) { return }
+    correction: Text = unicode.trim(@typed)
+    on.change(options(entries.map(it => if it == @corrected_entry { correction } else { it })))
+    ask_to_discard()
+  }
+
+  <MultiSelect
+    allows_custom={true}
+    options={options(offered)}
+    chosen={options(entries)}
+    on.search={hear(value)}
+    on.change={
+      @corrected_entry = none
+      on.change(value)
+    }
+    on.keydown.escape={escape()}
+    on.beforeinput={@is_keying = true}
+    on.keyup={@is_keying = false}
+    ...
+  >
+    view chip(entry) { chip(entry) }
+  </MultiSelect>
+}
+
+view Label(entry: Option) { {entry.label} }
 
 fn name_meant(typed: Str, names: [Text]) -> Text {
   names.first_where(name => unicode.name_key(name) == unicode.name_key(typed))
