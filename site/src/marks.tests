@@ -96,3 +96,17 @@ test "a dash with no spaces around it gets no clause past its exception" {
   tab = open_program([Clause { ..town, never_before: ["fell"] }], "0 {heard}")
   expect captions_at(tab, 1050) == heard
 }
+
+test "lines that end in a carriage return alone are lines" {
+  corrected = "in Sevenoaks the rain fell good night"
+  tab = open_program([town], "0 in seven oaks\r2 the rain fell\r4.5 good night\r", corrected)
+  expect [1999, 2000, 4499, 4500, 4850].map(time => captions_at(tab, time)) == [
+    "in Sevenoaks",
+    "in Sevenoaks the",
+    "in Sevenoaks the rain fell",
+    "in Sevenoaks the rain fell good",
+    corrected,
+  ]
+
+  expect scores(tab) == ["1", "0 left to fix", "100%"]
+}

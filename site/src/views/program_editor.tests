@@ -112,3 +112,15 @@ test "a transcript with the latest time that can be read still plays" {
   tab.click("Next word")
   expect tab.texts(css(".captions p")) == ["word word"]
 }
+
+fn load_transcript(text: Str) -> BrowserTab {
+  tab = start_program("Travel", "")
+  tab.add_file("heard.txt", "text/plain", text.bytes)
+  tab.drop_files(css(".source:first-child"), ["heard.txt"])
+  tab
+}
+
+test "a complaint about a file whose lines end in carriage returns names the right line" {
+  tab = load_transcript("0 a\r\r1 b\rc d\r")
+  expect tab.is_visible("Line 4 needs to begin with a time, such as 0:04.5.")
+}
