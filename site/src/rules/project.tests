@@ -134,3 +134,28 @@ test "an older clause that took a hyphen for a word opens switched off, and chan
   expect Project.decode(file) == opened and Project.read(file) == opened
   expect Project.read(json.encode(opened)) == opened
 }
+
+// Lines of either kind of transcript, or of a copy. In a random order, many make a complaint.
+table Line | text: Str {
+  early    | "0 seven oaks"
+  late     | "4.5 - good night"
+  cue      | "00:01.000 --> 00:02.000"
+  number   | "2"
+  prose    | "- the rain fell"
+  note     | "NOTE by hand"
+  blank    | ""
+}
+
+test "a transcript, its complaint and its copy are the same however their lines end" (
+  heard: List<Line>,
+  corrected: List<Line>,
+) {
+  readings = [("\n", "\n"), ("\r", "\r"), ("\r\n", "\r"), ("\r", "\r\n")].map(endings => {
+    timed = heard.map(line => "{line.text}{endings.0}").join("")
+    right = corrected.map(line => "{line.text}{endings.1}").join("")
+    recording = Program { transcript: timed, corrected: right }.recording()
+    (recording.heard, recording.corrected, transcript.first_fault(timed))
+  })
+
+  for reading in readings { expect reading == readings[0] }
+}
