@@ -70,17 +70,17 @@ pub fn without_times(text: Str) -> Text {
 // A corrected copy without its times. It may be timed itself, or have kept some of the
 // transcript's.
 pub fn prose(corrected: Str, transcript: Str) -> Text {
-  if is_clearly_timed(corrected) or corrected.lines().any(starts_cue) {
+  if is_clearly_timed(corrected) or lines_of(corrected).any(starts_cue) {
     return without_times(corrected)
   }
 
   stamps = first_words(transcript)
-  if transcript.lines().any(starts_cue) or first_words(corrected).first() != stamps.first() {
+  if lines_of(transcript).any(starts_cue) or first_words(corrected).first() != stamps.first() {
     return corrected
   }
 
   known = Set.of(stamps)
-  corrected.lines()
+  lines_of(corrected)
     .map(line => {
       (stamp, text) = split_stamp(line)
       if known.has(stamp) { text } else { line }
@@ -96,8 +96,13 @@ fn is_clearly_timed(text: Str) -> Bool {
 }
 
 fn first_words(text: Str) -> List<Text> {
-  text.lines().map(line => "{split_stamp(line).0}").filter(word => not word.is_empty())
+  lines_of(text).map(line => "{split_stamp(line).0}").filter(word => not word.is_empty())
 }
+
+// A line ends in LF, CRLF, or a CR alone, which `Str.lines` doesn't know.
+pub fn with_line_feeds(text: Str) -> Text { text.replace("\r\n", "\n").replace("\r", "\n") }
+
+pub fn lines_of(text: Str) -> List<Text> { with_line_feeds(text).lines().map(line => "{line}") }
 
 // A line's first word, which is its time if it has one, and the rest.
 fn split_stamp(line: Str) -> (Str, Str) {
@@ -105,7 +110,7 @@ fn split_stamp(line: Str) -> (Str, Str) {
 }
 
 fn read_passages(text: Str) -> List<Passage> {
-  lines = (text.strip_prefix("\u{feff}") else text).lines()
+  lines = lines_of(text.strip_prefix("\u{feff}") else text)
   if lines.any(starts_cue) { read_cues(lines) } else { read_lines(lines) }
 }
 
@@ -127,7 +132,7 @@ fn Passage.timed_words(self, room: Millis?) -> List<Word> {
   })
 }
 
-fn read_lines(lines: [Str]) -> List<Passage> {
+fn read_lines(lines: [Text]) -> List<Passage> {
   var passages = List<Passage>()
   for i, line in lines {
     (stamp, text) = split_stamp(line)
@@ -147,7 +152,7 @@ fn starts_cue(line: Str) -> Bool {
 
 // Text that has strayed from its cue goes with the one before it, or else the first, so none is
 // lost.
-fn read_cues(lines: [Str]) -> List<Passage> {
+fn read_cues(lines: [Text]) -> List<Passage> {
   var passages = List<Passage>(), preamble = "", is_in_note = false
   for i, line in lines {
     starts_block = i == 0 or lines[i - 1].is_blank()
@@ -171,7 +176,7 @@ fn starts_note(line: Str) -> Bool {
 }
 
 // A cue's name comes just before its times. Its number may be further off.
-fn names_cue(line: Str, following: [Str]) -> Bool {
+fn names_cue(line: Str, following: [Text]) -> Bool {
   is_number = line.trim().parse_digits(10) is not none
   following.first_where(next => not (is_number and next.is_blank())) is some(next)
     and next.contains("-->")

@@ -19,9 +19,15 @@ pub view ProgramEditor() {
   if @opened is some(original) { <Editor key={original.name} original={original}/> }
 }
 
-view Editor(original: Program) {
-  var draft = original
+// The transcript's field would draw lines that end in CR as one.
+fn editable(program: Program) -> Program {
+  Program { ..program, transcript: transcript.with_line_feeds(program.transcript) }
+}
 
+view Editor(original: Program) {
+  var draft = editable(original)
+
+  live unchanged = editable(original)
   live former_name: Text? = if original.name.is_empty() { none } else { original.name }
   live name = words.tidy(@draft.name)
   live problem = workbench.problem_with(Program { ..@draft, name: @name }, @former_name)
@@ -33,7 +39,7 @@ view Editor(original: Program) {
     if @is_outdated and not await unsaved.may_overwrite(original.name, "Save") { return }
     if @problem is not none { return }
     workbench.save_program(Program { ..@draft, name: @name }, @former_name)
-    if @former_name is none or @draft.transcript != original.transcript { player.rewind() }
+    if @former_name is none or @draft.transcript != @unchanged.transcript { player.rewind() }
     @opened = none
   }
 
@@ -42,7 +48,7 @@ view Editor(original: Program) {
   action escape() {
     skip if running
 
-    if @draft == original or await unsaved.may_discard() { @opened = none }
+    if @draft == @unchanged or await unsaved.may_discard() { @opened = none }
   }
 
   action delete() {
@@ -55,7 +61,7 @@ view Editor(original: Program) {
     @opened = none
   }
 
-  if @draft != original { <AskBeforeLeaving/> }
+  if @draft != @unchanged { <AskBeforeLeaving/> }
   <dialog.AlertDialog class="editor" aria-labelledby="program-title" on.close={escape()}>
     <form on.submit={save()}>
       <h2 id="program-title">
@@ -63,7 +69,7 @@ view Editor(original: Program) {
       </h2>
       <label>"Name" <input autofocus autocomplete="off" value={edit @draft.name}/></label>
       <div class="halves">
-        <TranscriptField text={edit @draft.transcript} saved={original.transcript}/>
+        <TranscriptField text={edit @draft.transcript} saved={@unchanged.transcript}/>
         <CopyField draft={edit @draft} saved={original.corrected}/>
       </div>
       <footer>
@@ -80,7 +86,9 @@ view Editor(original: Program) {
 
 view TranscriptField(edit text: Text, saved: Str) {
   live marks: List<Mark> = match transcript.first_fault(@text) {
-    some(fault) => [Mark { line: fault.line, start: 0, end: @text.lines()[fault.line - 1].size }]
+    some(fault) => [
+      Mark { line: fault.line, start: 0, end: transcript.lines_of(@text)[fault.line - 1].size },
+    ]
     none => []
   }
 
@@ -136,7 +144,7 @@ view Source(title: Str, edit text: Text, saved: Str, children: view()) {
           decline: "Keep mine",
           is_destructive: true,
         ) {
-      @text = loaded
+      @text = transcript.with_line_feeds(loaded)
     }
   }
 

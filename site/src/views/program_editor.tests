@@ -123,4 +123,5 @@ fn load_transcript(text: Str) -> BrowserTab {
 test "a complaint about a file whose lines end in carriage returns names the right line" {
   tab = load_transcript("0 a\r\r1 b\rc d\r")
   expect tab.is_visible("Line 4 needs to begin with a time, such as 0:04.5.")
+  expect not tab.has_text(css(".source:first-child"), "U+000D")
 }
