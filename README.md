@@ -154,7 +154,8 @@ clauses, the same lines on the monitor, and the same accuracy.
   *Never after* see both of them.
 - An older project still opens if a clause's heard words or one of its conditions is only hyphens, or if
   only a hyphen tells a required phrase from a forbidden one. That clause is switched off until it's edited.
-- The lines of a transcript or a corrected copy may end in CR, LF or CRLF.
+- The lines of a transcript or a corrected copy may end in CR, LF or CRLF. An older project still opens
+  if that brings a fault in its transcript to light, and the page names the line.
 - Text that's outside any cue of an SRT or WebVTT file goes with the cue before it, or else the first,
   unless it's a header, a note, or a cue's name or number. So a mistyped arrow shows in the captions.
 - The monitor has two lines of 32 columns, and a longer word gets a line to itself. If more than two lines

@@ -6,6 +6,7 @@ import widgets/tabs
 import widgets/toasts
 import widgets/tooltips
 import ./rules/project { Program }
+import ./rules/transcript
 import ./views/clause_editor { ClauseEditor }
 import ./views/clause_list { ClauseList }
 import ./views/damage_notice { DamageNotices }
@@ -91,7 +92,11 @@ view ProgramButtons() {
 
 view OpenProgram() {
   if workbench.recording.heard.is_empty() {
-    <Missing offer="Add a transcript">"This program has no words to replay yet."</Missing>
+    if transcript.first_fault(workbench.program.transcript) is some(fault) {
+      <Missing offer="Edit the transcript">"The transcript can’t be read. {fault.message()}"</Missing>
+    } else {
+      <Missing offer="Add a transcript">"This program has no words to replay yet."</Missing>
+    }
     return
   }
 

@@ -1,4 +1,5 @@
-// What the page shows and reports where a transcript has apostrophes, dashes and other marks.
+// What the page shows and reports where a transcript has apostrophes, dashes, other marks or odd
+// line endings.
 import json
 import test_tabs { BrowserTab, css, open_blank_tab }
 import ./rules/clause { Clause }
@@ -14,6 +15,13 @@ fn open_program(clauses: [Clause], transcript: Str, corrected: Str = "") -> Brow
   tab.store(:local, "project", json.encode(Project { programs, clauses, limit: 2000 }))
   tab.visit("/")
   tab
+}
+
+fn reopen_as_file(tab: BrowserTab) {
+  file = tab.stored(:local, "project") else panic("it was stored")
+  tab.store(:local, "project", none)
+  tab.add_file("older.json", "application/json", file.bytes)
+  tab.type(css("input[type=file]"), "older.json")
 }
 
 fn captions_at(tab: BrowserTab, time: Int) -> Text {
@@ -69,13 +77,7 @@ test "a speaker's dash is shown with that speaker's words, and is no mistake" {
 
 test "an older clause with a hyphen for a condition is off until it's edited, stored or in a file" {
   tab = open_program([Clause { ..town, only_before: ["-"] }], "0 seven oaks - fell")
-  if each(false, true) {
-    file = tab.stored(:local, "project") else panic("it was stored")
-    tab.store(:local, "project", none)
-    tab.add_file("older.json", "application/json", file.bytes)
-    tab.type(css("input[type=file]"), "older.json")
-  }
-
+  if each(false, true) { reopen_as_file(tab) }
   switch = "Use seven oaks → Sevenoaks"
   expect captions_at(tab, 1050) == "seven oaks - fell"
   expect not tab.is_checked(switch) and tab.is_disabled(switch)
@@ -109,4 +111,17 @@ test "lines that end in a carriage return alone are lines" {
   ]
 
   expect scores(tab) == ["1", "0 left to fix", "100%"]
+}
+
+test "an older transcript with a fault after a carriage return opens, and says where that is" {
+  tab = open_program([town], "0 in seven oaks\rthe rain fell")
+  if each(false, true) { reopen_as_file(tab) }
+  expect tab.is_visible(
+    "The transcript can’t be read. Line 2 needs to begin with a time, such as 0:04.5."
+  )
+
+  tab.click("Edit the transcript")
+  expect tab.value("Timed transcript") == "0 in seven oaks\nthe rain fell"
+  tab.press("escape")
+  expect tab.count(css("dialog")) == 0
 }

@@ -20,8 +20,7 @@ pub data Program {
 
 pub Program is Json
 
-// The page lets no unreadable transcript in, so one can only come from storage that was tampered
-// with.
+// The editor lets no unreadable transcript in, and the page points out one that came another way.
 pub fn Program.recording(self) -> Recording {
   heard = transcript.read(@transcript) catch _ { [] }
   Recording(@name, heard, transcript.prose(@corrected, @transcript), @counts_capitals)
@@ -68,10 +67,16 @@ pub fn Project.read(text: Str) -> Project? {
   if Set.of(found.clauses.map(it => it.id)).size < found.clauses.size { return none }
   if found.clauses.any(it => it.id <= clause.unsaved) { return none }
   if found.clauses.any(it => it.problem() is not none and not it.has_lone_hyphen()) { return none }
-  if found.programs.any(it => found.problem_with(it, it.name) is not none) { return none }
+  if not found.programs.all(it => found.could_have_saved(it)) { return none }
   for at, edit written in found.clauses { written.id = at + 1 }
 
   found
+}
+
+// Earlier versions of the page took a carriage return for a space, and so missed a fault after one.
+fn Project.could_have_saved(self, program: Program) -> Bool {
+  as_once_read = Program { ..program, transcript: program.transcript.replace("\r", " ") }
+  @problem_with(program, program.name) is none or @problem_with(as_once_read, program.name) is none
 }
 
 // The clauses as they'd be if this one were saved. It's added if it's new, or has been deleted.
