@@ -125,3 +125,8 @@ test "an older transcript with a fault after a carriage return opens, and says w
   tab.press("escape")
   expect tab.count(css("dialog")) == 0
 }
+
+test "an opening bracket isn't shown before its word" {
+  tab = open_program([], "0 yes\n4 [ applause ]")
+  expect [0, 4349, 4350].map(time => captions_at(tab, time)) == ["yes", "yes", "yes [ applause ]"]
+}

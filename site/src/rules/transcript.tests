@@ -147,3 +147,18 @@ test "hyphens go with the word before them on their line, or else with the next 
 
   expect read(file).map(word => word.text) == expected
 }
+
+test "each opening mark that stands alone goes with the next word, and takes its time" {
+  mark = each("¿", "¡", "“", "‘", "„", "«", "(", "[")
+  expect read("0 yes\n4 {mark} no")
+    == [Word { text: "yes", at: 0 }, Word { text: "{mark} no", at: 4350 }]
+  expect read("0 yes {mark} no")
+    == [Word { text: "yes", at: 0 }, Word { text: "{mark} no", at: 700 }]
+}
+
+test "each other mark goes with the word before it, even from the next line" {
+  for mark in ".,;:!?…—–\"'”’»)]。、，！？".chars {
+    expect read("0 yes\n4 {mark} no")
+      == [Word { text: "yes {mark}", at: 0 }, Word { text: "no", at: 4350 }]
+  }
+}
