@@ -32,7 +32,7 @@ pub view Findings() {
   live columns = [
     data_table.column("at", "Time", searchable: false),
     data_table.column("result", "Result", filter: true, cell_class: "card-top"),
-    data_table.column("shown", "On screen", cell_class: "wrap", also_shows: ["heard"]),
+    data_table.column("shown", "Heard in context", cell_class: "wrap", also_shows: ["heard"]),
     data_table.column("expected", "Should be", cell_class: "wrap"),
     data_table.actions_column("Clause", width: 116),
   ]

@@ -4,6 +4,7 @@ with test_tabs
 
 test "every finding in the news is listed, with its time and what it should be" {
   tab = open_tab("/")
+  expect tab.texts(css(".findings thead th"))[2] == "Heard in context"
   expect tab.texts(css(".findings .excerpt")) == [
     "evening from seven oaks, Sevenoaks, where last",
     "brought down seven oaks Sevenoaks beside the",
