@@ -93,7 +93,9 @@ view ProgramButtons() {
 view OpenProgram() {
   if workbench.recording.heard.is_empty() {
     if transcript.first_fault(workbench.program.transcript) is some(fault) {
-      <Missing offer="Edit the transcript">"The transcript can’t be read. {fault.message()}"</Missing>
+      <Missing offer="Edit the transcript">
+        "The transcript can’t be read. {fault.message()}"
+      </Missing>
     } else {
       <Missing offer="Add a transcript">"This program has no words to replay yet."</Missing>
     }
