@@ -11,25 +11,6 @@ It's written in Stet, whose pages are experimental, and has been tried only in C
     stet test           # runs the tests
     stet release        # writes the site to site/dist
 
-## Questions for the owner
-
-The brief doesn't settle these. Each says what the page does now, and then what it could do.
-
-1. **Should every released word be seen?** If more than two lines are released at one instant, the first
-   never reach the monitor, though the report counts them as shown with no delay. That takes a very long
-   replacement, or a long line or cue with the same start as the next. The monitor could roll at a fixed
-   pace, which would add delay beyond the limit, or the report could warn of it.
-2. **Is a hyphen that stands alone a word?** It is now, for the sake of "5 - 3". So "seven oaks - fell" gets
-   past Never before "fell", unless "- fell" is listed too. It could be ignored, as a dash is.
-3. **Is an apostrophe at a word's edge punctuation?** It is now, so replacing "'em" with "them" shows "'them",
-   and the report calls that fixed. A clause could remove the marks that are typed among its heard words.
-4. **Should a new program get the clauses of a deleted one with its name?** It does now, which suits
-   tonight's edition of the news. Otherwise they'd have to be given to it by hand.
-5. **Is the browser's ordinary storage safe enough?** A browser that's killed can lose its last minute of
-   saves, a phone may close an editor without asking, and a stored project that has been damaged gives way
-   to the sample with no notice. Safer storage would mean moving everyone's project, out of reach of
-   earlier versions of the page.
-
 ## Using it
 
 - **Play** the sample. The bar under the captions says which words are held, and for which clause. On
@@ -43,9 +24,9 @@ The brief doesn't settle these. Each says what the page does now, and then what 
 - **Project** saves everything as a file, or starts afresh. Press `?` for the keys.
 
 An editor's changes are kept once you press Save. Until then Escape, a reload or a file that would replace
-them asks first, even for a word that's typed and not yet entered, though Cancel doesn't.
-Save and Delete ask if another tab has changed that clause or
-program meanwhile. If the browser's storage is full, the page says so, and asks before it's closed.
+them asks first, even for a word that's typed and not yet entered. Cancel doesn't ask. Save and Delete ask
+if another tab has changed that clause or program meanwhile. If the browser's storage is full, the page says
+so, and asks before it's closed.
 
 If the stored project can't be read, the page shows the sample, with a notice that offers the text that it
 found as a file. The notice stays through changes and reloads until it's dismissed, which deletes that text.
@@ -89,7 +70,19 @@ These are proved of the report, in [review.stet](site/src/rules/review.stet),
 
 It's also proved that saving a clause moves none in the list, and that renaming or deleting a program
 changes neither which clauses each program has nor any other program's texts
-([project.stet](site/src/rules/project.stet)).
+([project.stet](site/src/rules/project.stet)). So is this: a stored project opens just as its JSON gives it,
+except that a clause which couldn't be saved today is switched off.
+
+### Limits
+
+- If more than two lines are released at the same instant, only the last two are seen, though the report
+  counts them all as shown. That takes a very long replacement, or a long line or cue with the same start as
+  the next.
+- A new program gets the clauses of a deleted one with its name.
+- The project is in the browser's ordinary storage. A browser that's killed can lose its last minute of
+  saves, and a phone may close an editor without asking.
+- A corrected copy whose lines all begin like rising times, such as "1,000" and then "2,500", is taken as
+  timed, and those numbers aren't compared.
 
 ### Where the proofs stop
 
@@ -100,15 +93,17 @@ as many heard words as the copy was lined up with.
 
 These are only tested:
 
-- splitting a text into words, and the handling of capitals and punctuation, with any that stands alone
-  ([words.stet](site/src/rules/words.stet)). The claims use those same functions, so they'd miss a slip there;
+- splitting a text into words, and the handling of capitals, apostrophes, dashes and other punctuation
+  ([words.stet](site/src/rules/words.stet)), and finding an exception's words among those that dashes join
+  ([exception.stet](site/src/rules/exception.stet)). The claims use those same functions, so they'd miss a slip
+  there. Generated tests check that no dash gets a clause past an exception, and which marks a replacement keeps;
 - which words and times are read from a transcript or a corrected copy, and reading project files;
 - lining captions up with the corrected copy, as the next section describes. Its first three rules are
   checked on generated input, two of them against a slow model;
 - the words that a finding quotes and the clauses that it names, the delays, the chart, each clause's own
   counts, and a draft's trial and suggestions;
 - that the page hands these rules the open program, its clauses and the limit;
-- all that the page draws, its controls, and its questions before work is lost.
+- all that the page draws, its controls, its questions before work is lost, and its notice of a damaged project.
   Page tests read back its figures, lists and drawings.
 
 As a check on the claims themselves, slow models get the same words at the same times from generated
@@ -140,8 +135,8 @@ clauses, the same lines on the monitor, and the same accuracy.
 - A clause isn't waited for where its *Only before* phrase would also break a *Never before* condition.
 - A word that arrives exactly at the limit is in time. Nothing waits after a transcript's last word.
 - Matching ignores capitals and the punctuation around words, even a full stop. A replacement is shown
-  as it was typed, inside the outer punctuation of the words that it replaces. An empty one removes
-  them, with their punctuation.
+  as it was typed, inside the outer punctuation of the words that it replaces. Marks between those words go
+  with them. An empty replacement removes the words with all their punctuation, even a speaker's dash.
 - Where an apostrophe (', ’ or ‘) is typed at the very start or end of *When it hears*, one that touches
   the heard word at that edge is replaced along with it. *Write clause* keeps such an apostrophe if the
   corrected words have none touching them there.
@@ -150,7 +145,7 @@ clauses, the same lines on the monitor, and the same accuracy.
 - Hyphens that stand alone, one or several, are a dash, and so is a minus sign. They're shown, but matching
   and the comparison ignore them, even in "5 - 3". They go with the word before them on their line, or with
   the next word if there's none. A hyphen that touches a word or its punctuation is part of the word.
-- A dash with no spaces around it, as in "fell—and", makes one word of two, but *Never before* and
+- A long dash with no spaces around it, as in "fell—and", makes one word of two, but *Never before* and
   *Never after* see both of them.
 - An older project still opens if a clause's heard words or one of its conditions is only hyphens, or if
   only a hyphen tells a required phrase from a forbidden one. That clause is switched off until it's edited.
@@ -158,16 +153,15 @@ clauses, the same lines on the monitor, and the same accuracy.
   if that brings a fault in its transcript to light, and the page names the line.
 - Text that's outside any cue of an SRT or WebVTT file goes with the cue before it, or else the first,
   unless it's a header, a note, or a cue's name or number. So a mistyped arrow shows in the captions.
-- The monitor has two lines of 32 columns, and a longer word gets a line to itself. If more than two lines
-  are released at the same instant, only the last two are seen.
+- The monitor has two lines of 32 columns, and a longer word gets a line to itself.
 - A corrected copy may have times, which aren't compared. They're known by its being SRT or WebVTT, by its
   having several lines that are all timed and not all in whole seconds, or by its starting with the
   transcript's first time.
 - The comparison ignores the punctuation around words, and any that stands alone. Each program says
   whether capitals count. Word accuracy is 100%, less the fewest changes as a share of the corrected
   copy's words, and stops at 0%.
-- A clause goes on naming a program that has been deleted, and doesn't spread to the others. A new program
-  with that name gets the clause, but one that's already there can't be renamed into it.
+- A clause goes on naming a program that has been deleted, and doesn't spread to the others. One that's
+  already there can't be renamed into it.
 
 With an hour's transcript and a hundred clauses, playback is smooth, but saving a clause takes a second
 or two, since the chart replays the program at every limit. Lining up takes time in proportion to a
