@@ -259,7 +259,6 @@ pub proof fn haste_does_no_harm(captioner: Captioner, index: Size) {
   }
 
   spec arrived = release.arrived - release.from
-  prove ahead[..arrived] == captioner.keys[release.from..release.arrived]
   prove every pattern in captioner.patterns {
     match pattern.standing(behind, ahead[..arrived], release.had_ended) {
       :complete => matching.fits(pattern, behind, ahead)

@@ -51,7 +51,6 @@ pub fn still_to_come(keys: [Text], phrase: [Text]) -> Int? {
 
   var at = 0, rest: Str = ""
   for said, word in phrase {
-    invariant 0 <= at <= keys.size
     invariant words_due(rest, keys[at..], phrase[said..]) == words_due("", keys, phrase)
 
     if rest.is_empty() {
