@@ -258,6 +258,7 @@ pub proof fn haste_does_no_harm(captioner: Captioner, index: Size) {
     }
   }
 
+  // What was known at the time agrees with the whole transcript.
   spec arrived = release.arrived - release.from
   prove every pattern in captioner.patterns {
     match pattern.standing(behind, ahead[..arrived], release.had_ended) {

@@ -12,13 +12,22 @@ fn after_word(key: Str, word: Str) -> Str? {
 }
 
 fn before_word(key: Str, word: Str) -> Str? {
+  claim if key == word { result == "" }
+
+  if key == word { return "" }
   (rest, last) = words.split_last_part(key)
   if last == word { rest } else { none }
 }
 
 pub fn is_at_end(keys: [Text], phrase: [Text]) -> Bool {
+  claim if keys.ends_with(phrase) { result }
+
   var at = keys.size, rest: Str = ""
-  for word in reverse phrase {
+  for unsaid, word in reverse phrase {
+    invariant if keys.ends_with(phrase) {
+      rest.is_empty() and keys.size - at == phrase.size - unsaid
+    }
+
     if rest.is_empty() {
       if at == 0 { return false }
       at -= 1
@@ -35,6 +44,7 @@ pub fn is_at_end(keys: [Text], phrase: [Text]) -> Bool {
 // something else. `rest` is what's left of the key before them.
 pub spec fn words_due(rest: Str, keys: [Text], phrase: [Text]) -> Int? {
   claim if result is some(count) { 0 <= count <= phrase.size }
+  claim if rest.is_empty() and phrase.is_prefix_of(keys) { result == 0 }
 
   word = phrase.first() else return 0
   if not rest.is_empty() {

@@ -98,6 +98,7 @@ pub proof fn verdicts_are_final(
   claim if standing == :complete { fits(pattern, behind, ahead) }
   claim if standing == :ruled_out { not fits(pattern, behind, ahead) }
 
+  // An exception that was settled by the words so far, or by a required phrase, stays settled.
   spec (size, following) = (pattern.heard.size, pattern.following)
   if size <= ahead.size {
     spec rest = ahead[size..]
@@ -130,6 +131,7 @@ pub proof fn doubt_is_real(pattern: Pattern, behind: [Text], ahead: [Text]) {
     any said in 0..phrase.size { not fits(pattern, behind, ahead + phrase[said..]) }
   }
 
+  // The ending that doesn't fit is the rest of an exception that has begun.
   if heard.is_prefix_of(ahead) {
     spec rest = ahead[heard.size..]
     if following.forbidden.find_where(phrase => exception.words_due("", rest, phrase) is not none)
