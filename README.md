@@ -78,6 +78,8 @@ except that a clause which couldn't be saved today is switched off.
 - If more than two lines are released at the same instant, only the last two are seen, though the report
   counts them all as shown. That takes a very long replacement, or a long line or cue with the same start as
   the next.
+- A sentence that really ends in an abbreviation or a single letter, as in "on the High St." or "so do I.",
+  runs on into the next.
 - A new program gets the clauses of a deleted one with its name.
 - The project is in the browser's ordinary storage. A browser that's killed can lose its last minute of
   saves, and a phone may close an editor without asking.
@@ -110,6 +112,50 @@ These are only tested:
 As a check on the claims themselves, slow models get the same words at the same times from generated
 clauses, the same lines on the monitor, and the same accuracy.
 
+## Sentences
+
+Three rules must always hold. No clause reaches outside its sentence, and no word is held once its sentence
+is known to have ended. Only what was heard decides where a sentence ends, and never a replacement. A word on
+screen keeps its place in its line, and gains nothing but its sentence's ending marks.
+
+**Where they end**
+
+- A sentence ends at a heard word whose closing marks include an *ending mark*: . ? ! 。 ？ or ！. A new one
+  also begins at a *speaker's dash*, which is lone hyphens that go with the next word.
+- An ellipsis has no ending mark. That's … or several dots, even spaced as in ". . .".
+- Nor is an *abbreviation's stop* one. It touches initials (J., U.S., a.m.), or a word in the project's
+  *Abbreviations*, ignoring capitals, even after a long dash. Initials are single letters, in an alphabet that
+  has capitals. *Abbreviations* starts as Mr, Mrs, Ms, Dr and St, and each entry is one word.
+- Each program has a switch, *Follow its sentences*. With it off, the whole transcript is one sentence, though
+  a speaker's dash and an abbreviation's stop are still shown as below.
+- An older project opens with those five abbreviations, and with every program following its sentences.
+
+**Matching**
+
+- A match and its conditions lie in one sentence. Words outside it neither meet a condition nor break one. So
+  whatever is held is shown as soon as a sentence's last word arrives, or the next speaker's first.
+- A clause that's *Only at a sentence's start* matches only from a sentence's first heard word, and can't have
+  an *Only after*.
+
+**What's shown**
+
+- If a sentence's first heard word begins with a capital, so does its first word shown, inside any opening
+  marks. A word that has a capital anywhere (iPhone), or begins with no letter (5g), stays as it is.
+- A removed speaker's dash goes to the next word shown, even in a later sentence, unless that has one.
+- If a removal ends a sentence, its ending marks are added straight after that sentence's last word shown, at
+  the removal's time, even on a full line. They're dropped if there's no such word, or it already ends in
+  punctuation. The removal's other marks, such as a closing quote, go with it.
+- An abbreviation's stop that's typed at the end of *When it hears* is replaced with its word. *Write clause*
+  keeps it if the corrected words have none there. A stop that ends a sentence is never replaced.
+
+**The report**
+
+- Words are judged as they're shown. Where capitals count, a word that gains one after a removal is a finding
+  of its own. If that fixes or breaks it, it counts for the clause that removed the word before it. If it was
+  misheard, it's *Still wrong*, and offers *Write clause*.
+- A miss that spans two sentences says so, and has no *Write clause*. No exception is suggested from another
+  sentence.
+
 ## How the findings are lined up
 
 - Where no clause matches, the findings follow a lining-up with the fewest changes. Wrong words that are
@@ -131,13 +177,15 @@ clauses, the same lines on the monitor, and the same accuracy.
 
 - The longest match is the one that replaces the most words, not counting its conditions. In a tie, the
   clause that's higher in the list wins, and is waited for.
-- A clause with a *Never before* condition isn't complete until what follows has been heard. If the
-  limit comes first, the clause doesn't apply. So a pause can cost a fix, but can't defeat an exception.
+- A clause with a *Never before* condition isn't complete until what follows has been heard, or its sentence
+  has ended. If the limit comes first, the clause doesn't apply. So a pause in a sentence can cost a fix, but
+  can't defeat an exception.
 - A clause isn't waited for where its *Only before* phrase would also break a *Never before* condition.
 - A word that arrives exactly at the limit is in time. Nothing waits after a transcript's last word.
-- Matching ignores capitals and the punctuation around words, even a full stop. A replacement is shown
+- Within a sentence, matching ignores capitals and the punctuation around words. A replacement is shown
   as it was typed, inside the outer punctuation of the words that it replaces. Marks between those words go
-  with them. An empty replacement removes the words with all their punctuation, even a speaker's dash.
+  with them. An empty replacement removes the words with their punctuation. *Sentences*, above, has the
+  exceptions.
 - Where an apostrophe (', ’ or ‘) is typed at the very start or end of *When it hears*, one that touches
   the heard word at that edge is replaced along with it. *Write clause* keeps such an apostrophe if the
   corrected words have none touching them there.
@@ -154,7 +202,8 @@ clauses, the same lines on the monitor, and the same accuracy.
   if that brings a fault in its transcript to light, and the page names the line.
 - Text that's outside any cue of an SRT or WebVTT file goes with the cue before it, or else the first,
   unless it's a header, a note, or a cue's name or number. So a mistyped arrow shows in the captions.
-- The monitor has two lines of 32 columns, and a longer word gets a line to itself.
+- The monitor has two lines of 32 columns, and a longer word gets a line to itself. A removal's ending marks
+  may run past the last column.
 - A corrected copy may have times, which aren't compared. They're known by its being SRT or WebVTT, by its
   having several lines that are all timed and not all in whole seconds, or by its starting with the
   transcript's first time.
