@@ -98,8 +98,9 @@ These are only tested:
 - splitting a text into words, and the handling of capitals, apostrophes, dashes and other punctuation
   ([words.stet](site/src/rules/words.stet)). The claims use those same functions, so they'd miss a slip there.
   Generated tests check that no dash gets a clause past an exception, and which marks a replacement keeps;
-- that an exception is found among words that dashes join, and isn't found where it's absent. It's proved to
-  be found wherever its words stand apart ([exception.stet](site/src/rules/exception.stet));
+- whether an exception is found in a sentence where a dash joins words. It's proved to be found wherever its
+  words stand apart, and in any other sentence, to stop a clause only there
+  ([exception.stet](site/src/rules/exception.stet));
 - which words and times are read from a transcript or a corrected copy, and reading project files;
 - lining captions up with the corrected copy, as the next section describes. Its first three rules are
   checked on generated input, two of them against a slow model;

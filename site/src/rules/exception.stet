@@ -4,29 +4,39 @@ import ./words
 
 // What's left of a key after this word, if the key starts with it.
 fn after_word(key: Str, word: Str) -> Str? {
-  claim if key == word { result == "" }
+  claim if key == word { result == "" } else { result is none or words.has_dash(key) }
 
   if key == word { return "" }
+  if not words.has_dash(key) { return none }
   (first, rest) = words.split_first_part(key)
   if first == word { rest } else { none }
 }
 
 fn before_word(key: Str, word: Str) -> Str? {
-  claim if key == word { result == "" }
+  claim if key == word { result == "" } else { result is none or words.has_dash(key) }
 
   if key == word { return "" }
+  if not words.has_dash(key) { return none }
   (rest, last) = words.split_last_part(key)
   if last == word { rest } else { none }
 }
 
+// Whether no dash has run words together in any of these keys.
+pub spec fn stand_apart(keys: [Text]) -> Bool {
+  every key in keys { not words.has_dash(key) }
+}
+
 pub fn is_at_end(keys: [Text], phrase: [Text]) -> Bool {
   claim if keys.ends_with(phrase) { result }
+  claim if result and stand_apart(keys) { keys.ends_with(phrase) }
 
   var at = keys.size, rest: Str = ""
   for unsaid, word in reverse phrase {
     invariant if keys.ends_with(phrase) {
       rest.is_empty() and keys.size - at == phrase.size - unsaid
     }
+
+    invariant if stand_apart(keys) { rest.is_empty() and keys[at..] == phrase[unsaid..] }
 
     if rest.is_empty() {
       if at == 0 { return false }
@@ -45,6 +55,7 @@ pub fn is_at_end(keys: [Text], phrase: [Text]) -> Bool {
 pub spec fn words_due(rest: Str, keys: [Text], phrase: [Text]) -> Int? {
   claim if result is some(count) { 0 <= count <= phrase.size }
   claim if rest.is_empty() and phrase.is_prefix_of(keys) { result == 0 }
+  claim if rest.is_empty() and result == 0 and stand_apart(keys) { phrase.is_prefix_of(keys) }
 
   word = phrase.first() else return 0
   if not rest.is_empty() {

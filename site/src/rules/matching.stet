@@ -32,6 +32,24 @@ pub spec fn fits(pattern: Pattern, behind: [Text], ahead: [Text]) -> Bool {
     and (every phrase in following.forbidden { exception.words_due("", rest, phrase) != 0 })
 }
 
+// Where no dash joins words, an exception stops a clause if its words are there, and only then.
+pub proof fn exceptions_need_their_words(pattern: Pattern, behind: [Text], ahead: [Text]) {
+  require exception.stand_apart(behind) and exception.stand_apart(ahead)
+
+  spec unexcepted = Pattern {
+    ..pattern,
+    preceding: Neighbors { required: pattern.preceding.required },
+    following: Neighbors { required: pattern.following.required },
+  }
+
+  claim fits(pattern, behind, ahead)
+    == (fits(unexcepted, behind, ahead)
+      and (every phrase in pattern.preceding.forbidden { not behind.ends_with(phrase) })
+      and every phrase in pattern.following.forbidden {
+        not phrase.is_prefix_of(ahead[pattern.heard.size..])
+      })
+}
+
 // Whether `ahead` is the start of a phrase whose other words may yet arrive.
 fn may_become(ahead: [Text], phrase: [Text], has_ended: Bool) -> Bool {
   not has_ended and ahead.size < phrase.size and phrase.starts_with(ahead)

@@ -123,6 +123,8 @@ pub fn phrase(text: Str) -> Phrase { spellings(text).map(word => unicode.fold_si
 // Unlike a hyphen, these part two words even with no spaces around them.
 fn is_dash(char: Char) -> Bool { char is '‒' | '–' | '—' | '―' | '⸺' | '⸻' | '﹘' }
 
+pub fn has_dash(text: Str) -> Bool { text.chars.any(is_dash) }
+
 fn without_outer_dashes(text: Str) -> Str {
   unicode.trim_where(text, char => is_dash(char) or is_punctuation(char))
 }
