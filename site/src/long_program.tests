@@ -9,7 +9,7 @@ fn hour_of_news() -> Project {
   news = kent.programs[0]
   var timed = ""
   for round in 0..100 {
-    for word in news.recording().heard {
+    for word in news.recording(kent.abbreviations).heard {
       at = round * 37_000 + word.at
       timed.add("{at / 1000}.{(at % 1000).zero_pad(3)} {word.text}\n")
     }

@@ -34,8 +34,9 @@ pub live is_sample = @saved.value == sample.kent
 pub live programs = @saved.value.programs
 pub live clauses = @saved.value.clauses
 pub live limit = @saved.value.limit
+pub live abbreviations = @saved.value.abbreviations
 
-pub live recordings = @programs.map(it => it.recording())
+pub live recordings = @programs.map(it => it.recording(@abbreviations))
 pub live reviews = @recordings.map(it => Review(it, @clauses, @limit))
 
 live chosen = @programs.find_where(it => it.name == @chosen_name) else 0

@@ -5,7 +5,8 @@ import ./transcript
 
 test "at every moment, a heard word is either on its way to the screen or held within the limit" {
   limit = each(0, 300, 900, 3000)
-  captions = Review(kent.programs[each(0..3)].recording(), kent.clauses, limit).captions
+  captions =
+    Review(kent.programs[each(0..3)].recording(kent.abbreviations), kent.clauses, limit).captions
   for now in 0..span(captions.heard).1 by 50 {
     released = captions.shown.filter(it => it.at <= now).sum(it => it.to - it.from)
     hold = hold_at(captions, now)

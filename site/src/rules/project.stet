@@ -1,8 +1,9 @@
-// All of a captioner's work, as it's saved: the programs, the clauses and the hold limit.
+// All of a captioner's work, as it's saved: programs, clauses, hold limit and abbreviations.
 import json { Json }
 import unicode
 import ./clause { Clause }
 import ./review { Recording }
+import ./sentences
 import ./transcript
 
 // The slider offers limits up to three seconds, in tenths.
@@ -16,18 +17,24 @@ pub data Program {
   transcript: Text = "",
   corrected: Text = "",
   counts_capitals: Bool = true,
+  follows_sentences: Bool = true,
 }
 
 pub Program is Json
 
 // The editor lets no unreadable transcript in, and the page points out one that came another way.
-pub fn Program.recording(self) -> Recording {
-  heard = transcript.read(@transcript) catch _ { [] }
+pub fn Program.recording(self, abbreviations: [Text]) -> Recording {
+  spoken = transcript.read(@transcript) catch _ { [] }
+  heard = sentences.marked(spoken, abbreviations, @follows_sentences)
   Recording(@name, heard, transcript.prose(@corrected, @transcript), @counts_capitals)
 }
 
-pub data Project { programs: List<Program>, clauses: List<Clause>, limit: Limit }
-  where not programs.is_empty()
+pub data Project {
+  programs: List<Program>,
+  clauses: List<Clause>,
+  limit: Limit,
+  abbreviations: List<Text> = ["Mr", "Mrs", "Ms", "Dr", "St"],
+} where not programs.is_empty()
 
 pub Project is Json
 
@@ -38,6 +45,7 @@ pub fn Project.decode(text: Str) -> Project? {
   claim if result is some(work) and stored is some(before) {
     work.programs == before.programs
       and work.limit == before.limit
+      and work.abbreviations == before.abbreviations
       and work.clauses.size == before.clauses.size
       and every at, written in before.clauses {
         work.clauses[at] == Clause { ..written, is_on: written.is_on and written.problem() is none }

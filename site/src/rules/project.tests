@@ -53,7 +53,9 @@ test "a project's file reads back, unless it has been damaged" {
 }
 
 test "the sample has the findings that were written into it" {
-  tallies = kent.programs.map(it => Review(it.recording(), kent.clauses, kent.limit).tally)
+  tallies = kent.programs.map(
+    it => Review(it.recording(kent.abbreviations), kent.clauses, kent.limit).tally
+  )
   expect tallies == [
     Tally { fixed: 6, broken: 1, left: 4 },
     Tally { fixed: 2, left: 2 },
@@ -76,7 +78,8 @@ test "a copy that's the transcript put right doesn't have its times counted as w
     ("0 good evening", "2 --> 3\nGood\n\n1 --> 2\nevening"),
   )
 
-  expect Program { transcript: timed, corrected }.recording().corrected == ["Good", "evening"]
+  expect Program { transcript: timed, corrected }.recording(kent.abbreviations).corrected
+    == ["Good", "evening"]
 }
 
 type Stamp = whole | decimal | clock | bracketed
@@ -104,7 +107,7 @@ test "a copy has the same words with the transcript's times as without" (
     plain.add(line)
   }
 
-  expect Program { transcript: timed, corrected }.recording().corrected
+  expect Program { transcript: timed, corrected }.recording(kent.abbreviations).corrected
     == unicode.words(plain).map(it => "{it}")
 }
 
@@ -153,9 +156,24 @@ test "a transcript, its complaint and its copy are the same however their lines 
   readings = [("\n", "\n"), ("\r", "\r"), ("\r\n", "\r"), ("\r", "\r\n")].map(endings => {
     timed = heard.map(line => "{line.text}{endings.0}").join("")
     right = corrected.map(line => "{line.text}{endings.1}").join("")
-    recording = Program { transcript: timed, corrected: right }.recording()
+    recording = Program { transcript: timed, corrected: right }.recording(kent.abbreviations)
     (recording.heard, recording.corrected, transcript.first_fault(timed))
   })
 
   for reading in readings { expect reading == readings[0] }
+}
+
+test "an older project has the five abbreviations, and its programs follow their sentences" {
+  older =
+    `{"programs":[{"name":"News","transcript":"0 Mrs. Ms. Prof. Green"}],"clauses":[],"limit":0}`
+  work = each(Project.decode(older), Project.read(older)) else panic("it's a project")
+  expect work.abbreviations == ["Mr", "Mrs", "Ms", "Dr", "St"]
+  expect work.programs[0].recording(work.abbreviations).heard.map(it => it.ends_sentence)
+    == [false, false, true, true]
+}
+
+test "a file keeps a switch that's off, and a list of abbreviations that has been emptied" {
+  programs = [Program { name: "News", follows_sentences: false }]
+  work = Project { ..kent, programs, abbreviations: [] }
+  expect Project.read(json.encode(work)) == work
 }

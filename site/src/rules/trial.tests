@@ -14,7 +14,12 @@ fn first_mistake(recording: Recording, clauses: [Clause]) -> Finding {
 
 test "a trial counts the draft's own uses, and what all the clauses do in every program" {
   draft = Clause { heard: "made stone", replacement: "Maidstone" }
-  tried = Trial(draft, kent.clauses, kent.programs.map(it => it.recording()), kent.limit)
+  tried = Trial(
+    draft,
+    kent.clauses,
+    kent.programs.map(it => it.recording(kent.abbreviations)),
+    kent.limit,
+  )
   expect tried.uses == 5 and tried.total == Tally { fixed: 16, broken: 2, left: 4 }
   expect tried.sightings.map(it => "{it.program} {it.finding.verdict.name}")
     == ["1 broken", "0 fixed", "0 fixed", "1 fixed", "2 fixed"]

@@ -5,7 +5,16 @@ import unicode
 pub type Millis = Int where it >= 0
 
 // A word from the speech recognizer, with any punctuation, and the time at which it arrived.
-pub data Word { text: Text, at: Millis }
+// sentences.stet fills in the rest.
+pub data Word {
+  text: Text,
+  at: Millis,
+  has_abbreviation_stop: Bool = false,
+  // A sentence ends at this word.
+  ends_sentence: Bool = false,
+  // A sentence begins at this word, even if the word before it didn't end one.
+  interrupts: Bool = false,
+}
 
 pub spec fn is_in_order(heard: [Word]) -> Bool {
   every later in 0..heard.size {
@@ -49,7 +58,7 @@ pub fn bare(text: Str) -> Str {
 }
 
 // What opens a text, its bare words, and what closes it.
-fn split_marks(text: Str) -> (Str, Str, Str) {
+pub fn split_marks(text: Str) -> (Str, Str, Str) {
   inner = bare(text)
   if not inner.is_empty() and text.cut_text(inner) is (opening, some(closing)) {
     (opening, inner, closing)
@@ -146,6 +155,11 @@ pub fn parted_phrase(text: Str) -> Phrase { phrase(unicode.split_where(text, is_
 
 pub fn has_lone_hyphen(text: Str) -> Bool {
   unicode.words(text).any(word => word.chars.any(is_hyphen) and is_only_marks(word))
+}
+
+// The lone hyphens that go with a text's first word. It's empty if there are none.
+pub fn speakers_dash(text: Str) -> Text {
+  tidy(unicode.split_where(split_marks(text).0, char => not is_hyphen(char)).join(" "))
 }
 
 // Trims a text, and leaves one space between its words.

@@ -1,0 +1,78 @@
+// Finds where a transcript's sentences end. It sees only the heard words, and no clause.
+import unicode
+import ./words { Word, is_in_order }
+
+// What follows a full stop at the start of these marks, unless it begins an ellipsis.
+fn after_stop(marks: Str) -> Str? {
+  rest = try marks.strip_prefix(".")
+  if rest.starts_with(".") { none } else { rest }
+}
+
+// Whether a full stop touches the end of a text's words.
+pub fn has_touching_stop(text: Str) -> Bool { after_stop(words.split_marks(text).2) is not none }
+
+// A word such as "네" is one letter too, but its script has no capitals, and so no initials.
+fn is_initial(text: Str) -> Bool {
+  text.char_count() == 1
+    and text.chars.all(char => unicode.is_upper(char) or unicode.is_lower(char))
+}
+
+fn has_abbreviation_stop(text: Str, listed: [Text]) -> Bool {
+  if not has_touching_stop(text) { return false }
+  key = words.key(text)
+  last = words.split_last_part(key).1
+  listed.has(key) or listed.has(last) or last.split('.').list().all(is_initial)
+}
+
+// Whether the dot between these marks is one of several. A single space doesn't part single dots,
+// but "seven. ..." has a full stop and then an ellipsis.
+fn is_in_ellipsis(before: Str, after: Str) -> Bool {
+  before.ends_with(".")
+    or after.starts_with(".")
+    or (before.ends_with(". ") and not before.ends_with(".. "))
+    or (after.starts_with(" .") and not after.starts_with(" .."))
+}
+
+// Those of a word's closing marks that end a sentence.
+pub fn ending_marks(word: Word) -> Text {
+  marks = words.split_marks(word.text).2
+  closing = if word.has_abbreviation_stop and after_stop(marks) is some(rest) {
+    rest
+  } else {
+    marks
+  }
+
+  var found = ""
+  for (at, char) in unicode.char_indices(closing) {
+    is_full_stop = char == '.' and not is_in_ellipsis(closing[..at], closing[at + 1..])
+    if is_full_stop or char is '?' | '!' | '。' | '？' | '！' { found.push_char(char) }
+  }
+
+  found
+}
+
+// Marks a transcript's sentences. Unless they're followed, it's all one, which its last word ends.
+pub fn marked(heard: [Word], abbreviations: [Text], is_followed: Bool) -> List<Word> {
+  proved require is_in_order(heard)
+  claim result.size == heard.size and is_in_order(result)
+  claim every i, word in result { word.text == heard[i].text and word.at == heard[i].at }
+  claim every i, word in result {
+    word.ends_sentence == (i == heard.size - 1 or (is_followed and ending_marks(word) != ""))
+      and word.interrupts == (is_followed and words.speakers_dash(word.text) != "")
+  }
+
+  listed = abbreviations.map(it => words.key(it))
+  List.filled_by(heard.size, i => {
+    word = Word { ..heard[i], has_abbreviation_stop: has_abbreviation_stop(heard[i].text, listed) }
+    Word {
+      ..word,
+      ends_sentence: i == heard.size - 1 or (is_followed and not ending_marks(word).is_empty()),
+      interrupts: is_followed and not words.speakers_dash(word.text).is_empty(),
+    }
+  })
+}
+
+// Whether a sentence begins or ends just before the word at this position.
+pub fn is_break(heard: [Word], at: Size) -> Bool {
+  at == 0 or at >= heard.size or heard[at - 1].ends_sentence or heard[at].interrupts
+}
