@@ -1,19 +1,21 @@
 // Takes a transcript a word at a time, holds words back while a better match is possible, and
 // releases them to the screen. The page's rules are the claims on Captioner.
 import ./matching { Contest, Pattern }
+import ./sentences
 import ./words { Millis, Word, is_in_order }
 
 // The heard words `from..to` went on screen as `text`, at the time `at`. The other fields say what
-// was known then: how many words had `arrived`, and whether the transcript had ended.
+// was known then of their sentence: its start, how far it had `arrived`, and whether it had ended.
 pub data Release {
   from: Size,
   to: Size,
   text: Text,
   at: Millis,
   contest: Contest,
+  sentence_start: Size,
   arrived: Size,
   had_ended: Bool,
-} where from < to <= arrived
+} where sentence_start <= from < to <= arrived
 
 pub type Captioner {
   pub readonly patterns: List<Pattern>,
@@ -23,6 +25,8 @@ pub type Captioner {
   pub readonly shown: List<Release> = [],
   pub readonly first_held: Size = 0,
   now: Millis = 0,
+  // These are about the latest sentence, which has any words that are held.
+  sentence_start: Size = 0,
   has_ended: Bool = false,
 }
   // Patterns are matched against `keys`, which only ever has heard words, and no replacements.
@@ -32,8 +36,28 @@ pub type Captioner {
   // Every word that isn't held was released once, in its turn.
   claim @first_held <= @heard.size and covers(@shown, @first_held)
   claim every release in @shown { release.at <= @now and release.arrived <= @heard.size }
+  // No match or condition saw a word of another sentence.
+  claim @sentence_start <= @first_held
+    and sentences.are_in_one(@heard, @sentence_start, @heard.size)
   claim every release in @shown {
-    if release.had_ended { @has_ended and release.arrived == @heard.size }
+    sentences.are_in_one(@heard, release.sentence_start, release.arrived)
+  }
+  // A sentence was taken to have ended only once that had been heard, or the transcript was over.
+  claim every release in @shown {
+    if release.had_ended and not @heard[release.arrived - 1].ends_sentence {
+      if release.arrived < @heard.size {
+        @heard[release.arrived].interrupts and @heard[release.arrived].at == release.at
+      } else {
+        @has_ended and release.at == @now
+      }
+    }
+  }
+  // No word was held after its sentence's last word came.
+  claim every release in @shown {
+    if @heard[release.arrived - 1].ends_sentence { release.at == @heard[release.arrived - 1].at }
+  }
+  claim if @heard.last() is some(last) and last.ends_sentence {
+    @has_ended and (@first_held == @heard.size or @now == last.at)
   }
   // No word was held longer than the limit, and none that's still held has been.
   claim every release in @shown { is_on_time(release, @heard, @limit) }
@@ -54,12 +78,21 @@ pub type Captioner {
       @patterns,
       @heard[..release.arrived],
       @keys,
+      release.sentence_start,
       release.from,
       last_time(@shown[..i]),
       release.at,
     )
   }
-  claim was_in_doubt(@patterns, @heard, @keys, @first_held, last_time(@shown), @now)
+  claim was_in_doubt(
+    @patterns,
+    @heard,
+    @keys,
+    @sentence_start,
+    @first_held,
+    last_time(@shown),
+    @now,
+  )
   // A word that has been shown is never changed.
   claim every method { (old @shown).is_prefix_of(@shown) }
 
@@ -86,21 +119,23 @@ pub spec fn was_in_doubt(
   patterns: [Pattern],
   heard: [Word],
   keys: [Text],
+  sentence_start: Int,
   from: Int,
   since: Int,
   until: Int,
 ) -> Bool {
-  0 <= from and heard.size <= keys.size and every count in from + 1..=heard.size {
+  0 <= sentence_start <= from and heard.size <= keys.size and every count in from + 1..=heard.size {
     next_time = if count < heard.size { heard[count].at } else { until }
     if max(since, heard[count - 1].at) < next_time {
-      not matching.is_decided(patterns, keys[..from], keys[from..count], false)
+      not matching.is_decided(patterns, keys[sentence_start..from], keys[from..count], false)
     }
   }
 }
 
 pub spec fn has_best_match(release: Release, patterns: [Pattern], keys: [Text]) -> Bool {
   if release.arrived > keys.size { return false }
-  (behind, ahead) = (keys[..release.from], keys[release.from..release.arrived])
+  (behind, ahead) =
+    (keys[release.sentence_start..release.from], keys[release.from..release.arrived])
   matching.is_outcome(release.contest, patterns, behind, ahead, release.had_ended)
 }
 
@@ -126,7 +161,7 @@ fn Captioner.release(edit self, contest: Contest) {
   proved require matching.is_outcome(
     contest,
     @patterns,
-    @keys[..@first_held],
+    @keys[@sentence_start..@first_held],
     @keys[@first_held..],
     @has_ended,
   )
@@ -148,6 +183,7 @@ fn Captioner.release(edit self, contest: Contest) {
     text,
     at: @now,
     contest,
+    sentence_start: @sentence_start,
     arrived: @heard.size,
     had_ended: @has_ended,
   })
@@ -156,18 +192,32 @@ fn Captioner.release(edit self, contest: Contest) {
 }
 
 fn Captioner.contest(self) -> Contest {
-  matching.contest(@patterns, @keys[..@first_held], @keys[@first_held..], @has_ended)
+  matching.contest(@patterns, @keys[@sentence_start..@first_held], @keys[@first_held..], @has_ended)
 }
 
 // Whether any words that are held are waiting for a match that could still win.
 spec fn Captioner.holds_only_for_a_match(self) -> Bool {
   @first_held == @heard.size
-    or not matching.is_decided(@patterns, @keys[..@first_held], @keys[@first_held..], @has_ended)
+    or not matching.is_decided(
+      @patterns,
+      @keys[@sentence_start..@first_held],
+      @keys[@first_held..],
+      @has_ended,
+    )
+}
+
+// How things stand between two words.
+spec fn Captioner.is_listening(self) -> Bool {
+  @holds_only_for_a_match()
+    and if @has_ended {
+      @first_held == @heard.size and @heard.last()?.ends_sentence == true
+    }
 }
 
 // Releases words for as long as there's nothing to wait for.
 fn Captioner.release_decided(edit self) {
   claim @holds_only_for_a_match() and @first_held >= old @first_held
+  claim if @has_ended { @first_held == @heard.size }
 
   while @first_held < @heard.size {
     contest = @contest()
@@ -178,7 +228,7 @@ fn Captioner.release_decided(edit self) {
 
 // Lets time pass with no new word. One that arrives just as the limit is reached is still in time.
 fn Captioner.wait_until(edit self, time: Millis) {
-  proved require @now <= time and not @has_ended and @holds_only_for_a_match()
+  proved require @now <= time and @is_listening()
   claim @now == time
 
   while @first_held < @heard.size and time - @heard[@first_held].at > @limit {
@@ -194,24 +244,27 @@ fn Captioner.wait_until(edit self, time: Millis) {
 
 // The clock only moves on while what's held is waiting for a match, and is within the limit.
 fn Captioner.hold_until(edit self, time: Millis) {
-  proved require @now <= time and not @has_ended and @holds_only_for_a_match()
+  proved require @now <= time and @is_listening()
   proved require @first_held == @heard.size or time <= @heard[@first_held].at + @limit
 
   @now = time
 }
 
 fn Captioner.hear(edit self, word: Word) {
-  proved require @now <= word.at and not @has_ended and @holds_only_for_a_match()
+  proved require @now <= word.at and @is_listening()
   claim @heard == old @heard + [word] and @now == word.at
-  claim @holds_only_for_a_match()
+  claim @is_listening()
 
   @wait_until(word.at)
+  if word.interrupts { @end_sentence() }
+  if @has_ended { @sentence_start = @heard.size }
+  @has_ended = word.ends_sentence
   @keys.push(words.key(word.text))
   @heard.push(word)
   @release_decided()
 }
 
-fn Captioner.finish(edit self) {
+fn Captioner.end_sentence(edit self) {
   @has_ended = true
   @release_decided()
 }
@@ -229,23 +282,27 @@ pub fn replay(patterns: [Pattern], limit: Millis, transcript: [Word]) -> Caption
   var captioner = Captioner { patterns, limit }
   for at, word in transcript {
     // Between words, nothing is held but for a match, which is what lets the clock move on.
-    invariant captioner.heard == transcript[..at] and captioner.holds_only_for_a_match()
+    invariant captioner.heard == transcript[..at] and captioner.is_listening()
 
     captioner.hear(word)
   }
 
-  captioner.finish()
+  captioner.end_sentence()
   captioner
 }
 
-// However short the limit, no word is replaced where the whole transcript doesn't fit the pattern.
+// However short the limit, no word is replaced where its whole sentence, `start..end`, doesn't fit
+// the pattern.
 // And a better match that does fit is only ever lost by waiting for it as long as the limit allows.
-pub proof fn haste_does_no_harm(captioner: Captioner, index: Size) {
-  require index < captioner.shown.size
+pub proof fn haste_does_no_harm(captioner: Captioner, index: Size, start: Size, end: Size) {
+  require index < captioner.shown.size and start <= captioner.shown[index].from < end
+  require sentences.are_in_one(captioner.heard, start, end)
+    and sentences.is_break(captioner.heard, end)
 
   spec release = captioner.shown[index]
-  spec behind = captioner.keys[..release.from]
-  spec ahead = captioner.keys[release.from..]
+  spec behind = captioner.keys[start..release.from]
+  spec ahead = captioner.keys[release.from..end]
+  claim release.to <= end
   claim if release.contest.winner is some(winner) {
     matching.fits(captioner.patterns[winner], behind, ahead)
   }
@@ -258,7 +315,7 @@ pub proof fn haste_does_no_harm(captioner: Captioner, index: Size) {
     }
   }
 
-  // What was known at the time agrees with the whole transcript.
+  // What was known at the time agrees with the whole sentence.
   spec arrived = release.arrived - release.from
   prove every pattern in captioner.patterns {
     match pattern.standing(behind, ahead[..arrived], release.had_ended) {
@@ -268,5 +325,16 @@ pub proof fn haste_does_no_harm(captioner: Captioner, index: Size) {
     }
   } by {
     matching.verdicts_are_final(pattern, behind, ahead, arrived, release.had_ended)
+  }
+}
+
+// No word is still held once its sentence's last word has come, or the next speaker's first.
+pub proof fn nothing_outlasts_its_sentence(captioner: Captioner, index: Size, word: Size) {
+  require index < captioner.shown.size and word < captioner.heard.size
+
+  spec (release, later) = (captioner.shown[index], captioner.heard[word])
+  claim if (later.ends_sentence and word >= release.from)
+      or (later.interrupts and word > release.from) {
+    release.at <= later.at
   }
 }

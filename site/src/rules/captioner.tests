@@ -59,7 +59,7 @@ test "punctuation that stands alone is dealt with as part of its word" {
 
 // The model below ticks through every millisecond. It doesn't reason about what's still possible,
 // but tries each way in which the transcript could go on. Its words are single letters, so the
-// phrase "a b" is "ab".
+// phrase "a b" is "ab". It tells a sentence's end from the words' own text.
 data Rule {
   heard: Text,
   only_after: List<Text> = [],
@@ -96,21 +96,35 @@ fn judge(rules: [Rule], said: Str, at: Int, has_ended: Bool) -> (Int?, Bool) {
   (none, is_open)
 }
 
+fn letter_of(word: Word) -> Str {
+  if word.text.has('a') { "a" } else { "b" }
+}
+
+fn are_parted(word: Word, next: Word) -> Bool { word.text.has('.') or next.text.has('-') }
+
 fn model(rules: [Rule], limit: Int, transcript: [Word]) -> List<Text> {
   var shown = List<Text>(), next = 0, now = 0
   while next < transcript.size {
-    said = transcript.filter(word => word.at <= now).map(word => word.text).join("")
-    if next == said.size {
+    arrived = transcript.filter(word => word.at <= now)
+    if next == arrived.size {
       now += 1
       continue
     }
 
-    (winner, is_open) = judge(rules, said, next, said.size == transcript.size)
+    var start = next, end = next + 1
+    while start > 0 and not are_parted(arrived[start - 1], arrived[start]) { start -= 1 }
+    while end < arrived.size and not are_parted(arrived[end - 1], arrived[end]) { end += 1 }
+    has_ended = end < arrived.size or end == transcript.size or arrived[end - 1].text.has('.')
+    said = arrived[start..end].map(letter_of).join("")
+
+    (winner, is_open) = judge(rules, said, next - start, has_ended)
     if is_open and now < transcript[next].at + limit {
       now += 1
     } else if winner is some(i) {
-      shown.push("a b {i}@{now}")
+      dash = if transcript[next].text.has('-') { "- " } else { "" }
       next += rules[i].heard.size
+      stop = if transcript[next - 1].text.has('.') { " ." } else { "" }
+      shown.push("{dash}a b {i}{stop}@{now}")
     } else {
       shown.push("{transcript[next].text}@{now}")
       next += 1
@@ -123,11 +137,12 @@ fn model(rules: [Rule], limit: Int, transcript: [Word]) -> List<Text> {
 fn spaced(letters: Str) -> Text { letters.replace("a", "a ").replace("b", "b ") }
 
 // The rules go in as a captioner would write them, so that making patterns is compared too.
-fn expect_as_in_model(rules: [Rule], limit: Millis, speech: [(Letter, Gap)]) {
+fn expect_as_in_model(rules: [Rule], limit: Millis, speech: [(Letter, Gap)], marks: [Marks]) {
   var transcript = List<Word>(), now = 0
-  for (letter, gap) in speech {
+  for i, (letter, gap) in speech {
     now += gap
-    transcript.push(Word { text: letter.name, at: now })
+    around = marks.get(i) else Marks.unmarked
+    transcript.push(Word { text: "{around.dash}{letter.name}{around.stop}", at: now })
   }
 
   clauses = List.filled_by(rules.size, i => Clause {
@@ -140,8 +155,17 @@ fn expect_as_in_model(rules: [Rule], limit: Millis, speech: [(Letter, Gap)]) {
     never_before: rules[i].never_before.map(it => spaced(it)),
   })
 
-  shown = replay(clause.patterns_for(clauses, "News"), limit, transcript).shown
+  heard = sentences.marked(transcript, [], true)
+  shown = replay(clause.patterns_for(clauses, "News"), limit, heard).shown
   expect shown.map(it => "{it.text}@{it.at}") == model(rules, limit, transcript)
+}
+
+// The stop stands apart, since one that touched a single letter would make it an initial.
+table Marks | dash: Str | stop: Str {
+  unmarked  | ""        | ""
+  stopped   | ""        | " ."
+  dashed    | "- "      | ""
+  both      | "- "      | " ."
 }
 
 type Letter = a | b
@@ -161,6 +185,7 @@ test "shows the same words at the same times as a slow model" (
   short_rules: List<ShortRule>,
   limit: Gap,
   speech: List<(Letter, Gap)>,
+  marks: List<Marks>,
 ) {
   rules = short_rules.map(it => Rule {
     heard: "{it.first.name}{it.second?.name else ""}",
@@ -170,7 +195,8 @@ test "shows the same words at the same times as a slow model" (
     never_before: it.after.forbidden(),
   })
 
-  expect_as_in_model(rules, limit, speech)
+  expect_as_in_model(rules, limit, speech, [])
+  expect_as_in_model(rules, limit, speech, marks)
 }
 
 fn any_phrase(edit rng: Rng) -> Text {
@@ -193,7 +219,11 @@ test "so it does with several phrases to a side, both required and forbidden" (s
   })
 
   speech: List<(Letter, Gap)> = List.filled_by(24, _ => (Letter.all[rng.below(2)], rng.below(4)))
-  expect_as_in_model(rules, rng.below(10), speech)
+  limit = rng.below(10)
+  expect_as_in_model(rules, limit, speech, [])
+
+  marks = speech.map(_ => Marks.all[max(rng.below(12) - 8, 0)])
+  expect_as_in_model(rules, limit, speech, marks)
 }
 
 table Mark     | text: Str | is_apostrophe: Bool {

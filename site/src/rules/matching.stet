@@ -1,4 +1,5 @@
-// Decides which pattern matches at one place in a transcript that is still arriving.
+// Decides which pattern matches at one place in a sentence that is still arriving. It's given the
+// keys of just that sentence.
 import ./exception
 import ./words { Apostrophes, Phrase }
 
@@ -19,7 +20,7 @@ pub data Pattern {
 // A match is `possible` while it depends on words that haven't arrived.
 pub type Standing = ruled_out | possible | complete
 
-// What a pattern means: whether it matches at the start of `ahead`, in a finished transcript.
+// What a pattern means: whether it matches at the start of `ahead`, in a finished sentence.
 pub spec fn fits(pattern: Pattern, behind: [Text], ahead: [Text]) -> Bool {
   if not pattern.heard.is_prefix_of(ahead) { return false }
   rest = ahead[pattern.heard.size..]
@@ -133,7 +134,7 @@ pub proof fn verdicts_are_final(
   }
 }
 
-// A match is only left open if it's really in doubt. The transcript could end in a way that it
+// A match is only left open if it's really in doubt. The sentence could end in a way that it
 // fits, and in a way that it doesn't.
 pub proof fn doubt_is_real(pattern: Pattern, behind: [Text], ahead: [Text]) {
   require pattern.standing(behind, ahead, false) == :possible

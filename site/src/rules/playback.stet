@@ -215,11 +215,12 @@ pub fn hold_at(captions: Captioner, now: Millis) -> Hold? {
   claim if result is some(hold) { 0 <= hold.waited < captions.limit }
 
   released = captions.shown.partition_point(release => release.at <= now)
-  from = (try captions.shown.get(released)).from
+  next = try captions.shown.get(released)
+  from = next.from
   arrived = captions.heard.partition_point(word => word.at <= now)
   if from >= arrived { return none }
 
-  (behind, ahead) = (captions.keys[..from], captions.keys[from..arrived])
+  (behind, ahead) = (captions.keys[next.sentence_start..from], captions.keys[from..arrived])
   contest = matching.contest(captions.patterns, behind, ahead, false)
   awaited = contest.challenger else panic("a word is only held for a match that's still possible")
   Hold {

@@ -1,7 +1,6 @@
 import ./clause { Clause }
-import ./review { Recording }
+import ./project { Program }
 import ./sample { kent }
-import ./transcript
 
 test "at every moment, a heard word is either on its way to the screen or held within the limit" {
   limit = each(0, 300, 900, 3000)
@@ -25,7 +24,7 @@ fn review_of(
   limit: Millis = 900,
   corrected: Str = "",
 ) -> Review {
-  Review(Recording("News", transcript.read(lines), corrected, true), clauses, limit)
+  Review(Program { name: "News", transcript: lines, corrected }.recording([]), clauses, limit)
 }
 
 fn screen(layout: Layout, now: Millis) -> List<Text> {
@@ -74,6 +73,14 @@ test "the hold bar names the clause that's waited for, and not the one that's co
 
   expect hold_at(review_of("0 ton bridge is", clauses).captions, 400)
     == Hold { words: ["ton", "bridge"], waited: 400, clause_id: 8 }
+}
+
+test "the hold bar's clause isn't ruled out by the sentence before" {
+  clauses = [
+    Clause { id: 7, heard: "ton bridge", replacement: "Tonbridge", never_after: ["forty"] },
+  ]
+  expect hold_at(review_of("0 forty. Ton bridge", clauses).captions, 400)
+    == Hold { words: ["Ton"], waited: 50, clause_id: 7 }
 }
 
 // Some words, which are far apart in length so that lines fill unevenly.

@@ -5,6 +5,7 @@ import ./clause { Clause }
 import ./comparison { Stretch, Verdict }
 import ./edits
 import ./matching
+import ./sentences
 import ./words { Millis, Phrase, Word, is_in_order }
 
 // A program's transcript and its corrected copy, which have been split into words.
@@ -198,10 +199,15 @@ fn delay(captions: Captioner) -> Delay {
 
 // For each heard word, the clause that the limit stopped from taking it, if there is one.
 fn late_clauses(captions: Captioner) -> List<Int?> {
-  var late: List<Int?> = List.filled(captions.heard.size, none)
+  var late: List<Int?> = List.filled(captions.heard.size, none), sentence_end = 0
   for release in captions.shown {
     if release.contest.challenger is none { continue }
-    (behind, ahead) = (captions.keys[..release.from], captions.keys[release.from..])
+    if sentence_end <= release.from {
+      sentence_end = sentences.end_of(captions.heard, release.from)
+    }
+
+    behind = captions.keys[release.sentence_start..release.from]
+    ahead = captions.keys[release.from..sentence_end]
     winner = matching.contest(captions.patterns, behind, ahead, true).winner else continue
     if winner == release.contest.winner { continue }
     pattern = captions.patterns[winner]

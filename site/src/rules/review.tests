@@ -1,5 +1,5 @@
 import ./helpers { long_texts, plain_errors, plain_table, timed }
-import ./transcript
+import ./project { Program }
 
 const clauses = [
   Clause { id: 7, heard: "ton bridge", replacement: "Tonbridge" },
@@ -82,12 +82,26 @@ const towns = [
 ]
 
 fn recorded(lines: Str, corrected: Str, counts_capitals: Bool = true) -> Recording {
-  Recording("News", transcript.read(lines), corrected, counts_capitals)
+  Program { name: "News", transcript: lines, corrected, counts_capitals }.recording([])
 }
 
 fn accuracies(recording: Recording) -> Text {
   (heard, shown) = Review(recording, towns, 900).accuracy(recording) else panic("it has a copy")
   "{heard.to_fixed(1)} as heard, {shown.to_fixed(1)} as shown"
+}
+
+test "a clause is late only if it would have matched within its sentence" {
+  town = [Clause { ..towns[0], never_after: ["dug"], never_before: ["fell"] }]
+  (lines, is_late) = each(
+    ("0 seven\n3 oaks", true),
+    ("0 seven\n3 - oaks", false),
+    ("0 seven\n3 oaks fell", false),
+    ("0 we dug. seven\n3 oaks. fell", true),
+    ("0 seven oaks\n3 - fell", true),
+  )
+
+  findings = Review(recorded(lines, "Sevenoaks"), town, 900).findings
+  expect findings.any(it => it.late_clause_id == 1) == is_late
 }
 
 test "word accuracy counts the fewest changes that make the copy" {
@@ -362,21 +376,26 @@ table Mark | text: Str {
   several  | "… ) ("
 }
 
-// The lines are all timed alike, so that only the marks differ.
+// The lines are all timed alike, so that only the marks differ. A hyphen that begins a line is a
+// speaker's dash, which is meant to make a difference where sentences are followed.
 test "marks that stand alone change no match, no delay and no verdict" (
   speech: List<(Mark, Letter, Mark, Gap)>,
   corrected: List<Letter>,
   limit: Gap,
+  follows_sentences: Bool,
 ) {
   var plain = "", marked = "", second = 0
   for (before, letter, after, gap) in speech {
     second += gap
     plain.add("{second} {letter.name}\n")
-    marked.add("{second} {before.text}\n{second} {letter.name}\n{second} {after.text}\n")
+    if not (follows_sentences and before.text.has('-')) { marked.add("{second} {before.text}\n") }
+    gap_after = if follows_sentences and after.text.has('-') { " " } else { "\n{second} " }
+    marked.add("{second} {letter.name}{gap_after}{after.text}\n")
   }
 
   reports = [plain, marked].map(lines => {
-    review = Review(recorded(lines, spelled(corrected)), habits, limit * 1000)
+    program = Program { transcript: lines, corrected: spelled(corrected), follows_sentences }
+    review = Review(program.recording([]), habits, limit * 1000)
     (review.captions.shown.map(it => (it.contest.winner, it.at)), review.delay, review.tally)
   })
 

@@ -76,3 +76,23 @@ pub fn marked(heard: [Word], abbreviations: [Text], is_followed: Bool) -> List<W
 pub fn is_break(heard: [Word], at: Size) -> Bool {
   at == 0 or at >= heard.size or heard[at - 1].ends_sentence or heard[at].interrupts
 }
+
+// Whether the words `start..to` begin a sentence, and are all in it.
+pub spec fn are_in_one(heard: [Word], start: Int, to: Int) -> Bool {
+  0 <= start <= to <= heard.size
+    and (start == 0
+      or start < heard.size and (heard[start - 1].ends_sentence or heard[start].interrupts))
+    and every at in start + 1..to { not heard[at - 1].ends_sentence and not heard[at].interrupts }
+}
+
+// The position just after the sentence that has this word.
+pub fn end_of(heard: [Word], word: Size) -> Size {
+  require word < heard.size
+  claim word < result <= heard.size and is_break(heard, result)
+  claim every at in word + 1..result { not is_break(heard, at) }
+
+  var end = word + 1
+  while not is_break(heard, end) { end += 1 }
+
+  end
+}

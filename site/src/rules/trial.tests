@@ -1,10 +1,11 @@
+import ./project { Program }
 import ./sample { kent }
 import ./transcript
 
 const town = Clause { id: 1, heard: "seven oaks", replacement: "Sevenoaks" }
 
 fn recorded(heard: Str, corrected: Str) -> Recording {
-  Recording("News", transcript.read("0 {heard}"), corrected, true)
+  Program { name: "News", transcript: "0 {heard}", corrected }.recording(kent.abbreviations)
 }
 
 fn first_mistake(recording: Recording, clauses: [Clause]) -> Finding {

@@ -1,0 +1,60 @@
+// What the page shows and reports where a transcript has several sentences.
+import json
+import test_tabs { BrowserTab, css, open_blank_tab, open_tab }
+import ./rules/clause { Clause }
+import ./rules/project { Program, Project }
+
+with test_tabs
+
+const town = Clause { id: 1, heard: "seven oaks", replacement: "Sevenoaks" }
+
+fn open_program(clauses: [Clause], transcript: Str, corrected: Str = "") -> BrowserTab {
+  programs = [Program { name: "News", transcript, corrected }]
+  tab = open_blank_tab()
+  tab.store(:local, "project", json.encode(Project { programs, clauses, limit: 2000 }))
+  tab.visit("/")
+  tab
+}
+
+// The monitor's lines at each of these times, with a slash between two.
+fn screens(tab: BrowserTab, times: [Int]) -> List<Text> {
+  times.map(time => {
+    tab.type("Position", "{time}")
+    tab.texts(css(".captions p")).join(" / ")
+  })
+}
+
+test "a match doesn't cross a full stop, but crosses an ellipsis" {
+  tab = open_program([town], "0 It was seven. Oaks fell in seven... oaks")
+  expect screens(tab, [699, 700, 2450])
+    == ["It was", "It was seven.", "It was seven. Oaks fell in / Sevenoaks"]
+  expect tab.texts(css(".scores .figure")).last() == "1 of 8"
+}
+
+test "an exception isn't waited for after a full stop, or broken by the next sentence" {
+  tab = open_program(
+    [Clause { ..town, never_before: ["fell"] }],
+    "0 in seven oaks.\n3 Fell walkers",
+  )
+  expect screens(tab, [699, 700, 3350]) == ["in", "in Sevenoaks.", "in Sevenoaks. Fell walkers"]
+}
+
+test "a word of another sentence neither meets a condition nor breaks one" {
+  clauses = [
+    Clause { id: 1, heard: "ton bridge", replacement: "Tonbridge", never_after: ["forty"] },
+    Clause { id: 2, heard: "deal", replacement: "Deal", only_before: ["pier"] },
+  ]
+
+  tab = open_program(clauses, "0 He is forty. Ton bridge got a deal! Pier next")
+  expect screens(tab, [2449, 2450, 3150]) == [
+    "He is forty. Tonbridge got a",
+    "He is forty. Tonbridge got a / deal!",
+    "He is forty. Tonbridge got a / deal! Pier next",
+  ]
+}
+
+test "the sample's sport no longer waits after its full stops" {
+  tab = open_tab("/")
+  tab.click("Saturday Sport")
+  expect tab.texts(css(".scores .figure"))[3..] == ["0.70 s", "6 of 36"]
+}
