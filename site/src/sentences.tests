@@ -58,3 +58,21 @@ test "the sample's sport no longer waits after its full stops" {
   tab.click("Saturday Sport")
   expect tab.texts(css(".scores .figure"))[3..] == ["0.70 s", "6 of 36"]
 }
+
+test "a clause can be kept to a sentence's start, and then can't have an Only after" {
+  tab = open_program([], "0 well, the well is dry. well, we tried.")
+  tab.click("New clause")
+  tab.type("When it hears", "well")
+  tab.click("Only at a sentence’s start")
+  tab.click("Save")
+  tab.reload()
+  expect screens(tab, [2450]) == ["the well is dry. we tried."]
+  expect tab.texts(css(".clause small:not(.effect)")) == ["Only at a sentence’s start"]
+
+  tab.click("Edit well → nothing")
+  tab.type("Only after", "oh,")
+  expect tab.is_disabled("Save")
+  expect tab.is_visible(
+    "Nothing comes before a sentence’s start, so this clause can’t have an “Only after”."
+  )
+}

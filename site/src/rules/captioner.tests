@@ -62,6 +62,7 @@ test "punctuation that stands alone is dealt with as part of its word" {
 // phrase "a b" is "ab". It tells a sentence's end from the words' own text.
 data Rule {
   heard: Text,
+  only_at_start: Bool = false,
   only_after: List<Text> = [],
   never_after: List<Text> = [],
   only_before: List<Text> = [],
@@ -70,7 +71,8 @@ data Rule {
 
 fn Rule.applies(self, said: Str, at: Int) -> Bool {
   (before, after) = (said[..at], said[at..].strip_prefix(@heard) else return false)
-  (@only_after.is_empty() or @only_after.any(it => before.ends_with(it)))
+  (at == 0 or not @only_at_start)
+    and (@only_after.is_empty() or @only_after.any(it => before.ends_with(it)))
     and (@only_before.is_empty() or @only_before.any(it => after.starts_with(it)))
     and not @never_after.any(it => before.ends_with(it))
     and not @never_before.any(it => after.starts_with(it))
@@ -149,6 +151,7 @@ fn expect_as_in_model(rules: [Rule], limit: Millis, speech: [(Letter, Gap)], mar
     id: rules.size - i,
     heard: spaced(rules[i].heard),
     replacement: "a b {i}",
+    only_at_start: rules[i].only_at_start,
     only_after: rules[i].only_after.map(it => spaced(it)),
     never_after: rules[i].never_after.map(it => spaced(it)),
     only_before: rules[i].only_before.map(it => spaced(it)),
@@ -171,7 +174,7 @@ table Marks | dash: Str | stop: Str {
 type Letter = a | b
 type Gap = Int where 0 <= it <= 4
 type Side = free | only(Letter) | except(Letter)
-data ShortRule { first: Letter, second: Letter?, before: Side, after: Side }
+data ShortRule { first: Letter, second: Letter?, before: Side, after: Side, at_start: Bool }
 
 fn Side.required(self) -> List<Text> {
   if self is :only(letter) { [letter.name] } else { [] }
@@ -189,6 +192,7 @@ test "shows the same words at the same times as a slow model" (
 ) {
   rules = short_rules.map(it => Rule {
     heard: "{it.first.name}{it.second?.name else ""}",
+    only_at_start: it.at_start and it.before is not :only(_),
     only_after: it.before.required(),
     never_after: it.before.forbidden(),
     only_before: it.after.required(),
@@ -212,6 +216,7 @@ test "so it does with several phrases to a side, both required and forbidden" (s
   var rng = random.new(seed)
   rules = List.filled_by(1 + rng.below(4), _ => Rule {
     heard: any_phrase(edit rng),
+    only_at_start: rng.below(6) == 0,
     only_after: any_condition(edit rng),
     never_after: any_condition(edit rng),
     only_before: any_condition(edit rng),

@@ -12,6 +12,7 @@ pub data Clause {
   heard: Text = "",
   replacement: Text = "",
   programs: List<Text> = [],
+  only_at_start: Bool = false,
   only_after: List<Text> = [],
   never_after: List<Text> = [],
   only_before: List<Text> = [],
@@ -50,6 +51,10 @@ pub fn Clause.problem(self) -> Text? {
     }
   }
 
+  if @only_at_start and not @only_after.is_empty() {
+    return "Nothing comes before a sentence’s start, so this clause can’t have an “Only after”."
+  }
+
   both = try (in_both(@only_after, @never_after) else in_both(@only_before, @never_before))
   "“{both}” can’t be both required and forbidden."
 }
@@ -73,6 +78,7 @@ pub fn Clause.pattern(self) -> Pattern? {
       and pattern.heard == words.phrase(@heard)
       and pattern.replacement == words.tidy(@replacement)
       and pattern.apostrophes == words.named_apostrophes(@heard)
+      and pattern.only_at_start == @only_at_start
       and are_phrases_of(pattern.preceding.required, @only_after)
       and are_parted_phrases_of(pattern.preceding.forbidden, @never_after)
       and are_phrases_of(pattern.following.required, @only_before)
@@ -86,6 +92,7 @@ pub fn Clause.pattern(self) -> Pattern? {
     heard,
     replacement: words.tidy(@replacement),
     apostrophes: words.named_apostrophes(@heard),
+    only_at_start: @only_at_start,
     preceding: neighbors(@only_after, @never_after),
     following: neighbors(@only_before, @never_before),
   }

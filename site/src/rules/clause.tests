@@ -45,3 +45,10 @@ test "a clause that makes no sense says why" {
     == "“at” can’t be both required and forbidden."
   expect Clause { heard: "a", only_before: ["pier"], never_after: ["pier"] }.problem() is none
 }
+
+test "a clause for a sentence's start may have any condition but Only after" {
+  condition = Condition.all[each(0..4)]
+  var written = Clause { heard: "well", only_at_start: true }
+  written.phrases(condition).push("oh")
+  expect (written.problem() is not none) == (condition == :only_after)
+}

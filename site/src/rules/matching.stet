@@ -13,6 +13,7 @@ pub data Pattern {
   replacement: Text,
   // These are replaced along with the words. Matching ignores them.
   apostrophes: Apostrophes = Apostrophes {},
+  only_at_start: Bool = false,
   preceding: Neighbors = Neighbors {},
   following: Neighbors = Neighbors {},
 } where not heard.is_empty()
@@ -23,6 +24,7 @@ pub type Standing = ruled_out | possible | complete
 // What a pattern means: whether it matches at the start of `ahead`, in a finished sentence.
 pub spec fn fits(pattern: Pattern, behind: [Text], ahead: [Text]) -> Bool {
   if not pattern.heard.is_prefix_of(ahead) { return false }
+  if pattern.only_at_start and behind.size > 0 { return false }
   rest = ahead[pattern.heard.size..]
   (preceding, following) = (pattern.preceding, pattern.following)
 
@@ -91,6 +93,7 @@ pub fn Pattern.standing(self, behind: [Text], ahead: [Text], has_ended: Bool) ->
 
   // Nearly every pattern fails at its first word, and this test is much quicker than those below.
   if not ahead.is_empty() and ahead[0] != @heard[0] { return :ruled_out }
+  if @only_at_start and not behind.is_empty() { return :ruled_out }
 
   if not ahead.starts_with(@heard) {
     is_open = may_become(ahead, @heard, has_ended)

@@ -100,6 +100,9 @@ view Fields(edit draft: Clause, on.unentered: Bool) {
       <input autocomplete="off" placeholder="nothing" value={edit @draft.replacement}/>
     </label>
     <ProgramsField programs={edit @draft.programs} on.unentered={on.unentered(value)}/>
+    <label class="across">
+      <input type="checkbox" checked={edit @draft.only_at_start}/>"Only at a sentence’s start"
+    </label>
     for condition in Condition.all {
       <div class="field">
         <label for="condition-{condition.name}">{condition.label}</label>
@@ -114,7 +117,8 @@ view Fields(edit draft: Clause, on.unentered: Bool) {
     }
     <small class="across muted">
       "A condition lists words or phrases as they’re heard, each ended by a comma or Enter. "
-      "Matching ignores capitals and punctuation. A “before” condition has to wait for what comes next."
+      "Matching ignores capitals and punctuation, and stays inside a sentence. "
+      "A “before” condition has to wait for what comes next."
     </small>
   </div>
 }

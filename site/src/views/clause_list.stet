@@ -41,6 +41,7 @@ view ClauseRow(written: Clause) {
       if not written.programs.is_empty() {
         <small>"Only in " <b>{written.programs.join(", ")}</b></small>
       }
+      if written.only_at_start { <small>"Only at " <b>"a sentence’s start"</b></small> }
       for condition in Condition.all {
         phrases = written.phrases(condition)
         if not phrases.is_empty() {
