@@ -8,6 +8,8 @@ with test_tabs
 
 const town = Clause { id: 1, heard: "seven oaks", replacement: "Sevenoaks" }
 
+const filler = Clause { id: 2, heard: "um", replacement: "" }
+
 fn open_program(clauses: [Clause], transcript: Str, corrected: Str = "") -> BrowserTab {
   programs = [Program { name: "News", transcript, corrected }]
   tab = open_blank_tab()
@@ -60,13 +62,13 @@ test "the sample's sport no longer waits after its full stops" {
 }
 
 test "a clause can be kept to a sentence's start, and then can't have an Only after" {
-  tab = open_program([], "0 well, the well is dry. well, we tried.")
+  tab = open_program([], "0 Well, the well is dry. Well, we tried.")
   tab.click("New clause")
   tab.type("When it hears", "well")
   tab.click("Only at a sentence’s start")
   tab.click("Save")
   tab.reload()
-  expect screens(tab, [2450]) == ["the well is dry. we tried."]
+  expect screens(tab, [2450]) == ["The well is dry. We tried."]
   expect tab.texts(css(".clause small:not(.effect)")) == ["Only at a sentence’s start"]
 
   tab.click("Edit well → nothing")
@@ -75,4 +77,33 @@ test "a clause can be kept to a sentence's start, and then can't have an Only af
   expect tab.is_visible(
     "Nothing comes before a sentence’s start, so this clause can’t have an “Only after”."
   )
+}
+
+test "a sentence keeps its capital, and is judged with it" {
+  clauses = [
+    filler,
+    Clause { id: 3, heard: "counsel", replacement: "council" },
+    Clause { id: 4, heard: "eye phone", replacement: "iPhone" },
+  ]
+
+  tab = open_program(
+    clauses,
+    "0 Counsel tax is up. Um, the Counsel agrees. Eye phone sales fell. Um, um, counsel rents rose. counsel says so",
+    "Council tax is up. The council agrees. iPhone sales fell. Council rents rose. council says so",
+  )
+
+  expect screens(tab, [3850, 6650]) == [
+    "Council tax is up. The council / agrees. iPhone sales fell.",
+    "Council rents rose. council says / so",
+  ]
+
+  expect tab.texts(css(".scores .figure"))[1..3] == ["0", "100%"]
+  expect tab.is_visible("0 left to fix")
+}
+
+test "the next speaker's first word ends the wait, and a removed dash moves on" {
+  srt = "1\n00:00:01,000 --> 00:00:04,000\n- At seven\n- Oaks fell\n\n2\n00:00:05,000 --> 00:00:06,500\n- Um, where?\n"
+  tab = open_program([town, filler], srt)
+  expect screens(tab, [2999, 3000, 5999, 6000])
+    == ["- At", "- At seven - Oaks", "- At seven - Oaks fell", "- At seven - Oaks fell - Where?"]
 }

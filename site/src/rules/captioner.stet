@@ -28,6 +28,8 @@ pub type Captioner {
   // These are about the latest sentence, which has any words that are held.
   sentence_start: Size = 0,
   has_ended: Bool = false,
+  // The position of the last release that wasn't a removal.
+  last_with_words: Int? = none,
 }
   // Patterns are matched against `keys`, which only ever has heard words, and no replacements.
   claim @keys.size == @heard.size
@@ -67,7 +69,8 @@ pub type Captioner {
     release.arrived == @heard.size or release.at <= @heard[release.arrived].at
   }
   claim every release in @shown { has_best_match(release, @patterns, @keys) }
-  claim every release in @shown { shows_winner(release, @patterns, @heard) }
+  claim every i, release in @shown { shows_winner(release, @shown[..i], @patterns, @heard) }
+  claim @last_with_words == @shown.find_last_where(has_words)
   // Only the limit ever stopped the wait for a better one.
   claim every release in @shown {
     release.contest.challenger is none or release.at == @heard[release.from].at + @limit
@@ -139,19 +142,42 @@ pub spec fn has_best_match(release: Release, patterns: [Pattern], keys: [Text]) 
   matching.is_outcome(release.contest, patterns, behind, ahead, release.had_ended)
 }
 
+pub fn has_words(release: Release) -> Bool { not release.text.is_empty() }
+
 // Whether a release shows its winner's replacement, or if it has none, one word as it was heard.
-pub spec fn shows_winner(release: Release, patterns: [Pattern], heard: [Word]) -> Bool {
+// Either way, it has what the words before it have left for it.
+pub spec fn shows_winner(
+  release: Release,
+  earlier: [Release],
+  patterns: [Pattern],
+  heard: [Word],
+) -> Bool {
   if release.to > heard.size { return false }
   (first, last) = (heard[release.from], heard[release.to - 1])
-  winner =
-    release.contest.winner else return release.to == release.from + 1 and release.text == first.text
-  winner < patterns.size
-    and release.to == release.from + patterns[winner].heard.size
-    and release.text == words.punctuated(
-      patterns[winner].replacement,
-      first.text,
-      last.text,
-      patterns[winner].apostrophes,
+  winner = release.contest.winner
+    else return release.to == release.from + 1 and shows(release, first.text, earlier, heard)
+  if winner >= patterns.size { return false }
+  pattern = patterns[winner]
+  release.to == release.from + pattern.heard.size
+    and shows(
+      release,
+      words.punctuated(pattern.replacement, first.text, last.text, pattern.apostrophes),
+      earlier,
+      heard,
+    )
+}
+
+// A sentence's first word shown has the capital of its first word heard, and any word has the
+// speaker's dash of those that were removed just before it.
+spec fn shows(release: Release, own: Text, earlier: [Release], heard: [Word]) -> Bool {
+  if own.is_empty() { return release.text.is_empty() }
+  removed_from = earlier.find_last_where(has_words).map(at => earlier[at].to) else 0
+  is_first = removed_from <= release.sentence_start
+  has_capital = is_first and words.begins_with_capital(heard[release.sentence_start].text)
+  removed_from <= release.from
+    and release.text == words.with_dash_from(
+      heard[removed_from..release.from],
+      if has_capital { words.capitalized(own) } else { own },
     )
 }
 
@@ -177,6 +203,11 @@ fn Captioner.release(edit self, contest: Contest) {
     text = words.punctuated(pattern.replacement, first.text, last.text, pattern.apostrophes)
   }
 
+  if not text.is_empty() {
+    text = @fitted(text)
+    @last_with_words = @shown.size
+  }
+
   @shown.push(Release {
     from,
     to,
@@ -189,6 +220,16 @@ fn Captioner.release(edit self, contest: Contest) {
   })
 
   @first_held = to
+}
+
+// Gives the next words on screen their sentence's capital, and any dash that a removal has left.
+fn Captioner.fitted(self, take text: Text) -> Text {
+  removed_from = @last_with_words.map(at => @shown[at].to) else 0
+  if removed_from <= @sentence_start and words.begins_with_capital(@heard[@sentence_start].text) {
+    text = words.capitalized(text)
+  }
+
+  words.with_dash_from(@heard[removed_from..@first_held], text)
 }
 
 fn Captioner.contest(self) -> Contest {

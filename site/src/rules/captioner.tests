@@ -1,6 +1,7 @@
 import random { Rng }
 import ./clause { Clause }
 import ./helpers { pattern, timed }
+import ./transcript { read }
 
 fn captions(patterns: [Pattern], limit: Millis, transcript: Str) -> Text {
   replay(patterns, limit, timed(transcript)).shown.map(it => "{it.text}@{it.at}").join(" ")
@@ -55,6 +56,45 @@ test "punctuation that stands alone is dealt with as part of its word" {
   town = [pattern("seven oaks", "Sevenoaks", never_before: ["fell"])]
   shown = replay(town, 500, words.with_marks_joined(timed(heard))).shown
   expect shown.map(it => "{it.text}@{it.at}").join(" ") == expected
+}
+
+const habits = [pattern("um", ""), pattern("you know", ""), pattern("counsel", "council")]
+
+// What's shown for some lines, which are all given one time.
+fn shown_of(lines: Str, is_followed: Bool = true) -> Text {
+  heard = sentences.marked(read("0 --> 0\n{lines}"), ["Dr"], is_followed)
+  words.tidy(replay(habits, 0, heard).shown.map(it => it.text).join(" "))
+}
+
+test "a sentence's capital goes to its first word shown, and to no other" {
+  (heard, expected) = each(
+    ("Counsel and Counsel", "Council and council"),
+    ("“Um, you know, (the) road", "(The) road"),
+    ("um, Um, the road", "the road"),
+    ("Um, 5g masts", "5g masts"),
+    ("Um. the road", "the road"),
+    ("Um\n- the road", "- the road"),
+    ("ask Dr. Um, counsel", "ask Dr. council"),
+  )
+
+  expect shown_of(heard) == expected
+}
+
+test "a removed speaker's dash goes to the next word shown, unless that has one" {
+  (heard, expected) = each(
+    ("-- “Um, um, counsel says", "-- Council says"),
+    ("yes\n- Um. Um. no more", "yes - no more"),
+    ("- um\n-- no more", "-- no more"),
+    ("- um\n- um no", "- no"),
+    ("yes - um - no", "yes - no"),
+    ("yes\n- um", "yes"),
+  )
+
+  expect shown_of(heard) == expected
+}
+
+test "where sentences aren't followed, only the first capital is passed on, but every dash is" {
+  expect shown_of("Um, yes. Um, no you\n- know well", is_followed: false) == "Yes. no - well"
 }
 
 // The model below ticks through every millisecond. It doesn't reason about what's still possible,

@@ -167,9 +167,12 @@ fn pieces(recording: Recording, captions: Captioner) -> List<Piece> {
 
   captions.shown.map(release => {
     heard = recording.heard_forms[release.from..release.to].flat_map(it => it)
-    is_replacement = release.contest.winner is not none
-    shown = if is_replacement { compared(release.text, recording.counts_capitals) } else { heard }
-    Piece { heard, shown, is_replacement }
+    has_winner = release.contest.winner is not none
+    is_as_heard = not has_winner and release.text == recording.heard[release.from].text
+    shown = if is_as_heard { heard } else { compared(release.text, recording.counts_capitals) }
+
+    // A word that has gained a capital is lined up as a replacement is, in either of its forms.
+    Piece { is_replacement: has_winner or shown != heard, heard, shown }
   })
 }
 

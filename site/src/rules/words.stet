@@ -162,6 +162,41 @@ pub fn speakers_dash(text: Str) -> Text {
   tidy(unicode.split_where(split_marks(text).0, char => not is_hyphen(char)).join(" "))
 }
 
+// Gives a text the first speaker's dash among the removed words, unless it has one.
+pub fn with_dash_from(removed: [Word], take text: Text) -> Text {
+  claim if removed.is_empty() { result == old text }
+
+  for word in removed {
+    dash = speakers_dash(word.text)
+    if not dash.is_empty() and speakers_dash(text).is_empty() { return "{dash} {text}" }
+  }
+
+  text
+}
+
+fn is_capital(char: Char) -> Bool { unicode.lower_char(char) != char }
+
+fn first_char(text: Str) -> Char? {
+  for char in text.chars { return char }
+
+  none
+}
+
+pub fn begins_with_capital(text: Str) -> Bool {
+  first_char(bare(text)) is some(char) and is_capital(char)
+}
+
+// Gives a text's first word a capital, unless it has one anywhere, or begins with no letter.
+pub fn capitalized(text: Str) -> Text {
+  claim if begins_with_capital(text) { result == text }
+
+  if begins_with_capital(text) { return text }
+  (opening, inner, closing) = split_marks(text)
+  first = first_char(inner) else return text
+  if not unicode.is_letter(first) or inner.cut(' ').0.chars.any(is_capital) { return text }
+  "{opening}{unicode.title_char(first)}{inner["{first}".size..]}{closing}"
+}
+
 // Trims a text, and leaves one space between its words.
 pub fn tidy(text: Str) -> Text { unicode.words(text).join(" ") }
 
