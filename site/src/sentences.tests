@@ -107,3 +107,16 @@ test "the next speaker's first word ends the wait, and a removed dash moves on" 
   expect screens(tab, [2999, 3000, 5999, 6000])
     == ["- At", "- At seven - Oaks", "- At seven - Oaks fell", "- At seven - Oaks fell - Where?"]
 }
+
+test "a removal's full stop is added when it's heard, even to a full line" {
+  tab = open_program([filler], "0 The storm has closed the highway um. Um. Is it, um? Yes")
+  expect screens(tab, [1750, 2099, 2100, 2450, 3850]) == [
+    "The storm has closed the highway",
+    "The storm has closed the highway",
+    "The storm has closed the highway.",
+    "The storm has closed the highway.",
+    "The storm has closed the highway. / Is it, Yes",
+  ]
+
+  expect tab.texts(css(".shown text"))[5..8] == ["highway", "(only “.”)", "(nothing)"]
+}

@@ -10,6 +10,8 @@ pub data Release {
   from: Size,
   to: Size,
   text: Text,
+  // The marks of a removal that ended its sentence, which went straight after the last word shown.
+  ending: Text,
   at: Millis,
   contest: Contest,
   sentence_start: Size,
@@ -70,6 +72,7 @@ pub type Captioner {
   }
   claim every release in @shown { has_best_match(release, @patterns, @keys) }
   claim every i, release in @shown { shows_winner(release, @shown[..i], @patterns, @heard) }
+  claim every i, release in @shown { adds_ending(release, @shown[..i], @heard) }
   claim @last_with_words == @shown.find_last_where(has_words)
   // Only the limit ever stopped the wait for a better one.
   claim every release in @shown {
@@ -181,6 +184,19 @@ spec fn shows(release: Release, own: Text, earlier: [Release], heard: [Word]) ->
     )
 }
 
+// Whether a release adds marks just where it removes the end of a sentence whose last word shown
+// has none, and adds just the marks that were heard to end it.
+pub spec fn adds_ending(release: Release, earlier: [Release], heard: [Word]) -> Bool {
+  if release.to > heard.size { return false }
+  last = heard[release.to - 1]
+  is_due = release.text.is_empty()
+    and last.ends_sentence
+    and earlier.find_last_where(has_words) is some(at)
+    and earlier[at].to > release.sentence_start
+    and not words.ends_in_punctuation(earlier[at].text)
+  release.ending == (if is_due { sentences.ending_marks(last) } else { "" })
+}
+
 // Releases the first held word, with any others that the winner replaces.
 fn Captioner.release(edit self, contest: Contest) {
   proved require @first_held < @heard.size
@@ -203,7 +219,10 @@ fn Captioner.release(edit self, contest: Contest) {
     text = words.punctuated(pattern.replacement, first.text, last.text, pattern.apostrophes)
   }
 
-  if not text.is_empty() {
+  var ending = ""
+  if text.is_empty() {
+    ending = @ending_left_by(@heard[to - 1])
+  } else {
     text = @fitted(text)
     @last_with_words = @shown.size
   }
@@ -212,6 +231,7 @@ fn Captioner.release(edit self, contest: Contest) {
     from,
     to,
     text,
+    ending,
     at: @now,
     contest,
     sentence_start: @sentence_start,
@@ -230,6 +250,14 @@ fn Captioner.fitted(self, take text: Text) -> Text {
   }
 
   words.with_dash_from(@heard[removed_from..@first_held], text)
+}
+
+// The marks that go after the last word shown, when this one is removed.
+fn Captioner.ending_left_by(self, removed: Word) -> Text {
+  if not removed.ends_sentence { return "" }
+  last = @shown[@last_with_words else return ""]
+  if last.to <= @sentence_start or words.ends_in_punctuation(last.text) { return "" }
+  sentences.ending_marks(removed)
 }
 
 fn Captioner.contest(self) -> Contest {

@@ -63,7 +63,11 @@ const habits = [pattern("um", ""), pattern("you know", ""), pattern("counsel", "
 // What's shown for some lines, which are all given one time.
 fn shown_of(lines: Str, is_followed: Bool = true) -> Text {
   heard = sentences.marked(read("0 --> 0\n{lines}"), ["Dr"], is_followed)
-  words.tidy(replay(habits, 0, heard).shown.map(it => it.text).join(" "))
+  typed_out(replay(habits, 0, heard).shown)
+}
+
+fn typed_out(shown: [Release]) -> Text {
+  shown.map(it => if it.text.is_empty() { it.ending } else { " {it.text}" }).join("").trim()
 }
 
 test "a sentence's capital goes to its first word shown, and to no other" {
@@ -95,6 +99,70 @@ test "a removed speaker's dash goes to the next word shown, unless that has one"
 
 test "where sentences aren't followed, only the first capital is passed on, but every dash is" {
   expect shown_of("Um, yes. Um, no you\n- know well", is_followed: false) == "Yes. no - well"
+}
+
+test "a removal leaves its sentence's ending marks, if there's a word to take them" {
+  (heard, expected) = each(
+    ("it is um um?! So", "it is?! So"),
+    ("“ask counsel you know.” So", "“ask council. So"),
+    ("up 40% um ... ?", "up 40%?"),
+    ("it is um...\n- So", "it is - So"),
+    ("it is\n- um. So", "it is - So"),
+    ("it is, um. So", "it is, So"),
+    ("it is - um. So", "it is - So"),
+    ("it is um. um! So", "it is. So"),
+  )
+
+  expect shown_of(heard) == expected
+}
+
+test "where sentences aren't followed, only the last word's ending marks are left" {
+  expect shown_of("it is um. So um!", is_followed: false) == "it is So!"
+}
+
+table Said     | heard: Str | shown: Str | capitalized: Str | is_capital: Bool {
+  filler       | "um"       | ""         | ""               | false
+  first_filler | "Um"       | ""         | ""               | true
+  plain        | "road"     | "road"     | "Road"           | false
+  name         | "Kent"     | "Kent"     | "Kent"           | true
+  misheard     | "Counsel"  | "council"  | "Council"        | true
+  brand        | "iPhone"   | "iPhone"   | "iPhone"         | false
+}
+
+table Closing | marks: Str | ending: Str {
+  unclosed    | ""         | ""
+  comma       | ","        | ""
+  ellipsis    | "..."      | ""
+  stop        | "."        | "."
+  question    | "?”"       | "?"
+}
+
+// This model goes through the heard words once, and keeps what each removal leaves.
+test "capitals, dashes and ending marks go where a plain model puts them" (
+  speech: List<(Bool, Said, Closing)>,
+  is_followed: Bool,
+) {
+  var lines = "", screen = ""
+  var is_start = true, owes_capital = false, owes_dash = false, takes_ending = false
+  for i, (has_dash, said, closing) in speech {
+    lines.add("{if has_dash { "- " } else { "" }}{said.heard}{closing.marks}\n")
+    if is_start or (has_dash and is_followed) {
+      (owes_capital, takes_ending) = (said.is_capital, false)
+    }
+
+    owes_dash = owes_dash or has_dash
+    is_start = i == speech.size - 1 or (is_followed and closing.ending != "")
+    if said.shown == "" {
+      if is_start and takes_ending { screen.add(closing.ending) }
+      continue
+    }
+
+    if owes_dash { screen.add(" -") }
+    screen.add(" {if owes_capital { said.capitalized } else { said.shown }}{closing.marks}")
+    (owes_capital, owes_dash, takes_ending) = (false, false, closing == :unclosed)
+  }
+
+  expect shown_of(lines, is_followed) == screen.trim()
 }
 
 // The model below ticks through every millisecond. It doesn't reason about what's still possible,

@@ -35,6 +35,8 @@ pub data ScreenWord {
   column: Int,
   verdict: Verdict,
   is_replacement: Bool,
+  // This isn't a word, but the marks that were added to the one before it, to end its sentence.
+  is_ending: Bool,
 }
 
 // The words of all of a program's captions, each in the place that it has for good.
@@ -44,9 +46,12 @@ pub type Layout { pub readonly placed: List<ScreenWord> = [] }
   claim is_in_reading_order(@placed)
 
 // A word's place depends on no later word. It's beside the last if it fits, and otherwise below.
+// Ending marks touch the last word, whether or not they fit.
 spec fn follows(word: ScreenWord, last: ScreenWord) -> Bool {
   beside = last.column + unicode.display_width(last.text) + 1
-  if beside + unicode.display_width(word.text) <= line_width {
+  if word.is_ending {
+    word.line == last.line and word.column == beside - 1
+  } else if beside + unicode.display_width(word.text) <= line_width {
     word.line == last.line and word.column == beside
   } else {
     word.line == last.line + 1 and word.column == 0
@@ -61,12 +66,15 @@ spec fn is_in_reading_order(placed: [ScreenWord]) -> Bool {
   }
 }
 
-// A release's words, each with the time at which it went on screen.
-spec fn timed_words(release: Release) -> [(Text, Int)] {
-  unicode.words(release.text).map(text => (text, release.at))
+// A release's words and then any ending, each with its time, and whether it's the ending.
+spec fn timed_words(release: Release) -> [(Text, Int, Bool)] {
+  said = unicode.words(release.text).map(text => (text, release.at, false))
+  if release.ending.is_empty() { said } else { said + [(release.ending, release.at, true)] }
 }
 
-spec fn Layout.timed_words(self) -> [(Text, Int)] { @placed.map(word => (word.text, word.at)) }
+spec fn Layout.timed_words(self) -> [(Text, Int, Bool)] {
+  @placed.map(word => (word.text, word.at, word.is_ending))
+}
 
 pub fn lay_out(review: Review) -> Layout {
   // The screen gets just the words that were released, in order, each at the time of its release.
@@ -88,24 +96,33 @@ fn Layout.add(edit self, release: Release, verdict: Verdict) {
   claim @timed_words() == (old self).timed_words() + timed_words(release)
   claim every word in @placed { word.at <= release.at }
 
-  for text in unicode.words(release.text) {
-    (line, column) = @place_for(text)
-    @placed.push(ScreenWord {
-      id: @placed.size,
-      text,
-      at: release.at,
-      line,
-      column,
-      verdict,
-      is_replacement: release.contest.winner is not none,
-    })
-  }
+  for text in unicode.words(release.text) { @put(text, release, verdict, is_ending: false) }
+
+  if not release.ending.is_empty() { @put(release.ending, release, verdict, is_ending: true) }
 }
 
-fn Layout.place_for(self, text: Str) -> (Int, Int) {
+fn Layout.put(edit self, text: Str, release: Release, verdict: Verdict, is_ending: Bool) {
+  proved require every word in @placed { word.at <= release.at }
+
+  (line, column) = @place_for(text, is_ending)
+  @placed.push(ScreenWord {
+    id: @placed.size,
+    text,
+    at: release.at,
+    line,
+    column,
+    verdict,
+    is_replacement: release.contest.winner is not none,
+    is_ending,
+  })
+}
+
+fn Layout.place_for(self, text: Str, is_ending: Bool) -> (Int, Int) {
   last = @placed.last() else return (0, 0)
   beside = last.column + unicode.display_width(last.text) + 1
-  if beside + unicode.display_width(text) > line_width {
+  if is_ending {
+    (last.line, beside - 1)
+  } else if beside + unicode.display_width(text) > line_width {
     (last.line + 1, 0)
   } else {
     (last.line, beside)

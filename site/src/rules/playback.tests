@@ -28,7 +28,12 @@ fn review_of(
 }
 
 fn screen(layout: Layout, now: Millis) -> List<Text> {
-  layout.lines_at(now).map(line => line.map(word => word.text).join(" "))
+  layout.lines_at(now).map(
+    line => line
+      .map(word => if word.is_ending { word.text } else { " {word.text}" })
+      .join("")
+      .trim()
+  )
 }
 
 test "a line holds 32 columns, and no more" {
@@ -84,7 +89,15 @@ test "the hold bar's clause isn't ruled out by the sentence before" {
 }
 
 // Some words, which are far apart in length so that lines fill unevenly.
-type Spoken = a | um | bridge | meteorological | floccinaucinihilipilificationalism
+table Spoken | text: Str {
+  a          | "a"
+  um         | "um"
+  last_um    | "um?!"
+  bridge     | "bridge"
+  longer     | "meteorological"
+  too_long   | "floccinaucinihilipilificationalism"
+}
+
 type Gap = Int where 0 <= it <= 3
 
 const habits = [
@@ -97,7 +110,7 @@ fn review_of_speech(speech: [(Spoken, Gap)], limit: Gap) -> Review {
   var lines = "", now = 0
   for (word, gap) in speech {
     now += gap
-    lines.add("{now / 1000}.{(now % 1000).zero_pad(3)} {word.name}\n")
+    lines.add("{now / 1000}.{(now % 1000).zero_pad(3)} {word.text}\n")
   }
 
   review_of(lines, habits, limit)
@@ -110,6 +123,7 @@ test "the screen is what a teleprinter would show" (speech: List<(Spoken, Gap)>,
   var typed = List<Text>()
   for now in 0..=speech.sum(it => it.1) {
     for release in review.captions.shown.filter(it => it.at == now) {
+      if not release.ending.is_empty() { typed[typed.size - 1].add(release.ending) }
       for word in release.text.words() {
         if typed.last() is some(line) and line.size + 1 + word.size <= 32 {
           typed[typed.size - 1].add(" {word}")

@@ -329,8 +329,18 @@ test "the findings quote all three texts in full, and each verdict follows from 
   review = Review(spoken(speech, wanted, counts_capitals), habits, limit * 1000)
   (findings, releases) = (review.findings, review.captions.shown)
   expect words.tidy(findings.map(it => it.heard).join(" ")) == written(speech.map(it => it.0))
-  expect words.tidy(findings.map(it => it.shown).join(" "))
-    == words.tidy(releases.map(it => it.text).join(" "))
+  for found in findings {
+    var typed = ""
+    for release in releases.filter(it => found.from <= it.from < found.to) {
+      typed.add(release.ending)
+      for word in release.text.words() { typed.add(" {word}") }
+    }
+
+    expect found.shown == typed.trim()
+  }
+
+  expect findings.map(it => it.shown).join("").replace(" ", "")
+    == releases.map(it => it.text + it.ending).join("").replace(" ", "")
   expect words.tidy(findings.map(it => it.expected).join(" "))
     == written(wanted.filter(it => it.is_word()))
   expect findings.flat_map(it => it.clause_ids)

@@ -1,5 +1,6 @@
 // Lays out the timeline, on which a thread runs from each word's arrival to its release.
 import unicode
+import ./captioner { Release }
 import ./comparison { Verdict }
 import ./playback
 import ./review { Review }
@@ -26,12 +27,16 @@ pub fn bundles(review: Review) -> List<Bundle> {
       heard.push(above.place(word.text, word.at))
     }
 
-    shown =
-      below.place(if release.text.is_empty() { "(nothing)" } else { release.text }, release.at)
+    shown = below.place(label_of(release), release.at)
     found.push(Bundle { id, heard, shown, verdict: verdicts[release.from] })
   }
 
   found
+}
+
+fn label_of(release: Release) -> Text {
+  if not release.text.is_empty() { return release.text }
+  if release.ending.is_empty() { "(nothing)" } else { "(only “{release.ending}”)" }
 }
 
 // Where the last label in each row ends.

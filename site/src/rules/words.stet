@@ -174,6 +174,11 @@ pub fn with_dash_from(removed: [Word], take text: Text) -> Text {
   text
 }
 
+pub fn ends_in_punctuation(text: Str) -> Bool {
+  (_, inner, closing) = split_marks(text)
+  inner.is_empty() or not closing.is_empty()
+}
+
 fn is_capital(char: Char) -> Bool { unicode.lower_char(char) != char }
 
 fn first_char(text: Str) -> Char? {
