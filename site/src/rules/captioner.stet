@@ -164,7 +164,13 @@ pub spec fn shows_winner(
   release.to == release.from + pattern.heard.size
     and shows(
       release,
-      words.punctuated(pattern.replacement, first.text, last.text, pattern.apostrophes),
+      words.punctuated(
+        pattern.replacement,
+        first.text,
+        last.text,
+        pattern.apostrophes,
+        drops_stop: pattern.names_stop and last.has_abbreviation_stop,
+      ),
       earlier,
       heard,
     )
@@ -216,7 +222,13 @@ fn Captioner.release(edit self, contest: Contest) {
     pattern = @patterns[winner]
     to = from + pattern.heard.size
     (first, last) = (@heard[from], @heard[to - 1])
-    text = words.punctuated(pattern.replacement, first.text, last.text, pattern.apostrophes)
+    text = words.punctuated(
+      pattern.replacement,
+      first.text,
+      last.text,
+      pattern.apostrophes,
+      drops_stop: pattern.names_stop and last.has_abbreviation_stop,
+    )
   }
 
   var ending = ""

@@ -388,3 +388,21 @@ test "a replacement's own apostrophe stands for the named one, and for no mark b
   end = Edge { typed: [:straight], heard: [apostrophe] + after }
   expect shown_for(start, end, "'n'") == [around(before, "'n'", after)]
 }
+
+test "a stop is replaced only if it's an abbreviation's, and its clause names it" {
+  (typed, replacement, heard, expected) = each(
+    ("dr.", "doctor", "(dr.),", "(doctor),"),
+    ("dr.", "doctor", "dr.).", "doctor)."),
+    ("dr.", "doctor", "dr", "doctor"),
+    ("dr.", "doctor", "dr...", "doctor..."),
+    ("dr.", "Dr.", "dr.", "Dr."),
+    ("dr", "doctor", "dr.", "doctor."),
+    ("dr...", "doctor", "dr.", "doctor."),
+    ("at 9 a.m.", "at nine", "at 9 a.m.?", "at nine?"),
+    ("prof.", "professor", "prof.", "professor."),
+  )
+
+  patterns = clause.patterns_for([Clause { heard: typed, replacement }], "News")
+  spoken = sentences.marked(read("0 {heard}"), ["Dr"], each(true, false))
+  expect typed_out(replay(patterns, 900, spoken).shown) == expected
+}

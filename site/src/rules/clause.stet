@@ -78,6 +78,7 @@ pub fn Clause.pattern(self) -> Pattern? {
       and pattern.heard == words.phrase(@heard)
       and pattern.replacement == words.tidy(@replacement)
       and pattern.apostrophes == words.named_apostrophes(@heard)
+      and pattern.names_stop == words.names_stop(@heard)
       and pattern.only_at_start == @only_at_start
       and are_phrases_of(pattern.preceding.required, @only_after)
       and are_parted_phrases_of(pattern.preceding.forbidden, @never_after)
@@ -92,6 +93,7 @@ pub fn Clause.pattern(self) -> Pattern? {
     heard,
     replacement: words.tidy(@replacement),
     apostrophes: words.named_apostrophes(@heard),
+    names_stop: words.names_stop(@heard),
     only_at_start: @only_at_start,
     preceding: neighbors(@only_after, @never_after),
     following: neighbors(@only_before, @never_before),

@@ -13,6 +13,8 @@ pub data Pattern {
   replacement: Text,
   // These are replaced along with the words. Matching ignores them.
   apostrophes: Apostrophes = Apostrophes {},
+  // So is the last word's stop, if this is set and it's an abbreviation's.
+  names_stop: Bool = false,
   only_at_start: Bool = false,
   preceding: Neighbors = Neighbors {},
   following: Neighbors = Neighbors {},

@@ -2,6 +2,7 @@
 import ./clause { Clause, Condition }
 import ./project
 import ./review { Finding, Recording, Review, Tally }
+import ./sentences
 import ./words { Millis }
 
 // A longer miss is a gap in the corrected copy, and not something to write a clause for.
@@ -45,15 +46,18 @@ pub fn total(reviews: [Review]) -> Tally {
 }
 
 // A clause that would fix a miss. Words that were never heard can't be fixed.
-pub fn suggested_clause(missed: Finding) -> Clause? {
+pub fn suggested_clause(missed: Finding, recording: Recording) -> Clause? {
   (heard, expected) = (words.phrase(missed.heard), words.spellings(missed.expected))
   if heard.is_empty() or max(heard.size, expected.size) > longest_suggestion { return none }
 
-  // It names each apostrophe that the copy does without, so that it's replaced too.
+  // It names each apostrophe or abbreviation's stop that the copy does without, so that it's
+  // replaced too.
   (start, end) = words.touching_apostrophes(missed.heard)
   (wanted_start, wanted_end) = words.touching_apostrophes(missed.expected)
   opening = if wanted_start.is_empty() { start } else { "" }
-  closing = if wanted_end.is_empty() { end } else { "" }
+  names_stop = recording.heard[missed.to - 1].has_abbreviation_stop
+    and not sentences.has_touching_stop(missed.expected)
+  closing = if names_stop { "." } else if wanted_end.is_empty() { end } else { "" }
   Clause { heard: "{opening}{heard.join(" ")}{closing}", replacement: words.bare(missed.expected) }
 }
 

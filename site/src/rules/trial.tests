@@ -28,7 +28,8 @@ test "a trial counts the draft's own uses, and what all the clauses do in every 
 
 test "a suggested clause fixes its miss, and doesn't double the punctuation" {
   recording = recorded("in “Seven oaks,” today", "in “Sevenoaks,” today")
-  suggested = suggested_clause(first_mistake(recording, [])) else panic("it can be fixed")
+  suggested =
+    suggested_clause(first_mistake(recording, []), recording) else panic("it can be fixed")
   expect suggested == Clause { heard: "seven oaks", replacement: "Sevenoaks" }
   expect Trial(suggested, [], [recording], 900).total == Tally { fixed: 1 }
 }
@@ -41,7 +42,8 @@ test "no clause is suggested for words that were never heard, or for more than s
     ("x", "a b c d e f g", false),
   )
 
-  suggested = suggested_clause(first_mistake(recorded(heard, corrected), []))
+  recording = recorded(heard, corrected)
+  suggested = suggested_clause(first_mistake(recording, []), recording)
   expect (suggested is not none) == is_suggested
 }
 
@@ -74,7 +76,8 @@ test "punctuation that stands alone doesn't get a clause past its exception" {
 
 test "a suggested clause fixes a miss that has a dash in it" {
   recording = recorded("in seven — oaks today", "in Sevenoaks today")
-  suggested = suggested_clause(first_mistake(recording, [])) else panic("it can be fixed")
+  suggested =
+    suggested_clause(first_mistake(recording, []), recording) else panic("it can be fixed")
   expect Trial(suggested, [], [recording], 900).total == Tally { fixed: 1 }
 }
 
@@ -83,9 +86,31 @@ test "a suggested clause leaves just the apostrophes that the copy has" {
   (heard_end, copy_end) = each(("", ""), ("'", ""), ("’,", ","), ("'", "'"), (".’", ".’"))
   corrected = "in {copy_start}Sevenoaks{copy_end} today"
   recording = recorded("in {heard_start}seven oaks{heard_end} today", corrected)
-  suggested = suggested_clause(first_mistake(recording, [])) else panic("it can be fixed")
+  suggested =
+    suggested_clause(first_mistake(recording, []), recording) else panic("it can be fixed")
   expect Review(recording, [suggested], 900).captions.shown.map(it => it.text).join(" ")
     == corrected
+}
+
+test "a suggested clause names an abbreviation's stop just where the copy has none" {
+  (heard, corrected, typed) = each(
+    ("ask (Dr.) Jones", "ask (Doctor) Jones", "dr."),
+    ("the U.S. said", "the US said", "u.s."),
+    ("ask Mr. Jones", "ask Dr. Jones", "mr"),
+    ("on High St.", "on High Street.", "st"),
+  )
+
+  recording = recorded(heard, corrected)
+  suggested =
+    suggested_clause(first_mistake(recording, []), recording) else panic("it can be fixed")
+  expect suggested.heard == typed
+  expect Review(recording, [suggested], 900).captions.shown.map(it => it.text).join(" ")
+    == corrected
+}
+
+test "a suggested clause doesn't name a stop that ends a sentence" {
+  recording = recorded("ask Prof. Jones", "ask Professor Jones")
+  expect suggested_clause(first_mistake(recording, []), recording)?.heard == "prof"
 }
 
 table Dash    | text: Str {

@@ -98,6 +98,12 @@ pub fn named_apostrophes(typed: Str) -> Apostrophes {
   }
 }
 
+// Whether a clause's heard words end in a full stop, and not in an ellipsis.
+pub fn names_stop(typed: Str) -> Bool {
+  text = unicode.trim(typed)
+  text.ends_with(".") and not text.ends_with("..")
+}
+
 // The apostrophes that touch a text's words at its start and at its end. Either may be empty.
 pub fn touching_apostrophes(text: Str) -> (Str, Str) {
   (opening, _, closing) = split_marks(text)
@@ -240,16 +246,18 @@ pub fn with_marks_joined(heard: [Word], line_starts: Set<Int> = Set()) -> List<W
 }
 
 // Gives a replacement the punctuation that opened the first word it replaces and closed the last,
-// but for a named apostrophe that touches the word. Words that are replaced by nothing take their
-// punctuation with them.
+// but for a named apostrophe that touches the word, or a stop there that's to be dropped. Words
+// that are replaced by nothing take their punctuation with them.
 pub fn punctuated(
   replacement: Str,
   first: Str,
   last: Str,
   named: Apostrophes = Apostrophes {},
+  drops_stop: Bool = false,
 ) -> Text {
   if replacement.is_empty() { return "" }
-  (opening, closing) = (split_marks(first).0, split_marks(last).2)
+  (opening, marks) = (split_marks(first).0, split_marks(last).2)
+  closing = if drops_stop and marks.strip_prefix(".") is some(rest) { rest } else { marks }
   closed(opened(replacement, opening, named.at_start), closing, named.at_end)
 }
 

@@ -93,7 +93,7 @@ view ClauseButton(finding: Finding) {
     >
       "Edit clause"
     </button>
-  } else if trial.suggested_clause(finding) is some(suggested) {
+  } else if trial.suggested_clause(finding, workbench.recording) is some(suggested) {
     <button
       class="small"
       aria-label="Write clause for {clock(finding.at)}"
