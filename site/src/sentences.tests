@@ -120,3 +120,31 @@ test "a removal's full stop is added when it's heard, even to a full line" {
 
   expect tab.texts(css(".shown text"))[5..8] == ["highway", "(only “.”)", "(nothing)"]
 }
+
+test "the trial offers no exception from another sentence" {
+  heard = "It rained. Seven oaks came down"
+  tab = open_program([town], "0 {heard}", heard)
+  expect tab.texts(css(".findings .verdict")) == ["New mistake"]
+  tab.click("Edit clause for 0:00.7")
+  expect tab.texts(css(".trial button")) == ["Never before “came”"]
+}
+
+test "a miss that spans two sentences says so, and offers no clause" {
+  (heard, note, offer) = each(
+    ("made. Stone", "This spans two sentences, so no one clause can fix it.", ""),
+    ("made stone.", "", "Write clause"),
+  )
+
+  tab = open_program([], "0 We left {heard} at noon", "We left Maidstone at noon")
+  expect tab.texts(css(".findings .verdict")) == ["Missed"]
+  expect tab.texts(css(".findings .late")).join("") == note
+  expect tab.texts(css(".findings tbody tr > :last-child button")).join("") == offer
+}
+
+test "a misheard word that only gained a capital offers a clause, which fixes it" {
+  tab = open_program([filler], "0 Um, counsel tax is up", "Council tax is up")
+  tab.click("Write clause for 0:00.3")
+  expect tab.value("When it hears") == "counsel" and tab.value("Show instead") == "Council"
+  tab.click("Save")
+  expect tab.texts(css(".scores .figure"))[..3] == ["2", "0", "100%"]
+}

@@ -80,6 +80,14 @@ pub data Finding {
   clause_ids: List<Int>,
   // A clause that would have matched here with a longer limit.
   late_clause_id: Int?,
+  // Where a removal begins, if all that fixed or broke these words is the capital that it left.
+  removal_from: Size?,
+  spans_sentences: Bool,
+}
+
+// Whether these words were misheard, and have at most gained a capital.
+pub fn Finding.is_miss(self) -> Bool {
+  @verdict == :missed or (@verdict == :misfixed and @clause_ids.is_empty())
 }
 
 // `left` counts the mistakes that were missed, and those that were changed to something else wrong.
@@ -247,7 +255,13 @@ fn finding(
   releases = captions.shown[stretch.start.piece..stretch.end.piece]
   from = captions.shown.get(stretch.start.piece)?.from else recording.heard.size
   to = releases.last()?.to else from
-  winners = releases.filter_map(release => release.contest.winner)
+  var winners = releases.filter_map(release => release.contest.winner), removal_from: Size? = none
+  if winners.is_empty() and stretch.verdict is :fixed | :broken {
+    removal = captions.shown[stretch.start.piece - 1]
+    winners.push(removal.contest.winner else panic("only a removal changes the word after it"))
+    removal_from = removal.from
+  }
+
   Finding {
     id,
     verdict: stretch.verdict,
@@ -260,6 +274,8 @@ fn finding(
     expected: recording.corrected[stretch.start.word..stretch.end.word].join(" "),
     clause_ids: winners.map(winner => captions.patterns[winner].clause_id),
     late_clause_id: late[from..to].filter_map(it => it).first(),
+    removal_from,
+    spans_sentences: releases.any(release => release.sentence_start > from),
   }
 }
 

@@ -174,6 +174,57 @@ test "a right replacement isn't blamed for the wrong words around it" {
     ]
 }
 
+test "a capital that a removal leaves is that clause's fix or mistake, even among wrong words" {
+  (corrected, expected) = each(
+    ("The road is", ["0 fixed: Um, /  /  / [5]", "350 fixed: the / The / The / [5]"]),
+    ("the road is", ["0 fixed: Um, /  /  / [5]", "350 broken: the / The / the / [5]"]),
+    (
+      "the toad is",
+      [
+        "0 fixed: Um, /  /  / [5]",
+        "350 broken: the / The / the / [5]",
+        "700 missed: road / road / toad / []",
+      ],
+    ),
+    ("A road is", ["0 fixed: Um, /  /  / [5]", "350 misfixed: the / The / A / []"]),
+  )
+
+  filler = [Clause { id: 5, heard: "um" }]
+  expect listed(Review(recorded("0 Um, the road is", corrected), filler, 900)).join("; ")
+    == expected.join("; ")
+}
+
+test "where capitals don't count, gaining one is no finding" {
+  recording = recorded("0 Um, the road", "the road", counts_capitals: false)
+  expect Review(recording, [Clause { id: 5, heard: "um" }], 900).tally == Tally { fixed: 1 }
+}
+
+table Spoken  | text: Str {
+  filler      | "Um,"
+  last_filler | "um."
+  word        | "oak"
+  last_word   | "elm."
+  name        | "Oak"
+}
+
+test "where removals leave capitals, each fix and new mistake has its clause, and none is made up" (
+  speech: List<Spoken>,
+  other: List<Spoken>,
+) {
+  (heard, filler) = (speech.map(it => it.text).join(" "), [Clause { id: 5, heard: "um" }])
+  review = Review(recorded("0 {heard}", other.map(it => it.text).join(" ")), filler, 900)
+  for found in review.findings {
+    if found.verdict is :fixed | :broken { expect found.clause_ids.has(5) }
+    if found.removal_from is some(from) {
+      expect from == found.from - 1 and words.phrase(found.heard) == words.phrase(found.shown)
+    }
+  }
+
+  as_shown = Review(recorded("0 {heard}", caption_text(review.captions.shown)), filler, 900).tally
+  as_heard = Review(recorded("0 {heard}", heard), filler, 900).tally
+  expect as_shown.broken + as_shown.left == 0 and as_heard.fixed + as_heard.left == 0
+}
+
 // With so few words, there are many ways to line two texts up.
 type Letter = a | b | c | d
 
@@ -343,7 +394,7 @@ test "the findings quote all three texts in full, and each verdict follows from 
     == releases.map(it => it.text + it.ending).join("").replace(" ", "")
   expect words.tidy(findings.map(it => it.expected).join(" "))
     == written(wanted.filter(it => it.is_word()))
-  expect findings.flat_map(it => it.clause_ids)
+  expect findings.filter(it => it.removal_from is none).flat_map(it => it.clause_ids)
     == releases.filter_map(it => it.contest.winner.map(at => habits[at].id))
 
   for found in findings {
@@ -352,6 +403,7 @@ test "the findings quote all three texts in full, and each verdict follows from 
     expect (found.verdict is :right | :broken) == (heard == expected)
     expect (found.verdict is :right | :fixed) == (shown == expected)
     expect (found.verdict is :right | :missed) == (heard == shown)
+    if found.verdict is :fixed | :broken { expect not found.clause_ids.is_empty() }
   }
 }
 

@@ -45,8 +45,10 @@ pub fn total(reviews: [Review]) -> Tally {
   }
 }
 
-// A clause that would fix a miss. Words that were never heard can't be fixed.
+// A clause that would fix a miss. Words that were never heard can't be fixed, and nor can those of
+// two sentences.
 pub fn suggested_clause(missed: Finding, recording: Recording) -> Clause? {
+  if missed.spans_sentences { return none }
   (heard, expected) = (words.phrase(missed.heard), words.spellings(missed.expected))
   if heard.is_empty() or max(heard.size, expected.size) > longest_suggestion { return none }
 
@@ -61,12 +63,21 @@ pub fn suggested_clause(missed: Finding, recording: Recording) -> Clause? {
   Clause { heard: "{opening}{heard.join(" ")}{closing}", replacement: words.bare(missed.expected) }
 }
 
-// The exceptions that would keep a clause away from a finding: one for the word on each side.
+// The exceptions that would keep a clause away from a finding: one for the word on each side of its
+// match, if that's in the same sentence.
 pub fn exceptions(finding: Finding, recording: Recording) -> List<(Condition, Text)> {
-  sides = [
-    (Condition.never_after, words.key(recording.quote(finding.from - 1, finding.from))),
-    (Condition.never_before, words.key(recording.quote(finding.to, finding.to + 1))),
-  ]
+  (from, to) = if finding.removal_from is some(start) {
+    (start, finding.from)
+  } else {
+    (finding.from, finding.to)
+  }
 
+  heard = recording.heard
+  var sides = List<(Condition, Text)>()
+  if not sentences.is_break(heard, from) {
+    sides.push((:never_after, words.key(heard[from - 1].text)))
+  }
+
+  if not sentences.is_break(heard, to) { sides.push((:never_before, words.key(heard[to].text))) }
   sides.filter(side => not side.1.is_empty())
 }

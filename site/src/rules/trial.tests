@@ -63,6 +63,27 @@ test "no exception is offered for a side that has no word" {
   expect exceptions(first_mistake(recording, [town]), recording).is_empty()
 }
 
+test "no exception is offered from another sentence" {
+  (heard, expected) = each(
+    ("It rained. Seven oaks came", "came"),
+    ("in seven oaks! It rained", "in"),
+    ("so\n1 - seven oaks\n2 - so", ""),
+    ("Dr. seven oaks... so", "dr so"),
+  )
+
+  recording = recorded(heard, heard.replace("\n1", "").replace("\n2", ""))
+  expect exceptions(first_mistake(recording, [town]), recording).map(it => it.1).join(" ")
+    == expected
+}
+
+test "a wrong capital offers the exceptions that keep away the removal which left it" {
+  filler = Clause { id: 1, heard: "um" }
+  recording = recorded("Um, eggs are up", "eggs are up")
+  expect exceptions(first_mistake(recording, [filler]), recording)
+    == [(Condition.never_before, "eggs")]
+  expect Trial(filler, [], [recording], 900).sightings[0].finding.shown == "Eggs"
+}
+
 test "punctuation that stands alone doesn't get a clause past its exception" {
   (heard, condition) = each(
     ("seven oaks — fell", Condition.never_before),
