@@ -148,3 +148,12 @@ test "a misheard word that only gained a capital offers a clause, which fixes it
   tab.click("Save")
   expect tab.texts(css(".scores .figure"))[..3] == ["2", "0", "100%"]
 }
+
+// The words come 70 pixels apart, and a mark is 12 pixels after its word.
+test "the timeline marks each sentence's last word, and no abbreviation or ellipsis" {
+  tab = open_program([town], "0 In seven oaks. Dr. Jones... went\n2.1 - Why")
+  expect tab.count(css(".sentence-end")) == 3
+  for (bundle, x) in [(2, "152"), (5, "362"), (6, "502")] {
+    expect tab.attribute(css(".bundle:nth-child({bundle}) .sentence-end"), "x1") == x
+  }
+}

@@ -4,6 +4,7 @@ import ./captioner { Release }
 import ./comparison { Verdict }
 import ./playback
 import ./review { Review }
+import ./sentences
 import ./words { Millis }
 
 const millis_per_pixel = 5
@@ -14,7 +15,13 @@ const row_count = 3
 pub data Label { text: Text, at: Millis, row: Int }
 
 // One release, and the heard words that lead to it.
-pub data Bundle { key id: Size, heard: List<Label>, shown: Label, verdict: Verdict }
+pub data Bundle {
+  key id: Size,
+  heard: List<Label>,
+  shown: Label,
+  verdict: Verdict,
+  ends_sentence: Bool,
+}
 
 pub fn x_of(time: Int) -> Int { time / millis_per_pixel }
 
@@ -28,7 +35,8 @@ pub fn bundles(review: Review) -> List<Bundle> {
     }
 
     shown = below.place(label_of(release), release.at)
-    found.push(Bundle { id, heard, shown, verdict: verdicts[release.from] })
+    ends_sentence = sentences.is_break(review.captions.heard, release.to)
+    found.push(Bundle { id, heard, shown, verdict: verdicts[release.from], ends_sentence })
   }
 
   found

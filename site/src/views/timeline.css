@@ -9,6 +9,7 @@
 
 .rail { stroke: var(--studio-line) }
 .playhead { stroke: var(--primary-text); stroke-width: 1.5; opacity: 0.7 }
+.sentence-end { stroke: #c9c8d8; stroke-width: 2; stroke-dasharray: 4 3 }
 text { font-size: 13px }
 path { fill: none; stroke: #ffffff50; stroke-width: 1.2 }
 .heard { fill: #c9c8d8 }

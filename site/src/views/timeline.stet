@@ -1,5 +1,5 @@
 // A strip that scrolls past the playhead. A thread drops straight down if its word wasn't held, and
-// leans further the longer it was.
+// leans further the longer it was. A dashed line follows each sentence's last word.
 import ../player
 import ../rules/project
 import ../rules/threads { Bundle }
@@ -8,6 +8,7 @@ import ../workbench
 const heard_y = 48
 const shown_y = 92
 const row_height = 14
+const end_mark_gap = 12
 
 // The strip never shows more than this many seconds on either side of the playhead.
 const reach = 5
@@ -24,7 +25,11 @@ pub view Timeline() {
 
   <div class="timeline">
     <div class="lanes" aria-hidden="true"><span>"Heard"</span><span>"Shown"</span></div>
-    <svg height="140" role="img" aria-label="When each word is heard, and when it is shown">
+    <svg
+      height="140"
+      role="img"
+      aria-label="When each word is heard and shown, and where each sentence ends"
+    >
       <line class="rail" x2="100%" y1={heard_y} y2={heard_y}/>
       <line class="rail" x2="100%" y1={shown_y} y2={shown_y}/>
       <line class="playhead" x1="50%" x2="50%" y2="100%"/>
@@ -50,6 +55,19 @@ view Threads(bundle: Bundle) {
         <circle cx={start} cy={heard_y} r="3"/>
         <text x={start - 3} y={heard_y - 9 - word.row * row_height}>{word.text}</text>
       </g>
+    }
+    if bundle.ends_sentence and bundle.heard.last() is some(last) {
+      x = x_of(last.at) + end_mark_gap
+      <line
+        class="sentence-end"
+        class.future={last.at > player.now}
+        x1={x}
+        x2={x}
+        y1={heard_y - 5}
+        y2={shown_y + 5}
+      >
+        <title>"A sentence ends"</title>
+      </line>
     }
     <g class="shown" class.future={shown.at > player.now}>
       <circle cx={end} cy={shown_y} r="3"/>
