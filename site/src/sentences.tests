@@ -157,3 +157,19 @@ test "the timeline marks each sentence's last word, and no abbreviation or ellip
     expect tab.attribute(css(".bundle:nth-child({bundle}) .sentence-end"), "x1") == x
   }
 }
+
+test "a program that doesn't follow its sentences is all one, until that's undone" {
+  tab = open_program([town], "0 It was seven. Oaks fell in seven... oaks")
+  tab.click("Edit program")
+  expect tab.is_checked("Follow its sentences")
+  tab.click("Follow its sentences")
+  tab.click("Save")
+  expect screens(tab, [2450]) == ["It was Sevenoaks fell in / Sevenoaks"]
+  expect tab.count(css(".sentence-end")) == 1
+
+  tab.click("Undo")
+  expect screens(tab, [2450]) == ["It was seven. Oaks fell in / Sevenoaks"]
+  tab.click("Redo")
+  tab.reload()
+  expect screens(tab, [2450]) == ["It was Sevenoaks fell in / Sevenoaks"]
+}

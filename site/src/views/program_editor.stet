@@ -67,7 +67,13 @@ view Editor(original: Program) {
       <h2 id="program-title">
         if @former_name is none { "New program" } else { "Edit program" }
       </h2>
-      <label>"Name" <input autofocus autocomplete="off" value={edit @draft.name}/></label>
+      <div class="settings">
+        <label>"Name" <input autofocus autocomplete="off" value={edit @draft.name}/></label>
+        <label>
+          <input type="checkbox" role="switch" checked={edit @draft.follows_sentences}/>
+          "Follow its sentences"
+        </label>
+      </div>
       <div class="halves">
         <TranscriptField text={edit @draft.transcript} saved={@unchanged.transcript}/>
         <CopyField draft={edit @draft} saved={original.corrected}/>
