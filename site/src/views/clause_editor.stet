@@ -1,12 +1,13 @@
 // The dialog in which a clause is written. Nothing changes until it's saved.
 import text_search
 import unicode
-import widgets/combobox { MultiSelect, Option }
+import widgets/combobox { Option }
 import widgets/dialog
 import widgets/toasts
 import ../rules/clause { Clause, Condition }
 import ../rules/words
 import ../workbench
+import ./list_field { ListField }
 import ./trial_panel { TrialPanel }
 import ./unsaved { AskBeforeLeaving }
 
@@ -112,6 +113,7 @@ view Fields(edit draft: Clause, on.unentered: Bool) {
           placeholder={if @draft.phrases(condition).is_empty() { condition.hint } else { "" }}
           on.change={@draft.phrases(condition) = value.map(it => it.value)}
           on.unentered={on.unentered(value)}
+          on.escape={ask_to_discard()}
         />
       </div>
     }
@@ -149,6 +151,7 @@ view ProgramsField(edit programs: List<Text>, on.unentered: Bool) {
       on.search={@typed = value}
       on.change={choose(value)}
       on.unentered={on.unentered(value)}
+      on.escape={ask_to_discard()}
     >
       view chip(program) {
         {program.label}
@@ -158,63 +161,6 @@ view ProgramsField(edit programs: List<Text>, on.unentered: Bool) {
   </div>
 }
 
-// What's typed here joins the entries only on Enter, a comma or leaving the field. Until then,
-// `on.unentered` says whether there's any that could be lost.
-view ListField(
-  entries: [Text],
-  offered: [Text] = [],
-  on.search: Text,
-  on.change: List<Option>,
-  on.unentered: Bool,
-  chip: view(Option) = Label,
-  ...MultiSelect,
-) {
-  var typed = ""
-  var is_keying = false
-  var corrected_entry: Text? = none
-
-  fn is_new(text: Str) -> Bool { not text.is_blank() and not entries.has(unicode.trim(text)) }
-
-  fn hear(text: Str) {
-    // Text that wasn't keyed in is an entry that has been put back in the field to be corrected.
-    if not @is_keying {
-      @corrected_entry = entries.first_where(entry => entry == text)
-    }
-
-    @is_keying = false
-    @typed = text
-    on.search(text)
-    on.unentered(is_new(text))
-  }
-
-  // MultiSelect would drop a correction on Escape, so this enters it first, and asks.
-  fn escape() {
-    if @corrected_entry is none or not is_new(@typed) { return }
-    correction: Text = unicode.trim(@typed)
-    on.change(options(entries.map(it => if it == @corrected_entry { correction } else { it })))
-    ask_to_discard()
-  }
-
-  <MultiSelect
-    allows_custom={true}
-    options={options(offered)}
-    chosen={options(entries)}
-    on.search={hear(value)}
-    on.change={
-      @corrected_entry = none
-      on.change(value)
-    }
-    on.keydown.escape={escape()}
-    on.beforeinput={@is_keying = true}
-    on.keyup={@is_keying = false}
-    ...
-  >
-    view chip(entry) { chip(entry) }
-  </MultiSelect>
-}
-
-view Label(entry: Option) { {entry.label} }
-
 fn name_meant(typed: Str, names: [Text]) -> Text {
   names.first_where(name => unicode.name_key(name) == unicode.name_key(typed))
     else names.first_where(name => text_search.contains(name, typed))
@@ -222,5 +168,3 @@ fn name_meant(typed: Str, names: [Text]) -> Text {
 }
 
 expect name_meant("news", ["Evening News", "News"]) == "News"
-
-fn options(texts: [Text]) -> List<Option> { texts.map(text => Option { value: text, label: text }) }

@@ -1,0 +1,64 @@
+// A field for a list of words or names.
+import unicode
+import widgets/combobox { MultiSelect, Option }
+
+// What's typed here joins the entries only on Enter, a comma or leaving the field. Until then,
+// `on.unentered` says whether there's any that could be lost.
+pub view ListField(
+  entries: [Text],
+  offered: [Text] = [],
+  on.search: Text,
+  on.change: List<Option>,
+  on.unentered: Bool,
+  on.escape,
+  chip: view(Option) = Label,
+  ...MultiSelect,
+) {
+  var typed = ""
+  var is_keying = false
+  var corrected_entry: Text? = none
+
+  fn is_new(text: Str) -> Bool { not text.is_blank() and not entries.has(unicode.trim(text)) }
+
+  fn hear(text: Str) {
+    // Text that wasn't keyed in is an entry that has been put back in the field to be corrected.
+    if not @is_keying {
+      @corrected_entry = entries.first_where(entry => entry == text)
+    }
+
+    @is_keying = false
+    @typed = text
+    on.search(text)
+    on.unentered(is_new(text))
+  }
+
+  // MultiSelect would drop a correction on Escape, so this enters it first, and lets the editor
+  // ask.
+  fn escape() {
+    if @corrected_entry is none or not is_new(@typed) { return }
+    correction: Text = unicode.trim(@typed)
+    on.change(options(entries.map(it => if it == @corrected_entry { correction } else { it })))
+    on.escape()
+  }
+
+  <MultiSelect
+    allows_custom={true}
+    options={options(offered)}
+    chosen={options(entries)}
+    on.search={hear(value)}
+    on.change={
+      @corrected_entry = none
+      on.change(value)
+    }
+    on.keydown.escape={escape()}
+    on.beforeinput={@is_keying = true}
+    on.keyup={@is_keying = false}
+    ...
+  >
+    view chip(entry) { chip(entry) }
+  </MultiSelect>
+}
+
+view Label(entry: Option) { {entry.label} }
+
+fn options(texts: [Text]) -> List<Option> { texts.map(text => Option { value: text, label: text }) }
