@@ -7,6 +7,7 @@ import widgets/toasts
 import widgets/tooltips
 import ./rules/project { Program }
 import ./rules/transcript
+import ./views/abbreviations_editor { AbbreviationsEditor }
 import ./views/clause_editor { ClauseEditor }
 import ./views/clause_list { ClauseList }
 import ./views/damage_notice { DamageNotices }
@@ -43,6 +44,7 @@ view Page() {
     <aside><HoldLimit/><ClauseList/></aside>
     <ClauseEditor/>
     <ProgramEditor/>
+    <AbbreviationsEditor/>
     <Help/>
     if workbench.has_failed_to_save { <AskBeforeLeaving/> }
     <dialog.ConfirmDialog/>

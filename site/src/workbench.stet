@@ -71,6 +71,10 @@ pub fn move_clause(move: Move<Int>) {
   change_to(work)
 }
 
+pub fn save_abbreviations(listed: List<Text>) {
+  change_to(Project { ..@saved.value, abbreviations: listed })
+}
+
 pub fn problem_with(program: Program, former_name: Text?) -> Text? {
   @saved.value.problem_with(program, former_name)
 }

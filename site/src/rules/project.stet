@@ -5,6 +5,7 @@ import ./clause { Clause }
 import ./review { Recording }
 import ./sentences
 import ./transcript
+import ./words
 
 // The slider offers limits up to three seconds, in tenths.
 pub const limit_step = 100
@@ -75,6 +76,7 @@ pub fn Project.read(text: Str) -> Project? {
   if Set.of(found.clauses.map(it => it.id)).size < found.clauses.size { return none }
   if found.clauses.any(it => it.id <= clause.unsaved) { return none }
   if found.clauses.any(it => it.problem() is not none and not it.has_lone_hyphen()) { return none }
+  if abbreviations_problem(found.abbreviations) is not none { return none }
   if not found.programs.all(it => found.could_have_saved(it)) { return none }
   for at, edit written in found.clauses { written.id = at + 1 }
 
@@ -113,6 +115,12 @@ pub fn with_clause(take clauses: List<Clause>, saved: Clause) -> List<Clause> {
   }
 
   clauses
+}
+
+// What stops a list of abbreviations from being saved, if anything.
+pub fn abbreviations_problem(listed: [Text]) -> Text? {
+  entry = try listed.first_where(it => words.phrase(it).size != 1)
+  "“{entry}” isn’t one word."
 }
 
 // Whether a program may have this name. `former_name` is none for a new program.

@@ -45,6 +45,7 @@ test "a project's file reads back, unless it has been damaged" {
     (`"id":2`, `"id":0`),
     (`"limit":900`, `"limit":-100`),
     (`"heard":"um"`, `"heard":""`),
+    (`"Mrs"`, `"et al"`),
     ("Garden Hour", "evening news"),
     ("0:02.6", "soon"),
   )

@@ -46,6 +46,7 @@ pub view Help() {
       <li>"No word is held for longer than the hold limit."</li>
       <li>"The longest completed match wins."</li>
       <li>"Clauses see only what was heard, and never a replacement."</li>
+      <li>"A clause stays inside its sentence, and no word waits once that has ended."</li>
     </ul>
     <shortcuts.Sheet commands={commands}/>
     <footer><button on.click={@is_open = false}>"Close"</button></footer>

@@ -1,4 +1,4 @@
-// Saves the project as a file, and replaces it with another.
+// Opens the project's abbreviations, saves it as a file, and replaces it with another.
 import browser
 import icons { Icon }
 import uploads { FileButton }
@@ -9,6 +9,7 @@ import ../player
 import ../rules/project { Project }
 import ../rules/sample
 import ../workbench
+import ./abbreviations_editor
 
 pub view ProjectMenu() {
   <FileButton
@@ -24,6 +25,7 @@ pub view ProjectMenu() {
     view label() {
       <span class="wide-only">"Project"</span><Icon name={icons.chevron_down}/>
     }
+    <MenuItem on.click={abbreviations_editor.open()}>"Abbreviations"</MenuItem>
     <MenuItem on.click={Files.download(File([workbench.file_text()], "caption-rules.json"))}>
       "Save as a file"
     </MenuItem>
