@@ -31,7 +31,7 @@ pub type Captioner {
   sentence_start: Size = 0,
   has_ended: Bool = false,
   // The position of the last release that wasn't a removal.
-  last_with_words: Int? = none,
+  last_with_words: Size? = none,
 }
   // Patterns are matched against `keys`, which only ever has heard words, and no replacements.
   claim @keys.size == @heard.size
@@ -74,6 +74,13 @@ pub type Captioner {
   claim every i, release in @shown { shows_winner(release, @shown[..i], @patterns, @heard) }
   claim every i, release in @shown { adds_ending(release, @shown[..i], @heard) }
   claim @last_with_words == @shown.find_last_where(has_words)
+  claim if @last_with_words is some(at) { at < @shown.size and @shown[at].to <= @first_held }
+  // A word that no clause took was shown just as it was heard, unless it followed a removal.
+  claim every i, release in @shown {
+    if release.contest.winner is none and (i == 0 or has_words(@shown[i - 1])) {
+      release.text == @heard[release.from].text
+    }
+  }
   // Only the limit ever stopped the wait for a better one.
   claim every release in @shown {
     release.contest.challenger is none or release.at == @heard[release.from].at + @limit
@@ -145,7 +152,7 @@ pub spec fn has_best_match(release: Release, patterns: [Pattern], keys: [Text]) 
   matching.is_outcome(release.contest, patterns, behind, ahead, release.had_ended)
 }
 
-pub fn has_words(release: Release) -> Bool { not release.text.is_empty() }
+fn has_words(release: Release) -> Bool { not release.text.is_empty() }
 
 // Whether a release shows its winner's replacement, or if it has none, one word as it was heard.
 // Either way, it has what the words before it have left for it.
@@ -338,14 +345,30 @@ fn Captioner.hear(edit self, word: Word) {
 
   @wait_until(word.at)
   if word.interrupts { @end_sentence() }
+  @add(word)
+  @release_decided()
+}
+
+// Adds a word to the latest sentence, or begins the next with it.
+fn Captioner.add(edit self, word: Word) {
+  proved require @now == word.at
+  proved require if @has_ended {
+    @first_held == @heard.size and (word.interrupts or @heard.last()?.ends_sentence == true)
+  } else {
+    not word.interrupts
+  }
+
+  claim @heard == old @heard + [word] and @has_ended == word.ends_sentence
+
   if @has_ended { @sentence_start = @heard.size }
   @has_ended = word.ends_sentence
   @keys.push(words.key(word.text))
   @heard.push(word)
-  @release_decided()
 }
 
 fn Captioner.end_sentence(edit self) {
+  claim @has_ended and @first_held == @heard.size
+
   @has_ended = true
   @release_decided()
 }
@@ -418,4 +441,15 @@ pub proof fn nothing_outlasts_its_sentence(captioner: Captioner, index: Size, wo
       or (later.interrupts and word > release.from) {
     release.at <= later.at
   }
+}
+
+// The marks that a word gains are those that were heard to end its own sentence.
+pub proof fn ending_stays_in_its_sentence(captioner: Captioner, index: Size) {
+  require index < captioner.shown.size and not captioner.shown[index].ending.is_empty()
+
+  spec (release, heard) = (captioner.shown[index], captioner.heard)
+  claim heard[release.to - 1].ends_sentence
+    and release.ending == sentences.ending_marks(heard[release.to - 1])
+  claim captioner.shown[..index].find_last_where(has_words) is some(at)
+    and every word in captioner.shown[at].to..release.to { not sentences.is_break(heard, word) }
 }

@@ -68,8 +68,8 @@ spec fn is_in_reading_order(placed: [ScreenWord]) -> Bool {
 
 // A release's words and then any ending, each with its time, and whether it's the ending.
 spec fn timed_words(release: Release) -> [(Text, Int, Bool)] {
-  said = unicode.words(release.text).map(text => (text, release.at, false))
-  if release.ending.is_empty() { said } else { said + [(release.ending, release.at, true)] }
+  unicode.words(release.text).map(text => (text, release.at, false))
+    + [release.ending].filter(marks => not marks.is_empty()).map(marks => (marks, release.at, true))
 }
 
 spec fn Layout.timed_words(self) -> [(Text, Int, Bool)] {
@@ -103,6 +103,8 @@ fn Layout.add(edit self, release: Release, verdict: Verdict) {
 
 fn Layout.put(edit self, text: Str, release: Release, verdict: Verdict, is_ending: Bool) {
   proved require every word in @placed { word.at <= release.at }
+  claim @timed_words() == (old self).timed_words() + [(text, release.at, is_ending)]
+  claim every word in @placed { word.at <= release.at }
 
   (line, column) = @place_for(text, is_ending)
   @placed.push(ScreenWord {

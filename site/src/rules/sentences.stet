@@ -35,20 +35,20 @@ fn is_in_ellipsis(before: Str, after: Str) -> Bool {
 
 // Those of a word's closing marks that end a sentence.
 pub fn ending_marks(word: Word) -> Text {
-  marks = words.split_marks(word.text).2
-  closing = if word.has_abbreviation_stop and after_stop(marks) is some(rest) {
-    rest
-  } else {
-    marks
-  }
+  closing = words.split_marks(word.text).2
+  var found = "", passed = "", rest = closing
+  if word.has_abbreviation_stop { rest = after_stop(closing) else closing }
+  loop {
+    (undotted, after_dot) = rest.cut('.')
+    for char in undotted.chars {
+      if char is '?' | '!' | '。' | '？' | '！' { found.push_char(char) }
+    }
 
-  var found = ""
-  for (at, char) in unicode.char_indices(closing) {
-    is_full_stop = char == '.' and not is_in_ellipsis(closing[..at], closing[at + 1..])
-    if is_full_stop or char is '?' | '!' | '。' | '？' | '！' { found.push_char(char) }
+    rest = after_dot else return found
+    passed.add(undotted)
+    if not is_in_ellipsis(passed, rest) { found.add(".") }
+    passed.add(".")
   }
-
-  found
 }
 
 // Marks a transcript's sentences. Unless they're followed, it's all one, which its last word ends.

@@ -171,6 +171,7 @@ pub fn speakers_dash(text: Str) -> Text {
 // Gives a text the first speaker's dash among the removed words, unless it has one.
 pub fn with_dash_from(removed: [Word], take text: Text) -> Text {
   claim if removed.is_empty() { result == old text }
+  claim result.size >= (old text).size
 
   for word in removed {
     dash = speakers_dash(word.text)
@@ -200,6 +201,7 @@ pub fn begins_with_capital(text: Str) -> Bool {
 // Gives a text's first word a capital, unless it has one anywhere, or begins with no letter.
 pub fn capitalized(text: Str) -> Text {
   claim if begins_with_capital(text) { result == text }
+  claim text.is_empty() or not result.is_empty()
 
   if begins_with_capital(text) { return text }
   (opening, inner, closing) = split_marks(text)
