@@ -14,19 +14,19 @@ It's written in Stet, whose pages are experimental, and has been tried only in C
 ## Using it
 
 - **Play** the sample. The bar under the captions says which words are held, and for which clause. On
-  the timeline, a word's thread leans further the longer it waited.
+  the timeline, a word's thread leans further the longer it waited, and a dashed line ends each sentence.
 - **Work through the findings.** *Write clause* starts a clause from a miss. As you type, it's tried on
   every program, and a new mistake offers the exceptions that would keep the clause away from it.
 - **Choose the hold limit** under a chart of what each limit would fix and break.
 - **Add a program** of your own. Its transcript is SRT, WebVTT, or lines such as `0:04.5 good evening`.
   Words that share a cue or a line are spaced evenly, so their delays are estimates. For exact delays,
-  give each word its own time.
-- **Project** saves everything as a file, or starts afresh. Press `?` for the keys.
+  give each word its own time. Its editor has the switch *Follow its sentences*.
+- **Project** edits the *Abbreviations*, saves everything as a file, or starts afresh. Press `?` for the keys.
 
 An editor's changes are kept once you press Save. Until then Escape, a reload or a file that would replace
 them asks first, even for a word that's typed and not yet entered. Cancel doesn't ask. Save and Delete ask
-if another tab has changed that clause or program meanwhile. If the browser's storage is full, the page says
-so, and asks before it's closed.
+if another tab has changed that clause, program or list meanwhile. If the browser's storage is full, the page
+says so, and asks before it's closed.
 
 If the stored project can't be read, the page shows the sample, with a notice that offers the text that it
 found as a file. The notice stays through changes and reloads until it's dismissed, which deletes that text.
@@ -35,21 +35,26 @@ found as a file. The notice stays through changes and reloads until it's dismiss
 
 These are proved for any transcript, clauses and limit, in
 [captioner.stet](site/src/rules/captioner.stet), [matching.stet](site/src/rules/matching.stet),
-[clause.stet](site/src/rules/clause.stet) and [playback.stet](site/src/rules/playback.stet).
+[clause.stet](site/src/rules/clause.stet), [sentences.stet](site/src/rules/sentences.stet) and
+[playback.stet](site/src/rules/playback.stet).
 
 - **A word that has been shown is never changed.** The captioner only adds to what it has shown, and
   deals with each heard word once, in order. The monitor's lines have just those words, each from the
-  time of its release, in a place that no later word affects. A line only grows at its end, until two
-  newer ones push it off the top.
+  time of its release, in a place that no later word affects. A word gains nothing but the ending marks of
+  its own sentence. A line only grows at its end, until two newer ones push it off the top.
 - **No word is held longer than the limit.** Nor is it held without need: it waits only behind an earlier
   word, or for a better match that the words to come could still make or break.
 - **The longest completed match wins,** and in a tie, the clause that's higher in the list. A better match
-  that fits the transcript is lost only when the limit runs out, and no choice depends on a word that
+  that fits the sentence is lost only when the limit runs out, and no choice depends on a word that
   came later.
-- **Replacement text is never fed back.** Matches and their conditions see only the heard words.
+- **Replacement text is never fed back.** Matches and their conditions see only the heard words, and
+  sentences are marked on those before any clause runs. Which marks end a sentence is only tested.
+- **No clause reaches outside its sentence,** to match or for a condition. No word is held once its sentence's
+  last word has come, or the next speaker's first.
+- A word that no clause takes is shown just as it was heard, unless it follows a removal.
 - However short the limit, **a clause never replaces words where its conditions turn out not to hold.**
 - A program gets just the clauses that are switched on and meant for it, with each condition on its own
-  side.
+  side. One that's *Only at a sentence's start* matches nowhere else.
 
 These are proved of the report, in [review.stet](site/src/rules/review.stet),
 [comparison.stet](site/src/rules/comparison.stet) and [edits.stet](site/src/rules/edits.stet).
@@ -98,20 +103,23 @@ These are only tested:
 - splitting a text into words, and the handling of capitals, apostrophes, dashes and other punctuation
   ([words.stet](site/src/rules/words.stet)). The claims use those same functions, so they'd miss a slip there.
   Generated tests check that no dash gets a clause past an exception, and which marks a replacement keeps;
+- telling an ending mark from an ellipsis or an abbreviation's stop, and finding a speaker's dash. It's proved
+  which word is due a sentence's capital, a dash or ending marks, but adding the capital or dash is only tested;
 - whether an exception is found in a sentence where a dash joins words. It's proved to be found wherever its
   words stand apart, and in any other sentence, to stop a clause only there
   ([exception.stet](site/src/rules/exception.stet));
 - which words and times are read from a transcript or a corrected copy, and reading project files;
-- lining captions up with the corrected copy, as the next section describes. Its first three rules are
-  checked on generated input, two of them against a slow model;
-- the words that a finding quotes and the clauses that it names, the delays, the chart, each clause's own
-  counts, and a draft's trial and suggestions;
-- that the page hands these rules the open program, its clauses and the limit;
+- lining captions up with the corrected copy, as *How the findings are lined up* describes. Its first three
+  rules are checked on generated input, two of them against a slow model;
+- the words that a finding quotes, the clauses that it names and whether it spans two sentences, the delays,
+  the chart, each clause's own counts, and a draft's trial and suggestions;
+- that the page hands these rules the open program, its clauses, the abbreviations and the limit;
 - all that the page draws, its controls, its questions before work is lost, and its notice of a damaged project.
   Page tests read back its figures, lists and drawings.
 
 As a check on the claims themselves, slow models get the same words at the same times from generated
-clauses, the same lines on the monitor, and the same accuracy.
+clauses and sentences, the same capitals, dashes and ending marks, the same lines on the monitor, and the same
+accuracy.
 
 ## Sentences
 
@@ -170,6 +178,7 @@ screen keeps its place in its line, and gains nothing but its sentence's ending 
   counts. But a removal in the middle of wrong words is part of their finding, unless the copy has the
   words that it removed. And where a replacement and an untouched word are in the copy in the opposite
   order, only one of them is paired.
+- A word that has gained a capital is lined up as a replacement is.
 - Where linings-up tie, any fixed choice will do, and word accuracy is the same for them all. The page
   goes from the start, and keeps pairing words, or keeps changing them, for as long as that costs no
   more. It prefers removing a word to adding one, and adding to replacing.
