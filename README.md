@@ -165,6 +165,26 @@ screen keeps its place in its line, and gains nothing but its sentence's ending 
 - A miss that spans two sentences says so, and has no *Write clause*. No exception is suggested from another
   sentence.
 
+## The comma before a removal
+
+Two rules must always hold. A comma goes only where a clause with *Take the comma before it* really removes
+the words after it. A program that has no such clause shows the same words at the same times as it would
+if there were no such option.
+
+- The option starts off, in older projects too. A clause that has a replacement can't be saved with it.
+- When such a clause removes words, the word heard just before them in their sentence is shown without its
+  comma (, ， or 、), whether it's shown as it was heard or is replaced. The comma has to be its last mark, and
+  one that's typed in a replacement stays. If that word was removed too, no earlier comma goes.
+- The removal's ending marks are then added as they are after any word that has no comma.
+- A word that has been shown is never changed, so one that could lose its comma is held until that's settled.
+  That counts as a delay, and the bar under the captions names the clause. A replacement is held as a whole.
+- It's settled once every clause that could still win after it would take the comma and one has matched, or
+  once none of them would. A clause can't win if a better one is complete as soon as its words are heard.
+- If the word's limit comes first, it's shown with its comma, and the words after it are dealt with as they
+  would have been. So a pause can leave a comma, but the option never changes which clause matches. Where those
+  words came at the same instant, their limit runs out too, and the comma follows what's done with them.
+- The comparison ignores punctuation, so a comma that goes is neither a fix nor a mistake.
+
 ## How the findings are lined up
 
 - Where no clause matches, the findings follow a lining-up with the fewest changes. Wrong words that are
