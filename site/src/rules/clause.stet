@@ -11,6 +11,7 @@ pub data Clause {
   key id: Int = unsaved,
   heard: Text = "",
   replacement: Text = "",
+  takes_comma: Bool = false,
   programs: List<Text> = [],
   only_at_start: Bool = false,
   only_after: List<Text> = [],
@@ -51,6 +52,10 @@ pub fn Clause.problem(self) -> Text? {
     }
   }
 
+  if @takes_comma and not words.tidy(@replacement).is_empty() {
+    return "Only a clause that shows nothing can take the comma before it."
+  }
+
   if @only_at_start and not @only_after.is_empty() {
     return "Nothing comes before a sentence’s start, so this clause can’t have an “Only after”."
   }
@@ -77,6 +82,7 @@ pub fn Clause.pattern(self) -> Pattern? {
     pattern.clause_id == @id
       and pattern.heard == words.phrase(@heard)
       and pattern.replacement == words.tidy(@replacement)
+      and pattern.takes_comma == (@takes_comma and pattern.replacement.is_empty())
       and pattern.apostrophes == words.named_apostrophes(@heard)
       and pattern.names_stop == words.names_stop(@heard)
       and pattern.only_at_start == @only_at_start
@@ -88,10 +94,12 @@ pub fn Clause.pattern(self) -> Pattern? {
 
   heard = words.phrase(@heard)
   if heard.is_empty() { return none }
+  replacement = words.tidy(@replacement)
   Pattern {
     clause_id: @id,
     heard,
-    replacement: words.tidy(@replacement),
+    takes_comma: @takes_comma and replacement.is_empty(),
+    replacement,
     apostrophes: words.named_apostrophes(@heard),
     names_stop: words.names_stop(@heard),
     only_at_start: @only_at_start,

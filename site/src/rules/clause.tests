@@ -52,3 +52,12 @@ test "a clause for a sentence's start may have any condition but Only after" {
   written.phrases(condition).push("oh")
   expect (written.problem() is not none) == (condition == :only_after)
 }
+
+test "only a clause that shows nothing can take the comma before it" {
+  filler = Clause { heard: "um", replacement: each("", " "), takes_comma: true }
+  expect filler.problem() is none and filler.pattern()?.takes_comma == true
+
+  replacing = Clause { ..filler, replacement: each("uh", "…") }
+  expect replacing.problem() == "Only a clause that shows nothing can take the comma before it."
+  expect replacing.pattern()?.takes_comma == false
+}

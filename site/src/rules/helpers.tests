@@ -11,11 +11,13 @@ pub fn pattern(
   never_after: [Str] = [],
   only_before: [Str] = [],
   never_before: [Str] = [],
+  takes_comma: Bool = false,
 ) -> Pattern {
   Pattern {
     clause_id: id,
     heard: words.phrase(heard),
     replacement,
+    takes_comma,
     preceding: neighbors(only_after, never_after),
     following: neighbors(only_before, never_before),
   }

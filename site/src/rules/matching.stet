@@ -11,6 +11,8 @@ pub data Pattern {
   clause_id: Int,
   heard: Phrase,
   replacement: Text,
+  // The word before the match loses its comma. comma.stet decides that.
+  takes_comma: Bool = false,
   // These are replaced along with the words. Matching ignores them.
   apostrophes: Apostrophes = Apostrophes {},
   // So is the last word's stop, if this is set and it's an abbreviation's.
@@ -18,7 +20,7 @@ pub data Pattern {
   only_at_start: Bool = false,
   preceding: Neighbors = Neighbors {},
   following: Neighbors = Neighbors {},
-} where not heard.is_empty()
+} where not heard.is_empty() and (replacement.is_empty() or not takes_comma)
 
 // A match is `possible` while it depends on words that haven't arrived.
 pub type Standing = ruled_out | possible | complete
