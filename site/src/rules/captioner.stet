@@ -1,5 +1,6 @@
-// Takes a transcript a word at a time, holds words back while a better match is possible, and
-// releases them to the screen. The page's rules are the claims on Captioner.
+// Takes a transcript a word at a time, holds words back while a better match is possible or their
+// comma may go, and releases them to the screen. The page's rules are the claims on Captioner.
+import ./comma { Fate }
 import ./matching { Contest, Pattern }
 import ./sentences
 import ./words { Millis, Word, is_in_order }
@@ -12,6 +13,8 @@ pub data Release {
   text: Text,
   // The marks of a removal that ended its sentence, which went straight after the last word shown.
   ending: Text,
+  // The comma that closed these words went with the removal after them.
+  lost_comma: Bool,
   at: Millis,
   contest: Contest,
   sentence_start: Size,
@@ -75,17 +78,19 @@ pub type Captioner {
   claim every i, release in @shown { adds_ending(release, @shown[..i], @heard) }
   claim @last_with_words == @shown.find_last_where(has_words)
   claim if @last_with_words is some(at) { at < @shown.size and @shown[at].to <= @first_held }
-  // A word that no clause took was shown just as it was heard, unless it followed a removal.
+  // A word that no clause took was shown just as it was heard, unless it followed a removal or
+  // lost its comma to one.
   claim every i, release in @shown {
     if release.contest.winner is none and (i == 0 or has_words(@shown[i - 1])) {
-      release.text == @heard[release.from].text
+      release.text == less_comma(release, @heard[release.from].text)
     }
   }
   // Only the limit ever stopped the wait for a better one.
   claim every release in @shown {
     release.contest.challenger is none or release.at == @heard[release.from].at + @limit
   }
-  // No word was held for a moment after its match was decided, and none that's still held has been.
+  // No word was held for a moment after its match and its comma were decided, and none that's still
+  // held has been.
   claim every i, release in @shown {
     was_in_doubt(
       @patterns,
@@ -126,7 +131,8 @@ pub spec fn is_on_time(release: Release, heard: [Word], limit: Int) -> Bool {
 
 pub spec fn last_time(shown: [Release]) -> Int { shown.last()?.at else 0 }
 
-// Whether the word at `from` was waiting for a better match, for all of the time `since..until`.
+// Whether the word at `from` was waiting for a better match, or to see if its comma would go, for
+// all of the time `since..until`.
 // Each `count` is a number of words that had arrived for some of that time.
 pub spec fn was_in_doubt(
   patterns: [Pattern],
@@ -140,9 +146,17 @@ pub spec fn was_in_doubt(
   0 <= sentence_start <= from and heard.size <= keys.size and every count in from + 1..=heard.size {
     next_time = if count < heard.size { heard[count].at } else { until }
     if max(since, heard[count - 1].at) < next_time {
-      not matching.is_decided(patterns, keys[sentence_start..from], keys[from..count], false)
+      is_in_doubt(patterns, keys[sentence_start..count], heard[from..count], false)
     }
   }
+}
+
+// `keys` has a sentence so far, which ends with the words that are `held`.
+spec fn is_in_doubt(patterns: [Pattern], keys: [Text], held: [Word], has_ended: Bool) -> Bool {
+  (behind, ahead) = (keys[..keys.size - held.size], keys[keys.size - held.size..])
+  winner = matching.contest(patterns, behind, ahead, has_ended).winner
+  not matching.is_decided(patterns, behind, ahead, has_ended)
+    or comma_fate(patterns, winner, keys, held, has_ended) is :in_doubt(_)
 }
 
 pub spec fn has_best_match(release: Release, patterns: [Pattern], keys: [Text]) -> Bool {
@@ -183,6 +197,10 @@ pub spec fn shows_winner(
     )
 }
 
+spec fn less_comma(release: Release, text: Text) -> Text {
+  if release.lost_comma { words.without_comma(text) } else { text }
+}
+
 // A sentence's first word shown has the capital of its first word heard, and any word has the
 // speaker's dash of those that were removed just before it.
 spec fn shows(release: Release, own: Text, earlier: [Release], heard: [Word]) -> Bool {
@@ -190,10 +208,11 @@ spec fn shows(release: Release, own: Text, earlier: [Release], heard: [Word]) ->
   removed_from = earlier.find_last_where(has_words).map(at => earlier[at].to) else 0
   is_first = removed_from <= release.sentence_start
   has_capital = is_first and words.begins_with_capital(heard[release.sentence_start].text)
+  kept = less_comma(release, own)
   removed_from <= release.from
     and release.text == words.with_dash_from(
       heard[removed_from..release.from],
-      if has_capital { words.capitalized(own) } else { own },
+      if has_capital { words.capitalized(kept) } else { kept },
     )
 }
 
@@ -210,6 +229,60 @@ pub spec fn adds_ending(release: Release, earlier: [Release], heard: [Word]) -> 
   release.ending == (if is_due { sentences.ending_marks(last) } else { "" })
 }
 
+// How many of the held words are released together.
+fn match_size(patterns: [Pattern], winner: Size?) -> Size {
+  if winner is some(at) { patterns[at].heard.size } else { 1 }
+}
+
+// The winner's replacement for the first held words, or if there's none, the first as it was heard.
+fn wording(patterns: [Pattern], winner: Size?, held: [Word]) -> Text {
+  pattern = patterns[winner else return held[0].text]
+  last = held[pattern.heard.size - 1]
+  words.punctuated(
+    pattern.replacement,
+    held[0].text,
+    last.text,
+    pattern.apostrophes,
+    drops_stop: pattern.names_stop and last.has_abbreviation_stop,
+  )
+}
+
+// Whether the first held words would end in a comma that was heard. If the heard marks add nothing
+// to a replacement, then it's a removal, or its comma was typed.
+fn has_comma_to_lose(patterns: [Pattern], winner: Size?, held: [Word]) -> Bool {
+  last = held[match_size(patterns, winner) - 1].text
+  if words.without_comma(last) == last { return false }
+  pattern = patterns[winner else return true]
+  unclosed = words.punctuated(pattern.replacement, held[0].text, "", pattern.apostrophes)
+  wording(patterns, winner, held) != unclosed
+}
+
+// What's to become of any comma after the first held words. `keys` has their sentence so far.
+fn comma_fate(
+  patterns: [Pattern],
+  winner: Size?,
+  keys: [Text],
+  held: [Word],
+  has_ended: Bool,
+) -> Fate {
+  if not has_comma_to_lose(patterns, winner, held) { return :stays }
+  to = keys.size - held.size + match_size(patterns, winner)
+  comma.fate(patterns, keys[..to], keys[to..], has_ended)
+}
+
+// The pattern that the held words are waiting for, if any. The contest is the first one's.
+pub fn awaited(
+  patterns: [Pattern],
+  contest: Contest,
+  keys: [Text],
+  held: [Word],
+  has_ended: Bool,
+) -> Size? {
+  if contest.challenger is not none { return contest.challenger }
+  :in_doubt(taker) = comma_fate(patterns, contest.winner, keys, held, has_ended) else return none
+  taker
+}
+
 // Releases the first held word, with any others that the winner replaces.
 fn Captioner.release(edit self, contest: Contest) {
   proved require @first_held < @heard.size
@@ -224,21 +297,10 @@ fn Captioner.release(edit self, contest: Contest) {
   claim @first_held > old @first_held
 
   from = @first_held
-  var to = from + 1, text = @heard[from].text
-  if contest.winner is some(winner) {
-    pattern = @patterns[winner]
-    to = from + pattern.heard.size
-    (first, last) = (@heard[from], @heard[to - 1])
-    text = words.punctuated(
-      pattern.replacement,
-      first.text,
-      last.text,
-      pattern.apostrophes,
-      drops_stop: pattern.names_stop and last.has_abbreviation_stop,
-    )
-  }
-
-  var ending = ""
+  to = from + match_size(@patterns, contest.winner)
+  lost_comma = @loses_comma(contest.winner, to)
+  var text = wording(@patterns, contest.winner, @heard[from..]), ending = ""
+  if lost_comma { text = words.without_comma(text) }
   if text.is_empty() {
     ending = @ending_left_by(@heard[to - 1])
   } else {
@@ -251,6 +313,7 @@ fn Captioner.release(edit self, contest: Contest) {
     to,
     text,
     ending,
+    lost_comma,
     at: @now,
     contest,
     sentence_start: @sentence_start,
@@ -259,6 +322,18 @@ fn Captioner.release(edit self, contest: Contest) {
   })
 
   @first_held = to
+}
+
+// A comma that's still in doubt at the limit stays, since the words after it may yet be shown. But
+// if they came at the same instant, their time is up too, and their best match so far is final.
+fn Captioner.loses_comma(self, winner: Size?, to: Size) -> Bool {
+  held = @heard[@first_held..]
+  match comma_fate(@patterns, winner, @keys[@sentence_start..], held, @has_ended) {
+    :stays => false
+    :goes => true
+    :in_doubt(_) => @heard.get(to)?.at == held[0].at
+      and comma.is_taken(@patterns, @keys[@sentence_start..to], @keys[to..], @has_ended)
+  }
 }
 
 // Gives the next words on screen their sentence's capital, and any dash that a removal has left.
@@ -283,15 +358,10 @@ fn Captioner.contest(self) -> Contest {
   matching.contest(@patterns, @keys[@sentence_start..@first_held], @keys[@first_held..], @has_ended)
 }
 
-// Whether any words that are held are waiting for a match that could still win.
+// Whether any held words are waiting for a match that could still win, or could take their comma.
 spec fn Captioner.holds_only_for_a_match(self) -> Bool {
   @first_held == @heard.size
-    or not matching.is_decided(
-      @patterns,
-      @keys[@sentence_start..@first_held],
-      @keys[@first_held..],
-      @has_ended,
-    )
+    or is_in_doubt(@patterns, @keys[@sentence_start..], @heard[@first_held..], @has_ended)
 }
 
 // How things stand between two words.
@@ -309,7 +379,8 @@ fn Captioner.release_decided(edit self) {
 
   while @first_held < @heard.size {
     contest = @contest()
-    if contest.challenger is not none { return }
+    (keys, held) = (@keys[@sentence_start..], @heard[@first_held..])
+    if awaited(@patterns, contest, keys, held, @has_ended) is not none { return }
     @release(contest)
   }
 }

@@ -228,7 +228,7 @@ pub proof fn Layout.lines_only_grow(
 // Words that have been heard but not shown, how long the first has waited, and for which clause.
 pub data Hold { words: List<Text>, waited: Int, clause_id: Int }
 
-// It can't panic, since the captioner claims that a word only waits while its match is in doubt.
+// It can't panic, since the captioner claims that a word only waits while a match is in doubt.
 pub fn hold_at(captions: Captioner, now: Millis) -> Hold? {
   claim never panics
   claim if result is some(hold) { 0 <= hold.waited < captions.limit }
@@ -241,9 +241,11 @@ pub fn hold_at(captions: Captioner, now: Millis) -> Hold? {
 
   (behind, ahead) = (captions.keys[next.sentence_start..from], captions.keys[from..arrived])
   contest = matching.contest(captions.patterns, behind, ahead, false)
-  awaited = contest.challenger else panic("a word is only held for a match that's still possible")
+  (keys, held) = (captions.keys[next.sentence_start..arrived], captions.heard[from..arrived])
+  awaited = captioner.awaited(captions.patterns, contest, keys, held, false)
+    else panic("a word is only held for a match that's still possible")
   Hold {
-    words: captions.heard[from..arrived].map(word => word.text),
+    words: held.map(word => word.text),
     waited: now - captions.heard[from].at,
     clause_id: captions.patterns[awaited].clause_id,
   }

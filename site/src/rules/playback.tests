@@ -88,6 +88,18 @@ test "the hold bar's clause isn't ruled out by the sentence before" {
     == Hold { words: ["Ton"], waited: 50, clause_id: 7 }
 }
 
+test "the hold bar names the clause that could take a held word's comma" {
+  clauses = [
+    Clause { id: 7, heard: "um bongo", replacement: "Um Bongo" },
+    Clause { id: 8, heard: "um", takes_comma: true },
+  ]
+
+  captions = review_of("0 tea, um milk", clauses).captions
+  expect hold_at(captions, 100) == Hold { words: ["tea,"], waited: 100, clause_id: 8 }
+  expect hold_at(captions, 400) == Hold { words: ["tea,", "um"], waited: 400, clause_id: 8 }
+  expect hold_at(captions, 700) is none
+}
+
 // Some words, which are far apart in length so that lines fill unevenly.
 table Spoken | text: Str {
   a          | "a"

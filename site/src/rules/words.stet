@@ -181,6 +181,17 @@ pub fn with_dash_from(removed: [Word], take text: Text) -> Text {
   text
 }
 
+const commas = [",", "，", "、"]
+
+// A word without the comma that's its last mark, if it has one. That may stand apart from it.
+pub fn without_comma(text: Str) -> Str {
+  for mark in commas {
+    if text.strip_suffix(mark) is some(rest) and not rest.trim().is_empty() { return rest.trim() }
+  }
+
+  text
+}
+
 pub fn ends_in_punctuation(text: Str) -> Bool {
   (_, inner, closing) = split_marks(text)
   inner.is_empty() or not closing.is_empty()

@@ -75,3 +75,20 @@ test "a word's capital is seen inside its opening marks, and only at its start" 
   expect begins_with_capital(each("Um,", "- “Él", "ǅep"))
   expect not begins_with_capital(each("um", "iPhone", "5G", "字", "…"))
 }
+
+test "a word loses a comma only if that's its last mark, and loses just the one" {
+  (text, expected) = each(
+    ("is,", "is"),
+    ("是，", "是"),
+    ("はい、", "はい"),
+    ("is ,", "is"),
+    ("“no”,", "“no”"),
+    ("Dr.,", "Dr."),
+    ("is,,", "is,"),
+  )
+
+  expect without_comma(text) == expected
+
+  kept = each("“no,”", "(no,)", "is, —", "is;", "1,000", ",")
+  expect without_comma(kept) == kept
+}
