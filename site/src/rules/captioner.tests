@@ -61,9 +61,10 @@ test "punctuation that stands alone is dealt with as part of its word" {
 const habits = [pattern("um", ""), pattern("you know", ""), pattern("counsel", "council")]
 
 // What's shown for some lines, which are all given one time.
-fn shown_of(lines: Str, is_followed: Bool = true) -> Text {
+fn shown_of(lines: Str, is_followed: Bool = true, takes_comma: Bool = false) -> Text {
   heard = sentences.marked(read("0 --> 0\n{lines}"), ["Dr"], is_followed)
-  typed_out(replay(habits, 0, heard).shown)
+  patterns = habits.map(it => Pattern { ..it, takes_comma: takes_comma and it.replacement == "" })
+  typed_out(replay(patterns, 0, heard).shown)
 }
 
 fn typed_out(shown: [Release]) -> Text {
@@ -195,16 +196,23 @@ table Closing | marks: Str | ending: Str {
 }
 
 // This model goes through the heard words once, and keeps what each removal leaves.
-test "capitals, dashes and ending marks go where a plain model puts them" (
+test "capitals, dashes, commas and ending marks go where a plain model puts them" (
   speech: List<(Bool, Said, Closing)>,
   is_followed: Bool,
 ) {
+  takes_comma = each(false, true)
   var lines = "", screen = ""
   var is_start = true, owes_capital = false, owes_dash = false, takes_ending = false
   for i, (has_dash, said, closing) in speech {
     lines.add("{if has_dash { "- " } else { "" }}{said.heard}{closing.marks}\n")
     if is_start or (has_dash and is_followed) {
       (owes_capital, takes_ending) = (said.is_capital, false)
+    } else if takes_comma
+        and said.shown == ""
+        and speech[i - 1] is (_, before, :comma)
+        and before.shown != "" {
+      screen.truncate(screen.size - 1)
+      takes_ending = true
     }
 
     owes_dash = owes_dash or has_dash
@@ -219,14 +227,16 @@ test "capitals, dashes and ending marks go where a plain model puts them" (
     (owes_capital, owes_dash, takes_ending) = (false, false, closing == :unclosed)
   }
 
-  expect shown_of(lines, is_followed) == screen.trim()
+  expect shown_of(lines, is_followed, takes_comma) == screen.trim()
 }
 
 // The model below ticks through every millisecond. It doesn't reason about what's still possible,
 // but tries each way in which the transcript could go on. Its words are single letters, so the
-// phrase "a b" is "ab". It tells a sentence's end from the words' own text.
+// phrase "a b" is "ab". It tells a sentence's end from the words' own text. A rule that takes a
+// comma is a removal.
 data Rule {
   heard: Text,
+  takes_comma: Bool = false,
   only_at_start: Bool = false,
   only_after: List<Text> = [],
   never_after: List<Text> = [],
@@ -249,18 +259,33 @@ fn futures(said: Str, length: Int) -> List<Text> {
   futures("{said}a", length) + futures("{said}b", length) + [said]
 }
 
-// Returns the best rule that's certain, and whether a better one might still apply.
-fn judge(rules: [Rule], said: Str, at: Int, has_ended: Bool) -> (Int?, Bool) {
-  var is_open = false
+// Returns the best rule that's certain, and the better ones that might still apply.
+fn judge(rules: [Rule], said: Str, at: Int, has_ended: Bool) -> (Int?, List<Int>) {
+  var open = List<Int>()
   for i in List.filled_by(rules.size, n => Int(n)).sorted_by(n => -rules[n].heard.size) {
     rule = rules[i]
     look_ahead = (rule.only_before + rule.never_before).map(it => it.size).max() else 0
     tried = futures(said, if has_ended { 0 } else { at + rule.heard.size + look_ahead })
-    if tried.all(future => rule.applies(future, at)) { return (i, is_open) }
-    if tried.any(future => rule.applies(future, at)) { is_open = true }
+    if tried.all(future => rule.applies(future, at)) { return (i, open) }
+    if tried.any(future => rule.applies(future, at)) { open.push(i) }
   }
 
-  (none, is_open)
+  (none, open)
+}
+
+// Whether the comma before `at` goes, for each way in which the words there may be dealt with.
+fn comma_outcomes(rules: [Rule], said: Str, at: Int, has_ended: Bool, is_due: Bool) -> List<Bool> {
+  (winner, open) = judge(rules, said, at, has_ended)
+  var outcomes: List<Bool> = [winner is some(i) and rules[i].takes_comma]
+  if is_due { return outcomes }
+  for i in open {
+    heard = "{said[..at]}{rules[i].heard}"
+    (leader, rivals) =
+      judge(rules, if heard.size > said.size { heard[..] } else { said }, at, false)
+    if leader == i or rivals.has(i) { outcomes.push(rules[i].takes_comma) }
+  }
+
+  outcomes
 }
 
 fn letter_of(word: Word) -> Str {
@@ -270,7 +295,7 @@ fn letter_of(word: Word) -> Str {
 fn are_parted(word: Word, next: Word) -> Bool { word.text.has('.') or next.text.has('-') }
 
 fn model(rules: [Rule], limit: Int, transcript: [Word]) -> List<Text> {
-  var shown = List<Text>(), next = 0, now = 0
+  var shown = List<Text>(), next = 0, now = 0, owes_dash = false
   while next < transcript.size {
     arrived = transcript.filter(word => word.at <= now)
     if next == arrived.size {
@@ -284,18 +309,34 @@ fn model(rules: [Rule], limit: Int, transcript: [Word]) -> List<Text> {
     has_ended = end < arrived.size or end == transcript.size or arrived[end - 1].text.has('.')
     said = arrived[start..end].map(letter_of).join("")
 
-    (winner, is_open) = judge(rules, said, next - start, has_ended)
+    (winner, open) = judge(rules, said, next - start, has_ended)
+    to = next + (winner.map(i => rules[i].heard.size) else 1)
+    is_removal = winner is some(i) and rules[i].takes_comma
+    has_comma = transcript[to - 1].text.has(',') and not is_removal
+    is_due = to < end and now == transcript[to].at + limit
+    outcomes: List<Bool> = if has_comma {
+      comma_outcomes(rules, said, to - start, has_ended, is_due)
+    } else {
+      []
+    }
+
+    is_open = not open.is_empty() or (outcomes.has(true) and outcomes.has(false))
     if is_open and now < transcript[next].at + limit {
       now += 1
-    } else if winner is some(i) {
-      dash = if transcript[next].text.has('-') { "- " } else { "" }
-      next += rules[i].heard.size
-      stop = if transcript[next - 1].text.has('.') { " ." } else { "" }
-      shown.push("{dash}a b {i}{stop}@{now}")
-    } else {
-      shown.push("{transcript[next].text}@{now}")
-      next += 1
+      continue
     }
+
+    owes_dash = owes_dash or transcript[next].text.has('-')
+    if is_removal {
+      shown.push("@{now}")
+    } else {
+      dash = if replace(edit owes_dash, false) { "- " } else { "" }
+      own = if winner is some(i) { "a b {i}" } else { "{letter_of(transcript[next])}" }
+      stop = if transcript[to - 1].text.has('.') { " ." } else { "" }
+      shown.push("{dash}{own}{stop}{if outcomes.has(false) { "," } else { "" }}@{now}")
+    }
+
+    next = to
   }
 
   shown
@@ -315,7 +356,8 @@ fn expect_as_in_model(rules: [Rule], limit: Millis, speech: [(Letter, Gap)], mar
   clauses = List.filled_by(rules.size, i => Clause {
     id: rules.size - i,
     heard: spaced(rules[i].heard),
-    replacement: "a b {i}",
+    replacement: if rules[i].takes_comma { "" } else { "a b {i}" },
+    takes_comma: rules[i].takes_comma,
     only_at_start: rules[i].only_at_start,
     only_after: rules[i].only_after.map(it => spaced(it)),
     never_after: rules[i].never_after.map(it => spaced(it)),
@@ -334,6 +376,7 @@ table Marks | dash: Str | stop: Str {
   stopped   | ""        | " ."
   dashed    | "- "      | ""
   both      | "- "      | " ."
+  comma     | ""        | ","
 }
 
 type Letter = a | b
@@ -394,6 +437,12 @@ test "so it does with several phrases to a side, both required and forbidden" (s
 
   marks = speech.map(_ => Marks.all[max(rng.below(12) - 8, 0)])
   expect_as_in_model(rules, limit, speech, marks)
+
+  // Half of the rules now take a comma, and most of the unmarked words have one.
+  takers = rules.map(it => Rule { ..it, takes_comma: rng.below(2) == 0 })
+  commas = marks.map(it => if it == :unmarked and rng.below(3) > 0 { Marks.comma } else { it })
+  expect_as_in_model(rules, limit, speech, commas)
+  expect_as_in_model(takers, limit, speech, commas)
 }
 
 table Mark     | text: Str | is_apostrophe: Bool {

@@ -106,6 +106,7 @@ table Spoken | text: Str {
   um         | "um"
   last_um    | "um?!"
   bridge     | "bridge"
+  paused     | "bridge,"
   longer     | "meteorological"
   too_long   | "floccinaucinihilipilificationalism"
 }
@@ -116,6 +117,7 @@ const habits = [
   Clause { id: 1, heard: "um", replacement: "", never_before: ["um um"] },
   Clause { id: 2, heard: "a bridge", replacement: "the old toll bridge over the Medway" },
   Clause { id: 3, heard: "a bridge a", replacement: "ABA", only_before: ["a", "bridge um"] },
+  Clause { id: 4, heard: "um a", takes_comma: true, never_before: ["um"] },
 ]
 
 fn review_of_speech(speech: [(Spoken, Gap)], limit: Gap) -> Review {

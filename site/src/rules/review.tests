@@ -463,3 +463,43 @@ test "marks that stand alone change no match, no delay and no verdict" (
 
   expect reports[1] == reports[0]
 }
+
+table Chatter | text: Str {
+  paused      | "a,"
+  other       | "b"
+  capital     | "B,"
+  filler      | "c,"
+  last_filler | "c?"
+}
+
+const fillers = [
+  Clause { id: 1, heard: "c", never_before: ["a a"] },
+  Clause { id: 2, heard: "c b a", replacement: "d" },
+  Clause { id: 3, heard: "b a" },
+]
+
+test "taking commas changes no match, no verdict and no accuracy, and leaves the chart as it was" (
+  speech: List<(Chatter, Gap)>,
+  corrected: List<Letter>,
+  limit: Gap,
+) {
+  var lines = "", second = 0
+  for (word, gap) in speech {
+    second += gap
+    lines.add("{second} {word.text}\n")
+  }
+
+  recording = recorded(lines, spelled(corrected))
+  reports = [false, true].map(takes_comma => {
+    tried = fillers.map(it => Clause { ..it, takes_comma: takes_comma and it.replacement == "" })
+    review = Review(recording, tried, limit * 1000)
+    (
+      review.captions.shown.map(it => it.contest.winner),
+      review.findings.map(it => Finding { ..it, shown: "" }),
+      review.accuracy(recording),
+      tallies(recording, tried, [0, 1000, 2000, 3000]),
+    )
+  })
+
+  expect reports[1] == reports[0]
+}
