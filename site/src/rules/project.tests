@@ -178,3 +178,9 @@ test "a file keeps a switch that's off, and a list of abbreviations that has bee
   work = Project { ..kent, programs, abbreviations: [] }
   expect Project.read(json.encode(work)) == work
 }
+
+test "an older project's clauses take no comma" {
+  older = `{"programs":[{"name":"News"}],"clauses":[{"id":1,"heard":"um","replacement":"","is_on":true}],"limit":0}`
+  work = each(Project.decode(older), Project.read(older)) else panic("it's a project")
+  expect work.clauses == [Clause { id: 1, heard: "um", takes_comma: false }]
+}

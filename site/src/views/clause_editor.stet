@@ -100,6 +100,9 @@ view Fields(edit draft: Clause, on.unentered: Bool) {
       "Show instead"
       <input autocomplete="off" placeholder="nothing" value={edit @draft.replacement}/>
     </label>
+    <label class="across">
+      <input type="checkbox" checked={edit @draft.takes_comma}/>"Take the comma before it"
+    </label>
     <ProgramsField programs={edit @draft.programs} on.unentered={on.unentered(value)}/>
     <label class="across">
       <input type="checkbox" checked={edit @draft.only_at_start}/>"Only at a sentence’s start"

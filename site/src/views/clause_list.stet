@@ -38,6 +38,7 @@ view ClauseRow(written: Clause) {
   <div class="clause" class.idle={not (written.is_on and written.is_for(workbench.program.name))}>
     <div class="summary">
       <strong>{written.title()}</strong>
+      if written.takes_comma { <small>"Take " <b>"the comma before it"</b></small> }
       if not written.programs.is_empty() {
         <small>"Only in " <b>{written.programs.join(", ")}</b></small>
       }

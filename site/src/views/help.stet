@@ -39,7 +39,7 @@ pub view Help() {
     <h2 id="help-title">"How it works"</h2>
     <p>
       "The transcript is fed in a word at a time. A word is held back while it could still be the "
-      "start of a longer match."
+      "start of a longer match, or while a clause could still take its comma."
     </p>
     <ul>
       <li>"A word that has been shown is never changed."</li>
