@@ -111,8 +111,20 @@ test "a clause that has a replacement can't be saved with the option" {
   expect not tab.is_disabled("Save")
 }
 
-// The trial quotes the word before a removal only where they're in one finding, as they are here.
-test "a draft's trial follows the option" {
+// The limit runs out on the second comma, so that stays.
+test "a draft's trial and the findings strike out each comma that goes" {
+  tab = open_program([], "0 It is, um, fine,\n5 um, today", "It is fine today")
+  tab.click("New clause")
+  tab.type("When it hears", "um")
+  expect tab.texts(css(".trial del")) == ["um,", "um,"]
+  tab.click(option)
+  expect tab.texts(css(".trial del")) == [",", "um,", "um,"]
+  expect tab.texts(css(".trial .excerpt")) == ["It is, um, fine, um,", "um, fine, um, today"]
+  tab.click("Save")
+  expect tab.texts(css(".findings del")) == [",", "um,", "um,"]
+}
+
+test "a wrong word that shares the removal's finding is quoted without its comma" {
   tab = open_program([], "0 It is, um, fine", "It was good")
   tab.click("New clause")
   tab.type("When it hears", "um")

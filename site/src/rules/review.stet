@@ -83,6 +83,8 @@ pub data Finding {
   // Where a removal begins, if all that fixed or broke these words is the capital that it left.
   removal_from: Size?,
   spans_sentences: Bool,
+  // These words begin with a removal that took the comma of the word before them.
+  took_comma: Bool,
 }
 
 // Whether these words were misheard, and have at most gained a capital.
@@ -276,6 +278,7 @@ fn finding(
     late_clause_id: late[from..to].filter_map(it => it).first(),
     removal_from,
     spans_sentences: releases.any(release => release.sentence_start > from),
+    took_comma: from < to and captions.shown[..stretch.start.piece].last()?.lost_comma == true,
   }
 }
 

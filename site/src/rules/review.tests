@@ -495,7 +495,7 @@ test "taking commas changes no match, no verdict and no accuracy, and leaves the
     review = Review(recording, tried, limit * 1000)
     (
       review.captions.shown.map(it => it.contest.winner),
-      review.findings.map(it => Finding { ..it, shown: "" }),
+      review.findings.map(it => Finding { ..it, shown: "", took_comma: false }),
       review.accuracy(recording),
       tallies(recording, tried, [0, 1000, 2000, 3000]),
     )

@@ -1,12 +1,21 @@
 import unicode
 import ../rules/review { Finding, Recording }
+import ../rules/words
 
 const context_words = 2
 
-// A finding among the heard words around it, with any that were replaced struck out.
+// A finding among the heard words around it, with any that were replaced struck out, and so too a
+// comma that they took.
 pub view Excerpt(finding: Finding, recording: Recording) {
+  before = recording.quote(finding.from - context_words, finding.from)
+
   <span class="excerpt tone-{finding.verdict.name}">
-    "{recording.quote(finding.from - context_words, finding.from)} "
+    if finding.took_comma {
+      kept = words.without_comma(before)
+      {kept}<del>{before[kept.size..]}</del>" "
+    } else {
+      "{before} "
+    }
     if finding.heard != finding.shown { <del>{abridged(finding.heard)}</del>" " }
     if not finding.shown.is_empty() {
       <mark>{abridged(finding.shown)}</mark>" "
