@@ -85,7 +85,22 @@ pub type Captioner {
       release.text == less_comma(release, @heard[release.from].text)
     }
   }
-  // Only the limit ever stopped the wait for a better one.
+  // A comma went only with a removal just after it that takes commas, and only the limit ever kept
+  // one there. The words that are still to be released can't make the last release wrong.
+  claim every i in 1..@shown.size {
+    treats_comma(@shown[i - 1], @shown[i], @patterns, @heard, @limit)
+  }
+  claim if @shown.last() is some(last) {
+    (behind, ahead) = (@keys[@sentence_start..@first_held], @keys[@first_held..])
+    if last.lost_comma {
+      had_comma(last, @patterns, @heard)
+        and @sentence_start < @first_held
+        and comma.is_taken(@patterns, behind, ahead, @has_ended)
+    } else if had_comma(last, @patterns, @heard) and last.at < @heard[last.from].at + @limit {
+      @sentence_start == @first_held or comma.fate(@patterns, behind, ahead, @has_ended) == :stays
+    }
+  }
+  // Only the limit ever stopped the wait for a better match.
   claim every release in @shown {
     release.contest.challenger is none or release.at == @heard[release.from].at + @limit
   }
@@ -208,11 +223,13 @@ spec fn shows(release: Release, own: Text, earlier: [Release], heard: [Word]) ->
   removed_from = earlier.find_last_where(has_words).map(at => earlier[at].to) else 0
   is_first = removed_from <= release.sentence_start
   has_capital = is_first and words.begins_with_capital(heard[release.sentence_start].text)
-  kept = less_comma(release, own)
   removed_from <= release.from
-    and release.text == words.with_dash_from(
-      heard[removed_from..release.from],
-      if has_capital { words.capitalized(kept) } else { kept },
+    and release.text == less_comma(
+      release,
+      words.with_dash_from(
+        heard[removed_from..release.from],
+        if has_capital { words.capitalized(own) } else { own },
+      ),
     )
 }
 
@@ -229,13 +246,52 @@ pub spec fn adds_ending(release: Release, earlier: [Release], heard: [Word]) -> 
   release.ending == (if is_due { sentences.ending_marks(last) } else { "" })
 }
 
+spec fn had_comma(release: Release, patterns: [Pattern], heard: [Word]) -> Bool {
+  release.to <= heard.size
+    and can_release(patterns, release.contest.winner, heard[release.from..release.to])
+    and has_comma_to_lose(patterns, release.contest.winner, heard[release.from..release.to])
+}
+
+// Whether a release lost its comma just where the next one takes it, or else was held to its limit.
+pub spec fn treats_comma(
+  release: Release,
+  next: Release,
+  patterns: [Pattern],
+  heard: [Word],
+  limit: Int,
+) -> Bool {
+  is_due = had_comma(release, patterns, heard)
+    and next.sentence_start < next.from
+    and next.contest.winner is some(winner)
+    and winner < patterns.size
+    and patterns[winner].takes_comma
+  if is_due {
+    release.lost_comma or release.at >= heard[release.from].at + limit
+  } else {
+    not release.lost_comma
+  }
+}
+
+// Whether the words are held that this winner replaces, or if there's none, at least one is.
+pub spec fn can_release(patterns: [Pattern], winner: Size?, held: [Word]) -> Bool {
+  if winner is some(at) {
+    at < patterns.size and patterns[at].heard.size <= held.size
+  } else {
+    held.size > 0
+  }
+}
+
 // How many of the held words are released together.
 fn match_size(patterns: [Pattern], winner: Size?) -> Size {
+  proved require if winner is some(at) { at < patterns.size }
+
   if winner is some(at) { patterns[at].heard.size } else { 1 }
 }
 
 // The winner's replacement for the first held words, or if there's none, the first as it was heard.
 fn wording(patterns: [Pattern], winner: Size?, held: [Word]) -> Text {
+  proved require can_release(patterns, winner, held)
+
   pattern = patterns[winner else return held[0].text]
   last = held[pattern.heard.size - 1]
   words.punctuated(
@@ -250,6 +306,8 @@ fn wording(patterns: [Pattern], winner: Size?, held: [Word]) -> Text {
 // Whether the first held words would end in a comma that was heard. If the heard marks add nothing
 // to a replacement, then it's a removal, or its comma was typed.
 fn has_comma_to_lose(patterns: [Pattern], winner: Size?, held: [Word]) -> Bool {
+  proved require can_release(patterns, winner, held)
+
   last = held[match_size(patterns, winner) - 1].text
   if words.without_comma(last) == last { return false }
   pattern = patterns[winner else return true]
@@ -265,8 +323,11 @@ fn comma_fate(
   held: [Word],
   has_ended: Bool,
 ) -> Fate {
-  if not has_comma_to_lose(patterns, winner, held) { return :stays }
-  to = keys.size - held.size + match_size(patterns, winner)
+  proved require can_release(patterns, winner, held) and held.size <= keys.size
+
+  size = match_size(patterns, winner)
+  if not has_comma_to_lose(patterns, winner, held[..size]) { return :stays }
+  to = keys.size - held.size + size
   comma.fate(patterns, keys[..to], keys[to..], has_ended)
 }
 
@@ -278,6 +339,8 @@ pub fn awaited(
   held: [Word],
   has_ended: Bool,
 ) -> Size? {
+  proved require can_release(patterns, contest.winner, held) and held.size <= keys.size
+
   if contest.challenger is not none { return contest.challenger }
   :in_doubt(taker) = comma_fate(patterns, contest.winner, keys, held, has_ended) else return none
   taker
@@ -294,17 +357,35 @@ fn Captioner.release(edit self, contest: Contest) {
     @has_ended,
   )
   proved require contest.challenger is none or @now == @heard[@first_held].at + @limit
+  proved require @now == @heard[@first_held].at + @limit
+    or comma_fate(
+      @patterns,
+      contest.winner,
+      @keys[@sentence_start..],
+      @heard[@first_held..],
+      @has_ended,
+    ) is not :in_doubt(_)
   claim @first_held > old @first_held
+  claim @is_sure_of_comma()
+    or (old comma_fate(
+      @patterns,
+      contest.winner,
+      @keys[@sentence_start..],
+      @heard[@first_held..],
+      @has_ended,
+    ) is :in_doubt(_)
+      and @first_held < @heard.size
+      and @now == @heard[@first_held].at + @limit)
 
   from = @first_held
   to = from + match_size(@patterns, contest.winner)
   lost_comma = @loses_comma(contest.winner, to)
   var text = wording(@patterns, contest.winner, @heard[from..]), ending = ""
-  if lost_comma { text = words.without_comma(text) }
   if text.is_empty() {
     ending = @ending_left_by(@heard[to - 1])
   } else {
     text = @fitted(text)
+    if lost_comma { text = words.without_comma(text) }
     @last_with_words = @shown.size
   }
 
@@ -327,6 +408,9 @@ fn Captioner.release(edit self, contest: Contest) {
 // A comma that's still in doubt at the limit stays, since the words after it may yet be shown. But
 // if they came at the same instant, their time is up too, and their best match so far is final.
 fn Captioner.loses_comma(self, winner: Size?, to: Size) -> Bool {
+  proved require can_release(@patterns, winner, @heard[@first_held..])
+  proved require to == @first_held + match_size(@patterns, winner)
+
   held = @heard[@first_held..]
   match comma_fate(@patterns, winner, @keys[@sentence_start..], held, @has_ended) {
     :stays => false
@@ -364,6 +448,16 @@ spec fn Captioner.holds_only_for_a_match(self) -> Bool {
     or is_in_doubt(@patterns, @keys[@sentence_start..], @heard[@first_held..], @has_ended)
 }
 
+// Whether no word to come could stop a removal that has already taken its comma.
+spec fn Captioner.is_sure_of_comma(self) -> Bool {
+  if @shown.last() is some(last) and last.lost_comma {
+    comma.fate(@patterns, @keys[@sentence_start..@first_held], @keys[@first_held..], @has_ended)
+      == :goes
+  } else {
+    true
+  }
+}
+
 // How things stand between two words.
 spec fn Captioner.is_listening(self) -> Bool {
   @holds_only_for_a_match()
@@ -376,6 +470,7 @@ spec fn Captioner.is_listening(self) -> Bool {
 fn Captioner.release_decided(edit self) {
   claim @holds_only_for_a_match() and @first_held >= old @first_held
   claim if @has_ended { @first_held == @heard.size }
+  claim @is_sure_of_comma() or (@first_held == old @first_held and not old @is_sure_of_comma())
 
   while @first_held < @heard.size {
     contest = @contest()
@@ -387,11 +482,13 @@ fn Captioner.release_decided(edit self) {
 
 // Lets time pass with no new word. One that arrives just as the limit is reached is still in time.
 fn Captioner.wait_until(edit self, time: Millis) {
-  proved require @now <= time and @is_listening()
-  claim @now == time
+  proved require @now <= time and @is_listening() and @is_sure_of_comma()
+  claim @now == time and @is_sure_of_comma()
 
   while @first_held < @heard.size and time - @heard[@first_held].at > @limit {
     decreases @heard.size - @first_held
+    invariant @is_sure_of_comma()
+      or (@first_held < @heard.size and time - @heard[@first_held].at > @limit)
 
     @hold_until(@heard[@first_held].at + @limit)
     @release(@contest())
@@ -410,9 +507,9 @@ fn Captioner.hold_until(edit self, time: Millis) {
 }
 
 fn Captioner.hear(edit self, word: Word) {
-  proved require @now <= word.at and @is_listening()
+  proved require @now <= word.at and @is_listening() and @is_sure_of_comma()
   claim @heard == old @heard + [word] and @now == word.at
-  claim @is_listening()
+  claim @is_listening() and @is_sure_of_comma()
 
   @wait_until(word.at)
   if word.interrupts { @end_sentence() }
@@ -422,7 +519,7 @@ fn Captioner.hear(edit self, word: Word) {
 
 // Adds a word to the latest sentence, or begins the next with it.
 fn Captioner.add(edit self, word: Word) {
-  proved require @now == word.at
+  proved require @now == word.at and @is_sure_of_comma()
   proved require if @has_ended {
     @first_held == @heard.size and (word.interrupts or @heard.last()?.ends_sentence == true)
   } else {
@@ -430,16 +527,22 @@ fn Captioner.add(edit self, word: Word) {
   }
 
   claim @heard == old @heard + [word] and @has_ended == word.ends_sentence
+  claim @is_sure_of_comma()
 
+  spec (behind, earlier) = (@keys[@sentence_start..@first_held], @keys[@first_held..])
   if @has_ended { @sentence_start = @heard.size }
   @has_ended = word.ends_sentence
   @keys.push(words.key(word.text))
   @heard.push(word)
+  proof comma.fate_is_final(@patterns, behind, earlier, @keys[@first_held..], @has_ended)
 }
 
 fn Captioner.end_sentence(edit self) {
-  claim @has_ended and @first_held == @heard.size
+  proved require @is_sure_of_comma()
+  claim @has_ended and @first_held == @heard.size and @is_sure_of_comma()
 
+  spec (behind, ahead) = (@keys[@sentence_start..@first_held], @keys[@first_held..])
+  proof comma.fate_is_final(@patterns, behind, ahead, ahead, true)
   @has_ended = true
   @release_decided()
 }
@@ -458,6 +561,7 @@ pub fn replay(patterns: [Pattern], limit: Millis, transcript: [Word]) -> Caption
   for at, word in transcript {
     // Between words, nothing is held but for a match, which is what lets the clock move on.
     invariant captioner.heard == transcript[..at] and captioner.is_listening()
+    invariant captioner.is_sure_of_comma()
 
     captioner.hear(word)
   }
@@ -523,4 +627,28 @@ pub proof fn ending_stays_in_its_sentence(captioner: Captioner, index: Size) {
     and release.ending == sentences.ending_marks(heard[release.to - 1])
   claim captioner.shown[..index].find_last_where(has_words) is some(at)
     and every word in captioner.shown[at].to..release.to { not sentences.is_break(heard, word) }
+}
+
+// A comma goes only where the very next words, in its own sentence, are really removed by a clause
+// that takes commas.
+pub proof fn comma_goes_only_with_a_removal(captioner: Captioner, index: Size) {
+  require covers(captioner.shown, captioner.heard.size)
+  require index < captioner.shown.size and captioner.shown[index].lost_comma
+
+  spec (shown, to) = (captioner.shown, captioner.shown[index].to)
+  claim words.without_comma(captioner.heard[to - 1].text) != captioner.heard[to - 1].text
+  claim index + 1 < shown.size and shown[index + 1].from == to and shown[index + 1].text.is_empty()
+  claim not sentences.is_break(captioner.heard, to)
+  claim shown[index + 1].contest.winner is some(winner) and captioner.patterns[winner].takes_comma
+}
+
+// Where no clause takes commas, none goes, and a word only ever waits for a better match.
+pub proof fn commas_are_left_alone(captioner: Captioner, keys: [Text], held: [Word]) {
+  require every pattern in captioner.patterns { not pattern.takes_comma }
+  require 0 < held.size <= keys.size
+
+  spec (patterns, from) = (captioner.patterns, keys.size - held.size)
+  claim every release in captioner.shown { not release.lost_comma }
+  claim is_in_doubt(patterns, keys, held, false)
+    == not matching.is_decided(patterns, keys[..from], keys[from..], false)
 }

@@ -11,13 +11,20 @@ pub fn is_taken(patterns: [Pattern], behind: [Text], ahead: [Text], has_ended: B
     and patterns[winner].takes_comma
 }
 
+// The keys that will have come, at the least, if this pattern is to match.
+fn by_then(pattern: Pattern, ahead: [Text]) -> [Text] {
+  if ahead.size < pattern.heard.size { pattern.heard } else { ahead }
+}
+
 // A pattern can't win once it's ruled out, or if a better one is complete by the time that its own
 // words have come.
 fn may_win(patterns: [Pattern], at: Size, behind: [Text], ahead: [Text], has_ended: Bool) -> Bool {
+  proved require at < patterns.size
+
   pattern = patterns[at]
   if pattern.standing(behind, ahead, has_ended) == :ruled_out { return false }
-  by_then = if ahead.size < pattern.heard.size { pattern.heard[..] } else { ahead }
-  leader = matching.contest(patterns, behind, by_then, has_ended).winner else return true
+  leader =
+    matching.contest(patterns, behind, by_then(pattern, ahead), has_ended).winner else return true
   (pattern.heard.size, leader) >= (patterns[leader].heard.size, at)
 }
 
@@ -29,6 +36,16 @@ fn contender(
   ahead: [Text],
   has_ended: Bool,
 ) -> Size? {
+  claim if result is some(at) {
+    at < patterns.size
+      and patterns[at].takes_comma == takes_comma
+      and may_win(patterns, at, behind, ahead, has_ended)
+  } else {
+    every at in 0..patterns.size {
+      patterns[at].takes_comma != takes_comma or not may_win(patterns, at, behind, ahead, has_ended)
+    }
+  }
+
   for at, pattern in patterns {
     if pattern.takes_comma == takes_comma and may_win(patterns, at, behind, ahead, has_ended) {
       return at
@@ -40,8 +57,62 @@ fn contender(
 
 // The comma can be settled before the match is, if every match that may win would treat it alike.
 pub fn fate(patterns: [Pattern], behind: [Text], ahead: [Text], has_ended: Bool) -> Fate {
+  claim match result {
+    :stays => not is_taken(patterns, behind, ahead, has_ended)
+    :goes => is_taken(patterns, behind, ahead, has_ended)
+    :in_doubt(awaited) => not has_ended
+      and awaited < patterns.size
+      and patterns[awaited].takes_comma
+      and patterns[awaited].standing(behind, ahead, has_ended) != :ruled_out
+  }
+
   awaited = contender(true, patterns, behind, ahead, has_ended) else return :stays
   is_sure = is_taken(patterns, behind, ahead, has_ended)
     and contender(false, patterns, behind, ahead, has_ended) is none
   if is_sure { :goes } else { :in_doubt(awaited) }
+}
+
+// No later words can show that a comma was settled too soon.
+pub proof fn fate_is_final(
+  patterns: [Pattern],
+  behind: [Text],
+  earlier: [Text],
+  ahead: [Text],
+  has_ended: Bool,
+) {
+  require earlier.is_prefix_of(ahead)
+
+  spec settled = fate(patterns, behind, earlier, false)
+  claim settled is :in_doubt(_) or fate(patterns, behind, ahead, has_ended) == settled
+
+  prove every at in 0..patterns.size {
+    may_win(patterns, at, behind, earlier, false)
+      or not may_win(patterns, at, behind, ahead, has_ended)
+  } by {
+    loser_stays_out(patterns, at, behind, earlier, ahead, has_ended)
+  }
+
+  if matching.contest(patterns, behind, earlier, false).winner is some(winner) {
+    matching.standing_is_final(patterns[winner], behind, earlier, ahead, has_ended)
+  }
+}
+
+proof fn loser_stays_out(
+  patterns: [Pattern],
+  at: Size,
+  behind: [Text],
+  earlier: [Text],
+  ahead: [Text],
+  has_ended: Bool,
+) {
+  require at < patterns.size and earlier.is_prefix_of(ahead)
+  claim may_win(patterns, at, behind, earlier, false)
+    or not may_win(patterns, at, behind, ahead, has_ended)
+
+  spec (first, then) = (by_then(patterns[at], earlier), by_then(patterns[at], ahead))
+  matching.standing_is_final(patterns[at], behind, earlier, ahead, has_ended)
+  if patterns[at].standing(behind, ahead, has_ended) != :ruled_out
+      and matching.contest(patterns, behind, first, false).winner is some(leader) {
+    matching.standing_is_final(patterns[leader], behind, first, then, has_ended)
+  }
 }

@@ -141,6 +141,41 @@ pub proof fn verdicts_are_final(
   }
 }
 
+// Nor do later words, or the sentence's end, reopen a match that's complete or ruled out.
+pub proof fn standing_is_final(
+  pattern: Pattern,
+  behind: [Text],
+  earlier: [Text],
+  ahead: [Text],
+  has_ended: Bool,
+) {
+  require earlier.is_prefix_of(ahead)
+
+  spec standing = pattern.standing(behind, earlier, false)
+  claim standing == :possible or pattern.standing(behind, ahead, has_ended) == standing
+
+  spec (size, following) = (pattern.heard.size, pattern.following)
+  if size <= ahead.size {
+    spec (seen, rest) = (ahead[size..max(earlier.size, size)], ahead[size..])
+    prove every phrase in following.forbidden {
+      due = exception.words_due("", seen, phrase)
+      if due is none or due == 0 { exception.words_due("", rest, phrase) == due }
+    } by {
+      exception.stays_settled("", seen, rest, phrase)
+    }
+
+    prove every required in following.required {
+      every phrase in following.forbidden {
+        if required.is_prefix_of(rest) and exception.words_due("", required, phrase) == 0 {
+          exception.words_due("", rest, phrase) == 0
+        }
+      }
+    } by {
+      if required.is_prefix_of(rest) { exception.stays_settled("", required, rest, phrase) }
+    }
+  }
+}
+
 // A match is only left open if it's really in doubt. The sentence could end in a way that it
 // fits, and in a way that it doesn't.
 pub proof fn doubt_is_real(pattern: Pattern, behind: [Text], ahead: [Text]) {

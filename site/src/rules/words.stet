@@ -185,6 +185,8 @@ const commas = [",", "，", "、"]
 
 // A word without the comma that's its last mark, if it has one. That may stand apart from it.
 pub fn without_comma(text: Str) -> Str {
+  claim result.is_empty() == text.is_empty()
+
   for mark in commas {
     if text.strip_suffix(mark) is some(rest) and not rest.trim().is_empty() { return rest.trim() }
   }
