@@ -561,7 +561,6 @@ pub fn replay(patterns: [Pattern], limit: Millis, transcript: [Word]) -> Caption
   for at, word in transcript {
     // Between words, nothing is held but for a match, which is what lets the clock move on.
     invariant captioner.heard == transcript[..at] and captioner.is_listening()
-    invariant captioner.is_sure_of_comma()
 
     captioner.hear(word)
   }

@@ -7,7 +7,9 @@ pub type Fate = stays | goes | in_doubt(awaited: Size)
 
 // Whether the best complete match is one that takes the comma.
 pub fn is_taken(patterns: [Pattern], behind: [Text], ahead: [Text], has_ended: Bool) -> Bool {
-  matching.contest(patterns, behind, ahead, has_ended).winner is some(winner)
+  // Nothing is complete before its first word, and asking each pattern would be slow.
+  not ahead.is_empty()
+    and matching.contest(patterns, behind, ahead, has_ended).winner is some(winner)
     and patterns[winner].takes_comma
 }
 
@@ -110,7 +112,6 @@ proof fn loser_stays_out(
     or not may_win(patterns, at, behind, ahead, has_ended)
 
   spec (first, then) = (by_then(patterns[at], earlier), by_then(patterns[at], ahead))
-  matching.standing_is_final(patterns[at], behind, earlier, ahead, has_ended)
   if patterns[at].standing(behind, ahead, has_ended) != :ruled_out
       and matching.contest(patterns, behind, first, false).winner is some(leader) {
     matching.standing_is_final(patterns[leader], behind, first, then, has_ended)

@@ -170,8 +170,6 @@ pub proof fn standing_is_final(
           exception.words_due("", rest, phrase) == 0
         }
       }
-    } by {
-      if required.is_prefix_of(rest) { exception.stays_settled("", required, rest, phrase) }
     }
   }
 }

@@ -242,6 +242,9 @@ pub fn hold_at(captions: Captioner, now: Millis) -> Hold? {
   (behind, ahead) = (captions.keys[next.sentence_start..from], captions.keys[from..arrived])
   contest = matching.contest(captions.patterns, behind, ahead, false)
   (keys, held) = (captions.keys[next.sentence_start..arrived], captions.heard[from..arrived])
+
+  // The captioner's claim on held words is about the same keys.
+  prove keys[..keys.size - held.size] == behind and keys[keys.size - held.size..] == ahead
   awaited = captioner.awaited(captions.patterns, contest, keys, held, false)
     else panic("a word is only held for a match that's still possible")
   Hold {
