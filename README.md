@@ -35,15 +35,16 @@ found as a file. The notice stays through changes and reloads until it's dismiss
 
 These are proved for any transcript, clauses and limit, in
 [captioner.stet](site/src/rules/captioner.stet), [matching.stet](site/src/rules/matching.stet),
-[clause.stet](site/src/rules/clause.stet), [sentences.stet](site/src/rules/sentences.stet) and
-[playback.stet](site/src/rules/playback.stet).
+[clause.stet](site/src/rules/clause.stet), [sentences.stet](site/src/rules/sentences.stet),
+[comma.stet](site/src/rules/comma.stet) and [playback.stet](site/src/rules/playback.stet).
 
 - **A word that has been shown is never changed.** The captioner only adds to what it has shown, and
   deals with each heard word once, in order. The monitor's lines have just those words, each from the
   time of its release, in a place that no later word affects. A word gains nothing but the ending marks of
   its own sentence. A line only grows at its end, until two newer ones push it off the top.
 - **No word is held longer than the limit.** Nor is it held without need: it waits only behind an earlier
-  word, or for a better match that the words to come could still make or break.
+  word, for a better match that the words to come could still make or break, or with a comma that a clause
+  could still take. That such a word waits no longer than its comma is in doubt is only tested.
 - **The longest completed match wins,** and in a tie, the clause that's higher in the list. A better match
   that fits the sentence is lost only when the limit runs out, and no choice depends on a word that
   came later.
@@ -51,7 +52,11 @@ These are proved for any transcript, clauses and limit, in
   sentences are marked on those before any clause runs. Which marks end a sentence is only tested.
 - **No clause reaches outside its sentence,** to match or for a condition. No word is held once its sentence's
   last word has come, or the next speaker's first.
-- A word that no clause takes is shown just as it was heard, unless it follows a removal.
+- A word that no clause takes is shown just as it was heard, unless it follows a removal or loses its
+  comma to one.
+- **A comma goes only where the very next words of its sentence are really removed,** by a clause with *Take
+  the comma before it*. Before such a removal, a comma stays only if its word was held to the limit. Where no
+  clause has the option, no comma goes and no word waits for one. Which words have a comma to lose is only tested.
 - However short the limit, **a clause never replaces words where its conditions turn out not to hold.**
 - A program gets just the clauses that are switched on and meant for it, with each condition on its own
   side. One that's *Only at a sentence's start* matches nowhere else.
@@ -85,6 +90,8 @@ except that a clause which couldn't be saved today is switched off.
   the next.
 - A sentence that really ends in an abbreviation or a single letter, as in "on the High St." or "so do I.",
   runs on into the next.
+- The chart and its best limit count only fixes and new mistakes, so they don't show that a shorter limit
+  leaves more commas before removals.
 - A new program gets the clauses of a deleted one with its name.
 - The project is in the browser's ordinary storage. A browser that's killed can lose its last minute of
   saves, and a phone may close an editor without asking.
@@ -105,6 +112,8 @@ These are only tested:
   Generated tests check that no dash gets a clause past an exception, and which marks a replacement keeps;
 - telling an ending mark from an ellipsis or an abbreviation's stop, and finding a speaker's dash. It's proved
   which word is due a sentence's capital, a dash or ending marks, but adding the capital or dash is only tested;
+- finding the comma that ends a word, telling it from one that's typed in a replacement, and taking it off. So
+  too that *Take the comma before it* changes no match, verdict or accuracy;
 - whether an exception is found in a sentence where a dash joins words. It's proved to be found wherever its
   words stand apart, and in any other sentence, to stop a clause only there
   ([exception.stet](site/src/rules/exception.stet));
@@ -118,8 +127,8 @@ These are only tested:
   Page tests read back its figures, lists and drawings.
 
 As a check on the claims themselves, slow models get the same words at the same times from generated
-clauses and sentences, the same capitals, dashes and ending marks, the same lines on the monitor, and the same
-accuracy.
+clauses and sentences, the same capitals, dashes, commas and ending marks, the same lines on the monitor, and
+the same accuracy.
 
 ## Sentences
 
@@ -175,7 +184,8 @@ if there were no such option.
 - When such a clause removes words, the word heard just before them in their sentence is shown without its
   comma (, ， or 、), whether it's shown as it was heard or is replaced. The comma has to be its last mark, and
   one that's typed in a replacement stays. If that word was removed too, no earlier comma goes.
-- The removal's ending marks are then added as they are after any word that has no comma.
+- The removal's ending marks are then added as they are after any word that has no comma. So they're still
+  dropped if the word ends in another mark, such as a closing quote.
 - A word that has been shown is never changed, so one that could lose its comma is held until that's settled.
   That counts as a delay, and the bar under the captions names the clause. A replacement is held as a whole.
 - It's settled once every clause that could still win after it would take the comma and one has matched, or
@@ -183,7 +193,8 @@ if there were no such option.
 - If the word's limit comes first, it's shown with its comma, and the words after it are dealt with as they
   would have been. So a pause can leave a comma, but the option never changes which clause matches. Where those
   words came at the same instant, their limit runs out too, and the comma follows what's done with them.
-- The comparison ignores punctuation, so a comma that goes is neither a fix nor a mistake.
+- The comparison ignores punctuation, so a comma that goes is neither a fix nor a mistake. The findings and
+  a draft's trial strike it out.
 
 ## How the findings are lined up
 
@@ -214,8 +225,8 @@ if there were no such option.
 - A word that arrives exactly at the limit is in time. Nothing waits after a transcript's last word.
 - Within a sentence, matching ignores capitals and the punctuation around words. A replacement is shown
   as it was typed, inside the outer punctuation of the words that it replaces. Marks between those words go
-  with them. An empty replacement removes the words with their punctuation. *Sentences*, above, has the
-  exceptions.
+  with them. An empty replacement removes the words with their punctuation. *Sentences* and *The comma
+  before a removal*, above, have the exceptions.
 - Where an apostrophe (', ’ or ‘) is typed at the very start or end of *When it hears*, one that touches
   the heard word at that edge is replaced along with it. *Write clause* keeps such an apostrophe if the
   corrected words have none touching them there.
