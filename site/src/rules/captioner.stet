@@ -167,7 +167,9 @@ pub spec fn was_in_doubt(
 }
 
 // `keys` has a sentence so far, which ends with the words that are `held`.
-spec fn is_in_doubt(patterns: [Pattern], keys: [Text], held: [Word], has_ended: Bool) -> Bool {
+pub spec fn is_in_doubt(patterns: [Pattern], keys: [Text], held: [Word], has_ended: Bool) -> Bool {
+  opaque
+
   (behind, ahead) = (keys[..keys.size - held.size], keys[keys.size - held.size..])
   winner = matching.contest(patterns, behind, ahead, has_ended).winner
   not matching.is_decided(patterns, behind, ahead, has_ended)
@@ -340,6 +342,10 @@ pub fn awaited(
   has_ended: Bool,
 ) -> Size? {
   proved require can_release(patterns, contest.winner, held) and held.size <= keys.size
+  spec from = keys.size - held.size
+  claim if matching.is_outcome(contest, patterns, keys[..from], keys[from..], has_ended) {
+    (result is not none) == is_in_doubt(patterns, keys, held, has_ended)
+  }
 
   if contest.challenger is not none { return contest.challenger }
   :in_doubt(taker) = comma_fate(patterns, contest.winner, keys, held, has_ended) else return none

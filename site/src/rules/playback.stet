@@ -243,8 +243,11 @@ pub fn hold_at(captions: Captioner, now: Millis) -> Hold? {
   contest = matching.contest(captions.patterns, behind, ahead, false)
   (keys, held) = (captions.keys[next.sentence_start..arrived], captions.heard[from..arrived])
 
-  // The captioner's claim on held words is about the same keys.
-  prove keys[..keys.size - held.size] == behind and keys[keys.size - held.size..] == ahead
+  // The captioner's claim on held words covers this moment.
+  prove arrived <= next.arrived and now < next.at
+  spec known = captions.heard[..next.arrived]
+  prove known[arrived - 1].at <= now and (arrived == known.size or now < known[arrived].at)
+  prove captioner.is_in_doubt(captions.patterns, keys, known[from..arrived], false)
   awaited = captioner.awaited(captions.patterns, contest, keys, held, false)
     else panic("a word is only held for a match that's still possible")
   Hold {
