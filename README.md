@@ -55,7 +55,7 @@ These are proved for any transcript, clauses and limit, in
 - A word that no clause takes is shown just as it was heard, unless it follows a removal or loses its
   comma to one.
 - **A comma goes only where the very next words of its sentence are really removed,** by a clause with *Take
-  the comma before it*. Before such a removal, a comma stays only if its word was held to the limit. Where no
+  the comma before it*. Before such a removal, a comma stays only if the limit ran out on it. Where no
   clause has the option, no comma goes and no word waits for one. Which words have a comma to lose is only tested.
 - However short the limit, **a clause never replaces words where its conditions turn out not to hold.**
 - A program gets just the clauses that are switched on and meant for it, with each condition on its own
@@ -92,6 +92,8 @@ except that a clause which couldn't be saved today is switched off.
   runs on into the next.
 - The chart and its best limit count only fixes and new mistakes, so they don't show that a shorter limit
   leaves more commas before removals.
+- A comma is waited on for a clause that can never win, if the clause that always beats it needs a later word
+  to match, as when both have the same *Never before*.
 - A new program gets the clauses of a deleted one with its name.
 - The project is in the browser's ordinary storage. A browser that's killed can lose its last minute of
   saves, and a phone may close an editor without asking.
