@@ -38,25 +38,30 @@ These are proved for any transcript, clauses and limit, in
 [clause.stet](site/src/rules/clause.stet), [sentences.stet](site/src/rules/sentences.stet),
 [comma.stet](site/src/rules/comma.stet) and [playback.stet](site/src/rules/playback.stet).
 
+All the proofs start from words that have already been read. Reading the words and their times, telling a word
+from its punctuation, and finding the marks that end a sentence are only tested. So a mark that the page doesn't
+know, as in "fell›", can stop a match, get a clause past an exception, or count as a mistake.
+
 - **A word that has been shown is never changed.** The captioner only adds to what it has shown, and
   deals with each heard word once, in order. The monitor's lines have just those words, each from the
   time of its release, in a place that no later word affects. A word gains nothing but the ending marks of
   its own sentence. A line only grows at its end, until two newer ones push it off the top.
-- **No word is held longer than the limit.** Nor is it held without need: it waits only behind an earlier
-  word, for a better match that the words to come could still make or break, or with a comma that a clause
-  could still take. That such a word waits no longer than its comma is in doubt is only tested.
-- **The longest completed match wins,** and in a tie, the clause that's higher in the list. A better match
-  that fits the sentence is lost only when the limit runs out, and no choice depends on a word that
-  came later.
+- **No word is held longer than the limit.** It waits only behind an earlier word, for a better match that's
+  still in doubt, or because a clause that would take its comma could match next. That the wait for a comma
+  ends once the comma is settled is only tested, and *Limits* has a case where it's needless.
+- **The longest completed match wins,** of those that start at the same word. In a tie, the clause that's higher
+  in the list wins. A better match from that word is lost only when the limit runs out, and no choice depends
+  on a word that came later. A match that starts earlier keeps its words, even from a longer one that overlaps it.
 - **Replacement text is never fed back.** Matches and their conditions see only the heard words, and
-  sentences are marked on those before any clause runs. Which marks end a sentence is only tested.
+  sentences are marked on those before any clause runs.
 - **No clause reaches outside its sentence,** to match or for a condition. No word is held once its sentence's
   last word has come, or the next speaker's first.
 - A word that no clause takes is shown just as it was heard, unless it follows a removal or loses its
   comma to one.
-- **A comma goes only where the very next words of its sentence are really removed,** by a clause with *Take
-  the comma before it*. Before such a removal, a comma stays only if the limit ran out on it. Where no
-  clause has the option, no comma goes and no word waits for one. Which words have a comma to lose is only tested.
+- **The comma before a removal goes only if that clause has *Take the comma before it*,** and really removes
+  the very next words of the sentence. It then stays only if the limit ran out first. Where no clause has the
+  option, no word loses its comma this way, or waits to see if it will. Which words have a comma to lose is only
+  tested. A comma inside a match, as in "seven, oaks", goes with or without the option.
 - However short the limit, **a clause never replaces words where its conditions turn out not to hold.**
 - A program gets just the clauses that are switched on and meant for it, with each condition on its own
   side. One that's *Only at a sentence's start* matches nowhere else.
@@ -65,7 +70,8 @@ These are proved of the report, in [review.stet](site/src/rules/review.stet),
 [comparison.stet](site/src/rules/comparison.stet) and [edits.stet](site/src/rules/edits.stet).
 
 - **No word is left out of the comparison, or judged twice.** The stretches that are judged cover the
-  captions and the corrected copy, in order. Which words go together in a stretch is only tested.
+  captions and the corrected copy, in order. Which words go together in a stretch is only tested, and the
+  totals below depend on that.
 - **Each stretch gets the verdict that it deserves,** and is one finding. The totals of fixes, new mistakes
   and mistakes that are left count those findings.
 
@@ -75,13 +81,15 @@ These are proved of the report, in [review.stet](site/src/rules/review.stet),
   | **Heard wrong** | Fixed | Missed if it's shown as it was heard, and otherwise Still wrong |
 
 - **Word accuracy counts exactly the fewest changes that make the corrected copy.** A word that's replaced,
-  added or removed counts one. That's proved from the heard words and the shown words to the two
-  percentages. Rounding them for the page is only tested.
+  added or removed counts one. That's proved of both percentages, as heard and as shown. Rounding them for
+  the page is only tested.
 
-It's also proved that saving a clause moves none in the list, and that renaming or deleting a program
-changes neither which clauses each program has nor any other program's texts
-([project.stet](site/src/rules/project.stet)). So is this: a stored project opens just as its JSON gives it,
-except that a clause which couldn't be saved today is switched off.
+These are proved of a project, in [project.stet](site/src/rules/project.stet). Keeping it in the browser, Undo,
+and sharing it between tabs are only tested.
+
+- Saving a clause moves none in the list.
+- Renaming or deleting a program changes neither which clauses each program has, nor any other program's texts.
+- A stored project opens just as it was stored, except that a clause which couldn't be saved today is switched off.
 
 ### Limits
 
@@ -116,9 +124,9 @@ These are only tested:
   which word is due a sentence's capital, a dash or ending marks, but adding the capital or dash is only tested;
 - finding the comma that ends a word, telling it from one that's typed in a replacement, and taking it off. So
   too that *Take the comma before it* changes no match, verdict or accuracy;
-- whether an exception is found in a sentence where a dash joins words. It's proved to be found wherever its
-  words stand apart, and in any other sentence, to stop a clause only there
-  ([exception.stet](site/src/rules/exception.stet));
+- exceptions in a sentence where a long dash joins words, as in "fell—and". It's proved that an exception always
+  stops its clause if its words are there as separate words. That it stops the clause nowhere else is proved
+  only for sentences with no such dash ([exception.stet](site/src/rules/exception.stet));
 - which words and times are read from a transcript or a corrected copy, and reading project files;
 - lining captions up with the corrected copy, as *How the findings are lined up* describes. Its first three
   rules are checked on generated input, two of them against a slow model;
