@@ -98,3 +98,92 @@ I saw each of these. README.md allows them or leaves them open, but they could h
 - **Lines can go unseen.** Of 16 words on a line that starts at the same time as the next, the first 11 never
   reach the monitor.
 - **A new program gets the clauses of a deleted one** with its name.
+
+## 2027-01-08, second review, at 1a6f6a9
+
+**Tried,** where the review above didn't look, and all in the built page in Chromium, with real keys and clicks:
+the editors' list fields; pasting; files with a byte-order mark or in UTF-16; a 6 MB project saved as a file and
+opened again; odd program names; the findings' search; reordering clauses; Escape pressed many times; Back, a frozen
+tab and a killed browser; a phone's screen and touch, as Chromium imitates them; right-to-left text as it's drawn;
+and some sixty more transcripts and copies. In three generated hours with known errors, the count of new mistakes
+was exact. I didn't try a real phone or another browser.
+
+I saw no panic, and no proved claim failed. The first review's bugs and gaps aren't repeated, and the code hasn't
+changed since. The limit and "the town's clause" are as above.
+
+### Bugs, worst first
+
+1. **Typing a program's name that has a comma gives the clause to another program too.**
+   - *Input:* programs named `News, 7 January` and `News, 8 January`, of which the first has the transcript
+     `0 We planted seven oaks`. Write the town's clause, type `News, 8 January` under *Only in*, and press Save.
+   - *Right:* the clause is only in `News, 8 January`, as it is when that name is picked from the list. It's the
+     program's exact name, and the page allowed it.
+   - *Seen:* the clause is saved for both, and 7 January shows `We planted Sevenoaks`. Pasting the name does the
+     same. The other program does appear in the field, but nothing says that it wasn't asked for.
+
+2. **A number's leading decimal point is taken for punctuation, so a figure that's ten times too large is right.**
+   It isn't punctuation around the word: like a minus sign that touches a number, it changes what's meant.
+
+   | Clause | Transcript | Copy | Right | Seen |
+   |-|-|-|-|-|
+   | none | `0 rates rose 5 percent` | `rates rose .5 percent` | a miss, and 75.0% | no finding, and 100% |
+   | from *Write clause* | `0 rates rose point five percent` | `rates rose .5 percent` | `point five` → `.5` | `point five` → `5`, which shows `rates rose 5 percent`, as a fix, at 100% |
+   | `5` → `five` | `0 rates rose .5 percent` | | no match | `rates rose .five percent` |
+
+3. **Right-to-left words move on the monitor after they're shown.**
+   - *Input:* no clauses are needed. Play `0 שלום לכם, אנחנו כאן.` in a window that's 1,400 pixels wide.
+   - *Right:* each word stays where it appeared. README.md says that a word is shown "in a place that no later
+     word affects".
+   - *Seen:* each new word pushes the earlier ones along. The first word is at x = 261, 320, 409 and then 460. The
+     comma jumps from one side of its word to the other, and the full stop is drawn beside the sentence's first
+     word. The list also draws a Hebrew clause with its arrow pointing from the replacement to what's heard.
+
+4. **Taking the markup out of a cue makes words that weren't heard.** Each of these is one cue's text.
+
+   | Clause | Cue | Right | Seen |
+   |-|-|-|-|
+   | the town's | `In seven<br>oaks today`, in SRT | `In Sevenoaks today`, as with a plain line break | `In sevenoaks today`, with no match |
+   | none | `<ruby>東京<rt>とうきょう</rt></ruby> です`, in WebVTT | `東京 です`, since `<rt>` holds just the reading | `東京とうきょう です`, and 50.0% against `東京 です` |
+
+5. **Some capitals aren't ignored.** README.md says that matching ignores capitals, and so does the comparison
+   where *A wrong capital is a mistake* is off, as it is in the last two rows.
+
+   | Clause | Transcript | Copy | Right | Seen |
+   |-|-|-|-|-|
+   | `iz mir` → `İzmir` | `0 İz mir ve iz mir` | | `İzmir ve İzmir` | `İz mir ve İzmir` |
+   | `bar` → `Bar`, *Never before* "için" | `0 bar İÇİN bar için` | | no match | `Bar İÇİN bar için` |
+   | none | `0 izmir` | `İzmir` | 100% | 0.0% |
+   | none | `0 die Straße ist` | `DIE STRASSE IST` | 100% | 66.7% |
+
+### For the owner to decide
+
+I saw each of these. README.md allows them or leaves them open, but they could hurt a user.
+
+- **Should Delete ask first?** It doesn't, and says "Undo brings it back". But a reload, or any change in another
+  tab, such as switching a clause off, empties Undo. The program's transcript and copy are then gone for good.
+- **Should WebVTT's own times for words be used?** A 4 s cue with `In <00:00.300>seven <00:03.600>oaks today` has
+  its words spaced evenly. At a limit of 1 s it's reported as fixed, at 100%, though the real gap is 3.3 s.
+- **A clause can do harm with no new mistake.** The town's clause turns `0 seven oaks fell down` into
+  `Sevenoaks fell down`. Against `Seven oaks fell down`, that's only *Still wrong*, since the capital was missing,
+  while accuracy falls from 75% to 50%. A recognizer that writes no capitals meets this at a sentence's start.
+- **A condition that has a comma is split.** *Never after* `10,000` becomes "10" and "000", and doesn't stop the
+  clause. Double quotes keep it whole, but nothing says so. The comma 、 doesn't split, so `を、が` is one entry.
+- **Some transcripts are misread, and not refused.** Lines such as `[00:00.000 --> 00:02.000] In seven` show the
+  arrow and the end time as words, and `0.3 0.6 seven` shows `0.6`. Words on an SRT cue's line of times are dropped.
+- **Should `>>` begin a new speaker's sentence?** It's a word. With `um` removed, `>> Um, so we left` shows
+  `>> so we left`, with no capital.
+- **An abbreviation after a hyphen ends its sentence.** `deal` → `Deal`, *Never after* "non-U.S.", still changes
+  `0 a non-U.S. deal was`. The listed `St` isn't seen in `Minneapolis-St.` either.
+- **Write clause can offer half a pair of quotes,** as `the “Weald` for `the “Weald”`, and drops the apostrophe of
+  `’em`. Both then score 100%.
+- **Turkish capitals follow English rules.** With `şey` removed, `0 Şey, insanlar geldi` shows `Insanlar`, and not
+  `İnsanlar`. The clause for `ıı` misses `Iı`.
+- **Words that look the same can differ:** with a non-breaking or soft hyphen, with ʼ or ‘ as the apostrophe inside
+  a word, or with the ligature ﬁ. Each is a miss against the plain spelling.
+- **A copy of just a part gets no warning.** With the first of three hours corrected, word accuracy is 0.0%.
+- **Long work is slow to type in.** Each key in the clause editor took 0.8 s with ten programs of an hour. With
+  three hours and a hundred clauses, a key took 0.5 s and Save took 11 s. If the copy was all in capitals, they
+  took 2.5 s and 39 s.
+- **A killed browser loses its last saves,** as README.md says. A clause that was saved 1 s before was gone, with
+  no notice. One that was saved 8 s before was kept.
+- **A long word is cut off on a phone's monitor,** as a web address of 52 characters was after 34.
