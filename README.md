@@ -28,6 +28,10 @@ them asks first, even for a word that's typed and not yet entered. Cancel doesn'
 if another tab has changed that clause, program or list meanwhile. If the browser's storage is full, the page
 says so, and asks before it's closed.
 
+No tab erases work that another has saved, and that it hasn't shown, without asking. A tab can fall behind
+like that if its own save failed, or if it was frozen. It then keeps its changes unsaved, under a notice that
+asks which tab's project to keep. The two aren't merged, but *Save as a file* saves this tab's.
+
 If the stored project can't be read, the page shows the sample, with a notice that offers the text that it
 found as a file. The notice stays through changes and reloads until it's dismissed, which deletes that text.
 

@@ -16,6 +16,7 @@ import ./views/help { Help }
 import ./views/hold_limit { HoldLimit }
 import ./views/icon_button { IconButton }
 import ./views/monitor { HoldBar, Monitor }
+import ./views/other_tab_notice { OtherTabNotice }
 import ./views/program_editor { ProgramEditor }
 import ./views/program_tabs { ProgramTabs }
 import ./views/project_menu { ProjectMenu }
@@ -37,6 +38,7 @@ view Page() {
   >
     <Masthead/>
     <DamageNotices/>
+    <OtherTabNotice/>
     <main>
       <div class="program-bar"><ProgramTabs/><ProgramButtons/></div>
       <tabs.Panel id="programs"><OpenProgram/></tabs.Panel>
@@ -46,7 +48,7 @@ view Page() {
     <ProgramEditor/>
     <AbbreviationsEditor/>
     <Help/>
-    if workbench.has_failed_to_save { <AskBeforeLeaving/> }
+    if workbench.has_unsaved_changes { <AskBeforeLeaving/> }
     <dialog.ConfirmDialog/>
     <toasts.ToastList/>
     <tooltips.Tooltips/>

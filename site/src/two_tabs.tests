@@ -38,6 +38,63 @@ test "a tab whose save failed doesn't erase the corrections that another has sav
   expect corrected_copy(second) == corrections
 }
 
+const notice = "Another tab has saved work that isn’t shown here."
+
+test "the tab that's behind says so, and neither side's work goes until that's agreed to" {
+  set_time_limit(3m)
+  (first, second) = tabs_at_odds()
+  theirs = second.stored(:local, "project")
+  expect first.is_visible(notice) and not second.is_visible(notice)
+  first.click("Use um → nothing")
+  for step in ["Keep this tab’s", "Cancel", "Keep the other tab’s", "Keep editing"] {
+    first.click(step)
+  }
+
+  expect second.stored(:local, "project") == theirs and not first.is_checked("Use um → nothing")
+
+  keeps_own = each(true, false)
+  first.click(if keeps_own { "Keep this tab’s" } else { "Keep the other tab’s" })
+  first.click(if keeps_own { "Save anyway" } else { "Discard" })
+  expect not first.is_visible(notice) and first.is_enabled("Undo") == keeps_own
+
+  // The two tabs are in step again.
+  first.type("Hold limit", "1500")
+  first.reload()
+  expect first.browser_messages().is_empty()
+  for tab in [first, second] {
+    expect tab.value("Hold limit") == "1500"
+    expect (corrected_copy(tab) == corrections) != keeps_own
+    expect tab.is_checked("Use deal → Deal") != keeps_own
+    expect tab.is_checked("Use um → nothing") != keeps_own
+  }
+}
+
+test "agreeing to save over one piece of work doesn't cover the next, if the save fails" {
+  set_time_limit(3m)
+  (first, second) = tabs_at_odds()
+  first.set_storage_full(true)
+  for step in ["Keep this tab’s", "Save anyway"] { first.click(step) }
+
+  first.set_storage_full(false)
+  second.type("Hold limit", "1500")
+  theirs = second.stored(:local, "project")
+  first.click("Use um → nothing")
+  expect first.is_visible(notice) and second.stored(:local, "project") == theirs
+}
+
+test "another tab's Undo is work too, though it goes back to what both tabs began with" {
+  (first, second) = (open_tab("/"), open_tab("/"))
+  first.type("Hold limit", "1500")
+  first.set_storage_full(true)
+  first.click("Use deal → Deal")
+  first.set_storage_full(false)
+  second.click("Use deal → Deal")
+  expect not first.is_visible(notice)
+  second.click("Undo")
+  first.click("Use um → nothing")
+  expect first.is_visible(notice) and second.is_checked("Use deal → Deal")
+}
+
 const small = Project {
   programs: [Program { name: "News" }],
   clauses: [Clause { id: 1, heard: "um" }, Clause { id: 2, heard: "er" }],
@@ -111,6 +168,11 @@ test "whatever two tabs do, neither erases work that it hasn't shown, or loses i
     if is_saved_over {
       expect step == :save_unheard or has_seen[actor]
       has_seen = [false, false]
+    }
+
+    // Where there's room and nothing to lose, a change is saved at once.
+    if step is :flip | :move_limit and not is_full and shown[actor] == stored {
+      expect stored_by(first) == shown_in(tabs[actor]) and is_saved_over
     }
 
     for i, tab in tabs {

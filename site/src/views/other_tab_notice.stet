@@ -1,0 +1,36 @@
+// Asks whose work to keep, when another tab has saved and this one has changes that aren't.
+import widgets/dialog
+import ../workbench
+import ./unsaved
+
+pub view OtherTabNotice() {
+  if not workbench.is_at_odds { return }
+
+  <div class="alert warning at-odds" role="alert">
+    <p>
+      <strong>"Another tab has saved work that isn’t shown here."</strong>
+      " This tab’s changes won’t be saved until you choose which to keep."
+    </p>
+    <button class="small" on.click={keep_theirs()}>"Keep the other tab’s"</button>
+    <button class="small" on.click={keep_ours()}>"Keep this tab’s"</button>
+  </div>
+}
+
+action keep_theirs() {
+  skip if running
+
+  if await unsaved.may_discard() { workbench.load_from_other_tab() }
+}
+
+action keep_ours() {
+  skip if running
+
+  if await dialog.confirm(
+    "Save over the other tab’s work?",
+    detail: "If you go on, what it saved will be lost.",
+    accept: "Save anyway",
+    is_destructive: true,
+  ) {
+    workbench.save_over_other_tab()
+  }
+}
