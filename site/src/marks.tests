@@ -130,3 +130,23 @@ test "an opening bracket isn't shown before its word" {
   tab = open_program([], "0 yes\n4 [ applause ]")
   expect [0, 4349, 4350].map(time => captions_at(tab, time)) == ["yes", "yes", "yes [ applause ]"]
 }
+
+test "a figure that has lost its leading point is a miss" {
+  tab = open_program([], "0 rates rose 5 percent", "rates rose .5 percent")
+  expect scores(tab) == ["0", "1 left to fix", "75.0%"]
+}
+
+test "Write clause keeps a figure's leading point" {
+  tab = open_program([], "0 rates rose point five percent", "rates rose .5 percent")
+  tab.click("Write clause for 0:00.7")
+  expect tab.value("When it hears") == "point five" and tab.value("Show instead") == ".5"
+  tab.click("Save")
+  expect captions_at(tab, 1400) == "rates rose .5 percent"
+  expect scores(tab) == ["1", "0 left to fix", "100%"]
+}
+
+test "a clause for a figure leaves one that has a leading point, but not one after an ellipsis" {
+  five = Clause { id: 1, heard: "5", replacement: "five" }
+  tab = open_program([five], "0 up .5 then (.5) then ...5 then 5.")
+  expect captions_at(tab, 2450) == "up .5 then (.5) then ...five then five."
+}
