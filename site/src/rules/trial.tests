@@ -222,3 +222,58 @@ test "a hyphen that touches a word makes it a different one to an exception" {
   heard = "seven oaks {each("fell-walking", "-fell", "fell--and")}"
   expect Trial(draft, [], [recorded(heard, heard)], 3000).uses == 1
 }
+
+// Marks that can open a figure, and leave it the same figure.
+table Lead | text: Str {
+  bracket  | "("
+  quote    | "“"
+  dots     | "..."
+  ellipsis | "…"
+  dash     | "—"
+}
+
+table Figure | text: Str {
+  whole      | "5"
+  fraction   | ".5"
+  small      | ".05"
+  mixed      | "0.5"
+  negative   | "-.5"
+  arabic     | "٥"
+  arabic_bit | ".٥"
+}
+
+// An ellipsis would run into a figure's point, so there it's written apart.
+fn led(marks: [Lead], figure: Figure) -> Text {
+  lead = marks.map(it => it.text).join("")
+  gap = if lead.ends_with(".") and figure.text.starts_with(".") { " " } else { "" }
+  "{lead}{gap}{figure.text}"
+}
+
+test "whatever marks are around two figures, they count as the same only if they are" (
+  said: Figure,
+  meant: Figure,
+  heard_lead: List<Lead>,
+  copy_lead: List<Lead>,
+) {
+  (heard, corrected) = ("{led(heard_lead, said)}, up", "{led(copy_lead, meant)} up.")
+  recording = recorded(heard, corrected)
+  is_same = said == meant
+  expect Review(recording, [], 900).tally.left == (if is_same { 0 } else { 1 })
+  expect Trial(Clause { heard: meant.text }, [], [recording], 900).uses
+    == (if is_same { 1 } else { 0 })
+
+  // An exception tells them apart too, where a dash has joined them to another word.
+  excepted = Clause { ..town, never_after: [meant.text], never_before: [meant.text] }
+  for joined in ["up—{said.text} seven oaks", "seven oaks {said.text}—up"] {
+    expect Trial(excepted, [], [recorded(joined, "")], 3000).uses == (if is_same { 0 } else { 1 })
+  }
+
+  // The clause that's offered shows the copy's figure.
+  if is_same { return }
+  suggested =
+    suggested_clause(first_mistake(recording, []), recording) else panic("it can be fixed")
+  report = Review(recording, [suggested], 900)
+  expect report.tally == Tally { fixed: 1 }
+  expect report.captions.shown[0].text.replace(" ", "")
+    == "{heard_lead.map(it => it.text).join("")}{meant.text},"
+}
