@@ -241,6 +241,9 @@ if there were no such option.
   as it was typed, inside the outer punctuation of the words that it replaces. Marks between those words go
   with them. An empty replacement removes the words with their punctuation. *Sentences* and *The comma
   before a removal*, above, have the exceptions.
+- A single dot straight before a word's first digit is part of the word, so ".5" isn't "5", in matching, the
+  comparison or *Write clause*. An ellipsis there, as in "...5", is punctuation, if its dots touch. Where the
+  marks around a replacement would change its word, a space parts them from it, as in "... .5".
 - Where an apostrophe (', ’ or ‘) is typed at the very start or end of *When it hears*, one that touches
   the heard word at that edge is replaced along with it. *Write clause* keeps such an apostrophe if the
   corrected words have none touching them there.

@@ -48,13 +48,23 @@ fn is_only_marks(text: Str) -> Bool {
   text.chars.all(char => is_punctuation(char) or is_hyphen(char))
 }
 
+// A text without the marks at its ends. A single dot straight before its first digit is a decimal
+// point, and stays.
+fn trimmed(text: Str, is_mark: fn(Char) -> Bool) -> Str {
+  (opening, rest) = unicode.split_prefix_where(text, is_mark)
+  (before, dots) = unicode.split_suffix_where(opening, char => char == '.')
+  has_point = dots.char_count() == 1 and first_char(rest) is some(char) and unicode.is_digit(char)
+  word = if has_point and text.strip_prefix(before) is some(figure) { figure } else { rest }
+  unicode.split_suffix_where(word, is_mark).0
+}
+
 // A text without the punctuation around it, or any hyphens that stand apart from it there.
 pub fn bare(text: Str) -> Str {
   if is_only_marks(text) { return "" }
   var rest = text
   while rest.cut(' ') is (first, some(after)) and is_only_marks(first) { rest = after }
   while rest.cut_last(' ') is (before, some(last)) and is_only_marks(last) { rest = before }
-  unicode.trim_where(rest, is_punctuation)
+  trimmed(rest, is_punctuation)
 }
 
 // What opens a text, its bare words, and what closes it.
@@ -141,7 +151,7 @@ fn is_dash(char: Char) -> Bool { char is '‒' | '–' | '—' | '―' | '⸺' |
 pub fn has_dash(text: Str) -> Bool { text.chars.any(is_dash) }
 
 fn without_outer_dashes(text: Str) -> Str {
-  unicode.trim_where(text, char => is_dash(char) or is_punctuation(char))
+  trimmed(text, char => is_dash(char) or is_punctuation(char))
 }
 
 // The first of the words that dashes have run together in a key, and then the rest.
@@ -280,10 +290,17 @@ pub fn punctuated(
 // it.
 fn opened(replacement: Str, opening: Str, is_named: Bool) -> Text {
   (kept, apostrophe) = split_last_apostrophe(opening)
-  if not is_named or apostrophe.is_empty() { return overlapped(opening, replacement) }
   (own_opening, inner, own_closing) = split_marks(replacement)
   (own_outer, own_apostrophe) = split_last_apostrophe(own_opening)
-  overlapped(kept, own_outer) + own_apostrophe + inner + own_closing
+  marks = if is_named and not apostrophe.is_empty() {
+    overlapped(kept, own_outer) + own_apostrophe
+  } else {
+    overlapped(opening, own_opening)
+  }
+
+  // The marks stand apart where they'd change the word, as "..." would make 5 of .5.
+  gap = if bare(marks + inner) == inner { "" } else { " " }
+  "{marks}{gap}{inner}{own_closing}"
 }
 
 fn closed(replacement: Str, closing: Str, is_named: Bool) -> Text {

@@ -92,3 +92,15 @@ test "a word loses a comma only if that's its last mark, and loses just the one"
   kept = each("“no,”", "(no,)", "is, —", "is;", "1,000", ",")
   expect without_comma(kept) == kept
 }
+
+test "a single dot is part of a word only straight before its first digit" {
+  expect phrase(".5 (.5) ….5 ..5 ...5 …5 . 5 .five 5.")
+    == [".5", ".5", ".5", "5", "5", "5", "5", "five", "5"]
+}
+
+test "the dots before a replaced word neither give its replacement a point nor take one" {
+  expect punctuated(".5", "...point", "five") == "... .5"
+  expect punctuated("5", ".five", ".five") == ". 5"
+  expect punctuated("5", "...five", "...five") == "...5"
+  expect punctuated("half", "(.5)", "(.5)") == "(half)"
+}
