@@ -1,4 +1,6 @@
-import test_tabs { BrowserTab, css, open_tab, role }
+import json
+import test_tabs { BrowserTab, css, open_blank_tab, open_tab, role }
+import ../rules/project { Program, Project }
 
 with test_tabs
 
@@ -146,4 +148,43 @@ test "two tabs that each write a clause at the same time keep both" {
   first.click("Save")
   second.click("Save")
   expect fixes_and_mistakes(first) == "9 and 1" and fixes_and_mistakes(second) == "9 and 1"
+}
+
+const bulletins: List<Text> = ["News, 7 January", "News, 8 January"]
+
+// Each program has the same transcript, and the town's clause has been begun.
+fn start_among(names: [Text]) -> BrowserTab {
+  programs = names.map(name => Program { name, transcript: "0 We planted seven oaks" })
+  tab = open_blank_tab()
+  tab.store(:local, "project", json.encode(Project { programs, clauses: [], limit: 2000 }))
+  tab.visit("/")
+  tab.click("New clause")
+  tab.paste("When it hears", "seven oaks")
+  tab.paste("Show instead", "Sevenoaks")
+  tab
+}
+
+fn captions_of(tab: BrowserTab, name: Str) -> Text {
+  tab.click(role(:tab, name))
+  tab.type("Position", "1050")
+  tab.texts(css(".captions p")).join(" ")
+}
+
+test "a name that has a comma gives the clause to that program alone" {
+  set_time_limit(3m)
+  tab = start_among(bulletins)
+  (typed, is_pasted) = each((bulletins[1], false), (bulletins[1], true), ("8 Jan", false))
+  if is_pasted { tab.paste("Only in", typed) } else { tab.type("Only in", typed) }
+  tab.click("Save")
+  expect bulletins.map(name => captions_of(tab, name))
+    == ["We planted seven oaks", "We planted Sevenoaks"]
+}
+
+test "text that's part of several names chooses none of them" {
+  tab = start_among(bulletins)
+  tab.type("Only in", "News")
+  tab.press("enter")
+  expect tab.texts(css(".chip")) == ["News (no such program) ×"]
+  tab.click("Save")
+  for name in bulletins { expect captions_of(tab, name) == "We planted seven oaks" }
 }
