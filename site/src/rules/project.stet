@@ -1,5 +1,6 @@
 // All of a captioner's work, as it's saved: programs, clauses, hold limit and abbreviations.
 import json { Json }
+import text_search
 import unicode
 import ./clause { Clause }
 import ./review { Recording }
@@ -122,6 +123,24 @@ pub fn abbreviations_problem(listed: [Text]) -> Text? {
   entry = try listed.first_where(it => words.phrase(it).size != 1)
   "“{entry}” isn’t one word."
 }
+
+fn is_whole_of(name: Str, typed: Str) -> Bool { unicode.name_key(name) == unicode.name_key(typed) }
+
+// The program that some typed text chooses, or else that text.
+pub fn name_meant(typed: Str, names: [Text]) -> Text {
+  spec is_whole = any name in names { is_whole_of(name, typed) }
+  claim if is_whole { names.has(result) and is_whole_of(result, typed) }
+
+  // Part of a name chooses it only if no other name could have been meant.
+  spec having = names.filter(name => text_search.contains(name, typed))
+  claim if not is_whole { result == (if having.size == 1 { having[0] } else { typed }) }
+
+  names.first_where(name => is_whole_of(name, typed))
+    else names.first_where(name => text_search.contains(name, typed))
+    else typed
+}
+
+expect name_meant("news", ["Evening News", "News"]) == "News"
 
 // Whether a program may have this name. `former_name` is none for a new program.
 fn Project.is_name_free(self, name: Str, former_name: Text?) -> Bool {

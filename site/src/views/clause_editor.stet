@@ -1,10 +1,10 @@
 // The dialog in which a clause is written. Nothing changes until it's saved.
 import text_search
-import unicode
 import widgets/combobox { Option }
 import widgets/dialog
 import widgets/toasts
 import ../rules/clause { Clause, Condition }
+import ../rules/project
 import ../rules/words
 import ../workbench
 import ./list_field { ListField }
@@ -138,7 +138,7 @@ view ProgramsField(edit programs: List<Text>, on.unentered: Bool) {
     meant = chosen.map(it => if @programs.has(it.value) {
       it.value
     } else {
-      name_meant(it.value, @names)
+      project.name_meant(it.value, @names)
     })
 
     @programs = Set.of(meant).keys()
@@ -163,11 +163,3 @@ view ProgramsField(edit programs: List<Text>, on.unentered: Bool) {
     </ListField>
   </div>
 }
-
-fn name_meant(typed: Str, names: [Text]) -> Text {
-  names.first_where(name => unicode.name_key(name) == unicode.name_key(typed))
-    else names.first_where(name => text_search.contains(name, typed))
-    else typed
-}
-
-expect name_meant("news", ["Evening News", "News"]) == "News"

@@ -188,3 +188,18 @@ test "text that's part of several names chooses none of them" {
   tab.click("Save")
   for name in bulletins { expect captions_of(tab, name) == "We planted seven oaks" }
 }
+
+test "a whole name chooses that program alone, whatever marks it has and however it's entered" {
+  set_time_limit(5m)
+  names = ["News", "Late"].map(it => "{it}")
+    + [", ", ";", " \"", "، ", " & "].map(mark => "News{mark}Late")
+    + ["\"News\"", "News,"]
+  (is_pasted, ending) = each((false, "enter"), (true, "tab"))
+  tab = start_among(names)
+  for name in names {
+    if is_pasted { tab.paste("Only in", name) } else { tab.type("Only in", name) }
+    tab.press(ending)
+    expect tab.texts(css(".chip")) == ["{name} ×"]
+    tab.click("Remove: {name}")
+  }
+}
