@@ -17,6 +17,8 @@ It's written in Stet, whose pages are experimental, and has been tried only in C
   the timeline, a word's thread leans further the longer it waited, and a dashed line ends each sentence.
 - **Work through the findings.** *Write clause* starts a clause from a miss. As you type, it's tried on
   every program, and a new mistake offers the exceptions that would keep the clause away from it.
+- **Keep a clause to some programs** under *Only in*. Enter, a pasted line's end or leaving the field ends a
+  name, and a comma or semicolon doesn't. Text that chooses no program is kept, as "no such program".
 - **Choose the hold limit** under a chart of what each limit would fix and break.
 - **Add a program** of your own. Its transcript is SRT, WebVTT, or lines such as `0:04.5 good evening`.
   Words that share a cue or a line are spaced evenly, so their delays are estimates. For exact delays,
@@ -92,6 +94,8 @@ These are proved of a project, in [project.stet](site/src/rules/project.stet). K
 and sharing it between tabs are only tested.
 
 - Saving a clause moves none in the list.
+- Text that's a program's whole name, ignoring capitals, chooses that program. Part of a name chooses it only if
+  no other name has that part. Getting that text from the field *Only in* is only tested.
 - Renaming or deleting a program changes neither which clauses each program has, nor any other program's texts.
 - A stored project opens just as it was stored, except that a clause which couldn't be saved today is switched off.
 
@@ -281,8 +285,10 @@ site/src/rules has the rules, with no vars or views. workbench.stet and player.s
 site/src/views draws it.
 
 The page uses Stet's look, data_table, sortable, code_view, undo, uploads, icons, dialog, toasts, tabs,
-menus, tooltips, shortcuts and MultiSelect. It leaves three parts that might have fitted:
+menus, tooltips, shortcuts and combobox. It leaves four parts that might have fitted:
 
+- MultiSelect is used for conditions and abbreviations, but not for *Only in*, since it ends a typed entry at
+  any comma or semicolon. That field has combobox's list and keys, under chips of its own.
 - diff_view compares two texts, but a verdict needs three: heard, shown and corrected.
 - zoomable pans a whole picture, but the timeline follows the playhead and draws just the words near it.
 - panes fill a frame of fixed size, but this page scrolls, and folds into one column on a phone.

@@ -173,7 +173,7 @@ test "a correction to an entry is asked about, but not a mere click on one, or e
   )
   tab = open_tab("/")
   tab.click("Edit deal → Deal")
-  tab.type("Only in", "Weather,")
+  tab.type("Only in", "Weather")
   tab.click("Save")
 
   tab.click("Edit deal → Deal")

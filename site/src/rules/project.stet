@@ -135,9 +135,9 @@ pub fn name_meant(typed: Str, names: [Text]) -> Text {
   spec having = names.filter(name => text_search.contains(name, typed))
   claim if not is_whole { result == (if having.size == 1 { having[0] } else { typed }) }
 
-  names.first_where(name => is_whole_of(name, typed))
-    else names.first_where(name => text_search.contains(name, typed))
-    else typed
+  if names.first_where(name => is_whole_of(name, typed)) is some(name) { return name }
+  [only] = names.filter(name => text_search.contains(name, typed)) else return typed
+  only
 }
 
 expect name_meant("news", ["Evening News", "News"]) == "News"

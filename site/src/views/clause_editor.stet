@@ -1,13 +1,11 @@
 // The dialog in which a clause is written. Nothing changes until it's saved.
-import text_search
-import widgets/combobox { Option }
 import widgets/dialog
 import widgets/toasts
 import ../rules/clause { Clause, Condition }
-import ../rules/project
 import ../rules/words
 import ../workbench
 import ./list_field { ListField }
+import ./programs_field { ProgramsField }
 import ./trial_panel { TrialPanel }
 import ./unsaved { AskBeforeLeaving }
 
@@ -103,7 +101,10 @@ view Fields(edit draft: Clause, on.unentered: Bool) {
     <label class="across">
       <input type="checkbox" checked={edit @draft.takes_comma}/>"Take the comma before it"
     </label>
-    <ProgramsField programs={edit @draft.programs} on.unentered={on.unentered(value)}/>
+    <div class="field across">
+      <label for={programs_field.field_id}>"Only in"</label>
+      <ProgramsField programs={edit @draft.programs} on.unentered={on.unentered(value)}/>
+    </div>
     <label class="across">
       <input type="checkbox" checked={edit @draft.only_at_start}/>"Only at a sentence’s start"
     </label>
@@ -125,41 +126,5 @@ view Fields(edit draft: Clause, on.unentered: Bool) {
       "Matching ignores capitals and punctuation, and stays inside a sentence. "
       "A “before” condition has to wait for what comes next."
     </small>
-  </div>
-}
-
-// A name that's typed and not picked is kept too, or the clause would be saved for every program.
-view ProgramsField(edit programs: List<Text>, on.unentered: Bool) {
-  var typed = ""
-  live names = workbench.programs.map(it => it.name)
-  live offered = @names.filter(name => text_search.contains(name, @typed))
-
-  fn choose(chosen: [Option]) {
-    meant = chosen.map(it => if @programs.has(it.value) {
-      it.value
-    } else {
-      project.name_meant(it.value, @names)
-    })
-
-    @programs = Set.of(meant).keys()
-  }
-
-  <div class="field across">
-    <label for="clause-programs">"Only in"</label>
-    <ListField
-      id="clause-programs"
-      offered={@offered}
-      entries={@programs}
-      placeholder={if @programs.is_empty() { "every program" } else { "" }}
-      on.search={@typed = value}
-      on.change={choose(value)}
-      on.unentered={on.unentered(value)}
-      on.escape={ask_to_discard()}
-    >
-      view chip(program) {
-        {program.label}
-        if not @names.has(program.value) { " (no such program)" }
-      }
-    </ListField>
   </div>
 }

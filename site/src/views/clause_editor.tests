@@ -56,7 +56,11 @@ test "whatever is typed under Only in narrows the clause, however the field is l
 
 test "a name that no program has is marked" {
   tab = start_clause("made stone", "Maidstone")
-  tab.type("Only in", "Weather, garden,")
+  for name in ["Weather", "garden"] {
+    tab.type("Only in", name)
+    tab.press("enter")
+  }
+
   expect tab.has_text(css("dialog"), "Weather (no such program)")
   expect tab.has_text(css("dialog"), "Garden Hour")
   expect not tab.has_text(css("dialog"), "Garden Hour (no such program)")
@@ -202,4 +206,31 @@ test "a whole name chooses that program alone, whatever marks it has and however
     expect tab.texts(css(".chip")) == ["{name} ×"]
     tab.click("Remove: {name}")
   }
+}
+
+test "each line that's pasted is a name" {
+  tab = start_among(bulletins)
+  tab.paste("Only in", "\"{bulletins[1]}\"\r\n7 jan\tWeather; late\n")
+  expect tab.texts(css(".chip"))
+    == ["News, 8 January ×", "News, 7 January ×", "Weather; late (no such program) ×"]
+}
+
+test "the keys pick, correct and remove a clause's programs" {
+  tab = start_among(bulletins)
+  tab.type("Only in", "News, ")
+  for key in ["down", "down", "enter"] { tab.press(key) }
+
+  tab.type("Only in", "7")
+  tab.press("enter")
+  expect tab.texts(css(".chip")) == ["News, 8 January ×", "News, 7 January ×"]
+  tab.press("backspace")
+  expect tab.value("Only in") == bulletins[0] and tab.count(css(".chip")) == 1
+  tab.press("escape")
+  expect tab.value("Only in") == "" and tab.count(css(".chip")) == 2
+
+  for key in ["left", "left", "right", "left", "delete"] { tab.press(key) }
+
+  expect tab.is_focused("Only in")
+  tab.press("enter")
+  expect tab.is_visible("Only in News, 7 January")
 }

@@ -1,4 +1,4 @@
-// A field for a list of words or names.
+// A field for a list of words or phrases.
 import unicode
 import widgets/combobox { MultiSelect, Option }
 
@@ -6,12 +6,9 @@ import widgets/combobox { MultiSelect, Option }
 // `on.unentered` says whether there's any that could be lost.
 pub view ListField(
   entries: [Text],
-  offered: [Text] = [],
-  on.search: Text,
   on.change: List<Option>,
   on.unentered: Bool,
   on.escape,
-  chip: view(Option) = Label,
   ...MultiSelect,
 ) {
   var typed = ""
@@ -28,7 +25,6 @@ pub view ListField(
 
     @is_keying = false
     @typed = text
-    on.search(text)
     on.unentered(is_new(text))
   }
 
@@ -43,7 +39,7 @@ pub view ListField(
 
   <MultiSelect
     allows_custom={true}
-    options={options(offered)}
+    options={[]}
     chosen={options(entries)}
     on.search={hear(value)}
     on.change={
@@ -54,11 +50,7 @@ pub view ListField(
     on.beforeinput={@is_keying = true}
     on.keyup={@is_keying = false}
     ...
-  >
-    view chip(entry) { chip(entry) }
-  </MultiSelect>
+  />
 }
-
-view Label(entry: Option) { {entry.label} }
 
 fn options(texts: [Text]) -> List<Option> { texts.map(text => Option { value: text, label: text }) }
