@@ -150,3 +150,51 @@ test "a clause for a figure leaves one that has a leading point, but not one aft
   tab = open_program([five], "0 up .5 then (.5) then ...5 then 5.")
   expect captions_at(tab, 2450) == "up .5 then (.5) then ...five then five."
 }
+
+test "the punctuation of other scripts is no mistake, but a sign is" {
+  (heard, corrected, left, accuracy) = each(
+    ("यह दिल्ली है", "यह दिल्ली है।", 0, "100%"),
+    ("نعم كيف حالك", "نعم، كيف حالك؟", 0, "100%"),
+    ("他 说 你好 再见", "他 说： 你好； （再见）", 0, "100%"),
+    ("up 5 today", "up 5% today", 1, "66.7%"),
+  )
+
+  expect scores(open_program([], "0 {heard}", corrected)) == ["0", "{left} left to fix", accuracy]
+}
+
+test "a clause matches inside the punctuation of any script, and not across its sentences" {
+  (heard, end, expected) = each(
+    ("これ は 「橋」 です。", 1050, "これ は 「箸」 です。"),
+    ("„Er sagte ‚seven oaks‘ heute“", 1400, "„Er sagte ‚Sevenoaks‘ heute“"),
+    ("seven। oaks", 350, "seven। oaks"),
+    ("seven؟ oaks", 350, "seven؟ oaks"),
+  )
+
+  tab = open_program([town, Clause { id: 2, heard: "橋", replacement: "箸" }], "0 {heard}")
+  expect captions_at(tab, end) == expected
+}
+
+test "an older clause that hears just another script's punctuation opens switched off" {
+  tab = open_program([town, Clause { id: 2, heard: "।", replacement: "." }], "0 seven oaks ।")
+  if each(false, true) { reopen_as_file(tab) }
+  expect not tab.is_checked("Use । → .") and captions_at(tab, 350) == "Sevenoaks ।"
+}
+
+test "two hyphens that touch a word are punctuation" {
+  copied = open_program([town], "0 In seven oaks and beyond", "In Sevenoaks-- and beyond")
+  expect scores(copied) == ["1", "0 left to fix", "100%"]
+  heard = open_program([town], "0 In seven oaks-- and beyond")
+  expect captions_at(heard, 1400) == "In Sevenoaks-- and beyond"
+}
+
+test "no punctuation gets a clause past its exception, but one hyphen makes another word" {
+  (heard, end, expected) = each(
+    ("Then seven oaks fell--and", 1050, "Then seven oaks fell--and"),
+    ("Then seven oaks fell-- and", 1400, "Then seven oaks fell-- and"),
+    ("‹Then seven oaks fell› today", 1400, "‹Then seven oaks fell› today"),
+    ("Then seven oaks fell-runners came", 1400, "Then Sevenoaks fell-runners came"),
+  )
+
+  tab = open_program([Clause { ..town, never_before: ["fell"] }], "0 {heard}")
+  expect captions_at(tab, end) == expected
+}
