@@ -45,8 +45,9 @@ These are proved for any transcript, clauses and limit, in
 [comma.stet](site/src/rules/comma.stet) and [playback.stet](site/src/rules/playback.stet).
 
 All the proofs start from words that have already been read. Reading the words and their times, telling a word
-from its punctuation, and finding the marks that end a sentence are only tested. So a mark that the page doesn't
-know, as in "fell›", can stop a match, get a clause past an exception, or count as a mistake.
+from its punctuation, and finding the marks that end a sentence are only tested. So is the rule
+that, within a sentence, the punctuation around a word never stops a match, defeats an exception or counts as a
+mistake. It's tried with each stop, comma, colon, question or exclamation mark, bracket and quote that Unicode names.
 
 - **A word that has been shown is never changed.** The captioner only adds to what it has shown, and
   deals with each heard word once, in order. The monitor's lines have just those words, each from the
@@ -126,7 +127,8 @@ as many heard words as the copy was lined up with.
 These are only tested:
 
 - splitting a text into words, and the handling of capitals, apostrophes, dashes and other punctuation
-  ([words.stet](site/src/rules/words.stet)). The claims use those same functions, so they'd miss a slip there.
+  ([words.stet](site/src/rules/words.stet), [punctuation.stet](site/src/rules/punctuation.stet)). The claims use
+  those same functions, so they'd miss a slip there.
   Generated tests check that no dash gets a clause past an exception, and which marks a replacement keeps;
 - telling an ending mark from an ellipsis or an abbreviation's stop, and finding a speaker's dash. It's proved
   which word is due a sentence's capital, a dash or ending marks, but adding the capital or dash is only tested;
@@ -156,8 +158,8 @@ screen keeps its place in its line, and gains nothing but its sentence's ending 
 
 **Where they end**
 
-- A sentence ends at a heard word whose closing marks include an *ending mark*: . ? ! 。 ？ or ！. A new one
-  also begins at a *speaker's dash*, which is lone hyphens that go with the next word.
+- A sentence ends at a heard word whose closing marks include an *ending mark*: . ? ! 。 ？ ！ । ۔ or ؟. A new
+  one also begins at a *speaker's dash*, which is lone hyphens that go with the next word.
 - An ellipsis has no ending mark. That's … or several dots, even spaced as in ". . .".
 - Nor is an *abbreviation's stop* one. It touches initials (J., U.S., a.m.), or a word in the project's
   *Abbreviations*, ignoring capitals, even after a long dash. Initials are single letters, in an alphabet that
@@ -200,7 +202,7 @@ if there were no such option.
 
 - The option starts off, in older projects too. A clause that has a replacement can't be saved with it.
 - When such a clause removes words, the word heard just before them in their sentence is shown without its
-  comma (, ， or 、), whether it's shown as it was heard or is replaced. The comma has to be its last mark, and
+  comma (, ， 、 or ،), whether it's shown as it was heard or is replaced. The comma has to be its last mark, and
   one that's typed in a replacement stays. If that word was removed too, no earlier comma goes.
 - The removal's ending marks are then added as they are after any word that has no comma. So they're still
   dropped if the word ends in another mark, such as a closing quote.
@@ -251,15 +253,20 @@ if there were no such option.
 - Where an apostrophe (', ’ or ‘) is typed at the very start or end of *When it hears*, one that touches
   the heard word at that edge is replaced along with it. *Write clause* keeps such an apostrophe if the
   corrected words have none touching them there.
+- Punctuation is the stops, commas, colons, semicolons, question and exclamation marks, brackets and quotes of
+  every script, with … – and —. Signs such as £ % & # @ / < and > are part of their word, and so is a mark
+  that's inside one, as in "fell,and". Only the ending marks under *Sentences* end a sentence, so ॥ and ። don't.
 - Punctuation that stands alone in a transcript, as in "seven — oaks", is part of the word before it, or
   of the next if it's an opening bracket or quote. It takes that word's time.
 - Hyphens that stand alone, one or several, are a dash, and so is a minus sign. They're shown, but matching
   and the comparison ignore them, even in "5 - 3". They go with the word before them on their line, or with
-  the next word if there's none. A hyphen that touches a word or its punctuation is part of the word.
+  the next word if there's none. One hyphen that touches a word or its punctuation is part of the word.
+  Two or more there are a long dash, so "fell--and" is the same as "fell—and", and "--no" has no speaker's dash.
 - A long dash with no spaces around it, as in "fell—and", makes one word of two, but *Never before* and
   *Never after* see both of them.
-- An older project still opens if a clause's heard words or one of its conditions is only hyphens, or if
-  only a hyphen tells a required phrase from a forbidden one. That clause is switched off until it's edited.
+- An older project still opens if a clause's heard words or one of its conditions is only hyphens or
+  punctuation, or if only those tell a required phrase from a forbidden one. That clause is switched off until
+  it's edited.
 - The lines of a transcript or a corrected copy may end in CR, LF or CRLF. An older project still opens
   if that brings a fault in its transcript to light, and the page names the line.
 - Text that's outside any cue of an SRT or WebVTT file goes with the cue before it, or else the first,

@@ -76,8 +76,9 @@ pub fn Project.read(text: Str) -> Project? {
 
   if Set.of(found.clauses.map(it => it.id)).size < found.clauses.size { return none }
   if found.clauses.any(it => it.id <= clause.unsaved) { return none }
-  if found.clauses.any(it => it.problem() is not none and not it.has_lone_hyphen()) { return none }
-  if abbreviations_problem(found.abbreviations) is not none { return none }
+  if found.clauses.any(it => it.problem() is not none and not it.has_newer_marks()) { return none }
+  listed = found.abbreviations.filter(it => not words.has_newer_marks(it))
+  if abbreviations_problem(listed) is not none { return none }
   if not found.programs.all(it => found.could_have_saved(it)) { return none }
   for at, edit written in found.clauses { written.id = at + 1 }
 
@@ -133,7 +134,9 @@ pub fn name_meant(typed: Str, names: [Text]) -> Text {
 
   // Part of a name chooses it only if no other name could have been meant.
   spec having = names.filter(name => text_search.contains(name, typed))
-  claim if not is_whole { result == (if having.size == 1 { having[0] } else { typed }) }
+  claim if not is_whole {
+    result == (if having.size == 1 { having[0] } else { typed })
+  }
 
   if names.first_where(name => is_whole_of(name, typed)) is some(name) { return name }
   [only] = names.filter(name => text_search.contains(name, typed)) else return typed

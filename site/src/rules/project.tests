@@ -118,7 +118,7 @@ test "a clause can be added to a file that has the largest id" {
   expect with_clause(work.clauses, Clause { heard: "a" }).size == 7
 }
 
-test "an older clause that took a hyphen for a word opens switched off, and changes no other" {
+test "an older clause that took a mark for a word opens switched off, and changes no other" {
   older = Clause {
     ..each(
       Clause { heard: "-" },
@@ -128,6 +128,11 @@ test "an older clause that took a hyphen for a word opens switched off, and chan
       Clause { heard: "a", only_before: ["-"] },
       Clause { heard: "a", never_before: ["-"] },
       Clause { heard: "a", only_before: ["- fell"], never_before: ["fell"] },
+      Clause { heard: "।" },
+      Clause { heard: "a", never_after: ["「"] },
+      Clause { heard: "a", only_before: ["fell›"], never_before: ["fell"] },
+      Clause { heard: "a", only_before: ["fell--"], never_before: ["fell"] },
+      Clause { heard: "a", only_before: ["fell--and"], never_before: ["fell—and"] },
     ),
     id: 7,
   }
@@ -183,4 +188,9 @@ test "an older project's clauses take no comma" {
   older = `{"programs":[{"name":"News"}],"clauses":[{"id":1,"heard":"um","replacement":"","is_on":true}],"limit":0}`
   work = each(Project.decode(older), Project.read(older)) else panic("it's a project")
   expect work.clauses == [Clause { id: 1, heard: "um", takes_comma: false }]
+}
+
+test "an older file opens though an abbreviation is only punctuation now" {
+  work = Project { ..kent, abbreviations: ["Dr", each("।", "\{\}")] }
+  expect Project.read(json.encode(work)) == work
 }

@@ -1,5 +1,6 @@
 // Finds where a transcript's sentences end. It sees only the heard words, and no clause.
 import unicode
+import ./punctuation
 import ./words { Word, is_in_order }
 
 // What follows a full stop at the start of these marks, unless it begins an ellipsis.
@@ -41,7 +42,7 @@ pub fn ending_marks(word: Word) -> Text {
   loop {
     (undotted, after_dot) = rest.cut('.')
     for char in undotted.chars {
-      if char is '?' | '!' | '。' | '？' | '！' { found.push_char(char) }
+      if punctuation.is_ending_mark(char) { found.push_char(char) }
     }
 
     rest = after_dot else return found

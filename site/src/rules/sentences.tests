@@ -11,13 +11,16 @@ fn parted(lines: Str, abbreviations: [Text] = ["Dr", "Prof."], is_followed: Bool
 }
 
 test "each ending mark ends a sentence, among any other closing marks" {
-  mark = each(".", "?", "!", "。", "？", "！")
-  (before, after) = each(("", ""), ("", "”)"), ("'", ","), (" ", " —"), ("", " -"))
+  mark = each(".", "?", "!", "。", "？", "！", "।", "۔", "؟")
+  (before, after) = each(("", ""), ("", "”)"), ("'", ","), (" ", " —"), ("", " -"), ("」", "--"))
   expect parted("at seven{before}{mark}{after} oaks") == "at seven{before}{mark}{after} | oaks"
 }
 
 test "no other mark does, and nor does one that opens a word or is inside it" {
-  for word in ["a,", "a;", "a:", "a—", "a”", "a、", "a，", "a -", "¿a", ".5", "4.5", "a.—b"] {
+  for word in [
+    "a,", "a;", "a:", "a—", "a”", "a、", "a，", "a،", "a：", "a--", "a -", "¿a", ".5", "4.5",
+    "a.—b",
+  ] {
     expect parted("at {word} oaks") == "at {word} oaks"
   }
 }

@@ -149,7 +149,7 @@ test "hyphens go with the word before them on their line, or else with the next 
 }
 
 test "each opening mark that stands alone goes with the next word, and takes its time" {
-  mark = each("¿", "¡", "“", "‘", "„", "«", "(", "[")
+  mark = each("¿", "¡", "“", "‘", "„", "«", "(", "[", "「", "（", "‹", "‚")
   expect read("0 yes\n4 {mark} no")
     == [Word { text: "yes", at: 0 }, Word { text: "{mark} no", at: 4350 }]
   expect read("0 yes {mark} no")
@@ -157,7 +157,7 @@ test "each opening mark that stands alone goes with the next word, and takes its
 }
 
 test "each other mark goes with the word before it, even from the next line" {
-  for mark in ".,;:!?…—–\"'”’»)]。、，！？".chars {
+  for mark in ".,;:!?…—–\"'”’»)]。、，！？।،؟：」）›".chars {
     expect read("0 yes\n4 {mark} no")
       == [Word { text: "yes {mark}", at: 0 }, Word { text: "no", at: 4350 }]
   }

@@ -188,6 +188,7 @@ table Joint   | text: Str {
   spaced      | " - "
   short       | "–"
   long        | "—"
+  hyphens     | "--"
   doubled     | "——"
   bar         | "\u{2015}"
   leading_bar | " \u{2015}"
@@ -219,7 +220,7 @@ test "an exception is waited for after a dash has joined its first words" {
 
 test "a hyphen that touches a word makes it a different one to an exception" {
   draft = Clause { ..town, never_before: ["fell"] }
-  heard = "seven oaks {each("fell-walking", "-fell", "fell--and")}"
+  heard = "seven oaks {each("fell-walking", "-fell", "fell-")}"
   expect Trial(draft, [], [recorded(heard, heard)], 3000).uses == 1
 }
 

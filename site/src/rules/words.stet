@@ -1,5 +1,6 @@
 // Words, and what it takes for two of them to count as the same.
 import unicode
+import ./punctuation { is_dash, is_hyphen, is_opening, is_punctuation }
 
 // A time in a transcript, or a length of time, in milliseconds.
 pub type Millis = Int where it >= 0
@@ -25,37 +26,37 @@ pub spec fn is_in_order(heard: [Word]) -> Bool {
 // The keys of some words in a row.
 pub type Phrase = List<Text>
 
-fn is_opening(char: Char) -> Bool { char is '¿' | '¡' | '“' | '‘' | '„' | '«' | '(' | '[' }
-
-// Signs such as £, % and the hyphen change what a word means, so they aren't here. A space is,
-// since a word's marks may stand apart from it.
-fn is_punctuation(char: Char) -> Bool {
-  match char {
-    '.' | ',' | ';' | ':' | '!' | '?' | '…' | '—' | '–' | ' ' => true
-    '"' | '\'' | '”' | '’' | '»' | ')' | ']' => true
-    '。' | '、' | '，' | '！' | '？' => true
-    else => is_opening(char)
-  }
-}
-
-// This includes the signs and rarer dashes that get typed for one.
-fn is_hyphen(char: Char) -> Bool {
-  char is '-' | '‐' | '‑' | '‒' | '―' | '−' | '⸺' | '⸻' | '﹘' | '﹣' | '－'
-}
-
 // Hyphens make no word by themselves, so those that stand alone are a dash.
 fn is_only_marks(text: Str) -> Bool {
   text.chars.all(char => is_punctuation(char) or is_hyphen(char))
 }
 
-// A text without the marks at its ends. A single dot straight before its first digit is a decimal
-// point, and stays.
+// A text without the marks at its start. Two or more hyphens there are a long dash. A single dot
+// straight before a digit is a decimal point, and stays.
+fn trimmed_start(text: Str, is_mark: fn(Char) -> Bool) -> Str {
+  var rest = text
+  loop {
+    (marks, word) = unicode.split_prefix_where(rest, is_mark)
+    (hyphens, beyond) = unicode.split_prefix_where(word, is_hyphen)
+    if hyphens.char_count() < 2 {
+      (before, dots) = unicode.split_suffix_where(marks, punctuation.is_dot)
+      has_point =
+        dots.char_count() == 1 and first_char(word) is some(char) and unicode.is_digit(char)
+      return if has_point and rest.strip_prefix(before) is some(figure) { figure } else { word }
+    }
+
+    rest = beyond
+  }
+}
+
 fn trimmed(text: Str, is_mark: fn(Char) -> Bool) -> Str {
-  (opening, rest) = unicode.split_prefix_where(text, is_mark)
-  (before, dots) = unicode.split_suffix_where(opening, char => char == '.')
-  has_point = dots.char_count() == 1 and first_char(rest) is some(char) and unicode.is_digit(char)
-  word = if has_point and text.strip_prefix(before) is some(figure) { figure } else { rest }
-  unicode.split_suffix_where(word, is_mark).0
+  var rest = trimmed_start(text, is_mark)
+  loop {
+    word = unicode.split_suffix_where(rest, is_mark).0
+    (before, hyphens) = unicode.split_suffix_where(word, is_hyphen)
+    if hyphens.char_count() < 2 { return word }
+    rest = before
+  }
 }
 
 // A text without the punctuation around it, or any hyphens that stand apart from it there.
@@ -120,8 +121,22 @@ pub fn touching_apostrophes(text: Str) -> (Str, Str) {
   (split_last_apostrophe(opening).1, split_first_apostrophe(closing).0)
 }
 
-// A bare word, with one kind of apostrophe.
-pub fn spelling(word: Str) -> Text { unicode.nfc(bare(word)).replace("’", "'") }
+// A text with a long dash in place of each two or more hyphens.
+fn with_long_dashes(text: Str) -> Text {
+  var written = "", rest = text
+  while not rest.is_empty() {
+    (before, from_hyphens) = unicode.split_prefix_where(rest, char => not is_hyphen(char))
+    (hyphens, after) = unicode.split_prefix_where(from_hyphens, is_hyphen)
+    written.add(before)
+    written.add(if hyphens.char_count() < 2 { hyphens } else { "—" })
+    rest = after
+  }
+
+  written
+}
+
+// A bare word, with one kind of apostrophe, and no hyphens that stand for a long dash.
+pub fn spelling(word: Str) -> Text { unicode.nfc(with_long_dashes(bare(word))).replace("’", "'") }
 
 // What a clause sees of a word, which is its spelling without capitals.
 pub fn key(word: Str) -> Text { unicode.fold_simple(spelling(word)) }
@@ -145,9 +160,6 @@ pub fn as_written(text: Str) -> List<Text> {
 
 pub fn phrase(text: Str) -> Phrase { spellings(text).map(word => unicode.fold_simple(word)) }
 
-// Unlike a hyphen, these part two words even with no spaces around them.
-fn is_dash(char: Char) -> Bool { char is '‒' | '–' | '—' | '―' | '⸺' | '⸻' | '﹘' }
-
 pub fn has_dash(text: Str) -> Bool { text.chars.any(is_dash) }
 
 fn without_outer_dashes(text: Str) -> Str {
@@ -167,15 +179,27 @@ pub fn split_last_part(joined: Str) -> (Str, Str) {
 }
 
 // A phrase in which dashes part words as spaces do.
-pub fn parted_phrase(text: Str) -> Phrase { phrase(unicode.split_where(text, is_dash).join(" ")) }
+pub fn parted_phrase(text: Str) -> Phrase {
+  phrase(unicode.split_where(with_long_dashes(text), is_dash).join(" "))
+}
 
-pub fn has_lone_hyphen(text: Str) -> Bool {
+// Whether a text has punctuation that earlier versions of the page took for a word, or part of one.
+pub fn has_newer_marks(text: Str) -> Bool {
   unicode.words(text).any(word => word.chars.any(is_hyphen) and is_only_marks(word))
+    or with_long_dashes(text) != text
+    or text.chars.any(char => is_punctuation(char) and not punctuation.was_always_punctuation(char))
 }
 
 // The lone hyphens that go with a text's first word. It's empty if there are none.
 pub fn speakers_dash(text: Str) -> Text {
-  tidy(unicode.split_where(split_marks(text).0, char => not is_hyphen(char)).join(" "))
+  (opening, inner, _) = split_marks(text)
+  lone = if inner.is_empty() {
+    opening
+  } else {
+    unicode.split_suffix_where(opening, char => char != ' ').0
+  }
+
+  tidy(unicode.split_where(lone, char => not is_hyphen(char)).join(" "))
 }
 
 // Gives a text the first speaker's dash among the removed words, unless it has one.
@@ -191,7 +215,7 @@ pub fn with_dash_from(removed: [Word], take text: Text) -> Text {
   text
 }
 
-const commas = [",", "，", "、"]
+const commas = [",", "，", "、", "،"]
 
 // A word without the comma that's its last mark, if it has one. That may stand apart from it.
 pub fn without_comma(text: Str) -> Str {
@@ -298,17 +322,27 @@ fn opened(replacement: Str, opening: Str, is_named: Bool) -> Text {
     overlapped(opening, own_opening)
   }
 
-  // The marks stand apart where they'd change the word, as "..." would make 5 of .5.
-  gap = if bare(marks + inner) == inner { "" } else { " " }
-  "{marks}{gap}{inner}{own_closing}"
+  "{marks}{gap(marks + inner, inner)}{inner}{own_closing}"
 }
 
 fn closed(replacement: Str, closing: Str, is_named: Bool) -> Text {
   (apostrophe, kept) = split_first_apostrophe(closing)
-  if not is_named or apostrophe.is_empty() { return overlapped(replacement, closing) }
   (own_opening, inner, own_closing) = split_marks(replacement)
   (own_apostrophe, own_outer) = split_first_apostrophe(own_closing)
-  own_opening + inner + own_apostrophe + overlapped(own_outer, kept)
+  marks = if is_named and not apostrophe.is_empty() {
+    own_apostrophe + overlapped(own_outer, kept)
+  } else if inner.is_empty() {
+    return overlapped(replacement, closing)
+  } else {
+    overlapped(own_closing, closing)
+  }
+
+  "{own_opening}{inner}{gap(inner + marks, inner)}{marks}"
+}
+
+// Marks stand apart from words that they'd change, as "..." would make 5 of .5, and "--" of -5.
+fn gap(joined: Str, inner: Str) -> Str {
+  if bare(joined) == inner { "" } else { " " }
 }
 
 // Joins two texts, with as much as both ends the first and begins the second written once. A

@@ -47,9 +47,9 @@ test "a clause that's started from a miss has the keys that it was made from" (t
   expect phrase(phrase(text).join(" ")) == phrase(text)
 }
 
-test "hyphens that stand apart from a word are its punctuation, and those that touch it aren't" {
+test "hyphens that stand apart from a word are its punctuation, and one that touches it isn't" {
   (opening, closing) = (each("", "- ", "-- “", "( - "), each("", " -", ", --", " -, -"))
-  word = each("oaks", "-5", "well-", "-.5", "--x--")
+  word = each("oaks", "-5", "well-", "-.5", "-x-")
   text = "{opening}{word}{closing}"
   expect key(text) == word and phrase(text) == [word]
   expect punctuated("Sevenoaks", text, text) == "{opening}Sevenoaks{closing}"
@@ -81,6 +81,7 @@ test "a word loses a comma only if that's its last mark, and loses just the one"
     ("is,", "is"),
     ("是，", "是"),
     ("はい、", "はい"),
+    ("نعم،", "نعم"),
     ("is ,", "is"),
     ("“no”,", "“no”"),
     ("Dr.,", "Dr."),
@@ -103,4 +104,25 @@ test "the dots before a replaced word neither give its replacement a point nor t
   expect punctuated("5", ".five", ".five") == ". 5"
   expect punctuated("5", "...five", "...five") == "...5"
   expect punctuated("half", "(.5)", "(.5)") == "(half)"
+}
+
+test "two or more hyphens are a long dash, wherever they touch a word" {
+  expect phrase("--x-- ---5 --.5 (--x,--) x-,-- a--b a—b a-b")
+    == ["x", "5", ".5", "x", "x-", "a—b", "a—b", "a-b"]
+  expect speakers_dash("--no") == "" and speakers_dash("- --no") == "-"
+}
+
+test "hyphens around a replaced word don't take its replacement's own" {
+  expect punctuated("-5", "--minus", "five") == "-- -5"
+  expect punctuated("pre-", "pre", "pre--") == "pre- --"
+}
+
+test "a sign is part of its word" {
+  for sign in "£$€%‰&#@/\\*+=<>_§°٪％＃＆".chars {
+    expect key("{sign}5") == "{sign}5" and key("5{sign}") == "5{sign}"
+  }
+}
+
+test "the dots of other scripts can be a decimal point too" {
+  expect phrase("．５ ·5 ．．５ 5．") == ["．５", "·5", "５", "5"]
 }
