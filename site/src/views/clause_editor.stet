@@ -102,7 +102,6 @@ view Fields(edit draft: Clause, on.unentered: Bool) {
       <input type="checkbox" checked={edit @draft.takes_comma}/>"Take the comma before it"
     </label>
     <div class="field across">
-      <label for={programs_field.field_id}>"Only in"</label>
       <ProgramsField programs={edit @draft.programs} on.unentered={on.unentered(value)}/>
     </div>
     <label class="across">

@@ -6,7 +6,7 @@ import widgets/combobox { Listbox }
 import ../rules/project
 import ../workbench
 
-pub const field_id = "clause-programs"
+const field_id = "clause-programs"
 
 // A name that's typed and not picked is kept too, or the clause would be saved for every program.
 pub view ProgramsField(edit programs: List<Text>, on.unentered: Bool) {
@@ -81,6 +81,7 @@ pub view ProgramsField(edit programs: List<Text>, on.unentered: Bool) {
     key.prevent_default()
   }
 
+  <label for={field_id}>"Only in"</label>
   <div class="multi-select">
     for at, name in @chips key name {
       <span
