@@ -123,16 +123,18 @@ pub fn touching_apostrophes(text: Str) -> (Str, Str) {
 
 // A text with a long dash in place of each two or more hyphens.
 fn with_long_dashes(text: Str) -> Text {
-  var written = "", rest = text
-  while not rest.is_empty() {
-    (before, from_hyphens) = unicode.split_prefix_where(rest, char => not is_hyphen(char))
-    (hyphens, after) = unicode.split_prefix_where(from_hyphens, is_hyphen)
-    written.add(before)
-    written.add(if hyphens.char_count() < 2 { hyphens } else { "—" })
-    rest = after
+  if not text.chars.any(is_hyphen) { return text }
+  var written = "", pending = ""
+  for char in text.chars {
+    if is_hyphen(char) {
+      pending = if pending.is_empty() { "{char}" } else { "—" }
+    } else {
+      written.add(replace(edit pending, ""))
+      written.push_char(char)
+    }
   }
 
-  written
+  written + pending
 }
 
 // A bare word, with one kind of apostrophe, and no hyphens that stand for a long dash.
