@@ -187,12 +187,17 @@ table Said     | heard: Str | shown: Str | capitalized: Str | is_capital: Bool {
   brand        | "iPhone"   | "iPhone"   | "iPhone"         | false
 }
 
-table Closing | marks: Str | ending: Str {
-  unclosed    | ""         | ""
-  comma       | ","        | ""
-  ellipsis    | "..."      | ""
-  stop        | "."        | "."
-  question    | "?”"       | "?"
+// A removal leaves the `ending` if its sentence's last word can take that, and else just the
+// `quote`.
+table Closing | marks: Str | is_end: Bool | ending: Str | quote: Str {
+  unclosed    | ""         | false        | ""          | ""
+  comma       | ","        | false        | ""          | ""
+  ellipsis    | "..."      | false        | ""          | ""
+  apostrophe  | "'"        | false        | ""          | ""
+  quoted      | "”"        | false        | "”"         | "”"
+  stop        | "."        | true         | "."         | ""
+  question    | "?”"       | true         | "?”"        | "”"
+  aside       | "...)!"    | true         | ")!"        | ")"
 }
 
 // This model goes through the heard words once, and keeps what each removal leaves.
@@ -216,18 +221,70 @@ test "capitals, dashes, commas and ending marks go where a plain model puts them
     }
 
     owes_dash = owes_dash or has_dash
-    is_start = i == speech.size - 1 or (is_followed and closing.ending != "")
+    is_start = i == speech.size - 1 or (is_followed and closing.is_end)
     if said.shown == "" {
-      if is_start and takes_ending { screen.add(closing.ending) }
+      if screen != "" {
+        screen.add(if is_start and takes_ending { closing.ending } else { closing.quote })
+      }
+
       continue
     }
 
     if owes_dash { screen.add(" -") }
     screen.add(" {if owes_capital { said.capitalized } else { said.shown }}{closing.marks}")
-    (owes_capital, owes_dash, takes_ending) = (false, false, closing == :unclosed)
+    (owes_capital, owes_dash, takes_ending) =
+      (false, false, closing is :unclosed | :apostrophe | :quoted)
   }
 
   expect shown_of(lines, is_followed, takes_comma) == screen.trim()
+}
+
+table Pair | opening: Str | closing: Str {
+  round    | "("          | ")"
+  square   | "["          | "]"
+  straight | "\""         | "\""
+  curled   | "“"          | "”"
+  german   | "„"          | "“"
+  french   | "«"          | "»"
+  danish   | "»"          | "«"
+  angled   | "‹"          | "›"
+  corner   | "「"         | "」"
+  wide     | "（"         | "）"
+}
+
+table Spoken | heard: Str | shown: Str {
+  filler     | "um"       | ""
+  paused     | "um,"      | ""
+  habit      | "you know" | ""
+  plain      | "road"     | "road"
+  ended      | "road."    | "road."
+  replaced   | "counsel"  | "council"
+}
+
+// Each word opens some pairs, and then closes up to three of those that are open.
+test "each word shown is inside just the brackets and quotes that it was heard in" (
+  speech: List<(List<Pair>, Spoken, u8)>,
+) {
+  var heard = "", expected = "", open = List<Pair>(), open_on_screen = 0
+  for i, (opened, spoken, count) in speech {
+    heard.add(" {opened.map(it => it.opening).join("")}{spoken.heard}")
+    open.extend(opened)
+    if spoken.shown != "" {
+      expected.add(" {open[open_on_screen..].map(it => it.opening).join("")}{spoken.shown}")
+      open_on_screen = open.size
+    }
+
+    for _ in 0..(if i == speech.size - 1 { open.size } else { Int(count % 4) }) {
+      pair = open.pop() else break
+      heard.add(pair.closing)
+      if open_on_screen > open.size {
+        expected.add(pair.closing)
+        open_on_screen -= 1
+      }
+    }
+  }
+
+  expect shown_of(heard, is_followed: each(true, false)) == expected.trim()
 }
 
 // The model below ticks through every millisecond. It doesn't reason about what's still possible,
