@@ -166,7 +166,11 @@ fn has_unseen_work() -> Bool {
 fn hear_other_tab() {
   @damaged_texts = find_damaged()
   if not @saved.has_failed { return }
-  if has_unseen_work() { @withheld = @current } else { @seen_text = Storage.get(:local, project_key) }
+  if has_unseen_work() {
+    @withheld = @current
+  } else {
+    @seen_text = Storage.get(:local, project_key)
+  }
 }
 
 pub fn save_over_other_tab() { overwrite(copy @current) }

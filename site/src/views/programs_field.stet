@@ -12,7 +12,8 @@ const field_id = "clause-programs"
 pub view ProgramsField(edit programs: List<Text>, on.unentered: Bool) {
   var typed = ""
 
-  // An entry that has been put back in the field. It's still chosen until its correction is entered.
+  // An entry that has been put back in the field. It's still chosen until its correction is
+  // entered.
   var corrected: Text? = none
 
   live names = workbench.programs.map(it => it.name)
@@ -61,7 +62,11 @@ pub view ProgramsField(edit programs: List<Text>, on.unentered: Bool) {
 
   // The field itself comes after the last chip.
   fn focus_chip(at: Int) {
-    if at >= @chips.size { Window.focus(field_id) } else { Window.focus("clause-program-{max(at, 0)}") }
+    if at >= @chips.size {
+      Window.focus(field_id)
+    } else {
+      Window.focus("clause-program-{max(at, 0)}")
+    }
   }
 
   // Escape goes on to the editor if there's new text to lose, and the editor asks.
@@ -121,16 +126,20 @@ pub view ProgramsField(edit programs: List<Text>, on.unentered: Bool) {
         set_text(value)
         @list.start_over()
       }
-      on.paste={if event.text.chars.any(ends_name) {
-        event.prevent_default()
-        (start, end) = event.selection else (@typed.size, @typed.size)
-        enter(@typed[..start] + event.text + @typed[end..])
-      }}
+      on.paste={
+        if event.text.chars.any(ends_name) {
+          event.prevent_default()
+          (start, end) = event.selection else (@typed.size, @typed.size)
+          enter(@typed[..start] + event.text + @typed[end..])
+        }
+      }
       on.click={@list.open()}
       on.keydown={press(event)}
       on.blur={enter(copy @typed)}
     />
-    <Listbox list={@list}>view row(name) { {name} }</Listbox>
+    <Listbox list={@list}>
+      view row(name) { {name} }
+    </Listbox>
   </div>
 }
 
