@@ -42,7 +42,8 @@ found as a file. The notice stays through changes and reloads until it's dismiss
 These are proved for any transcript, clauses and limit, in
 [captioner.stet](site/src/rules/captioner.stet), [matching.stet](site/src/rules/matching.stet),
 [clause.stet](site/src/rules/clause.stet), [sentences.stet](site/src/rules/sentences.stet),
-[comma.stet](site/src/rules/comma.stet) and [playback.stet](site/src/rules/playback.stet).
+[comma.stet](site/src/rules/comma.stet), [leftovers.stet](site/src/rules/leftovers.stet) and
+[playback.stet](site/src/rules/playback.stet).
 
 All the proofs start from words that have already been read. Reading the words and their times, telling a word
 from its punctuation, and finding the marks that end a sentence are only tested. So is the rule
@@ -51,8 +52,8 @@ mistake. It's tried with each stop, comma, colon, question or exclamation mark, 
 
 - **A word that has been shown is never changed.** The captioner only adds to what it has shown, and
   deals with each heard word once, in order. The monitor's lines have just those words, each from the
-  time of its release, in a place that no later word affects. A word gains nothing but the ending marks of
-  its own sentence. A line only grows at its end, until two newer ones push it off the top.
+  time of its release, in a place that no later word affects. A word gains nothing but a removal's closing
+  brackets and closing quotes, and the ending marks of its own sentence. A line only grows at its end, until two newer ones push it off the top.
 - **No word is held longer than the limit.** It waits only behind an earlier word, for a better match that's
   still in doubt, or because a clause that would take its comma could match next. That the wait for a comma
   ends once the comma is settled is only tested, and *Limits* has a case where it's needless.
@@ -107,6 +108,8 @@ and sharing it between tabs are only tested.
   the next.
 - A sentence that really ends in an abbreviation or a single letter, as in "on the High St." or "so do I.",
   runs on into the next.
+- Single quotes may be apostrophes, so a removal takes them with its word. "'Um, no,' she said" shows
+  "No,' she said". It takes ¿ and ¡ too.
 - The chart and its best limit count only fixes and new mistakes, so they don't show that a shorter limit
   leaves more commas before removals.
 - A comma is waited on for a clause that can never win, if the clause that always beats it needs a later word
@@ -132,6 +135,8 @@ These are only tested:
   Generated tests check that no dash gets a clause past an exception, and which marks a replacement keeps;
 - telling an ending mark from an ellipsis or an abbreviation's stop, and finding a speaker's dash. It's proved
   which word is due a sentence's capital, a dash or ending marks, but adding the capital or dash is only tested;
+- which characters are brackets or quotes, whether a quote opens or closes, which two make a pair, and that none
+  is lost. A generated test checks that each word shown is inside just the pairs that it was heard in;
 - finding the comma that ends a word, telling it from one that's typed in a replacement, and taking it off. So
   too that *Take the comma before it* changes no match, verdict or accuracy;
 - exceptions in a sentence where a long dash joins words, as in "fell—and". It's proved that an exception always
@@ -147,14 +152,14 @@ These are only tested:
   Page tests read back its figures, lists and drawings.
 
 As a check on the claims themselves, slow models get the same words at the same times from generated
-clauses and sentences, the same capitals, dashes, commas and ending marks, the same lines on the monitor, and
+clauses and sentences, the same capitals, dashes, commas, closing and ending marks, the same lines on the monitor, and
 the same accuracy.
 
 ## Sentences
 
 Three rules must always hold. No clause reaches outside its sentence, and no word is held once its sentence
 is known to have ended. Only what was heard decides where a sentence ends, and never a replacement. A word on
-screen keeps its place in its line, and gains nothing but its sentence's ending marks.
+screen keeps its place in its line, and gains nothing but a removal's ending marks, closing brackets and closing quotes.
 
 **Where they end**
 
@@ -181,8 +186,14 @@ screen keeps its place in its line, and gains nothing but its sentence's ending 
   marks. A word that has a capital anywhere (iPhone), or begins with no letter (5g), stays as it is.
 - A removed speaker's dash goes to the next word shown, even in a later sentence, unless that has one.
 - If a removal ends a sentence, its ending marks are added straight after that sentence's last word shown, at
-  the removal's time, even on a full line. They're dropped if there's no such word, or it already ends in
-  punctuation. The removal's other marks, such as a closing quote, go with it.
+  the removal's time, even on a full line. They're dropped if there's no such word, or its closing marks
+  include anything but quotes, brackets and apostrophes.
+- Brackets and quotes that open a removed word go to the next word shown. Those that close one are added straight
+  after the last word shown, at the removal's time. Either word may be in another sentence, and with no such
+  word they're dropped. They keep the order in which they were heard, among any ending marks too, but not any
+  spaces between them. A pair that holds only removed words goes with them, and so do a removal's other marks.
+- A bracket, or „, opens or closes by its shape. Any other quote does so by its side of the word. Double quotes
+  of any shape make a pair, and so do « and », or ‹ and ›, either way round.
 - An abbreviation's stop that's typed at the end of *When it hears* is replaced with its word. *Write clause*
   keeps it if the corrected words have none there. A stop that ends a sentence is never replaced.
 
@@ -204,8 +215,8 @@ if there were no such option.
 - When such a clause removes words, the word heard just before them in their sentence is shown without its
   comma (, ， 、 or ،), whether it's shown as it was heard or is replaced. The comma has to be its last mark, and
   one that's typed in a replacement stays. If that word was removed too, no earlier comma goes.
-- The removal's ending marks are then added as they are after any word that has no comma. So they're still
-  dropped if the word ends in another mark, such as a closing quote.
+- The removal's ending marks are then added as they are after any word that has no comma. So they follow a
+  closing quote, but are still dropped after another mark, such as an abbreviation's stop.
 - A word that has been shown is never changed, so one that could lose its comma is held until that's settled.
   That counts as a delay, and the bar under the captions names the clause. A replacement is held as a whole.
 - It's settled once every clause that could still win after it would take the comma and one has matched, or
@@ -271,8 +282,8 @@ if there were no such option.
   if that brings a fault in its transcript to light, and the page names the line.
 - Text that's outside any cue of an SRT or WebVTT file goes with the cue before it, or else the first,
   unless it's a header, a note, or a cue's name or number. So a mistyped arrow shows in the captions.
-- The monitor has two lines of 32 columns, and a longer word gets a line to itself. A removal's ending marks
-  may run past the last column.
+- The monitor has two lines of 32 columns, and a longer word gets a line to itself. The marks that a removal
+  adds may run past the last column.
 - A corrected copy may have times, which aren't compared. They're known by its being SRT or WebVTT, by its
   having several lines that are all timed and not all in whole seconds, or by its starting with the
   transcript's first time.

@@ -1,7 +1,9 @@
 // Takes a transcript a word at a time, holds words back while a better match is possible or their
 // comma may go, and releases them to the screen. The page's rules are the claims on Captioner.
 import ./comma { Fate }
+import ./leftovers
 import ./matching { Contest, Pattern }
+import ./punctuation
 import ./sentences
 import ./words { Millis, Word, is_in_order }
 
@@ -11,8 +13,11 @@ pub data Release {
   from: Size,
   to: Size,
   text: Text,
-  // The marks of a removal that ended its sentence, which went straight after the last word shown.
-  ending: Text,
+  // A removal's ending marks, closing brackets and quotes, which went straight after the last word
+  // shown.
+  closing: List<Char>,
+  // The brackets and quotes that this removal, and any just before it, left for the next word.
+  opening: List<Char>,
   // The comma that closed these words went with the removal after them.
   lost_comma: Bool,
   at: Millis,
@@ -21,6 +26,8 @@ pub data Release {
   arrived: Size,
   had_ended: Bool,
 } where sentence_start <= from < to <= arrived
+
+pub fn Release.ending(self) -> Text { Text.from_chars(@closing) }
 
 pub type Captioner {
   pub readonly patterns: List<Pattern>,
@@ -75,7 +82,13 @@ pub type Captioner {
   }
   claim every release in @shown { has_best_match(release, @patterns, @keys) }
   claim every i, release in @shown { shows_winner(release, @shown[..i], @patterns, @heard) }
+  claim every i, release in @shown { leaves_marks(release, @shown[..i], @heard) }
   claim every i, release in @shown { adds_ending(release, @shown[..i], @heard) }
+  // A word on screen gains nothing but a removal's ending marks, closing brackets and closing
+  // quotes.
+  claim every release in @shown {
+    every char in release.closing { leftovers.may_be_gained(char) }
+  }
   claim @last_with_words == @shown.find_last_where(has_words)
   claim if @last_with_words is some(at) { at < @shown.size and @shown[at].to <= @first_held }
   // A word that no clause took was shown just as it was heard, unless it followed a removal or
@@ -219,7 +232,7 @@ spec fn less_comma(release: Release, text: Text) -> Text {
 }
 
 // A sentence's first word shown has the capital of its first word heard, and any word has the
-// speaker's dash of those that were removed just before it.
+// speaker's dash and the opening marks of those that were removed just before it.
 spec fn shows(release: Release, own: Text, earlier: [Release], heard: [Word]) -> Bool {
   if own.is_empty() { return release.text.is_empty() }
   removed_from = earlier.find_last_where(has_words).map(at => earlier[at].to) else 0
@@ -230,22 +243,52 @@ spec fn shows(release: Release, own: Text, earlier: [Release], heard: [Word]) ->
       release,
       words.with_dash_from(
         heard[removed_from..release.from],
-        if has_capital { words.capitalized(own) } else { own },
+        opened(left_open(earlier), if has_capital { words.capitalized(own) } else { own }),
       ),
     )
 }
 
-// Whether a release adds marks just where it removes the end of a sentence whose last word shown
-// has none, and adds just the marks that were heard to end it.
-pub spec fn adds_ending(release: Release, earlier: [Release], heard: [Word]) -> Bool {
-  if release.to > heard.size { return false }
-  last = heard[release.to - 1]
-  is_due = release.text.is_empty()
-    and last.ends_sentence
+// The marks that are waiting for the next word shown.
+fn left_open(shown: [Release]) -> [Char] {
+  if shown.last() is some(last) { last.opening } else { [] }
+}
+
+fn opened(marks: [Char], take text: Text) -> Text {
+  if marks.is_empty() { text } else { Text.from_chars(marks) + text }
+}
+
+// Whether a release removes the end of a sentence whose last word shown can take its ending marks.
+spec fn is_due_ending(release: Release, earlier: [Release], heard: [Word]) -> Bool {
+  release.to <= heard.size
+    and release.text.is_empty()
+    and heard[release.to - 1].ends_sentence
     and earlier.find_last_where(has_words) is some(at)
     and earlier[at].to > release.sentence_start
-    and not words.ends_in_punctuation(earlier[at].text)
-  release.ending == (if is_due { sentences.ending_marks(last) } else { "" })
+    and words.can_take_ending(earlier[at].text)
+}
+
+// Whether a release adds ending marks just where they're due, and just those that were heard.
+pub spec fn adds_ending(release: Release, earlier: [Release], heard: [Word]) -> Bool {
+  gained = release.closing.filter(punctuation.is_ending_mark)
+  if not is_due_ending(release, earlier, heard) { return gained.is_empty() }
+  gained == sentences.ending_marks(heard[release.to - 1])
+}
+
+// Whether only a removal leaves marks, and adds them only if there's a word on screen to take them.
+pub spec fn leaves_marks(release: Release, earlier: [Release], heard: [Word]) -> Bool {
+  if release.to > heard.size { return false }
+  if has_words(release) {
+    return release.opening.is_empty() and release.closing.is_empty()
+  }
+
+  removed = heard[release.from..release.to]
+  left = leftovers.left_by(removed, left_open(earlier), is_due_ending(release, earlier, heard))
+  release.opening == left.opening
+    and if earlier.find_last_where(has_words) is none {
+      release.closing.is_empty()
+    } else {
+      release.closing == left.closing
+    }
 }
 
 spec fn had_comma(release: Release, patterns: [Pattern], heard: [Word]) -> Bool {
@@ -386,9 +429,12 @@ fn Captioner.release(edit self, contest: Contest) {
   from = @first_held
   to = from + match_size(@patterns, contest.winner)
   lost_comma = @loses_comma(contest.winner, to)
-  var text = wording(@patterns, contest.winner, @heard[from..]), ending = ""
+  var text = wording(@patterns, contest.winner, @heard[from..])
+  var opening = List<Char>(), closing = List<Char>()
   if text.is_empty() {
-    ending = @ending_left_by(@heard[to - 1])
+    left = leftovers.left_by(@heard[from..to], left_open(@shown), @keeps_ending_of(@heard[to - 1]))
+    opening = left.opening
+    if @last_with_words is not none { closing = left.closing }
   } else {
     text = @fitted(text)
     if lost_comma { text = words.without_comma(text) }
@@ -399,7 +445,8 @@ fn Captioner.release(edit self, contest: Contest) {
     from,
     to,
     text,
-    ending,
+    closing,
+    opening,
     lost_comma,
     at: @now,
     contest,
@@ -426,22 +473,22 @@ fn Captioner.loses_comma(self, winner: Size?, to: Size) -> Bool {
   }
 }
 
-// Gives the next words on screen their sentence's capital, and any dash that a removal has left.
+// Gives the next words on screen their sentence's capital, and any dash or opening marks that
+// a removal has left.
 fn Captioner.fitted(self, take text: Text) -> Text {
   removed_from = @last_with_words.map(at => @shown[at].to) else 0
   if removed_from <= @sentence_start and words.begins_with_capital(@heard[@sentence_start].text) {
     text = words.capitalized(text)
   }
 
-  words.with_dash_from(@heard[removed_from..@first_held], text)
+  words.with_dash_from(@heard[removed_from..@first_held], opened(left_open(@shown), text))
 }
 
-// The marks that go after the last word shown, when this one is removed.
-fn Captioner.ending_left_by(self, removed: Word) -> Text {
-  if not removed.ends_sentence { return "" }
-  last = @shown[@last_with_words else return ""]
-  if last.to <= @sentence_start or words.ends_in_punctuation(last.text) { return "" }
-  sentences.ending_marks(removed)
+// Whether this word's ending marks go after the last word shown, when it's removed.
+fn Captioner.keeps_ending_of(self, removed: Word) -> Bool {
+  if not removed.ends_sentence { return false }
+  last = @shown[@last_with_words else return false]
+  last.to > @sentence_start and words.can_take_ending(last.text)
 }
 
 fn Captioner.contest(self) -> Contest {
@@ -623,13 +670,15 @@ pub proof fn nothing_outlasts_its_sentence(captioner: Captioner, index: Size, wo
   }
 }
 
-// The marks that a word gains are those that were heard to end its own sentence.
+// The ending marks that a word gains are those that were heard to end its own sentence.
 pub proof fn ending_stays_in_its_sentence(captioner: Captioner, index: Size) {
-  require index < captioner.shown.size and not captioner.shown[index].ending.is_empty()
+  require index < captioner.shown.size
+  require captioner.shown[index].closing.filter(punctuation.is_ending_mark).size > 0
 
   spec (release, heard) = (captioner.shown[index], captioner.heard)
   claim heard[release.to - 1].ends_sentence
-    and release.ending == sentences.ending_marks(heard[release.to - 1])
+    and release.closing.filter(punctuation.is_ending_mark)
+      == sentences.ending_marks(heard[release.to - 1])
   claim captioner.shown[..index].find_last_where(has_words) is some(at)
     and every word in captioner.shown[at].to..release.to { not sentences.is_break(heard, word) }
 }

@@ -68,13 +68,13 @@ fn shown_of(lines: Str, is_followed: Bool = true, takes_comma: Bool = false) -> 
 }
 
 fn typed_out(shown: [Release]) -> Text {
-  shown.map(it => if it.text.is_empty() { it.ending } else { " {it.text}" }).join("").trim()
+  shown.map(it => if it.text.is_empty() { it.ending() } else { " {it.text}" }).join("").trim()
 }
 
 test "a sentence's capital goes to its first word shown, and to no other" {
   (heard, expected) = each(
     ("Counsel and Counsel", "Council and council"),
-    ("“Um, you know, (the) road", "(The) road"),
+    ("“Um, you know, (the) road", "“(The) road"),
     ("um, Um, the road", "the road"),
     ("Um, 5g masts", "5g masts"),
     ("Um. the road", "the road"),
@@ -87,7 +87,7 @@ test "a sentence's capital goes to its first word shown, and to no other" {
 
 test "a removed speaker's dash goes to the next word shown, unless that has one" {
   (heard, expected) = each(
-    ("-- “Um, um, counsel says", "-- Council says"),
+    ("-- “Um, um, counsel says", "-- “Council says"),
     ("yes\n- Um. Um. no more", "yes - no more"),
     ("- um\n-- no more", "-- no more"),
     ("- um\n- um no", "- no"),
@@ -105,7 +105,7 @@ test "where sentences aren't followed, only the first capital is passed on, but 
 test "a removal leaves its sentence's ending marks, if there's a word to take them" {
   (heard, expected) = each(
     ("it is um um?! So", "it is?! So"),
-    ("“ask counsel you know.” So", "“ask council. So"),
+    ("“ask counsel you know.” So", "“ask council.” So"),
     ("up 40% um ... ?", "up 40%?"),
     ("it is um...\n- So", "it is - So"),
     ("it is\n- um. So", "it is - So"),
@@ -119,6 +119,46 @@ test "a removal leaves its sentence's ending marks, if there's a word to take th
 
 test "where sentences aren't followed, only the last word's ending marks are left" {
   expect shown_of("it is um. So um!", is_followed: false) == "it is So!"
+}
+
+test "a removal's brackets and quotes go to the nearest word shown, in any sentence" {
+  (heard, expected) = each(
+    ("“Um. No,” she said", "“No,” she said"),
+    ("“No. Um.” So", "“No.” So"),
+    ("so (um. Um) yes", "so. Yes"),
+    ("so (fine um) um?", "so (fine)?"),
+    ("so (“fine um?”)!", "so (“fine?”)!"),
+    ("so (you) know fine", "so fine"),
+    ("so you (know fine)", "so (fine)"),
+    ("so (fine “um) no”", "so (fine) “no”"),
+    ("so um( fine )um", "so (fine)"),
+    ("so « um non » um.", "so «non »."),
+    ("so\n- “Um, no”", "so - “No”"),
+    ("um) so (um", "so"),
+    ("so (fine um", "so (fine"),
+  )
+
+  expect shown_of(heard) == expected
+}
+
+test "a removal takes single quotes, and marks that are neither brackets nor quotes" {
+  (heard, expected) = each(
+    ("'Um, no,' she said", "No,' she said"),
+    ("so ‘fine um’ yes", "so ‘fine yes"),
+    ("so ‚um‘ yes", "so yes"),
+    ("so ¿um: --um-- yes", "so yes"),
+  )
+
+  expect shown_of(heard) == expected
+}
+
+test "a pair that begins inside a removed word goes with it" {
+  heard = sentences.marked(read("0 the word(s) here"), [], true)
+  expect typed_out(replay([pattern("word(s)", "")], 0, heard).shown) == "the here"
+}
+
+test "other scripts' ending marks are left too, and their comma is taken" {
+  expect shown_of("نعم، um؟ है um। 「橋」 um。", takes_comma: true) == "نعم؟ है। 「橋」。"
 }
 
 const tidy_habits = [
@@ -143,7 +183,7 @@ test "a removal takes the comma of the word heard just before it" {
     ("(and so), um, we left", "(and so,) we left"),
     ("Er, well, um, no", "Well no"),
     ("is it, um, er? Yes", "is it? Yes"),
-    ("he said “no”, um. Yes", "he said “no” Yes"),
+    ("he said “no”, um. Yes", "he said “no”. Yes"),
     ("nuts etc., um, yes", "nuts etc., yes"),
     ("ask Dr., um, Who", "ask Dr. Who"),
   )

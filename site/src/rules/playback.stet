@@ -35,7 +35,7 @@ pub data ScreenWord {
   column: Int,
   verdict: Verdict,
   is_replacement: Bool,
-  // This isn't a word, but the marks that were added to the one before it, to end its sentence.
+  // This isn't a word, but the marks that a removal added to the one before it.
   is_ending: Bool,
 }
 
@@ -46,7 +46,7 @@ pub type Layout { pub readonly placed: List<ScreenWord> = [] }
   claim is_in_reading_order(@placed)
 
 // A word's place depends on no later word. It's beside the last if it fits, and otherwise below.
-// Ending marks touch the last word, whether or not they fit.
+// A removal's marks touch the last word, whether or not they fit.
 spec fn follows(word: ScreenWord, last: ScreenWord) -> Bool {
   beside = last.column + unicode.display_width(last.text) + 1
   if word.is_ending {
@@ -69,7 +69,9 @@ spec fn is_in_reading_order(placed: [ScreenWord]) -> Bool {
 // A release's words and then any ending, each with its time, and whether it's the ending.
 spec fn timed_words(release: Release) -> [(Text, Int, Bool)] {
   unicode.words(release.text).map(text => (text, release.at, false))
-    + [release.ending].filter(marks => not marks.is_empty()).map(marks => (marks, release.at, true))
+    + [release.ending()]
+      .filter(marks => not marks.is_empty())
+      .map(marks => (marks, release.at, true))
 }
 
 spec fn Layout.timed_words(self) -> [(Text, Int, Bool)] {
@@ -98,7 +100,7 @@ fn Layout.add(edit self, release: Release, verdict: Verdict) {
 
   for text in unicode.words(release.text) { @put(text, release, verdict, is_ending: false) }
 
-  if not release.ending.is_empty() { @put(release.ending, release, verdict, is_ending: true) }
+  if not release.ending().is_empty() { @put(release.ending(), release, verdict, is_ending: true) }
 }
 
 fn Layout.put(edit self, text: Str, release: Release, verdict: Verdict, is_ending: Bool) {

@@ -105,6 +105,8 @@ table Spoken | text: Str {
   a          | "a"
   um         | "um"
   last_um    | "um?!"
+  closing_um | "um)"
+  opening_um | "(um"
   bridge     | "bridge"
   paused     | "bridge,"
   longer     | "meteorological"
@@ -137,7 +139,7 @@ test "the screen is what a teleprinter would show" (speech: List<(Spoken, Gap)>,
   var typed = List<Text>()
   for now in 0..=speech.sum(it => it.1) {
     for release in review.captions.shown.filter(it => it.at == now) {
-      if not release.ending.is_empty() { typed[typed.size - 1].add(release.ending) }
+      if not release.ending().is_empty() { typed[typed.size - 1].add(release.ending()) }
       for word in release.text.words() {
         if typed.last() is some(line) and line.size + 1 + word.size <= 32 {
           typed[typed.size - 1].add(" {word}")

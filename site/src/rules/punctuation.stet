@@ -23,8 +23,6 @@ fn is_inverted(char: Char) -> Bool { char is '¿' | '¡' | '⸘' | '\u{1e95e}' |
 // The marks that Unicode gives no property of their own.
 fn is_unsorted(char: Char) -> Bool {
   match char {
-    // Straight quotes, and Hebrew's.
-    '"' | '\'' | '\u{ff02}' | '＇' | '\u{05f4}' => true
     // The middle dot is Greek's semicolon.
     '·' | '…' | '‥' | '᠁' | '︐'..='︖' | '︙' => true
     // Armenian, Coptic, Medefaidrin and SignWriting.
@@ -42,7 +40,11 @@ pub fn is_opening(char: Char) -> Bool {
 pub fn is_punctuation(char: Char) -> Bool {
   match unicode.category(char) {
     :open_punctuation | :close_punctuation | :initial_punctuation | :final_punctuation => true
-    :other_punctuation => terminal_marks.has(char) or is_inverted(char) or is_unsorted(char)
+    :other_punctuation => terminal_marks.has(char)
+      or is_single_quote(char)
+      or is_double_quote(char)
+      or is_inverted(char)
+      or is_unsorted(char)
     else => char is '—' | '–' | ' '
   }
 }
@@ -66,3 +68,35 @@ pub fn is_hyphen(char: Char) -> Bool {
 
 // Unlike a hyphen, these part two words even with no spaces around them.
 pub fn is_dash(char: Char) -> Bool { char is '‒' | '–' | '—' | '―' | '⸺' | '⸻' | '﹘' }
+
+fn is_single_quote(char: Char) -> Bool { char is '\'' | '‘' | '’' | '‚' | '‛' | '＇' }
+
+fn is_double_quote(char: Char) -> Bool {
+  char is '"' | '“' | '”' | '„' | '\u{201f}' | '⹂' | '\u{301d}' | '\u{301e}' | '\u{301f}'
+    | '\u{ff02}' | '\u{05f4}'
+}
+
+pub fn is_bracket_or_quote(char: Char) -> Bool {
+  match unicode.category(char) {
+    :open_punctuation | :close_punctuation | :initial_punctuation | :final_punctuation => true
+    else => is_single_quote(char) or is_double_quote(char)
+  }
+}
+
+// A bracket, or a quote that can't be an apostrophe.
+pub fn is_enclosing(char: Char) -> Bool { is_bracket_or_quote(char) and not is_single_quote(char) }
+
+pub fn always_opens(char: Char) -> Bool { unicode.category(char) == :open_punctuation }
+pub fn always_closes(char: Char) -> Bool { unicode.category(char) == :close_punctuation }
+
+// Languages pair their quotes in many ways, as in „this“ and »this«.
+pub fn are_pair(opening: Char, closing: Char) -> Bool {
+  match opening {
+    '«' | '»' => closing is '«' | '»'
+    '‹' | '›' => closing is '‹' | '›'
+    '\u{fd3f}' => closing == '\u{fd3e}'
+    _ if is_double_quote(opening) => is_double_quote(closing)
+    // Unicode has a closing bracket just after its opening one, or next but one, as with [ and ].
+    else => 1 <= Int(u32(closing)) - Int(u32(opening)) <= 2
+  }
+}

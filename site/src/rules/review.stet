@@ -283,7 +283,9 @@ fn finding(
 }
 
 fn caption_text(releases: [Release]) -> Text {
-  words.tidy(releases.map(it => if it.text.is_empty() { it.ending } else { " {it.text}" }).join(""))
+  words.tidy(
+    releases.map(it => if it.text.is_empty() { it.ending() } else { " {it.text}" }).join("")
+  )
 }
 
 // Word accuracy as a percentage, first as heard and then as shown. It needs a corrected copy.

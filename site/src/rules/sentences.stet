@@ -34,22 +34,25 @@ fn is_in_ellipsis(before: Str, after: Str) -> Bool {
     or (after.starts_with(" .") and not after.starts_with(" .."))
 }
 
-// Those of a word's closing marks that end a sentence.
-pub fn ending_marks(word: Word) -> Text {
+// A word's closing marks, without the dots of an ellipsis or an abbreviation's stop.
+pub fn closing_marks(word: Word) -> List<Char> {
   closing = words.split_marks(word.text).2
-  var found = "", passed = "", rest = closing
+  var found = List<Char>(), passed = "", rest = closing
   if word.has_abbreviation_stop { rest = after_stop(closing) else closing }
   loop {
     (undotted, after_dot) = rest.cut('.')
-    for char in undotted.chars {
-      if punctuation.is_ending_mark(char) { found.push_char(char) }
-    }
+    for char in undotted.chars { found.push(char) }
 
     rest = after_dot else return found
     passed.add(undotted)
-    if not is_in_ellipsis(passed, rest) { found.add(".") }
+    if not is_in_ellipsis(passed, rest) { found.push('.') }
     passed.add(".")
   }
+}
+
+// Those of a word's closing marks that end a sentence.
+pub fn ending_marks(word: Word) -> List<Char> {
+  closing_marks(word).filter(punctuation.is_ending_mark)
 }
 
 // Marks a transcript's sentences. Unless they're followed, it's all one, which its last word ends.
@@ -58,7 +61,7 @@ pub fn marked(heard: [Word], abbreviations: [Text], is_followed: Bool) -> List<W
   claim result.size == heard.size and is_in_order(result)
   claim every i, word in result { word.text == heard[i].text and word.at == heard[i].at }
   claim every i, word in result {
-    word.ends_sentence == (i == heard.size - 1 or (is_followed and ending_marks(word) != ""))
+    word.ends_sentence == (i == heard.size - 1 or (is_followed and ending_marks(word).size > 0))
       and word.interrupts == (is_followed and words.speakers_dash(word.text) != "")
   }
 

@@ -230,9 +230,11 @@ pub fn without_comma(text: Str) -> Str {
   text
 }
 
-pub fn ends_in_punctuation(text: Str) -> Bool {
+// Whether a text ends in a word, with at most some quotes, brackets or apostrophes after it.
+pub fn can_take_ending(text: Str) -> Bool {
   (_, inner, closing) = split_marks(text)
-  inner.is_empty() or not closing.is_empty()
+  not inner.is_empty()
+    and closing.chars.all(char => char == ' ' or punctuation.is_bracket_or_quote(char))
 }
 
 fn is_capital(char: Char) -> Bool { unicode.lower_char(char) != char }

@@ -1,0 +1,63 @@
+// Decides what becomes of the brackets, quotes and ending marks of words that are removed.
+import ./punctuation { is_ending_mark }
+import ./sentences
+import ./words { Word }
+
+// The `opening` marks go to the next word shown, and the `closing` ones are added after the last.
+pub type Leftovers { pub readonly opening: List<Char>, pub readonly closing: List<Char> = [] }
+  claim every char in @closing { may_be_gained(char) }
+
+// All that a word on screen may gain: an ending mark, a closing bracket, or a quote that can close.
+pub spec fn may_be_gained(char: Char) -> Bool {
+  is_ending_mark(char) or (punctuation.is_enclosing(char) and not punctuation.always_opens(char))
+}
+
+// Brackets show which way they face. Most quotes don't, so they go by their side of the word.
+fn Leftovers.place(edit self, char: Char, is_in_front: Bool) {
+  claim @closing.filter(is_ending_mark) == (old @closing).filter(is_ending_mark)
+
+  if is_ending_mark(char) or not punctuation.is_enclosing(char) { return }
+  if punctuation.always_opens(char) or (is_in_front and not punctuation.always_closes(char)) {
+    @opening.push(char)
+  } else if @opening.find_last_where(it => punctuation.are_pair(it, char)) is some(at) {
+    // This pair holds only removed words, and goes with them.
+    _ = @opening.remove(at)
+  } else {
+    @closing.push(char)
+  }
+}
+
+fn Leftovers.add(edit self, removed: Word, keeps_ending: Bool) {
+  spec due = sentences.ending_marks(removed)
+  claim @closing.filter(is_ending_mark)
+    == (old @closing).filter(is_ending_mark) + (if keeps_ending { due } else { [] })
+
+  (opening, inner, _) = words.split_marks(removed.text)
+  for char in opening.chars { @place(char, is_in_front: true) }
+
+  // A pair may begin or end inside the word, as in "word(s)".
+  for char in inner.chars {
+    if punctuation.always_opens(char) or punctuation.always_closes(char) {
+      @place(char, is_in_front: false)
+    }
+  }
+
+  for char in sentences.closing_marks(removed) {
+    if not is_ending_mark(char) {
+      @place(char, is_in_front: false)
+    } else if keeps_ending {
+      @closing.push(char)
+    }
+  }
+}
+
+// `opening` has what the removals just before this one have left for the next word.
+pub fn left_by(removed: [Word], opening: [Char], keeps_ending: Bool) -> Leftovers {
+  claim result.closing.filter(is_ending_mark)
+    == if keeps_ending and removed.last() is some(last) { sentences.ending_marks(last) } else { [] }
+
+  var left = Leftovers { opening }
+  for at, word in removed { left.add(word, keeps_ending and at == removed.size - 1) }
+
+  left
+}
