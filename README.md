@@ -53,7 +53,8 @@ mistake. It's tried with each stop, comma, colon, question or exclamation mark, 
 - **A word that has been shown is never changed.** The captioner only adds to what it has shown, and
   deals with each heard word once, in order. The monitor's lines have just those words, each from the
   time of its release, in a place that no later word affects. A word gains nothing but a removal's closing
-  brackets and closing quotes, and the ending marks of its own sentence. A line only grows at its end, until two newer ones push it off the top.
+  brackets and closing quotes, and the ending marks of its own sentence. A line only grows at its end,
+  until two newer ones push it off the top.
 - **No word is held longer than the limit.** It waits only behind an earlier word, for a better match that's
   still in doubt, or because a clause that would take its comma could match next. That the wait for a comma
   ends once the comma is settled is only tested, and *Limits* has a case where it's needless.
@@ -93,7 +94,7 @@ These are proved of the report, in [review.stet](site/src/rules/review.stet),
   the page is only tested.
 
 These are proved of a project, in [project.stet](site/src/rules/project.stet). Keeping it in the browser, Undo,
-and sharing it between tabs are only tested.
+and sharing it between tabs are only tested, with drawn steps for two tabs.
 
 - Saving a clause moves none in the list.
 - Text that's a program's whole name, ignoring capitals, chooses that program. Part of a name chooses it only if
@@ -115,8 +116,9 @@ and sharing it between tabs are only tested.
 - A comma is waited on for a clause that can never win, if the clause that always beats it needs a later word
   to match, as when both have the same *Never before*.
 - A new program gets the clauses of a deleted one with its name.
-- The project is in the browser's ordinary storage. A browser that's killed can lose its last minute of
-  saves, and a phone may close an editor without asking.
+- The project is in the browser's ordinary storage, which has no lock. So if two tabs save within a few
+  milliseconds, one save can be lost unasked. A browser that's killed can lose its last minute of saves,
+  and a phone may close an editor without asking.
 - A corrected copy whose lines all begin like rising times, such as "1,000" and then "2,500", is taken as
   timed, and those numbers aren't compared.
 
@@ -273,6 +275,7 @@ if there were no such option.
   and the comparison ignore them, even in "5 - 3". They go with the word before them on their line, or with
   the next word if there's none. One hyphen that touches a word or its punctuation is part of the word.
   Two or more there are a long dash, so "fell--and" is the same as "fell—and", and "--no" has no speaker's dash.
+  Rarer dashes, such as ― and ‒, count as hyphens here.
 - A long dash with no spaces around it, as in "fell—and", makes one word of two, but *Never before* and
   *Never after* see both of them.
 - An older project still opens if a clause's heard words or one of its conditions is only hyphens or

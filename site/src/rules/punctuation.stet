@@ -20,8 +20,8 @@ fn characters_with(property: Str) -> Set<Char> {
 // These open a question or an exclamation.
 fn is_inverted(char: Char) -> Bool { char is '¿' | '¡' | '⸘' | '\u{1e95e}' | '\u{1e95f}' }
 
-// The marks that Unicode gives no property of their own.
-fn is_unsorted(char: Char) -> Bool {
+// The other marks that Unicode doesn't tell from signs such as % and &.
+fn is_other_mark(char: Char) -> Bool {
   match char {
     // The middle dot is Greek's semicolon.
     '·' | '…' | '‥' | '᠁' | '︐'..='︖' | '︙' => true
@@ -44,7 +44,7 @@ pub fn is_punctuation(char: Char) -> Bool {
       or is_single_quote(char)
       or is_double_quote(char)
       or is_inverted(char)
-      or is_unsorted(char)
+      or is_other_mark(char)
     else => char is '—' | '–' | ' '
   }
 }
