@@ -54,10 +54,16 @@ fn Leftovers.add(edit self, removed: Word, keeps_ending: Bool) {
 // `opening` has what the removals just before this one have left for the next word.
 pub fn left_by(removed: [Word], opening: [Char], keeps_ending: Bool) -> Leftovers {
   claim result.closing.filter(is_ending_mark)
-    == if keeps_ending and removed.last() is some(last) { sentences.ending_marks(last) } else { [] }
+    == if keeps_ending and removed.last() is some(word) { sentences.ending_marks(word) } else { [] }
 
   var left = Leftovers { opening }
-  for at, word in removed { left.add(word, keeps_ending and at == removed.size - 1) }
+  last = removed.last() else return left
+  for word in removed[..removed.size - 1] {
+    invariant left.closing.filter(is_ending_mark).is_empty()
 
+    left.add(word, keeps_ending: false)
+  }
+
+  left.add(last, keeps_ending)
   left
 }
