@@ -1,5 +1,6 @@
 // The tests of the page start from the sample, whose words come 0.35 s apart within a line.
 import test_tabs { css, open_tab, wait }
+import ./page_tests/page_helpers { lines_at }
 
 with test_tabs
 
@@ -14,18 +15,15 @@ test "the page opens with the town's name being held" {
 
 test "held words are shown at the limit, and not before" {
   tab = open_tab("/")
-  tab.type("Position", "2449")
-  expect tab.texts(css(".captions p")) == ["Good evening from"]
-  tab.type("Position", "2450")
-  expect tab.texts(css(".captions p")) == ["Good evening from Sevenoaks,"]
+  expect lines_at(tab, 2449) == ["Good evening from"]
+  expect lines_at(tab, 2450) == ["Good evening from Sevenoaks,"]
   expect tab.texts(css(".captions .replacement.tone-fixed")) == ["Sevenoaks,"]
   expect tab.is_visible("Nothing is held")
 }
 
 test "captions roll up, two lines at a time" {
   tab = open_tab("/")
-  tab.type("Position", "5050")
-  expect tab.texts(css(".captions p")) == ["where last night’s storm has", "closed the high"]
+  expect lines_at(tab, 5050) == ["where last night’s storm has", "closed the high"]
 }
 
 test "as a program plays, a line only grows at its end, until it rolls off the top" {
@@ -33,8 +31,7 @@ test "as a program plays, a line only grows at its end, until it rolls off the t
   tab.click("Saturday Sport")
   var read = List<Text>(), before = List<Text>()
   for time in 0..=15_000 by 350 {
-    tab.type("Position", "{time}")
-    lines = tab.texts(css(".captions p"))
+    lines = lines_at(tab, time)
     if before.size == 2 and not lines[0].starts_with(before[0]) { read.push(before.remove(0)) }
     expect lines.size >= before.size
     for row, line in before {
@@ -97,8 +94,7 @@ test "another program starts from its beginning, with its own clauses" {
   tab.click("Garden Hour")
   wait(1s)
   expect tab.texts(css(".clock")) == ["0:00.0"]
-  tab.type("Position", "1900")
-  expect tab.texts(css(".captions p")) == ["We planted seven oaks along"]
+  expect lines_at(tab, 1900) == ["We planted seven oaks along"]
 }
 
 test "the keys that the help lists do what it says" {

@@ -1,30 +1,13 @@
 // What the page shows and reports where a removal takes the comma before it.
-import json
-import test_tabs { BrowserTab, css, open_blank_tab, open_tab }
+import test_tabs { BrowserTab, css, open_tab }
+import ./page_tests/page_helpers { captions_at, figures, open_elsewhere, open_program }
 import ./rules/clause { Clause }
-import ./rules/project { Program, Project }
 
 with test_tabs
 
 const option = "Take the comma before it"
 
 const filler = Clause { id: 1, heard: "um", takes_comma: true }
-
-fn open_program(clauses: [Clause], transcript: Str, corrected: Str = "") -> BrowserTab {
-  programs = [Program { name: "News", transcript, corrected }]
-  tab = open_blank_tab()
-  tab.store(:local, "project", json.encode(Project { programs, clauses, limit: 2000 }))
-  tab.visit("/")
-  tab
-}
-
-// The monitor's two lines at this time, as one text.
-fn captions_at(tab: BrowserTab, time: Int) -> Text {
-  tab.type("Position", "{time}")
-  tab.texts(css(".captions p")).join(" ")
-}
-
-fn figures(tab: BrowserTab) -> List<Text> { tab.texts(css(".scores .figure")) }
 
 fn switch_option(tab: BrowserTab) {
   for step in ["Edit um → nothing", option, "Save"] { tab.click(step) }
@@ -90,12 +73,8 @@ test "the list shows the option, after a reload and from a file too" {
   expect tab.texts(css(".clause small:not(.effect)")) == [option]
   tab.reload()
   expect tab.texts(css(".clause small:not(.effect)")) == [option]
-  tab.click("Project")
-  tab.click("Save as a file")
 
-  other = open_tab("/", browser: "other")
-  other.add_file("rules.json", "application/json", tab.downloads()[0].body)
-  other.type(css("input[type=file]"), "rules.json")
+  other = open_elsewhere(tab)
   expect other.texts(css(".clause small:not(.effect)")) == [option]
   expect captions_at(other, 1050) == "It is fine"
 }

@@ -1,5 +1,6 @@
 // What the page does when the project that's stored can't be read.
 import test_tabs { BrowserTab, css, open_tab }
+import ./page_tests/page_helpers { stored_text }
 
 with test_tabs
 
@@ -7,7 +8,7 @@ const notice = "The saved project couldn’t be read."
 
 // Returns the text that's left in storage.
 fn cut_short(tab: BrowserTab) -> Text {
-  whole = tab.stored(:local, "project") else panic("something was saved")
+  whole = stored_text(tab) else panic("something was saved")
   cut = whole[..whole.size - 5]
   tab.store(:local, "project", cut, is_heard: false)
   cut

@@ -1,6 +1,6 @@
 // An hour of news, with 106 clauses, which is about the most that someone would work on at once.
-import json
-import test_tabs { css, open_blank_tab, wait }
+import test_tabs { css, wait }
+import ./page_tests/page_helpers { figures, open_project }
 import ./rules/clause { Clause }
 import ./rules/project { Program, Project }
 import ./rules/sample { kent }
@@ -27,16 +27,14 @@ fn hour_of_news() -> Project {
 
 test "the news a hundred times over has a hundred times the findings" with test_tabs {
   set_time_limit(3m)
-  tab = open_blank_tab()
-  tab.store(:local, "project", json.encode(hour_of_news()))
-  tab.visit("/")
-  expect tab.texts(css(".scores .figure")) == ["600", "100", "89.2%", "0.90 s", "1,800 of 9,100"]
+  tab = open_project(hour_of_news())
+  expect figures(tab) == ["600", "100", "89.2%", "0.90 s", "1,800 of 9,100"]
   tab.click("Use 1.2 s")
   tab.click("Edit clause for 0:07.6")
   expect tab.is_visible("And 360 more.")
   tab.type("Never after", "down")
   tab.click("Save")
-  expect tab.texts(css(".scores .figure"))[..2] == ["700", "0"]
+  expect figures(tab)[..2] == ["700", "0"]
   tab.click("Play")
   wait(2s)
   expect tab.texts(css(".held mark")) == ["seven", "oaks,"]

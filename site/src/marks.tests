@@ -1,38 +1,16 @@
 // What the page shows and reports where a transcript has apostrophes, dashes, other marks or odd
 // line endings.
-import json
-import test_tabs { BrowserTab, css, open_blank_tab }
+import test_tabs { BrowserTab, css }
+import ./page_tests/page_helpers { captions_at, open_file, open_program, scores, stored_text }
 import ./rules/clause { Clause }
-import ./rules/project { Program, Project }
+import ./rules/helpers { town }
 
 with test_tabs
 
-const town = Clause { id: 1, heard: "seven oaks", replacement: "Sevenoaks" }
-
-fn open_program(clauses: [Clause], transcript: Str, corrected: Str = "") -> BrowserTab {
-  programs = [Program { name: "News", transcript, corrected }]
-  tab = open_blank_tab()
-  tab.store(:local, "project", json.encode(Project { programs, clauses, limit: 2000 }))
-  tab.visit("/")
-  tab
-}
-
 fn reopen_as_file(tab: BrowserTab) {
-  file = tab.stored(:local, "project") else panic("it was stored")
+  file = stored_text(tab) else panic("it was stored")
   tab.store(:local, "project", none)
-  tab.add_file("older.json", "application/json", file.bytes)
-  tab.type(css("input[type=file]"), "older.json")
-}
-
-fn captions_at(tab: BrowserTab, time: Int) -> Text {
-  tab.type("Position", "{time}")
-  tab.texts(css(".captions p")).join(" ")
-}
-
-// The fixes, the mistakes that are left, and word accuracy.
-fn scores(tab: BrowserTab) -> List<Text> {
-  figures = tab.texts(css(".scores .figure"))
-  [figures[0], tab.texts(css(".scores .note"))[0], figures[2]]
+  open_file(tab, file)
 }
 
 test "clauses that are written from the misses take their words' apostrophes" {

@@ -1,27 +1,14 @@
 // What the page shows where a removed word has brackets or quotes, or ends a sentence after them.
-import json
-import test_tabs { BrowserTab, css, open_blank_tab }
+import test_tabs { css }
+import ./page_tests/page_helpers { captions_at, figures, open_program }
 import ./rules/clause { Clause }
-import ./rules/project { Program, Project }
+import ./rules/helpers { filler }
 
 with test_tabs
 
-fn open_program(heard: Str, takes_comma: Bool = false, corrected: Str = "") -> BrowserTab {
-  programs = [Program { name: "News", transcript: "0 {heard}", corrected }]
-  clauses = [Clause { id: 1, heard: "um", takes_comma }]
-  tab = open_blank_tab()
-  tab.store(:local, "project", json.encode(Project { programs, clauses, limit: 2000 }))
-  tab.visit("/")
-  tab
-}
-
-fn captions_at(tab: BrowserTab, time: Int) -> Text {
-  tab.type("Position", "{time}")
-  tab.texts(css(".captions p")).join(" ")
-}
-
 fn last_captions(heard: Str, takes_comma: Bool) -> Text {
-  captions_at(open_program(heard, takes_comma), heard.bytes.count(byte => byte == ' ') * 350)
+  tab = open_program([Clause { ..filler, takes_comma }], "0 {heard}")
+  captions_at(tab, heard.bytes.count(byte => byte == ' ') * 350)
 }
 
 test "a removal leaves its brackets and quotes, but for a pair that holds nothing else" {
@@ -37,11 +24,11 @@ test "a removal leaves its brackets and quotes, but for a pair that holds nothin
 }
 
 test "a word gains its bracket at the removal's time, and that's no mistake" {
-  tab = open_program("It was (fine um) today", corrected: "It was (fine) today")
+  tab = open_program([filler], "0 It was (fine um) today", "It was (fine) today")
   expect [699, 700, 1049, 1050].map(time => captions_at(tab, time))
     == ["It was", "It was (fine", "It was (fine", "It was (fine)"]
   expect tab.texts(css(".shown text")) == ["It", "was", "(fine", "(only “)”)", "today"]
-  expect tab.texts(css(".scores .figure"))[..3] == ["1", "0", "100%"]
+  expect figures(tab)[..3] == ["1", "0", "100%"]
 }
 
 test "a removal that takes a comma leaves its quotes, and ends a sentence after others" {

@@ -1,36 +1,16 @@
 // What the page shows and reports where a transcript has several sentences.
-import json
-import test_tabs { BrowserTab, css, open_blank_tab, open_tab }
+import test_tabs { css, open_tab }
+import ./page_tests/page_helpers { figures, lines_at, open_program }
 import ./rules/clause { Clause }
-import ./rules/project { Program, Project }
+import ./rules/helpers { filler, town }
 
 with test_tabs
 
-const town = Clause { id: 1, heard: "seven oaks", replacement: "Sevenoaks" }
-
-const filler = Clause { id: 2, heard: "um", replacement: "" }
-
-fn open_program(clauses: [Clause], transcript: Str, corrected: Str = "") -> BrowserTab {
-  programs = [Program { name: "News", transcript, corrected }]
-  tab = open_blank_tab()
-  tab.store(:local, "project", json.encode(Project { programs, clauses, limit: 2000 }))
-  tab.visit("/")
-  tab
-}
-
-// The monitor's lines at each of these times, with a slash between two.
-fn screens(tab: BrowserTab, times: [Int]) -> List<Text> {
-  times.map(time => {
-    tab.type("Position", "{time}")
-    tab.texts(css(".captions p")).join(" / ")
-  })
-}
-
 test "a match doesn't cross a full stop, but crosses an ellipsis" {
   tab = open_program([town], "0 It was seven. Oaks fell in seven... oaks")
-  expect screens(tab, [699, 700, 2450])
-    == ["It was", "It was seven.", "It was seven. Oaks fell in / Sevenoaks"]
-  expect tab.texts(css(".scores .figure")).last() == "1 of 8"
+  expect [699, 700, 2450].map(time => lines_at(tab, time))
+    == [["It was"], ["It was seven."], ["It was seven. Oaks fell in", "Sevenoaks"]]
+  expect figures(tab).last() == "1 of 8"
 }
 
 test "an exception isn't waited for after a full stop, or broken by the next sentence" {
@@ -38,7 +18,8 @@ test "an exception isn't waited for after a full stop, or broken by the next sen
     [Clause { ..town, never_before: ["fell"] }],
     "0 in seven oaks.\n3 Fell walkers",
   )
-  expect screens(tab, [699, 700, 3350]) == ["in", "in Sevenoaks.", "in Sevenoaks. Fell walkers"]
+  expect [699, 700, 3350].map(time => lines_at(tab, time))
+    == [["in"], ["in Sevenoaks."], ["in Sevenoaks. Fell walkers"]]
 }
 
 test "a word of another sentence neither meets a condition nor breaks one" {
@@ -48,17 +29,17 @@ test "a word of another sentence neither meets a condition nor breaks one" {
   ]
 
   tab = open_program(clauses, "0 He is forty. Ton bridge got a deal! Pier next")
-  expect screens(tab, [2449, 2450, 3150]) == [
-    "He is forty. Tonbridge got a",
-    "He is forty. Tonbridge got a / deal!",
-    "He is forty. Tonbridge got a / deal! Pier next",
+  expect [2449, 2450, 3150].map(time => lines_at(tab, time)) == [
+    ["He is forty. Tonbridge got a"],
+    ["He is forty. Tonbridge got a", "deal!"],
+    ["He is forty. Tonbridge got a", "deal! Pier next"],
   ]
 }
 
 test "the sample's sport no longer waits after its full stops" {
   tab = open_tab("/")
   tab.click("Saturday Sport")
-  expect tab.texts(css(".scores .figure"))[3..] == ["0.70 s", "6 of 36"]
+  expect figures(tab)[3..] == ["0.70 s", "6 of 36"]
 }
 
 test "a clause can be kept to a sentence's start, and then can't have an Only after" {
@@ -68,7 +49,7 @@ test "a clause can be kept to a sentence's start, and then can't have an Only af
   tab.click("Only at a sentence’s start")
   tab.click("Save")
   tab.reload()
-  expect screens(tab, [2450]) == ["The well is dry. We tried."]
+  expect lines_at(tab, 2450) == ["The well is dry. We tried."]
   expect tab.texts(css(".clause small:not(.effect)")) == ["Only at a sentence’s start"]
 
   tab.click("Edit well → nothing")
@@ -92,30 +73,34 @@ test "a sentence keeps its capital, and is judged with it" {
     "Council tax is up. The council agrees. iPhone sales fell. Council rents rose. council says so",
   )
 
-  expect screens(tab, [3850, 6650]) == [
-    "Council tax is up. The council / agrees. iPhone sales fell.",
-    "Council rents rose. council says / so",
+  expect [3850, 6650].map(time => lines_at(tab, time)) == [
+    ["Council tax is up. The council", "agrees. iPhone sales fell."],
+    ["Council rents rose. council says", "so"],
   ]
 
-  expect tab.texts(css(".scores .figure"))[1..3] == ["0", "100%"]
+  expect figures(tab)[1..3] == ["0", "100%"]
   expect tab.is_visible("0 left to fix")
 }
 
 test "the next speaker's first word ends the wait, and a removed dash moves on" {
   srt = "1\n00:00:01,000 --> 00:00:04,000\n- At seven\n- Oaks fell\n\n2\n00:00:05,000 --> 00:00:06,500\n- Um, where?\n"
   tab = open_program([town, filler], srt)
-  expect screens(tab, [2999, 3000, 5999, 6000])
-    == ["- At", "- At seven - Oaks", "- At seven - Oaks fell", "- At seven - Oaks fell - Where?"]
+  expect [2999, 3000, 5999, 6000].map(time => lines_at(tab, time)) == [
+    ["- At"],
+    ["- At seven - Oaks"],
+    ["- At seven - Oaks fell"],
+    ["- At seven - Oaks fell - Where?"],
+  ]
 }
 
 test "a removal's full stop is added when it's heard, even to a full line" {
   tab = open_program([filler], "0 The storm has closed the highway um. Um. Is it, um? Yes")
-  expect screens(tab, [1750, 2099, 2100, 2450, 3850]) == [
-    "The storm has closed the highway",
-    "The storm has closed the highway",
-    "The storm has closed the highway.",
-    "The storm has closed the highway.",
-    "The storm has closed the highway. / Is it, Yes",
+  expect [1750, 2099, 2100, 2450, 3850].map(time => lines_at(tab, time)) == [
+    ["The storm has closed the highway"],
+    ["The storm has closed the highway"],
+    ["The storm has closed the highway."],
+    ["The storm has closed the highway."],
+    ["The storm has closed the highway.", "Is it, Yes"],
   ]
 
   expect tab.texts(css(".shown text"))[5..8] == ["highway", "(only “.”)", "(nothing)"]
@@ -146,7 +131,7 @@ test "a misheard word that only gained a capital offers a clause, which fixes it
   tab.click("Write clause for 0:00.3")
   expect tab.value("When it hears") == "counsel" and tab.value("Show instead") == "Council"
   tab.click("Save")
-  expect tab.texts(css(".scores .figure"))[..3] == ["2", "0", "100%"]
+  expect figures(tab)[..3] == ["2", "0", "100%"]
 }
 
 // The words come 70 pixels apart, and a mark is 12 pixels after its word.
@@ -164,12 +149,12 @@ test "a program that doesn't follow its sentences is all one, until that's undon
   expect tab.is_checked("Follow its sentences")
   tab.click("Follow its sentences")
   tab.click("Save")
-  expect screens(tab, [2450]) == ["It was Sevenoaks fell in / Sevenoaks"]
+  expect lines_at(tab, 2450) == ["It was Sevenoaks fell in", "Sevenoaks"]
   expect tab.count(css(".sentence-end")) == 1
 
   tab.click("Undo")
-  expect screens(tab, [2450]) == ["It was seven. Oaks fell in / Sevenoaks"]
+  expect lines_at(tab, 2450) == ["It was seven. Oaks fell in", "Sevenoaks"]
   tab.click("Redo")
   tab.reload()
-  expect screens(tab, [2450]) == ["It was Sevenoaks fell in / Sevenoaks"]
+  expect lines_at(tab, 2450) == ["It was Sevenoaks fell in", "Sevenoaks"]
 }

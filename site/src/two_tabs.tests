@@ -1,7 +1,8 @@
 // What becomes of each tab's work when one of them has changes that couldn't be saved.
 import json
 import random
-import test_tabs { BrowserTab, css, open_blank_tab, open_tab }
+import test_tabs { BrowserTab, open_tab }
+import ./page_tests/page_helpers { open_project, stored_text }
 import ./rules/clause { Clause }
 import ./rules/project { Limit, Program, Project }
 
@@ -33,7 +34,7 @@ test "a tab whose save failed doesn't erase the corrections that another has sav
   (first, second) = tabs_at_odds()
   step = each("Undo", "Use um → nothing", "Hold limit")
   if step == "Hold limit" { first.type(step, "1500") } else { first.click(step) }
-  expect second.stored(:local, "project")?.contains(corrections) == true
+  expect stored_text(second)?.contains(corrections) == true
   second.reload()
   expect corrected_copy(second) == corrections
 }
@@ -43,14 +44,14 @@ const notice = "Another tab has saved work that isn’t shown here."
 test "the tab that's behind says so, and neither side's work goes until that's agreed to" {
   set_time_limit(3m)
   (first, second) = tabs_at_odds()
-  theirs = second.stored(:local, "project")
+  theirs = stored_text(second)
   expect first.is_visible(notice) and not second.is_visible(notice)
   first.click("Use um → nothing")
   for step in ["Keep this tab’s", "Cancel", "Keep the other tab’s", "Keep editing"] {
     first.click(step)
   }
 
-  expect second.stored(:local, "project") == theirs and not first.is_checked("Use um → nothing")
+  expect stored_text(second) == theirs and not first.is_checked("Use um → nothing")
 
   keeps_own = each(true, false)
   first.click(if keeps_own { "Keep this tab’s" } else { "Keep the other tab’s" })
@@ -77,9 +78,9 @@ test "agreeing to save over one piece of work doesn't cover the next, if the sav
 
   first.set_storage_full(false)
   second.type("Hold limit", "1500")
-  theirs = second.stored(:local, "project")
+  theirs = stored_text(second)
   first.click("Use um → nothing")
-  expect first.is_visible(notice) and second.stored(:local, "project") == theirs
+  expect first.is_visible(notice) and stored_text(second) == theirs
 }
 
 test "another tab's Undo is work too, though it goes back to what both tabs began with" {
@@ -110,7 +111,7 @@ fn shown_in(tab: BrowserTab) -> State {
 }
 
 fn stored_by(tab: BrowserTab) -> State {
-  work = Project.decode(tab.stored(:local, "project") else "") else panic("it's a project")
+  work = Project.decode(stored_text(tab) else "") else panic("it's a project")
   State { limit: "{work.limit}", switches: work.clauses.map(it => it.is_on) }
 }
 
@@ -149,9 +150,7 @@ test "whatever two tabs do, neither erases work that it hasn't shown, or loses i
   )
 
   var rng = random.new(u64(seeds + each(0..4)))
-  first = open_blank_tab()
-  first.store(:local, "project", json.encode(small))
-  first.visit("/")
+  first = open_project(small)
   tabs = [first, open_tab("/")]
   var is_full = false, has_seen = [true, true], has_unsaved = [false, false]
   for at in 0..12 {

@@ -1,5 +1,6 @@
 // The ways in which someone's work could be lost without their being asked.
 import test_tabs { BrowserTab, css, open_tab }
+import ./page_tests/page_helpers { stored_text }
 
 with test_tabs
 
@@ -108,15 +109,15 @@ test "no editor's button changes what another tab has saved since, until that's 
   second.click(editor)
   second.type(field, "Newer")
   second.click("Save")
-  newer = second.stored(:local, "project")
+  newer = stored_text(second)
 
   first.click(button)
-  expect second.stored(:local, "project") == newer
+  expect stored_text(second) == newer
   first.click("Keep editing")
-  expect second.stored(:local, "project") == newer
+  expect stored_text(second) == newer
   first.click(button)
   first.click("{button} anyway")
-  expect second.stored(:local, "project") != newer and first.count(css("dialog")) == 0
+  expect stored_text(second) != newer and first.count(css("dialog")) == 0
 }
 
 test "a condition's word that hasn't been entered yet is asked about" {

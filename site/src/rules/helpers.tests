@@ -1,7 +1,12 @@
 // Short ways to write the values that the tests of the rules need, and a model that they share.
 import random
+import ./clause { Clause }
 import ./matching { Neighbors, Pattern }
 import ./words
+
+pub const town = Clause { id: 1, heard: "seven oaks", replacement: "Sevenoaks" }
+
+pub const filler = Clause { id: 2, heard: "um" }
 
 pub fn pattern(
   heard: Str,

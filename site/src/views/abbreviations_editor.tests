@@ -1,7 +1,7 @@
-import json
-import test_tabs { BrowserTab, css, open_blank_tab, open_tab }
+import test_tabs { BrowserTab, css, open_tab }
+import ../page_tests/page_helpers { captions_at, open_elsewhere, open_program, stored_text }
 import ../rules/clause { Clause }
-import ../rules/project { Program, Project }
+import ../rules/project { Project }
 
 with test_tabs
 
@@ -13,12 +13,7 @@ fn open_editor(tab: BrowserTab) {
 }
 
 fn saved_list(tab: BrowserTab) -> List<Text>? {
-  Project.decode(try tab.stored(:local, "project"))?.abbreviations
-}
-
-fn captions(tab: BrowserTab) -> Text {
-  tab.type("Position", "3150")
-  tab.texts(css(".captions p")).join(" ")
+  Project.decode(try stored_text(tab))?.abbreviations
 }
 
 test "an abbreviation that's added takes effect, is undone, and outlasts a reload and a file" {
@@ -29,30 +24,23 @@ test "an abbreviation that's added takes effect, is undone, and outlasts a reloa
     Clause { id: 3, heard: "k rolling", replacement: "K. Rowling" },
   ]
 
-  programs = [Program { name: "News", transcript: "0 Prof. Green met Dr. Jones and J. K. Rolling" }]
   before = "Prof. Green met Doctor Jones and J. K. Rowling"
   after = "Prof Greene met Doctor Jones and J. K. Rowling"
-  tab = open_blank_tab()
-  tab.store(:local, "project", json.encode(Project { programs, clauses, limit: 2000 }))
-  tab.visit("/")
-  expect captions(tab) == before
+  tab = open_program(clauses, "0 Prof. Green met Dr. Jones and J. K. Rolling")
+  expect captions_at(tab, 3150) == before
 
   open_editor(tab)
   tab.type(field, "prof")
   tab.click("Save")
-  expect captions(tab) == after
+  expect captions_at(tab, 3150) == after
   tab.click("Undo")
-  expect captions(tab) == before
+  expect captions_at(tab, 3150) == before
   tab.click("Redo")
   tab.reload()
-  expect captions(tab) == after
+  expect captions_at(tab, 3150) == after
 
-  tab.click("Project")
-  tab.click("Save as a file")
-  other = open_tab("/", browser: "other")
-  other.add_file("rules.json", "application/json", tab.downloads()[0].body)
-  other.type(css("input[type=file]"), "rules.json")
-  expect captions(other) == after
+  other = open_elsewhere(tab)
+  expect captions_at(other, 3150) == after
 }
 
 test "an entry that isn't one word can't be saved" {

@@ -1,12 +1,10 @@
-import json
-import test_tabs { BrowserTab, css, open_blank_tab, open_tab, role }
+import test_tabs { BrowserTab, css, open_tab, role }
+import ../page_tests/page_helpers { captions_at, figures, open_project }
 import ../rules/project { Program, Project }
 
 with test_tabs
 
-fn fixes_and_mistakes(tab: BrowserTab) -> Text {
-  tab.texts(css(".scores .figure"))[..2].join(" and ")
-}
+fn fixes_and_mistakes(tab: BrowserTab) -> Text { figures(tab)[..2].join(" and ") }
 
 fn start_clause(heard: Str, replacement: Str) -> BrowserTab {
   tab = open_tab("/")
@@ -159,19 +157,11 @@ const bulletins: List<Text> = ["News, 7 January", "News, 8 January"]
 // Each program has the same transcript, and the town's clause has been begun.
 fn start_among(names: [Text]) -> BrowserTab {
   programs = names.map(name => Program { name, transcript: "0 We planted seven oaks" })
-  tab = open_blank_tab()
-  tab.store(:local, "project", json.encode(Project { programs, clauses: [], limit: 2000 }))
-  tab.visit("/")
+  tab = open_project(Project { programs, clauses: [], limit: 2000 })
   tab.click("New clause")
   tab.paste("When it hears", "seven oaks")
   tab.paste("Show instead", "Sevenoaks")
   tab
-}
-
-fn captions_of(tab: BrowserTab, name: Str) -> Text {
-  tab.click(role(:tab, name))
-  tab.type("Position", "1050")
-  tab.texts(css(".captions p")).join(" ")
 }
 
 test "a name that has a comma gives the clause to that program alone" {
@@ -180,8 +170,9 @@ test "a name that has a comma gives the clause to that program alone" {
   (typed, is_pasted) = each((bulletins[1], false), (bulletins[1], true), ("8 Jan", false))
   if is_pasted { tab.paste("Only in", typed) } else { tab.type("Only in", typed) }
   tab.click("Save")
-  expect bulletins.map(name => captions_of(tab, name))
-    == ["We planted seven oaks", "We planted Sevenoaks"]
+  expect captions_at(tab, 1050) == "We planted seven oaks"
+  tab.click(role(:tab, bulletins[1]))
+  expect captions_at(tab, 1050) == "We planted Sevenoaks"
 }
 
 test "text that's part of several names chooses none of them" {
@@ -190,7 +181,10 @@ test "text that's part of several names chooses none of them" {
   tab.press("enter")
   expect tab.texts(css(".chip")) == ["News (no such program) ×"]
   tab.click("Save")
-  for name in bulletins { expect captions_of(tab, name) == "We planted seven oaks" }
+  for name in bulletins {
+    tab.click(role(:tab, name))
+    expect captions_at(tab, 1050) == "We planted seven oaks"
+  }
 }
 
 test "a whole name chooses that program alone, whatever marks it has and however it's entered" {

@@ -1,7 +1,6 @@
-import json
-import test_tabs { css, open_blank_tab, open_tab }
+import test_tabs { css, open_tab }
+import ../page_tests/page_helpers { figures, open_program }
 import ../rules/clause { Clause }
-import ../rules/project { Program, Project }
 
 with test_tabs
 
@@ -24,9 +23,9 @@ test "a clause that's switched off neither fixes nor breaks" {
   tab = open_tab("/")
   tab.click("Use seven oaks → Sevenoaks")
   expect tab.is_visible("Switched off")
-  expect tab.texts(css(".scores .figure"))[..2] == ["3", "0"]
+  expect figures(tab)[..2] == ["3", "0"]
   tab.click("Undo")
-  expect tab.texts(css(".scores .figure"))[..2] == ["6", "1"]
+  expect figures(tab)[..2] == ["6", "1"]
 }
 
 test "a clause can be moved with the keys" {
@@ -45,10 +44,7 @@ test "of two clauses that tie, the one that's moved higher wins" {
     Clause { id: 2, heard: "deal", replacement: "Deal" },
   ]
 
-  programs = [Program { name: "News", transcript: "0 deal" }]
-  tab = open_blank_tab()
-  tab.store(:local, "project", json.encode(Project { programs, clauses, limit: 900 }))
-  tab.visit("/")
+  tab = open_program(clauses, "0 deal", limit: 900)
   expect tab.texts(css(".captions p")) == ["bargain"]
 
   tab.focus(css(".clauses li:nth-child(1) > button"))

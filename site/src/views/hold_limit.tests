@@ -1,4 +1,5 @@
 import test_tabs { css, open_tab }
+import ../page_tests/page_helpers { figures }
 
 with test_tabs
 
@@ -6,7 +7,7 @@ test "with no time to hold words, the news is shown as it was heard" {
   tab = open_tab("/")
   tab.type("Hold limit", "0")
   tab.reload()
-  expect tab.texts(css(".scores .figure")) == ["0", "0", "75.9%", "0.00 s", "0 of 91"]
+  expect figures(tab) == ["0", "0", "75.9%", "0.00 s", "0 of 91"]
 }
 
 // Two words take 0.35 s, three take 0.7 s, and the newsreader needs 1.2 s for "ton bridge wells".
@@ -27,7 +28,7 @@ test "the advice is the shortest limit that does best" {
   tab = open_tab("/")
   tab.type("Hold limit", each("200", "3000"))
   tab.click("Use 1.2 s")
-  expect tab.texts(css(".scores .figure"))[..4] == ["7", "1", "91.6%", "1.20 s"]
+  expect figures(tab)[..4] == ["7", "1", "91.6%", "1.20 s"]
   expect tab.is_visible("This is the best limit for this program.")
   expect tab.count(css(".late")) == 0
 }

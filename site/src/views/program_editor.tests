@@ -1,4 +1,5 @@
 import test_tabs { BrowserTab, css, open_tab, role }
+import ../page_tests/page_helpers { figures }
 
 with test_tabs
 
@@ -16,7 +17,7 @@ test "a new program opens, and is compared with its copy" {
   tab.click("A wrong capital is a mistake")
   tab.click("Save")
   expect tab.texts(css(".channel")) == ["Travel"] and tab.texts(css(".clock")) == ["0:09.5"]
-  expect tab.texts(css(".scores .figure")) == ["1", "0", "100%", "0.50 s", "2 of 4"]
+  expect figures(tab) == ["1", "0", "100%", "0.50 s", "2 of 4"]
 }
 
 test "both texts can come from subtitle files" {
@@ -30,7 +31,7 @@ test "both texts can come from subtitle files" {
   tab.drop_files(css(".source:first-child"), ["heard.srt"])
   tab.drop_files(css(".source:last-child"), ["right.vtt"])
   tab.click("Save")
-  expect tab.texts(css(".scores .figure")) == ["1", "0", "100%", "0.60 s", "2 of 3"]
+  expect figures(tab) == ["1", "0", "100%", "0.60 s", "2 of 3"]
 }
 
 test "a program with a problem says what it is, and can't be saved" {
@@ -49,7 +50,7 @@ test "a program with a problem says what it is, and can't be saved" {
 test "a program with no corrected copy reports its delay, and asks for one" {
   tab = start_program("Travel", "0 ton bridge east")
   tab.click("Save")
-  expect tab.texts(css(".scores .figure")) == ["0.70 s", "2 of 3"]
+  expect figures(tab) == ["0.70 s", "2 of 3"]
   tab.click("Add a corrected copy")
   tab.click("Start from the transcript")
   expect tab.value("Corrected copy") == "ton bridge east"
@@ -68,7 +69,7 @@ test "a program that's renamed keeps its clauses" {
   tab.type("Name", "News at Six")
   tab.click("Save")
   expect tab.is_visible("Only in News at Six, Saturday Sport")
-  expect tab.texts(css(".scores .figure"))[0] == "6"
+  expect figures(tab)[0] == "6"
 }
 
 test "a program can't take a name that would bring a deleted one's clauses" {

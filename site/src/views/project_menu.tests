@@ -1,4 +1,5 @@
 import test_tabs { css, open_tab }
+import ../page_tests/page_helpers { open_elsewhere, open_file }
 
 with test_tabs
 
@@ -6,19 +7,13 @@ test "a project that's saved as a file opens in another browser" {
   tab = open_tab("/")
   tab.type("Hold limit", "1500")
   tab.click("Use deal → Deal")
-  tab.click("Project")
-  tab.click("Save as a file")
-
-  other = open_tab("/", browser: "other")
-  other.add_file("rules.json", "application/json", tab.downloads()[0].body)
-  other.type(css("input[type=file]"), "rules.json")
+  other = open_elsewhere(tab)
   expect other.value("Hold limit") == "1500" and not other.is_checked("Use deal → Deal")
 }
 
 test "some other file is refused, and changes nothing" {
   tab = open_tab("/")
-  tab.add_file("other.json", "application/json", "[1]".bytes)
-  tab.type(css("input[type=file]"), "other.json")
+  open_file(tab, "[1]")
   expect tab.has_text(css(".toast"), "That isn’t a project file.") and tab.is_disabled("Undo")
 }
 

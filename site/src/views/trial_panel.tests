@@ -1,4 +1,5 @@
 import test_tabs { css, open_tab }
+import ../page_tests/page_helpers { figures }
 
 with test_tabs
 
@@ -43,7 +44,7 @@ test "the news can be made perfect from its findings" {
   }
 
   tab.click("Use 1.2 s")
-  expect tab.texts(css(".scores .figure"))[..3] == ["10", "0", "100%"]
+  expect figures(tab)[..3] == ["10", "0", "100%"]
   expect tab.count(css("[role=tab]:first-child .badge")) == 0
 }
 
