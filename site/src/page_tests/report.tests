@@ -1,8 +1,8 @@
 // The figures and the findings together, where a wrong word is like a right one near it.
 import test_tabs { css }
-import ./page_tests/page_helpers { figures, open_program }
-import ./rules/clause { Clause }
-import ./rules/helpers { town }
+import ../rules/clause { Clause }
+import ../rules/helpers { town }
+import ./page_helpers { figures, open_program }
 
 with test_tabs
 

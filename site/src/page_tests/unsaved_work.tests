@@ -1,6 +1,5 @@
-// The ways in which someone's work could be lost without their being asked.
+// The ways in which work could be lost unasked in one tab. two_tabs.tests has those that take two.
 import test_tabs { BrowserTab, css, open_tab }
-import ./page_tests/page_helpers { stored_text }
 
 with test_tabs
 
@@ -74,50 +73,6 @@ test "a change to any field of either editor is asked about, and no change isn't
   tab.click("Keep editing")
   tab.reload()
   expect tab.browser_messages() == ["Leave site?"]
-}
-
-test "renaming a program doesn't erase the corrections that another tab has just saved" {
-  (first, second) = (open_tab("/"), open_tab("/"))
-  first.click("Edit program")
-  second.click("Edit program")
-  second.type("Corrected copy", "an hour of corrections")
-  second.click("Save")
-  first.type("Name", "News at Six")
-  first.click("Save")
-  second.click("Edit program")
-  expect second.value("Corrected copy") == "an hour of corrections"
-}
-
-// The new clause gets the id of the last one, which was deleted.
-test "saving a clause doesn't write over a different one from another tab" {
-  (first, second) = (open_tab("/"), open_tab("/"))
-  first.click("Edit um → nothing")
-  for step in ["Edit um → nothing", "Delete", "Write clause for 0:11.0", "Save"] {
-    second.click(step)
-  }
-
-  first.click("Save")
-  expect second.texts(css(".clause strong")).has("counsel → council")
-}
-
-test "no editor's button changes what another tab has saved since, until that's agreed to" {
-  set_time_limit(3m)
-  (editor, field) = each(("Edit program", "Corrected copy"), ("Edit deal → Deal", "Show instead"))
-  button = each("Save", "Delete")
-  (first, second) = (open_tab("/"), open_tab("/"))
-  first.click(editor)
-  second.click(editor)
-  second.type(field, "Newer")
-  second.click("Save")
-  newer = stored_text(second)
-
-  first.click(button)
-  expect stored_text(second) == newer
-  first.click("Keep editing")
-  expect stored_text(second) == newer
-  first.click(button)
-  first.click("{button} anyway")
-  expect stored_text(second) != newer and first.count(css("dialog")) == 0
 }
 
 test "a condition's word that hasn't been entered yet is asked about" {

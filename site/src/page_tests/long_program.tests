@@ -1,9 +1,9 @@
 // An hour of news, with 106 clauses, which is about the most that someone would work on at once.
 import test_tabs { css, wait }
-import ./page_tests/page_helpers { figures, open_project }
-import ./rules/clause { Clause }
-import ./rules/project { Program, Project }
-import ./rules/sample { kent }
+import ../rules/clause { Clause }
+import ../rules/project { Program, Project }
+import ../rules/sample { kent }
+import ./page_helpers { figures, open_project }
 
 fn hour_of_news() -> Project {
   news = kent.programs[0]

@@ -1,7 +1,7 @@
 // What the page shows and reports where a removal takes the comma before it.
 import test_tabs { BrowserTab, css, open_tab }
-import ./page_tests/page_helpers { captions_at, figures, open_elsewhere, open_program }
-import ./rules/clause { Clause }
+import ../rules/clause { Clause }
+import ./page_helpers { captions_at, figures, open_elsewhere, open_program }
 
 with test_tabs
 

@@ -1,8 +1,8 @@
 // What the page shows and reports where a transcript has several sentences.
 import test_tabs { css, open_tab }
-import ./page_tests/page_helpers { figures, lines_at, open_program }
-import ./rules/clause { Clause }
-import ./rules/helpers { filler, town }
+import ../rules/clause { Clause }
+import ../rules/helpers { town }
+import ./page_helpers { figures, lines_at, open_program }
 
 with test_tabs
 
@@ -60,52 +60,6 @@ test "a clause can be kept to a sentence's start, and then can't have an Only af
   )
 }
 
-test "a sentence keeps its capital, and is judged with it" {
-  clauses = [
-    filler,
-    Clause { id: 3, heard: "counsel", replacement: "council" },
-    Clause { id: 4, heard: "eye phone", replacement: "iPhone" },
-  ]
-
-  tab = open_program(
-    clauses,
-    "0 Counsel tax is up. Um, the Counsel agrees. Eye phone sales fell. Um, um, counsel rents rose. counsel says so",
-    "Council tax is up. The council agrees. iPhone sales fell. Council rents rose. council says so",
-  )
-
-  expect [3850, 6650].map(time => lines_at(tab, time)) == [
-    ["Council tax is up. The council", "agrees. iPhone sales fell."],
-    ["Council rents rose. council says", "so"],
-  ]
-
-  expect figures(tab)[1..3] == ["0", "100%"]
-  expect tab.is_visible("0 left to fix")
-}
-
-test "the next speaker's first word ends the wait, and a removed dash moves on" {
-  srt = "1\n00:00:01,000 --> 00:00:04,000\n- At seven\n- Oaks fell\n\n2\n00:00:05,000 --> 00:00:06,500\n- Um, where?\n"
-  tab = open_program([town, filler], srt)
-  expect [2999, 3000, 5999, 6000].map(time => lines_at(tab, time)) == [
-    ["- At"],
-    ["- At seven - Oaks"],
-    ["- At seven - Oaks fell"],
-    ["- At seven - Oaks fell - Where?"],
-  ]
-}
-
-test "a removal's full stop is added when it's heard, even to a full line" {
-  tab = open_program([filler], "0 The storm has closed the highway um. Um. Is it, um? Yes")
-  expect [1750, 2099, 2100, 2450, 3850].map(time => lines_at(tab, time)) == [
-    ["The storm has closed the highway"],
-    ["The storm has closed the highway"],
-    ["The storm has closed the highway."],
-    ["The storm has closed the highway."],
-    ["The storm has closed the highway.", "Is it, Yes"],
-  ]
-
-  expect tab.texts(css(".shown text"))[5..8] == ["highway", "(only “.”)", "(nothing)"]
-}
-
 test "the trial offers no exception from another sentence" {
   heard = "It rained. Seven oaks came down"
   tab = open_program([town], "0 {heard}", heard)
@@ -124,14 +78,6 @@ test "a miss that spans two sentences says so, and offers no clause" {
   expect tab.texts(css(".findings .verdict")) == ["Missed"]
   expect tab.texts(css(".findings .late")).join("") == note
   expect tab.texts(css(".findings tbody tr > :last-child button")).join("") == offer
-}
-
-test "a misheard word that only gained a capital offers a clause, which fixes it" {
-  tab = open_program([filler], "0 Um, counsel tax is up", "Council tax is up")
-  tab.click("Write clause for 0:00.3")
-  expect tab.value("When it hears") == "counsel" and tab.value("Show instead") == "Council"
-  tab.click("Save")
-  expect figures(tab)[..3] == ["2", "0", "100%"]
 }
 
 // The words come 70 pixels apart, and a mark is 12 pixels after its word.

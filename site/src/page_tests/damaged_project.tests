@@ -1,6 +1,6 @@
 // What the page does when the project that's stored can't be read.
 import test_tabs { BrowserTab, css, open_tab }
-import ./page_tests/page_helpers { stored_text }
+import ./page_helpers { stored_text }
 
 with test_tabs
 
