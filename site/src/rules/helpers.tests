@@ -2,6 +2,10 @@
 import random
 import ./clause { Clause }
 import ./matching { Neighbors, Pattern }
+import ./project { Program }
+import ./review { Finding, Recording, Review }
+import ./sample { kent }
+import ./trial
 import ./words
 
 pub const town = Clause { id: 1, heard: "seven oaks", replacement: "Sevenoaks" }
@@ -38,6 +42,22 @@ pub fn timed(text: Str) -> List<words.Word> {
     (spoken, at) = word.cut('@')
     words.Word { text: spoken, at: at?.to_int() else panic("a word needs a time") }
   })
+}
+
+// A program as the page would read it, with the usual abbreviations.
+pub fn recorded(lines: Str, corrected: Str, counts_capitals: Bool = true) -> Recording {
+  program = Program { name: "News", transcript: lines, corrected, counts_capitals }
+  program.recording(kent.abbreviations)
+}
+
+pub fn first_mistake(recording: Recording, clauses: [Clause]) -> Finding {
+  Review(recording, clauses, 900).findings.first_where(it => it.verdict is not :right | :fixed)
+    else panic("it has a mistake")
+}
+
+// The clause that Write clause offers for a program's first miss.
+pub fn suggestion(recording: Recording) -> Clause {
+  trial.suggested_clause(first_mistake(recording, []), recording) else panic("it can be fixed")
 }
 
 // A slow model. Cell `[i][j]` is the fewest changes between the first `i` words and the first `j`.

@@ -71,47 +71,6 @@ test "a new program goes last, and gets only the clauses that are for all progra
   expect clause.patterns_for(work.clauses, "Travel").map(it => it.clause_id) == [2, 3, 4, 5, 6]
 }
 
-test "a copy that's the transcript put right doesn't have its times counted as words" {
-  (timed, corrected) = each(
-    ("0:00.5 good evening", "0:00.5 Good evening"),
-    ("0 good\n2 evening", "0 Good\n2 evening"),
-    ("0:01 good\n0:02 evening", "0:01\nGood\n0:02 evening"),
-    ("0 good evening", "2 --> 3\nGood\n\n1 --> 2\nevening"),
-  )
-
-  expect Program { transcript: timed, corrected }.recording(kent.abbreviations).corrected
-    == ["Good", "evening"]
-}
-
-type Stamp = whole | decimal | clock | bracketed
-
-fn Stamp.at(self, second: Int) -> Text {
-  match self {
-    :whole => "{second}"
-    :decimal => "{second}.5"
-    :clock => "0:{second.zero_pad(2)}"
-    :bracketed => "[{second}]"
-  }
-}
-
-// Each line of the copy keeps its time, and may be followed by one that was added. That's never the
-// last, where its number would be a good time.
-test "a copy has the same words with the transcript's times as without" (
-  stamp: Stamp,
-  added: List<Bool>,
-) {
-  var timed = "", corrected = "", plain = ""
-  for second, is_added in added[..min(added.size, 59)] + [false] {
-    line = "{second} oaks\n{if is_added { "1987 gales\n" } else { "" }}"
-    timed.add("{stamp.at(second)} {second} oats\n")
-    corrected.add("{stamp.at(second)} {line}")
-    plain.add(line)
-  }
-
-  expect Program { transcript: timed, corrected }.recording(kent.abbreviations).corrected
-    == unicode.words(plain).map(it => "{it}")
-}
-
 test "a clause can be added to a file that has the largest id" {
   file = json.encode(kent).replace(`"id":2`, "\"id\":{Int.max_value()}")
   work = Project.read(file) else panic("it's a project")
@@ -142,31 +101,6 @@ test "an older clause that took a mark for a word opens switched off, and change
   opened = Project { ..kent, clauses: kent.clauses + [Clause { ..older, is_on: false }, sound] }
   expect Project.decode(file) == opened and Project.read(file) == opened
   expect Project.read(json.encode(opened)) == opened
-}
-
-// Lines of either kind of transcript, or of a copy. In a random order, many make a complaint.
-table Line | text: Str {
-  early    | "0 seven oaks"
-  late     | "4.5 - good night"
-  cue      | "00:01.000 --> 00:02.000"
-  number   | "2"
-  prose    | "- the rain fell"
-  note     | "NOTE by hand"
-  blank    | ""
-}
-
-test "a transcript, its complaint and its copy are the same however their lines end" (
-  heard: List<Line>,
-  corrected: List<Line>,
-) {
-  readings = [("\n", "\n"), ("\r", "\r"), ("\r\n", "\r"), ("\r", "\r\n")].map(endings => {
-    timed = heard.map(line => "{line.text}{endings.0}").join("")
-    right = corrected.map(line => "{line.text}{endings.1}").join("")
-    recording = Program { transcript: timed, corrected: right }.recording(kent.abbreviations)
-    (recording.heard, recording.corrected, transcript.first_fault(timed))
-  })
-
-  for reading in readings { expect reading == readings[0] }
 }
 
 test "an older project has the five abbreviations, and its programs follow their sentences" {

@@ -1,4 +1,4 @@
-import ./helpers { long_texts, plain_errors, plain_table, timed }
+import ./helpers { long_texts, plain_errors, plain_table, recorded, timed, town }
 import ./project { Program }
 
 const clauses = [
@@ -51,10 +51,10 @@ test "two clauses that share a finding both have it in their tallies" {
 }
 
 test "capitals count only if the program says so" {
-  town = [Clause { id: 1, heard: "deal", replacement: "Deal" }]
-  expect Review(Recording("News", timed("deal@0"), "Deal", true), town, 0).tally
+  deal = [Clause { id: 1, heard: "deal", replacement: "Deal" }]
+  expect Review(Recording("News", timed("deal@0"), "Deal", true), deal, 0).tally
     == Tally { fixed: 1 }
-  expect Review(Recording("News", timed("deal@0"), "Deal", false), town, 0).tally == Tally {}
+  expect Review(Recording("News", timed("deal@0"), "Deal", false), deal, 0).tally == Tally {}
 }
 
 test "words that were never heard are missed, even at the end" {
@@ -76,14 +76,7 @@ test "the tally at each limit is that of a full review" (limits: List<u8>) {
     == scaled.map(limit => Review(bulletin(), clauses, limit).tally)
 }
 
-const towns = [
-  Clause { id: 1, heard: "seven oaks", replacement: "Sevenoaks" },
-  Clause { id: 2, heard: "made stone", replacement: "Maidstone" },
-]
-
-fn recorded(lines: Str, corrected: Str, counts_capitals: Bool = true) -> Recording {
-  Program { name: "News", transcript: lines, corrected, counts_capitals }.recording([])
-}
+const towns = [town, Clause { id: 2, heard: "made stone", replacement: "Maidstone" }]
 
 fn accuracies(recording: Recording) -> Text {
   (heard, shown) = Review(recording, towns, 900).accuracy(recording) else panic("it has a copy")
@@ -91,7 +84,7 @@ fn accuracies(recording: Recording) -> Text {
 }
 
 test "a clause is late only if it would have matched within its sentence" {
-  town = [Clause { ..towns[0], never_after: ["dug"], never_before: ["fell"] }]
+  excepted = [Clause { ..town, never_after: ["dug"], never_before: ["fell"] }]
   (lines, is_late) = each(
     ("0 seven\n3 oaks", true),
     ("0 seven\n3 - oaks", false),
@@ -100,7 +93,7 @@ test "a clause is late only if it would have matched within its sentence" {
     ("0 seven oaks\n3 - fell", true),
   )
 
-  findings = Review(recorded(lines, "Sevenoaks"), town, 900).findings
+  findings = Review(recorded(lines, "Sevenoaks"), excepted, 900).findings
   expect findings.any(it => it.late_clause_id == 1) == is_late
 }
 

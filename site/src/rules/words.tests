@@ -1,3 +1,8 @@
+import ./clause { Clause }
+import ./helpers { recorded, suggestion, town }
+import ./review { Review, Tally }
+import ./trial { Trial }
+
 test "a key ignores capitals and the punctuation around a word" {
   expect key("“Oaks,”") == "oaks"
   expect key("King’s") == key("king's")
@@ -94,11 +99,6 @@ test "a word loses a comma only if that's its last mark, and loses just the one"
   expect without_comma(kept) == kept
 }
 
-test "a single dot is part of a word only straight before its first digit" {
-  expect phrase(".5 (.5) ….5 ..5 ...5 …5 . 5 .five 5.")
-    == [".5", ".5", ".5", "5", "5", "5", "5", "five", "5"]
-}
-
 test "the dots before a replaced word neither give its replacement a point nor take one" {
   expect punctuated(".5", "...point", "five") == "... .5"
   expect punctuated("5", ".five", ".five") == ". 5"
@@ -123,6 +123,66 @@ test "a sign is part of its word" {
   }
 }
 
+test "a single dot is part of a word only straight before its first digit" {
+  expect phrase(".5 (.5) ….5 ..5 ...5 …5 . 5 .five 5.")
+    == [".5", ".5", ".5", "5", "5", "5", "5", "five", "5"]
+}
+
 test "the dots of other scripts can be a decimal point too" {
   expect phrase("．５ ·5 ．．５ 5．") == ["．５", "·5", "５", "5"]
+}
+
+// Marks that can open a figure, and leave it the same figure.
+table Lead | text: Str {
+  bracket  | "("
+  quote    | "“"
+  dots     | "..."
+  ellipsis | "…"
+  dash     | "—"
+}
+
+table Figure | text: Str {
+  whole      | "5"
+  fraction   | ".5"
+  small      | ".05"
+  mixed      | "0.5"
+  negative   | "-.5"
+  arabic     | "٥"
+  arabic_bit | ".٥"
+}
+
+// An ellipsis would run into a figure's point, so there it's written apart.
+fn led(marks: [Lead], figure: Figure) -> Text {
+  lead = marks.map(it => it.text).join("")
+  gap = if lead.ends_with(".") and figure.text.starts_with(".") { " " } else { "" }
+  "{lead}{gap}{figure.text}"
+}
+
+test "whatever marks are around two figures, they count as the same only if they are" (
+  said: Figure,
+  meant: Figure,
+  heard_lead: List<Lead>,
+  copy_lead: List<Lead>,
+) {
+  (heard, corrected) = ("{led(heard_lead, said)}, up", "{led(copy_lead, meant)} up.")
+  recording = recorded("0 {heard}", corrected)
+  is_same = said == meant
+  expect Review(recording, [], 900).tally.left == (if is_same { 0 } else { 1 })
+  expect Trial(Clause { heard: meant.text }, [], [recording], 900).uses
+    == (if is_same { 1 } else { 0 })
+
+  // An exception tells them apart too, where a dash has joined them to another word.
+  excepted = Clause { ..town, never_after: [meant.text], never_before: [meant.text] }
+  for joined in ["up—{said.text} seven oaks", "seven oaks {said.text}—up"] {
+    expect Trial(excepted, [], [recorded("0 {joined}", "")], 3000).uses
+      == (if is_same { 0 } else { 1 })
+  }
+
+  // The clause that's offered shows the copy's figure.
+  if is_same { return }
+  suggested = suggestion(recording)
+  report = Review(recording, [suggested], 900)
+  expect report.tally == Tally { fixed: 1 }
+  expect report.captions.shown[0].text.replace(" ", "")
+    == "{heard_lead.map(it => it.text).join("")}{meant.text},"
 }
