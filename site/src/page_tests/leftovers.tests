@@ -97,3 +97,27 @@ test "a removal's full stop is added when it's heard, even to a full line" {
 
   expect tab.texts(css(".shown text"))[5..8] == ["highway", "(only “.”)", "(nothing)"]
 }
+
+test "a removal's dash, quotes, capital and ending marks all go to the replacements beside it" {
+  clauses = [
+    town,
+    Clause { ..filler, takes_comma: true },
+    Clause { id: 3, heard: "dr.", replacement: "doctor" },
+  ]
+
+  tab = open_program(clauses, "0 Yes.\n1 - \"Um, dr. Lee of seven oaks, um?\"")
+  expect [1699, 1700, 3449, 3450].map(time => captions_at(tab, time))
+    == ["Yes.", `Yes. - "Doctor`, `Yes. - "Doctor Lee of`, `Yes. - "Doctor Lee of Sevenoaks?"`]
+
+  expect figures(tab) == ["0.70 s", "2 of 8"]
+}
+
+test "quotes around just a removal go with it, and its capital and full stop stay" {
+  (heard, expected) = each((`"Um," he said.`, "He said."), (`She said "um".`, "She said."))
+  expect last_captions(heard, takes_comma: each(false, true)) == expected
+}
+
+test "a removal's bracket follows the comma before it, unless it takes that" {
+  (takes_comma, expected) = each((false, "It was (fine,) today"), (true, "It was (fine) today"))
+  expect last_captions("It was (fine, um) today", takes_comma) == expected
+}

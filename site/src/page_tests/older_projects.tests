@@ -1,7 +1,9 @@
 // What the page makes of a project that an earlier version saved, whether it's stored or in a file.
-import test_tabs { BrowserTab, css }
+import json
+import test_tabs { BrowserTab, css, open_tab }
 import ../rules/clause { Clause }
-import ../rules/helpers { town }
+import ../rules/helpers { filler, town }
+import ../rules/project { Program, Project }
 import ./page_helpers { captions_at, open_file, open_program, stored_text }
 
 with test_tabs
@@ -47,4 +49,26 @@ test "an older transcript with a fault after a carriage return opens, and says w
   expect tab.value("Timed transcript") == "0 in seven oaks\nthe rain fell"
   tab.press("escape")
   expect tab.count(css("dialog")) == 0
+}
+
+// Opens a file from the sample. Its first clause hears these marks, and its second "um".
+fn open_file_hearing(marks: Str) -> BrowserTab {
+  programs = [Program { name: "News", transcript: "0 um yes" }]
+  clauses = [Clause { id: 1, heard: marks }, filler]
+  tab = open_tab("/")
+  open_file(tab, json.encode(Project { programs, clauses, limit: 2000 }))
+  tab
+}
+
+test "a file is refused if it has a clause that no version could have saved" {
+  tab = open_file_hearing("...")
+  expect tab.has_text(css(".toast"), "That isn’t a project file.")
+  expect tab.texts(css(".channel")) == ["Evening News"] and tab.count(css(".clause")) == 6
+  expect stored_text(tab) is none
+}
+
+test "a file's clause that was once allowed is switched off, and the next still matches" {
+  tab = open_file_hearing("「」")
+  expect not tab.is_checked("Use 「」 → nothing") and tab.is_checked("Use um → nothing")
+  expect tab.texts(css(".clauses li:nth-child(2) .effect span")) == ["1 match"]
 }

@@ -4,7 +4,8 @@ import random
 import test_tabs { BrowserTab, css, open_tab }
 import ../rules/clause { Clause }
 import ../rules/project { Limit, Program, Project }
-import ./page_helpers { open_project, stored_text }
+import ../rules/sample { kent }
+import ./page_helpers { open_project, save_file, stored_text }
 
 with test_tabs
 
@@ -68,6 +69,16 @@ test "the tab that's behind says so, and neither side's work goes until that's a
     expect tab.is_checked("Use deal → Deal") != keeps_own
     expect tab.is_checked("Use um → nothing") != keeps_own
   }
+}
+
+test "the tab that's behind saves its own project as a file, and that settles nothing" {
+  set_time_limit(3m)
+  (first, second) = tabs_at_odds()
+  theirs = stored_text(second)
+  clauses = kent.clauses.map(it => Clause { ..it, is_on: it.title() != "deal → Deal" })
+  expect Project.read(save_file(first)) == Project { ..kent, clauses }
+  expect stored_text(second) == theirs and theirs?.contains(corrections) == true
+  expect first.is_visible(notice)
 }
 
 test "agreeing to save over one piece of work doesn't cover the next, if the save fails" {

@@ -1,5 +1,6 @@
 import test_tabs { BrowserTab, css, open_tab, role }
-import ../page_tests/page_helpers { captions_at, figures, open_project }
+import ../page_tests/page_helpers { captions_at, figures, open_program, open_project }
+import ../rules/helpers { town }
 import ../rules/project { Program, Project }
 
 with test_tabs
@@ -99,6 +100,17 @@ test "each condition narrows a clause, even if it's saved without pressing Enter
   tab.type(field, phrase)
   tab.click("Save")
   expect tab.texts(css(".findings .excerpt.tone-missed"))[1..] == [still_missed]
+}
+
+test "double quotes keep a condition that has a comma as one entry" {
+  tab = open_program([town], "0 10,000 seven oaks and 10 seven oaks")
+  tab.click("Edit seven oaks → Sevenoaks")
+  tab.type("Never after", `"10,000"`)
+  tab.press("enter")
+  expect tab.count(css(".chip")) == 1
+  tab.click("Save")
+  expect tab.texts(css(".clause small:not(.effect)")) == [`Never after "10,000"`]
+  expect captions_at(tab, 2100) == "10,000 seven oaks and 10 Sevenoaks"
 }
 
 test "a clause that makes no sense can't be saved" {

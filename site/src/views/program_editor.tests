@@ -126,3 +126,15 @@ test "a complaint about a file whose lines end in carriage returns names the rig
   expect tab.is_visible("Line 4 needs to begin with a time, such as 0:04.5.")
   expect not tab.has_text(css(".source:first-child"), "U+000D")
 }
+
+test "a file that isn't UTF-8 is refused, and leaves nothing to ask about" {
+  tab = open_tab("/")
+  tab.click("Edit program")
+  before = tab.value("Corrected copy")
+  tab.add_file("copy.txt", "text/plain", [0x63, 0x61, 0x66, 0xe9])
+  tab.drop_files(css(".source:last-child"), ["copy.txt"])
+  expect tab.has_text(css(".toast"), "That file isn’t UTF-8 text.")
+  expect tab.value("Corrected copy") == before
+  tab.press("escape")
+  expect tab.count(css("dialog")) == 0
+}
