@@ -1,5 +1,6 @@
 // Takes a transcript a word at a time, holds words back while a better match is possible or their
 // comma may go, and releases them to the screen. The page's rules are the claims on Captioner.
+import ./capitals
 import ./comma { Fate }
 import ./leftovers
 import ./matching { Contest, Pattern }
@@ -228,7 +229,7 @@ pub spec fn shows_winner(
 }
 
 spec fn less_comma(release: Release, text: Text) -> Text {
-  if release.lost_comma { words.without_comma(text) } else { text }
+  if release.lost_comma { comma.without_comma(text) } else { text }
 }
 
 // A sentence's first word shown has the capital of its first word heard, and any word has the
@@ -237,13 +238,13 @@ spec fn shows(release: Release, own: Text, earlier: [Release], heard: [Word]) ->
   if own.is_empty() { return release.text.is_empty() }
   removed_from = earlier.find_last_where(has_words).map(at => earlier[at].to) else 0
   is_first = removed_from <= release.sentence_start
-  has_capital = is_first and words.begins_with_capital(heard[release.sentence_start].text)
+  has_capital = is_first and capitals.begins_with_capital(heard[release.sentence_start].text)
   removed_from <= release.from
     and release.text == less_comma(
       release,
       words.with_dash_from(
         heard[removed_from..release.from],
-        opened(left_open(earlier), if has_capital { words.capitalized(own) } else { own }),
+        opened(left_open(earlier), if has_capital { capitals.capitalized(own) } else { own }),
       ),
     )
 }
@@ -354,7 +355,7 @@ fn has_comma_to_lose(patterns: [Pattern], winner: Size?, held: [Word]) -> Bool {
   proved require can_release(patterns, winner, held)
 
   last = held[match_size(patterns, winner) - 1].text
-  if words.without_comma(last) == last { return false }
+  if comma.without_comma(last) == last { return false }
   pattern = patterns[winner else return true]
   unclosed = words.punctuated(pattern.replacement, held[0].text, "", pattern.apostrophes)
   wording(patterns, winner, held) != unclosed
@@ -437,7 +438,7 @@ fn Captioner.release(edit self, contest: Contest) {
     if @last_with_words is not none { closing = left.closing }
   } else {
     text = @fitted(text)
-    if lost_comma { text = words.without_comma(text) }
+    if lost_comma { text = comma.without_comma(text) }
     @last_with_words = @shown.size
   }
 
@@ -477,8 +478,9 @@ fn Captioner.loses_comma(self, winner: Size?, to: Size) -> Bool {
 // a removal has left.
 fn Captioner.fitted(self, take text: Text) -> Text {
   removed_from = @last_with_words.map(at => @shown[at].to) else 0
-  if removed_from <= @sentence_start and words.begins_with_capital(@heard[@sentence_start].text) {
-    text = words.capitalized(text)
+  if removed_from <= @sentence_start
+      and capitals.begins_with_capital(@heard[@sentence_start].text) {
+    text = capitals.capitalized(text)
   }
 
   words.with_dash_from(@heard[removed_from..@first_held], opened(left_open(@shown), text))
@@ -690,7 +692,7 @@ pub proof fn comma_goes_only_with_a_removal(captioner: Captioner, index: Size) {
   require index < captioner.shown.size and captioner.shown[index].lost_comma
 
   spec (shown, to) = (captioner.shown, captioner.shown[index].to)
-  claim words.without_comma(captioner.heard[to - 1].text) != captioner.heard[to - 1].text
+  claim comma.without_comma(captioner.heard[to - 1].text) != captioner.heard[to - 1].text
   claim index + 1 < shown.size and shown[index + 1].from == to and shown[index + 1].text.is_empty()
   claim not sentences.is_break(captioner.heard, to)
   claim shown[index + 1].contest.winner is some(winner) and captioner.patterns[winner].takes_comma

@@ -54,7 +54,7 @@ test "punctuation that stands alone is dealt with as part of its word" {
   )
 
   town = [pattern("seven oaks", "Sevenoaks", never_before: ["fell"])]
-  shown = replay(town, 500, words.with_marks_joined(timed(heard))).shown
+  shown = replay(town, 500, transcript.with_marks_joined(timed(heard))).shown
   expect shown.map(it => "{it.text}@{it.at}").join(" ") == expected
 }
 

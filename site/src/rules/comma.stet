@@ -1,6 +1,18 @@
 // Decides whether a comma goes with the words after it, in a sentence that is still arriving. As in
 // matching.stet, `behind` has the keys up to that place, and `ahead` those that have come since.
 import ./matching { Pattern }
+import ./punctuation
+
+// A word without the comma that's its last mark, if it has one. That may stand apart from it.
+pub fn without_comma(text: Str) -> Str {
+  claim result.is_empty() == text.is_empty()
+
+  for mark in punctuation.commas {
+    if text.strip_suffix(mark) is some(rest) and not rest.trim().is_empty() { return rest.trim() }
+  }
+
+  text
+}
 
 // While it's in doubt, a pattern that would take the comma is awaited.
 pub type Fate = stays | goes | in_doubt(awaited: Size)

@@ -46,3 +46,21 @@ test "it doesn't wait for a pattern that a higher one is sure to beat" {
   expect fate_of([filler, pattern("um", "")], "") == :in_doubt(0)
   expect fate_of([pattern("um", "", never_before: ["no"]), filler], "") == :in_doubt(1)
 }
+
+test "a word loses a comma only if that's its last mark, and loses just the one" {
+  (text, expected) = each(
+    ("is,", "is"),
+    ("是，", "是"),
+    ("はい、", "はい"),
+    ("نعم،", "نعم"),
+    ("is ,", "is"),
+    ("“no”,", "“no”"),
+    ("Dr.,", "Dr."),
+    ("is,,", "is,"),
+  )
+
+  expect without_comma(text) == expected
+
+  kept = each("“no,”", "(no,)", "is, —", "is;", "1,000", ",")
+  expect without_comma(kept) == kept
+}

@@ -1,7 +1,7 @@
 // Decides what becomes of the brackets, quotes and ending marks of words that are removed.
 import ./punctuation { is_ending_mark }
 import ./sentences
-import ./words { Word }
+import ./words { Marked, Word }
 
 // The `opening` marks go to the next word shown, and the `closing` ones are added after the last.
 pub type Leftovers { pub readonly opening: List<Char>, pub readonly closing: List<Char> = [] }
@@ -32,7 +32,7 @@ fn Leftovers.add(edit self, removed: Word, keeps_ending: Bool) {
   claim @closing.filter(is_ending_mark)
     == (old @closing).filter(is_ending_mark) + (if keeps_ending { due } else { [] })
 
-  (opening, inner, _) = words.split_marks(removed.text)
+  Marked { opening, inner, .. } = words.split_marks(removed.text)
   for char in opening.chars { @place(char, is_in_front: true) }
 
   // A pair may begin or end inside the word, as in "word(s)".

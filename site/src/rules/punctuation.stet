@@ -58,6 +58,12 @@ pub fn is_ending_mark(char: Char) -> Bool {
   char is '.' | '?' | '!' | '。' | '？' | '！' | '।' | '۔' | '؟'
 }
 
+// The commas that a removal can take from the word before it.
+pub const commas = [",", "，", "、", "،"]
+
+// The single quotes that can also stand for a missing letter.
+pub const apostrophes = ["'", "’", "‘"]
+
 // The dots that can be a decimal point.
 pub fn is_dot(char: Char) -> Bool { char is '.' | '．' | '﹒' | '․' | '·' }
 

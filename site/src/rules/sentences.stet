@@ -1,7 +1,7 @@
 // Finds where a transcript's sentences end. It sees only the heard words, and no clause.
 import unicode
-import ./punctuation
-import ./words { Word, is_in_order }
+import ./punctuation { is_hyphen }
+import ./words { Marked, Word, is_in_order }
 
 // What follows a full stop at the start of these marks, unless it begins an ellipsis.
 fn after_stop(marks: Str) -> Str? {
@@ -10,7 +10,9 @@ fn after_stop(marks: Str) -> Str? {
 }
 
 // Whether a full stop touches the end of a text's words.
-pub fn has_touching_stop(text: Str) -> Bool { after_stop(words.split_marks(text).2) is not none }
+pub fn has_touching_stop(text: Str) -> Bool {
+  after_stop(words.split_marks(text).closing) is not none
+}
 
 // A word such as "네" is one letter too, but its script has no capitals, and so no initials.
 fn is_initial(text: Str) -> Bool {
@@ -36,7 +38,7 @@ fn is_in_ellipsis(before: Str, after: Str) -> Bool {
 
 // A word's closing marks, without the dots of an ellipsis or an abbreviation's stop.
 pub fn closing_marks(word: Word) -> List<Char> {
-  closing = words.split_marks(word.text).2
+  closing = words.split_marks(word.text).closing
   var found = List<Char>(), passed = "", rest = closing
   if word.has_abbreviation_stop { rest = after_stop(closing) else closing }
   loop {
@@ -55,6 +57,18 @@ pub fn ending_marks(word: Word) -> List<Char> {
   closing_marks(word).filter(punctuation.is_ending_mark)
 }
 
+// The lone hyphens that go with a text's first word. It's empty if there are none.
+pub fn speakers_dash(text: Str) -> Text {
+  Marked { opening, inner, .. } = words.split_marks(text)
+  lone = if inner.is_empty() {
+    opening
+  } else {
+    unicode.split_suffix_where(opening, char => char != ' ').0
+  }
+
+  words.tidy(unicode.split_where(lone, char => not is_hyphen(char)).join(" "))
+}
+
 // Marks a transcript's sentences. Unless they're followed, it's all one, which its last word ends.
 pub fn marked(heard: [Word], abbreviations: [Text], is_followed: Bool) -> List<Word> {
   proved require is_in_order(heard)
@@ -62,7 +76,7 @@ pub fn marked(heard: [Word], abbreviations: [Text], is_followed: Bool) -> List<W
   claim every i, word in result { word.text == heard[i].text and word.at == heard[i].at }
   claim every i, word in result {
     word.ends_sentence == (i == heard.size - 1 or (is_followed and ending_marks(word).size > 0))
-      and word.interrupts == (is_followed and words.speakers_dash(word.text) != "")
+      and word.interrupts == (is_followed and speakers_dash(word.text) != "")
   }
 
   listed = abbreviations.map(it => words.key(it))
@@ -71,7 +85,7 @@ pub fn marked(heard: [Word], abbreviations: [Text], is_followed: Bool) -> List<W
     Word {
       ..word,
       ends_sentence: i == heard.size - 1 or (is_followed and not ending_marks(word).is_empty()),
-      interrupts: is_followed and not words.speakers_dash(word.text).is_empty(),
+      interrupts: is_followed and not speakers_dash(word.text).is_empty(),
     }
   })
 }

@@ -1,6 +1,7 @@
 // Reads a timed transcript: either lines that each begin with a time, or SRT or WebVTT cues.
 import html
 import unicode
+import ./punctuation { is_hyphen, is_opening }
 import ./words { Millis, Word, is_in_order }
 
 // The words of a line that has only a start time arrive this far apart, which is a newsreader's
@@ -40,7 +41,7 @@ pub fn read(text: Str) -> List<Word> fails Unreadable {
     heard.append(passage.timed_words(room))
   }
 
-  words.with_marks_joined(heard, line_starts(passages))
+  with_marks_joined(heard, line_starts(passages))
 }
 
 // How many words and marks come before each line, including each line of a cue.
@@ -54,6 +55,40 @@ fn line_starts(passages: [Passage]) -> Set<Int> {
   }
 
   starts
+}
+
+// Whether some marks that stand alone belong to the word after them.
+fn leads_word(marks: Str, has_word_on_line: Bool) -> Bool {
+  (marks.chars.any(is_opening) and marks.chars.all(char => is_opening(char) or is_hyphen(char)))
+    or (marks.chars.any(is_hyphen) and not has_word_on_line)
+}
+
+// A mark that stands alone becomes part of the word before it, or of the next if it opens something
+// or is a speaker's dash. `line_starts` has the position at which each line begins.
+pub fn with_marks_joined(heard: [Word], line_starts: Set<Int> = Set()) -> List<Word> {
+  proved require is_in_order(heard)
+  claim is_in_order(result)
+
+  var joined = List<Word>(), waiting = "", has_word_on_line = false
+  for i, word in heard {
+    if line_starts.has(i) { has_word_on_line = false }
+    if not words.bare(word.text).is_empty() {
+      joined.push(Word { ..word, text: "{replace(edit waiting, "")}{word.text}" })
+      has_word_on_line = true
+    } else if joined.is_empty()
+        or not waiting.is_empty()
+        or leads_word(word.text, has_word_on_line) {
+      waiting.add("{word.text} ")
+    } else {
+      joined[joined.size - 1].text.add(" {word.text}")
+    }
+  }
+
+  // These marks had no word after them.
+  if waiting.is_empty() { return joined }
+  if joined.is_empty() { return [Word { ..heard[0], text: waiting.trim() }] }
+  joined[joined.size - 1].text.add(" {waiting.trim()}")
+  joined
 }
 
 pub fn first_fault(text: Str) -> Unreadable? {

@@ -1,6 +1,7 @@
 // Words, and what it takes for two of them to count as the same.
 import unicode
-import ./punctuation { is_dash, is_hyphen, is_opening, is_punctuation }
+import ./punctuation { is_dash, is_hyphen, is_punctuation }
+import ./sentences
 
 // A time in a transcript, or a length of time, in milliseconds.
 pub type Millis = Int where it >= 0
@@ -68,21 +69,22 @@ pub fn bare(text: Str) -> Str {
   trimmed(rest, is_punctuation)
 }
 
-// What opens a text, its bare words, and what closes it.
-pub fn split_marks(text: Str) -> (Str, Str, Str) {
+// The marks that open a text, its bare words, and the marks that close it.
+pub data Marked { opening: Str, inner: Str, closing: Str }
+
+// A text that has no word is all opening marks.
+pub fn split_marks(text: Str) -> Marked {
   inner = bare(text)
   if not inner.is_empty() and text.cut_text(inner) is (opening, some(closing)) {
-    (opening, inner, closing)
+    Marked { opening, inner, closing }
   } else {
-    (text, "", "")
+    Marked { opening: text, inner: "", closing: "" }
   }
 }
 
-const apostrophes = ["'", "’", "‘"]
-
 // The one apostrophe that a text starts with, which may be empty, and then the rest.
 fn split_first_apostrophe(text: Str) -> (Str, Str) {
-  for mark in apostrophes {
+  for mark in punctuation.apostrophes {
     if text.strip_prefix(mark) is some(rest) { return (mark, rest) }
   }
 
@@ -91,7 +93,7 @@ fn split_first_apostrophe(text: Str) -> (Str, Str) {
 
 // The rest of a text, and then the one apostrophe that it ends with, which may be empty.
 fn split_last_apostrophe(text: Str) -> (Str, Str) {
-  for mark in apostrophes {
+  for mark in punctuation.apostrophes {
     if text.strip_suffix(mark) is some(rest) { return (rest, mark) }
   }
 
@@ -117,7 +119,7 @@ pub fn names_stop(typed: Str) -> Bool {
 
 // The apostrophes that touch a text's words at its start and at its end. Either may be empty.
 pub fn touching_apostrophes(text: Str) -> (Str, Str) {
-  (opening, _, closing) = split_marks(text)
+  Marked { opening, closing, .. } = split_marks(text)
   (split_last_apostrophe(opening).1, split_first_apostrophe(closing).0)
 }
 
@@ -192,39 +194,14 @@ pub fn has_newer_marks(text: Str) -> Bool {
     or text.chars.any(char => is_punctuation(char) and not punctuation.was_always_punctuation(char))
 }
 
-// The lone hyphens that go with a text's first word. It's empty if there are none.
-pub fn speakers_dash(text: Str) -> Text {
-  (opening, inner, _) = split_marks(text)
-  lone = if inner.is_empty() {
-    opening
-  } else {
-    unicode.split_suffix_where(opening, char => char != ' ').0
-  }
-
-  tidy(unicode.split_where(lone, char => not is_hyphen(char)).join(" "))
-}
-
 // Gives a text the first speaker's dash among the removed words, unless it has one.
 pub fn with_dash_from(removed: [Word], take text: Text) -> Text {
   claim if removed.is_empty() { result == old text }
   claim result.size >= (old text).size
 
   for word in removed {
-    dash = speakers_dash(word.text)
-    if not dash.is_empty() and speakers_dash(text).is_empty() { return "{dash} {text}" }
-  }
-
-  text
-}
-
-const commas = [",", "，", "、", "،"]
-
-// A word without the comma that's its last mark, if it has one. That may stand apart from it.
-pub fn without_comma(text: Str) -> Str {
-  claim result.is_empty() == text.is_empty()
-
-  for mark in commas {
-    if text.strip_suffix(mark) is some(rest) and not rest.trim().is_empty() { return rest.trim() }
+    dash = sentences.speakers_dash(word.text)
+    if not dash.is_empty() and sentences.speakers_dash(text).is_empty() { return "{dash} {text}" }
   }
 
   text
@@ -232,71 +209,19 @@ pub fn without_comma(text: Str) -> Str {
 
 // Whether a text ends in a word, with at most some quotes, brackets or apostrophes after it.
 pub fn can_take_ending(text: Str) -> Bool {
-  (_, inner, closing) = split_marks(text)
+  Marked { inner, closing, .. } = split_marks(text)
   not inner.is_empty()
     and closing.chars.all(char => char == ' ' or punctuation.is_bracket_or_quote(char))
 }
 
-fn is_capital(char: Char) -> Bool { unicode.lower_char(char) != char }
-
-fn first_char(text: Str) -> Char? {
+pub fn first_char(text: Str) -> Char? {
   for char in text.chars { return char }
 
   none
 }
 
-pub fn begins_with_capital(text: Str) -> Bool {
-  first_char(bare(text)) is some(char) and is_capital(char)
-}
-
-// Gives a text's first word a capital, unless it has one anywhere, or begins with no letter.
-pub fn capitalized(text: Str) -> Text {
-  claim if begins_with_capital(text) { result == text }
-  claim text.is_empty() or not result.is_empty()
-
-  if begins_with_capital(text) { return text }
-  (opening, inner, closing) = split_marks(text)
-  first = first_char(inner) else return text
-  if not unicode.is_letter(first) or inner.cut(' ').0.chars.any(is_capital) { return text }
-  "{opening}{unicode.title_char(first)}{inner["{first}".size..]}{closing}"
-}
-
 // Trims a text, and leaves one space between its words.
 pub fn tidy(text: Str) -> Text { unicode.words(text).join(" ") }
-
-// Whether some marks that stand alone belong to the word after them.
-fn leads_word(marks: Str, has_word_on_line: Bool) -> Bool {
-  (marks.chars.any(is_opening) and marks.chars.all(char => is_opening(char) or is_hyphen(char)))
-    or (marks.chars.any(is_hyphen) and not has_word_on_line)
-}
-
-// A mark that stands alone becomes part of the word before it, or of the next if it opens something
-// or is a speaker's dash. `line_starts` has the position at which each line begins.
-pub fn with_marks_joined(heard: [Word], line_starts: Set<Int> = Set()) -> List<Word> {
-  proved require is_in_order(heard)
-  claim is_in_order(result)
-
-  var joined = List<Word>(), waiting = "", has_word_on_line = false
-  for i, word in heard {
-    if line_starts.has(i) { has_word_on_line = false }
-    if not bare(word.text).is_empty() {
-      joined.push(Word { ..word, text: "{replace(edit waiting, "")}{word.text}" })
-      has_word_on_line = true
-    } else if joined.is_empty()
-        or not waiting.is_empty()
-        or leads_word(word.text, has_word_on_line) {
-      waiting.add("{word.text} ")
-    } else {
-      joined[joined.size - 1].text.add(" {word.text}")
-    }
-  }
-
-  // These marks had no word after them.
-  if waiting.is_empty() { return joined }
-  if joined.is_empty() { return [Word { ..heard[0], text: waiting.trim() }] }
-  joined[joined.size - 1].text.add(" {waiting.trim()}")
-  joined
-}
 
 // Gives a replacement the punctuation that opened the first word it replaces and closed the last,
 // but for a named apostrophe that touches the word, or a stop there that's to be dropped. Words
@@ -309,7 +234,7 @@ pub fn punctuated(
   drops_stop: Bool = false,
 ) -> Text {
   if replacement.is_empty() { return "" }
-  (opening, marks) = (split_marks(first).0, split_marks(last).2)
+  (opening, marks) = (split_marks(first).opening, split_marks(last).closing)
   closing = if drops_stop and marks.strip_prefix(".") is some(rest) { rest } else { marks }
   closed(opened(replacement, opening, named.at_start), closing, named.at_end)
 }
@@ -318,7 +243,7 @@ pub fn punctuated(
 // it.
 fn opened(replacement: Str, opening: Str, is_named: Bool) -> Text {
   (kept, apostrophe) = split_last_apostrophe(opening)
-  (own_opening, inner, own_closing) = split_marks(replacement)
+  Marked { opening: own_opening, inner, closing: own_closing } = split_marks(replacement)
   (own_outer, own_apostrophe) = split_last_apostrophe(own_opening)
   marks = if is_named and not apostrophe.is_empty() {
     overlapped(kept, own_outer) + own_apostrophe
@@ -331,7 +256,7 @@ fn opened(replacement: Str, opening: Str, is_named: Bool) -> Text {
 
 fn closed(replacement: Str, closing: Str, is_named: Bool) -> Text {
   (apostrophe, kept) = split_first_apostrophe(closing)
-  (own_opening, inner, own_closing) = split_marks(replacement)
+  Marked { opening: own_opening, inner, closing: own_closing } = split_marks(replacement)
   (own_apostrophe, own_outer) = split_first_apostrophe(own_closing)
   marks = if is_named and not apostrophe.is_empty() {
     own_apostrophe + overlapped(own_outer, kept)

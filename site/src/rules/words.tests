@@ -1,6 +1,7 @@
 import ./clause { Clause }
 import ./helpers { recorded, suggestion, town }
 import ./review { Review, Tally }
+import ./sentences
 import ./trial { Trial }
 
 test "a key ignores capitals and the punctuation around a word" {
@@ -60,45 +61,6 @@ test "hyphens that stand apart from a word are its punctuation, and one that tou
   expect punctuated("Sevenoaks", text, text) == "{opening}Sevenoaks{closing}"
 }
 
-test "a text's first word gains a capital, unless it has one or begins with no letter" {
-  (text, expected) = each(
-    ("the Vine,", "The Vine,"),
-    ("- “élan”", "- “Élan”"),
-    ("’tis", "’Tis"),
-    ("ǆep", "ǅep"),
-    ("iPhone sales", "iPhone sales"),
-    ("5g", "5g"),
-    ("-ish", "-ish"),
-    ("ⅷ", "ⅷ"),
-    ("…", "…"),
-  )
-
-  expect capitalized(text) == expected
-}
-
-test "a word's capital is seen inside its opening marks, and only at its start" {
-  expect begins_with_capital(each("Um,", "- “Él", "ǅep"))
-  expect not begins_with_capital(each("um", "iPhone", "5G", "字", "…"))
-}
-
-test "a word loses a comma only if that's its last mark, and loses just the one" {
-  (text, expected) = each(
-    ("is,", "is"),
-    ("是，", "是"),
-    ("はい、", "はい"),
-    ("نعم،", "نعم"),
-    ("is ,", "is"),
-    ("“no”,", "“no”"),
-    ("Dr.,", "Dr."),
-    ("is,,", "is,"),
-  )
-
-  expect without_comma(text) == expected
-
-  kept = each("“no,”", "(no,)", "is, —", "is;", "1,000", ",")
-  expect without_comma(kept) == kept
-}
-
 test "the dots before a replaced word neither give its replacement a point nor take one" {
   expect punctuated(".5", "...point", "five") == "... .5"
   expect punctuated("5", ".five", ".five") == ". 5"
@@ -109,7 +71,7 @@ test "the dots before a replaced word neither give its replacement a point nor t
 test "two or more hyphens are a long dash, wherever they touch a word" {
   expect phrase("--x-- ---5 --.5 (--x,--) x-,-- a--b a—b a-b")
     == ["x", "5", ".5", "x", "x-", "a—b", "a—b", "a-b"]
-  expect speakers_dash("--no") == "" and speakers_dash("- --no") == "-"
+  expect sentences.speakers_dash("--no") == "" and sentences.speakers_dash("- --no") == "-"
 }
 
 test "hyphens around a replaced word don't take its replacement's own" {

@@ -1,6 +1,6 @@
 import unicode
+import ../rules/comma
 import ../rules/review { Finding, Recording }
-import ../rules/words
 
 const context_words = 2
 
@@ -11,7 +11,7 @@ pub view Excerpt(finding: Finding, recording: Recording) {
 
   <span class="excerpt tone-{finding.verdict.name}">
     if finding.took_comma {
-      kept = words.without_comma(before)
+      kept = comma.without_comma(before)
       {kept}<del>{before[kept.size..]}</del>" "
     } else {
       "{before} "
