@@ -5,6 +5,7 @@ import ./comma { Fate }
 import ./leftovers
 import ./matching { Contest, Pattern }
 import ./punctuation
+import ./replacements { NamedMarks }
 import ./sentences
 import ./words { Millis, Word, is_in_order }
 
@@ -216,13 +217,10 @@ pub spec fn shows_winner(
   release.to == release.from + pattern.heard.size
     and shows(
       release,
-      words.punctuated(
-        pattern.replacement,
-        first.text,
-        last.text,
-        pattern.apostrophes,
-        drops_stop: pattern.names_stop and last.has_abbreviation_stop,
-      ),
+      replacements.punctuated(pattern.replacement, first.text, last.text, NamedMarks {
+        ..pattern.named,
+        stop: pattern.named.stop and last.has_abbreviation_stop,
+      }),
       earlier,
       heard,
     )
@@ -340,12 +338,11 @@ fn wording(patterns: [Pattern], winner: Size?, held: [Word]) -> Text {
 
   pattern = patterns[winner else return held[0].text]
   last = held[pattern.heard.size - 1]
-  words.punctuated(
+  replacements.punctuated(
     pattern.replacement,
     held[0].text,
     last.text,
-    pattern.apostrophes,
-    drops_stop: pattern.names_stop and last.has_abbreviation_stop,
+    pattern.named.replaceable(last),
   )
 }
 
@@ -357,7 +354,7 @@ fn has_comma_to_lose(patterns: [Pattern], winner: Size?, held: [Word]) -> Bool {
   last = held[match_size(patterns, winner) - 1].text
   if comma.without_comma(last) == last { return false }
   pattern = patterns[winner else return true]
-  unclosed = words.punctuated(pattern.replacement, held[0].text, "", pattern.apostrophes)
+  unclosed = replacements.punctuated(pattern.replacement, held[0].text, "", pattern.named)
   wording(patterns, winner, held) != unclosed
 }
 

@@ -1,6 +1,6 @@
 import random { Rng }
 import ./clause { Clause }
-import ./helpers { pattern, timed }
+import ./helpers { pattern, timed, typed_out }
 import ./transcript { read }
 
 fn captions(patterns: [Pattern], limit: Millis, transcript: Str) -> Text {
@@ -65,10 +65,6 @@ fn shown_of(lines: Str, is_followed: Bool = true, takes_comma: Bool = false) -> 
   heard = sentences.marked(read("0 --> 0\n{lines}"), ["Dr"], is_followed)
   patterns = habits.map(it => Pattern { ..it, takes_comma: takes_comma and it.replacement == "" })
   typed_out(replay(patterns, 0, heard).shown)
-}
-
-fn typed_out(shown: [Release]) -> Text {
-  shown.map(it => if it.text.is_empty() { it.ending() } else { " {it.text}" }).join("").trim()
 }
 
 test "a sentence's capital goes to its first word shown, and to no other" {
@@ -540,72 +536,4 @@ test "so it does with several phrases to a side, both required and forbidden" (s
   commas = marks.map(it => if it == :unmarked and rng.below(3) > 0 { Marks.comma } else { it })
   expect_as_in_model(rules, limit, speech, commas)
   expect_as_in_model(takers, limit, speech, commas)
-}
-
-table Mark     | text: Str | is_apostrophe: Bool {
-  straight     | "'"       | true
-  curled_right | "’"       | true
-  curled_left  | "‘"       | true
-  quote        | "\""      | false
-  comma        | ","       | false
-}
-
-fn written(marks: [Mark]) -> Text { marks.map(it => it.text).join("") }
-
-// One edge of a clause and of the words that it meets. The marks are listed from the word outward.
-data Edge { typed: List<Mark>, heard: List<Mark> }
-
-fn Edge.kept(self) -> List<Mark> {
-  is_named = @typed.last() is some(outermost) and outermost.is_apostrophe
-  if is_named and @heard.first() is some(touching) and touching.is_apostrophe {
-    @heard[1..]
-  } else {
-    @heard
-  }
-}
-
-fn around(start: [Mark], text: Str, end: [Mark]) -> Text {
-  "{written(start.reversed())}{text}{written(end)}"
-}
-
-fn shown_for(start: Edge, end: Edge, replacement: Str) -> List<Text> {
-  typed = Clause { heard: around(start.typed, "seven oaks", end.typed), replacement }
-  heard = timed("{around(start.heard, "seven@0 oaks", end.heard)}@0")
-  replay(clause.patterns_for([typed], "News"), 0, heard).shown.map(it => it.text)
-}
-
-test "a replacement keeps every mark around its words but an apostrophe that its clause names" (
-  start: Edge,
-  end: Edge,
-) {
-  expect shown_for(start, end, "Sevenoaks") == [around(start.kept(), "Sevenoaks", end.kept())]
-  expect shown_for(start, end, "") == [""]
-}
-
-test "a replacement's own apostrophe stands for the named one, and for no mark beyond it" (
-  before: List<Mark>,
-  after: List<Mark>,
-) {
-  apostrophe = each(Mark.straight, Mark.curled_right)
-  start = Edge { typed: [:straight], heard: [apostrophe] + before }
-  end = Edge { typed: [:straight], heard: [apostrophe] + after }
-  expect shown_for(start, end, "'n'") == [around(before, "'n'", after)]
-}
-
-test "a stop is replaced only if it's an abbreviation's, and its clause names it" {
-  (typed, replacement, heard, expected) = each(
-    ("dr.", "doctor", "(dr.),", "(doctor),"),
-    ("dr.", "doctor", "dr.).", "doctor)."),
-    ("dr.", "doctor", "dr", "doctor"),
-    ("dr.", "doctor", "dr...", "doctor..."),
-    ("dr.", "Dr.", "dr.", "Dr."),
-    ("dr", "doctor", "dr.", "doctor."),
-    ("dr...", "doctor", "dr.", "doctor."),
-    ("at 9 a.m.", "at nine", "at 9 a.m.?", "at nine?"),
-    ("prof.", "professor", "prof.", "professor."),
-  )
-
-  patterns = clause.patterns_for([Clause { heard: typed, replacement }], "News")
-  spoken = sentences.marked(read("0 {heard}"), ["Dr"], each(true, false))
-  expect typed_out(replay(patterns, 900, spoken).shown) == expected
 }

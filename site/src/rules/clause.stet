@@ -1,6 +1,7 @@
 // A replacement clause, as the captioner wrote it.
 import json { Json }
 import ./matching { Neighbors, Pattern }
+import ./replacements
 import ./words { Phrase }
 
 // The id of a clause that hasn't been saved.
@@ -83,8 +84,7 @@ pub fn Clause.pattern(self) -> Pattern? {
       and pattern.heard == words.phrase(@heard)
       and pattern.replacement == words.tidy(@replacement)
       and pattern.takes_comma == (@takes_comma and pattern.replacement.is_empty())
-      and pattern.apostrophes == words.named_apostrophes(@heard)
-      and pattern.names_stop == words.names_stop(@heard)
+      and pattern.named == replacements.named_marks(@heard)
       and pattern.only_at_start == @only_at_start
       and are_phrases_of(pattern.preceding.required, @only_after)
       and are_parted_phrases_of(pattern.preceding.forbidden, @never_after)
@@ -100,8 +100,7 @@ pub fn Clause.pattern(self) -> Pattern? {
     heard,
     takes_comma: @takes_comma and replacement.is_empty(),
     replacement,
-    apostrophes: words.named_apostrophes(@heard),
-    names_stop: words.names_stop(@heard),
+    named: replacements.named_marks(@heard),
     only_at_start: @only_at_start,
     preceding: neighbors(@only_after, @never_after),
     following: neighbors(@only_before, @never_before),

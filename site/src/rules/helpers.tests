@@ -1,5 +1,6 @@
 // Short ways to write the values that the tests of the rules need, and a model that they share.
 import random
+import ./captioner { Release }
 import ./clause { Clause }
 import ./matching { Neighbors, Pattern }
 import ./project { Program }
@@ -42,6 +43,11 @@ pub fn timed(text: Str) -> List<words.Word> {
     (spoken, at) = word.cut('@')
     words.Word { text: spoken, at: at?.to_int() else panic("a word needs a time") }
   })
+}
+
+// The captions, as one line.
+pub fn typed_out(shown: [Release]) -> Text {
+  shown.map(it => if it.text.is_empty() { it.ending() } else { " {it.text}" }).join("").trim()
 }
 
 // A program as the page would read it, with the usual abbreviations.

@@ -1,7 +1,8 @@
 // Decides which pattern matches at one place in a sentence that is still arriving. It's given the
 // keys of just that sentence.
 import ./exception
-import ./words { Apostrophes, Phrase }
+import ./replacements { NamedMarks }
+import ./words { Phrase }
 
 // What may stand on one side of a match. If `required` is empty, anything that isn't forbidden may.
 pub data Neighbors { required: List<Phrase> = [], forbidden: List<Phrase> = [] }
@@ -14,9 +15,7 @@ pub data Pattern {
   // The word before the match loses its comma. comma.stet decides that.
   takes_comma: Bool = false,
   // These are replaced along with the words. Matching ignores them.
-  apostrophes: Apostrophes = Apostrophes {},
-  // So is the last word's stop, if this is set and it's an abbreviation's.
-  names_stop: Bool = false,
+  named: NamedMarks = NamedMarks {},
   only_at_start: Bool = false,
   preceding: Neighbors = Neighbors {},
   following: Neighbors = Neighbors {},

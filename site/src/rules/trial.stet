@@ -1,6 +1,7 @@
 // Tries a clause on every program before it's saved, and suggests clauses and exceptions.
 import ./clause { Clause, Condition }
 import ./project
+import ./replacements
 import ./review { Finding, Recording, Review, Tally }
 import ./sentences
 import ./words { Millis }
@@ -54,8 +55,8 @@ pub fn suggested_clause(missed: Finding, recording: Recording) -> Clause? {
 
   // It names each apostrophe or abbreviation's stop that the copy does without, so that it's
   // replaced too.
-  (start, end) = words.touching_apostrophes(missed.heard)
-  (wanted_start, wanted_end) = words.touching_apostrophes(missed.expected)
+  (start, end) = replacements.touching_apostrophes(missed.heard)
+  (wanted_start, wanted_end) = replacements.touching_apostrophes(missed.expected)
   opening = if wanted_start.is_empty() { start } else { "" }
   names_stop = recording.heard[missed.to - 1].has_abbreviation_stop
     and not sentences.has_touching_stop(missed.expected)

@@ -82,47 +82,6 @@ pub fn split_marks(text: Str) -> Marked {
   }
 }
 
-// The one apostrophe that a text starts with, which may be empty, and then the rest.
-fn split_first_apostrophe(text: Str) -> (Str, Str) {
-  for mark in punctuation.apostrophes {
-    if text.strip_prefix(mark) is some(rest) { return (mark, rest) }
-  }
-
-  ("", text)
-}
-
-// The rest of a text, and then the one apostrophe that it ends with, which may be empty.
-fn split_last_apostrophe(text: Str) -> (Str, Str) {
-  for mark in punctuation.apostrophes {
-    if text.strip_suffix(mark) is some(rest) { return (rest, mark) }
-  }
-
-  (text, "")
-}
-
-// The edges of a clause's heard words at which it names an apostrophe.
-pub data Apostrophes { at_start: Bool = false, at_end: Bool = false }
-
-pub fn named_apostrophes(typed: Str) -> Apostrophes {
-  text = unicode.trim(typed)
-  Apostrophes {
-    at_start: not split_first_apostrophe(text).0.is_empty(),
-    at_end: not split_last_apostrophe(text).1.is_empty(),
-  }
-}
-
-// Whether a clause's heard words end in a full stop, and not in an ellipsis.
-pub fn names_stop(typed: Str) -> Bool {
-  text = unicode.trim(typed)
-  text.ends_with(".") and not text.ends_with("..")
-}
-
-// The apostrophes that touch a text's words at its start and at its end. Either may be empty.
-pub fn touching_apostrophes(text: Str) -> (Str, Str) {
-  Marked { opening, closing, .. } = split_marks(text)
-  (split_last_apostrophe(opening).1, split_first_apostrophe(closing).0)
-}
-
 // A text with a long dash in place of each two or more hyphens.
 fn with_long_dashes(text: Str) -> Text {
   if not text.chars.any(is_hyphen) { return text }
@@ -222,64 +181,3 @@ pub fn first_char(text: Str) -> Char? {
 
 // Trims a text, and leaves one space between its words.
 pub fn tidy(text: Str) -> Text { unicode.words(text).join(" ") }
-
-// Gives a replacement the punctuation that opened the first word it replaces and closed the last,
-// but for a named apostrophe that touches the word, or a stop there that's to be dropped. Words
-// that are replaced by nothing take their punctuation with them.
-pub fn punctuated(
-  replacement: Str,
-  first: Str,
-  last: Str,
-  named: Apostrophes = Apostrophes {},
-  drops_stop: Bool = false,
-) -> Text {
-  if replacement.is_empty() { return "" }
-  (opening, marks) = (split_marks(first).opening, split_marks(last).closing)
-  closing = if drops_stop and marks.strip_prefix(".") is some(rest) { rest } else { marks }
-  closed(opened(replacement, opening, named.at_start), closing, named.at_end)
-}
-
-// An apostrophe of the replacement's own stands for the one that goes, and not for a quote beside
-// it.
-fn opened(replacement: Str, opening: Str, is_named: Bool) -> Text {
-  (kept, apostrophe) = split_last_apostrophe(opening)
-  Marked { opening: own_opening, inner, closing: own_closing } = split_marks(replacement)
-  (own_outer, own_apostrophe) = split_last_apostrophe(own_opening)
-  marks = if is_named and not apostrophe.is_empty() {
-    overlapped(kept, own_outer) + own_apostrophe
-  } else {
-    overlapped(opening, own_opening)
-  }
-
-  "{marks}{gap(marks + inner, inner)}{inner}{own_closing}"
-}
-
-fn closed(replacement: Str, closing: Str, is_named: Bool) -> Text {
-  (apostrophe, kept) = split_first_apostrophe(closing)
-  Marked { opening: own_opening, inner, closing: own_closing } = split_marks(replacement)
-  (own_apostrophe, own_outer) = split_first_apostrophe(own_closing)
-  marks = if is_named and not apostrophe.is_empty() {
-    own_apostrophe + overlapped(own_outer, kept)
-  } else if inner.is_empty() {
-    return overlapped(replacement, closing)
-  } else {
-    overlapped(own_closing, closing)
-  }
-
-  "{own_opening}{inner}{gap(inner + marks, inner)}{marks}"
-}
-
-// Marks stand apart from words that they'd change, as "..." would make 5 of .5, and "--" of -5.
-fn gap(joined: Str, inner: Str) -> Str {
-  if bare(joined) == inner { "" } else { " " }
-}
-
-// Joins two texts, with as much as both ends the first and begins the second written once. A
-// replacement such as "St." may have some of its words' punctuation already.
-fn overlapped(first: Str, second: Str) -> Text {
-  for (at, _) in unicode.char_indices(first) {
-    if second.strip_prefix(first[at..]) is some(rest) { return first + rest }
-  }
-
-  first + second
-}

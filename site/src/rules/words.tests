@@ -1,5 +1,6 @@
 import ./clause { Clause }
 import ./helpers { recorded, suggestion, town }
+import ./replacements { punctuated }
 import ./review { Review, Tally }
 import ./sentences
 import ./trial { Trial }
@@ -17,24 +18,6 @@ test "a key keeps the signs that change a word's meaning" {
 test "a phrase leaves out punctuation that stands alone" {
   expect phrase("  Seven —\n oaks. ") == ["seven", "oaks"]
   expect phrase("…").is_empty()
-}
-
-test "a replacement keeps the punctuation around the words it replaces" {
-  expect punctuated("Sevenoaks", "(seven", "oaks),") == "(Sevenoaks),"
-  expect punctuated("High St.", "high", "street.") == "High St."
-  expect punctuated("’Tis", "’tis", "’tis") == "’Tis"
-  expect punctuated("", "um,", "um,") == ""
-}
-
-test "a replacement's own full stop isn't doubled inside a quotation" {
-  expect punctuated("High St.", "“high", "street.”") == "“High St.”"
-}
-
-test "the marks that a replacement already has are shown once, and the others go outside it" {
-  (opening, closing) = (["(", "“", "¿"], ["?", "”", ")"])
-  (before, after) = (each(0..=3), each(0..=3))
-  typed = "{opening[3 - before..].join("")}Qué tal{closing[..after].join("")}"
-  expect punctuated(typed, "(“¿que", "tall?”)") == "(“¿Qué tal?”)"
 }
 
 test "each mark of punctuation is ignored around a word, and kept around its replacement" {
@@ -61,22 +44,10 @@ test "hyphens that stand apart from a word are its punctuation, and one that tou
   expect punctuated("Sevenoaks", text, text) == "{opening}Sevenoaks{closing}"
 }
 
-test "the dots before a replaced word neither give its replacement a point nor take one" {
-  expect punctuated(".5", "...point", "five") == "... .5"
-  expect punctuated("5", ".five", ".five") == ". 5"
-  expect punctuated("5", "...five", "...five") == "...5"
-  expect punctuated("half", "(.5)", "(.5)") == "(half)"
-}
-
 test "two or more hyphens are a long dash, wherever they touch a word" {
   expect phrase("--x-- ---5 --.5 (--x,--) x-,-- a--b a—b a-b")
     == ["x", "5", ".5", "x", "x-", "a—b", "a—b", "a-b"]
   expect sentences.speakers_dash("--no") == "" and sentences.speakers_dash("- --no") == "-"
-}
-
-test "hyphens around a replaced word don't take its replacement's own" {
-  expect punctuated("-5", "--minus", "five") == "-- -5"
-  expect punctuated("pre-", "pre", "pre--") == "pre- --"
 }
 
 test "a sign is part of its word" {
