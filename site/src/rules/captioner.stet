@@ -15,11 +15,11 @@ pub data Release {
   from: Size,
   to: Size,
   text: Text,
-  // A removal's ending marks, closing brackets and quotes, which went straight after the last word
-  // shown.
-  closing: List<Char>,
+  // The marks that the last word shown gained from this removal: ending marks, closing brackets and
+  // closing quotes.
+  gained: List<Char>,
   // The brackets and quotes that this removal, and any just before it, left for the next word.
-  opening: List<Char>,
+  waiting: List<Char>,
   // The comma that closed these words went with the removal after them.
   lost_comma: Bool,
   at: Millis,
@@ -29,7 +29,7 @@ pub data Release {
   had_ended: Bool,
 } where sentence_start <= from < to <= arrived
 
-pub fn Release.ending(self) -> Text { Text.from_chars(@closing) }
+pub fn Release.gained_text(self) -> Text { Text.from_chars(@gained) }
 
 pub type Captioner {
   pub readonly patterns: List<Pattern>,
@@ -89,7 +89,7 @@ pub type Captioner {
   // A word on screen gains nothing but a removal's ending marks, closing brackets and closing
   // quotes.
   claim every release in @shown {
-    every char in release.closing { leftovers.may_be_gained(char) }
+    every char in release.gained { leftovers.may_be_gained(char) }
   }
   claim @last_with_words == @shown.find_last_where(has_words)
   claim if @last_with_words is some(at) { at < @shown.size and @shown[at].to <= @first_held }
@@ -242,17 +242,20 @@ spec fn shows(release: Release, own: Text, earlier: [Release], heard: [Word]) ->
       release,
       words.with_dash_from(
         heard[removed_from..release.from],
-        opened(left_open(earlier), if has_capital { capitals.capitalized(own) } else { own }),
+        after_marks(
+          waiting_marks(earlier),
+          if has_capital { capitals.capitalized(own) } else { own },
+        ),
       ),
     )
 }
 
 // The marks that are waiting for the next word shown.
-fn left_open(shown: [Release]) -> [Char] {
-  if shown.last() is some(last) { last.opening } else { [] }
+fn waiting_marks(shown: [Release]) -> [Char] {
+  if shown.last() is some(last) { last.waiting } else { [] }
 }
 
-fn opened(marks: [Char], take text: Text) -> Text {
+fn after_marks(marks: [Char], take text: Text) -> Text {
   if marks.is_empty() { text } else { Text.from_chars(marks) + text }
 }
 
@@ -268,25 +271,25 @@ spec fn is_due_ending(release: Release, earlier: [Release], heard: [Word]) -> Bo
 
 // Whether a release adds ending marks just where they're due, and just those that were heard.
 pub spec fn adds_ending(release: Release, earlier: [Release], heard: [Word]) -> Bool {
-  gained = release.closing.filter(punctuation.is_ending_mark)
-  if not is_due_ending(release, earlier, heard) { return gained.is_empty() }
-  gained == sentences.ending_marks(heard[release.to - 1])
+  added = release.gained.filter(punctuation.is_ending_mark)
+  if not is_due_ending(release, earlier, heard) { return added.is_empty() }
+  added == sentences.ending_marks(heard[release.to - 1])
 }
 
 // Whether only a removal leaves marks, and adds them only if there's a word on screen to take them.
 pub spec fn leaves_marks(release: Release, earlier: [Release], heard: [Word]) -> Bool {
   if release.to > heard.size { return false }
   if has_words(release) {
-    return release.opening.is_empty() and release.closing.is_empty()
+    return release.waiting.is_empty() and release.gained.is_empty()
   }
 
   removed = heard[release.from..release.to]
-  left = leftovers.left_by(removed, left_open(earlier), is_due_ending(release, earlier, heard))
-  release.opening == left.opening
+  left = leftovers.left_by(removed, waiting_marks(earlier), is_due_ending(release, earlier, heard))
+  release.waiting == left.waiting
     and if earlier.find_last_where(has_words) is none {
-      release.closing.is_empty()
+      release.gained.is_empty()
     } else {
-      release.closing == left.closing
+      release.gained == left.gained
     }
 }
 
@@ -428,11 +431,12 @@ fn Captioner.release(edit self, contest: Contest) {
   to = from + match_size(@patterns, contest.winner)
   lost_comma = @loses_comma(contest.winner, to)
   var text = wording(@patterns, contest.winner, @heard[from..])
-  var opening = List<Char>(), closing = List<Char>()
+  var waiting = List<Char>(), gained = List<Char>()
   if text.is_empty() {
-    left = leftovers.left_by(@heard[from..to], left_open(@shown), @keeps_ending_of(@heard[to - 1]))
-    opening = left.opening
-    if @last_with_words is not none { closing = left.closing }
+    left =
+      leftovers.left_by(@heard[from..to], waiting_marks(@shown), @keeps_ending_of(@heard[to - 1]))
+    waiting = left.waiting
+    if @last_with_words is not none { gained = left.gained }
   } else {
     text = @fitted(text)
     if lost_comma { text = comma.without_comma(text) }
@@ -443,8 +447,8 @@ fn Captioner.release(edit self, contest: Contest) {
     from,
     to,
     text,
-    closing,
-    opening,
+    gained,
+    waiting,
     lost_comma,
     at: @now,
     contest,
@@ -480,7 +484,7 @@ fn Captioner.fitted(self, take text: Text) -> Text {
     text = capitals.capitalized(text)
   }
 
-  words.with_dash_from(@heard[removed_from..@first_held], opened(left_open(@shown), text))
+  words.with_dash_from(@heard[removed_from..@first_held], after_marks(waiting_marks(@shown), text))
 }
 
 // Whether this word's ending marks go after the last word shown, when it's removed.
@@ -672,11 +676,11 @@ pub proof fn nothing_outlasts_its_sentence(captioner: Captioner, index: Size, wo
 // The ending marks that a word gains are those that were heard to end its own sentence.
 pub proof fn ending_stays_in_its_sentence(captioner: Captioner, index: Size) {
   require index < captioner.shown.size
-  require captioner.shown[index].closing.filter(punctuation.is_ending_mark).size > 0
+  require captioner.shown[index].gained.filter(punctuation.is_ending_mark).size > 0
 
   spec (release, heard) = (captioner.shown[index], captioner.heard)
   claim heard[release.to - 1].ends_sentence
-    and release.closing.filter(punctuation.is_ending_mark)
+    and release.gained.filter(punctuation.is_ending_mark)
       == sentences.ending_marks(heard[release.to - 1])
   claim captioner.shown[..index].find_last_where(has_words) is some(at)
     and every word in captioner.shown[at].to..release.to { not sentences.is_break(heard, word) }

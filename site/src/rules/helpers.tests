@@ -47,7 +47,7 @@ pub fn timed(text: Str) -> List<words.Word> {
 
 // The captions, as one line.
 pub fn typed_out(shown: [Release]) -> Text {
-  shown.map(it => if it.text.is_empty() { it.ending() } else { " {it.text}" }).join("").trim()
+  shown.map(it => if it.text.is_empty() { it.gained_text() } else { " {it.text}" }).join("").trim()
 }
 
 // A program as the page would read it, with the usual abbreviations.

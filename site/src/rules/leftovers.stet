@@ -3,9 +3,9 @@ import ./punctuation { is_ending_mark }
 import ./sentences
 import ./words { Marked, Word }
 
-// The `opening` marks go to the next word shown, and the `closing` ones are added after the last.
-pub type Leftovers { pub readonly opening: List<Char>, pub readonly closing: List<Char> = [] }
-  claim every char in @closing { may_be_gained(char) }
+// The `waiting` marks go to the next word shown, and the `gained` ones are added after the last.
+pub type Leftovers { pub readonly waiting: List<Char>, pub readonly gained: List<Char> = [] }
+  claim every char in @gained { may_be_gained(char) }
 
 // All that a word on screen may gain: an ending mark, a closing bracket, or a quote that can close.
 pub spec fn may_be_gained(char: Char) -> Bool {
@@ -14,23 +14,23 @@ pub spec fn may_be_gained(char: Char) -> Bool {
 
 // Brackets show which way they face. Most quotes don't, so they go by their side of the word.
 fn Leftovers.place(edit self, char: Char, is_in_front: Bool) {
-  claim @closing.filter(is_ending_mark) == (old @closing).filter(is_ending_mark)
+  claim @gained.filter(is_ending_mark) == (old @gained).filter(is_ending_mark)
 
   if is_ending_mark(char) or not punctuation.is_enclosing(char) { return }
   if punctuation.always_opens(char) or (is_in_front and not punctuation.always_closes(char)) {
-    @opening.push(char)
-  } else if @opening.find_last_where(it => punctuation.are_pair(it, char)) is some(at) {
+    @waiting.push(char)
+  } else if @waiting.find_last_where(it => punctuation.are_pair(it, char)) is some(at) {
     // This pair holds only removed words, and goes with them.
-    _ = @opening.remove(at)
+    _ = @waiting.remove(at)
   } else {
-    @closing.push(char)
+    @gained.push(char)
   }
 }
 
 fn Leftovers.add(edit self, removed: Word, keeps_ending: Bool) {
   spec due = sentences.ending_marks(removed)
-  claim @closing.filter(is_ending_mark)
-    == (old @closing).filter(is_ending_mark) + (if keeps_ending { due } else { [] })
+  claim @gained.filter(is_ending_mark)
+    == (old @gained).filter(is_ending_mark) + (if keeps_ending { due } else { [] })
 
   Marked { opening, inner, .. } = words.split_marks(removed.text)
   for char in opening.chars { @place(char, is_in_front: true) }
@@ -46,20 +46,20 @@ fn Leftovers.add(edit self, removed: Word, keeps_ending: Bool) {
     if not is_ending_mark(char) {
       @place(char, is_in_front: false)
     } else if keeps_ending {
-      @closing.push(char)
+      @gained.push(char)
     }
   }
 }
 
-// `opening` has what the removals just before this one have left for the next word.
-pub fn left_by(removed: [Word], opening: [Char], keeps_ending: Bool) -> Leftovers {
-  claim result.closing.filter(is_ending_mark)
+// `waiting` has what the removals just before this one have left for the next word.
+pub fn left_by(removed: [Word], waiting: [Char], keeps_ending: Bool) -> Leftovers {
+  claim result.gained.filter(is_ending_mark)
     == if keeps_ending and removed.last() is some(word) { sentences.ending_marks(word) } else { [] }
 
-  var left = Leftovers { opening }
+  var left = Leftovers { waiting }
   last = removed.last() else return left
   for word in removed[..removed.size - 1] {
-    invariant left.closing.filter(is_ending_mark).is_empty()
+    invariant left.gained.filter(is_ending_mark).is_empty()
 
     left.add(word, keeps_ending: false)
   }

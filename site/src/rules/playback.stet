@@ -35,8 +35,8 @@ pub data ScreenWord {
   column: Int,
   verdict: Verdict,
   is_replacement: Bool,
-  // This isn't a word, but the marks that a removal added to the one before it.
-  is_ending: Bool,
+  // This isn't a word, but the marks that the one before it gained from a removal.
+  is_gained: Bool,
 }
 
 // The words of all of a program's captions, each in the place that it has for good.
@@ -49,7 +49,7 @@ pub type Layout { pub readonly placed: List<ScreenWord> = [] }
 // A removal's marks touch the last word, whether or not they fit.
 spec fn follows(word: ScreenWord, last: ScreenWord) -> Bool {
   beside = last.column + unicode.display_width(last.text) + 1
-  if word.is_ending {
+  if word.is_gained {
     word.line == last.line and word.column == beside - 1
   } else if beside + unicode.display_width(word.text) <= line_width {
     word.line == last.line and word.column == beside
@@ -66,16 +66,17 @@ spec fn is_in_reading_order(placed: [ScreenWord]) -> Bool {
   }
 }
 
-// A release's words and then any ending, each with its time, and whether it's the ending.
+// A release's words and then any marks that it adds, each with its time, and whether it's the
+// marks.
 spec fn timed_words(release: Release) -> [(Text, Int, Bool)] {
   unicode.words(release.text).map(text => (text, release.at, false))
-    + [release.ending()]
+    + [release.gained_text()]
       .filter(marks => not marks.is_empty())
       .map(marks => (marks, release.at, true))
 }
 
 spec fn Layout.timed_words(self) -> [(Text, Int, Bool)] {
-  @placed.map(word => (word.text, word.at, word.is_ending))
+  @placed.map(word => (word.text, word.at, word.is_gained))
 }
 
 pub fn lay_out(review: Review) -> Layout {
@@ -98,17 +99,19 @@ fn Layout.add(edit self, release: Release, verdict: Verdict) {
   claim @timed_words() == (old self).timed_words() + timed_words(release)
   claim every word in @placed { word.at <= release.at }
 
-  for text in unicode.words(release.text) { @put(text, release, verdict, is_ending: false) }
+  for text in unicode.words(release.text) { @put(text, release, verdict, is_gained: false) }
 
-  if not release.ending().is_empty() { @put(release.ending(), release, verdict, is_ending: true) }
+  if not release.gained_text().is_empty() {
+    @put(release.gained_text(), release, verdict, is_gained: true)
+  }
 }
 
-fn Layout.put(edit self, text: Str, release: Release, verdict: Verdict, is_ending: Bool) {
+fn Layout.put(edit self, text: Str, release: Release, verdict: Verdict, is_gained: Bool) {
   proved require every word in @placed { word.at <= release.at }
-  claim @timed_words() == (old self).timed_words() + [(text, release.at, is_ending)]
+  claim @timed_words() == (old self).timed_words() + [(text, release.at, is_gained)]
   claim every word in @placed { word.at <= release.at }
 
-  (line, column) = @place_for(text, is_ending)
+  (line, column) = @place_for(text, is_gained)
   @placed.push(ScreenWord {
     id: @placed.size,
     text,
@@ -117,14 +120,14 @@ fn Layout.put(edit self, text: Str, release: Release, verdict: Verdict, is_endin
     column,
     verdict,
     is_replacement: release.contest.winner is not none,
-    is_ending,
+    is_gained,
   })
 }
 
-fn Layout.place_for(self, text: Str, is_ending: Bool) -> (Int, Int) {
+fn Layout.place_for(self, text: Str, is_gained: Bool) -> (Int, Int) {
   last = @placed.last() else return (0, 0)
   beside = last.column + unicode.display_width(last.text) + 1
-  if is_ending {
+  if is_gained {
     (last.line, beside - 1)
   } else if beside + unicode.display_width(text) > line_width {
     (last.line + 1, 0)

@@ -30,7 +30,7 @@ fn review_of(
 fn screen(layout: Layout, now: Millis) -> List<Text> {
   layout.lines_at(now).map(
     line => line
-      .map(word => if word.is_ending { word.text } else { " {word.text}" })
+      .map(word => if word.is_gained { word.text } else { " {word.text}" })
       .join("")
       .trim()
   )
@@ -139,7 +139,7 @@ test "the screen is what a teleprinter would show" (speech: List<(Spoken, Gap)>,
   var typed = List<Text>()
   for now in 0..=speech.sum(it => it.1) {
     for release in review.captions.shown.filter(it => it.at == now) {
-      if not release.ending().is_empty() { typed[typed.size - 1].add(release.ending()) }
+      if not release.gained_text().is_empty() { typed[typed.size - 1].add(release.gained_text()) }
       for word in release.text.words() {
         if typed.last() is some(line) and line.size + 1 + word.size <= 32 {
           typed[typed.size - 1].add(" {word}")

@@ -100,7 +100,8 @@ test "hyphens that touch a word do just what a long dash does" (
     ) else panic("there are two")
 
     report = Review(recorded("0 {heard}", corrected.replace("\n0", "")), clauses, 900)
-    shown = report.captions.shown.map(it => ("{it.text}{it.ending()}".replace(dash, "—"), it.at))
+    shown =
+      report.captions.shown.map(it => ("{it.text}{it.gained_text()}".replace(dash, "—"), it.at))
     (shown, report.tally)
   })
 

@@ -284,7 +284,7 @@ fn finding(
 
 fn caption_text(releases: [Release]) -> Text {
   words.tidy(
-    releases.map(it => if it.text.is_empty() { it.ending() } else { " {it.text}" }).join("")
+    releases.map(it => if it.text.is_empty() { it.gained_text() } else { " {it.text}" }).join("")
   )
 }
 

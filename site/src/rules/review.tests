@@ -376,7 +376,7 @@ test "the findings quote all three texts in full, and each verdict follows from 
   for found in findings {
     var typed = ""
     for release in releases.filter(it => found.from <= it.from < found.to) {
-      typed.add(release.ending())
+      typed.add(release.gained_text())
       for word in release.text.words() { typed.add(" {word}") }
     }
 
@@ -384,7 +384,7 @@ test "the findings quote all three texts in full, and each verdict follows from 
   }
 
   expect findings.map(it => it.shown).join("").replace(" ", "")
-    == releases.map(it => it.text + it.ending()).join("").replace(" ", "")
+    == releases.map(it => it.text + it.gained_text()).join("").replace(" ", "")
   expect words.tidy(findings.map(it => it.expected).join(" "))
     == written(wanted.filter(it => it.is_word()))
   expect findings.filter(it => it.removal_from is none).flat_map(it => it.clause_ids)

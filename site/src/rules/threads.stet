@@ -44,7 +44,7 @@ pub fn bundles(review: Review) -> List<Bundle> {
 
 fn label_of(release: Release) -> Text {
   if not release.text.is_empty() { return release.text }
-  if release.ending().is_empty() { "(nothing)" } else { "(only “{release.ending()}”)" }
+  if release.gained_text().is_empty() { "(nothing)" } else { "(only “{release.gained_text()}”)" }
 }
 
 // Where the last label in each row ends.

@@ -21,7 +21,7 @@ pub view Monitor() {
 view CaptionLine(line: [ScreenWord]) {
   <p>
     for i, word in line {
-      if i > 0 and not word.is_ending { " " }
+      if i > 0 and not word.is_gained { " " }
       <span class="tone-{word.verdict.name}" class.replacement={word.is_replacement}>
         {word.text}
       </span>
