@@ -2,34 +2,13 @@
 // comma may go, and releases them to the screen. The page's rules are the claims on Captioner.
 import ./capitals
 import ./comma { Fate }
-import ./leftovers
+import ./leftovers { Leftovers, Progress }
 import ./matching { Contest, Pattern }
 import ./punctuation
+import ./release { Release, has_words }
 import ./replacements { NamedMarks }
 import ./sentences
 import ./words { Millis, Word, is_in_order }
-
-// The heard words `from..to` went on screen as `text`, at the time `at`. The other fields say what
-// was known then of their sentence: its start, how far it had `arrived`, and whether it had ended.
-pub data Release {
-  from: Size,
-  to: Size,
-  text: Text,
-  // The marks that the last word shown gained from this removal: ending marks, closing brackets and
-  // closing quotes.
-  gained: List<Char>,
-  // The brackets and quotes that this removal, and any just before it, left for the next word.
-  waiting: List<Char>,
-  // The comma that closed these words went with the removal after them.
-  lost_comma: Bool,
-  at: Millis,
-  contest: Contest,
-  sentence_start: Size,
-  arrived: Size,
-  had_ended: Bool,
-} where sentence_start <= from < to <= arrived
-
-pub fn Release.gained_text(self) -> Text { Text.from_chars(@gained) }
 
 pub type Captioner {
   pub readonly patterns: List<Pattern>,
@@ -198,8 +177,6 @@ pub spec fn has_best_match(release: Release, patterns: [Pattern], keys: [Text]) 
   matching.is_outcome(release.contest, patterns, behind, ahead, release.had_ended)
 }
 
-fn has_words(release: Release) -> Bool { not release.text.is_empty() }
-
 // Whether a release shows its winner's replacement, or if it has none, one word as it was heard.
 // Either way, it has what the words before it have left for it.
 pub spec fn shows_winner(
@@ -240,23 +217,14 @@ spec fn shows(release: Release, own: Text, earlier: [Release], heard: [Word]) ->
   removed_from <= release.from
     and release.text == less_comma(
       release,
-      words.with_dash_from(
+      leftovers.with_dash_from(
         heard[removed_from..release.from],
-        after_marks(
-          waiting_marks(earlier),
+        leftovers.after_marks(
+          leftovers.waiting_marks(earlier),
           if has_capital { capitals.capitalized(own) } else { own },
         ),
       ),
     )
-}
-
-// The marks that are waiting for the next word shown.
-fn waiting_marks(shown: [Release]) -> [Char] {
-  if shown.last() is some(last) { last.waiting } else { [] }
-}
-
-fn after_marks(marks: [Char], take text: Text) -> Text {
-  if marks.is_empty() { text } else { Text.from_chars(marks) + text }
 }
 
 // Whether a release removes the end of a sentence whose last word shown can take its ending marks.
@@ -266,7 +234,7 @@ spec fn is_due_ending(release: Release, earlier: [Release], heard: [Word]) -> Bo
     and heard[release.to - 1].ends_sentence
     and earlier.find_last_where(has_words) is some(at)
     and earlier[at].to > release.sentence_start
-    and words.can_take_ending(earlier[at].text)
+    and leftovers.can_take_ending(earlier[at].text)
 }
 
 // Whether a release adds ending marks just where they're due, and just those that were heard.
@@ -284,7 +252,11 @@ pub spec fn leaves_marks(release: Release, earlier: [Release], heard: [Word]) ->
   }
 
   removed = heard[release.from..release.to]
-  left = leftovers.left_by(removed, waiting_marks(earlier), is_due_ending(release, earlier, heard))
+  left = leftovers.left_by(
+    removed,
+    leftovers.waiting_marks(earlier),
+    is_due_ending(release, earlier, heard),
+  )
   release.waiting == left.waiting
     and if earlier.find_last_where(has_words) is none {
       release.gained.is_empty()
@@ -431,14 +403,11 @@ fn Captioner.release(edit self, contest: Contest) {
   to = from + match_size(@patterns, contest.winner)
   lost_comma = @loses_comma(contest.winner, to)
   var text = wording(@patterns, contest.winner, @heard[from..])
-  var waiting = List<Char>(), gained = List<Char>()
+  var left = Leftovers.empty()
   if text.is_empty() {
-    left =
-      leftovers.left_by(@heard[from..to], waiting_marks(@shown), @keeps_ending_of(@heard[to - 1]))
-    waiting = left.waiting
-    if @last_with_words is not none { gained = left.gained }
+    left = @progress().left_by_removal(to)
   } else {
-    text = @fitted(text)
+    text = @progress().pass_on_to(text)
     if lost_comma { text = comma.without_comma(text) }
     @last_with_words = @shown.size
   }
@@ -447,8 +416,8 @@ fn Captioner.release(edit self, contest: Contest) {
     from,
     to,
     text,
-    gained,
-    waiting,
+    gained: left.gained,
+    waiting: left.waiting,
     lost_comma,
     at: @now,
     contest,
@@ -475,23 +444,14 @@ fn Captioner.loses_comma(self, winner: Size?, to: Size) -> Bool {
   }
 }
 
-// Gives the next words on screen their sentence's capital, and any dash or opening marks that
-// a removal has left.
-fn Captioner.fitted(self, take text: Text) -> Text {
-  removed_from = @last_with_words.map(at => @shown[at].to) else 0
-  if removed_from <= @sentence_start
-      and capitals.begins_with_capital(@heard[@sentence_start].text) {
-    text = capitals.capitalized(text)
+fn Captioner.progress(self) -> Progress {
+  Progress {
+    heard: @heard,
+    from: @first_held,
+    sentence_start: @sentence_start,
+    shown: @shown,
+    last_with_words: @last_with_words,
   }
-
-  words.with_dash_from(@heard[removed_from..@first_held], after_marks(waiting_marks(@shown), text))
-}
-
-// Whether this word's ending marks go after the last word shown, when it's removed.
-fn Captioner.keeps_ending_of(self, removed: Word) -> Bool {
-  if not removed.ends_sentence { return false }
-  last = @shown[@last_with_words else return false]
-  last.to > @sentence_start and words.can_take_ending(last.text)
 }
 
 fn Captioner.contest(self) -> Contest {

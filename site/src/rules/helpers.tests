@@ -1,9 +1,9 @@
 // Short ways to write the values that the tests of the rules need, and a model that they share.
 import random
-import ./captioner { Release }
 import ./clause { Clause }
 import ./matching { Neighbors, Pattern }
 import ./project { Program }
+import ./release { Release }
 import ./review { Finding, Recording, Review }
 import ./sample { kent }
 import ./trial

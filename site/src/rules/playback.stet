@@ -1,8 +1,9 @@
 // What a viewer sees, and what's being held back, at one moment of a replay.
 import unicode
-import ./captioner { Captioner, Release }
+import ./captioner { Captioner }
 import ./comparison { Verdict }
 import ./matching
+import ./release { Release }
 import ./review { Review }
 import ./words { Millis, Word }
 

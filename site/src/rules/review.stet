@@ -1,10 +1,11 @@
 // Replays one program through the clauses, and reports what they fix, break and delay.
 import ./alignment { Baseline, Cut, Piece }
-import ./captioner { Captioner, Release }
+import ./captioner { Captioner }
 import ./clause { Clause }
 import ./comparison { Stretch, Verdict }
 import ./edits
 import ./matching
+import ./release { Release }
 import ./sentences
 import ./words { Millis, Phrase, Word, is_in_order }
 

@@ -1,8 +1,8 @@
 // Lays out the timeline, on which a thread runs from each word's arrival to its release.
 import unicode
-import ./captioner { Release }
 import ./comparison { Verdict }
 import ./playback
+import ./release { Release }
 import ./review { Review }
 import ./sentences
 import ./words { Millis }

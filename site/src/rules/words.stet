@@ -1,7 +1,6 @@
 // Words, and what it takes for two of them to count as the same.
 import unicode
 import ./punctuation { is_dash, is_hyphen, is_punctuation }
-import ./sentences
 
 // A time in a transcript, or a length of time, in milliseconds.
 pub type Millis = Int where it >= 0
@@ -151,26 +150,6 @@ pub fn has_newer_marks(text: Str) -> Bool {
   unicode.words(text).any(word => word.chars.any(is_hyphen) and is_only_marks(word))
     or with_long_dashes(text) != text
     or text.chars.any(char => is_punctuation(char) and not punctuation.was_always_punctuation(char))
-}
-
-// Gives a text the first speaker's dash among the removed words, unless it has one.
-pub fn with_dash_from(removed: [Word], take text: Text) -> Text {
-  claim if removed.is_empty() { result == old text }
-  claim result.size >= (old text).size
-
-  for word in removed {
-    dash = sentences.speakers_dash(word.text)
-    if not dash.is_empty() and sentences.speakers_dash(text).is_empty() { return "{dash} {text}" }
-  }
-
-  text
-}
-
-// Whether a text ends in a word, with at most some quotes, brackets or apostrophes after it.
-pub fn can_take_ending(text: Str) -> Bool {
-  Marked { inner, closing, .. } = split_marks(text)
-  not inner.is_empty()
-    and closing.chars.all(char => char == ' ' or punctuation.is_bracket_or_quote(char))
 }
 
 pub fn first_char(text: Str) -> Char? {
