@@ -2,6 +2,9 @@
 // matching.stet, `behind` has the keys up to that place, and `ahead` those that have come since.
 import ./matching { Pattern }
 import ./punctuation
+import ./release { can_release, match_size, wording }
+import ./replacements
+import ./words { Word }
 
 // A word without the comma that's its last mark, if it has one. That may stand apart from it.
 pub fn without_comma(text: Str) -> Str {
@@ -84,6 +87,34 @@ pub fn fate(patterns: [Pattern], behind: [Text], ahead: [Text], has_ended: Bool)
   is_sure = is_taken(patterns, behind, ahead, has_ended)
     and contender(false, patterns, behind, ahead, has_ended) is none
   if is_sure { :goes } else { :in_doubt(awaited) }
+}
+
+// Whether the first held words would end in a comma that was heard. If the heard marks add nothing
+// to a replacement, then it's a removal, or its comma was typed.
+pub fn has_comma_to_lose(patterns: [Pattern], winner: Size?, held: [Word]) -> Bool {
+  proved require can_release(patterns, winner, held)
+
+  last = held[match_size(patterns, winner) - 1].text
+  if without_comma(last) == last { return false }
+  pattern = patterns[winner else return true]
+  unclosed = replacements.punctuated(pattern.replacement, held[0].text, "", pattern.named)
+  wording(patterns, winner, held) != unclosed
+}
+
+// What's to become of any comma after the first held words. `keys` has their sentence so far.
+pub fn fate_after(
+  patterns: [Pattern],
+  winner: Size?,
+  keys: [Text],
+  held: [Word],
+  has_ended: Bool,
+) -> Fate {
+  proved require can_release(patterns, winner, held) and held.size <= keys.size
+
+  size = match_size(patterns, winner)
+  if not has_comma_to_lose(patterns, winner, held[..size]) { return :stays }
+  to = keys.size - held.size + size
+  fate(patterns, keys[..to], keys[to..], has_ended)
 }
 
 // No later words can show that a comma was settled too soon.

@@ -1,4 +1,7 @@
-import ./helpers { pattern }
+import ./captioner { replay }
+import ./helpers { captions, pattern, typed_out }
+import ./sentences
+import ./transcript
 import ./words
 
 const filler = pattern("um", "", takes_comma: true)
@@ -63,4 +66,61 @@ test "a word loses a comma only if that's its last mark, and loses just the one"
 
   kept = each("“no,”", "(no,)", "is, —", "is;", "1,000", ",")
   expect without_comma(kept) == kept
+}
+
+const tidy_habits = [
+  pattern("um", "", takes_comma: true),
+  pattern("er", ""),
+  pattern("you know", "", never_before: ["that"], takes_comma: true),
+  pattern("um bongo", "Um Bongo"),
+  pattern("seven oaks", "Sevenoaks"),
+  pattern("so", "so,"),
+  pattern("nope", "“no”,"),
+]
+
+test "a removal takes the comma of the word heard just before it" {
+  (heard, expected) = each(
+    ("是， um 好、 um fine", "是 好 fine"),
+    ("it is , um , fine", "it is fine"),
+    ("“no”, um, twice", "“no” twice"),
+    ("(no,) um, twice", "(no,) twice"),
+    ("it is, - um, fine", "it is, - fine"),
+    ("and so, um, we left", "and so, we left"),
+    ("“nope”, um, twice", "“no”, twice"),
+    ("(and so), um, we left", "(and so,) we left"),
+    ("Er, well, um, no", "Well no"),
+    ("is it, um, er? Yes", "is it? Yes"),
+    ("he said “no”, um. Yes", "he said “no”. Yes"),
+    ("nuts etc., um, yes", "nuts etc., yes"),
+    ("ask Dr., um, Who", "ask Dr. Who"),
+  )
+
+  spoken = sentences.marked(transcript.read("0 {heard}"), ["Dr"], true)
+  expect typed_out(replay(tidy_habits, 2000, spoken).shown) == expected
+}
+
+test "a word is held until its comma is settled, and keeps it if the limit comes first" {
+  (limit, heard, expected) = each(
+    (500, "is,@0 you@200 know@400 it@500", "is@500 @500 it@500"),
+    (500, "is,@0 you@200 know@400 it@501", "is,@500 @501 it@501"),
+    (500, "is,@0 you@200 know@400 that@600", "is,@500 you@600 know@600 that@600"),
+    (500, "is,@0 you@200 know@400 it@701", "is,@500 you@700 know@700 it@701"),
+    (500, "tea,@0 um@300 bongo@600", "tea,@500 Um Bongo@600"),
+    (500, "tea,@0 um@300 milk@900", "tea,@500 @800 milk@900"),
+    (500, "seven@0 oaks,@300 um@600", "Sevenoaks,@500 @600"),
+    (500, "is,@0 fine@100 is@200 fine,@300", "is,@100 fine@100 is@200 fine,@300"),
+    (0, "is,@0 um@1", "is,@0 @1"),
+  )
+
+  expect captions(tidy_habits, limit, heard) == expected
+}
+
+test "a comma follows the words after it if their limit runs out with its own" {
+  expect captions(tidy_habits, 500, "tea,@0 um@0 bongo@501") == "tea@500 @500 bongo@501"
+  expect captions(tidy_habits, 500, "tea,@0 um@0 bongo@500") == "tea,@500 Um Bongo@500"
+  expect captions(tidy_habits, 0, "is,@0 you@0 know@0 it@1") == "is,@0 you@0 know@0 it@1"
+}
+
+test "a comma that's typed in a replacement, or is removed, isn't waited on" {
+  expect captions(tidy_habits, 500, "so,@0 er,@100 um@200") == "so,@0 @100 @200"
 }

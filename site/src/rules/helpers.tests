@@ -1,5 +1,6 @@
 // Short ways to write the values that the tests of the rules need, and a model that they share.
 import random
+import ./captioner
 import ./clause { Clause }
 import ./matching { Neighbors, Pattern }
 import ./project { Program }
@@ -43,6 +44,13 @@ pub fn timed(text: Str) -> List<words.Word> {
     (spoken, at) = word.cut('@')
     words.Word { text: spoken, at: at?.to_int() else panic("a word needs a time") }
   })
+}
+
+// Each release and its time, in the same form.
+pub fn captions(patterns: [Pattern], limit: words.Millis, transcript: Str) -> Text {
+  captioner.replay(patterns, limit, timed(transcript)).shown
+    .map(it => "{it.text}@{it.at}")
+    .join(" ")
 }
 
 // The captions, as one line.

@@ -65,7 +65,7 @@ fn leads_word(marks: Str, has_word_on_line: Bool) -> Bool {
 
 // A mark that stands alone becomes part of the word before it, or of the next if it opens something
 // or is a speaker's dash. `line_starts` has the position at which each line begins.
-pub fn with_marks_joined(heard: [Word], line_starts: Set<Int> = Set()) -> List<Word> {
+fn with_marks_joined(heard: [Word], line_starts: Set<Int> = Set()) -> List<Word> {
   proved require is_in_order(heard)
   claim is_in_order(result)
 

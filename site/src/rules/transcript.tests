@@ -1,4 +1,5 @@
-import ./helpers { timed }
+import ./captioner
+import ./helpers { pattern, timed }
 import ./project { Program }
 import ./sample { kent }
 
@@ -229,4 +230,19 @@ test "a transcript, its complaint and its copy are the same however their lines 
   })
 
   for reading in readings { expect reading == readings[0] }
+}
+
+test "punctuation that stands alone is dealt with as part of its word" {
+  (heard, expected) = each(
+    ("seven@0 —@1 oaks@2", "Sevenoaks@2"),
+    ("seven@0 oaks@1 —@2 fell@3", "seven@3 oaks —@3 fell@3"),
+    ("seven@0 oaks—@1 fell@3", "seven@3 oaks—@3 fell@3"),
+    ("in@0 «@1 seven@2 oaks@3 »@4 .@5", "in@0 « Sevenoaks » .@3"),
+    ("—@0 in@1 (@2", "— in (@1"),
+    ("…@0 ?@1", "… ?@0"),
+  )
+
+  town = [pattern("seven oaks", "Sevenoaks", never_before: ["fell"])]
+  shown = captioner.replay(town, 500, with_marks_joined(timed(heard))).shown
+  expect shown.map(it => "{it.text}@{it.at}").join(" ") == expected
 }
