@@ -65,13 +65,6 @@ pub fn Clause.problem(self) -> Text? {
   "“{both}” can’t be both required and forbidden."
 }
 
-// Earlier versions of the page took some punctuation for words, and so saved clauses that this one
-// wouldn't.
-pub fn Clause.has_newer_marks(self) -> Bool {
-  words.has_newer_marks(@heard)
-    or Condition.all.any(condition => @phrases(condition).any(text => words.has_newer_marks(text)))
-}
-
 fn in_both(required: [Text], forbidden: [Text]) -> Text? {
   required.first_where(text => forbidden.any(other => words.phrase(other) == words.phrase(text)))
 }

@@ -3,6 +3,7 @@ import json { Json }
 import text_search
 import unicode
 import ./clause { Clause }
+import ./older_projects
 import ./review { Recording }
 import ./sentences
 import ./transcript
@@ -70,25 +71,17 @@ pub fn Project.read(text: Str) -> Project? {
   }
 
   var found = try Project.decode(text)
-  if Set.of(found.programs.map(it => unicode.name_key(it.name))).size < found.programs.size {
-    return none
-  }
-
-  if Set.of(found.clauses.map(it => it.id)).size < found.clauses.size { return none }
-  if found.clauses.any(it => it.id <= clause.unsaved) { return none }
-  if found.clauses.any(it => it.problem() is not none and not it.has_newer_marks()) { return none }
-  listed = found.abbreviations.filter(it => not words.has_newer_marks(it))
-  if abbreviations_problem(listed) is not none { return none }
-  if not found.programs.all(it => found.could_have_saved(it)) { return none }
+  if not found.has_distinct_keys() or not older_projects.could_have_saved(found) { return none }
   for at, edit written in found.clauses { written.id = at + 1 }
 
   found
 }
 
-// Earlier versions of the page took a carriage return for a space, and so missed a fault after one.
-fn Project.could_have_saved(self, program: Program) -> Bool {
-  as_once_read = Program { ..program, transcript: program.transcript.replace("\r", " ") }
-  @problem_with(program, program.name) is none or @problem_with(as_once_read, program.name) is none
+// Whether each program has a name of its own, and each clause an id.
+fn Project.has_distinct_keys(self) -> Bool {
+  Set.of(@programs.map(it => unicode.name_key(it.name))).size == @programs.size
+    and Set.of(@clauses.map(it => it.id)).size == @clauses.size
+    and @clauses.all(it => it.id > clause.unsaved)
 }
 
 // The clauses as they'd be if this one were saved. It's added if it's new, or has been deleted.

@@ -49,11 +49,6 @@ pub fn is_punctuation(char: Char) -> Bool {
   }
 }
 
-// Earlier versions of the page knew only these marks.
-pub fn was_always_punctuation(char: Char) -> Bool {
-  ".,;:!?¿¡…—– \"'“”‘’„«»()[]。、，！？".chars.any(known => known == char)
-}
-
 pub fn is_ending_mark(char: Char) -> Bool {
   char is '.' | '?' | '!' | '。' | '？' | '！' | '।' | '۔' | '؟'
 }

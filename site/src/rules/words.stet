@@ -27,7 +27,7 @@ pub spec fn is_in_order(heard: [Word]) -> Bool {
 pub type Phrase = List<Text>
 
 // Hyphens make no word by themselves, so those that stand alone are a dash.
-fn is_only_marks(text: Str) -> Bool {
+pub fn is_only_marks(text: Str) -> Bool {
   text.chars.all(char => is_punctuation(char) or is_hyphen(char))
 }
 
@@ -82,7 +82,7 @@ pub fn split_marks(text: Str) -> Marked {
 }
 
 // A text with a long dash in place of each two or more hyphens.
-fn with_long_dashes(text: Str) -> Text {
+pub fn with_long_dashes(text: Str) -> Text {
   if not text.chars.any(is_hyphen) { return text }
   var written = "", pending = ""
   for char in text.chars {
@@ -143,13 +143,6 @@ pub fn split_last_part(joined: Str) -> (Str, Str) {
 // A phrase in which dashes part words as spaces do.
 pub fn parted_phrase(text: Str) -> Phrase {
   phrase(unicode.split_where(with_long_dashes(text), is_dash).join(" "))
-}
-
-// Whether a text has punctuation that earlier versions of the page took for a word, or part of one.
-pub fn has_newer_marks(text: Str) -> Bool {
-  unicode.words(text).any(word => word.chars.any(is_hyphen) and is_only_marks(word))
-    or with_long_dashes(text) != text
-    or text.chars.any(char => is_punctuation(char) and not punctuation.was_always_punctuation(char))
 }
 
 pub fn first_char(text: Str) -> Char? {
