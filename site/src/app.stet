@@ -48,7 +48,7 @@ view Page() {
     <ProgramEditor/>
     <AbbreviationsEditor/>
     <Help/>
-    if workbench.has_unsaved_changes { <AskBeforeLeaving/> }
+    if not workbench.saved.is_safe { <AskBeforeLeaving/> }
     <dialog.ConfirmDialog/>
     <toasts.ToastList/>
     <tooltips.Tooltips/>

@@ -1,14 +1,12 @@
 // The project that's being worked on, the program that's open, and what the clauses make of it.
 import json
-import storage
 import extra/sortable { Move }
 import extra/undo { History }
 import ./rules/clause { Clause }
 import ./rules/project { Limit, Program, Project }
 import ./rules/review { Review }
 import ./rules/sample
-
-const project_key = "project"
+import ./saving
 
 var chosen_name = ""
 var history = History<Project>.new(max_steps: 100)
@@ -16,30 +14,11 @@ var history = History<Project>.new(max_steps: 100)
 // Moves of the limit's slider are one step to undo, until something else is changed.
 var is_moving_limit = false
 
-live saved = storage.slot(
-  project_key,
-  sample.kent,
-  from_text: Project.decode,
-  on.outside_change: if @withheld is none { start_from_stored() },
-)
-
-// The last stored text whose work this tab has shown. The slot misses other tabs' saves while its
-// own has failed, or the tab is frozen.
-var seen_text = Storage.get(:local, project_key)
-
-// This tab's project, while saving it would erase work from another that it hasn't shown.
-var withheld: Project? = none
-
-live current = @withheld else @saved.value
-
-// The texts of stored projects that couldn't be read, until each is dismissed.
-pub var damaged_texts = find_damaged()
-live other_tabs = storage.watch(project_key, on.outside_change: hear_other_tab())
+pub live saved = saving.saved_project(on.outside_change: forget_history())
+pub live current = @saved.value
 
 pub live can_undo = @history.can_undo()
 pub live can_redo = @history.can_redo()
-pub live is_at_odds = @withheld is not none
-pub live has_unsaved_changes = @saved.has_failed or @is_at_odds
 pub live is_sample = @current == sample.kent
 pub live programs = @current.programs
 pub live clauses = @current.clauses
@@ -119,71 +98,14 @@ pub fn redo() {
   if @history.redo(edit work) { store(work) }
 }
 
-pub fn dismiss_damaged(text: Str) {
-  // Changes that had no room beside the damaged text are saved in its place.
-  work = copy @current
-  for key in damaged_keys() {
-    if Storage.get(:local, key) != text { continue }
-    _ = Storage.set(:local, key, none)
-    if key == project_key { store(work) }
-  }
-
-  @damaged_texts = find_damaged()
-}
-
-// A damaged text stays where it is until the next save, when the slot gives it a key of its own.
-fn damaged_keys() -> List<Text> {
-  var keys = Storage.keys(:local).filter(key => key.starts_with("{project_key}.unread"))
-  if Storage.get(:local, project_key) is some(text) and Project.decode(text) is none {
-    keys.push(project_key)
-  }
-
-  keys
-}
-
-fn find_damaged() -> List<Text> {
-  Set.of(damaged_keys().filter_map(key => Storage.get(:local, key))).keys()
-}
-
-// Every change comes through here, so none is saved over work that this tab hasn't shown.
-fn store(work: Project) {
+// Replaces the project, with no step to undo.
+pub fn store(work: Project) {
   @is_moving_limit = false
-  if @is_at_odds or has_unseen_work() { @withheld = work } else { overwrite(work) }
-}
-
-fn overwrite(work: Project) {
   @saved.set(work)
-  @withheld = none
-  @seen_text = Storage.get(:local, project_key)
 }
 
-// A damaged text doesn't count, since a save keeps it.
-fn has_unseen_work() -> Bool {
-  text = Storage.get(:local, project_key) else return false
-  text != @seen_text and Project.decode(text) is some(theirs) and theirs != @current
-}
-
-fn hear_other_tab() {
-  @damaged_texts = find_damaged()
-  if not @saved.has_failed { return }
-  if has_unseen_work() {
-    @withheld = @current
-  } else {
-    @seen_text = Storage.get(:local, project_key)
-  }
-}
-
-pub fn save_over_other_tab() { overwrite(copy @current) }
-
-pub fn load_from_other_tab() {
-  // Only a save makes the slot let go of a value that it failed to save.
-  stored = Storage.get(:local, project_key) else ""
-  overwrite(Project.decode(stored) else copy @current)
-  start_from_stored()
-}
-
-fn start_from_stored() {
-  @seen_text = Storage.get(:local, project_key)
+// Otherwise Undo would erase another tab's work.
+fn forget_history() {
   @is_moving_limit = false
   @history.clear()
 }

@@ -1,7 +1,6 @@
 import random { Rng }
 import ./clause { Clause }
 import ./helpers { captions, pattern }
-import ./transcript
 
 const towns = [pattern("ton bridge", "Tonbridge"), pattern("ton bridge wells", "Tunbridge Wells")]
 

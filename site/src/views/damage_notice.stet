@@ -1,9 +1,9 @@
 // Says that a stored project couldn't be read, and offers what was found.
 import browser
-import ../workbench
+import ../damaged_projects
 
 pub view DamageNotices() {
-  for text in workbench.damaged_texts {
+  for text in damaged_projects.texts {
     <div class="alert warning damaged" role="alert">
       <p>
         <strong>"The saved project couldn’t be read."</strong>
@@ -12,7 +12,7 @@ pub view DamageNotices() {
       <button class="small" on.click={Files.download(File([text], "damaged-caption-rules.json"))}>
         "Download its text"
       </button>
-      <button class="ghost small" on.click={workbench.dismiss_damaged(text)}>"Dismiss"</button>
+      <button class="ghost small" on.click={damaged_projects.dismiss(text)}>"Dismiss"</button>
     </div>
   }
 }

@@ -4,7 +4,7 @@ import ../workbench
 import ./unsaved
 
 pub view OtherTabNotice() {
-  if not workbench.is_at_odds { return }
+  if not workbench.saved.is_at_odds { return }
 
   <div class="alert warning at-odds" role="alert">
     <p>
@@ -19,7 +19,7 @@ pub view OtherTabNotice() {
 action keep_theirs() {
   skip if running
 
-  if await unsaved.may_discard() { workbench.load_from_other_tab() }
+  if await unsaved.may_discard() { workbench.saved.keep_theirs() }
 }
 
 action keep_ours() {
@@ -31,6 +31,6 @@ action keep_ours() {
     accept: "Save anyway",
     is_destructive: true,
   ) {
-    workbench.save_over_other_tab()
+    workbench.saved.keep_ours()
   }
 }
