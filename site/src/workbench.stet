@@ -37,6 +37,8 @@ pub fn choose(name: Str) { @chosen_name = name }
 
 pub fn clause_with(id: Int) -> Clause? { @clauses.first_where(it => it.id == id) }
 
+pub fn program_named(name: Str) -> Program? { @programs.first_where(it => it.name == name) }
+
 pub fn file_text() -> Text { json.encode(@current) }
 
 pub fn set_limit(limit: Limit) {

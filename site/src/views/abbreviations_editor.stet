@@ -4,7 +4,7 @@ import widgets/dialog
 import ../rules/project
 import ../workbench
 import ./list_field { ListField }
-import ./unsaved { AskBeforeLeaving }
+import ./unsaved
 
 var opened: List<Text>? = none
 
@@ -18,27 +18,24 @@ view Editor(original: List<Text>) {
   var draft = original
   var has_unentered_text = false
 
-  live is_changed = @has_unentered_text or @draft != original
   live problem = project.abbreviations_problem(@draft)
+  live guard = unsaved.guard(
+    original,
+    stored: workbench.abbreviations,
+    title_of: _ => "Abbreviations",
+    is_changed: @has_unentered_text or @draft != original,
+    on.close: @opened = none,
+  )
 
   action save() {
     skip if running
 
-    if @problem is not none { return }
-    is_outdated = workbench.abbreviations != original
-    if is_outdated and not await unsaved.may_overwrite("Abbreviations", "Save") { return }
+    if @problem is not none or not await @guard.may_overwrite("Save") { return }
     workbench.save_abbreviations(@draft)
     @opened = none
   }
 
-  action escape() {
-    skip if running
-
-    if not @is_changed or await unsaved.may_discard() { @opened = none }
-  }
-
-  if @is_changed { <AskBeforeLeaving/> }
-  <dialog.AlertDialog aria-labelledby="abbreviations-title" on.close={escape()}>
+  <dialog.AlertDialog aria-labelledby="abbreviations-title" on.close={@guard.escape()}>
     <form on.submit={save()}>
       <h2 id="abbreviations-title">"Abbreviations"</h2>
       <div class="field">
@@ -49,7 +46,7 @@ view Editor(original: List<Text>) {
           entries={@draft}
           on.change={@draft = value.map(it => it.value)}
           on.unentered={@has_unentered_text = value}
-          on.escape={escape()}
+          on.escape={@guard.escape()}
         />
         <small class="muted">
           "End each word with a comma or Enter. Capitals don’t matter, and initials such as J., U.S. "

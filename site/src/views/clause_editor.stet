@@ -7,17 +7,11 @@ import ../workbench
 import ./list_field { ListField }
 import ./programs_field { ProgramsField }
 import ./trial_panel { TrialPanel }
-import ./unsaved { AskBeforeLeaving }
+import ./unsaved
 
 var opened: Clause? = none
 
 pub fn open(written: Clause) { @opened = written }
-
-action ask_to_discard() {
-  skip if running
-
-  if await unsaved.may_discard() { @opened = none }
-}
 
 pub view ClauseEditor() {
   if @opened is some(original) { <Editor key={original.id} original={original}/> }
@@ -33,9 +27,14 @@ view Editor(original: Clause) {
     replacement: words.tidy(@draft.replacement),
   }
 
-  live is_changed = @has_unentered_text or @draft != Clause { ..original, is_on: true }
-  live newer = workbench.clauses.first_where(it => it.id == original.id and it != original)?.title()
   live title = if original.id == clause.unsaved { "New clause" } else { "Edit clause" }
+  live guard = unsaved.guard(
+    original,
+    stored: workbench.clause_with(original.id),
+    title_of: it => it.title(),
+    is_changed: @has_unentered_text or @draft != Clause { ..original, is_on: true },
+    on.close: @opened = none,
+  )
 
   fn add_exception(condition: Condition, word: Str) {
     if not @draft.phrases(condition).has(word) { @draft.phrases(condition).push(word) }
@@ -44,31 +43,29 @@ view Editor(original: Clause) {
   action save() {
     skip if running
 
-    if @tidied.problem() is not none { return }
-    if @newer is some(newer) and not await unsaved.may_overwrite(newer, "Save") { return }
+    if @tidied.problem() is not none or not await @guard.may_overwrite("Save") { return }
     workbench.save_clause(@tidied)
     @opened = none
-  }
-
-  fn escape() {
-    if @is_changed { ask_to_discard() } else { @opened = none }
   }
 
   action delete() {
     skip if running
 
-    if @newer is some(newer) and not await unsaved.may_overwrite(newer, "Delete") { return }
+    if not await @guard.may_overwrite("Delete") { return }
     workbench.remove_clause(original.id)
     toasts.show("The clause was deleted. Undo brings it back.")
     @opened = none
   }
 
-  if @is_changed { <AskBeforeLeaving/> }
-  <dialog.AlertDialog class="editor" aria-labelledby="clause-title" on.close={escape()}>
+  <dialog.AlertDialog class="editor" aria-labelledby="clause-title" on.close={@guard.escape()}>
     <form on.submit={save()}>
       <h2 id="clause-title">{@title}</h2>
       <div class="halves">
-        <Fields draft={edit @draft} on.unentered={@has_unentered_text = value}/>
+        <Fields
+          draft={edit @draft}
+          on.unentered={@has_unentered_text = value}
+          on.escape={@guard.escape()}
+        />
         if @tidied.problem() is some(problem) {
           <p class="empty">{problem}</p>
         } else {
@@ -88,7 +85,7 @@ view Editor(original: Clause) {
   </dialog.AlertDialog>
 }
 
-view Fields(edit draft: Clause, on.unentered: Bool) {
+view Fields(edit draft: Clause, on.unentered: Bool, on.escape) {
   <div class="fields">
     <label>
       "When it hears"
@@ -116,7 +113,7 @@ view Fields(edit draft: Clause, on.unentered: Bool) {
           placeholder={if @draft.phrases(condition).is_empty() { condition.hint } else { "" }}
           on.change={@draft.phrases(condition) = value.map(it => it.value)}
           on.unentered={on.unentered(value)}
-          on.escape={ask_to_discard()}
+          on.escape={on.escape()}
         />
       </div>
     }

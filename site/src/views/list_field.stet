@@ -13,27 +13,24 @@ pub view ListField(
 ) {
   var typed = ""
   var is_keying = false
-  var corrected_entry: Text? = none
+  var edited_entry: Text? = none
 
   fn is_new(text: Str) -> Bool { not text.is_blank() and not entries.has(unicode.trim(text)) }
 
   fn hear(text: Str) {
-    // Text that wasn't keyed in is an entry that has been put back in the field to be corrected.
-    if not @is_keying {
-      @corrected_entry = entries.first_where(entry => entry == text)
-    }
+    // Text that wasn't keyed in is an entry that has been put back in the field to be edited.
+    if not @is_keying { @edited_entry = entries.first_where(entry => entry == text) }
 
     @is_keying = false
     @typed = text
     on.unentered(is_new(text))
   }
 
-  // MultiSelect would drop a correction on Escape, so this enters it first, and lets the editor
-  // ask.
+  // MultiSelect would drop an edit on Escape, so this enters it first, and lets the editor ask.
   fn escape() {
-    if @corrected_entry is none or not is_new(@typed) { return }
-    correction: Text = unicode.trim(@typed)
-    on.change(options(entries.map(it => if it == @corrected_entry { correction } else { it })))
+    if @edited_entry is none or not is_new(@typed) { return }
+    new_text: Text = unicode.trim(@typed)
+    on.change(options(entries.map(it => if it == @edited_entry { new_text } else { it })))
     on.escape()
   }
 
@@ -43,7 +40,7 @@ pub view ListField(
     chosen={options(entries)}
     on.search={hear(value)}
     on.change={
-      @corrected_entry = none
+      @edited_entry = none
       on.change(value)
     }
     on.keydown.escape={escape()}

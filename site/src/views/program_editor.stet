@@ -8,7 +8,7 @@ import ../rules/project { Program }
 import ../rules/transcript
 import ../rules/words
 import ../workbench
-import ./unsaved { AskBeforeLeaving }
+import ./unsaved
 
 var opened: Program? = none
 
@@ -31,38 +31,34 @@ view Editor(original: Program) {
   live former_name: Text? = if original.name.is_empty() { none } else { original.name }
   live name = words.tidy(@draft.name)
   live problem = workbench.problem_with(Program { ..@draft, name: @name }, @former_name)
-  live is_outdated = workbench.programs.any(it => it.name == original.name and it != original)
+  live guard = unsaved.guard(
+    original,
+    stored: workbench.program_named(original.name),
+    title_of: it => it.name,
+    is_changed: @draft != @unchanged,
+    on.close: @opened = none,
+  )
 
   action save() {
     skip if running
 
-    if @is_outdated and not await unsaved.may_overwrite(original.name, "Save") { return }
-    if @problem is not none { return }
+    if not await @guard.may_overwrite("Save") or @problem is not none { return }
     workbench.save_program(Program { ..@draft, name: @name }, @former_name)
     if @former_name is none or @draft.transcript != @unchanged.transcript { player.rewind() }
     @opened = none
   }
 
-  // Escape is also the way out of the transcript's field, so it mustn't lose an hour of
-  // corrections.
-  action escape() {
-    skip if running
-
-    if @draft == @unchanged or await unsaved.may_discard() { @opened = none }
-  }
-
   action delete() {
     skip if running
 
-    if @is_outdated and not await unsaved.may_overwrite(original.name, "Delete") { return }
+    if not await @guard.may_overwrite("Delete") { return }
     workbench.remove_program(original.name)
     player.rewind()
     toasts.show("The program was deleted. Undo brings it back.")
     @opened = none
   }
 
-  if @draft != @unchanged { <AskBeforeLeaving/> }
-  <dialog.AlertDialog class="editor" aria-labelledby="program-title" on.close={escape()}>
+  <dialog.AlertDialog class="editor" aria-labelledby="program-title" on.close={@guard.escape()}>
     <form on.submit={save()}>
       <h2 id="program-title">
         if @former_name is none { "New program" } else { "Edit program" }

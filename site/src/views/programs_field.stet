@@ -12,12 +12,11 @@ const field_id = "clause-programs"
 pub view ProgramsField(edit programs: List<Text>, on.unentered: Bool) {
   var typed = ""
 
-  // An entry that has been put back in the field. It's still chosen until its correction is
-  // entered.
-  var corrected: Text? = none
+  // An entry that has been put back in the field. It's still chosen until its new text is entered.
+  var edited_entry: Text? = none
 
   live names = workbench.programs.map(it => it.name)
-  live chips = @programs.filter(name => name != @corrected)
+  live chips = @programs.filter(name => name != @edited_entry)
   live offered =
     @names.filter(name => not @chips.has(name) and text_search.contains(name, unicode.trim(@typed)))
   live list = combobox.choices(@offered, on.pick: enter(value))
@@ -29,7 +28,7 @@ pub view ProgramsField(edit programs: List<Text>, on.unentered: Bool) {
   }
 
   fn clear() {
-    @corrected = none
+    @edited_entry = none
     @list.close()
     set_text("")
   }
@@ -44,13 +43,13 @@ pub view ProgramsField(edit programs: List<Text>, on.unentered: Bool) {
   fn enter(text: Str) {
     entries = unicode.split_where(text, ends_name).filter(entry => not entry.is_blank())
     meant = entries.map(entry => name_for(unicode.trim(entry)))
-    at = @programs.find_where(name => name == @corrected) else @programs.size
+    at = @programs.find_where(name => name == @edited_entry) else @programs.size
     @programs = Set.of(@chips[..at] + meant + @chips[at..]).keys()
     clear()
   }
 
-  fn correct(name: Text) {
-    @corrected = name
+  fn edit_entry(name: Text) {
+    @edited_entry = name
     set_text(name)
     Window.focus(field_id)
   }
@@ -73,12 +72,12 @@ pub view ProgramsField(edit programs: List<Text>, on.unentered: Bool) {
   fn press(key: KeyEvent) {
     if @list.press(key) { return }
     match key.key {
-      "Enter" if not @typed.is_blank() or @corrected is not none => enter(copy @typed)
-      "Escape" if @corrected is not none and not @is_new => clear()
+      "Enter" if not @typed.is_blank() or @edited_entry is not none => enter(copy @typed)
+      "Escape" if @edited_entry is not none and not @is_new => clear()
       "ArrowLeft" if @typed.is_empty() => focus_chip(@chips.size - 1)
       "Backspace" if @typed.is_empty() and not key.repeat => {
         enter("")
-        correct(@programs.last() else return)
+        edit_entry(@programs.last() else return)
       }
       else => return
     }
@@ -96,7 +95,7 @@ pub view ProgramsField(edit programs: List<Text>, on.unentered: Bool) {
         on.keydown.backspace={remove(name)}
         on.keydown.delete={remove(name)}
       >
-        <button type="button" class="plain" tabindex="-1" on.click={correct(name)}>
+        <button type="button" class="plain" tabindex="-1" on.click={edit_entry(name)}>
           {name}
           if not @names.has(name) { " (no such program)" }
         </button>
