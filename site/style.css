@@ -55,7 +55,7 @@ main > [role=tabpanel] { display: grid; grid-template-columns: minmax(0, 1fr); g
 .findings { --background: var(--card) }
 .panel h2 { margin: 0; font-size: 1rem }
 
-.late { display: block; color: var(--held) }
+.caveat { display: block; color: var(--held) }
 .verdict { color: var(--tone); font-weight: 600; white-space: nowrap }
 .verdict::before {
   content: ""; display: inline-block; width: 0.55em; height: 0.55em; margin-right: 0.4em;

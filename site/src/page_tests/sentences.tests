@@ -76,7 +76,7 @@ test "a miss that spans two sentences says so, and offers no clause" {
 
   tab = open_program([], "0 We left {heard} at noon", "We left Maidstone at noon")
   expect tab.texts(css(".findings .verdict")) == ["Missed"]
-  expect tab.texts(css(".findings .late")).join("") == note
+  expect tab.texts(css(".findings .caveat")).join("") == note
   expect tab.texts(css(".findings tbody tr > :last-child button")).join("") == offer
 }
 

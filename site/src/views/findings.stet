@@ -61,10 +61,10 @@ view Cell(finding: Finding, field: Str) {
     "shown" => {
       <Excerpt finding={finding} recording={workbench.recording}/>
       if finding.late_clause_id is some(id) and workbench.clause_with(id) is some(late) {
-        <small class="late">"The hold limit ran out before “{late.heard}” could match."</small>
+        <small class="caveat">"The hold limit ran out before “{late.heard}” could match."</small>
       }
       if finding.is_miss() and finding.spans_sentences {
-        <small class="late">"This spans two sentences, so no one clause can fix it."</small>
+        <small class="caveat">"This spans two sentences, so no one clause can fix it."</small>
       }
     }
     "actions" => <ClauseButton finding={finding}/>

@@ -24,7 +24,7 @@ test "every finding in the news is listed, with its time and what it should be" 
   expect tab.texts(css(".findings tbody tr > :nth-child(1)"))[..2] == ["0:01.5", "0:07.6"]
   expect tab.texts(css(".findings tbody tr > :nth-child(4)"))[..4]
     == ["Sevenoaks,", "seven oaks", "Sevenoaks", "council"]
-  expect tab.texts(css(".late"))
+  expect tab.texts(css(".caveat"))
     == ["The hold limit ran out before “ton bridge wells” could match."]
 }
 

@@ -30,7 +30,7 @@ test "the advice is the shortest limit that does best" {
   tab.click("Use 1.2 s")
   expect figures(tab)[..4] == ["7", "1", "91.6%", "1.20 s"]
   expect tab.is_visible("This is the best limit for this program.")
-  expect tab.count(css(".late")) == 0
+  expect tab.count(css(".caveat")) == 0
 }
 
 test "a drag of the slider is undone in one step" {

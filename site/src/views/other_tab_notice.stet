@@ -1,19 +1,20 @@
 // Asks whose work to keep, when another tab has saved and this one has changes that aren't.
 import widgets/dialog
 import ../workbench
+import ./notice { Notice }
 import ./unsaved
 
 pub view OtherTabNotice() {
   if not workbench.saved.is_at_odds { return }
 
-  <div class="alert warning at-odds" role="alert">
-    <p>
-      <strong>"Another tab has saved work that isn’t shown here."</strong>
-      " This tab’s changes won’t be saved until you choose which to keep."
-    </p>
+  <Notice
+    class="at-odds"
+    headline="Another tab has saved work that isn’t shown here."
+    detail="This tab’s changes won’t be saved until you choose which to keep."
+  >
     <button class="small" on.click={keep_theirs()}>"Keep the other tab’s"</button>
     <button class="small" on.click={keep_ours()}>"Keep this tab’s"</button>
-  </div>
+  </Notice>
 }
 
 action keep_theirs() {

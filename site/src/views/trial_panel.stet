@@ -49,7 +49,7 @@ view Place(sighting: Sighting, on.exception: (Condition, Text)) {
     </div>
     <Excerpt finding={finding} recording={recording}/>
     if finding.late_clause_id is not none {
-      <small class="late">"The hold limit ran out here."</small>
+      <small class="caveat">"The hold limit ran out here."</small>
     }
     if finding.verdict == :broken {
       <div class="row">
